@@ -1,0 +1,31 @@
+# Notes
+
+## Open questions about the spec
+The spec leaves these open, and textbooks differ. Each answer changes the numbers that are printed.
+
+- **When is a context switch paid for?** Here, whenever a job is put on the processor, even the first
+  job or one that follows idle time. A job that keeps the processor for another quantum pays nothing.
+- **Is a job preempted if its quantum ends and nobody else is ready?** Here it isn't, since it isn't
+  switched out. Nor is a job whose burst ends exactly with its quantum.
+- **Who goes first in a tie?** Here, a job that arrives or returns just as a quantum ends goes ahead of
+  the preempted job. Jobs that become ready at the same time queue in the file's order, whether they
+  are arriving or returning.
+- **Is a switch waiting time, or idle time?** Here it's waiting time for every job that's ready,
+  including the one being switched in. It isn't idle time.
+- **Do jobs compete for input/output?** Here they don't: any number of such bursts overlap.
+- **When does the summary's clock start?** Here at the first arrival, so that arrival times can be
+  timestamps.
+
+## Rules that must always hold
+1. Every job's completion time, waiting time and preemption count are those that stepping one quantum
+   at a time gives.
+2. A batched step never skips past an arrival, the end of a burst or a return from input/output.
+3. The processor is never idle while a job is ready.
+4. Every job runs for exactly the sum of its computation bursts.
+5. A file that can't be simulated is refused, with the line at fault. It never gives wrong numbers.
+
+## Other rules
+- A computation burst of 0 still takes a turn in the queue, and pays for its switch.
+- A job that returns from an input/output burst of 0 queues behind every job that was ready when its
+  computation ended.
+- Names needn't be unique. A name that isn't UTF-8, or has a control character, is refused.
