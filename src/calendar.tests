@@ -1,0 +1,35 @@
+import ./workload { Time }
+
+fn workload_of(jobs: [(Int, List<Time>)]) -> Workload {
+  var workload = Workload(4, 0)
+  for (arrival, bursts) in jobs { workload.add(arrival, bursts) }
+  workload
+}
+
+test "arrivals and returns come in order of time, and then in the workload's order" {
+  workload = workload_of([(9, [1]), (0, [2, 7, 3]), (9, [4]), (5, [6])])
+  var calendar = Calendar(workload)
+  first = calendar.take_next(workload)
+  calendar.end_burst(workload, first, 2)
+
+  var order = List<(Int, Int, Int)>()
+  while calendar.next_time() is some(time) {
+    task = calendar.take_next(workload)
+    order.push((time, task.job, task.left))
+  }
+
+  expect order == [(5, 3, 6), (9, 0, 1), (9, 1, 3), (9, 2, 4)]
+}
+
+test "a job's waiting time leaves out its computation and its input/output" {
+  workload = workload_of([(10, [2, 7, 3])])
+  var calendar = Calendar(workload)
+  first = calendar.take_next(workload)
+  calendar.end_burst(workload, Task { ..first, preemptions: 6 }, 13)
+  expect calendar.has_job_due_by(20) and not calendar.has_job_due_by(19)
+
+  second = calendar.take_next(workload)
+  calendar.end_burst(workload, second, 27)
+  expect calendar.next_time() is none
+  expect calendar.into_outcomes() == [Outcome { completion: 27, waiting: 5, preemptions: 6 }]
+}
