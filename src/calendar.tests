@@ -1,13 +1,7 @@
-import ./workload { Time }
-
-fn workload_of(jobs: [(Int, List<Time>)]) -> Workload {
-  var workload = Workload(4, 0)
-  for (arrival, bursts) in jobs { workload.add(arrival, bursts) }
-  workload
-}
+import ./samples { workload_of }
 
 test "arrivals and returns come in order of time, and then in the workload's order" {
-  workload = workload_of([(9, [1]), (0, [2, 7, 3]), (9, [4]), (5, [6])])
+  workload = workload_of(4, 0, [(9, [1]), (0, [2, 7, 3]), (9, [4]), (5, [6])])
   var calendar = Calendar(workload)
   first = calendar.take_next(workload)
   calendar.end_burst(workload, first, 2)
@@ -22,7 +16,7 @@ test "arrivals and returns come in order of time, and then in the workload's ord
 }
 
 test "a job's waiting time leaves out its computation and its input/output" {
-  workload = workload_of([(10, [2, 7, 3])])
+  workload = workload_of(4, 0, [(10, [2, 7, 3])])
   var calendar = Calendar(workload)
   first = calendar.take_next(workload)
   calendar.end_burst(workload, Task { ..first, preemptions: 6 }, 13)
