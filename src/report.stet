@@ -1,0 +1,98 @@
+// Writes a schedule as a table with a row for each job, and then a summary.
+import ./job_file { Names }
+import ./plain { Schedule }
+
+// A longer name shifts its own row, so that it doesn't pad millions of others.
+const max_name_width = 40
+
+const chunk_bytes = 1 << 16
+
+fn char_count(name: [u8]) -> Int { name.count(byte => byte & 0xc0 != 0x80) }
+
+// Writes the number at the right of a column that's `width` wide, after two spaces.
+fn add_cell(edit out: List<u8>, number: Int, width: Int) {
+  end = out.size + 2 + width
+  out.grow_to(end, ' ')
+  var at = end, rest = u64(number)
+  loop {
+    at -= 1
+    out[at] = '0' + u8(rest % 10)
+    rest /= 10
+    if rest == 0 { break }
+  }
+}
+
+fn write_table<E>(names: Names, schedule: Schedule, write: fn([u8]) fails E) {
+  headings = ["completion", "waiting", "preemptions"]
+  var name_width = "job".size, largest = [0; 3]
+  for at, job in schedule.outcomes {
+    name_width = max(name_width, min(char_count(names.get(at)), max_name_width))
+    for column, number in [job.completion, job.waiting, job.preemptions] {
+      largest[column] = max(largest[column], number)
+    }
+  }
+
+  var widths = [0; 3], out = "job".pad_end(name_width).into_bytes()
+  for column, heading in headings {
+    widths[column] = max(heading.size, "{largest[column]}".size)
+    out.extend(heading.pad_start(2 + widths[column]))
+  }
+
+  out.push('\n')
+  for at, job in schedule.outcomes {
+    name = names.get(at)
+    out.extend(name)
+    out.grow_by(max(name_width - char_count(name), 0), ' ')
+    for column, number in [job.completion, job.waiting, job.preemptions] {
+      add_cell(edit out, number, widths[column])
+    }
+
+    out.push('\n')
+    if out.size >= chunk_bytes {
+      write(out)
+      out.clear()
+    }
+  }
+
+  write(out)
+}
+
+// Has at least four significant digits, however small the rate is.
+fn throughput(jobs: Size, elapsed: Int) -> Text {
+  if elapsed == 0 { return "none, since no time passed" }
+
+  var places = 0, scaled = i128(jobs)
+  while scaled < i128(elapsed) * 1000 {
+    scaled *= 10
+    places += 1
+  }
+
+  "{(F64(jobs) / F64(elapsed)).to_fixed(places)} jobs per unit of time"
+}
+
+fn with_share(time: Int, elapsed: Int) -> Text {
+  if elapsed == 0 { "{time}" } else { "{time} ({(100.0 * F64(time) / F64(elapsed)).to_fixed(1)}%)" }
+}
+
+fn summary(schedule: Schedule) -> Text {
+  processor = schedule.processor
+  elapsed = processor.running + processor.switching + processor.idle
+  """
+    jobs        {schedule.outcomes.size}
+    elapsed     {elapsed} (from {processor.now - elapsed} to {processor.now})
+    running     {with_share(processor.running, elapsed)}
+    switching   {with_share(processor.switching, elapsed)}
+    idle        {with_share(processor.idle, elapsed)}
+    throughput  {throughput(schedule.outcomes.size, elapsed)}
+    """
+}
+
+// Passes the report to `write`, a piece at a time.
+pub fn write_report<E>(names: Names, schedule: Schedule, write: fn([u8]) fails E) {
+  write_table(names, schedule, write)
+  write("\n{summary(schedule)}\n")
+}
+
+expect throughput(3, 40) == "0.07500 jobs per unit of time"
+expect throughput(25_000, 2) == "12500 jobs per unit of time"
+expect throughput(1, 9_000_000_000_000_000_000) == "0.0000000000000000001111 jobs per unit of time"
