@@ -1,13 +1,17 @@
 // The command: reads a file of jobs, simulates them, and prints the report.
 import cli
 import io
+import ./batched
 import ./job_file { JobFile, Parser, Problem }
 import ./plain
 import ./report
 
 // Simulates round-robin scheduling. FILE, or - for standard input, has the lines `quantum N` and
 // `switch N`, and then a line `NAME ARRIVAL CPU [IO CPU]...` for each job.
-data Options { file: cli.FileOrDash }
+data Options {
+  file: cli.FileOrDash,
+  plain: Bool,  // step one quantum at a time, which gives the same answers more slowly
+}
 
 Options is cli.Cli { file as "FILE" }
 
@@ -32,7 +36,12 @@ fn main() -> u8 {
     }
   }
 
-  schedule = plain.simulate(jobs.workload)
+  schedule = if options.plain {
+    plain.simulate(jobs.workload)
+  } else {
+    batched.simulate(jobs.workload)
+  }
+
   report.write_report(jobs.names, schedule, bytes => io.write_stdout(bytes)) catch e {
     return io.report(3, "rrbatch: the output is incomplete: {e}")
   }

@@ -28,6 +28,7 @@ const desk_report = """
 test "the README's example, worked out by hand" with scenarios {
   with_tool(() => {
     expect run_command("desk.jobs") == CommandResult { stdout: desk_report }
+    expect run_command("--plain desk.jobs") == CommandResult { stdout: desk_report }
   })
 }
 

@@ -1,0 +1,40 @@
+import ./calendar { Outcome }
+import ./samples { random_workload, workload_of }
+import ./workload { Time, max_time }
+
+test "matches the plain simulation" (seed: u64, job_count: u8) {
+  workload = random_workload(seed, job_count % 50)
+  expect simulate(workload) == plain.simulate(workload)
+}
+
+test "matches the plain simulation with thousands of jobs in the queue" {
+  workload = random_workload(each(u64(1), 2, 3), 2000)
+  expect simulate(workload) == plain.simulate(workload)
+}
+
+test "an arrival or a return at any moment of a batch is seen on time" {
+  switch_cost = each(0, 1)
+  for time in 0..70 {
+    for others in 0..3 {
+      var workload = workload_of(3, switch_cost, [(time, [4]), (0, [1, time, 5])])
+      for _ in 0..others { workload.add(0, [20]) }
+      expect simulate(workload) == plain.simulate(workload)
+    }
+  }
+}
+
+// Stepping through these would take years, so they're worked out by hand.
+test "bursts of a quadrillion quanta" {
+  quanta = 1_000_000_000_000_000
+  burst = Time(3 * quanta)
+  schedule = simulate(workload_of(3, 1, [(0, [burst]), (0, [burst])]))
+  expect schedule.outcomes == [
+    Outcome { completion: 8 * quanta - 4, waiting: 5 * quanta - 4, preemptions: quanta - 1 },
+    Outcome { completion: 8 * quanta, waiting: 5 * quanta, preemptions: quanta - 1 },
+  ]
+}
+
+test "the clock can reach its limit" {
+  workload = workload_of(each(1, 7, max_time), 0, [(0, [max_time - 1]), (0, [0, 0, 0, 0, 1])])
+  expect simulate(workload).processor == Processor { now: max_time, running: max_time }
+}
