@@ -2,6 +2,7 @@
 import cli
 import io
 import ./batched
+import ./benchmark
 import ./job_file { JobFile, Parser, Problem }
 import ./plain
 import ./report
@@ -11,7 +12,8 @@ import ./report
 data Options {
   file: cli.FileOrDash,
   plain: Bool,  // step one quantum at a time, which gives the same answers more slowly
-}
+  time: Bool,   // time both simulations, and print that in place of the schedule
+} where not (plain and time), "--time runs both simulations, so it can't go with --plain"
 
 Options is cli.Cli { file as "FILE" }
 
@@ -27,6 +29,14 @@ fn read_jobs(file: cli.FileOrDash) -> JobFile {
   parser.finish() catch problem { fail Invalid { place: "end of file", problem } }
 }
 
+fn print_answer(options: Options, jobs: JobFile) {
+  workload = jobs.workload
+  if options.time { return io.write_stdout("{benchmark.compare(workload)}\n") }
+
+  schedule = if options.plain { plain.simulate(workload) } else { batched.simulate(workload) }
+  report.write_report(jobs.names, schedule, bytes => io.write_stdout(bytes))
+}
+
 fn main() -> u8 {
   options = cli.read<Options>("rrbatch") catch e { return cli.report(e) }
   jobs = read_jobs(options.file) catch e {
@@ -36,13 +46,7 @@ fn main() -> u8 {
     }
   }
 
-  schedule = if options.plain {
-    plain.simulate(jobs.workload)
-  } else {
-    batched.simulate(jobs.workload)
-  }
-
-  report.write_report(jobs.names, schedule, bytes => io.write_stdout(bytes)) catch e {
+  print_answer(options, jobs) catch e {
     return io.report(3, "rrbatch: the output is incomplete: {e}")
   }
 

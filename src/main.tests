@@ -94,3 +94,17 @@ test "lost output is reported" with scenarios {
     expect process.wait_for_exit(1m) == 3
   })
 }
+
+test "--time has a row for each simulation, and none for the jobs" with scenarios {
+  with_tool(() => {
+    result = run_command("--time desk.jobs")
+    expect result.exit_code == 0
+
+    // A note follows the rows, since the simulated clock stands still. test/ has real timings.
+    expect result.stdout.lines()[1..3].map(line => line.cut(' ').0) == ["plain", "batched"]
+    expect run_command("--time --plain desk.jobs") == CommandResult {
+      exit_code: 2,
+      stderr: "rrbatch: --time runs both simulations, so it can't go with --plain (see --help)\n",
+    }
+  })
+}
