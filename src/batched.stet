@@ -32,6 +32,7 @@ pub fn simulate(workload: Workload) -> Schedule {
     }
 
     if ending is some(task) {
+      calendar.prefetch_burst_end(workload, task)
       ready.drop_front()
       processor.run(switching, slice)
       processor.is_loaded = false

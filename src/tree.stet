@@ -25,19 +25,18 @@ fn summarize_entries(entries: [Entry]) -> Summary {
   Summary { size: entries.size, first_round, first_at }
 }
 
-fn Summary.followed_by(self, next: Summary) -> Summary {
-  size = @size + next.size
-  if next.first_round < @first_round {
-    Summary { size, first_round: next.first_round, first_at: @size + next.first_at }
-  } else {
-    Summary { ..self, size }
-  }
-}
-
 fn summarize_children(children: [Tree]) -> Summary {
-  var summary = Summary {}
-  for child in children { summary = summary.followed_by(child.summary) }
-  summary
+  var size = 0, first_round = Int.max_value(), first_at = 0
+  for child in children {
+    part = child.summary
+    if part.first_round < first_round {
+      (first_round, first_at) = (part.first_round, size + part.first_at)
+    }
+
+    size += part.size
+  }
+
+  Summary { size, first_round, first_at }
 }
 
 fn Summary.with_inserted(self, at: Size, round: Int) -> Summary {
@@ -70,10 +69,20 @@ fn locate(children: [Tree], at: Size) -> (Size, Size) {
   (child, within)
 }
 
+// A large tree doesn't fit in the cache, and this has a node's misses overlap.
+fn prefetch_all<T>(items: [T]) {
+  for at in 0..items.size { items.prefetch(at) }
+}
+
+// An entry is read just before it's removed, so this also loads the nodes that `remove` will scan.
 pub fn Tree.get(self, at: Size) -> Entry {
   match @contents {
-    :entries(entries) => entries[at]
+    :entries(entries) => {
+      prefetch_all(entries)
+      entries[at]
+    }
     :children(children) => {
+      prefetch_all(children)
       (child, within) = locate(children, at)
       children[child].get(within)
     }
