@@ -50,7 +50,7 @@ pub fn simulate(workload: Workload) -> Schedule {
 
     if ready.size() == 0 {
       time = calendar.next_time() else break
-      processor.idle_until(time)
+      processor.idle_until(time, calendar, ready.size())
       ready.push_back(calendar.take_next(workload))
       spec passes += 1
       prove if plain_ends { plain.simulate.given(workload).reaches(passes) }

@@ -29,6 +29,15 @@ pub type Calendar {
   blocked: Heap<Blocked>,
   outcomes: List<Outcome>,
 }
+  claim every later in 0..@arrivals.size {
+    every sooner in later..@arrivals.size { @arrivals[sooner].time <= @arrivals[later].time }
+  }
+  claim is_heap(@blocked.items(), returns_first)
+
+// Whether a job in the calendar becomes ready before `time`.
+pub spec fn Calendar.has_job_due_before(self, time: Int) -> Bool {
+  (any due in @arrivals { due.time < time }) or any job in @blocked.items() { job.due.time < time }
+}
 
 pub fn Calendar.new(workload: Workload) -> Calendar {
   var arrivals =
@@ -47,6 +56,13 @@ fn Calendar.next_is_arrival(self) -> Bool {
 
 // The time of the next arrival or return from input/output, if any is left.
 pub fn Calendar.next_time(self) -> Int? {
+  claim if result is some(time) {
+    not @has_job_due_before(time) and @has_job_due_before(time + 1)
+  }
+
+  claim (result is none) == (@arrivals.size == 0 and @blocked.size == 0)
+
+  proof heap_root_is_minimum(@blocked.items(), returns_first)
   if @next_is_arrival() { @arrivals.last()?.time } else { @blocked.peek()?.due.time }
 }
 

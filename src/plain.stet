@@ -13,7 +13,10 @@ pub data Processor {
 
 pub data Schedule { outcomes: List<Outcome>, processor: Processor }
 
-pub fn Processor.idle_until(edit self, time: Int) {
+// Each caller has to prove that no job is ready meanwhile, which is what the last two are for.
+pub fn Processor.idle_until(edit self, time: Int, calendar: Calendar, queue_size: Size) {
+  proved require queue_size == 0 and not calendar.has_job_due_before(time)
+
   if time > @now {
     @idle += time - @now
     @now = time
@@ -32,7 +35,7 @@ pub fn simulate(workload: Workload) -> Schedule {
   loop {
     if ready.is_empty() {
       time = calendar.next_time() else break
-      processor.idle_until(time)
+      processor.idle_until(time, calendar, ready.size)
       ready.push_back(calendar.take_next(workload))
       continue
     }
