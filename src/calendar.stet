@@ -1,5 +1,7 @@
 // Keeps the jobs that aren't ready to run: those yet to arrive, those in input/output, and those
 // that have finished.
+part proofs/calendar
+
 import ./workload { Workload }
 
 // A job in one of its computation bursts.
@@ -39,9 +41,47 @@ pub spec fn Calendar.has_job_due_before(self, time: Int) -> Bool {
   (any due in @arrivals { due.time < time }) or any job in @blocked.items() { job.due.time < time }
 }
 
+// The computation in a job's bursts after this one.
+pub spec fn computation_after(workload: Workload, job: Int, burst: Int) -> Int {
+  decreases max(workload.bursts.size - burst, 0)
+
+  if not (0 <= job < workload.jobs.size) or burst == workload.jobs[job].last_burst { return 0 }
+  if not (0 <= burst < workload.bursts.size - 2) { return 0 }
+  workload.bursts[burst + 2] + computation_after(workload, job, burst + 2)
+}
+
+// The computation that `job` has yet to get through this task.
+pub spec fn Task.owed(self, workload: Workload, job: Int) -> Int {
+  if @job == job { @left + computation_after(workload, job, @burst) } else { 0 }
+}
+
+spec fn Due.owed(self, workload: Workload, job: Int) -> Int {
+  if @job == job and job < workload.jobs.size {
+    workload.computation(workload.jobs[job])
+  } else {
+    0
+  }
+}
+
+// The computation that `job` has yet to get, if it's in the calendar.
+pub spec fn Calendar.owed(self, workload: Workload, job: Int) -> Int {
+  @arrivals.sum(due => due.owed(workload, job))
+    + @blocked.items().sum(blocked => blocked.task.owed(workload, job))
+}
+
 pub fn Calendar.new(workload: Workload) -> Calendar {
+  claim every job in 0..workload.jobs.size {
+    result.owed(workload, job) == workload.computation(workload.jobs[job])
+  }
+
   var arrivals =
     List.filled_by(workload.jobs.size, job => Due { time: workload.jobs[job].arrival, job })
+  prove every job in 0..workload.jobs.size {
+    arrivals.sum(due => due.owed(workload, job)) == workload.computation(workload.jobs[job])
+  } by {
+    each_arrives_once(arrivals, workload, job)
+  }
+
   arrivals.sort_by_int(due => due.time)
   arrivals.reverse()
   unfinished = Outcome { completion: 0, waiting: 0, preemptions: 0 }
@@ -72,9 +112,14 @@ pub fn Calendar.has_job_due_by(self, time: Int) -> Bool {
 
 // Removes the job that becomes ready at `next_time`.
 pub fn Calendar.take_next(edit self, workload: Workload) -> Task {
+  claim every job in 0..workload.jobs.size {
+    @owed(workload, job) + result.owed(workload, job) == (old self).owed(workload, job)
+  }
+
   if @next_is_arrival() {
     arrival = @arrivals.pop() else panic("an arrival is next")
     burst = workload.jobs[arrival.job].first_burst
+    proof all_computation(workload, arrival.job)
     return Task { job: arrival.job, burst, left: workload.bursts[burst], preemptions: 0 }
   }
 
@@ -91,6 +136,11 @@ pub fn Calendar.prefetch_burst_end(self, workload: Workload, task: Task) {
 
 // Takes back a task whose burst ended at `now`. Its job starts input/output, or has finished.
 pub fn Calendar.end_burst(edit self, workload: Workload, task: Task, now: Int) {
+  require task.left == 0
+  claim every other in 0..workload.jobs.size {
+    @owed(workload, other) == (old self).owed(workload, other) + task.owed(workload, other)
+  }
+
   job = workload.jobs[task.job]
   if task.burst == job.last_burst {
     // From its arrival on, a job is always running, in input/output or waiting.

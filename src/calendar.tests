@@ -4,7 +4,7 @@ test "arrivals and returns come in order of time, and then in the workload's ord
   workload = workload_of(4, 0, [(9, [1]), (0, [2, 7, 3]), (9, [4]), (5, [6])])
   var calendar = Calendar(workload)
   first = calendar.take_next(workload)
-  calendar.end_burst(workload, first, 2)
+  calendar.end_burst(workload, Task { ..first, left: 0 }, 2)
 
   var order = List<(Int, Int, Int)>()
   while calendar.next_time() is some(time) {
@@ -19,11 +19,11 @@ test "a job's waiting time leaves out its computation and its input/output" {
   workload = workload_of(4, 0, [(10, [2, 7, 3])])
   var calendar = Calendar(workload)
   first = calendar.take_next(workload)
-  calendar.end_burst(workload, Task { ..first, preemptions: 6 }, 13)
+  calendar.end_burst(workload, Task { ..first, left: 0, preemptions: 6 }, 13)
   expect calendar.has_job_due_by(20) and not calendar.has_job_due_by(19)
 
   second = calendar.take_next(workload)
-  calendar.end_burst(workload, second, 27)
+  calendar.end_burst(workload, Task { ..second, left: 0 }, 27)
   expect calendar.next_time() is none
   expect calendar.into_outcomes() == [Outcome { completion: 27, waiting: 5, preemptions: 6 }]
 }

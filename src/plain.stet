@@ -29,10 +29,35 @@ pub fn Processor.run(edit self, switching: Int, running: Int) {
   @now += switching + running
 }
 
+// One job's time on the processor.
+data Stint { job: Size, length: Int }
+
+spec fn run_time(stints: [Stint], job: Int) -> Int {
+  stints.sum(stint => if stint.job == job { stint.length } else { 0 })
+}
+
+// Does nothing, but its caller has to prove that each job ran for the sum of its computation
+// bursts.
+fn each_job_has_run(workload: Workload, stints: ProofOnly<List<Stint>>, processor: Processor) {
+  proved require processor.running == stints.sum(stint => stint.length)
+  proved require every job in 0..workload.jobs.size {
+    run_time(stints, job) == workload.computation(workload.jobs[job])
+  }
+}
+
 pub fn simulate(workload: Workload) -> Schedule {
   var calendar = Calendar(workload), ready = Deque<Task>()
   var processor = Processor { now: calendar.next_time() else 0 }
+  spec var stints = List<Stint>()
   loop {
+    invariant processor.running == stints.sum(stint => stint.length)
+    invariant every job in 0..workload.jobs.size {
+      run_time(stints, job)
+          + ready.items().sum(task => task.owed(workload, job))
+          + calendar.owed(workload, job)
+        == workload.computation(workload.jobs[job])
+    }
+
     if ready.is_empty() {
       time = calendar.next_time() else break
       processor.idle_until(time, calendar, ready.size)
@@ -51,6 +76,7 @@ pub fn simulate(workload: Workload) -> Schedule {
 
     var task = ready.pop_front() else panic("the queue isn't empty")
     processor.run(switching, slice)
+    spec stints = stints + [Stint { job: task.job, length: slice }]
     task.left -= slice
     processor.is_loaded = task.left > 0 and ready.is_empty()
     if task.left == 0 {
@@ -61,5 +87,6 @@ pub fn simulate(workload: Workload) -> Schedule {
     }
   }
 
+  each_job_has_run(workload, proof_only(stints), processor)
   Schedule { outcomes: calendar.into_outcomes(), processor }
 }

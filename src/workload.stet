@@ -20,6 +20,15 @@ pub type Workload {
   // How long the jobs would take if no bursts overlapped and every quantum paid for a switch.
   serial_time: Time = 0,
 }
+  claim every job in @jobs {
+    job.first_burst <= job.last_burst < @bursts.size and (job.last_burst - job.first_burst) % 2 == 0
+  }
+
+// The sum of a job's computation bursts.
+pub spec fn Workload.computation(self, job: Job) -> Int {
+  range_list(0, (job.last_burst - job.first_burst) / 2 + 1)
+    .sum(n => @bursts.get(job.first_burst + 2 * n) else 0)
+}
 
 pub type Refusal = unpaired_bursts | too_long
 
