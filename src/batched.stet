@@ -53,19 +53,6 @@ pub fn simulate(workload: Workload) -> Schedule {
       processor.idle_until(time, calendar, ready.size())
       ready.push_back(calendar.take_next(workload))
       spec passes += 1
-      prove if plain_ends { plain.simulate.given(workload).reaches(passes) }
-      prove if plain_ends {
-        processor == plain.simulate.given(workload).after(passes).processor
-      }
-
-      prove if plain_ends {
-        identical(calendar, plain.simulate.given(workload).after(passes).calendar)
-      }
-
-      prove if plain_ends {
-        ready.items() == queue_in(plain.simulate.given(workload).after(passes).ready)
-      }
-
       continue
     }
 
@@ -73,64 +60,28 @@ pub fn simulate(workload: Workload) -> Schedule {
     ending: Task? = if full_turns == 0 { ready.front() } else { none }
     switching = if processor.is_loaded { 0 } else { workload.switch_cost }
     slice = ending?.left else quantum
+
+    // The plain loop is about to give the same task the same slice.
     prove after_turns(ready.items(), quantum, 0)[0] == ready.items()[0]
     prove slice == min(ready.items()[0].left, quantum)
     prove if plain_ends {
-      plain.simulate.given(workload).after(passes).ready.size == ready.size()
-    }
-
-    prove if plain_ends {
       queued(plain.simulate.given(workload).after(passes).ready[0]) == ready.items()[0]
-    }
-
-    prove if plain_ends {
-      slice == min(plain.simulate.given(workload).after(passes).ready[0].left, quantum)
     }
 
     first_end = processor.now + switching + slice
     if calendar.has_job_due_by(first_end) {
       ready.push_back(calendar.take_next(workload))
       spec passes += 1
-      prove if plain_ends { plain.simulate.given(workload).reaches(passes) }
-      prove if plain_ends {
-        processor == plain.simulate.given(workload).after(passes).processor
-      }
-
-      prove if plain_ends {
-        identical(calendar, plain.simulate.given(workload).after(passes).calendar)
-      }
-
-      prove if plain_ends {
-        ready.items() == queue_in(plain.simulate.given(workload).after(passes).ready)
-      }
-
       continue
     }
 
     if ending is some(task) {
-      prove if plain_ends {
-        plain.simulate.given(workload).after(passes).ready[0] == task
-      }
-
       calendar.prefetch_burst_end(workload, task)
       ready.drop_front()
       processor.run(switching, slice)
       processor.is_loaded = false
       calendar.end_burst(workload, Task { ..task, left: 0 }, processor.now)
       spec passes += 1
-      prove if plain_ends { plain.simulate.given(workload).reaches(passes) }
-      prove if plain_ends {
-        processor == plain.simulate.given(workload).after(passes).processor
-      }
-
-      prove if plain_ends {
-        identical(calendar, plain.simulate.given(workload).after(passes).calendar)
-      }
-
-      prove if plain_ends {
-        ready.items() == queue_in(plain.simulate.given(workload).after(passes).ready)
-      }
-
       continue
     }
 

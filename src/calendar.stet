@@ -76,11 +76,6 @@ pub fn Calendar.new(workload: Workload) -> Calendar {
 
   var arrivals =
     List.filled_by(workload.jobs.size, job => Due { time: workload.jobs[job].arrival, job })
-  prove every job in 0..workload.jobs.size {
-    arrivals.sum(due => due.owed(workload, job)) == workload.computation(workload.jobs[job])
-  } by {
-    each_arrives_once(arrivals, workload, job)
-  }
 
   arrivals.sort_by_int(due => due.time)
   arrivals.reverse()
@@ -102,7 +97,6 @@ pub fn Calendar.next_time(self) -> Int? {
 
   claim (result is none) == (@arrivals.size == 0 and @blocked.size == 0)
 
-  proof heap_root_is_minimum(@blocked.items(), returns_first)
   if @next_is_arrival() { @arrivals.last()?.time } else { @blocked.peek()?.due.time }
 }
 

@@ -98,7 +98,6 @@ pub fn Ring.push_back(edit self, task: Task) {
 
   @entries.insert(@cursor, Entry { last_round: @round + 1 + quanta, task: at_last_turn })
   @cursor += 1
-  proof wrapped(@entries.items(), @quantum, @round)
   wrap(edit @cursor, edit @round, @entries.summary.size)
 }
 
@@ -107,7 +106,6 @@ pub fn Ring.drop_front(edit self) {
   claim @items() == (old @items())[1..] and @quantum == old @quantum
 
   @entries.remove(@cursor)
-  proof wrapped(@entries.items(), @quantum, @round)
   wrap(edit @cursor, edit @round, @entries.summary.size)
 }
 

@@ -60,8 +60,6 @@ fn summarize_entries(entries: [Entry]) -> Summary {
 
   var first_round = Int.max_value(), first_at: Size = 0
   for at, entry in entries {
-    invariant describes(at, first_round, first_at, entries[..at])
-
     if entry.last_round < first_round { (first_round, first_at) = (entry.last_round, at) }
   }
 
@@ -75,7 +73,6 @@ fn summarize_children(children: [Tree]) -> Summary {
   for at, child in children {
     invariant describes(size, first_round, first_at, entries_below(children[..at]))
 
-    proof around_child(children, at)
     part = child.summary
     if part.first_round < first_round {
       (first_round, first_at) = (part.first_round, size + part.first_at)
@@ -121,15 +118,13 @@ fn locate(children: [Tree], at: Size) -> (Size, Size) {
 
   var child: Size = 0, within = at
   while child + 1 < children.size and within >= children[child].summary.size {
-    invariant child < children.size
+    // The children that were passed over make up the difference.
     invariant at == entries_below(children[..child]).size + within
 
-    proof around_child(children, child)
     within -= children[child].summary.size
     child += 1
   }
 
-  proof around_child(children, child)
   (child, within)
 }
 
@@ -151,7 +146,6 @@ pub fn Tree.get(self, at: Size) -> Entry {
     :children(children) => {
       prefetch_all(children)
       (child, within) = locate(children, at)
-      proof around_child(children, child)
       children[child].get(within)
     }
   }
@@ -241,15 +235,9 @@ fn Tree.remove_below(edit self, at: Size) {
     :children(children) => {
       (child, within) = locate(children, at)
       proof around_child(children, child)
-      spec before = entries_below(children[..child])
-      spec after = entries_below(children[child + 1..])
-      spec part = children[child].items()
       children[child].remove_below(within)
       proof around_child(children, child)
-      prove entries_below(children) == before + part.without(within) + after
-      prove before + part.without(within) + after == (old @items()).without(at)
       if children[child].summary.size == 0 and children.size > 1 { _ = children.remove(child) }
-      prove entries_below(children) == (old @items()).without(at)
       @summary = summarize_children(children)
     }
   }

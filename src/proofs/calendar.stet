@@ -1,15 +1,5 @@
 part of calendar
 
-proof fn each_arrives_once(arrivals: [Due], workload: Workload, job: Int) {
-  require 0 <= job < workload.jobs.size, every at, due in arrivals { due.job == at }
-  claim arrivals.sum(due => due.owed(workload, job))
-    == if job < arrivals.size { workload.computation(workload.jobs[job]) } else { 0 }
-
-  if arrivals.size > 0 {
-    each_arrives_once(arrivals[..arrivals.size - 1], workload, job)
-  }
-}
-
 // A job's first burst and the computation after it are all of its computation.
 proof fn all_computation(workload: Workload, job: Int) {
   require 0 <= job < workload.jobs.size

@@ -1,18 +1,5 @@
 part of ring
 
-// Moving the cursor on by one place does what one turn does.
-proof fn one_turn(entries: [Entry], quantum: Int, round: Int, cursor: Int) {
-  require 0 <= cursor < entries.size
-  claim queue_of(entries, quantum, round, cursor + 1)
-    == queue_of(entries, quantum, round, cursor)[1..]
-      + [preempted(queue_of(entries, quantum, round, cursor)[0], quantum)]
-}
-
-// The end of one round is the start of the next.
-proof fn wrapped(entries: [Entry], quantum: Int, round: Int) {
-  claim queue_of(entries, quantum, round, entries.size) == queue_of(entries, quantum, round + 1, 0)
-}
-
 // Moving the cursor on by some places does what that many turns do.
 proof fn many_turns(
   entries: [Entry],
@@ -29,15 +16,11 @@ proof fn many_turns(
     == queue_of(entries, quantum, to_round, to_cursor)
   decreases turns
 
-  if turns == 0 {
-    prove to_round == round
-  } else if to_cursor > 0 {
+  // The last turn either followed another in its round, or was the last of the round before.
+  if turns > 0 and to_cursor > 0 {
     many_turns(entries, quantum, round, cursor, to_round, to_cursor - 1, turns - 1)
-    one_turn(entries, quantum, to_round, to_cursor - 1)
-  } else {
+  } else if turns > 0 {
     many_turns(entries, quantum, round, cursor, to_round - 1, entries.size - 1, turns - 1)
-    one_turn(entries, quantum, to_round - 1, entries.size - 1)
-    wrapped(entries, quantum, to_round - 1)
   }
 }
 
@@ -47,7 +30,6 @@ proof fn turn_is_full(ring: Ring, turn: Int) {
   claim after_turns(ring.items(), ring.quantum, turn)[0].left > ring.quantum
 
   entries = ring.entries.items()
-  first = ring.entries.summary
   round = ring.round + (ring.cursor + turn) / entries.size
   cursor = (ring.cursor + turn) % entries.size
   if entries.size == 1 {
@@ -56,8 +38,5 @@ proof fn turn_is_full(ring: Ring, turn: Int) {
     many_turns(entries, ring.quantum, ring.round, ring.cursor, round, cursor, turn)
   }
 
-  prove round < first.first_round or (round == first.first_round and cursor < first.first_at)
   prove entries[cursor].last_round > round
-  prove entries[cursor].task.left > 0
-  prove in_round(entries[cursor], ring.quantum, round).left > ring.quantum
 }
