@@ -1,3 +1,4 @@
+import random
 import ./calendar { Outcome }
 import ./samples { random_workload, workload_of }
 import ./workload { Time, max_time }
@@ -37,4 +38,24 @@ test "bursts of a quadrillion quanta" {
 test "the clock can reach its limit" {
   workload = workload_of(each(1, 7, max_time), 0, [(0, [max_time - 1]), (0, [0, 0, 0, 0, 1])])
   expect simulate(workload).processor == Processor { now: max_time, running: max_time }
+}
+
+// No proof says that a simulation finishes, so this looks for an overflow.
+test "huge workloads that are accepted finish, and their time adds up" (seed: u64) {
+  var rng = random.new(seed), computation = 0
+  scales = [2, 1000, 1_000_000_000, max_time / 100, max_time / 4, max_time]
+  var workload = Workload(1 + rng.below(scales[rng.below(6)]), rng.below(scales[rng.below(6)]))
+  for _ in 0..40 {
+    times = List.filled_by(4, _ => Time(rng.below(scales[rng.below(6)])))
+    workload.add(times[0], times[1..]) catch :too_long { continue }
+    computation += times[1] + times[3]
+  }
+
+  schedule = simulate(workload)
+  processor = schedule.processor
+  start = workload.jobs.map(job => job.arrival).min() else 0
+  expect processor.running == computation
+  expect start + processor.running + processor.switching + processor.idle == processor.now
+  expect processor.now <= max_time
+  expect schedule.outcomes.all(job => job.waiting >= 0 and job.completion <= processor.now)
 }
