@@ -22,7 +22,7 @@ The spec leaves these open, and textbooks differ. Each answer changes the number
 2. A batched step never skips past an arrival, the end of a burst or a return from input/output.
 3. The processor is never idle while a job is ready.
 4. Every job runs for exactly the sum of its computation bursts.
-5. A file that can't be simulated is refused, with the line at fault. It never gives wrong numbers.
+5. A file that can't be simulated is refused, with the line at fault, and nothing is printed for it.
 
 ## Other rules
 - A computation burst of 0 still takes a turn in the queue, and pays for its switch.
