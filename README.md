@@ -60,7 +60,7 @@ These are whole runs on a virtual machine, with two computation bursts for each 
 | 10 million of those | 44 s | 1.7 GB |
 | 2 million, most ready together, with bursts of one quantum | 3 s | 0.4 GB |
 
-The last has nothing to batch, and `--plain` does it in 1 s. In this example, batching is about 200
+The last has nothing to batch, and `--plain` does it in 1 s. In this example, batching is over 100
 times as fast:
 
     awk 'BEGIN { print "quantum 10\nswitch 1"; for (n = 1; n <= 20000; n++) print "j" n, n, 5 * n }' |
