@@ -1,6 +1,6 @@
 // Workloads for the tests of other modules.
 import random
-import ./workload { Quantum, Time, Workload }
+import ./workload { Quantum, Time, Workload, max_time }
 
 // Each job is its arrival time and its bursts.
 pub fn workload_of(quantum: Quantum, switch_cost: Time, jobs: [(Time, List<Time>)]) -> Workload {
@@ -19,6 +19,24 @@ pub fn random_workload(seed: u64, job_count: Size) -> Workload {
     var bursts = List<Time>()
     for at in 0..1 + 2 * rng.below(3) { bursts.push(rng.below(longest[at % 2])) }
     workload.add(rng.below(arrivals), bursts)
+  }
+
+  workload
+}
+
+// A time of any size up to the limit.
+pub fn any_time(edit rng: random.Rng) -> Time {
+  scales = [2, 1000, 1_000_000_000, 1 << 32, max_time / 100, max_time / 4, max_time]
+  rng.below(scales[rng.below(scales.size)])
+}
+
+// As many of 40 jobs as fit under the limit, most of them far too long to step through.
+pub fn huge_workload(seed: u64) -> Workload {
+  var rng = random.new(seed)
+  var workload = Workload(1 + any_time(edit rng), any_time(edit rng))
+  for _ in 0..40 {
+    times = List.filled_by(4, _ => any_time(edit rng))
+    workload.add(times[0], times[1..]) catch :too_long { continue }
   }
 
   workload

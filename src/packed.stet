@@ -1,0 +1,138 @@
+// A workload as one list of records (see record.stet). It's built from blocks of jobs, which can be
+// packed side by side.
+import ./record
+import ./workload { Quantum, Refusal, Time, Workload, full_quanta, max_time }
+
+pub data Settings { quantum: Quantum, switch_cost: Time }
+
+// What's known of some consecutive jobs without simulating them.
+pub data Totals {
+  jobs: Int = 0,
+  bursts: Int = 0,  // of computation
+  turns: Int = 0,
+  running: Int = 0,
+  longest_burst: Int = 0,  // of computation
+  earliest_arrival: Time = max_time,
+  latest_arrival: Time = 0,
+  is_sorted: Bool = true,  // by arrival
+
+  // How long the jobs would take if no bursts overlapped and every quantum paid for a switch.
+  serial_time: Time = 0,
+}
+
+// The totals with some later jobs, which are refused if they could take the clock past `max_time`.
+pub inline fn Totals.plus(self, later: Totals) -> Totals {
+  latest_arrival = max(@latest_arrival, later.latest_arrival)
+  if later.serial_time > max_time - latest_arrival - @serial_time { fail Refusal.too_long }
+
+  Totals {
+    jobs: @jobs + later.jobs,
+    bursts: @bursts + later.bursts,
+    turns: @turns + later.turns,
+    running: @running + later.running,
+    longest_burst: max(@longest_burst, later.longest_burst),
+    earliest_arrival: min(@earliest_arrival, later.earliest_arrival),
+    latest_arrival,
+    is_sorted: @is_sorted & later.is_sorted & (@latest_arrival <= later.earliest_arrival),
+    serial_time: @serial_time + later.serial_time,
+  }
+}
+
+pub type Block {
+  pub readonly settings: Settings,
+  pub readonly totals: Totals = Totals {},
+  words: List<u32> = [],
+  last_arrival: Time? = none,
+}
+
+pub fn Block.new(settings: Settings) -> Block { Block { settings } }
+
+// Refuses the same jobs as `Workload.add`. Returns the job's own totals.
+pub fn Block.add(edit self, arrival: Time, bursts: [Time]) -> ignorable Totals {
+  if bursts.size % 2 == 0 { fail Refusal.unpaired_bursts }
+
+  var length = 0, running = 0, turns = 0, longest_burst = 0
+  for at, burst in bursts {
+    if burst > max_time - length { fail Refusal.too_long }
+    length += burst
+    if at % 2 == 0 {
+      running += burst
+      turns += full_quanta(burst, @settings.quantum) + 1
+      longest_burst = max(longest_burst, burst)
+    }
+  }
+
+  switching = turns.checked_mul(@settings.switch_cost) else fail Refusal.too_long
+  if switching > max_time - length { fail Refusal.too_long }
+
+  job = Totals {
+    jobs: 1,
+    bursts: bursts.size / 2 + 1,
+    turns,
+    running,
+    longest_burst,
+    earliest_arrival: arrival,
+    latest_arrival: arrival,
+    serial_time: length + switching,
+  }
+
+  @totals = @totals.plus(job)
+  record.push_arrival(edit @words, arrival, @last_arrival)
+  for at, burst in bursts { record.push_burst(edit @words, burst, at == bursts.size - 1) }
+  record.push_slot(edit @words, arrival + length)
+  @last_arrival = arrival
+  job
+}
+
+pub data Packed {
+  settings: Settings,
+  totals: Totals = Totals {},
+  words: List<u32> = [],
+
+  // Where each block's records begin, and then where the last block's end.
+  block_bounds: List<Int> = [0],
+}
+
+pub fn Packed.append(edit self, block: Block) {
+  @totals = @totals.plus(block.totals)
+  @words.extend(block.words)
+  @block_bounds.push(@words.size)
+}
+
+pub fn Packed.block_count(self) -> Int { @block_bounds.size - 1 }
+
+pub fn pack(workload: Workload, block_jobs: Int) -> Packed {
+  settings = Settings { quantum: workload.quantum, switch_cost: workload.switch_cost }
+  var packed = Packed { settings }
+  {
+    for jobs in workload.jobs.chunks(block_jobs) {
+      var block = Block(settings)
+      for job in jobs { block.add(job.arrival, workload.bursts_of(job)) }
+      packed.append(block)
+    }
+  } catch _ {
+    panic("a workload's jobs were accepted once")
+  }
+
+  packed
+}
+
+// The workload that was packed, as the plain simulation takes it.
+pub fn Packed.unpack(self) -> Workload {
+  var workload = Workload(@settings.quantum, @settings.switch_cost)
+  var at = 0, arrival = 0, bursts = List<Time>()
+  while at < @words.size {
+    var number = record.arrival_at(@words, at, arrival)
+    arrival = number.value
+    bursts.clear()
+    while not number.is_last {
+      number = record.burst_at(@words, number.end)
+      bursts.push(number.value)
+    }
+
+    workload.add(arrival, bursts) catch _ { panic("the packed jobs were accepted once") }
+    at = number.end + record.slot_words
+  }
+
+  workload
+}
