@@ -1,0 +1,98 @@
+// Keeps the packed jobs that aren't ready to run, as calendar.stet does for the plain simulation.
+// Its methods take the jobs' records as `words`, and know a job by its current burst's position.
+import ./due_queue { Due, DueQueue, not_due }
+import ./record
+
+// Turns of a burst that weren't preemptions, since no other job was ready when they ended.
+pub data LoneTurns { burst: Int, turns: Int }
+
+// What a simulation finds, besides the waiting times that it leaves in the records.
+pub data Findings { end: Int = 0, longest_wait: Int = 0, lone_turns: List<LoneTurns> = [] }
+
+// Records that are in order of arrival are read this many at a time, so they stay in the cache.
+const arrivals_at_once = 128
+
+pub type Timeline {
+  // The time of the next arrival or return from input/output, or `not_due`'s if none is left.
+  pub readonly next_time: Int = 0,
+  arrivals: List<Due> = [],
+  next_arrival: Int = 0,  // an index into `arrivals`
+  unread: Int = 0,        // where the first record that hasn't been in `arrivals` begins
+  last_read_arrival: Int,
+  returns: DueQueue = DueQueue(),
+  findings: Findings = Findings {},
+}
+
+// `previous_arrival` is that of the record before these.
+pub fn Timeline.new(words: [u32], previous_arrival: Int, is_sorted: Bool) -> Timeline {
+  var timeline = Timeline { last_read_arrival: previous_arrival }
+  timeline.read_arrivals(words, if is_sorted { arrivals_at_once } else { words.size })
+  if not is_sorted { timeline.arrivals.sort_by_int(due => due.time) }
+  timeline.next_time = timeline.arrivals[0].time
+  timeline
+}
+
+// Ends the list with `not_due` if there are no more.
+simd fn Timeline.read_arrivals(edit self, words: [u32], count: Int) {
+  @arrivals.clear()
+  @next_arrival = 0
+  var at = @unread, time = @last_read_arrival
+  while at < words.size and @arrivals.size < count {
+    arrival = record.arrival_at(words, at, time)
+    time = arrival.value
+    @arrivals.push(Due { time, burst: arrival.end })
+    at = record.next_record(words, arrival.end)
+  }
+
+  if at == words.size { @arrivals.push(not_due) }
+  @unread = at
+  @last_read_arrival = time
+}
+
+pub inline fn Timeline.is_empty(self) -> Bool { @next_time == not_due.time }
+
+// Removes the job that becomes ready at `next_time`, and returns its burst.
+pub inline fn Timeline.take_next(edit self, words: [u32]) -> Int {
+  var due = @arrivals[@next_arrival]
+  if due.is_before(@returns.first()) {
+    @next_arrival += 1
+    if @next_arrival == @arrivals.size { @read_arrivals(words, arrivals_at_once) }
+  } else {
+    due = @returns.first()
+    @returns.drop_first()
+  }
+
+  @next_time = min(@arrivals[@next_arrival].time, @returns.first().time)
+  due.burst
+}
+
+// Takes back a job whose `burst` ended at `now`. It starts input/output, or has finished.
+pub inline fn Timeline.end_burst(edit self, edit words: [u32], burst: record.Number, now: Int) {
+  if burst.is_last {
+    waiting = now - record.slot_at(words, burst.end)
+    record.set_slot(edit words, burst.end, waiting)
+    @findings.longest_wait = max(@findings.longest_wait, waiting)
+    return
+  }
+
+  input_output = record.burst_at(words, burst.end)
+  due = Due { time: now + input_output.value, burst: input_output.end }
+  @returns.push(due)
+  @next_time = min(@next_time, due.time)
+}
+
+pub fn Timeline.add_lone_turns(edit self, burst: Int, turns: Int) {
+  if edit @findings.lone_turns.last() is some(last) and last.burst == burst {
+    last.turns += turns
+  } else {
+    @findings.lone_turns.push(LoneTurns { burst, turns })
+  }
+}
+
+// The last job finished at `end`. The lone turns are put in the order of the records.
+pub fn Timeline.finish(take self, end: Int) -> Findings {
+  var findings = take @findings
+  findings.end = end
+  findings.lone_turns.sort_by_int(lone => lone.burst)
+  findings
+}

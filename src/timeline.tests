@@ -1,0 +1,43 @@
+import ./packed
+import ./samples { workload_of }
+
+test "arrivals and returns come in order of time, and then in the file's order" {
+  workload = workload_of(4, 0, [(9, [1]), (0, [2, 7, 3]), (9, [4]), (5, [6])])
+  var words = packed.pack(workload, 3).words, timeline = Timeline(words, 0, false)
+  first = record.burst_at(words, timeline.take_next(words))
+  timeline.end_burst(edit words, first, 2)
+
+  var order = List<(Int, Int)>()
+  while not timeline.is_empty() {
+    time = timeline.next_time
+    order.push((time, record.burst_at(words, timeline.take_next(words)).value))
+  }
+
+  expect order == [(5, 6), (9, 1), (9, 3), (9, 4)]
+}
+
+test "sorted arrivals are all found, though they're read a few at a time" {
+  count = each(0, 1, arrivals_at_once, arrivals_at_once + 1, 3 * arrivals_at_once)
+  var workload = workload_of(4, 0, [])
+  for job in 0..count { workload.add(10 * job, [job]) }
+  words = packed.pack(workload, 100).words
+  var timeline = Timeline(words, 0, true)
+  for job in 0..count {
+    expect timeline.next_time == 10 * job
+    expect record.burst_at(words, timeline.take_next(words)).value == job
+  }
+
+  expect timeline.is_empty()
+}
+
+test "a finished job's slot has its waiting time, which leaves out its bursts" {
+  var words = packed.pack(workload_of(4, 0, [(10, [2, 7, 3])]), 1).words
+  var timeline = Timeline(words, 0, true)
+  for end in [13, 27] {
+    burst = record.burst_at(words, timeline.take_next(words))
+    timeline.end_burst(edit words, burst, end)
+  }
+
+  expect record.slot_at(words, words.size - record.slot_words) == 5
+  expect timeline.finish(27) == Findings { end: 27, longest_wait: 5 }
+}
