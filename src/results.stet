@@ -1,0 +1,59 @@
+// Works out each job's row and the processor's totals from packed jobs that have been simulated.
+// A simulation only has to note the waiting times and the lone turns, since the rest follows.
+import ./calendar { Outcome }
+import ./packed { Packed }
+import ./plain { Processor, Schedule }
+import ./record
+import ./timeline { Findings }
+import ./workload { full_quanta }
+
+pub data Results { jobs: Packed, findings: Findings }
+
+// The outcomes of one block's jobs.
+pub fn Results.outcomes(self, block: Int) -> List<Outcome> {
+  words = @jobs.words[..@jobs.block_bounds[block + 1]]
+  lone_turns = @findings.lone_turns
+  var at = @jobs.block_bounds[block], arrival = 0, outcomes = List<Outcome>()
+  var lone = lone_turns.partition_point(turns => turns.burst < at)
+  while at < words.size {
+    var number = record.arrival_at(words, at, arrival), length = 0, preemptions = 0
+    arrival = number.value
+    loop {
+      number = record.burst_at(words, number.end)
+      length += number.value
+      preemptions += full_quanta(number.value, @jobs.settings.quantum)
+      if number.is_last { break }
+
+      number = record.burst_at(words, number.end)
+      length += number.value
+    }
+
+    at = number.end + record.slot_words
+    while lone < lone_turns.size and lone_turns[lone].burst < at {
+      preemptions -= lone_turns[lone].turns
+      lone += 1
+    }
+
+    waiting = record.slot_at(words, number.end)
+    outcomes.push(Outcome { completion: arrival + length + waiting, waiting, preemptions })
+  }
+
+  outcomes
+}
+
+pub fn Results.processor(self) -> Processor {
+  totals = @jobs.totals
+  if totals.jobs == 0 { return Processor { now: 0 } }
+
+  // Every turn begins with a switch, except one that follows a lone turn.
+  switches = totals.turns - @findings.lone_turns.sum(lone => lone.turns)
+  switching = switches * @jobs.settings.switch_cost
+  idle = @findings.end - totals.earliest_arrival - totals.running - switching
+  Processor { now: @findings.end, running: totals.running, switching, idle }
+}
+
+pub fn Results.schedule(self) -> Schedule {
+  var outcomes = List<Outcome>()
+  for block in 0..@jobs.block_count() { outcomes.append(@outcomes(block)) }
+  Schedule { outcomes, processor: @processor() }
+}
