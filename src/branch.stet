@@ -1,0 +1,75 @@
+// Up to 63 consecutive leaves of the ready queue, with each one's first round to end a burst.
+import masks
+import ./leaf { capacity, least }
+import ./width { Width }
+
+// This leaves room for the start of the child after the last, which is the branch's size.
+pub const max_children = capacity - 1
+
+// A child that isn't in use is empty, and an empty child has the largest round.
+pub type Branch<R: Width> {
+  pub first_rounds: [R; capacity],
+  pub readonly starts: [u16; capacity],  // how many entries come before each child
+  pub readonly leaves: [u32; max_children],
+  pub readonly children: u32,
+}
+
+pub fn Branch.new() -> Branch<R> {
+  Branch {
+    first_rounds: [R.largest(); capacity],
+    starts: [0; capacity],
+    leaves: [0; max_children],
+    children: 0,
+  }
+}
+
+pub inline fn Branch.size(self) -> u16 { @starts[max_children] }
+
+pub inline fn Branch.first_round(self) -> R { least(@first_rounds) }
+
+pub inline fn Branch.child_size(self, child: Int) -> Int { @starts[child + 1] - @starts[child] }
+
+// The child that a new entry at position `at` goes in. At a boundary, that's the earlier one.
+pub inline fn Branch.child_for(self, at: u16) -> Int {
+  (masks.bitmask_x64(k => @starts[k] < at) >> 1).count_ones()
+}
+
+pub inline fn Branch.resize_child(edit self, child: Int, change: Int) {
+  last_kept = u16(child)
+  step = u16.wrap(change)
+  for k in 0..capacity {
+    @starts[k] = if u16(k) > last_kept { @starts[k] +% step } else { @starts[k] }
+  }
+}
+
+pub fn Branch.push(edit self, leaf: u32, size: Int, first_round: R) {
+  child = Int(@children)
+  @leaves[child] = leaf
+  @first_rounds[child] = first_round
+  @resize_child(child, size)
+  @children += 1
+}
+
+// Adds a child after `child`, which keeps only `kept` of its entries and gives the new one the
+// rest. The caller sets the first rounds of both.
+pub fn Branch.split_child(edit self, child: Int, kept: Int, leaf: u32) {
+  moved = @children - child - 1
+  @leaves.copy_items(child + 1, child + 2, moved)
+  @first_rounds.copy_items(child + 1, child + 2, moved)
+  @starts.copy_items(child + 1, child + 2, moved + 1)
+  @leaves[child + 1] = leaf
+  @starts[child + 1] = @starts[child] + u16(kept)
+  @children += 1
+}
+
+// A branch of the children that are wanted.
+pub fn Branch.filter(self, is_wanted: fn(Int) -> Bool) -> Branch<R> {
+  var kept = Branch<R>()
+  for child in 0..Int(@children) {
+    if is_wanted(child) {
+      kept.push(@leaves[child], @child_size(child), @first_rounds[child])
+    }
+  }
+
+  kept
+}
