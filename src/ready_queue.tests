@@ -1,0 +1,71 @@
+import random
+
+data Entry { burst: Int, quanta: Int }
+
+// A queue beside a plain list of the same entries, and a source of new ones.
+type Pair { queue: ReadyQueue<u16, u32>, list: List<Entry> = [], rng: random.Rng, bursts: Int = 0 }
+
+// Goes through a round in which a burst ends. `pushes` entries come at random moments.
+fn Pair.run_round(edit self, pushes: Int, most_quanta: Int) {
+  skipped = @list.map(entry => entry.quanta).min() else 0
+  if @list.size > 0 { expect @queue.full_rounds() == skipped }
+  @queue.advance(skipped)
+
+  var moments = List.filled_by(pushes, _ => @rng.below(@list.size + 1)).sorted().reversed()
+  var endings = List<Ending>(), taken = @queue.take_endings(edit endings)
+  var next = List<Entry>(), seen = 0, first_turn = 0, passed = 0
+  for turn in 0..=@list.size {
+    while moments.last() == turn {
+      moments.pop()
+      @bursts += 1
+      entry = Entry { burst: @bursts, quanta: @rng.below(most_quanta + 1) }
+      next.push(entry)
+      @queue.pass_and_push(replace(edit passed, 0), entry.burst, entry.quanta)
+    }
+
+    entry = @list.get(turn) else break
+    if entry.quanta > skipped {
+      next.push(Entry { ..entry, quanta: entry.quanta - skipped - 1 })
+      passed += 1
+      continue
+    }
+
+    ending = endings[seen]
+    expect seen < taken.count and (first_turn + ending.turn, ending.burst) == (turn, entry.burst)
+    @queue.pass_to(ending, replace(edit passed, 0))
+    seen += 1
+    if seen == taken.count and not taken.is_last_of_round {
+      taken = @queue.take_endings(edit endings)
+      (seen, first_turn) = (0, turn + 1)
+    }
+  }
+
+  expect seen == taken.count and @queue.size == next.size
+  @queue.advance(1)
+  @list = next
+}
+
+fn pair(seed: u64, most_quanta: Int) -> Pair {
+  Pair { queue: ReadyQueue(most_quanta, branches_at_once: 2), rng: random.new(seed) }
+}
+
+test "agrees with a plain list, through many rebasings" (seed: u64, pushes: u8) {
+  var both = pair(seed, 32_000)
+  for _ in 0..30 {
+    both.run_round(both.rng.below(1 + pushes % 16), [0, 3, 32_000][both.rng.below(3)])
+  }
+
+  while both.list.size > 0 { both.run_round(0, 0) }
+}
+
+test "agrees with a plain list as branches split and empty" {
+  most_quanta = each(0, 2, 20)
+  var both = pair(1, most_quanta), most_branches = 0
+  for round in 0..30 {
+    both.run_round(if round < 4 { 5000 } else { 3 }, most_quanta)
+    most_branches = max(most_branches, both.queue.order.size)
+  }
+
+  while both.list.size > 0 { both.run_round(0, 0) }
+  expect most_branches > 2 and both.queue.order.size == 1
+}
