@@ -1,16 +1,27 @@
 import random
 import ./calendar { Outcome }
-import ./samples { random_workload, workload_of }
+import ./plain { Processor }
+import ./samples { huge_workload, random_workload, workload_of }
 import ./workload { Time, max_time }
+
+fn simulate_by(method: Method, workload: Workload) -> Schedule {
+  run_by(method, packed.pack(workload, 7)).schedule()
+}
+
+fn expect_plain_schedule(workload: Workload) {
+  expected = plain.simulate(workload)
+  expect simulate(workload) == expected
+  for method in Method.all { expect simulate_by(method, workload) == expected }
+}
 
 test "matches the plain simulation" (seed: u64, job_count: u8) {
   workload = random_workload(seed, job_count % 50)
-  expect simulate(workload) == plain.simulate(workload)
+  expect_plain_schedule(workload)
 }
 
 test "matches the plain simulation with thousands of jobs in the queue" {
   workload = random_workload(each(u64(1), 2, 3), 2000)
-  expect simulate(workload) == plain.simulate(workload)
+  expect_plain_schedule(workload)
 }
 
 test "an arrival or a return at any moment of a batch is seen on time" {
@@ -19,7 +30,7 @@ test "an arrival or a return at any moment of a batch is seen on time" {
     for others in 0..3 {
       var workload = workload_of(3, switch_cost, [(time, [4]), (0, [1, time, 5])])
       for _ in 0..others { workload.add(0, [20]) }
-      expect simulate(workload) == plain.simulate(workload)
+      expect_plain_schedule(workload)
     }
   }
 }
@@ -58,4 +69,22 @@ test "huge workloads that are accepted finish, and their time adds up" (seed: u6
   expect start + processor.running + processor.switching + processor.idle == processor.now
   expect processor.now <= max_time
   expect schedule.outcomes.all(job => job.waiting >= 0 and job.completion <= processor.now)
+}
+
+// The plain simulation can't finish these, but the two batched ones share little.
+test "the list and the tree agree on huge workloads" (seed: u64) {
+  workload = huge_workload(seed)
+  expect simulate_by(:rounds_64, workload) == simulate_by(:short_bursts, workload)
+}
+
+test "bursts at the limits of each size of round" {
+  longest = each(1 << 15, (1 << 15) + 1, 1 << 31, (1 << 31) + 1, 1 << 40)
+  var rng = random.new(1), workload = Workload(1, 1)
+  for job in 0..60 {
+    workload.add(job * longest, [longest, rng.below(3 * longest), longest - rng.below(job + 1)])
+  }
+
+  jobs = packed.pack(workload, 7)
+  expect method_for(jobs) is not :short_bursts
+  expect run(jobs).schedule() == simulate_by(:short_bursts, workload)
 }

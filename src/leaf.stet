@@ -45,6 +45,10 @@ pub inline fn Leaf.prefetch(self) {
   @ranks.prefetch(0)
 }
 
+pub inline fn Leaf.first_burst(self) -> Int {
+  @bursts[masks.first_set_bit(masks.bitmask_x64(k => @ranks[k] == 0))].int()
+}
+
 // The leaf mustn't be full.
 pub inline fn Leaf.insert(edit self, at: Int, last_round: R, burst: P) {
   rank = i8(at)

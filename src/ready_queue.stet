@@ -93,7 +93,13 @@ pub inline fn ReadyQueue.full_rounds(self) -> Int {
   first.int() - @round
 }
 
-// Goes to the start of a later round. No burst may end before it.
+// The burst of the one entry in the queue.
+pub inline fn ReadyQueue.only_burst(self) -> Int {
+  parent = @branches.items[@order[0]]
+  @leaves.items[parent.leaves[parent.child_for(1)]].first_burst()
+}
+
+// Goes to the start of this round or a later one. No burst may end before it.
 pub inline fn ReadyQueue.advance(edit self, rounds: Int) {
   @round += rounds
   @cursor = Cursor {}
