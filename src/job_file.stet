@@ -1,5 +1,10 @@
-// Reads a file of jobs, a line at a time. README.md gives the format.
-import ./workload { Quantum, Time, Workload }
+// Reads a file of jobs. README.md gives the format. The settings are read a line at a time, and the
+// rest in pieces of whole lines, each of which can be parsed without those before it.
+import masks
+import ./digits
+import ./names { Names }
+import ./packed { Block, Packed, Settings, Totals }
+import ./workload { Quantum, Refusal, Time }
 
 pub table Problem | message: LogLine {
   bad_quantum     | "expected `quantum N`, with a whole number from 1 to 9e18"
@@ -13,24 +18,8 @@ pub table Problem | message: LogLine {
   too_long        | "the jobs up to here could run past time 9e18, so use a larger unit of time"
 }
 
-// The jobs' names, in one buffer, as there may be millions.
-pub type Names { bytes: List<u8> = [], ends: List<Size> = [] }
-
-pub fn Names.get(self, job: Size) -> [u8] {
-  @bytes[(if job == 0 { 0 } else { @ends[job - 1] })..@ends[job]]
-}
-
-pub data JobFile { workload: Workload, names: Names }
-
-pub type Parser {
-  quantum: Quantum? = none,
-  switch_cost: Time? = none,
-  workload: Workload? = none,  // It's made once both settings are known.
-  names: Names = Names {},
-  numbers: List<Time> = [],  // The current line's, kept to save an allocation for each job.
-}
-
-pub fn Parser.new() -> Parser { Parser {} }
+// There's no line if the problem is that the file ended.
+pub data Invalid { line: Int?, problem: Problem }
 
 fn parse_time(word: [u8]) -> Time? { Time.of(try word.parse_digits(10)) }
 
@@ -46,10 +35,30 @@ fn is_printable(name: [u8]) -> Bool {
   not text.chars.any(char => char.is_unsafe_to_print())
 }
 
-pub fn Parser.add_line(edit self, line_with_comment: [u8]) {
-  line = line_with_comment[..line_with_comment.find_or_end('#')]
-  var words = line.words()
-  name = words.next() else return
+fn without_comment(line: [u8]) -> [u8] { line[..line.find_or_end('#')] }
+
+// Checks the words of a job's line, and returns its numbers.
+fn parse_job(name: [u8], line: [u8]) -> List<Time> {
+  var words = line.words(), numbers = List<Time>()
+  _ = words.next()
+  while words.next() is some(word) { numbers.push(parse_time(word) else fail Problem.bad_time) }
+  if not is_printable(name) { fail Problem.bad_name }
+  numbers
+}
+
+// The start of a file, until both settings are known.
+pub type Header { quantum: Quantum? = none, switch_cost: Time? = none, lines: Int = 0 }
+
+pub fn Header.new() -> Header { Header {} }
+
+pub fn Header.is_complete(self) -> Bool { @quantum is not none and @switch_cost is not none }
+
+fn Header.missing_setting(self) -> Problem {
+  if @quantum is none { :no_quantum } else { :no_switch }
+}
+
+fn Header.add_setting(edit self, line: [u8]) {
+  name = line.words().first() else return
   if name == "quantum" {
     if @quantum is not none { fail Problem.repeated }
     @quantum =
@@ -58,37 +67,130 @@ pub fn Parser.add_line(edit self, line_with_comment: [u8]) {
     if @switch_cost is not none { fail Problem.repeated }
     @switch_cost = parse_setting(line) else fail Problem.bad_switch
   } else {
-    @numbers.clear()
-    while words.next() is some(word) { @numbers.push(parse_time(word) else fail Problem.bad_time) }
-    return @add_job(name)
-  }
-
-  if @quantum is some(quantum) and @switch_cost is some(switch_cost) {
-    @workload = Workload(quantum, switch_cost)
+    _ = parse_job(name, line)
+    fail @missing_setting()
   }
 }
 
-fn Parser.missing_setting(self) -> Problem {
-  if @quantum is none { :no_quantum } else { :no_switch }
+pub fn Header.add_line(edit self, line: [u8]) {
+  @lines += 1
+  @add_setting(without_comment(line)) catch problem { fail Invalid { line: @lines, problem } }
 }
 
-fn Parser.add_job(edit self, name: [u8]) {
-  if not is_printable(name) { fail Problem.bad_name }
-  edit workload = @workload else fail @missing_setting()
-  arrival = @numbers.first() else fail Problem.unpaired_bursts
-  workload.add(arrival, @numbers[1..]) catch refusal {
+// Each block of the jobs has its own names.
+pub data JobFile { jobs: Packed, names: List<Names> = [], lines: Int }
+
+// A file that has no jobs yet.
+pub fn Header.finish(self) -> JobFile {
+  (some(quantum), some(switch_cost)) = (@quantum, @switch_cost)
+    else fail Invalid { line: none, problem: @missing_setting() }
+
+  JobFile { jobs: Packed { settings: Settings { quantum, switch_cost } }, lines: @lines }
+}
+
+// A piece's text ends with this many line feeds that aren't part of it. They end its last line, and
+// let the parser read ahead.
+pub const padding = 64
+
+data Parsed { block: Block, names: Names = Names(), lines: Int = 0 }
+
+// Some whole lines, and their jobs unless they have a mistake.
+pub type Piece { text: List<u8>, parsed: Parsed? }
+
+// `text` has to end with the padding.
+pub fn Piece.new(take text: List<u8>, settings: Settings) -> Piece {
+  parsed: Parsed? = parse_lines(text, Block(settings), 0) catch _ { none }
+  Piece { text, parsed }
+}
+
+// Adds the piece that comes next in the file.
+pub fn JobFile.add(edit self, take piece: Piece) {
+  if take piece.parsed is some(parsed) and @jobs.totals.has_room_for(parsed.block.totals) {
+    @lines += parsed.lines
+    if parsed.block.totals.jobs > 0 {
+      @jobs.append(parsed.block) catch _ { panic("there's room for these jobs") }
+      @names.push(take parsed.names)
+    }
+
+    return
+  }
+
+  // The first mistake may be a job that's only too long with those of the earlier pieces.
+  _ = parse_lines(piece.text, Block(@jobs.settings, after: @jobs.totals), @lines)
+  panic("the piece has a mistake")
+}
+
+simd fn parse_lines(text: [u8], take block: Block, earlier_lines: Int) -> Parsed {
+  var parsed = Parsed { block }, at = 0, numbers: Numbers = [0; max_usual_numbers]
+  while at < text.size - padding {
+    parsed.lines += 1
+    {
+      if scan_usual_line(text, at, edit numbers) is some(line) {
+        add_job(edit parsed.block, numbers[..line.count])
+        parsed.names.add(text[at..], line.name_size, line.name_size)
+        at = line.end + 1
+      } else {
+        end = at + text[at..].find_or_end('\n')
+        parsed.add_any_line(without_comment(text[at..end]))
+        at = end + 1
+      }
+    } catch problem {
+      fail Invalid { line: earlier_lines + parsed.lines, problem }
+    }
+  }
+
+  parsed.names.finish()
+  parsed
+}
+
+inline fn add_job(edit block: Block, numbers: [Time]) {
+  arrival = numbers.first() else fail Problem.unpaired_bursts
+  block.add(arrival, numbers[1..]) catch refusal {
     match refusal {
       :unpaired_bursts => fail Problem.unpaired_bursts
       :too_long => fail Problem.too_long
     }
   }
-
-  @names.bytes.extend(name)
-  @names.ends.push(@names.bytes.size)
 }
 
-pub fn Parser.finish(take self) -> JobFile {
-  problem = @missing_setting()
-  workload = take @workload else fail problem
-  JobFile { workload, names: take @names }
+fn Parsed.add_any_line(edit self, line: [u8]) {
+  name = line.words().first() else return
+  if name == "quantum" or name == "switch" { fail Problem.repeated }
+  add_job(edit @block, parse_job(name, line))
+  @names.add(name + [0; names.row_bytes], name.size, names.char_count(name))
+}
+
+const max_usual_numbers = 64
+
+type Numbers = [Time; max_usual_numbers]
+
+// `end` is where its line feed is.
+data UsualLine { name_size: Int, count: Int, end: Int }
+
+// Reads a line that's an ASCII name and then some numbers, with only spaces and tabs between them.
+inline fn scan_usual_line(text: [u8], start: Int, edit numbers: Numbers) -> UsualLine? {
+  var at = start
+  loop {
+    row = text[at..at + 32]
+    size =
+      (~masks.bitmask_x32(k => (row[k] -% '!' <= '~' - '!') & (row[k] != '#'))).trailing_zeros()
+    at += size
+    if size < 32 { break }
+  }
+
+  name = text[start..at]
+  if name.is_empty() or name == "quantum" or name == "switch" { return none }
+
+  var count = 0
+  while text[at] == ' ' or text[at] == '\t' {
+    number = digits.read(text, at + 1)
+    at += 1 + number.count
+    if number.count == 0 { continue }
+    if count == max_usual_numbers { return none }
+    numbers[count] = number.value
+    count += 1
+  }
+
+  if text[at] == '\r' { at += 1 }
+  if text[at] == '\n' { UsualLine { name_size: name.size, count, end: at } } else { none }
 }

@@ -1,9 +1,49 @@
-import ./samples { random_workload, workload_of }
+import random
+import ./plain_parser
+import ./samples { any_time, random_workload, workload_of }
 
-fn parse(text: [u8]) -> JobFile {
-  var parser = Parser()
-  for line in text.split('\n') { parser.add_line(line) }
-  parser.finish()
+fn names_in(file: JobFile) -> List<List<u8>> {
+  var list = List<List<u8>>(), out = List.filled(1000, u8(0))
+  for block, block_names in file.names {
+    var reader = names.Reader()
+    for _ in file.jobs.first_jobs[block]..file.jobs.first_jobs[block + 1] {
+      size = reader.write_next(block_names, edit out)
+      list.push(copy out[..size])
+    }
+  }
+
+  list
+}
+
+fn parse_in_pieces(text: [u8], piece_lines: Int) -> plain_parser.Parsed {
+  lines = text.split_inclusive('\n')
+  var header = Header()
+  while header.lines < lines.size and not header.is_complete() {
+    header.add_line(lines[header.lines])
+  }
+
+  var file = header.finish()
+  for part in lines[header.lines..].chunks(piece_lines) {
+    file.add(Piece(concat(part) + ['\n'; padding], file.jobs.settings))
+  }
+
+  plain_parser.Parsed { workload: file.jobs.unpack(), names: names_in(file) }
+}
+
+// Also checks that the plain parser finds the same jobs, or the same mistake on the same line.
+fn parse(text: [u8], piece_lines: Int = 3) -> plain_parser.Parsed {
+  expected = plain_parser.parse(text) catch mistake {
+    _ = parse_in_pieces(text, piece_lines) catch found {
+      expect found == mistake
+      fail found.problem
+    }
+
+    panic("a mistake was accepted")
+  }
+
+  found = parse_in_pieces(text, piece_lines) catch _ { panic("a valid file was refused") }
+  expect found == expected
+  found
 }
 
 const settings = "quantum 4\nswitch 1\n"
@@ -11,7 +51,7 @@ const settings = "quantum 4\nswitch 1\n"
 test "comments, blank lines and spacing are ignored, and the settings go in either order" {
   file = parse("# a farm\nswitch 0\n\n quantum\t4 # ms\n  édit  3 5 2 1\nlink 0 9#last")
   expect file.workload == workload_of(4, 0, [(3, [5, 2, 1]), (0, [9])])
-  expect file.names.get(0) == "édit" and file.names.get(1) == "link"
+  expect file.names[0] == "édit" and file.names[1] == "link"
 }
 
 test "each setting is needed once, before any jobs" {
@@ -53,7 +93,7 @@ test "a workload that's written out reads back the same" (seed: u64, job_count: 
 
   file = parse(text)
   expect file.workload == workload
-  for at in 0..workload.jobs.size { expect file.names.get(at) == "job{at}" }
+  for at in 0..workload.jobs.size { expect file.names[at] == "job{at}" }
 }
 
 test "damaged input is read or refused, without a panic" (position: u16, new_byte: u8?) {
@@ -61,4 +101,35 @@ test "damaged input is read or refused, without a panic" (position: u16, new_byt
   index = Int(position) % input.size
   if new_byte is some(byte) { input[index] = byte } else { input.truncate(index) }
   _ = parse(input) catch _ { return }
+}
+
+test "any byte, anywhere in a line, is read as the plain parser does" {
+  line = each("switch1 12345678 9\n", "a 0 1\r\n")
+  for at in 0..line.size {
+    for byte in 0..256 {
+      _ = parse(concat([settings, line[..at], [u8(byte)], line[at + 1..]])) catch _ { continue }
+    }
+  }
+}
+
+fn any_line(edit rng: random.Rng) -> Text {
+  job_names = ["a", "build-12", "build-13", "édit", "quantum2", "n".repeat(31 + rng.below(35))]
+  var line = ["", "", "", " "][rng.below(4)] + job_names[rng.below(job_names.size)]
+  for _ in 0..[2, 2, 4, 6, 64, 66][rng.below(6)] {
+    line.add([" ", " ", " ", " ", "\t", "   ", " 00"][rng.below(7)])
+    line.add_int(any_time(edit rng) >> rng.below(64))
+  }
+
+  line + ["\n", "\n", "\n", "\r\n", " \n", "\n\n", " # 1\n"][rng.below(7)]
+}
+
+test "generated files are read as the plain parser does" (seed: u64, piece_lines: u8) {
+  var rng = random.new(seed), text = "quantum 1000\nswitch {rng.below(3000)}\n"
+  for _ in 0..20 { text.add(any_line(edit rng)) }
+  _ = parse(text, 1 + piece_lines % 20) catch :too_long { return }
+}
+
+test "a job that's too long with earlier pieces' jobs is found before a later mistake" {
+  text = "{settings}a 0 4000000000000000000\nb 0 1\nc 0 4000000000000000000\nd 0 x\n"
+  expect parse_in_pieces(text, each(1, 2, 4)) fails Invalid { line: 5, problem: :too_long }
 }

@@ -3,7 +3,8 @@ import cli
 import io
 import ./batched
 import ./benchmark
-import ./job_file { JobFile, Parser, Problem }
+import ./input
+import ./job_file { Invalid, JobFile }
 import ./plain
 import ./report
 
@@ -17,31 +18,31 @@ data Options {
 
 Options is cli.Cli { file as "FILE" }
 
-type Invalid { place: LogLine, problem: Problem }
+fn print_answer(options: Options, take file: JobFile) {
+  JobFile { jobs, names, .. } = take file
+  if options.time {
+    return io.write_stdout("{benchmark.compare(jobs.unpack())}\n")
+  }
 
-fn read_jobs(file: cli.FileOrDash) -> JobFile {
-  var parser = Parser(), line_number = 0
-  io.reader_or_stdin(file.path()).each_line(line => {
-    line_number += 1
-    parser.add_line(line) catch problem { fail Invalid { place: "line {line_number}", problem } }
-  })
+  first_jobs = copy jobs.first_jobs
+  schedule = if options.plain {
+    plain.simulate(jobs.unpack())
+  } else {
+    batched.run(jobs).schedule()
+  }
 
-  parser.finish() catch problem { fail Invalid { place: "end of file", problem } }
+  report.write_report(names, first_jobs, schedule, bytes => io.write_stdout(bytes))
 }
 
-fn print_answer(options: Options, jobs: JobFile) {
-  workload = jobs.workload
-  if options.time { return io.write_stdout("{benchmark.compare(workload)}\n") }
-
-  schedule = if options.plain { plain.simulate(workload) } else { batched.simulate(workload) }
-  report.write_report(jobs.names, schedule, bytes => io.write_stdout(bytes))
+fn place(invalid: Invalid) -> LogLine {
+  if invalid.line is some(line) { "line {line}" } else { "end of file" }
 }
 
 fn main() -> u8 {
   options = cli.read<Options>("rrbatch") catch e { return cli.report(e) }
-  jobs = read_jobs(options.file) catch e {
+  jobs = input.read_jobs(options.file.path()) catch e {
     return match e {
-      Invalid(invalid) => io.report(1, "rrbatch: {invalid.place}: {invalid.problem.message}")
+      Invalid(invalid) => io.report(1, "rrbatch: {place(invalid)}: {invalid.problem.message}")
       io.Error(reason) => io.report(2, "rrbatch: {reason}")
     }
   }

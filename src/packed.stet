@@ -20,10 +20,13 @@ pub data Totals {
   serial_time: Time = 0,
 }
 
-// The totals with some later jobs, which are refused if they could take the clock past `max_time`.
-pub inline fn Totals.plus(self, later: Totals) -> Totals {
-  latest_arrival = max(@latest_arrival, later.latest_arrival)
-  if later.serial_time > max_time - latest_arrival - @serial_time { fail Refusal.too_long }
+// Whether these jobs and some later ones can't take the clock past `max_time`.
+pub inline fn Totals.has_room_for(self, later: Totals) -> Bool {
+  later.serial_time <= max_time - max(@latest_arrival, later.latest_arrival) - @serial_time
+}
+
+inline fn Totals.plus(self, later: Totals) -> Totals {
+  if not @has_room_for(later) { fail Refusal.too_long }
 
   Totals {
     jobs: @jobs + later.jobs,
@@ -32,7 +35,7 @@ pub inline fn Totals.plus(self, later: Totals) -> Totals {
     running: @running + later.running,
     longest_burst: max(@longest_burst, later.longest_burst),
     earliest_arrival: min(@earliest_arrival, later.earliest_arrival),
-    latest_arrival,
+    latest_arrival: max(@latest_arrival, later.latest_arrival),
     is_sorted: @is_sorted & later.is_sorted & (@latest_arrival <= later.earliest_arrival),
     serial_time: @serial_time + later.serial_time,
   }
@@ -45,10 +48,13 @@ pub type Block {
   last_arrival: Time? = none,
 }
 
-pub fn Block.new(settings: Settings) -> Block { Block { settings } }
+// A block that starts with the totals of earlier jobs only serves to find the job that's too long.
+pub fn Block.new(settings: Settings, after: Totals = Totals {}) -> Block {
+  Block { settings, totals: after }
+}
 
-// Refuses the same jobs as `Workload.add`. Returns the job's own totals.
-pub fn Block.add(edit self, arrival: Time, bursts: [Time]) -> ignorable Totals {
+// Refuses the same jobs as `Workload.add`.
+pub inline fn Block.add(edit self, arrival: Time, bursts: [Time]) {
   if bursts.size % 2 == 0 { fail Refusal.unpaired_bursts }
 
   var length = 0, running = 0, turns = 0, longest_burst = 0
@@ -81,7 +87,6 @@ pub fn Block.add(edit self, arrival: Time, bursts: [Time]) -> ignorable Totals {
   for at, burst in bursts { record.push_burst(edit @words, burst, at == bursts.size - 1) }
   record.push_slot(edit @words, arrival + length)
   @last_arrival = arrival
-  job
 }
 
 pub data Packed {
@@ -91,12 +96,16 @@ pub data Packed {
 
   // Where each block's records begin, and then where the last block's end.
   block_bounds: List<Int> = [0],
+
+  // The same, counted in jobs.
+  first_jobs: List<Int> = [0],
 }
 
 pub fn Packed.append(edit self, block: Block) {
   @totals = @totals.plus(block.totals)
   @words.extend(block.words)
   @block_bounds.push(@words.size)
+  @first_jobs.push(@totals.jobs)
 }
 
 pub fn Packed.block_count(self) -> Int { @block_bounds.size - 1 }

@@ -1,13 +1,9 @@
 // Writes a schedule as a table with a row for each job, and then a summary.
-import ./job_file { Names }
+import ./names { Names, char_count }
 import ./plain { Schedule }
 
 // A longer name shifts its own row, so that it doesn't pad millions of others.
 const max_name_width = 40
-
-const chunk_bytes = 1 << 16
-
-fn char_count(name: [u8]) -> Int { name.count(byte => byte & 0xc0 != 0x80) }
 
 // Writes the number at the right of a column that's `width` wide, after two spaces.
 fn add_cell(edit out: List<u8>, number: Int, width: Int) {
@@ -22,11 +18,14 @@ fn add_cell(edit out: List<u8>, number: Int, width: Int) {
   }
 }
 
-fn write_table<E>(names: Names, schedule: Schedule, write: fn([u8]) fails E) {
+fn write_table<E>(blocks: [Names], first_jobs: [Int], schedule: Schedule, write: fn([u8]) fails E) {
   headings = ["completion", "waiting", "preemptions"]
   var name_width = "job".size, largest = [0; 3]
-  for at, job in schedule.outcomes {
-    name_width = max(name_width, min(char_count(names.get(at)), max_name_width))
+  for block in blocks {
+    name_width = max(name_width, min(block.longest, max_name_width))
+  }
+
+  for job in schedule.outcomes {
     for column, number in [job.completion, job.waiting, job.preemptions] {
       largest[column] = max(largest[column], number)
     }
@@ -39,22 +38,23 @@ fn write_table<E>(names: Names, schedule: Schedule, write: fn([u8]) fails E) {
   }
 
   out.push('\n')
-  for at, job in schedule.outcomes {
-    name = names.get(at)
-    out.extend(name)
-    out.grow_by(max(name_width - char_count(name), 0), ' ')
-    for column, number in [job.completion, job.waiting, job.preemptions] {
-      add_cell(edit out, number, widths[column])
-    }
-
-    out.push('\n')
-    if out.size >= chunk_bytes {
-      write(out)
-      out.clear()
-    }
-  }
-
   write(out)
+  for at, block in blocks {
+    var reader = names.Reader(), name = List.filled(block.most_bytes(2), u8(0))
+    out.clear()
+    for job in schedule.outcomes[first_jobs[at]..first_jobs[at + 1]] {
+      size = reader.write_next(block, edit name)
+      out.extend(name[..size])
+      out.grow_by(max(name_width - char_count(name[..size]), 0), ' ')
+      for column, number in [job.completion, job.waiting, job.preemptions] {
+        add_cell(edit out, number, widths[column])
+      }
+
+      out.push('\n')
+    }
+
+    write(out)
+  }
 }
 
 // Has at least four significant digits, however small the rate is.
@@ -88,8 +88,13 @@ fn summary(schedule: Schedule) -> Text {
 }
 
 // Passes the report to `write`, a piece at a time.
-pub fn write_report<E>(names: Names, schedule: Schedule, write: fn([u8]) fails E) {
-  write_table(names, schedule, write)
+pub fn write_report<E>(
+  blocks: [Names],
+  first_jobs: [Int],
+  schedule: Schedule,
+  write: fn([u8]) fails E,
+) {
+  write_table(blocks, first_jobs, schedule, write)
   write("\n{summary(schedule)}\n")
 }
 

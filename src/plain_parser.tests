@@ -1,0 +1,77 @@
+// The plain way to read a file of jobs, a line at a time. Tests compare job_file.stet with it.
+import ./job_file { Invalid, Problem }
+import ./workload { Quantum, Time, Workload }
+
+pub data Parsed { workload: Workload, names: List<List<u8>> }
+
+type Parser {
+  quantum: Quantum? = none,
+  switch_cost: Time? = none,
+  workload: Workload? = none,  // It's made once both settings are known.
+  names: List<List<u8>> = [],
+  numbers: List<Time> = [],
+}
+
+fn parse_time(word: [u8]) -> Time? { Time.of(try word.parse_digits(10)) }
+
+// The value on a setting's line, which has just two words.
+fn parse_setting(line: [u8]) -> Time? {
+  [_, value] = line.words().list() else return none
+  parse_time(value)
+}
+
+fn is_printable(name: [u8]) -> Bool {
+  if name.all(byte => byte is '!'..='~') { return true }
+  text = name.utf8() else return false
+  not text.chars.any(char => char.is_unsafe_to_print())
+}
+
+fn Parser.add_line(edit self, line_with_comment: [u8]) {
+  line = line_with_comment[..line_with_comment.find_or_end('#')]
+  var words = line.words()
+  name = words.next() else return
+  if name == "quantum" {
+    if @quantum is not none { fail Problem.repeated }
+    @quantum =
+      Quantum.of(parse_setting(line) else fail Problem.bad_quantum) else fail Problem.bad_quantum
+  } else if name == "switch" {
+    if @switch_cost is not none { fail Problem.repeated }
+    @switch_cost = parse_setting(line) else fail Problem.bad_switch
+  } else {
+    @numbers.clear()
+    while words.next() is some(word) { @numbers.push(parse_time(word) else fail Problem.bad_time) }
+    return @add_job(name)
+  }
+
+  if @quantum is some(quantum) and @switch_cost is some(switch_cost) {
+    @workload = Workload(quantum, switch_cost)
+  }
+}
+
+fn Parser.missing_setting(self) -> Problem {
+  if @quantum is none { :no_quantum } else { :no_switch }
+}
+
+fn Parser.add_job(edit self, name: [u8]) {
+  if not is_printable(name) { fail Problem.bad_name }
+  edit workload = @workload else fail @missing_setting()
+  arrival = @numbers.first() else fail Problem.unpaired_bursts
+  workload.add(arrival, @numbers[1..]) catch refusal {
+    match refusal {
+      :unpaired_bursts => fail Problem.unpaired_bursts
+      :too_long => fail Problem.too_long
+    }
+  }
+
+  @names.push(copy name)
+}
+
+pub fn parse(text: [u8]) -> Parsed {
+  var parser = Parser {}
+  for at, line in text.lines() {
+    parser.add_line(line) catch problem { fail Invalid { line: at + 1, problem } }
+  }
+
+  workload = parser.workload else fail Invalid { line: none, problem: parser.missing_setting() }
+  Parsed { workload, names: parser.names }
+}
