@@ -1,4 +1,5 @@
-// Reads the file of jobs, and cuts it into pieces of whole lines for job_file.stet to parse.
+// Reads the file of jobs, and cuts it into pieces of whole lines that are parsed on all cores.
+import cores
 import io
 import ./job_file { Header, JobFile, Piece, padding }
 
@@ -26,12 +27,79 @@ fn next_piece(edit reader: io.Reader, piece_bytes: Int) -> List<u8>? {
   text
 }
 
-// Reads standard input if there's no path.
-pub fn read_jobs(path: Path?, piece_bytes: Int = usual_piece_bytes) -> JobFile {
-  var reader = io.reader_or_stdin(path), file = read_settings(edit reader)
-  while next_piece(edit reader, piece_bytes) is some(text) {
-    file.add(Piece(text, file.jobs.settings))
+fn read_in_order(take input: io.Reader, piece_bytes: Int) -> JobFile {
+  var reader = input
+  start = read_settings(edit reader)
+  settings = start.jobs.settings
+  (jobs, _) = cores.fold_stream(
+    reader,
+    (edit source) => next_piece(edit source, piece_bytes),
+    :in_order,
+    start,
+    (take text) => Piece(text, settings),
+    JobFile.add,
+  )
+
+  jobs
+}
+
+// How far past its end a piece is read at first, to find the end of its last line.
+const usual_line_bytes = 256
+
+// Adds the file's bytes from `from` up to `to`.
+fn read_range(file: io.File, from: Int, to: Int, edit text: List<u8>) {
+  start = text.size
+  text.reserve(to - from + padding)
+  text.grow_by(to - from, 0)
+  if file.read_at(from, edit text[start..]) < to - from { fail file.error(:busy) }
+}
+
+// The lines that follow the line feeds from `from` up to `to`, and then the padding. Their text
+// begins at the position that's returned with it.
+fn lines_after(file: io.File, file_size: Int, from: Int, to: Int) -> (List<u8>, Int) {
+  var text = List<u8>()
+  read_range(file, from, min(to + usual_line_bytes, file_size), edit text)
+  first_feed = text[..to - from].find('\n') else return (List.filled(padding, '\n'), 0)
+
+  var end = to - from
+  loop {
+    end += text[end..].find_or_end('\n')
+    if end < text.size or from + end == file_size { break }
+    read_range(file, from + end, min(from + 2 * end, file_size), edit text)
   }
 
-  file
+  text.truncate(end + 1)
+  text.grow_by(padding, '\n')
+  (text, first_feed + 1)
+}
+
+// Each core reads its own pieces, since copying them is a good part of the work.
+fn read_side_by_side(file: io.File, piece_bytes: Int) -> JobFile {
+  var reader = file.reader(), start = read_settings(edit reader)
+  settings = start.jobs.settings
+  size = reader.size() else fail file.error(:busy)
+  start.jobs.words.reserve(size / 4)
+
+  // The first piece begins at the line feed that ends the settings.
+  first = reader.position() - 1
+  froms = List.filled_by((size - first).ceil_div(piece_bytes), piece => first + piece * piece_bytes)
+  cores.fold(froms, :in_order, start, from => {
+    (text, first_line) = lines_after(file, size, from, min(from + piece_bytes, size))
+    Piece(text, settings, first_line)
+  }, JobFile.add)
+}
+
+// Anything that's wrong with the path is reported when it's opened.
+fn is_large_file(path: Path, piece_bytes: Int) -> Bool {
+  stat = (io.stat(path) catch _ { none }) else return false
+  stat.kind is :file and stat.size > piece_bytes
+}
+
+// Reads standard input if there's no path.
+pub fn read_jobs(path: Path?, piece_bytes: Int = usual_piece_bytes) -> JobFile {
+  if path is some(name) and is_large_file(name, piece_bytes) {
+    return read_side_by_side(io.open(name), piece_bytes)
+  }
+
+  read_in_order(io.reader_or_stdin(path), piece_bytes)
 }

@@ -95,12 +95,12 @@ pub const padding = 64
 data Parsed { block: Block, names: Names = Names(), lines: Int = 0 }
 
 // Some whole lines, and their jobs unless they have a mistake.
-pub type Piece { text: List<u8>, parsed: Parsed? }
+pub type Piece { text: List<u8>, start: Int, parsed: Parsed? }
 
-// `text` has to end with the padding.
-pub fn Piece.new(take text: List<u8>, settings: Settings) -> Piece {
-  parsed: Parsed? = parse_lines(text, Block(settings), 0) catch _ { none }
-  Piece { text, parsed }
+// The lines begin at `start` in `text`, which has to end with the padding.
+pub fn Piece.new(take text: List<u8>, settings: Settings, start: Int = 0) -> Piece {
+  parsed: Parsed? = parse_lines(text[start..], Block(settings), 0) catch _ { none }
+  Piece { text, start, parsed }
 }
 
 // Adds the piece that comes next in the file.
@@ -116,7 +116,7 @@ pub fn JobFile.add(edit self, take piece: Piece) {
   }
 
   // The first mistake may be a job that's only too long with those of the earlier pieces.
-  _ = parse_lines(piece.text, Block(@jobs.settings, after: @jobs.totals), @lines)
+  _ = parse_lines(piece.text[piece.start..], Block(@jobs.settings, after: @jobs.totals), @lines)
   panic("the piece has a mistake")
 }
 
