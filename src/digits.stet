@@ -1,4 +1,4 @@
-// Reads decimal numbers eight digits at a time, with a digit in each byte of a u64. The
+// Reads and writes decimal numbers eight digits at a time, with a digit in each byte of a u64. The
 // first digit is in the lowest byte, and the arithmetic that wraps works on all the bytes at once.
 import hint
 
@@ -49,4 +49,47 @@ pub inline fn read(text: [u8], at: Int) -> Digits {
   third = window.load_le64(16) ^ zeros
   last = min(digit_count(third), 2)
   Digits { value: longer * powers_of_ten[last] + value_of(third, last), count: 16 + last }
+}
+
+const spaces: u64 = 0x2020_2020_2020_2020
+const group_limit: u64 = 100_000_000
+
+// The digits of a number below 10^8, with leading zeros. Each step halves the groups of digits,
+// and divides by multiplying.
+inline fn values_of(number: u64) -> u64 {
+  high = number / 10_000
+  fours = high | ((number -% high *% 10_000) <<% 32)
+  hundreds = ((fours *% 10_486) >> 20) & 0x0000_007f_0000_007f
+  pairs = hundreds | ((fours -% hundreds *% 100) <<% 16)
+  tens = ((pairs *% 103) >> 10) & 0x000f_000f_000f_000f
+  tens | ((pairs -% tens *% 10) <<% 8)
+}
+
+// The text of a group, which has spaces for leading zeros, up to the first byte set in `shown`.
+inline fn text_of(values: u64, shown: u64) -> u64 {
+  marked = values | shown
+  from_first = marked | (0 -% marked)  // Every bit is set from the lowest one up.
+  spaces | values | (from_first & 0x1010_1010_1010_1010)
+}
+
+// Fills `cell` with spaces and then the number, which has to fit.
+pub inline fn write(edit cell: [u8], number: Int) {
+  require 8 < cell.size <= 24
+
+  above_low = u64(number) / group_limit
+  low = values_of(u64(number) -% above_low *% group_limit)
+  if cell.size <= 16 {
+    middle = if above_low == 0 { spaces } else { text_of(values_of(above_low), 0) }
+    cell.store_le64(0, middle >> (8 * (16 - cell.size)))
+  } else {
+    high = above_low / group_limit
+    top = if high == 0 { spaces } else { text_of(values_of(high), 0) }
+    cell.store_le64(0, top >> (8 * (24 - cell.size)))
+    cell.store_le64(
+      cell.size - 16,
+      text_of(values_of(above_low -% high *% group_limit), u64(high > 0)),
+    )
+  }
+
+  cell.store_le64(cell.size - 8, text_of(low, (1 << 56) | u64(above_low > 0)))
 }

@@ -6,7 +6,7 @@ import ./benchmark
 import ./input
 import ./job_file { Invalid, JobFile }
 import ./plain
-import ./report
+import ./report { Overview }
 
 // Simulates round-robin scheduling. FILE, or - for standard input, has the lines `quantum N` and
 // `switch N`, and then a line `NAME ARRIVAL CPU [IO CPU]...` for each job.
@@ -18,20 +18,41 @@ data Options {
 
 Options is cli.Cli { file as "FILE" }
 
+fn print_plain(file: JobFile) {
+  schedule = plain.simulate(file.jobs.unpack())
+  overview = Overview {
+    jobs: schedule.outcomes.size,
+    processor: schedule.processor,
+    longest_wait: schedule.outcomes.max_by(job => job.waiting)?.waiting else 0,
+    turns: file.jobs.totals.turns,
+  }
+
+  firsts = file.jobs.first_jobs
+  report.print(
+    file.names,
+    overview,
+    block => copy schedule.outcomes[firsts[block]..firsts[block + 1]],
+  )
+}
+
+fn print_batched(take file: JobFile) {
+  results = batched.run(take file.jobs)
+  overview = Overview {
+    jobs: results.jobs.totals.jobs,
+    processor: results.processor(),
+    longest_wait: results.findings.longest_wait,
+    turns: results.jobs.totals.turns,
+  }
+
+  report.print(file.names, overview, block => results.outcomes(block))
+}
+
 fn print_answer(options: Options, take file: JobFile) {
-  JobFile { jobs, names, .. } = take file
   if options.time {
-    return io.write_stdout("{benchmark.compare(jobs.unpack())}\n")
+    return io.write_stdout("{benchmark.compare(file.jobs.unpack())}\n")
   }
 
-  first_jobs = copy jobs.first_jobs
-  schedule = if options.plain {
-    plain.simulate(jobs.unpack())
-  } else {
-    batched.run(jobs).schedule()
-  }
-
-  report.write_report(names, first_jobs, schedule, bytes => io.write_stdout(bytes))
+  if options.plain { print_plain(file) } else { print_batched(file) }
 }
 
 fn place(invalid: Invalid) -> LogLine {

@@ -108,3 +108,17 @@ test "--time has a row for each simulation, and none for the jobs" with scenario
     }
   })
 }
+
+test "every column grows to fit the largest numbers" with scenarios {
+  input = "quantum 1\nswitch 0\na 0 2000000000000000000\nb 0 2000000000000000000\nc 0 1\n"
+  expected = [
+    "job           completion              waiting          preemptions",
+    "a    4000000000000000000  2000000000000000000  1999999999999999999",
+    "b    4000000000000000001  2000000000000000001  1999999999999999999",
+    "c                      3                    2                    0",
+  ]
+
+  with_tool(() => {
+    expect run_command("-", input: input).stdout.lines()[..4] == expected
+  })
+}

@@ -1,60 +1,61 @@
-// Writes a schedule as a table with a row for each job, and then a summary.
+// Prints a schedule as a table with a row for each job, and then a summary.
+import cores
+import io
+import ./calendar { Outcome }
+import ./digits
 import ./names { Names, char_count }
-import ./plain { Schedule }
+import ./plain { Processor }
 
 // A longer name shifts its own row, so that it doesn't pad millions of others.
 const max_name_width = 40
 
-// Writes the number at the right of a column that's `width` wide, after two spaces.
-fn add_cell(edit out: List<u8>, number: Int, width: Int) {
-  end = out.size + 2 + width
-  out.grow_to(end, ' ')
-  var at = end, rest = u64(number)
-  loop {
-    at -= 1
-    out[at] = '0' + u8(rest % 10)
-    rest /= 10
-    if rest == 0 { break }
+const headings = ["completion", "waiting", "preemptions"]
+
+// What the report needs to know before it prints a row.
+pub data Overview { jobs: Size, processor: Processor, longest_wait: Int, turns: Int }
+
+// The columns' widths. A number's includes the two spaces before it.
+data Layout { name: Int, cells: [Int; 3] }
+
+fn layout_for(blocks: [Names], largest: [Int; 3]) -> Layout {
+  var layout = Layout { name: "job".size, cells: [0; 3] }
+  for block in blocks {
+    layout.name = max(layout.name, min(block.longest, max_name_width))
   }
+
+  for column, heading in headings {
+    layout.cells[column] = 2 + max(heading.size, "{largest[column]}".size)
+  }
+
+  layout
 }
 
-fn write_table<E>(blocks: [Names], first_jobs: [Int], schedule: Schedule, write: fn([u8]) fails E) {
-  headings = ["completion", "waiting", "preemptions"]
-  var name_width = "job".size, largest = [0; 3]
-  for block in blocks {
-    name_width = max(name_width, min(block.longest, max_name_width))
+fn Layout.heading(self) -> Text {
+  var line = "job".pad_end(@name)
+  for column, heading in headings { line.add(heading.pad_start(@cells[column])) }
+  line + "\n"
+}
+
+simd fn Layout.rows(self, block: Names, outcomes: [Outcome]) -> List<u8> {
+  after_name = @cells.sum() + 1
+  room = block.most_bytes(outcomes.size) + outcomes.size * (@name + after_name) + max_name_width
+  var out = List.filled(room, u8(0)), reader = names.Reader(), at = 0
+  for job in outcomes {
+    size = reader.write_next(block, edit out[at..])
+    chars = if block.is_ascii { size } else { char_count(out[at..at + size]) }
+    out[at + size..at + size + max_name_width].copy_from([' '; max_name_width])
+    at += size + max(@name - chars, 0)
+    edit row = out[at..at + after_name]
+    waiting_end = @cells[0] + @cells[1]
+    digits.write(edit row[..@cells[0]], job.completion)
+    digits.write(edit row[@cells[0]..waiting_end], job.waiting)
+    digits.write(edit row[waiting_end..after_name - 1], job.preemptions)
+    row[after_name - 1] = '\n'
+    at += after_name
   }
 
-  for job in schedule.outcomes {
-    for column, number in [job.completion, job.waiting, job.preemptions] {
-      largest[column] = max(largest[column], number)
-    }
-  }
-
-  var widths = [0; 3], out = "job".pad_end(name_width).into_bytes()
-  for column, heading in headings {
-    widths[column] = max(heading.size, "{largest[column]}".size)
-    out.extend(heading.pad_start(2 + widths[column]))
-  }
-
-  out.push('\n')
-  write(out)
-  for at, block in blocks {
-    var reader = names.Reader(), name = List.filled(block.most_bytes(2), u8(0))
-    out.clear()
-    for job in schedule.outcomes[first_jobs[at]..first_jobs[at + 1]] {
-      size = reader.write_next(block, edit name)
-      out.extend(name[..size])
-      out.grow_by(max(name_width - char_count(name[..size]), 0), ' ')
-      for column, number in [job.completion, job.waiting, job.preemptions] {
-        add_cell(edit out, number, widths[column])
-      }
-
-      out.push('\n')
-    }
-
-    write(out)
-  }
+  out.truncate(at)
+  out
 }
 
 // Has at least four significant digits, however small the rate is.
@@ -74,28 +75,44 @@ fn with_share(time: Int, elapsed: Int) -> Text {
   if elapsed == 0 { "{time}" } else { "{time} ({(100.0 * F64(time) / F64(elapsed)).to_fixed(1)}%)" }
 }
 
-fn summary(schedule: Schedule) -> Text {
-  processor = schedule.processor
+fn summary(jobs: Size, processor: Processor) -> Text {
   elapsed = processor.running + processor.switching + processor.idle
   """
-    jobs        {schedule.outcomes.size}
+    jobs        {jobs}
     elapsed     {elapsed} (from {processor.now - elapsed} to {processor.now})
     running     {with_share(processor.running, elapsed)}
     switching   {with_share(processor.switching, elapsed)}
     idle        {with_share(processor.idle, elapsed)}
-    throughput  {throughput(schedule.outcomes.size, elapsed)}
+    throughput  {throughput(jobs, elapsed)}
     """
 }
 
-// Passes the report to `write`, a piece at a time.
-pub fn write_report<E>(
+// `outcomes_of` gives the outcomes of a block's jobs. The blocks are laid out on all cores.
+pub fn print(
   blocks: [Names],
-  first_jobs: [Int],
-  schedule: Schedule,
-  write: fn([u8]) fails E,
+  overview: Overview,
+  outcomes_of: concurrent fn(Int) -> List<Outcome>,
 ) {
-  write_table(blocks, first_jobs, schedule, write)
-  write("\n{summary(schedule)}\n")
+  numbers = List.filled_by(blocks.size, block => block)
+
+  // No job has more preemptions than there are turns, so that heading is usually wide enough.
+  var most_preemptions = 0
+  if "{overview.turns}".size > headings[2].size {
+    most = cores.map(numbers, block => outcomes_of(block).map(job => job.preemptions).max() else 0)
+    most_preemptions = most.max() else 0
+  }
+
+  layout = layout_for(blocks, [overview.processor.now, overview.longest_wait, most_preemptions])
+  io.write_stdout(layout.heading())
+  _ = cores.fold(
+    numbers,
+    :in_order,
+    0,
+    block => layout.rows(blocks[block], outcomes_of(block)),
+    (edit _, take rows) => io.write_stdout(rows),
+  )
+
+  io.write_stdout("\n{summary(overview.jobs, overview.processor)}\n")
 }
 
 expect throughput(3, 40) == "0.07500 jobs per unit of time"
