@@ -1,5 +1,6 @@
 // Round-robin scheduling that advances whole rounds at once. This chooses how to simulate a
 // workload, which only changes how long that takes.
+import parallel
 import ./long_bursts
 import ./packed { Packed, Settings, Totals }
 import ./plain { Schedule }
@@ -26,19 +27,34 @@ fn method_for(jobs: Packed) -> Method {
   if most_quanta(jobs) >= 1 << 15 { :rounds_32 } else { :rounds_16 }
 }
 
-fn run_by(method: Method, take packed_jobs: Packed) -> Results {
-  var jobs = packed_jobs
-  settings = jobs.settings
-  quanta = most_quanta(jobs)
-  start = Timeline(jobs.words, 0, jobs.totals.is_sorted)
-  edit words = jobs.words
-  findings = match method {
+fn simulate_stretch(
+  method: Method,
+  settings: Settings,
+  quanta: Int,
+  edit words: [u32],
+  take start: Timeline,
+) -> Findings {
+  match method {
     :short_bursts => short_bursts.simulate(settings, edit words, start)
     :rounds_16 => long_bursts.simulate(settings, edit words, start, ReadyQueue<u16, u32>(quanta))
     :rounds_32 => long_bursts.simulate(settings, edit words, start, ReadyQueue<u32, u32>(quanta))
     :rounds_64 => long_bursts.simulate(settings, edit words, start, ReadyQueue<Int, Int>(quanta))
   }
+}
 
+// The stretches between times when the processor is sure to be idle are simulated on all cores.
+fn run_by(method: Method, take packed_jobs: Packed) -> Results {
+  var jobs = packed_jobs
+  (settings, is_sorted, quanta) = (jobs.settings, jobs.totals.is_sorted, most_quanta(jobs))
+  starts = jobs.stretch_starts()
+  bounds = starts.map(start => start.at) + [jobs.words.size]
+  stretches = parallel.map_parts(edit jobs.words, bounds, (stretch, edit words) => {
+    start = Timeline(words, starts[stretch].previous_arrival, is_sorted)
+    simulate_stretch(method, settings, quanta, edit words, start)
+  })
+
+  var findings = Findings {}
+  for stretch, found in take stretches { findings.append(found, bounds[stretch]) }
   Results { jobs, findings }
 }
 

@@ -1,7 +1,7 @@
 import random
 import ./calendar { Outcome }
 import ./plain { Processor }
-import ./samples { huge_workload, random_workload, workload_of }
+import ./samples { huge_workload, random_workload, sorted_workload, workload_of }
 import ./workload { Time, max_time }
 
 fn simulate_by(method: Method, workload: Workload) -> Schedule {
@@ -22,6 +22,20 @@ test "matches the plain simulation" (seed: u64, job_count: u8) {
 test "matches the plain simulation with thousands of jobs in the queue" {
   workload = random_workload(each(u64(1), 2, 3), 2000)
   expect_plain_schedule(workload)
+}
+
+test "matches the plain simulation when it's cut into stretches" (seed: u64, job_count: u8) {
+  expect_plain_schedule(sorted_workload(seed, job_count % 50))
+}
+
+test "a stretch only starts once the earlier jobs are sure to have finished" {
+  switch_cost = each(0, 1)
+  for arrival in 0..20 {
+    workload = workload_of(3, switch_cost, [(0, [4, 5, 0]), (arrival, [2]), (arrival, [0])])
+    jobs = packed.pack(workload, 1)
+    expect jobs.stretch_starts().size == if arrival > 9 + 3 * switch_cost { 2 } else { 1 }
+    expect run(jobs).schedule() == plain.simulate(workload)
+  }
 }
 
 test "an arrival or a return at any moment of a batch is seen on time" {

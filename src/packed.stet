@@ -41,11 +41,19 @@ inline fn Totals.plus(self, later: Totals) -> Totals {
   }
 }
 
+// The start of a record, and the arrival time in the one before.
+//
+// A job's lead is its arrival time less the serial time of all the jobs before it. If no earlier
+// job's lead is as great, then the earlier jobs have all finished when it arrives, since until they
+// do, one of them is always using up serial time. So in sorted jobs, a simulation can start there.
+pub data Start { at: Int = 0, previous_arrival: Int = 0, lead: Int = Int.min_value() }
+
 pub type Block {
   pub readonly settings: Settings,
   pub readonly totals: Totals = Totals {},
   words: List<u32> = [],
   last_arrival: Time? = none,
+  greatest_lead: Start = Start {},  // counted within the block
 }
 
 // A block that starts with the totals of earlier jobs only serves to find the job that's too long.
@@ -82,7 +90,12 @@ pub inline fn Block.add(edit self, arrival: Time, bursts: [Time]) {
     serial_time: length + switching,
   }
 
+  lead = arrival - @totals.serial_time
   @totals = @totals.plus(job)
+  if lead > @greatest_lead.lead {
+    @greatest_lead = Start { at: @words.size, previous_arrival: @last_arrival else 0, lead }
+  }
+
   record.push_arrival(edit @words, arrival, @last_arrival)
   for at, burst in bursts { record.push_burst(edit @words, burst, at == bursts.size - 1) }
   record.push_slot(edit @words, arrival + length)
@@ -99,16 +112,33 @@ pub data Packed {
 
   // The same, counted in jobs.
   first_jobs: List<Int> = [0],
+
+  // In each block, the last job that has a greater lead than all before it, if there's one.
+  leaders: List<Start> = [],
 }
 
 pub fn Packed.append(edit self, block: Block) {
+  require block.totals.jobs > 0
+
+  earlier_time = @totals.serial_time
   @totals = @totals.plus(block.totals)
+  leader = block.greatest_lead
+  lead = leader.lead - earlier_time
+  if lead > (@leaders.last()?.lead else Int.min_value()) {
+    @leaders.push(Start { ..leader, at: @words.size + leader.at, lead })
+  }
+
   @words.extend(block.words)
   @block_bounds.push(@words.size)
   @first_jobs.push(@totals.jobs)
 }
 
 pub fn Packed.block_count(self) -> Int { @block_bounds.size - 1 }
+
+// Where the records divide into stretches of time that don't affect each other.
+pub fn Packed.stretch_starts(self) -> List<Start> {
+  if @totals.is_sorted { [Start {}] + @leaders.filter(leader => leader.at > 0) } else { [Start {}] }
+}
 
 pub fn pack(workload: Workload, block_jobs: Int) -> Packed {
   settings = Settings { quantum: workload.quantum, switch_cost: workload.switch_cost }

@@ -41,3 +41,17 @@ pub fn huge_workload(seed: u64) -> Workload {
 
   workload
 }
+
+// Jobs in order of arrival, at about the rate at which they can be served.
+pub fn sorted_workload(seed: u64, job_count: Size) -> Workload {
+  var rng = random.new(seed), arrival = 0
+  shuffled = random_workload(seed, job_count)
+  var workload = Workload(shuffled.quantum, shuffled.switch_cost)
+  longest_gap = 1 + rng.below(6 * shuffled.bursts.sum() / (1 + job_count) + 1)
+  for job in shuffled.jobs {
+    arrival += rng.below(longest_gap)
+    workload.add(arrival, shuffled.bursts_of(job))
+  }
+
+  workload
+}

@@ -9,6 +9,15 @@ pub data LoneTurns { burst: Int, turns: Int }
 // What a simulation finds, besides the waiting times that it leaves in the records.
 pub data Findings { end: Int = 0, longest_wait: Int = 0, lone_turns: List<LoneTurns> = [] }
 
+// Adds the findings of a later stretch, whose positions are counted from `start`.
+pub fn Findings.append(edit self, later: Findings, start: Int) {
+  @end = later.end
+  @longest_wait = max(@longest_wait, later.longest_wait)
+  for lone in later.lone_turns {
+    @lone_turns.push(LoneTurns { ..lone, burst: start + lone.burst })
+  }
+}
+
 // Records that are in order of arrival are read this many at a time, so they stay in the cache.
 const arrivals_at_once = 128
 
