@@ -23,6 +23,13 @@ pub fn Branch.new() -> Branch<R> {
   }
 }
 
+pub inline fn Branch.prefetch(self) {
+  @first_rounds.prefetch(0)
+  @first_rounds.prefetch(capacity / 2)
+  @starts.prefetch(0)
+  @starts.prefetch(capacity / 2)
+}
+
 pub inline fn Branch.size(self) -> u16 { @starts[max_children] }
 
 pub inline fn Branch.first_round(self) -> R { least(@first_rounds) }
@@ -39,6 +46,21 @@ pub inline fn Branch.resize_child(edit self, child: Int, change: Int) {
   step = u16.wrap(change)
   for k in 0..capacity {
     @starts[k] = if u16(k) > last_kept { @starts[k] +% step } else { @starts[k] }
+  }
+}
+
+// This and the next write the whole row, since reading it just after a narrower write would stall.
+pub inline fn Branch.set_first_round(edit self, child: Int, round: R) {
+  changed = u16(child)
+  for k in 0..capacity {
+    @first_rounds[k] = if u16(k) == changed { round } else { @first_rounds[k] }
+  }
+}
+
+pub inline fn Branch.lower_first_round(edit self, child: Int, round: R) {
+  changed = u16(child)
+  for k in 0..capacity {
+    @first_rounds[k] = min(@first_rounds[k], if u16(k) == changed { round } else { R.largest() })
   }
 }
 

@@ -45,6 +45,11 @@ pub inline fn Leaf.prefetch(self) {
   @ranks.prefetch(0)
 }
 
+pub inline fn Leaf.prefetch_ranks(self) { @ranks.prefetch(0) }
+
+// A slot's burst can still be read after `take_ending`, until the next `insert`.
+pub inline fn Leaf.burst(self, slot: Int) -> Int { @bursts[slot].int() }
+
 pub inline fn Leaf.first_burst(self) -> Int {
   @bursts[masks.first_set_bit(masks.bitmask_x64(k => @ranks[k] == 0))].int()
 }
@@ -53,6 +58,10 @@ pub inline fn Leaf.first_burst(self) -> Int {
 pub inline fn Leaf.insert(edit self, at: Int, last_round: R, burst: P) {
   rank = i8(at)
   slot = masks.first_set_bit(masks.bitmask_x64(k => @ranks[k] < 0))
+
+  // Writes miss the cache one at a time, unless they're announced.
+  @last_rounds.prefetch(slot)
+  @bursts.prefetch(slot)
   @last_rounds[slot] = last_round
   @bursts[slot] = burst
   for k in 0..capacity {
@@ -61,7 +70,7 @@ pub inline fn Leaf.insert(edit self, at: Int, last_round: R, burst: P) {
 }
 
 // Removes the entries that end in `round`, and returns how many there were. In no set order, each
-// is passed to `visit` with its place among those that end, its rank in the leaf, and its burst.
+// is passed to `visit` with its place among those that end, its rank in the leaf, and its slot.
 pub inline fn Leaf.take_ending(edit self, round: R, visit: fn(Int, Int, Int)) -> Int {
   ending = masks.bitmask_x64(k => @last_rounds[k] == round)
   var ranks = @ranks, unvisited = ending
@@ -70,7 +79,8 @@ pub inline fn Leaf.take_ending(edit self, round: R, visit: fn(Int, Int, Int)) ->
     unvisited = masks.clear_first_set_bit(unvisited)
     rank = @ranks[slot]
     earlier = ending & masks.bitmask_x64(k => @ranks[k] < rank)
-    visit(earlier.count_ones(), rank, @bursts[slot].int())
+    @bursts.prefetch(slot)
+    visit(earlier.count_ones(), rank, slot)
     for k in 0..capacity {
       ranks[k] = if @ranks[k] == rank {
         free

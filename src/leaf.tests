@@ -18,8 +18,9 @@ fn expect_ending_taken(edit leaf: Leaf<u16, u32>, edit list: List<Entry>) {
     if entry.last_round == round { expected.push((expected.size, rank, entry.burst)) }
   }
 
-  count = leaf.take_ending(round, (place, rank, burst) => visited.push((place, rank, burst)))
-  expect count == expected.size and visited.sorted() == expected
+  count = leaf.take_ending(round, (place, rank, slot) => visited.push((place, rank, slot)))
+  expect count == expected.size
+  expect visited.sorted().map(((place, rank, slot)) => (place, rank, leaf.burst(slot))) == expected
   list.retain(entry => entry.last_round != round)
 }
 

@@ -9,30 +9,26 @@ import ./width { Width }
 import ./workload { full_quanta }
 
 // How many endings ahead a job's record is loaded into the cache.
-const lookahead = 12
+const lookahead = 16
 
-// Queues the jobs that are due by `end`. From `now`, `turns` whole turns come first, which take
-// `period` each, and a job goes behind those that end before it's due. Returns how many of the
-// turns the cursor has yet to pass.
+// Queues the jobs that are due by `end`. At `now`, `passed` of the jobs that stay in the queue have
+// had their turn, and `turns` more come next. A job goes behind those that end before it's due.
 inline fn admit_due<R: Width, P: Width>(
   edit queue: ReadyQueue<R, P>,
   edit timeline: Timeline,
   words: [u32],
   settings: Settings,
   now: Int,
+  passed: Int,
   turns: Int,
   end: Int,
-) -> Int {
-  var passed = 0
+) {
   while timeline.next_time <= end {
     ended = min(turns, max(timeline.next_time - now - 1, 0) / period(settings))
     burst = timeline.take_next(words)
     quanta = full_quanta(record.burst_at(words, burst).value, settings.quantum)
-    queue.pass_and_push(ended - passed, burst, quanta)
-    passed = ended
+    queue.push_back(passed + ended, burst, quanta)
   }
-
-  turns - passed
 }
 
 // The length of a whole turn. If that's too large for an Int, no accepted workload has such a turn.
@@ -51,7 +47,7 @@ pub simd fn simulate<R: Width, P: Width>(
     if queue.size == 0 {
       if timeline.is_empty() { break }
       now = max(now, timeline.next_time)
-      _ = admit_due(edit queue, edit timeline, words, settings, now, 0, now)
+      admit_due(edit queue, edit timeline, words, settings, now, 0, 0, now)
       queue.advance(1)
     }
 
@@ -68,29 +64,23 @@ pub simd fn simulate<R: Width, P: Width>(
 
     // This round has an event in it.
     size = queue.size
-    var turns_left = size, ended = 0
-    loop {
-      taken = queue.take_endings(edit endings)
-      for ending in endings[..min(lookahead, taken.count)] { words.prefetch(ending.burst) }
+    ended = queue.take_endings(edit endings)
+    for ending in endings[..min(lookahead, ended)] { record.prefetch(words, ending.burst) }
 
-      var next_turn = 0
-      for at, ending in endings[..taken.count] {
-        if at + lookahead < taken.count { words.prefetch(endings[at + lookahead].burst) }
-        turns = ending.turn - next_turn
-        next_turn = ending.turn + 1
-        burst = record.burst_at(words, ending.burst)
-        last_slice = burst.value - full_quanta(burst.value, settings.quantum) * settings.quantum
-        end = now + turns * period(settings) + settings.switch_cost + last_slice
-        unpassed = admit_due(edit queue, edit timeline, words, settings, now, turns, end)
-        queue.pass_to(ending, unpassed)
-        now = end
-        timeline.end_burst(edit words, burst, now)
-      }
-
-      turns_left -= next_turn
-      ended += taken.count
-      if taken.is_last_of_round { break }
+    var next_turn = 0
+    for at, ending in endings[..ended] {
+      if at + lookahead < ended { record.prefetch(words, endings[at + lookahead].burst) }
+      turns = ending.turn - next_turn
+      burst = record.burst_at(words, ending.burst)
+      last_slice = burst.value - full_quanta(burst.value, settings.quantum) * settings.quantum
+      end = now + turns * period(settings) + settings.switch_cost + last_slice
+      admit_due(edit queue, edit timeline, words, settings, now, next_turn - at, turns, end)
+      next_turn = ending.turn + 1
+      now = end
+      timeline.end_burst(edit words, burst, now)
     }
+
+    turns_left = size - next_turn
 
     // If all but the round's last job have left, it may be alone, so its turn starts a batch.
     if queue.size == 1 and turns_left == 1 and ended > 0 {
@@ -99,7 +89,7 @@ pub simd fn simulate<R: Width, P: Width>(
     }
 
     end = now + turns_left * period(settings)
-    _ = admit_due(edit queue, edit timeline, words, settings, now, turns_left, end)
+    admit_due(edit queue, edit timeline, words, settings, now, next_turn - ended, turns_left, end)
     now = end
     queue.advance(1)
   }

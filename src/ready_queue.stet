@@ -1,50 +1,60 @@
 // A ready queue that can go through any number of turns in one step.
 //
-// Its entries stay where they are, in a row, and a cursor goes along them once in each round. An
-// entry doesn't store what it has left, but the round in which its burst ends. So adding to `round`
-// takes that many quanta from every entry at once.
+// Its entries stay where they are, in a row, and have their turns from left to right in each round.
+// An entry doesn't store what it has left, but the round in which its burst ends. So adding to
+// `round` takes that many quanta from every entry at once.
 //
 // The row is a tree of three levels: a list of branches, their leaves, and the leaves' entries. A
 // new entry's first turn is in the next round, so the bursts that end in this one are known as it
-// begins. They're taken out together, a level at a time, which has their cache misses overlap.
+// begins, and new entries can wait until it ends. Both are handled together, a level at a time,
+// which has their cache misses overlap.
+import hint
 import masks
+import cpu/simd512
 import ./branch { Branch, max_children }
 import ./leaf { Leaf, capacity }
 import ./width { Width }
 
-// The cursor comes after `offset` entries, counted from the start of the branch at `place` in the
-// list. The offset may reach into later branches.
-data Cursor { place: Int = 0, offset: Int = 0 }
+// An entry whose burst ends in this round, after `turn` other turns.
+pub type Ending { pub turn: Int = 0, pub burst: Int = 0, leaf: u32 = 0, slot: u32 = 0 }
 
-// An entry whose burst ends in this round, after `turn` other turns. The turns are counted from
-// where the cursor was when it was taken out.
-pub type Ending { pub turn: Int = 0, pub burst: Int = 0, cursor: Cursor = Cursor {} }
+// A leaf that has such entries, and the turn of its first entry.
+data Visit { branch: u32, leaf: u32, child: Int, turn: Int }
 
-// A branch or a leaf that has such entries, and the turn of its first entry.
-data BranchVisit { place: Int, turn: Int }
-data LeafVisit { place: Int, branch: u32, leaf: u32, child: Int, turn: Int }
+// A new entry, which goes behind `passed` of the entries that stay from this round.
+data Addition { passed: Int, last_round: Int, burst: Int, leaf: u32 = 0, rank: u32 = 0 }
+
+// Where the last new entry went, and how many there have been in this round. `start` counts the
+// entries before the branch at `place`, and the branches from `untouched` on have no new ones.
+data Cursor { place: Int = 0, start: Int = 0, untouched: Int = 1, added: Int = 0 }
+
+const max_additions = 256
 
 // How many leaves ahead are loaded into the cache.
-const lookahead = 8
+const lookahead = 12
+
+// How many branches' starts are searched at once.
+const starts_at_once = 16
 
 pub type ReadyQueue<R: Width, P: Width> {
   pub readonly size: Int = 0,
   round: Int = 0,
-  last_safe_round: Int,   // After this, the longest burst's last round might not fit in an R.
-  branches_at_once: Int,  // This bounds the memory for a round in which many bursts end.
+  last_safe_round: Int,  // After this, the longest burst's last round might not fit in an R.
   cursor: Cursor = Cursor {},
-  has_split: Bool = false,    // A branch has split, so the endings' cursors are out of date.
   has_emptied: Bool = false,  // A branch has been empty in this round.
 
-  // The list of branches. The last two have `capacity` more items, which stand for empty ones.
+  // The list of branches, with each one's first round to end a burst, and how many entries come
+  // before it. Those two are padded with the largest number, to be read a row at a time.
   order: List<u32> = [],
+  sizes: List<u16> = [],
   first_rounds: List<R>,
-  sizes: List<u16>,
+  starts: List<Int>,  // only up to date while a round's entries are taken out and added
 
-  branches: Pool<Branch<R>>,
-  leaves: Pool<Leaf<R, P>>,
-  branch_visits: List<BranchVisit> = [],
-  leaf_visits: List<LeafVisit> = [],
+  branches: Pool<Branch<R>> = Pool {},
+  leaves: Pool<Leaf<R, P>> = Pool {},
+  ending_places: List<Int> = [],
+  visits: List<Visit> = [],
+  additions: List<Addition> = [],
 }
 
 type Pool<T: Plain> { items: List<T> = [], unused: List<u32> = [] }
@@ -60,14 +70,11 @@ fn Pool.add(edit self, item: T) -> u32 {
 }
 
 // No burst may have more than `most_quanta` whole quanta before its last turn.
-pub fn ReadyQueue.new(most_quanta: Int, branches_at_once: Int = 256) -> ReadyQueue<R, P> {
+pub fn ReadyQueue.new(most_quanta: Int) -> ReadyQueue<R, P> {
   var queue = ReadyQueue<R, P> {
     last_safe_round: R.largest().int() - 2 - most_quanta,
-    branches_at_once,
     first_rounds: List.filled(capacity, R.largest()),
-    sizes: List.filled(capacity, u16(0)),
-    branches: Pool {},
-    leaves: Pool {},
+    starts: List.filled(starts_at_once, Int.max_value()),
   }
 
   var first = Branch<R>()
@@ -80,9 +87,10 @@ fn ReadyQueue.add_branch(edit self, place: Int, added: Branch<R>) {
   @order.insert(place, @branches.add(added))
   @first_rounds.insert(place, added.first_round())
   @sizes.insert(place, added.size())
+  @starts.insert(place, 0)
 }
 
-// How many rounds pass before one in which a burst ends. The cursor has to be at the start.
+// How many rounds pass before one in which a burst ends.
 pub inline fn ReadyQueue.full_rounds(self) -> Int {
   var first = R.largest()
   for place in 0..@order.size by capacity {
@@ -101,6 +109,7 @@ pub inline fn ReadyQueue.only_burst(self) -> Int {
 
 // Goes to the start of this round or a later one. No burst may end before it.
 pub inline fn ReadyQueue.advance(edit self, rounds: Int) {
+  if not @additions.is_empty() { @finish_additions() }
   @round += rounds
   @cursor = Cursor {}
   if @has_emptied { @drop_empty_branches() }
@@ -124,6 +133,7 @@ fn ReadyQueue.drop_empty_branches(edit self) {
 
   @first_rounds.remove_range(kept, @order.size)
   @sizes.remove_range(kept, @order.size)
+  @starts.remove_range(kept, @order.size)
   @order.truncate(kept)
 }
 
@@ -139,158 +149,187 @@ simd fn ReadyQueue.rebase(edit self) {
   @round = 0
 }
 
-// How many entries are in the `count` branches from `place` on.
-inline fn ReadyQueue.entries_in(self, place: Int, count: u8) -> Int {
-  row = @sizes[place..place + capacity]
-  var entries: u32 = 0
-  for k in 0..capacity {
-    entries +%= if u16(k) < u16(count) { u32(row[k]) } else { 0 }
+inline fn ReadyQueue.count_starts(edit self) {
+  var start = 0
+  for place, size in @sizes {
+    @starts[place] = start
+    start += size
   }
-
-  entries
 }
 
-// Returns whether it got to the end of the list.
-inline fn ReadyQueue.find_ending_branches(edit self, round: R) -> Bool {
-  @branch_visits.clear()
-  var place = @cursor.place, turn = -@cursor.offset
-  while place < @order.size and @branch_visits.size < @branches_at_once {
-    row = @first_rounds[place..place + capacity]
-    passed = masks.first_set_bit(masks.bitmask_x64(k => row[k] == round))
-    if passed > 0 { turn += @entries_in(place, u8(passed)) }
-    place += passed
-    if passed < capacity {
-      @branch_visits.push(BranchVisit { place, turn })
-      turn += @sizes[place]
-      place += 1
+inline fn ReadyQueue.find_ending_branches(edit self, round: R) {
+  @ending_places.clear()
+  for first in 0..@order.size by capacity {
+    row = @first_rounds[first..first + capacity]
+    var ending = masks.bitmask_x64(k => row[k] == round)
+    while ending != 0 {
+      place = first + masks.first_set_bit(ending)
+      ending = masks.clear_first_set_bit(ending)
+      @branches.items[@order[place]].prefetch()
+      @ending_places.push(place)
     }
   }
-
-  place >= @order.size
 }
 
 inline fn ReadyQueue.find_ending_leaves(edit self, round: R) {
-  @leaf_visits.clear()
-  for visit in @branch_visits {
-    id = @order[visit.place]
+  @visits.clear()
+  for place in @ending_places {
+    id = @order[place]
     parent = @branches.items[id]
     var ending = masks.bitmask_x64(k => parent.first_rounds[k] == round)
     while ending != 0 {
       child = masks.first_set_bit(ending)
       ending = masks.clear_first_set_bit(ending)
-      turn = visit.turn + parent.starts[child]
-      @leaf_visits.push(LeafVisit {
-        place: visit.place,
-        branch: id,
-        leaf: parent.leaves[child],
-        child,
-        turn,
-      })
+      turn = @starts[place] + parent.starts[child]
+      @visits.push(Visit { branch: id, leaf: parent.leaves[child], child, turn })
     }
   }
 }
 
-pub data Taken { count: Int, is_last_of_round: Bool }
-
-// Removes the next entries that end in this round, and puts them in order at the start of
-// `endings`.
-pub inline fn ReadyQueue.take_endings(edit self, edit endings: List<Ending>) -> Taken {
+// Removes the entries that end in this round, and puts them in order at the start of `endings`.
+// Returns how many there are. Each round has to begin with this.
+pub simd fn ReadyQueue.take_endings(edit self, edit endings: List<Ending>) -> Int {
+  hint.no_inline()
+  simd512.enable()
   round = R.from_int(@round)
-  is_last_of_round = @find_ending_branches(round)
+  @find_ending_branches(round)
+  @count_starts()
+  if @ending_places.is_empty() { return 0 }
+
   @find_ending_leaves(round)
-  for visit in @leaf_visits.first_items(lookahead) { @leaves.items[visit.leaf].prefetch() }
+  for visit in @visits.first_items(lookahead) { @leaves.items[visit.leaf].prefetch() }
 
   var count = 0
-  for at, visit in @leaf_visits {
-    if @leaf_visits.get(at + lookahead) is some(later) { @leaves.items[later.leaf].prefetch() }
+  for at, visit in @visits {
+    if @visits.get(at + lookahead) is some(later) { @leaves.items[later.leaf].prefetch() }
     if endings.size < count + capacity { endings.grow_by(capacity, Ending {}) }
-    edit parent = @branches.items[visit.branch]
     edit visited = @leaves.items[visit.leaf]
-    start = Int(parent.starts[visit.child])
-    taken = visited.take_ending(round, (earlier, rank, burst) => {
-      cursor = Cursor { place: visit.place, offset: start + rank - earlier }
-      endings[count + earlier] = Ending { turn: visit.turn + rank, burst, cursor }
+    taken = visited.take_ending(round, (earlier, rank, slot) => {
+      endings[count + earlier] = Ending {
+        turn: visit.turn + rank,
+        leaf: visit.leaf,
+        slot: u32(slot),
+      }
     })
 
-    parent.first_rounds[visit.child] = leaf.least(visited.last_rounds)
+    edit parent = @branches.items[visit.branch]
+    parent.set_first_round(visit.child, leaf.least(visited.last_rounds))
     parent.resize_child(visit.child, -taken)
     count += taken
   }
 
-  for visit in @branch_visits {
-    parent = @branches.items[@order[visit.place]]
-    @first_rounds[visit.place] = parent.first_round()
-    @sizes[visit.place] = parent.size()
+  for place in @ending_places {
+    parent = @branches.items[@order[place]]
+    @first_rounds[place] = parent.first_round()
+    @sizes[place] = parent.size()
     if parent.size() == 0 { @has_emptied = true }
   }
 
+  for edit ending in endings[..count] {
+    ending.burst = @leaves.items[ending.leaf].burst(ending.slot)
+  }
+
+  @count_starts()
   @size -= count
-  @has_split = false
-  Taken { count, is_last_of_round }
+  count
 }
 
-// Moves the cursor past `turns` entries, which brings it to where `ending` was.
-pub inline fn ReadyQueue.pass_to(edit self, ending: Ending, turns: Int) {
-  // Going straight to its branch saves adding up the sizes of those in between.
-  can_jump = (ending.cursor.place > @cursor.place) & (not @has_split)
-  @cursor.offset = if can_jump { ending.cursor.offset } else { @cursor.offset + turns }
-  @cursor.place = if can_jump { ending.cursor.place } else { @cursor.place }
+// Adds an entry at the back of the queue, at a time when `passed` of the entries that stay have had
+// this round's turn. Its burst has `quanta` whole quanta before its last turn.
+pub inline fn ReadyQueue.push_back(edit self, passed: Int, burst: Int, quanta: Int) {
+  @additions.push(Addition { passed, last_round: @round + 1 + quanta, burst })
+  @size += 1
+  if @additions.size == max_additions { @finish_additions() }
 }
 
-// Moves the cursor past `turns` entries, and adds one behind it, which is the back of the queue.
-// Its burst has `quanta` whole quanta before its last turn.
-pub inline fn ReadyQueue.pass_and_push(edit self, turns: Int, burst: Int, quanta: Int) {
-  last_round = R.from_int(@round + 1 + quanta)
-  @cursor.offset += turns
+// Moves the cursor to the branch that a new entry goes in, and returns its position there.
+inline fn ReadyQueue.seek(self, edit cursor: Cursor, passed: Int) -> Int {
+  while @starts[cursor.untouched] < passed {
+    row = @starts[cursor.untouched..cursor.untouched + starts_at_once]
+    cursor.untouched += masks.bitmask_x16(k => row[k] < passed).count_ones()
+    cursor.place = cursor.untouched - 1
+    cursor.start = @starts[cursor.place] + cursor.added
+  }
+
+  // It may be in the second half of a branch that has split.
+  while passed + cursor.added - cursor.start > @sizes[cursor.place] {
+    cursor.start += @sizes[cursor.place]
+    cursor.place += 1
+  }
+
+  passed + cursor.added - cursor.start
+}
+
+// Counts the additions from `first` on in their branches, and notes where they go in the leaves.
+// Stops at one whose leaf is full, and returns how far it got.
+inline fn ReadyQueue.place_additions(edit self, first: Int) -> Int {
+  var cursor = @cursor, at = first
+  while at < @additions.size {
+    offset = @seek(edit cursor, @additions[at].passed)
+    edit parent = @branches.items[@order[cursor.place]]
+    child = parent.child_for(u16(offset))
+    edit added = @additions[at]
+    added.leaf = parent.leaves[child]
+    added.rank = u32(offset - parent.starts[child])
+    if parent.child_size(child) == capacity { break }
+
+    @leaves.items[added.leaf].prefetch_ranks()
+    last_round = R.from_int(added.last_round)
+    parent.resize_child(child, 1)
+    parent.lower_first_round(child, last_round)
+    @first_rounds[cursor.place] = min(@first_rounds[cursor.place], last_round)
+    @sizes[cursor.place] += 1
+    cursor.added += 1
+    at += 1
+  }
+
+  @cursor = cursor
+  at
+}
+
+simd fn ReadyQueue.finish_additions(edit self) {
+  hint.no_inline()
+  simd512.enable()
+  var done = 0
   loop {
-    if @cursor.offset > @sizes[@cursor.place] { @find_cursor_branch() }
-    edit parent = @branches.items[@order[@cursor.place]]
-    child = parent.child_for(u16(@cursor.offset))
-    if parent.child_size(child) == capacity {
-      @make_room(child)
-      continue
+    placed = @place_additions(done)
+    for added in @additions[done..placed] {
+      @leaves.items[added.leaf].insert(
+        added.rank,
+        R.from_int(added.last_round),
+        P.from_int(added.burst),
+      )
     }
 
-    rank = @cursor.offset - parent.starts[child]
-    @leaves.items[parent.leaves[child]].insert(rank, last_round, P.from_int(burst))
-    parent.resize_child(child, 1)
-    parent.first_rounds[child] = min(parent.first_rounds[child], last_round)
-    break
+    if placed == @additions.size { break }
+    @make_room(@additions[placed].passed + @cursor.added - @cursor.start)
+    done = placed
   }
 
-  @first_rounds[@cursor.place] = min(@first_rounds[@cursor.place], last_round)
-  @sizes[@cursor.place] += 1
-  @cursor.offset += 1
-  @size += 1
+  @additions.clear()
 }
 
-inline fn ReadyQueue.find_cursor_branch(edit self) {
-  while @cursor.offset > capacity * capacity {
-    entries = @entries_in(@cursor.place, capacity)
-    if @cursor.offset <= entries { break }
-    @cursor = Cursor { place: @cursor.place + capacity, offset: @cursor.offset - entries }
-  }
+// When many jobs arrive in one round, a node fills at the cursor, which then moves on. So a node is
+// split there, to leave it nearly full.
+fn split_point(cursor: Int) -> Int { cursor.clamp(capacity / 2, capacity - capacity / 8) }
 
-  while @cursor.offset > @sizes[@cursor.place] {
-    @cursor = Cursor { place: @cursor.place + 1, offset: @cursor.offset - @sizes[@cursor.place] }
-  }
-}
-
-// Splits a full child of the cursor's branch, or else makes room in that branch for doing so.
-simd fn ReadyQueue.make_room(edit self, child: Int) {
+// Splits the full leaf at `offset` in the cursor's branch, or else makes room there for doing so.
+simd fn ReadyQueue.make_room(edit self, offset: Int) {
+  hint.no_inline()
   edit parent = @branches.items[@order[@cursor.place]]
-  if parent.children == max_children { return @make_room_for_child() }
+  child = parent.child_for(u16(offset))
+  if parent.children == max_children { return @make_room_for_child(child) }
 
-  kept = capacity / 2
+  kept = split_point(offset - parent.starts[child])
   edit full = @leaves.items[parent.leaves[child]]
   rest = full.split_off(kept)
-  parent.first_rounds[child] = leaf.least(full.last_rounds)
+  parent.set_first_round(child, leaf.least(full.last_rounds))
   parent.split_child(child, kept, @leaves.add(rest))
-  parent.first_rounds[child + 1] = leaf.least(rest.last_rounds)
+  parent.set_first_round(child + 1, leaf.least(rest.last_rounds))
 }
 
 // Drops the empty leaves of the cursor's branch, or splits it if there are none.
-fn ReadyQueue.make_room_for_child(edit self) {
+fn ReadyQueue.make_room_for_child(edit self, cursor_child: Int) {
   place = @cursor.place
   id = @order[place]
   full = copy @branches.items[id]
@@ -300,11 +339,11 @@ fn ReadyQueue.make_room_for_child(edit self) {
   }
 
   if kept.children == max_children {
-    kept = full.filter(child => child < capacity / 2)
-    @add_branch(place + 1, full.filter(child => child >= capacity / 2))
+    kept = full.filter(child => child < split_point(cursor_child))
+    @add_branch(place + 1, full.filter(child => child >= split_point(cursor_child)))
     @first_rounds[place] = kept.first_round()
     @sizes[place] = kept.size()
-    @has_split = true
+    @cursor.untouched += 1
   }
 
   @branches.items[id] = kept

@@ -13,14 +13,14 @@ fn Pair.run_round(edit self, pushes: Int, most_quanta: Int) {
 
   var moments = List.filled_by(pushes, _ => @rng.below(@list.size + 1)).sorted().reversed()
   var endings = List<Ending>(), taken = @queue.take_endings(edit endings)
-  var next = List<Entry>(), seen = 0, first_turn = 0, passed = 0
+  var next = List<Entry>(), seen = 0, passed = 0
   for turn in 0..=@list.size {
     while moments.last() == turn {
       moments.pop()
       @bursts += 1
       entry = Entry { burst: @bursts, quanta: @rng.below(most_quanta + 1) }
       next.push(entry)
-      @queue.pass_and_push(replace(edit passed, 0), entry.burst, entry.quanta)
+      @queue.push_back(passed, entry.burst, entry.quanta)
     }
 
     entry = @list.get(turn) else break
@@ -31,22 +31,17 @@ fn Pair.run_round(edit self, pushes: Int, most_quanta: Int) {
     }
 
     ending = endings[seen]
-    expect seen < taken.count and (first_turn + ending.turn, ending.burst) == (turn, entry.burst)
-    @queue.pass_to(ending, replace(edit passed, 0))
+    expect seen < taken and (ending.turn, ending.burst) == (turn, entry.burst)
     seen += 1
-    if seen == taken.count and not taken.is_last_of_round {
-      taken = @queue.take_endings(edit endings)
-      (seen, first_turn) = (0, turn + 1)
-    }
   }
 
-  expect seen == taken.count and @queue.size == next.size
+  expect seen == taken and @queue.size == next.size
   @queue.advance(1)
   @list = next
 }
 
 fn pair(seed: u64, most_quanta: Int) -> Pair {
-  Pair { queue: ReadyQueue(most_quanta, branches_at_once: 2), rng: random.new(seed) }
+  Pair { queue: ReadyQueue(most_quanta), rng: random.new(seed) }
 }
 
 test "agrees with a plain list, through many rebasings" (seed: u64, pushes: u8) {
@@ -62,7 +57,7 @@ test "agrees with a plain list as branches split and empty" {
   most_quanta = each(0, 2, 20)
   var both = pair(1, most_quanta), most_branches = 0
   for round in 0..30 {
-    both.run_round(if round < 4 { 5000 } else { 3 }, most_quanta)
+    both.run_round(if round < 4 { 10_000 } else { 3 }, most_quanta)
     most_branches = max(most_branches, both.queue.order.size)
   }
 

@@ -74,6 +74,12 @@ pub inline fn set_slot(edit words: [u32], at: Int, time: Time) {
   words[at] = u32.wrap(time)
 }
 
+// Starts to load a burst, and the next two bursts or the slot.
+pub inline fn prefetch(words: [u32], burst: Int) {
+  words.prefetch(burst)
+  words.prefetch(burst + 2)
+}
+
 // Where the next record starts, given the position of any burst in this one.
 pub inline fn next_record(words: [u32], burst: Int) -> Int {
   var at = burst

@@ -49,7 +49,7 @@ pub fn simulate(settings: Settings, edit words: [u32], take start: Timeline) -> 
     next_round.clear()
     now += batch(settings, edit timeline, edit this_round, now)
     for at, task in this_round {
-      if this_round.get(at + lookahead) is some(later) { words.prefetch(later.burst) }
+      if this_round.get(at + lookahead) is some(later) { record.prefetch(words, later.burst) }
       now += settings.switch_cost + min(task.left, quantum)
       while timeline.next_time <= now { admit(edit timeline, words, edit next_round) }
       if task.left <= quantum {
