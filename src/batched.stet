@@ -1,12 +1,12 @@
 // Round-robin scheduling that advances whole rounds at once. This chooses how to simulate a
 // workload, which only changes how long that takes.
 import parallel
-import ./long_bursts
+import ./long_bursts { TreeArc }
 import ./packed { Packed, Settings, Totals }
 import ./plain { Schedule }
-import ./ready_queue { ReadyQueue }
 import ./results { Results }
-import ./short_bursts
+import ./rounds
+import ./short_bursts { ListArc }
 import ./timeline { Findings, Timeline }
 import ./workload { Workload, full_quanta }
 
@@ -35,10 +35,10 @@ fn simulate_stretch(
   take start: Timeline,
 ) -> Findings {
   match method {
-    :short_bursts => short_bursts.simulate(settings, edit words, start)
-    :rounds_16 => long_bursts.simulate(settings, edit words, start, ReadyQueue<u16, u32>(quanta))
-    :rounds_32 => long_bursts.simulate(settings, edit words, start, ReadyQueue<u32, u32>(quanta))
-    :rounds_64 => long_bursts.simulate(settings, edit words, start, ReadyQueue<Int, Int>(quanta))
+    :short_bursts => rounds.simulate(settings, edit words, start, ListArc(settings))
+    :rounds_16 => rounds.simulate(settings, edit words, start, TreeArc<u16, u32>(settings, quanta))
+    :rounds_32 => rounds.simulate(settings, edit words, start, TreeArc<u32, u32>(settings, quanta))
+    :rounds_64 => rounds.simulate(settings, edit words, start, TreeArc<Int, Int>(settings, quanta))
   }
 }
 

@@ -1,4 +1,4 @@
-// batched.tests compares this simulation with the plain one.
+// batched.tests compares this queue's schedules with the plain ones.
 import ./packed
 import ./samples { workload_of }
 
@@ -6,5 +6,6 @@ test "whole rounds are batched here too" {
   burst = 3_000_000_000_000_000
   var jobs = packed.pack(workload_of(3, 1, [(0, [burst]), (0, [burst + 30])]), 1)
   timeline = Timeline(jobs.words, 0, true)
-  expect simulate(jobs.settings, edit jobs.words, timeline).end == 8_000_000_000_000_030
+  findings = rounds.simulate(jobs.settings, edit jobs.words, timeline, ListArc(jobs.settings))
+  expect findings.end == 8_000_000_000_000_030
 }

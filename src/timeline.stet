@@ -18,6 +18,14 @@ pub fn Findings.append(edit self, later: Findings, start: Int) {
   }
 }
 
+// A job that finished at `time`, and where its slot is.
+data Finish { slot: Int, time: Int }
+
+const finishes_at_once = 1024
+
+// How many finishes ahead a slot is loaded into the cache.
+const lookahead = 16
+
 // Records that are in order of arrival are read this many at a time, so they stay in the cache.
 const arrivals_at_once = 128
 
@@ -29,6 +37,7 @@ pub type Timeline {
   unread: Int = 0,        // where the first record that hasn't been in `arrivals` begins
   last_read_arrival: Int,
   returns: DueQueue = DueQueue(),
+  finishes: List<Finish> = [],  // whose waiting times have yet to be recorded
   findings: Findings = Findings {},
 }
 
@@ -76,18 +85,29 @@ pub inline fn Timeline.take_next(edit self, words: [u32]) -> Int {
 }
 
 // Takes back a job whose `burst` ended at `now`. It starts input/output, or has finished.
-pub inline fn Timeline.end_burst(edit self, edit words: [u32], burst: record.Number, now: Int) {
-  if burst.is_last {
-    waiting = now - record.slot_at(words, burst.end)
-    record.set_slot(edit words, burst.end, waiting)
-    @findings.longest_wait = max(@findings.longest_wait, waiting)
-    return
-  }
+pub inline fn Timeline.end_burst(edit self, words: [u32], burst: record.Number, now: Int) {
+  if burst.is_last { return @finishes.push(Finish { slot: burst.end, time: now }) }
 
   input_output = record.burst_at(words, burst.end)
   due = Due { time: now + input_output.value, burst: input_output.end }
   @returns.push(due)
   @next_time = min(@next_time, due.time)
+}
+
+pub inline fn Timeline.has_much_to_record(self) -> Bool { @finishes.size >= finishes_at_once }
+
+// Writes the finished jobs' waiting times in their slots.
+pub fn Timeline.record_waits(edit self, edit words: [u32]) {
+  var longest = @findings.longest_wait
+  for at, finish in @finishes {
+    if @finishes.get(at + lookahead) is some(later) { words.prefetch(later.slot) }
+    waiting = finish.time - record.slot_at(words, finish.slot)
+    record.set_slot(edit words, finish.slot, waiting)
+    longest = max(longest, waiting)
+  }
+
+  @findings.longest_wait = longest
+  @finishes.clear()
 }
 
 pub fn Timeline.add_lone_turns(edit self, burst: Int, turns: Int) {

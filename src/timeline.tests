@@ -5,7 +5,7 @@ test "arrivals and returns come in order of time, and then in the file's order" 
   workload = workload_of(4, 0, [(9, [1]), (0, [2, 7, 3]), (9, [4]), (5, [6])])
   var words = packed.pack(workload, 3).words, timeline = Timeline(words, 0, false)
   first = record.burst_at(words, timeline.take_next(words))
-  timeline.end_burst(edit words, first, 2)
+  timeline.end_burst(words, first, 2)
 
   var order = List<(Int, Int)>()
   while not timeline.is_empty() {
@@ -35,9 +35,10 @@ test "a finished job's slot has its waiting time, which leaves out its bursts" {
   var timeline = Timeline(words, 0, true)
   for end in [13, 27] {
     burst = record.burst_at(words, timeline.take_next(words))
-    timeline.end_burst(edit words, burst, end)
+    timeline.end_burst(words, burst, end)
   }
 
+  timeline.record_waits(edit words)
   expect record.slot_at(words, words.size - record.slot_words) == 5
   expect timeline.finish(27) == Findings { end: 27, longest_wait: 5 }
 }
