@@ -53,3 +53,8 @@ pub inline fn DueQueue.push(edit self, due: Due) {
 pub inline fn DueQueue.drop_first(edit self) {
   if @top == 1 and @later.pop(Due.is_before) is some(due) { @soon[1] = due } else { @top -= 1 }
 }
+
+pub fn DueQueue.clear(edit self) {
+  @top = 0
+  @later.clear()
+}

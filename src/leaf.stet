@@ -45,6 +45,8 @@ pub inline fn Leaf.prefetch(self) {
   @ranks.prefetch(0)
 }
 
+pub inline fn Leaf.size(self) -> Int { masks.bitmask_x64(k => @ranks[k] >= 0).count_ones() }
+
 pub inline fn Leaf.prefetch_ranks(self) { @ranks.prefetch(0) }
 
 // A slot's burst can still be read after `take_ending`, until the next `insert`.

@@ -28,6 +28,8 @@ data Addition { passed: Int, last_round: Int, burst: Int, leaf: u32 = 0, rank: u
 // entries before the branch at `place`, and the branches from `untouched` on have no new ones.
 data Cursor { place: Int = 0, start: Int = 0, untouched: Int = 1, added: Int = 0 }
 
+const nearly_full = capacity - capacity / 8
+
 const max_additions = 256
 
 // How many leaves ahead are loaded into the cache.
@@ -147,6 +149,35 @@ simd fn ReadyQueue.rebase(edit self) {
   }
 
   @round = 0
+}
+
+// Passes on its entries in order, a leaf at a time, with their rounds counted from this one.
+pub inline fn ReadyQueue.into_leaves(take self, add: fn(Leaf<R, P>)) {
+  for id in @order {
+    parent = @branches.items[id]
+    for child in 0..Int(parent.children) {
+      if parent.child_size(child) == 0 { continue }
+      var moved = copy @leaves.items[parent.leaves[child]]
+      moved.rebase(@round)
+      add(moved)
+    }
+  }
+}
+
+// Adds such a leaf at the end of a queue that hasn't had a round yet.
+pub inline fn ReadyQueue.push_leaf(edit self, added: Leaf<R, P>) {
+  require @round == 0
+
+  if @branches.items[@order[@order.size - 1]].children == nearly_full {
+    @add_branch(@order.size, Branch())
+  }
+
+  place = @order.size - 1
+  edit parent = @branches.items[@order[place]]
+  parent.push(@leaves.add(added), added.size(), leaf.least(added.last_rounds))
+  @first_rounds[place] = parent.first_round()
+  @sizes[place] = parent.size()
+  @size += added.size()
 }
 
 inline fn ReadyQueue.count_starts(edit self) {
@@ -311,7 +342,7 @@ simd fn ReadyQueue.finish_additions(edit self) {
 
 // When many jobs arrive in one round, a node fills at the cursor, which then moves on. So a node is
 // split there, to leave it nearly full.
-fn split_point(cursor: Int) -> Int { cursor.clamp(capacity / 2, capacity - capacity / 8) }
+fn split_point(cursor: Int) -> Int { cursor.clamp(capacity / 2, nearly_full) }
 
 // Splits the full leaf at `offset` in the cursor's branch, or else makes room there for doing so.
 simd fn ReadyQueue.make_room(edit self, offset: Int) {

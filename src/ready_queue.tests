@@ -64,3 +64,14 @@ test "agrees with a plain list as branches split and empty" {
   while both.list.size > 0 { both.run_round(0, 0) }
   expect most_branches > 2 and both.queue.order.size == 1
 }
+
+test "a queue can be moved into a new one, a leaf at a time" {
+  var both = pair(1, 20)
+  for _ in 0..4 { both.run_round(3000, 20) }
+  original = replace(edit both.queue, ReadyQueue(20))
+  original.into_leaves(moved => both.queue.push_leaf(moved))
+  expect both.queue.order.size > 2
+
+  both.run_round(3000, 20)
+  while both.list.size > 0 { both.run_round(0, 0) }
+}

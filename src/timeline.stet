@@ -35,15 +35,27 @@ pub type Timeline {
   arrivals: List<Due> = [],
   next_arrival: Int = 0,  // an index into `arrivals`
   unread: Int = 0,        // where the first record that hasn't been in `arrivals` begins
-  last_read_arrival: Int,
+  last_read_arrival: Int = 0,
+  block_starts: List<Int> = [],  // Reading can skip to these records. The next is last.
   returns: DueQueue = DueQueue(),
+  passing: List<Due> = [],      // only kept for its memory
   finishes: List<Finish> = [],  // whose waiting times have yet to be recorded
   findings: Findings = Findings {},
 }
 
-// `previous_arrival` is that of the record before these.
-pub fn Timeline.new(words: [u32], previous_arrival: Int, is_sorted: Bool) -> Timeline {
-  var timeline = Timeline { last_read_arrival: previous_arrival }
+// `previous_arrival` is that of the record before these, and `block_starts` are the positions of
+// some records that have their whole arrival time.
+pub fn Timeline.new(
+  words: [u32],
+  previous_arrival: Int,
+  is_sorted: Bool,
+  block_starts: [Int] = [],
+) -> Timeline {
+  var timeline = Timeline {
+    last_read_arrival: previous_arrival,
+    block_starts: block_starts.reversed(),
+  }
+
   timeline.read_arrivals(words, if is_sorted { arrivals_at_once } else { words.size })
   if not is_sorted { timeline.arrivals.sort_by_int(due => due.time) }
   timeline.next_time = timeline.arrivals[0].time
@@ -80,8 +92,17 @@ pub inline fn Timeline.take_next(edit self, words: [u32]) -> Int {
     @returns.drop_first()
   }
 
-  @next_time = min(@arrivals[@next_arrival].time, @returns.first().time)
+  @find_next_time()
   due.burst
+}
+
+inline fn Timeline.find_next_time(edit self) {
+  @next_time = min(@arrivals[@next_arrival].time, @returns.first().time)
+}
+
+pub inline fn Timeline.add_return(edit self, due: Due) {
+  @returns.push(due)
+  @next_time = min(@next_time, due.time)
 }
 
 // Takes back a job whose `burst` ended at `now`. It starts input/output, or has finished.
@@ -89,9 +110,7 @@ pub inline fn Timeline.end_burst(edit self, words: [u32], burst: record.Number, 
   if burst.is_last { return @finishes.push(Finish { slot: burst.end, time: now }) }
 
   input_output = record.burst_at(words, burst.end)
-  due = Due { time: now + input_output.value, burst: input_output.end }
-  @returns.push(due)
-  @next_time = min(@next_time, due.time)
+  @add_return(Due { time: now + input_output.value, burst: input_output.end })
 }
 
 pub inline fn Timeline.has_much_to_record(self) -> Bool { @finishes.size >= finishes_at_once }
@@ -116,6 +135,61 @@ pub fn Timeline.add_lone_turns(edit self, burst: Int, turns: Int) {
   } else {
     @findings.lone_turns.push(LoneTurns { burst, turns })
   }
+}
+
+// A timeline for part of a round, which has nothing until it's handed some jobs.
+pub fn Timeline.for_part() -> Timeline { Timeline {} }
+
+// Moves the jobs that are due by `end` to `part`, in place of those it had. It may get later
+// arrivals too, which it mustn't take.
+pub fn Timeline.hand_over(edit self, words: [u32], end: Int, edit part: Timeline) {
+  unused = @arrivals[@next_arrival..]
+  due = unused.partition_point(arrival => arrival.time <= end)
+  part.arrivals.clear()
+  part.arrivals.extend(unused.first_items(due + 1))
+  part.next_arrival = 0
+  if due < unused.size {
+    @next_arrival += due
+  } else {
+    // The part reads the rest for itself, since there may be millions.
+    (part.unread, part.last_read_arrival) = (@unread, @last_read_arrival)
+    @skip_arrivals(words, end)
+  }
+
+  while @returns.first().time <= end {
+    @passing.push(@returns.first())
+    @returns.drop_first()
+  }
+
+  part.returns.clear()
+  while @passing.pop() is some(latest) { part.returns.push(latest) }
+  part.find_next_time()
+  @find_next_time()
+}
+
+// Goes past the unread records that arrive by `end`.
+simd fn Timeline.skip_arrivals(edit self, words: [u32], end: Int) {
+  while @block_starts.last() is some(start) and record.arrival_at(words, start, 0).value <= end {
+    @unread = max(@unread, start)
+    @block_starts.pop()
+  }
+
+  var at = @unread, time = @last_read_arrival
+  while at < words.size {
+    arrival = record.arrival_at(words, at, time)
+    if arrival.value > end { break }
+    time = arrival.value
+    at = record.next_record(words, arrival.end)
+  }
+
+  (@unread, @last_read_arrival) = (at, time)
+  @read_arrivals(words, arrivals_at_once)
+}
+
+// Takes on the jobs that finished in a part.
+pub fn Timeline.take_finishes(edit self, edit part: Timeline) {
+  @finishes.extend(part.finishes)
+  part.finishes.clear()
 }
 
 // The last job finished at `end`. The lone turns are put in the order of the records.

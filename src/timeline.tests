@@ -42,3 +42,35 @@ test "a finished job's slot has its waiting time, which leaves out its bursts" {
   expect record.slot_at(words, words.size - record.slot_words) == 5
   expect timeline.finish(27) == Findings { end: 27, longest_wait: 5 }
 }
+
+// The times and the bursts of the jobs that are due by `end`.
+fn Timeline.take_until(edit self, words: [u32], end: Int) -> List<(Int, Int)> {
+  var taken = List<(Int, Int)>()
+  while @next_time <= end { taken.push((@next_time, @take_next(words))) }
+  taken
+}
+
+test "jobs that are handed over come out as they would have, however many there are at once" {
+  is_sorted = each(true, false)
+  step = each(1, 3, 42, 43, 200, 1000)
+  var workload = workload_of(4, 0, [])
+  for job in 0..600 {
+    workload.add(if is_sorted { job / 3 } else { job * 7 % 200 }, [1])
+  }
+
+  jobs = packed.pack(workload, 50)
+  var whole = Timeline(jobs.words, 0, is_sorted, jobs.block_bounds[..jobs.block_count()])
+  for burst in 0..200 {
+    whole.add_return(Due { time: burst * 13 % 150, burst: 10_000 + burst })
+  }
+
+  var divided = copy whole, part = Timeline.for_part()
+  for end in 0..200 + step by step {
+    divided.hand_over(jobs.words, end, edit part)
+    expect part.take_until(jobs.words, end) == whole.take_until(jobs.words, end)
+    expect divided.next_time == whole.next_time
+    part.add_return(Due { time: end + 1, burst: 0 })  // It's dropped at the next handover.
+  }
+
+  expect divided.is_empty()
+}
