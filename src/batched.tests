@@ -4,19 +4,39 @@ import ./plain { Processor }
 import ./samples { huge_workload, random_workload, sorted_workload, workload_of }
 import ./workload { Time, max_time }
 
-fn simulate_by(method: Method, workload: Workload) -> Schedule {
-  run_by(method, packed.pack(workload, 7)).schedule()
+const unshared = Sharing { arcs: 1, least_jobs: 4, least_visits: 0 }
+
+// The second shares even the smallest rounds, and the third only some.
+const sharings = [
+  unshared,
+  Sharing { ..unshared, arcs: 3 },
+  Sharing { arcs: 4, least_jobs: 10, least_visits: 8 },
+]
+
+fn simulate_by(method: Method, workload: Workload, sharing: Sharing = unshared) -> Schedule {
+  run_by(method, sharing, packed.pack(workload, 7)).schedule()
 }
 
 fn expect_plain_schedule(workload: Workload) {
   expected = plain.simulate(workload)
   expect simulate(workload) == expected
-  for method in Method.all { expect simulate_by(method, workload) == expected }
+  for method in Method.all {
+    for sharing in sharings { expect simulate_by(method, workload, sharing) == expected }
+  }
 }
 
 test "matches the plain simulation" (seed: u64, job_count: u8) {
   workload = random_workload(seed, job_count % 50)
   expect_plain_schedule(workload)
+}
+
+// A tree is dealt out by leaves, so it takes this many jobs for each arc to have some.
+test "matches the plain simulation when several trees share the rounds" (seed: u64) {
+  workload = random_workload(seed, 250)
+  expected = plain.simulate(workload)
+  for sharing in sharings[1..] {
+    expect simulate_by(:rounds_16, workload, sharing) == expected
+  }
 }
 
 test "matches the plain simulation with thousands of jobs in the queue" {
@@ -34,7 +54,7 @@ test "a stretch only starts once the earlier jobs are sure to have finished" {
     workload = workload_of(3, switch_cost, [(0, [4, 5, 0]), (arrival, [2]), (arrival, [0])])
     jobs = packed.pack(workload, 1)
     expect jobs.stretch_starts().size == if arrival > 9 + 3 * switch_cost { 2 } else { 1 }
-    expect run(jobs).schedule() == plain.simulate(workload)
+    expect run(jobs, 1).schedule() == plain.simulate(workload)
   }
 }
 
@@ -88,7 +108,11 @@ test "huge workloads that are accepted finish, and their time adds up" (seed: u6
 // The plain simulation can't finish these, but the two batched ones share little.
 test "the list and the tree agree on huge workloads" (seed: u64) {
   workload = huge_workload(seed)
-  expect simulate_by(:rounds_64, workload) == simulate_by(:short_bursts, workload)
+  expected = simulate_by(:short_bursts, workload)
+  for sharing in sharings {
+    expect simulate_by(:rounds_64, workload, sharing) == expected
+    expect simulate_by(:short_bursts, workload, sharing) == expected
+  }
 }
 
 test "bursts at the limits of each size of round" {
@@ -100,5 +124,5 @@ test "bursts at the limits of each size of round" {
 
   jobs = packed.pack(workload, 7)
   expect method_for(jobs) is not :short_bursts
-  expect run(jobs).schedule() == simulate_by(:short_bursts, workload)
+  expect run(jobs, 1).schedule() == simulate_by(:short_bursts, workload)
 }

@@ -3,7 +3,7 @@
 import ./packed { Settings }
 import ./ready_queue { Ending, ReadyQueue }
 import ./record
-import ./rounds { Arc }
+import ./rounds { Arc, Preview }
 import ./timeline { Timeline }
 import ./width { Width }
 import ./workload { full_quanta }
@@ -13,6 +13,7 @@ pub type TreeArc<R: Width, P: Width> {
   period: Int,  // The length of a whole turn.
   queue: ReadyQueue<R, P>,
   endings: List<Ending> = [],
+  ended: Int = 0,  // how many of those have left the queue, and have yet to have their turns
 }
 
 // No burst may have more than `most_quanta` whole quanta before its last turn.
@@ -49,9 +50,40 @@ inline fn TreeArc.admit_due(
   }
 }
 
-simd fn TreeArc.play_round(edit self, edit timeline: Timeline, words: [u32], start: Int) -> Int {
-  size = @queue.size
-  ended = @queue.take_endings(edit @endings)
+// Takes this round's endings out of the queue, unless that's been done.
+inline fn TreeArc.take_endings(edit self) {
+  if @ended == 0 { @ended = @queue.take_endings(edit @endings) }
+}
+
+simd fn TreeArc.preview_round(edit self, words: [u32], edit found: Preview) {
+  @take_endings()
+  endings = @endings[..@ended]
+  for ending in endings.last_items(lookahead) { record.prefetch(words, ending.burst) }
+
+  found.late_returns.clear()
+  var length = 0, later_turn = @size()
+  for at, ending in reverse endings {
+    if at >= lookahead { record.prefetch(words, endings[at - lookahead].burst) }
+    length += (later_turn - ending.turn - 1) * @period
+    burst = record.burst_at(words, ending.burst)
+    found.add_ending(words, burst, length)
+    length += last_turn(@settings, burst.value)
+    later_turn = ending.turn
+  }
+
+  (found.length, found.staying, found.visits) = (length + later_turn * @period, @queue.size, @ended)
+}
+
+simd fn TreeArc.play_round(
+  edit self,
+  edit timeline: Timeline,
+  words: [u32],
+  start: Int,
+  has_all: Bool,
+) -> Int {
+  size = @size()
+  @take_endings()
+  ended = replace(edit @ended, 0)
   for ending in @endings[..min(lookahead, ended)] { record.prefetch(words, ending.burst) }
 
   var now = start, next_turn = 0
@@ -69,7 +101,7 @@ simd fn TreeArc.play_round(edit self, edit timeline: Timeline, words: [u32], sta
   end = now + turns * @period
   @admit_due(edit timeline, words, now, next_turn - ended, turns, end)
   @queue.advance(1)
-  if @queue.size > 1 or turns == 0 { return end }
+  if @queue.size > 1 or turns == 0 or not has_all { return end }
 
   // The others left before the last job's turn ended, so its next one mustn't pay for a switch.
   timeline.add_lone_turns(@queue.only_burst(), 1)
@@ -77,7 +109,7 @@ simd fn TreeArc.play_round(edit self, edit timeline: Timeline, words: [u32], sta
 }
 
 pub TreeArc<R: Width, P: Width> is Arc {
-  fn size(self) -> Int { @queue.size }
+  fn size(self) -> Int { @queue.size + @ended }
 
   fn full_rounds(self) -> Int { @queue.full_rounds() }
 
@@ -85,7 +117,25 @@ pub TreeArc<R: Width, P: Width> is Arc {
 
   fn only_burst(self) -> Int { @queue.only_burst() }
 
-  fn play(edit self, edit timeline: Timeline, words: [u32], start: Int) -> Int {
-    @play_round(edit timeline, words, start)
+  fn preview(edit self, words: [u32], edit found: Preview) { @preview_round(words, edit found) }
+
+  fn play(edit self, edit timeline: Timeline, words: [u32], start: Int, has_all: Bool) -> Int {
+    @play_round(edit timeline, words, start, has_all)
   }
+
+  fn deal(take self, edit arcs: [TreeArc<R, P>], size: Int) {
+    deal_leaves(take @queue, edit arcs, size)
+  }
+}
+
+simd fn deal_leaves<R: Width, P: Width>(
+  take queue: ReadyQueue<R, P>,
+  edit arcs: [TreeArc<R, P>],
+  size: Int,
+) {
+  var at = 0
+  queue.into_leaves(moved => {
+    while arcs[at].queue.size >= size { at += 1 }
+    arcs[at].queue.push_leaf(moved)
+  })
 }

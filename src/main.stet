@@ -1,5 +1,6 @@
 // The command: reads a file of jobs, simulates them, and prints the report.
 import cli
+import cores
 import io
 import ./batched
 import ./benchmark
@@ -36,7 +37,7 @@ fn print_plain(file: JobFile) {
 }
 
 fn print_batched(take file: JobFile) {
-  results = batched.run(take file.jobs)
+  results = batched.run(take file.jobs, cores.count())
   overview = Overview {
     jobs: results.jobs.totals.jobs,
     processor: results.processor(),

@@ -12,6 +12,7 @@ pub data Totals {
   turns: Int = 0,
   running: Int = 0,
   longest_burst: Int = 0,  // of computation
+  longest_input_output: Int = 0,
   earliest_arrival: Time = max_time,
   latest_arrival: Time = 0,
   is_sorted: Bool = true,  // by arrival
@@ -34,6 +35,7 @@ inline fn Totals.plus(self, later: Totals) -> Totals {
     turns: @turns + later.turns,
     running: @running + later.running,
     longest_burst: max(@longest_burst, later.longest_burst),
+    longest_input_output: max(@longest_input_output, later.longest_input_output),
     earliest_arrival: min(@earliest_arrival, later.earliest_arrival),
     latest_arrival: max(@latest_arrival, later.latest_arrival),
     is_sorted: @is_sorted & later.is_sorted & (@latest_arrival <= later.earliest_arrival),
@@ -65,7 +67,7 @@ pub fn Block.new(settings: Settings, after: Totals = Totals {}) -> Block {
 pub inline fn Block.add(edit self, arrival: Time, bursts: [Time]) {
   if bursts.size % 2 == 0 { fail Refusal.unpaired_bursts }
 
-  var length = 0, running = 0, turns = 0, longest_burst = 0
+  var length = 0, running = 0, turns = 0, longest_burst = 0, longest_input_output = 0
   for at, burst in bursts {
     if burst > max_time - length { fail Refusal.too_long }
     length += burst
@@ -73,6 +75,8 @@ pub inline fn Block.add(edit self, arrival: Time, bursts: [Time]) {
       running += burst
       turns += full_quanta(burst, @settings.quantum) + 1
       longest_burst = max(longest_burst, burst)
+    } else {
+      longest_input_output = max(longest_input_output, burst)
     }
   }
 
@@ -85,6 +89,7 @@ pub inline fn Block.add(edit self, arrival: Time, bursts: [Time]) {
     turns,
     running,
     longest_burst,
+    longest_input_output,
     earliest_arrival: arrival,
     latest_arrival: arrival,
     serial_time: length + switching,

@@ -17,6 +17,7 @@ test "the totals count computation, and the serial time counts everything" {
     turns: 5,
     running: 13,
     longest_burst: 9,
+    longest_input_output: 20,
     earliest_arrival: 3,
     latest_arrival: 7,
     is_sorted: false,

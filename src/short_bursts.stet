@@ -3,7 +3,7 @@
 import hint
 import ./packed { Settings }
 import ./record
-import ./rounds { Arc }
+import ./rounds { Arc, Preview }
 import ./timeline { Timeline }
 import ./workload { full_quanta }
 
@@ -11,9 +11,16 @@ import ./workload { full_quanta }
 data Task { burst: Int, left: Int }
 
 // `spare` is only kept for its memory.
-pub type ListArc { settings: Settings, tasks: List<Task> = [], spare: List<Task> = [] }
+pub type ListArc {
+  settings: Settings,
+  longest_input_output: Int,
+  tasks: List<Task> = [],
+  spare: List<Task> = [],
+}
 
-pub fn ListArc.new(settings: Settings) -> ListArc { ListArc { settings } }
+pub fn ListArc.new(settings: Settings, longest_input_output: Int) -> ListArc {
+  ListArc { settings, longest_input_output }
+}
 
 // How many turns ahead a job's record is loaded into the cache.
 const lookahead = 16
@@ -32,6 +39,7 @@ simd fn play_round(
   edit timeline: Timeline,
   words: [u32],
   start: Int,
+  has_all: Bool,
 ) -> Int {
   hint.no_inline()
   quantum = settings.quantum
@@ -45,7 +53,7 @@ simd fn play_round(
       continue
     }
 
-    if next.is_empty() and at == tasks.size - 1 {
+    if next.is_empty() and at == tasks.size - 1 and has_all {
       // The others have all left, so its next turn mustn't pay for a switch.
       timeline.add_lone_turns(task.burst, 1)
       now -= settings.switch_cost
@@ -77,10 +85,34 @@ pub ListArc is Arc {
 
   fn only_burst(self) -> Int { @tasks[0].burst }
 
-  fn play(edit self, edit timeline: Timeline, words: [u32], start: Int) -> Int {
+  fn preview(edit self, words: [u32], edit found: Preview) {
+    found.late_returns.clear()
+    var length = 0, staying = 0
+    for task in reverse @tasks {
+      if length < @longest_input_output and task.left <= @settings.quantum {
+        found.add_ending(words, record.burst_at(words, task.burst), length)
+      }
+
+      length += @settings.switch_cost + min(task.left, @settings.quantum)
+      staying += Int(task.left > @settings.quantum)
+    }
+
+    (found.length, found.staying, found.visits) = (length, staying, @tasks.size)
+  }
+
+  fn play(edit self, edit timeline: Timeline, words: [u32], start: Int, has_all: Bool) -> Int {
     @spare.clear()
-    end = play_round(@settings, @tasks, edit @spare, edit timeline, words, start)
+    end = play_round(@settings, @tasks, edit @spare, edit timeline, words, start, has_all)
     swap(edit @tasks, edit @spare)
     end
+  }
+
+  fn deal(take self, edit arcs: [ListArc], size: Int) {
+    var rest = @tasks[..]
+    for edit arc in arcs {
+      moved = min(rest.size, size - arc.tasks.size)
+      arc.tasks.extend(rest[..moved])
+      rest = rest[moved..]
+    }
   }
 }

@@ -186,10 +186,10 @@ simd fn Timeline.skip_arrivals(edit self, words: [u32], end: Int) {
   @read_arrivals(words, arrivals_at_once)
 }
 
-// Takes on the jobs that finished in a part.
-pub fn Timeline.take_finishes(edit self, edit part: Timeline) {
-  @finishes.extend(part.finishes)
-  part.finishes.clear()
+// Records the waiting times of the jobs that finished in a part.
+pub fn Timeline.record_waits_of(edit self, edit part: Timeline, edit words: [u32]) {
+  part.record_waits(edit words)
+  @findings.longest_wait = max(@findings.longest_wait, part.findings.longest_wait)
 }
 
 // The last job finished at `end`. The lone turns are put in the order of the records.
