@@ -100,6 +100,21 @@ pub inline fn Leaf.take_ending(edit self, round: R, visit: fn(Int, Int, Int)) ->
   ending.count_ones()
 }
 
+// Adds the entries of `later` after its own, which have to leave room for them.
+pub inline fn Leaf.append(edit self, later: Leaf<R, P>) {
+  first_rank = i8(@size())
+  var free_slots = masks.bitmask_x64(k => @ranks[k] < 0)
+  var moving = masks.bitmask_x64(k => later.ranks[k] >= 0)
+  while moving != 0 {
+    (from, to) = (masks.first_set_bit(moving), masks.first_set_bit(free_slots))
+    @last_rounds[to] = later.last_rounds[from]
+    @ranks[to] = first_rank + later.ranks[from]
+    @bursts[to] = later.bursts[from]
+    moving = masks.clear_first_set_bit(moving)
+    free_slots = masks.clear_first_set_bit(free_slots)
+  }
+}
+
 // Removes and returns the entries from rank `at` on.
 pub inline fn Leaf.split_off(edit self, at: Int) -> Leaf<R, P> {
   first_moved = i8(at)

@@ -29,7 +29,11 @@ test "agrees with a plain list, whether many rounds tie or few" (seed: u64, roun
   for burst in 0..200 {
     if list.size == capacity {
       at = rng.below(capacity + 1)
-      expect leaf.split_off(at).entries() == list.split_off(at)
+      rest = leaf.split_off(at)
+      var joined = copy leaf
+      joined.append(rest)
+      expect joined.entries() == list
+      expect rest.entries() == list.split_off(at)
     } else if list.is_empty() or rng.below(10) > 0 {
       at = rng.below(list.size + 1)
       list.insert(at, Entry { last_round: rng.below(1 + Int(rounds)), burst })

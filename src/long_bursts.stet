@@ -61,17 +61,18 @@ simd fn TreeArc.preview_round(edit self, words: [u32], edit found: Preview) {
   for ending in endings.last_items(lookahead) { record.prefetch(words, ending.burst) }
 
   found.late_returns.clear()
-  var length = 0, later_turn = @size()
+  var length = 0, later_passed = @queue.size
   for at, ending in reverse endings {
     if at >= lookahead { record.prefetch(words, endings[at - lookahead].burst) }
-    length += (later_turn - ending.turn - 1) * @period
+    length += (later_passed - ending.passed) * @period
     burst = record.burst_at(words, ending.burst)
     found.add_ending(words, burst, length)
     length += last_turn(@settings, burst.value)
-    later_turn = ending.turn
+    later_passed = ending.passed
   }
 
-  (found.length, found.staying, found.visits) = (length + later_turn * @period, @queue.size, @ended)
+  (found.length, found.staying, found.visits) =
+    (length + later_passed * @period, @queue.size, @ended)
 }
 
 simd fn TreeArc.play_round(
@@ -81,25 +82,25 @@ simd fn TreeArc.play_round(
   start: Int,
   has_all: Bool,
 ) -> Int {
-  size = @size()
   @take_endings()
+  staying = @queue.size
   ended = replace(edit @ended, 0)
   for ending in @endings[..min(lookahead, ended)] { record.prefetch(words, ending.burst) }
 
-  var now = start, next_turn = 0
+  var now = start, passed = 0
   for at in 0..ended {
     if at + lookahead < ended { record.prefetch(words, @endings[at + lookahead].burst) }
-    turns = @endings[at].turn - next_turn
+    turns = @endings[at].passed - passed
     burst = record.burst_at(words, @endings[at].burst)
     end = now + turns * @period + last_turn(@settings, burst.value)
-    @admit_due(edit timeline, words, now, next_turn - at, turns, end)
+    @admit_due(edit timeline, words, now, passed, turns, end)
     timeline.end_burst(words, burst, end)
-    (now, next_turn) = (end, next_turn + turns + 1)
+    (now, passed) = (end, passed + turns)
   }
 
-  turns = size - next_turn
+  turns = staying - passed
   end = now + turns * @period
-  @admit_due(edit timeline, words, now, next_turn - ended, turns, end)
+  @admit_due(edit timeline, words, now, passed, turns, end)
   @queue.advance(1)
   if @queue.size > 1 or turns == 0 or not has_all { return end }
 

@@ -15,11 +15,17 @@ import ./branch { Branch, max_children }
 import ./leaf { Leaf, capacity }
 import ./width { Width }
 
-// An entry whose burst ends in this round, after `turn` other turns.
-pub type Ending { pub turn: Int = 0, pub burst: Int = 0, leaf: u32 = 0, slot: u32 = 0 }
+// An entry whose burst ends in this round, after the turns of `passed` entries that stay.
+pub type Ending {
+  pub passed: Int = 0,
+  pub burst: Int = 0,
+  place: u32 = 0,
+  leaf: u32 = 0,
+  slot: u32 = 0,
+}
 
-// A leaf that has such entries, and the turn of its first entry.
-data Visit { branch: u32, leaf: u32, child: Int, turn: Int }
+// A leaf that has such entries.
+data Visit { place: u32, branch: u32, leaf: u32, child: u32 }
 
 // A new entry, which goes behind `passed` of the entries that stay from this round.
 data Addition { passed: Int, last_round: Int, burst: Int, leaf: u32 = 0, rank: u32 = 0 }
@@ -29,6 +35,11 @@ data Addition { passed: Int, last_round: Int, burst: Int, leaf: u32 = 0, rank: u
 data Cursor { place: Int = 0, start: Int = 0, untouched: Int = 1, added: Int = 0 }
 
 const nearly_full = capacity - capacity / 8
+
+// A queue is compacted when its leaves, apart from the spare ones, have this few entries on
+// average. They then have 28 or more, so many have to go before it's done again.
+const sparse_leaf = 20
+const spare_leaves = 16
 
 const max_additions = 256
 
@@ -41,52 +52,46 @@ const starts_at_once = 16
 pub type ReadyQueue<R: Width, P: Width> {
   pub readonly size: Int = 0,
   round: Int = 0,
-  last_safe_round: Int,  // After this, the longest burst's last round might not fit in an R.
+  most_quanta: Int,
   cursor: Cursor = Cursor {},
-  has_emptied: Bool = false,  // A branch has been empty in this round.
 
   // The list of branches, with each one's first round to end a burst, and how many entries come
   // before it. Those two are padded with the largest number, to be read a row at a time.
   order: List<u32> = [],
   sizes: List<u16> = [],
   first_rounds: List<R>,
-  starts: List<Int>,  // only up to date while a round's entries are taken out and added
+  starts: List<Int>,
+  has_starts: Bool = true,  // No entry has come or gone since they were counted.
 
-  branches: Pool<Branch<R>> = Pool {},
-  leaves: Pool<Leaf<R, P>> = Pool {},
+  branches: List<Branch<R>> = [],
+  leaves: List<Leaf<R, P>> = [],
   ending_places: List<Int> = [],
   visits: List<Visit> = [],
   additions: List<Addition> = [],
 }
 
-type Pool<T: Plain> { items: List<T> = [], unused: List<u32> = [] }
-
-fn Pool.add(edit self, item: T) -> u32 {
-  if @unused.pop() is some(id) {
-    @items[id] = item
-    return id
-  }
-
-  @items.push(item)
-  u32(@items.size - 1)
+// Returns the node's id. Nodes are only freed by compacting the whole queue.
+inline fn store<T: Plain>(edit nodes: List<T>, node: T) -> u32 {
+  nodes.push(node)
+  u32(nodes.size - 1)
 }
 
 // No burst may have more than `most_quanta` whole quanta before its last turn.
 pub fn ReadyQueue.new(most_quanta: Int) -> ReadyQueue<R, P> {
   var queue = ReadyQueue<R, P> {
-    last_safe_round: R.largest().int() - 2 - most_quanta,
+    most_quanta,
     first_rounds: List.filled(capacity, R.largest()),
     starts: List.filled(starts_at_once, Int.max_value()),
   }
 
   var first = Branch<R>()
-  first.push(queue.leaves.add(Leaf()), 0, R.largest())
+  first.push(store(edit queue.leaves, Leaf()), 0, R.largest())
   queue.add_branch(0, first)
   queue
 }
 
 fn ReadyQueue.add_branch(edit self, place: Int, added: Branch<R>) {
-  @order.insert(place, @branches.add(added))
+  @order.insert(place, store(edit @branches, added))
   @first_rounds.insert(place, added.first_round())
   @sizes.insert(place, added.size())
   @starts.insert(place, 0)
@@ -105,8 +110,8 @@ pub inline fn ReadyQueue.full_rounds(self) -> Int {
 
 // The burst of the one entry in the queue.
 pub inline fn ReadyQueue.only_burst(self) -> Int {
-  parent = @branches.items[@order[0]]
-  @leaves.items[parent.leaves[parent.child_for(1)]].first_burst()
+  parent = @branches[@order[@sizes.find(1) else panic("the queue has one entry")]]
+  @leaves[parent.leaves[parent.child_for(1)]].first_burst()
 }
 
 // Goes to the start of this round or a later one. No burst may end before it.
@@ -114,38 +119,26 @@ pub inline fn ReadyQueue.advance(edit self, rounds: Int) {
   if not @additions.is_empty() { @finish_additions() }
   @round += rounds
   @cursor = Cursor {}
-  if @has_emptied { @drop_empty_branches() }
-  if @round > @last_safe_round { @rebase() }
+  if @leaves.size > spare_leaves + @size / sparse_leaf { @compact() }
+
+  // The longest burst's last round has to stay below the largest R.
+  if @round > R.largest().int() - 2 - @most_quanta { @rebase() }
 }
 
-// The list always keeps one branch, for new entries to go in.
-fn ReadyQueue.drop_empty_branches(edit self) {
-  @has_emptied = false
-  var kept = 0
-  for place in 0..@order.size {
-    id = @order[place]
-    if @sizes[place] > 0 or (kept == 0 and place == @order.size - 1) {
-      (@order[kept], @first_rounds[kept], @sizes[kept]) = (id, @first_rounds[place], @sizes[place])
-      kept += 1
-    } else {
-      @leaves.unused.extend(@branches.items[id].leaves[..@branches.items[id].children])
-      @branches.unused.push(id)
-    }
-  }
-
-  @first_rounds.remove_range(kept, @order.size)
-  @sizes.remove_range(kept, @order.size)
-  @starts.remove_range(kept, @order.size)
-  @order.truncate(kept)
+// Moves the entries into as few leaves as it can, and frees the rest.
+simd fn ReadyQueue.compact(edit self) {
+  hint.no_inline()
+  sparse = replace(edit self, ReadyQueue(@most_quanta))
+  sparse.into_leaves(moved => @push_leaf(moved))
 }
 
 // Makes this round 0.
 simd fn ReadyQueue.rebase(edit self) {
   leaf.rebase(edit @first_rounds, @round)
   for id in @order {
-    edit parent = @branches.items[id]
+    edit parent = @branches[id]
     leaf.rebase(edit parent.first_rounds, @round)
-    for child in parent.leaves[..parent.children] { @leaves.items[child].rebase(@round) }
+    for child in parent.leaves[..parent.children] { @leaves[child].rebase(@round) }
   }
 
   @round = 0
@@ -154,10 +147,10 @@ simd fn ReadyQueue.rebase(edit self) {
 // Passes on its entries in order, a leaf at a time, with their rounds counted from this one.
 pub inline fn ReadyQueue.into_leaves(take self, add: fn(Leaf<R, P>)) {
   for id in @order {
-    parent = @branches.items[id]
+    parent = @branches[id]
     for child in 0..Int(parent.children) {
       if parent.child_size(child) == 0 { continue }
-      var moved = copy @leaves.items[parent.leaves[child]]
+      var moved = copy @leaves[parent.leaves[child]]
       moved.rebase(@round)
       add(moved)
     }
@@ -168,16 +161,27 @@ pub inline fn ReadyQueue.into_leaves(take self, add: fn(Leaf<R, P>)) {
 pub inline fn ReadyQueue.push_leaf(edit self, added: Leaf<R, P>) {
   require @round == 0
 
-  if @branches.items[@order[@order.size - 1]].children == nearly_full {
-    @add_branch(@order.size, Branch())
-  }
+  size = added.size()
+  last = @branches[@order[@order.size - 1]]
+  fits = last.child_size(last.children - 1) + size <= nearly_full
+  if not fits and last.children == nearly_full { @add_branch(@order.size, Branch()) }
 
   place = @order.size - 1
-  edit parent = @branches.items[@order[place]]
-  parent.push(@leaves.add(added), added.size(), leaf.least(added.last_rounds))
-  @first_rounds[place] = parent.first_round()
+  first_round = leaf.least(added.last_rounds)
+  edit parent = @branches[@order[place]]
+  if fits {
+    child = Int(parent.children) - 1
+    @leaves[parent.leaves[child]].append(added)
+    parent.resize_child(child, size)
+    parent.lower_first_round(child, first_round)
+  } else {
+    parent.push(store(edit @leaves, added), size, first_round)
+  }
+
+  @first_rounds[place] = min(@first_rounds[place], first_round)
   @sizes[place] = parent.size()
-  @size += added.size()
+  @size += size
+  @has_starts = false
 }
 
 inline fn ReadyQueue.count_starts(edit self) {
@@ -186,6 +190,8 @@ inline fn ReadyQueue.count_starts(edit self) {
     @starts[place] = start
     start += size
   }
+
+  @has_starts = true
 }
 
 inline fn ReadyQueue.find_ending_branches(edit self, round: R) {
@@ -196,7 +202,7 @@ inline fn ReadyQueue.find_ending_branches(edit self, round: R) {
     while ending != 0 {
       place = first + masks.first_set_bit(ending)
       ending = masks.clear_first_set_bit(ending)
-      @branches.items[@order[place]].prefetch()
+      @branches[@order[place]].prefetch()
       @ending_places.push(place)
     }
   }
@@ -206,61 +212,66 @@ inline fn ReadyQueue.find_ending_leaves(edit self, round: R) {
   @visits.clear()
   for place in @ending_places {
     id = @order[place]
-    parent = @branches.items[id]
+    parent = @branches[id]
     var ending = masks.bitmask_x64(k => parent.first_rounds[k] == round)
     while ending != 0 {
       child = masks.first_set_bit(ending)
       ending = masks.clear_first_set_bit(ending)
-      turn = @starts[place] + parent.starts[child]
-      @visits.push(Visit { branch: id, leaf: parent.leaves[child], child, turn })
+      @visits.push(Visit {
+        place: u32(place),
+        branch: id,
+        leaf: parent.leaves[child],
+        child: u32(child),
+      })
     }
   }
 }
 
 // Removes the entries that end in this round, and puts them in order at the start of `endings`.
-// Returns how many there are. Each round has to begin with this.
+// Returns how many there are. This has to come before the round's new entries.
 pub simd fn ReadyQueue.take_endings(edit self, edit endings: List<Ending>) -> Int {
   hint.no_inline()
   simd512.enable()
   round = R.from_int(@round)
   @find_ending_branches(round)
-  @count_starts()
   if @ending_places.is_empty() { return 0 }
 
   @find_ending_leaves(round)
-  for visit in @visits.first_items(lookahead) { @leaves.items[visit.leaf].prefetch() }
+  for visit in @visits.first_items(lookahead) { @leaves[visit.leaf].prefetch() }
 
   var count = 0
   for at, visit in @visits {
-    if @visits.get(at + lookahead) is some(later) { @leaves.items[later.leaf].prefetch() }
+    if @visits.get(at + lookahead) is some(later) { @leaves[later.leaf].prefetch() }
     if endings.size < count + capacity { endings.grow_by(capacity, Ending {}) }
-    edit visited = @leaves.items[visit.leaf]
+    edit parent = @branches[visit.branch]
+    edit visited = @leaves[visit.leaf]
+    start = Int(parent.starts[visit.child])
     taken = visited.take_ending(round, (earlier, rank, slot) => {
       endings[count + earlier] = Ending {
-        turn: visit.turn + rank,
+        passed: start + rank - earlier,
+        place: visit.place,
         leaf: visit.leaf,
         slot: u32(slot),
       }
     })
 
-    edit parent = @branches.items[visit.branch]
     parent.set_first_round(visit.child, leaf.least(visited.last_rounds))
     parent.resize_child(visit.child, -taken)
     count += taken
   }
 
   for place in @ending_places {
-    parent = @branches.items[@order[place]]
+    parent = @branches[@order[place]]
     @first_rounds[place] = parent.first_round()
     @sizes[place] = parent.size()
-    if parent.size() == 0 { @has_emptied = true }
-  }
-
-  for edit ending in endings[..count] {
-    ending.burst = @leaves.items[ending.leaf].burst(ending.slot)
   }
 
   @count_starts()
+  for edit ending in endings[..count] {
+    ending.passed += @starts[ending.place]
+    ending.burst = @leaves[ending.leaf].burst(ending.slot)
+  }
+
   @size -= count
   count
 }
@@ -297,14 +308,14 @@ inline fn ReadyQueue.place_additions(edit self, first: Int) -> Int {
   var cursor = @cursor, at = first
   while at < @additions.size {
     offset = @seek(edit cursor, @additions[at].passed)
-    edit parent = @branches.items[@order[cursor.place]]
+    edit parent = @branches[@order[cursor.place]]
     child = parent.child_for(u16(offset))
     edit added = @additions[at]
     added.leaf = parent.leaves[child]
     added.rank = u32(offset - parent.starts[child])
     if parent.child_size(child) == capacity { break }
 
-    @leaves.items[added.leaf].prefetch_ranks()
+    @leaves[added.leaf].prefetch_ranks()
     last_round = R.from_int(added.last_round)
     parent.resize_child(child, 1)
     parent.lower_first_round(child, last_round)
@@ -321,15 +332,14 @@ inline fn ReadyQueue.place_additions(edit self, first: Int) -> Int {
 simd fn ReadyQueue.finish_additions(edit self) {
   hint.no_inline()
   simd512.enable()
+  if @cursor.added == 0 and not @has_starts { @count_starts() }
+  @has_starts = false
+
   var done = 0
   loop {
     placed = @place_additions(done)
     for added in @additions[done..placed] {
-      @leaves.items[added.leaf].insert(
-        added.rank,
-        R.from_int(added.last_round),
-        P.from_int(added.burst),
-      )
+      @leaves[added.leaf].insert(added.rank, R.from_int(added.last_round), P.from_int(added.burst))
     }
 
     if placed == @additions.size { break }
@@ -344,38 +354,28 @@ simd fn ReadyQueue.finish_additions(edit self) {
 // split there, to leave it nearly full.
 fn split_point(cursor: Int) -> Int { cursor.clamp(capacity / 2, nearly_full) }
 
-// Splits the full leaf at `offset` in the cursor's branch, or else makes room there for doing so.
+// Splits the full leaf at `offset` in the cursor's branch, or first the branch if that's full too.
 simd fn ReadyQueue.make_room(edit self, offset: Int) {
   hint.no_inline()
-  edit parent = @branches.items[@order[@cursor.place]]
+  edit parent = @branches[@order[@cursor.place]]
   child = parent.child_for(u16(offset))
-  if parent.children == max_children { return @make_room_for_child(child) }
+  if parent.children == max_children { return @split_branch(split_point(child)) }
 
   kept = split_point(offset - parent.starts[child])
-  edit full = @leaves.items[parent.leaves[child]]
+  edit full = @leaves[parent.leaves[child]]
   rest = full.split_off(kept)
   parent.set_first_round(child, leaf.least(full.last_rounds))
-  parent.split_child(child, kept, @leaves.add(rest))
+  parent.split_child(child, kept, store(edit @leaves, rest))
   parent.set_first_round(child + 1, leaf.least(rest.last_rounds))
 }
 
-// Drops the empty leaves of the cursor's branch, or splits it if there are none.
-fn ReadyQueue.make_room_for_child(edit self, cursor_child: Int) {
+fn ReadyQueue.split_branch(edit self, kept_children: Int) {
   place = @cursor.place
-  id = @order[place]
-  full = copy @branches.items[id]
-  var kept = full.filter(child => full.child_size(child) > 0)
-  for child in 0..max_children {
-    if full.child_size(child) == 0 { @leaves.unused.push(full.leaves[child]) }
-  }
-
-  if kept.children == max_children {
-    kept = full.filter(child => child < split_point(cursor_child))
-    @add_branch(place + 1, full.filter(child => child >= split_point(cursor_child)))
-    @first_rounds[place] = kept.first_round()
-    @sizes[place] = kept.size()
-    @cursor.untouched += 1
-  }
-
-  @branches.items[id] = kept
+  full = copy @branches[@order[place]]
+  kept = full.filter(child => child < kept_children)
+  @branches[@order[place]] = kept
+  @first_rounds[place] = kept.first_round()
+  @sizes[place] = kept.size()
+  @add_branch(place + 1, full.filter(child => child >= kept_children))
+  @cursor.untouched += 1
 }

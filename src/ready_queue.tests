@@ -31,7 +31,7 @@ fn Pair.run_round(edit self, pushes: Int, most_quanta: Int) {
     }
 
     ending = endings[seen]
-    expect seen < taken and (ending.turn, ending.burst) == (turn, entry.burst)
+    expect seen < taken and (ending.passed, ending.burst) == (passed, entry.burst)
     seen += 1
   }
 
@@ -67,7 +67,7 @@ test "agrees with a plain list as branches split and empty" {
 
 test "a queue can be moved into a new one, a leaf at a time" {
   var both = pair(1, 20)
-  for _ in 0..4 { both.run_round(3000, 20) }
+  for _ in 0..4 { both.run_round(4000, 20) }
   original = replace(edit both.queue, ReadyQueue(20))
   original.into_leaves(moved => both.queue.push_leaf(moved))
   expect both.queue.order.size > 2
