@@ -8,7 +8,7 @@ import ./results { Results }
 import ./rounds { Sharing }
 import ./short_bursts { ListArc }
 import ./timeline { Findings, Timeline }
-import ./workload { Workload, full_quanta }
+import ./workload { Workload }
 
 // The last three differ in how many bits they keep for a round, and the last for a position too.
 type Method = short_bursts | rounds_16 | rounds_32 | rounds_64
@@ -19,9 +19,7 @@ const short_burst_turns = 6
 // A round is seldom long enough for more.
 const most_arcs = 8
 
-fn most_quanta(jobs: Packed) -> Int {
-  full_quanta(jobs.totals.longest_burst, jobs.settings.quantum)
-}
+fn most_quanta(jobs: Packed) -> Int { jobs.settings.full_quanta(jobs.totals.longest_burst) }
 
 // A burst may span half of the rounds that fit, so that they're seldom rebased.
 fn method_for(jobs: Packed) -> Method {
@@ -48,7 +46,7 @@ fn simulate_stretch(
   edit words: [u32],
   take start: Timeline,
 ) -> Findings {
-  quanta = full_quanta(totals.longest_burst, settings.quantum)
+  quanta = settings.full_quanta(totals.longest_burst)
   match method {
     :short_bursts => rounds.simulate(
       settings,

@@ -85,7 +85,7 @@ pub fn Header.finish(self) -> JobFile {
   (some(quantum), some(switch_cost)) = (@quantum, @switch_cost)
     else fail Invalid { line: none, problem: @missing_setting() }
 
-  JobFile { jobs: Packed { settings: Settings { quantum, switch_cost } }, lines: @lines }
+  JobFile { jobs: Packed { settings: Settings(quantum, switch_cost) }, lines: @lines }
 }
 
 // A piece's text ends with this many line feeds that aren't part of it. They end its last line, and

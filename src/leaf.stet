@@ -79,10 +79,14 @@ pub inline fn Leaf.take_ending(edit self, round: R, visit: fn(Int, Int, Int)) ->
   while unvisited != 0 {
     slot = masks.first_set_bit(unvisited)
     unvisited = masks.clear_first_set_bit(unvisited)
-    rank = @ranks[slot]
-    earlier = ending & masks.bitmask_x64(k => @ranks[k] < rank)
     @bursts.prefetch(slot)
-    visit(earlier.count_ones(), rank, slot)
+    rank = @ranks[slot]
+    if masks.clear_first_set_bit(ending) == 0 {
+      visit(0, rank, slot)  // Usually just one ends, and this needn't wait for the count.
+    } else {
+      visit((ending & masks.bitmask_x64(k => @ranks[k] < rank)).count_ones(), rank, slot)
+    }
+
     for k in 0..capacity {
       ranks[k] = if @ranks[k] == rank {
         free

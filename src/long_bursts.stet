@@ -1,16 +1,17 @@
 // The ready queue for bursts of any length. Within a round it goes from each event straight to the
 // next, so it batches the turns between them too.
+import ./divisor { Divisor }
 import ./packed { Settings }
 import ./ready_queue { Ending, ReadyQueue }
 import ./record
 import ./rounds { Arc, Preview }
 import ./timeline { Timeline }
 import ./width { Width }
-import ./workload { full_quanta }
 
 pub type TreeArc<R: Width, P: Width> {
   settings: Settings,
   period: Int,  // The length of a whole turn.
+  by_period: Divisor,
   queue: ReadyQueue<R, P>,
   endings: List<Ending> = [],
   ended: Int = 0,  // how many of those have left the queue, and have yet to have their turns
@@ -20,7 +21,7 @@ pub type TreeArc<R: Width, P: Width> {
 pub fn TreeArc.new(settings: Settings, most_quanta: Int) -> TreeArc<R, P> {
   // If a whole turn is too long for an Int, no workload that was accepted has one.
   period = settings.switch_cost.saturating_add(settings.quantum)
-  TreeArc { settings, period, queue: ReadyQueue(most_quanta) }
+  TreeArc { settings, period, by_period: Divisor(period), queue: ReadyQueue(most_quanta) }
 }
 
 // How many endings ahead a job's record is loaded into the cache.
@@ -28,7 +29,7 @@ const lookahead = 16
 
 // The length of a burst's last turn.
 inline fn last_turn(settings: Settings, burst: Int) -> Int {
-  settings.switch_cost + (burst - full_quanta(burst, settings.quantum) * settings.quantum)
+  settings.switch_cost + (burst - settings.full_quanta(burst) * settings.quantum)
 }
 
 // Queues the jobs that are due by `end`. At `now`, `passed` of the jobs that stay in the queue have
@@ -43,9 +44,9 @@ inline fn TreeArc.admit_due(
   end: Int,
 ) {
   while timeline.next_time <= end {
-    ended = min(turns, max(timeline.next_time - now - 1, 0) / @period)
+    ended = min(turns, @by_period.times_below(timeline.next_time - now))
     burst = timeline.take_next(words)
-    quanta = full_quanta(record.burst_at(words, burst).value, @settings.quantum)
+    quanta = @settings.full_quanta(record.burst_at(words, burst).value)
     @queue.push_back(passed + ended, burst, quanta)
   }
 }

@@ -1,9 +1,21 @@
 // A workload as one list of records (see record.stet). It's built from blocks of jobs, which can be
 // packed side by side.
+import ./divisor { Divisor }
 import ./record
-import ./workload { Quantum, Refusal, Time, Workload, full_quanta, max_time }
+import ./workload { Quantum, Refusal, Time, Workload, max_time }
 
-pub data Settings { quantum: Quantum, switch_cost: Time }
+pub type Settings {
+  pub readonly quantum: Quantum,
+  pub readonly switch_cost: Time,
+  by_quantum: Divisor,
+}
+
+pub fn Settings.new(quantum: Quantum, switch_cost: Time) -> Settings {
+  Settings { quantum, switch_cost, by_quantum: Divisor(quantum) }
+}
+
+// The quanta that a computation burst uses up before the turn in which it ends.
+pub inline fn Settings.full_quanta(self, burst: Int) -> Int { @by_quantum.times_below(burst) }
 
 // What's known of some consecutive jobs without simulating them.
 pub data Totals {
@@ -73,7 +85,7 @@ pub inline fn Block.add(edit self, arrival: Time, bursts: [Time]) {
     length += burst
     if at % 2 == 0 {
       running += burst
-      turns += full_quanta(burst, @settings.quantum) + 1
+      turns += @settings.full_quanta(burst) + 1
       longest_burst = max(longest_burst, burst)
     } else {
       longest_input_output = max(longest_input_output, burst)
@@ -146,7 +158,7 @@ pub fn Packed.stretch_starts(self) -> List<Start> {
 }
 
 pub fn pack(workload: Workload, block_jobs: Int) -> Packed {
-  settings = Settings { quantum: workload.quantum, switch_cost: workload.switch_cost }
+  settings = Settings(workload.quantum, workload.switch_cost)
   var packed = Packed { settings }
   {
     for jobs in workload.jobs.chunks(block_jobs) {

@@ -32,7 +32,7 @@ fn refusal(add: fn() fails Refusal) -> Refusal? {
 
 test "a block refuses the jobs that a workload does" (seed: u64) {
   var rng = random.new(seed)
-  settings = Settings { quantum: 1 + any_time(edit rng), switch_cost: any_time(edit rng) }
+  settings = Settings(1 + any_time(edit rng), any_time(edit rng))
   var workload = Workload(settings.quantum, settings.switch_cost), block = Block(settings)
   for _ in 0..40 {
     times = List.filled_by(1 + rng.below(6), _ => any_time(edit rng))
@@ -42,7 +42,7 @@ test "a block refuses the jobs that a workload does" (seed: u64) {
 }
 
 test "the limit is exact, within a block and between blocks" {
-  settings = Settings { quantum: 4, switch_cost: 10 }
+  settings = Settings(4, 10)
   var first = Block(settings), second = Block(settings), packed = Packed { settings }
   first.add(max_time - 100, [9, 20, 1])  // These bursts take 30, and their switches 40.
   packed.append(first)

@@ -99,6 +99,8 @@ fn ReadyQueue.add_branch(edit self, place: Int, added: Branch<R>) {
 
 // How many rounds pass before one in which a burst ends.
 pub inline fn ReadyQueue.full_rounds(self) -> Int {
+  if @order.size == 1 { return @first_rounds[0].int() - @round }
+
   var first = R.largest()
   for place in 0..@order.size by capacity {
     row = @first_rounds[place..place + capacity]
@@ -196,6 +198,11 @@ inline fn ReadyQueue.count_starts(edit self) {
 
 inline fn ReadyQueue.find_ending_branches(edit self, round: R) {
   @ending_places.clear()
+  if @order.size == 1 {
+    if @first_rounds[0] == round { @ending_places.push(0) }
+    return
+  }
+
   for first in 0..@order.size by capacity {
     row = @first_rounds[first..first + capacity]
     var ending = masks.bitmask_x64(k => row[k] == round)

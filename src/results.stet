@@ -5,7 +5,6 @@ import ./packed { Packed }
 import ./plain { Processor, Schedule }
 import ./record
 import ./timeline { Findings }
-import ./workload { full_quanta }
 
 pub data Results { jobs: Packed, findings: Findings }
 
@@ -21,7 +20,7 @@ pub fn Results.outcomes(self, block: Int) -> List<Outcome> {
     loop {
       number = record.burst_at(words, number.end)
       length += number.value
-      preemptions += full_quanta(number.value, @jobs.settings.quantum)
+      preemptions += @jobs.settings.full_quanta(number.value)
       if number.is_last { break }
 
       number = record.burst_at(words, number.end)

@@ -5,7 +5,6 @@ import ./packed { Settings }
 import ./record
 import ./rounds { Arc, Preview }
 import ./timeline { Timeline }
-import ./workload { full_quanta }
 
 // A job in the computation burst at position `burst` in the records.
 data Task { burst: Int, left: Int }
@@ -76,7 +75,7 @@ pub ListArc is Arc {
       least_left = min(least_left, task.left)
     }
 
-    full_quanta(least_left, @settings.quantum)
+    @settings.full_quanta(least_left)
   }
 
   fn skip(edit self, rounds: Int) {
