@@ -5,9 +5,7 @@ import ./packed { Settings }
 import ./record
 import ./rounds { Arc, Preview }
 import ./timeline { Timeline }
-
-// A job in the computation burst at position `burst` in the records.
-data Task { burst: Int, left: Int }
+import ./turn_sorter { Task, TurnSorter, max_turns }
 
 // `spare` is only kept for its memory.
 pub type ListArc {
@@ -15,14 +13,15 @@ pub type ListArc {
   longest_input_output: Int,
   tasks: List<Task> = [],
   spare: List<Task> = [],
+  sorter: TurnSorter = TurnSorter(),
 }
 
 pub fn ListArc.new(settings: Settings, longest_input_output: Int) -> ListArc {
   ListArc { settings, longest_input_output }
 }
 
-// How many turns ahead a job's record is loaded into the cache.
-const lookahead = 16
+// Fewer turns than this are quicker one by one.
+const least_sorted_turns = 32
 
 inline fn admit_due(edit queue: List<Task>, edit timeline: Timeline, words: [u32], now: Int) {
   while timeline.next_time <= now {
@@ -31,7 +30,7 @@ inline fn admit_due(edit queue: List<Task>, edit timeline: Timeline, words: [u32
   }
 }
 
-simd fn play_round(
+simd fn play_one_by_one(
   settings: Settings,
   tasks: [Task],
   edit next: List<Task>,
@@ -44,7 +43,6 @@ simd fn play_round(
   quantum = settings.quantum
   var now = start
   for at, task in tasks {
-    if tasks.get(at + lookahead) is some(later) { record.prefetch(words, later.burst) }
     now += settings.switch_cost + min(task.left, quantum)
     admit_due(edit next, edit timeline, words, now)
     if task.left <= quantum {
@@ -63,6 +61,17 @@ simd fn play_round(
 
   admit_due(edit next, edit timeline, words, now)
   now
+}
+
+simd fn preview_turns(settings: Settings, tasks: [Task], edit found: Preview) {
+  var running = 0, staying = 0
+  for task in tasks {
+    running += min(task.left, settings.quantum)
+    staying += Int(task.left > settings.quantum)
+  }
+
+  found.length = running + tasks.size * settings.switch_cost
+  (found.staying, found.visits) = (staying, tasks.size)
 }
 
 pub ListArc is Arc {
@@ -85,23 +94,40 @@ pub ListArc is Arc {
   fn only_burst(self) -> Int { @tasks[0].burst }
 
   fn preview(edit self, words: [u32], edit found: Preview) {
+    preview_turns(@settings, @tasks, edit found)
     found.late_returns.clear()
-    var length = 0, staying = 0
+    var time_after = 0
     for task in reverse @tasks {
-      if length < @longest_input_output and task.left <= @settings.quantum {
-        found.add_ending(words, record.burst_at(words, task.burst), length)
+      if time_after >= @longest_input_output { break }
+      if task.left <= @settings.quantum {
+        found.add_ending(words, record.burst_at(words, task.burst), time_after)
       }
 
-      length += @settings.switch_cost + min(task.left, @settings.quantum)
-      staying += Int(task.left > @settings.quantum)
+      time_after += @settings.switch_cost + min(task.left, @settings.quantum)
     }
-
-    (found.length, found.staying, found.visits) = (length, staying, @tasks.size)
   }
 
   fn play(edit self, edit timeline: Timeline, words: [u32], start: Int, has_all: Bool) -> Int {
     @spare.clear()
-    end = play_round(@settings, @tasks, edit @spare, edit timeline, words, start, has_all)
+
+    // The last job is the only one that could be left alone.
+    var now = start, played = 0
+    while @tasks.size - played > least_sorted_turns {
+      turns = @tasks[played..min(played + max_turns, @tasks.size - 1)]
+      now = @sorter.play(@settings, turns, edit @spare, edit timeline, words, now)
+      played += turns.size
+    }
+
+    if played > 0 { @sorter.release(edit timeline) }
+    end = play_one_by_one(
+      @settings,
+      @tasks[played..],
+      edit @spare,
+      edit timeline,
+      words,
+      now,
+      has_all,
+    )
     swap(edit @tasks, edit @spare)
     end
   }

@@ -19,7 +19,7 @@ pub fn Findings.append(edit self, later: Findings, start: Int) {
 }
 
 // A job that finished at `time`, and where its slot is.
-data Finish { slot: Int, time: Int }
+pub data Finish { slot: Int, time: Int }
 
 const finishes_at_once = 1024
 
@@ -112,6 +112,8 @@ pub inline fn Timeline.end_burst(edit self, words: [u32], burst: record.Number, 
   input_output = record.burst_at(words, burst.end)
   @add_return(Due { time: now + input_output.value, burst: input_output.end })
 }
+
+pub fn Timeline.add_finishes(edit self, finishes: [Finish]) { @finishes.extend(finishes) }
 
 pub inline fn Timeline.has_much_to_record(self) -> Bool { @finishes.size >= finishes_at_once }
 
