@@ -3,52 +3,36 @@
 import hint
 
 const zeros: u64 = 0x3030_3030_3030_3030
-const high_bits: u64 = 0x8080_8080_8080_8080
 
-const powers_of_ten: [Int; 9] = [
-  1, 10, 100, 1000, 10_000, 100_000, 1_000_000, 10_000_000, 100_000_000,
-]
-
-// How many bytes are digits before the first that isn't. A carry only reaches bytes after that one.
-inline fn digit_count(values: u64) -> Int {
-  ((values | (values +% 0x7676_7676_7676_7676)) & high_bits).trailing_zeros() >> 3
-}
-
-// The number in the first `count` bytes.
-inline fn value_of(values: u64, count: Int) -> Int {
+// The number in the `count` digits at `at`.
+inline fn value_of(text: [u8], at: Int, count: Int) -> u32 {
   require 1 <= count <= 8
 
-  singles = values <<% (64 - 8 * count)
+  singles = (text.load_le64(at) ^ zeros) <<% (64 - 8 * count)
   pairs = ((singles *% (10 * 256 + 1)) >> 8) & 0x00ff_00ff_00ff_00ff
   fours = ((pairs *% (100 * 65_536 + 1)) >> 16) & 0x0000_ffff_0000_ffff
-  Int((fours *% (10_000 * (1 << 32) + 1)) >> 32)
+  u32((fours *% (10_000 * (1 << 32) + 1)) >> 32)
 }
 
-// `read` looks at no more than this many bytes.
-pub const read_bytes = 24
+// Any number of this many digits is a valid time.
+pub const max_read = 18
 
-pub data Digits { value: Int, count: Int }
+// The number in the first `count` bytes, which have to be digits. Others may be looked at.
+pub inline fn read(text: [u8], count: Int) -> Int {
+  require 1 <= count <= max_read, text.size >= max_read
 
-// The digits at `at`, of which it takes at most 18, so that the value is always a valid time.
-pub inline fn read(text: [u8], at: Int) -> Digits {
-  window = text[at..at + read_bytes]
-  first = window.load_le64(0) ^ zeros
-  count = digit_count(first)
-  if count == 0 { return Digits { value: 0, count: 0 } }
+  // Nine digits take no branch of their own, since that's about as common as eight.
+  if count <= 9 {
+    ninth = Int(count == 9)
+    return ninth * Int(text[0] & 15) * 100_000_000 + value_of(text, ninth, count - ninth)
+  }
 
-  // Both are tested in one branch, so that eight digits are as predictable as fewer.
-  value = value_of(first, count)
-  if count + Int(window[8] -% '0' < 10) <= 8 { return Digits { value, count } }
-
-  second = window.load_le64(8) ^ zeros
-  more = digit_count(second)
-  longer = value * powers_of_ten[more] + value_of(second, more)
-  if more + Int(window[16] -% '0' < 10) <= 8 { return Digits { value: longer, count: 8 + more } }
+  low = Int(value_of(text, count - 8, 8))
+  if count <= 16 { return Int(value_of(text, 0, count - 8)) * 100_000_000 + low }
 
   hint.cold_path()
-  third = window.load_le64(16) ^ zeros
-  last = min(digit_count(third), 2)
-  Digits { value: longer * powers_of_ten[last] + value_of(third, last), count: 16 + last }
+  high = Int(value_of(text, 0, count - 16)) * 100_000_000 + value_of(text, count - 16, 8)
+  high * 100_000_000 + low
 }
 
 const spaces: u64 = 0x2020_2020_2020_2020

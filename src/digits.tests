@@ -1,20 +1,15 @@
-fn plain_read(text: [u8]) -> Digits {
-  count = min(text.skip(0, ascii_set("0123456789")), 18)
-  Digits { value: text[..count].parse_digits(10) else 0, count }
-}
-
-test "any count of digits is read, up to any other byte" {
-  for count in 0..=20 {
+test "any count of digits is read, whatever follows them" {
+  for count in 1..=max_read {
     for byte in 0..256 {
-      text = concat(["98765432109876543210"[..count], [u8(byte)], "9".repeat(read_bytes)])
-      expect read(text, 0) == plain_read(text)
+      number = "987654321098765432"[..count]
+      expect read(concat([number, [u8(byte); max_read]]), count) == number.to_int()
     }
   }
 }
 
-test "any number is read" (number: u64, shift: u8, leading_zeros: u8) {
-  text = "x{"0".repeat(leading_zeros % 4)}{number >> (shift % 64)} 1".pad_end(1 + read_bytes)
-  expect read(text, 1) == plain_read(text.bytes[1..])
+test "any digits are read" (number: u64, count: u8) {
+  text = number.zero_pad(20).bytes[2..]
+  expect read(text, 1 + count % max_read) == text[..1 + count % max_read].to_int()
 }
 
 fn expect_written(number: Int) {

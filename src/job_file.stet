@@ -90,7 +90,7 @@ pub fn Header.finish(self) -> JobFile {
 
 // A piece's text ends with this many line feeds that aren't part of it. They end its last line, and
 // let the parser read ahead.
-pub const padding = 64
+pub const padding = 128
 
 data Parsed { block: Block, names: Names = Names(), lines: Int = 0 }
 
@@ -160,7 +160,8 @@ fn Parsed.add_any_line(edit self, line: [u8]) {
   @names.add(name + [0; names.row_bytes], name.size, names.char_count(name))
 }
 
-const max_usual_numbers = 64
+// A row of 64 bytes has up to half as many numbers.
+const max_usual_numbers = 96
 
 type Numbers = [Time; max_usual_numbers]
 
@@ -181,14 +182,32 @@ inline fn scan_usual_line(text: [u8], start: Int, edit numbers: Numbers) -> Usua
   name = text[start..at]
   if name.is_empty() or name == "quantum" or name == "switch" { return none }
 
+  // Each row gives the bounds of all its numbers at once, so that none waits for the one before.
   var count = 0
-  while text[at] == ' ' or text[at] == '\t' {
-    number = digits.read(text, at + 1)
-    at += 1 + number.count
-    if number.count == 0 { continue }
-    if count == max_usual_numbers { return none }
-    numbers[count] = number.value
-    count += 1
+  loop {
+    if count > max_usual_numbers - 32 { return none }
+    row = text[at..at + 64 + digits.max_read]
+    is_digit = masks.bitmask_x64(k => row[k] -% '0' < 10)
+    is_other = ~(is_digit | masks.bitmask_x64(k => (row[k] == ' ') | (row[k] == '\t')))
+    var starts = is_digit & ~(is_digit <<% 1)
+    var ends = ~is_digit & (is_digit <<% 1) & (is_other ^ (is_other -% 1))
+    while ends != 0 {
+      first = masks.first_set_bit(starts)
+      size = masks.first_set_bit(ends) - first
+      if not (1 <= size <= digits.max_read) { return none }
+      numbers[count] = digits.read(row[first..first + digits.max_read], size)
+      count += 1
+      (starts, ends) = (masks.clear_first_set_bit(starts), masks.clear_first_set_bit(ends))
+    }
+
+    if is_other != 0 {
+      at += masks.first_set_bit(is_other)
+      break
+    }
+
+    // The next row begins with any number that this one cut off.
+    if starts & 1 != 0 { return none }
+    at += masks.first_set_bit(starts)
   }
 
   if text[at] == '\r' { at += 1 }

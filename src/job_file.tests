@@ -115,7 +115,7 @@ test "any byte, anywhere in a line, is read as the plain parser does" {
 fn any_line(edit rng: random.Rng) -> Text {
   job_names = ["a", "build-12", "build-13", "édit", "quantum2", "n".repeat(31 + rng.below(35))]
   var line = ["", "", "", " "][rng.below(4)] + job_names[rng.below(job_names.size)]
-  for _ in 0..[2, 2, 4, 6, 64, 66][rng.below(6)] {
+  for _ in 0..[2, 2, 4, 6, 64, 100][rng.below(6)] {
     line.add([" ", " ", " ", " ", "\t", "   ", " 00"][rng.below(7)])
     line.add_int(any_time(edit rng) >> rng.below(64))
   }
@@ -132,4 +132,12 @@ test "generated files are read as the plain parser does" (seed: u64, piece_lines
 test "a job that's too long with earlier pieces' jobs is found before a later mistake" {
   text = "{settings}a 0 4000000000000000000\nb 0 1\nc 0 4000000000000000000\nd 0 x\n"
   expect parse_in_pieces(text, each(1, 2, 4)) fails Invalid { line: 5, problem: :too_long }
+}
+
+test "a number is read wherever a row of the scanner cuts it" {
+  number = each("7", "123456789", "123456789012345678", "{"0".repeat(70)}5")
+  for blanks in 1..140 {
+    expect parse("{settings}a 1{" ".repeat(blanks)}{number}").workload.bursts
+      == [Time(number.to_int() else 0)]
+  }
 }

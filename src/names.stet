@@ -2,7 +2,7 @@
 // bytes it shares with the one before, how many others it has, and those others.
 import masks
 
-// A name is read and written this many bytes at a time, so that many have to follow its start.
+// A name is read and written this many bytes at a time, so that many have to follow it.
 pub const row_bytes = 32
 
 // In place of a count of other bytes, this says that the count is in the next eight.
@@ -25,9 +25,18 @@ pub inline fn Names.add(edit self, text: [u8], size: Int, chars: Int) {
   row = text[..row_bytes]
   same = (~masks.bitmask_x32(k => row[k] == @last_row[k])).trailing_zeros()
   shared = min(same, min(size, @last_size))
-  @bytes.put_le16(u16(shared) | (u16(min(size - shared, long_count)) << 8))
-  if size - shared >= long_count { @bytes.put_le64(u64(size - shared)) }
-  @bytes.extend(text[shared..size])
+  count = size - shared
+  if count <= 6 {
+    // All that's needed fits in one write, and the rest of that is dropped.
+    end = @bytes.size + 2 + count
+    @bytes.put_le64(u64(shared) | (u64(count) << 8) | (text.load_le64(shared) <<% 16))
+    @bytes.truncate(end)
+  } else {
+    @bytes.put_le16(u16(shared) | (u16(min(count, long_count)) << 8))
+    if count >= long_count { @bytes.put_le64(u64(count)) }
+    @bytes.extend(text[shared..size])
+  }
+
   for k in 0..row_bytes { @last_row[k] = row[k] }
   @last_size = size
   @longest = max(@longest, chars)

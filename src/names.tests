@@ -33,9 +33,12 @@ test "names read back the same, whatever their sizes and however much they share
 
 test "a name that's like the one before takes three bytes" {
   var names = Names()
-  for job in 0..10 { names.add("build-123456{job}".pad_end(row_bytes), 13, 13) }
+  for job in 0..10 {
+    names.add("build-123456{job}".pad_end(2 * row_bytes), 13, 13)
+  }
+
   expect names.bytes.size == 15 + 9 * 3 and names.is_ascii
 
-  names.add("é".pad_end(row_bytes), 2, 1)
+  names.add("é".pad_end(2 * row_bytes), 2, 1)
   expect not names.is_ascii
 }

@@ -79,17 +79,16 @@ pub fn Block.new(settings: Settings, after: Totals = Totals {}) -> Block {
 pub inline fn Block.add(edit self, arrival: Time, bursts: [Time]) {
   if bursts.size % 2 == 0 { fail Refusal.unpaired_bursts }
 
-  var length = 0, running = 0, turns = 0, longest_burst = 0, longest_input_output = 0
-  for at, burst in bursts {
-    if burst > max_time - length { fail Refusal.too_long }
-    length += burst
-    if at % 2 == 0 {
-      running += burst
-      turns += @settings.full_quanta(burst) + 1
-      longest_burst = max(longest_burst, burst)
-    } else {
-      longest_input_output = max(longest_input_output, burst)
-    }
+  var running = bursts[0], turns = @settings.full_quanta(bursts[0]) + 1, length = bursts[0]
+  var longest_burst = bursts[0], longest_input_output = 0
+  for pair in 0..bursts.size / 2 {
+    (input_output, burst) = (bursts[2 * pair + 1], bursts[2 * pair + 2])
+    if burst > max_time - length - input_output { fail Refusal.too_long }
+    length += input_output + burst
+    running += burst
+    turns += @settings.full_quanta(burst) + 1
+    longest_burst = max(longest_burst, burst)
+    longest_input_output = max(longest_input_output, input_output)
   }
 
   switching = turns.checked_mul(@settings.switch_cost) else fail Refusal.too_long
@@ -114,7 +113,7 @@ pub inline fn Block.add(edit self, arrival: Time, bursts: [Time]) {
   }
 
   record.push_arrival(edit @words, arrival, @last_arrival)
-  for at, burst in bursts { record.push_burst(edit @words, burst, at == bursts.size - 1) }
+  record.push_bursts(edit @words, bursts, max(longest_burst, longest_input_output))
   record.push_slot(edit @words, arrival + length)
   @last_arrival = arrival
 }

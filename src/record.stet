@@ -35,9 +35,20 @@ pub inline fn push_arrival(edit words: List<u32>, arrival: Time, previous: Time?
   }
 }
 
-pub inline fn push_burst(edit words: List<u32>, burst: Time, is_last: Bool) {
+fn push_burst(edit words: List<u32>, burst: Time, is_last: Bool) {
   mark = u32(is_last) << 31
   if burst < long_mark { words.push(mark | u32(burst)) } else { push_long(edit words, burst, mark) }
+}
+
+// None of them is longer than `longest`.
+pub inline fn push_bursts(edit words: List<u32>, bursts: [Time], longest: Int) {
+  if longest >= long_mark {
+    for at, burst in bursts { push_burst(edit words, burst, at == bursts.size - 1) }
+    return
+  }
+
+  for burst in bursts { words.push(u32.wrap(burst)) }
+  words[words.size - 1] |= last_mark
 }
 
 pub inline fn push_slot(edit words: List<u32>, time: Time) {
