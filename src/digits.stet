@@ -10,8 +10,8 @@ inline fn value_of(text: [u8], at: Int, count: Int) -> u32 {
 
   singles = (text.load_le64(at) ^ zeros) <<% (64 - 8 * count)
   pairs = ((singles *% (10 * 256 + 1)) >> 8) & 0x00ff_00ff_00ff_00ff
-  fours = ((pairs *% (100 * 65_536 + 1)) >> 16) & 0x0000_ffff_0000_ffff
-  u32((fours *% (10_000 * (1 << 32) + 1)) >> 32)
+  quads = ((pairs *% (100 * 65_536 + 1)) >> 16) & 0x0000_ffff_0000_ffff
+  u32((quads *% (10_000 * (1 << 32) + 1)) >> 32)
 }
 
 // Any number of this many digits is a valid time.
@@ -38,15 +38,15 @@ pub inline fn read(text: [u8], count: Int) -> Int {
 const spaces: u64 = 0x2020_2020_2020_2020
 const group_limit: u64 = 100_000_000
 
-// The digits of a number below 10^8, with leading zeros. Each step halves the groups of digits,
-// and divides by multiplying.
+// The digits of each number below 10^4.
+const fours: List<u32> = List.filled_by(10_000, n => {
+  u32((n / 1000) | ((n / 100 % 10) << 8) | ((n / 10 % 10) << 16) | ((n % 10) << 24))
+})
+
+// The digits of a number below 10^8, with leading zeros.
 inline fn values_of(number: u64) -> u64 {
-  high = number / 10_000
-  fours = high | ((number -% high *% 10_000) <<% 32)
-  hundreds = ((fours *% 10_486) >> 20) & 0x0000_007f_0000_007f
-  pairs = hundreds | ((fours -% hundreds *% 100) <<% 16)
-  tens = ((pairs *% 103) >> 10) & 0x000f_000f_000f_000f
-  tens | ((pairs -% tens *% 10) <<% 8)
+  group = u32(number)
+  u64(fours[group / 10_000]) | (u64(fours[group % 10_000]) << 32)
 }
 
 // The text of a group, which has spaces for leading zeros, up to the first byte set in `shown`.
@@ -61,7 +61,7 @@ pub inline fn write(edit cell: [u8], number: Int) {
   require 8 < cell.size <= 24
 
   above_low = u64(number) / group_limit
-  low = values_of(u64(number) -% above_low *% group_limit)
+  low = values_of(u64(number) % group_limit)
   if cell.size <= 16 {
     middle = if above_low == 0 { spaces } else { text_of(values_of(above_low), 0) }
     cell.store_le64(0, middle >> (8 * (16 - cell.size)))
@@ -69,10 +69,7 @@ pub inline fn write(edit cell: [u8], number: Int) {
     high = above_low / group_limit
     top = if high == 0 { spaces } else { text_of(values_of(high), 0) }
     cell.store_le64(0, top >> (8 * (24 - cell.size)))
-    cell.store_le64(
-      cell.size - 16,
-      text_of(values_of(above_low -% high *% group_limit), u64(high > 0)),
-    )
+    cell.store_le64(cell.size - 16, text_of(values_of(above_low % group_limit), u64(high > 0)))
   }
 
   cell.store_le64(cell.size - 8, text_of(low, (1 << 56) | u64(above_low > 0)))

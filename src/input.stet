@@ -43,29 +43,25 @@ fn read_in_order(take input: io.Reader, piece_bytes: Int) -> JobFile {
   jobs
 }
 
-// How far past its end a piece is read at first, to find the end of its last line.
-const usual_line_bytes = 256
+// How far past its end a piece is read at first, to find the end of its last line and
+// leave room for the padding.
+const usual_line_bytes = 512
 
-// Adds the file's bytes from `from` up to `to`.
-fn read_range(file: io.File, from: Int, to: Int, edit text: List<u8>) {
-  start = text.size
-  text.reserve(to - from + padding)
-  text.grow_by(to - from, 0)
-  if file.read_at(from, edit text[start..]) < to - from { fail file.error(:busy) }
+fn read_range(file: io.File, from: Int, to: Int) -> List<u8> {
+  file.read_exact(from, to - from) else fail file.error(:busy)
 }
 
 // The lines that follow the line feeds from `from` up to `to`, and then the padding. Their text
 // begins at the position that's returned with it.
 fn lines_after(file: io.File, file_size: Int, from: Int, to: Int) -> (List<u8>, Int) {
-  var text = List<u8>()
-  read_range(file, from, min(to + usual_line_bytes, file_size), edit text)
+  var text = read_range(file, from, min(to + usual_line_bytes, file_size))
   first_feed = text[..to - from].find('\n') else return (List.filled(padding, '\n'), 0)
 
   var end = to - from
   loop {
     end += text[end..].find_or_end('\n')
     if end < text.size or from + end == file_size { break }
-    read_range(file, from + end, min(from + 2 * end, file_size), edit text)
+    text.append(read_range(file, from + end, min(from + 2 * end, file_size)))
   }
 
   text.truncate(end + 1)

@@ -38,7 +38,9 @@ fn Layout.heading(self) -> Text {
 
 simd fn Layout.rows(self, block: Names, outcomes: [Outcome]) -> List<u8> {
   after_name = @cells.sum() + 1
-  room = block.most_bytes(outcomes.size) + outcomes.size * (@name + after_name) + max_name_width
+  fits_column = block.is_ascii and block.longest <= @name
+  overhang = if fits_column { 0 } else { block.most_bytes(outcomes.size) }
+  room = outcomes.size * (@name + after_name) + overhang + max_name_width
   var out = List.filled(room, u8(0)), reader = names.Reader(), at = 0
   for job in outcomes {
     size = reader.write_next(block, edit out[at..])

@@ -14,6 +14,7 @@ pub fn Results.outcomes(self, block: Int) -> List<Outcome> {
   lone_turns = @findings.lone_turns
   var at = @jobs.block_bounds[block], arrival = 0, outcomes = List<Outcome>()
   var lone = lone_turns.partition_point(turns => turns.burst < at)
+  outcomes.reserve(@jobs.first_jobs[block + 1] - @jobs.first_jobs[block])
   while at < words.size {
     var number = record.arrival_at(words, at, arrival), length = 0, preemptions = 0
     arrival = number.value
