@@ -96,6 +96,7 @@ const block_jobs = 4096
 
 // The same, with a workload and a schedule as the plain simulation has them.
 pub fn simulate(workload: Workload, cores: Int = 1) -> Schedule {
+  require cores >= 1
   tested claim if plain.simulate(workload) returns expected { result == expected }
 
   run(packed.pack(workload, block_jobs), cores).schedule()

@@ -104,6 +104,29 @@ pub inline fn Leaf.take_ending(edit self, round: R, visit: fn(Int, Int, Int)) ->
   ending.count_ones()
 }
 
+// Removes the first entry that ends in `round`, and returns its rank and its burst.
+pub inline fn Leaf.take_first_ending(edit self, round: R) -> (Int, Int) {
+  var ending = masks.bitmask_x64(k => @last_rounds[k] == round)
+  var slot = masks.first_set_bit(ending)
+  while masks.clear_first_set_bit(ending) != 0 {
+    rival = @ranks[slot]
+    ending &= masks.bitmask_x64(k => @ranks[k] < rival)
+    if ending != 0 { slot = masks.first_set_bit(ending) }
+  }
+
+  rank = @ranks[slot]
+  freed = u16(slot)
+  for k in 0..capacity {
+    @last_rounds[k] = if u16(k) == freed { R.largest() } else { @last_rounds[k] }
+  }
+
+  for k in 0..capacity {
+    @ranks[k] = if @ranks[k] == rank { free } else { @ranks[k] -% i8(@ranks[k] > rank) }
+  }
+
+  (rank, @burst(slot))
+}
+
 // Adds the entries of `later` after its own, which have to leave room for them.
 pub inline fn Leaf.append(edit self, later: Leaf<R, P>) {
   first_rank = i8(@size())

@@ -1,5 +1,6 @@
 // The ready queue for bursts of any length. Within a round it goes from each event straight to the
 // next, so it batches the turns between them too.
+import hint
 import ./divisor { Divisor }
 import ./packed { Settings }
 import ./ready_queue { Ending, ReadyQueue }
@@ -23,6 +24,9 @@ pub fn TreeArc.new(settings: Settings, most_quanta: Int) -> TreeArc<R, P> {
   period = settings.switch_cost.saturating_add(settings.quantum)
   TreeArc { settings, period, by_period: Divisor(period), queue: ReadyQueue(most_quanta) }
 }
+
+// A queue of this size stays in the cache, along with its jobs' records.
+const most_cached_jobs = 16_384
 
 // How many endings ahead a job's record is loaded into the cache.
 const lookahead = 16
@@ -76,13 +80,15 @@ simd fn TreeArc.preview_round(edit self, words: [u32], edit found: Preview) {
     (length + later_passed * @period, @queue.size, @ended)
 }
 
-simd fn TreeArc.play_round(
+data RoundEnd { time: Int, last_was_preempted: Bool }
+
+simd fn TreeArc.play_together(
   edit self,
   edit timeline: Timeline,
   words: [u32],
   start: Int,
-  has_all: Bool,
-) -> Int {
+) -> RoundEnd {
+  hint.no_inline()
   @take_endings()
   staying = @queue.size
   ended = replace(edit @ended, 0)
@@ -99,15 +105,39 @@ simd fn TreeArc.play_round(
     (now, passed) = (end, passed + turns)
   }
 
-  turns = staying - passed
-  end = now + turns * @period
-  @admit_due(edit timeline, words, now, passed, turns, end)
-  @queue.advance(1)
-  if @queue.size > 1 or turns == 0 or not has_all { return end }
+  end = now + (staying - passed) * @period
+  @admit_due(edit timeline, words, now, passed, staying - passed, end)
+  RoundEnd { time: end, last_was_preempted: passed < staying }
+}
 
-  // The others left before the last job's turn ended, so its next one mustn't pay for a switch.
-  timeline.add_lone_turns(@queue.only_burst(), 1)
-  end - @settings.switch_cost
+// Does the same as `play_together`, with each change made to the queue as it comes.
+inline fn TreeArc.play_one_by_one(
+  edit self,
+  edit timeline: Timeline,
+  words: [u32],
+  start: Int,
+) -> RoundEnd {
+  var now = start, position = 0
+  loop {
+    ending = @queue.take_next_ending()
+    turns = (ending?.0 else @queue.size) - position
+    var end = now + turns * @period, burst = record.Number { value: 0, is_last: false, end: 0 }
+    if ending is some((_, at)) {
+      burst = record.burst_at(words, at)
+      end += last_turn(@settings, burst.value)
+    }
+
+    while timeline.next_time <= end {
+      ended = min(turns, @by_period.times_below(timeline.next_time - now))
+      due = timeline.take_next(words)
+      @queue.insert(position + ended, due, @settings.full_quanta(record.burst_at(words, due).value))
+      position += 1
+    }
+
+    if ending is none { return RoundEnd { time: end, last_was_preempted: turns > 0 } }
+    timeline.end_burst(words, burst, end)
+    (now, position) = (end, position + turns)
+  }
 }
 
 pub TreeArc<R: Width, P: Width> is Arc {
@@ -121,8 +151,25 @@ pub TreeArc<R: Width, P: Width> is Arc {
 
   fn preview(edit self, words: [u32], edit found: Preview) { @preview_round(words, edit found) }
 
-  fn play(edit self, edit timeline: Timeline, words: [u32], start: Int, has_all: Bool) -> Int {
-    @play_round(edit timeline, words, start, has_all)
+  inline fn play(
+    edit self,
+    edit timeline: Timeline,
+    words: [u32],
+    start: Int,
+    has_all: Bool,
+  ) -> Int {
+    end = if @ended == 0 and @queue.size <= most_cached_jobs {
+      @play_one_by_one(edit timeline, words, start)
+    } else {
+      @play_together(edit timeline, words, start)
+    }
+
+    @queue.advance(1)
+    if @queue.size > 1 or not end.last_was_preempted or not has_all { return end.time }
+
+    // The others left before the last job's turn ended, so its next one mustn't pay for a switch.
+    timeline.add_lone_turns(@queue.only_burst(), 1)
+    end.time - @settings.switch_cost
   }
 
   fn deal(take self, edit arcs: [TreeArc<R, P>], size: Int) {

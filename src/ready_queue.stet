@@ -99,9 +99,12 @@ fn ReadyQueue.add_branch(edit self, place: Int, added: Branch<R>) {
 
 // How many rounds pass before one in which a burst ends.
 pub inline fn ReadyQueue.full_rounds(self) -> Int {
-  if @order.size == 1 { return @first_rounds[0].int() - @round }
+  var first = @first_rounds[0]
+  if @order.size <= 4 {
+    for place in 1..@order.size { first = min(first, @first_rounds[place]) }
+    return first.int() - @round
+  }
 
-  var first = R.largest()
   for place in 0..@order.size by capacity {
     row = @first_rounds[place..place + capacity]
     for k in 0..capacity { first = min(first, row[k]) }
@@ -198,11 +201,6 @@ inline fn ReadyQueue.count_starts(edit self) {
 
 inline fn ReadyQueue.find_ending_branches(edit self, round: R) {
   @ending_places.clear()
-  if @order.size == 1 {
-    if @first_rounds[0] == round { @ending_places.push(0) }
-    return
-  }
-
   for first in 0..@order.size by capacity {
     row = @first_rounds[first..first + capacity]
     var ending = masks.bitmask_x64(k => row[k] == round)
@@ -350,23 +348,94 @@ simd fn ReadyQueue.finish_additions(edit self) {
     }
 
     if placed == @additions.size { break }
-    @make_room(@additions[placed].passed + @cursor.added - @cursor.start)
+    branches = @order.size
+    @make_room(@cursor.place, @additions[placed].passed + @cursor.added - @cursor.start)
+    @cursor.untouched += @order.size - branches
     done = placed
   }
 
   @additions.clear()
 }
 
+// A queue that fits in the cache is quicker to change an entry at a time, by the next two. A round
+// uses either them, or `take_endings` and `push_back`.
+
+// Removes the next entry that ends in this round, and returns its position and its burst.
+pub simd fn ReadyQueue.take_next_ending(edit self) -> (Int, Int)? {
+  hint.no_inline()
+  simd512.enable()
+  round = R.from_int(@round)
+  var place = 0, start = 0
+  while @first_rounds[place] != round {
+    start += @sizes[place]
+    place += 1
+    if place == @sizes.size { return none }
+  }
+
+  edit parent = @branches[@order[place]]
+  child = masks.first_set_bit(masks.bitmask_x64(k => parent.first_rounds[k] == round))
+  edit visited = @leaves[parent.leaves[child]]
+  (rank, burst) = visited.take_first_ending(round)
+  position = start + parent.starts[child] + rank
+
+  // The other children's first round doesn't have to wait for the leaf's.
+  parent.set_first_round(child, R.largest())
+  first_round = leaf.least(visited.last_rounds)
+  @first_rounds[place] = min(parent.first_round(), first_round)
+  parent.set_first_round(child, first_round)
+  parent.resize_child(child, -1)
+  @sizes[place] -= 1
+  @size -= 1
+  @has_starts = false
+  (position, burst)
+}
+
+// Adds an entry behind `position` others, which are those that have had this round's turn.
+pub simd fn ReadyQueue.insert(edit self, position: Int, burst: Int, quanta: Int) {
+  hint.no_inline()
+  simd512.enable()
+  last_round = R.from_int(@round + 1 + quanta)
+  var place = 0, offset = position
+  loop {
+    while offset > @sizes[place] {
+      offset -= @sizes[place]
+      place += 1
+    }
+
+    edit parent = @branches[@order[place]]
+    child = parent.child_for(u16(offset))
+    if parent.child_size(child) == capacity {
+      @make_room(place, offset)
+      continue
+    }
+
+    @leaves[parent.leaves[child]].insert(
+      offset - parent.starts[child],
+      last_round,
+      P.from_int(burst),
+    )
+    parent.resize_child(child, 1)
+    parent.lower_first_round(child, last_round)
+    break
+  }
+
+  @first_rounds[place] = min(@first_rounds[place], last_round)
+  @sizes[place] += 1
+  @size += 1
+  @has_starts = false
+}
+
 // When many jobs arrive in one round, a node fills at the cursor, which then moves on. So a node is
 // split there, to leave it nearly full.
 fn split_point(cursor: Int) -> Int { cursor.clamp(capacity / 2, nearly_full) }
 
-// Splits the full leaf at `offset` in the cursor's branch, or first the branch if that's full too.
-simd fn ReadyQueue.make_room(edit self, offset: Int) {
+// Splits the full leaf at `offset` in the branch at `place`, or first the branch if that's full
+// too.
+simd fn ReadyQueue.make_room(edit self, place: Int, offset: Int) {
   hint.no_inline()
-  edit parent = @branches[@order[@cursor.place]]
+  edit parent = @branches[@order[place]]
   child = parent.child_for(u16(offset))
-  if parent.children == max_children { return @split_branch(split_point(child)) }
+  if parent.children == max_children { return @split_branch(place, split_point(child)) }
 
   kept = split_point(offset - parent.starts[child])
   edit full = @leaves[parent.leaves[child]]
@@ -376,13 +445,11 @@ simd fn ReadyQueue.make_room(edit self, offset: Int) {
   parent.set_first_round(child + 1, leaf.least(rest.last_rounds))
 }
 
-fn ReadyQueue.split_branch(edit self, kept_children: Int) {
-  place = @cursor.place
+fn ReadyQueue.split_branch(edit self, place: Int, kept_children: Int) {
   full = copy @branches[@order[place]]
   kept = full.filter(child => child < kept_children)
   @branches[@order[place]] = kept
   @first_rounds[place] = kept.first_round()
   @sizes[place] = kept.size()
   @add_branch(place + 1, full.filter(child => child >= kept_children))
-  @cursor.untouched += 1
 }

@@ -5,37 +5,45 @@ data Entry { burst: Int, quanta: Int }
 // A queue beside a plain list of the same entries, and a source of new ones.
 type Pair { queue: ReadyQueue<u16, u32>, list: List<Entry> = [], rng: random.Rng, bursts: Int = 0 }
 
-// Goes through a round in which a burst ends. `pushes` entries come at random moments.
+// Goes through a round in which a burst ends, by either way of changing the queue. `pushes` entries
+// come at random moments.
 fn Pair.run_round(edit self, pushes: Int, most_quanta: Int) {
   skipped = @list.map(entry => entry.quanta).min() else 0
   if @list.size > 0 { expect @queue.full_rounds() == skipped }
   @queue.advance(skipped)
 
+  is_together = @rng.below(2) == 0
   var moments = List.filled_by(pushes, _ => @rng.below(@list.size + 1)).sorted().reversed()
-  var endings = List<Ending>(), taken = @queue.take_endings(edit endings)
-  var next = List<Entry>(), seen = 0, passed = 0
+  var endings = List<Ending>(), next = List<Entry>(), seen = 0, passed = 0
+  taken = if is_together { @queue.take_endings(edit endings) } else { 0 }
   for turn in 0..=@list.size {
     while moments.last() == turn {
       moments.pop()
       @bursts += 1
       entry = Entry { burst: @bursts, quanta: @rng.below(most_quanta + 1) }
+      if is_together {
+        @queue.push_back(passed, entry.burst, entry.quanta)
+      } else {
+        @queue.insert(next.size, entry.burst, entry.quanta)
+      }
+
       next.push(entry)
-      @queue.push_back(passed, entry.burst, entry.quanta)
     }
 
     entry = @list.get(turn) else break
     if entry.quanta > skipped {
       next.push(Entry { ..entry, quanta: entry.quanta - skipped - 1 })
       passed += 1
-      continue
+    } else if is_together {
+      expect seen < taken and (endings[seen].passed, endings[seen].burst) == (passed, entry.burst)
+      seen += 1
+    } else {
+      expect @queue.take_next_ending() == (next.size, entry.burst)
     }
-
-    ending = endings[seen]
-    expect seen < taken and (ending.passed, ending.burst) == (passed, entry.burst)
-    seen += 1
   }
 
   expect seen == taken and @queue.size == next.size
+  expect @queue.take_next_ending() is none
   @queue.advance(1)
   @list = next
 }
@@ -55,7 +63,7 @@ test "agrees with a plain list, through many rebasings" (seed: u64, pushes: u8) 
 
 test "agrees with a plain list as branches split and empty" {
   most_quanta = each(0, 2, 20)
-  var both = pair(1, most_quanta), most_branches = 0
+  var both = pair(each(u64(1), 2, 3), most_quanta), most_branches = 0
   for round in 0..30 {
     both.run_round(if round < 4 { 10_000 } else { 3 }, most_quanta)
     most_branches = max(most_branches, both.queue.order.size)

@@ -4,6 +4,7 @@
 // long an arc's turns take doesn't depend on when they start, or on the jobs that join it
 // meanwhile, since those wait for the next round. So a preview of each arc is enough to tell when
 // the next one starts, and which arc each arrival or return goes to.
+import hint
 import ./due_queue { Due }
 import ./packed { Settings }
 import ./record
@@ -56,7 +57,7 @@ pub trait Arc: Owned + Copy {
 
 // When it pays to use several cores. This never changes a schedule.
 pub data Sharing {
-  arcs: Int,
+  arcs: Int where it >= 1,
   least_jobs: Int where it >= 4,  // to divide the queue. It's joined again at half of this.
   least_visits: Int,              // to play a round's arcs side by side
 }
@@ -88,11 +89,50 @@ fn batch_size(full_rounds: Int, due: Int, first_end: Int, length: Int) -> Int {
 //
 // A job that's alone keeps the processor, so it pays for one switch and not one in each round. That
 // switch is left out of the batch's time, and is charged to its next turn like any other's.
-inline fn batch<A: Arc>(
+inline fn batch<A: Arc>(settings: Settings, edit arc: A, edit timeline: Timeline, now: Int) -> Int {
+  full_rounds = arc.full_rounds()
+  if full_rounds == 0 { return 0 }
+
+  size = arc.size()
+  first_length = size * (settings.switch_cost + settings.quantum)
+  length = if size == 1 { settings.quantum } else { first_length }
+  rounds = batch_size(full_rounds, timeline.next_time, now + first_length, length)
+  if size == 1 and rounds > 0 { timeline.add_lone_turns(arc.only_burst(), rounds) }
+  arc.skip(rounds)
+  rounds * length
+}
+
+// Plays rounds until all the jobs have finished, or the queue is long enough to divide.
+simd fn play_whole<A: Arc>(
+  settings: Settings,
+  edit arc: A,
+  edit words: [u32],
+  edit timeline: Timeline,
+  sharing: Sharing,
+  start: Int,
+) -> Int {
+  hint.no_inline()
+  var now = start
+  while arc.size() < sharing.least_jobs or sharing.arcs == 1 {
+    if arc.size() > 0 {
+      now += batch(settings, edit arc, edit timeline, now)
+    } else {
+      if timeline.is_empty() { break }
+      now = max(now, timeline.next_time)
+    }
+
+    now = arc.play(edit timeline, words, now, true)
+    if timeline.has_much_to_record() { timeline.record_waits(edit words) }
+  }
+
+  now
+}
+
+// The same as `batch`, for a queue of several arcs. That always has several jobs.
+inline fn batch_divided<A: Arc>(
   settings: Settings,
   edit parts: [Part<A>],
-  size: Int,
-  edit timeline: Timeline,
+  due: Int,
   now: Int,
 ) -> Int {
   var full_rounds = Int.max_value()
@@ -101,12 +141,8 @@ inline fn batch<A: Arc>(
     if full_rounds == 0 { return 0 }
   }
 
-  first_length = size * (settings.switch_cost + settings.quantum)
-  length = if size == 1 { settings.quantum } else { first_length }
-  rounds = batch_size(full_rounds, timeline.next_time, now + first_length, length)
-  if rounds == 0 { return 0 }
-
-  if size == 1 { timeline.add_lone_turns(parts[0].arc.only_burst(), rounds) }
+  length = jobs_in(parts) * (settings.switch_cost + settings.quantum)
+  rounds = batch_size(full_rounds, due, now + length, length)
   for edit part in parts { part.arc.skip(rounds) }
   rounds * length
 }
@@ -114,8 +150,8 @@ inline fn batch<A: Arc>(
 inline fn jobs_in<A: Arc>(parts: [Part<A>]) -> Int { parts.sum(part => part.arc.size()) }
 
 // Many jobs have to come or go before this changes, which pays for dealing them all again.
-inline fn is_well_divided<A: Arc>(parts: [Part<A>], size: Int, sharing: Sharing) -> Bool {
-  if parts.size == 1 { return size < sharing.least_jobs or sharing.arcs == 1 }
+inline fn is_well_divided<A: Arc>(parts: [Part<A>], sharing: Sharing) -> Bool {
+  size = jobs_in(parts)
   size >= sharing.least_jobs / 2 and parts.all(part => 4 * parts.size * part.arc.size() <= 5 * size)
 }
 
@@ -176,7 +212,7 @@ fn play_divided<A: Arc>(
   var now = start
   for edit part in parts { part.arc.preview(words, edit part.preview) }
   while can_share_round(parts, sharing) {
-    goes_on = is_well_divided(parts, jobs_in(parts), sharing)
+    goes_on = is_well_divided(parts, sharing)
     now = plan_round(edit parts, words, edit timeline, now)
     parts.parallel_each((_, edit part) => {
       _ = part.arc.play(edit part.timeline, words, part.start, false)
@@ -210,25 +246,20 @@ pub simd fn simulate<A: Arc>(
 ) -> Findings {
   var timeline = start, parts: List<Part<A>> = [Part { arc: empty }], now = 0
   loop {
-    size = jobs_in(parts)
-    if not is_well_divided(parts, size, sharing) {
-      divide(edit parts, edit words, edit timeline, empty, sharing)
-    }
+    now = play_whole(settings, edit parts[0].arc, edit words, edit timeline, sharing, now)
+    if parts[0].arc.size() == 0 { break }
 
-    if size > 0 {
-      now += batch(settings, edit parts, size, edit timeline, now)
-    } else {
-      if timeline.is_empty() { break }
-      now = max(now, timeline.next_time)
-    }
+    loop {
+      if parts.size == 1 or not is_well_divided(parts, sharing) {
+        divide(edit parts, edit words, edit timeline, empty, sharing)
+      }
 
-    now = if parts.size == 1 {
-      parts[0].arc.play(edit timeline, words, now, true)
-    } else {
-      play_divided(edit parts, edit words, edit timeline, sharing, now)
-    }
+      if parts.size == 1 { break }
 
-    if timeline.has_much_to_record() { timeline.record_waits(edit words) }
+      now += batch_divided(settings, edit parts, timeline.next_time, now)
+      now = play_divided(edit parts, edit words, edit timeline, sharing, now)
+      if timeline.has_much_to_record() { timeline.record_waits(edit words) }
+    }
   }
 
   timeline.record_waits(edit words)
