@@ -143,9 +143,9 @@ inline fn TreeArc.play_one_by_one(
 pub TreeArc<R: Width, P: Width> is Arc {
   fn size(self) -> Int { @queue.size + @ended }
 
-  fn full_rounds(self) -> Int { @queue.full_rounds() }
+  inline fn full_rounds(self) -> Int { @queue.full_rounds() }
 
-  fn skip(edit self, rounds: Int) { @queue.advance(rounds) }
+  inline fn skip(edit self, rounds: Int) { @queue.advance(rounds) }
 
   fn only_burst(self) -> Int { @queue.only_burst() }
 

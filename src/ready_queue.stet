@@ -4,15 +4,16 @@
 // An entry doesn't store what it has left, but the round in which its burst ends. So adding to
 // `round` takes that many quanta from every entry at once.
 //
-// The row is a tree of three levels: a list of branches, their leaves, and the leaves' entries. A
-// new entry's first turn is in the next round, so the bursts that end in this one are known as it
-// begins, and new entries can wait until it ends. Both are handled together, a level at a time,
-// which has their cache misses overlap.
+// The row is a tree: a trunk that lists the branches, their leaves, and the leaves' entries. A new
+// entry's first turn is in the next round, so the bursts that end in this one are known as it
+// begins, and new entries can wait until it ends. In a long queue, both are handled together, a
+// level at a time, which has their cache misses overlap.
 import hint
 import masks
 import cpu/simd512
 import ./branch { Branch, max_children }
 import ./leaf { Leaf, capacity }
+import ./trunk { Cursor, Trunk }
 import ./width { Width }
 
 // An entry whose burst ends in this round, after the turns of `passed` entries that stay.
@@ -27,12 +28,16 @@ pub type Ending {
 // A leaf that has such entries.
 data Visit { place: u32, branch: u32, leaf: u32, child: u32 }
 
-// A new entry, which goes behind `passed` of the entries that stay from this round.
-data Addition { passed: Int, last_round: Int, burst: Int, leaf: u32 = 0, rank: u32 = 0 }
-
-// Where the last new entry went, and how many there have been in this round. `start` counts the
-// entries before the branch at `place`, and the branches from `untouched` on have no new ones.
-data Cursor { place: Int = 0, start: Int = 0, untouched: Int = 1, added: Int = 0 }
+// A new entry, which goes behind `position` others. The rest says where that is, once it's found.
+data Addition {
+  position: Int,
+  last_round: Int,
+  burst: Int,
+  place: u32 = 0,
+  offset: u32 = 0,
+  leaf: u32 = 0,
+  rank: u32 = 0,
+}
 
 const nearly_full = capacity - capacity / 8
 
@@ -46,23 +51,13 @@ const max_additions = 256
 // How many leaves ahead are loaded into the cache.
 const lookahead = 12
 
-// How many branches' starts are searched at once.
-const starts_at_once = 16
-
 pub type ReadyQueue<R: Width, P: Width> {
   pub readonly size: Int = 0,
   round: Int = 0,
   most_quanta: Int,
-  cursor: Cursor = Cursor {},
-
-  // The list of branches, with each one's first round to end a burst, and how many entries come
-  // before it. Those two are padded with the largest number, to be read a row at a time.
-  order: List<u32> = [],
-  sizes: List<u16> = [],
-  first_rounds: List<R>,
-  starts: List<Int>,
-  has_starts: Bool = true,  // No entry has come or gone since they were counted.
-
+  added: Int = 0,                // by `push_back` in this round
+  inserted: Cursor = Cursor {},  // the branch of this round's last `insert`
+  trunk: Trunk<R>,
   branches: List<Branch<R>> = [],
   leaves: List<Leaf<R, P>> = [],
   ending_places: List<Int> = [],
@@ -78,12 +73,7 @@ inline fn store<T: Plain>(edit nodes: List<T>, node: T) -> u32 {
 
 // No burst may have more than `most_quanta` whole quanta before its last turn.
 pub fn ReadyQueue.new(most_quanta: Int) -> ReadyQueue<R, P> {
-  var queue = ReadyQueue<R, P> {
-    most_quanta,
-    first_rounds: List.filled(capacity, R.largest()),
-    starts: List.filled(starts_at_once, Int.max_value()),
-  }
-
+  var queue = ReadyQueue<R, P> { most_quanta, trunk: Trunk() }
   var first = Branch<R>()
   first.push(store(edit queue.leaves, Leaf()), 0, R.largest())
   queue.add_branch(0, first)
@@ -91,31 +81,15 @@ pub fn ReadyQueue.new(most_quanta: Int) -> ReadyQueue<R, P> {
 }
 
 fn ReadyQueue.add_branch(edit self, place: Int, added: Branch<R>) {
-  @order.insert(place, store(edit @branches, added))
-  @first_rounds.insert(place, added.first_round())
-  @sizes.insert(place, added.size())
-  @starts.insert(place, 0)
+  @trunk.insert(place, store(edit @branches, added), added.size(), added.first_round())
 }
 
 // How many rounds pass before one in which a burst ends.
-pub inline fn ReadyQueue.full_rounds(self) -> Int {
-  var first = @first_rounds[0]
-  if @order.size <= 4 {
-    for place in 1..@order.size { first = min(first, @first_rounds[place]) }
-    return first.int() - @round
-  }
-
-  for place in 0..@order.size by capacity {
-    row = @first_rounds[place..place + capacity]
-    for k in 0..capacity { first = min(first, row[k]) }
-  }
-
-  first.int() - @round
-}
+pub inline fn ReadyQueue.full_rounds(self) -> Int { @trunk.first_round().int() - @round }
 
 // The burst of the one entry in the queue.
 pub inline fn ReadyQueue.only_burst(self) -> Int {
-  parent = @branches[@order[@sizes.find(1) else panic("the queue has one entry")]]
+  parent = @branches[@trunk.ids[@trunk.first_in_use() else panic("the queue has one entry")]]
   @leaves[parent.leaves[parent.child_for(1)]].first_burst()
 }
 
@@ -123,7 +97,7 @@ pub inline fn ReadyQueue.only_burst(self) -> Int {
 pub inline fn ReadyQueue.advance(edit self, rounds: Int) {
   if not @additions.is_empty() { @finish_additions() }
   @round += rounds
-  @cursor = Cursor {}
+  (@added, @inserted) = (0, Cursor {})
   if @leaves.size > spare_leaves + @size / sparse_leaf { @compact() }
 
   // The longest burst's last round has to stay below the largest R.
@@ -139,8 +113,8 @@ simd fn ReadyQueue.compact(edit self) {
 
 // Makes this round 0.
 simd fn ReadyQueue.rebase(edit self) {
-  leaf.rebase(edit @first_rounds, @round)
-  for id in @order {
+  @trunk.rebase(@round)
+  for id in @trunk.ids {
     edit parent = @branches[id]
     leaf.rebase(edit parent.first_rounds, @round)
     for child in parent.leaves[..parent.children] { @leaves[child].rebase(@round) }
@@ -151,7 +125,7 @@ simd fn ReadyQueue.rebase(edit self) {
 
 // Passes on its entries in order, a leaf at a time, with their rounds counted from this one.
 pub inline fn ReadyQueue.into_leaves(take self, add: fn(Leaf<R, P>)) {
-  for id in @order {
+  for id in @trunk.ids {
     parent = @branches[id]
     for child in 0..Int(parent.children) {
       if parent.child_size(child) == 0 { continue }
@@ -167,13 +141,13 @@ pub inline fn ReadyQueue.push_leaf(edit self, added: Leaf<R, P>) {
   require @round == 0
 
   size = added.size()
-  last = @branches[@order[@order.size - 1]]
+  last = @branches[@trunk.ids[@trunk.ids.size - 1]]
   fits = last.child_size(last.children - 1) + size <= nearly_full
-  if not fits and last.children == nearly_full { @add_branch(@order.size, Branch()) }
+  if not fits and last.children == nearly_full { @add_branch(@trunk.ids.size, Branch()) }
 
-  place = @order.size - 1
+  place = @trunk.ids.size - 1
   first_round = leaf.least(added.last_rounds)
-  edit parent = @branches[@order[place]]
+  edit parent = @branches[@trunk.ids[place]]
   if fits {
     child = Int(parent.children) - 1
     @leaves[parent.leaves[child]].append(added)
@@ -183,40 +157,22 @@ pub inline fn ReadyQueue.push_leaf(edit self, added: Leaf<R, P>) {
     parent.push(store(edit @leaves, added), size, first_round)
   }
 
-  @first_rounds[place] = min(@first_rounds[place], first_round)
-  @sizes[place] = parent.size()
+  @trunk.grow(place, u16(size), first_round)
   @size += size
-  @has_starts = false
-}
-
-inline fn ReadyQueue.count_starts(edit self) {
-  var start = 0
-  for place, size in @sizes {
-    @starts[place] = start
-    start += size
-  }
-
-  @has_starts = true
 }
 
 inline fn ReadyQueue.find_ending_branches(edit self, round: R) {
   @ending_places.clear()
-  for first in 0..@order.size by capacity {
-    row = @first_rounds[first..first + capacity]
-    var ending = masks.bitmask_x64(k => row[k] == round)
-    while ending != 0 {
-      place = first + masks.first_set_bit(ending)
-      ending = masks.clear_first_set_bit(ending)
-      @branches[@order[place]].prefetch()
-      @ending_places.push(place)
-    }
-  }
+  @trunk.each_ending(round, place => {
+    @branches[@trunk.ids[place]].prefetch()
+    @ending_places.push(place)
+  })
 }
 
 inline fn ReadyQueue.find_ending_leaves(edit self, round: R) {
   @visits.clear()
   for place in @ending_places {
-    id = @order[place]
+    id = @trunk.ids[place]
     parent = @branches[id]
     var ending = masks.bitmask_x64(k => parent.first_rounds[k] == round)
     while ending != 0 {
@@ -266,14 +222,14 @@ pub simd fn ReadyQueue.take_endings(edit self, edit endings: List<Ending>) -> In
   }
 
   for place in @ending_places {
-    parent = @branches[@order[place]]
-    @first_rounds[place] = parent.first_round()
-    @sizes[place] = parent.size()
+    parent = @branches[@trunk.ids[place]]
+    @trunk.set(place, parent.size(), parent.first_round())
   }
 
-  @count_starts()
+  @trunk.summarize()
+  var group = Cursor {}
   for edit ending in endings[..count] {
-    ending.passed += @starts[ending.place]
+    ending.passed += @trunk.start_of(edit group, ending.place)
     ending.burst = @leaves[ending.leaf].burst(ending.slot)
   }
 
@@ -284,62 +240,52 @@ pub simd fn ReadyQueue.take_endings(edit self, edit endings: List<Ending>) -> In
 // Adds an entry at the back of the queue, at a time when `passed` of the entries that stay have had
 // this round's turn. Its burst has `quanta` whole quanta before its last turn.
 pub inline fn ReadyQueue.push_back(edit self, passed: Int, burst: Int, quanta: Int) {
-  @additions.push(Addition { passed, last_round: @round + 1 + quanta, burst })
+  @additions.push(Addition { position: passed + @added, last_round: @round + 1 + quanta, burst })
+  @added += 1
   @size += 1
   if @additions.size == max_additions { @finish_additions() }
 }
 
-// Moves the cursor to the branch that a new entry goes in, and returns its position there.
-inline fn ReadyQueue.seek(self, edit cursor: Cursor, passed: Int) -> Int {
-  while @starts[cursor.untouched] < passed {
-    row = @starts[cursor.untouched..cursor.untouched + starts_at_once]
-    cursor.untouched += masks.bitmask_x16(k => row[k] < passed).count_ones()
-    cursor.place = cursor.untouched - 1
-    cursor.start = @starts[cursor.place] + cursor.added
+// Notes the branches that the additions from `first` on go in, and their offsets there.
+inline fn ReadyQueue.find_branches(edit self, first: Int) {
+  @trunk.summarize()
+  var group = Cursor {}, last_place = -1, in_branch = 0
+  for earlier, edit added in @additions[first..] {
+    found = @trunk.branch_for(edit group, added.position - earlier)
+    in_branch = if found.index == last_place { in_branch + 1 } else { 0 }
+    last_place = found.index
+    added.place = u32(found.index)
+    added.offset = u32(added.position - earlier - found.start + in_branch)
   }
-
-  // It may be in the second half of a branch that has split.
-  while passed + cursor.added - cursor.start > @sizes[cursor.place] {
-    cursor.start += @sizes[cursor.place]
-    cursor.place += 1
-  }
-
-  passed + cursor.added - cursor.start
 }
 
-// Counts the additions from `first` on in their branches, and notes where they go in the leaves.
-// Stops at one whose leaf is full, and returns how far it got.
+// Counts them in those branches, and notes where they go in the leaves. Stops at one whose leaf is
+// full, and returns how far it got.
 inline fn ReadyQueue.place_additions(edit self, first: Int) -> Int {
-  var cursor = @cursor, at = first
+  var at = first
   while at < @additions.size {
-    offset = @seek(edit cursor, @additions[at].passed)
-    edit parent = @branches[@order[cursor.place]]
-    child = parent.child_for(u16(offset))
     edit added = @additions[at]
+    edit parent = @branches[@trunk.ids[added.place]]
+    child = parent.child_for(u16(added.offset))
     added.leaf = parent.leaves[child]
-    added.rank = u32(offset - parent.starts[child])
+    added.rank = added.offset - parent.starts[child]
     if parent.child_size(child) == capacity { break }
 
     @leaves[added.leaf].prefetch_ranks()
     last_round = R.from_int(added.last_round)
     parent.resize_child(child, 1)
     parent.lower_first_round(child, last_round)
-    @first_rounds[cursor.place] = min(@first_rounds[cursor.place], last_round)
-    @sizes[cursor.place] += 1
-    cursor.added += 1
+    @trunk.grow(added.place, 1, last_round)
     at += 1
   }
 
-  @cursor = cursor
   at
 }
 
 simd fn ReadyQueue.finish_additions(edit self) {
   hint.no_inline()
   simd512.enable()
-  if @cursor.added == 0 and not @has_starts { @count_starts() }
-  @has_starts = false
-
+  @find_branches(0)
   var done = 0
   loop {
     placed = @place_additions(done)
@@ -348,9 +294,9 @@ simd fn ReadyQueue.finish_additions(edit self) {
     }
 
     if placed == @additions.size { break }
-    branches = @order.size
-    @make_room(@cursor.place, @additions[placed].passed + @cursor.added - @cursor.start)
-    @cursor.untouched += @order.size - branches
+    branches = @trunk.ids.size
+    @make_room(@additions[placed].place, @additions[placed].offset)
+    if @trunk.ids.size > branches { @find_branches(placed) }
     done = placed
   }
 
@@ -365,14 +311,8 @@ pub simd fn ReadyQueue.take_next_ending(edit self) -> (Int, Int)? {
   hint.no_inline()
   simd512.enable()
   round = R.from_int(@round)
-  var place = 0, start = 0
-  while @first_rounds[place] != round {
-    start += @sizes[place]
-    place += 1
-    if place == @sizes.size { return none }
-  }
-
-  edit parent = @branches[@order[place]]
+  Cursor { index: place, start } = try @trunk.first_ending(round)
+  edit parent = @branches[@trunk.ids[place]]
   child = masks.first_set_bit(masks.bitmask_x64(k => parent.first_rounds[k] == round))
   edit visited = @leaves[parent.leaves[child]]
   (rank, burst) = visited.take_first_ending(round)
@@ -381,12 +321,10 @@ pub simd fn ReadyQueue.take_next_ending(edit self) -> (Int, Int)? {
   // The other children's first round doesn't have to wait for the leaf's.
   parent.set_first_round(child, R.largest())
   first_round = leaf.least(visited.last_rounds)
-  @first_rounds[place] = min(parent.first_round(), first_round)
-  parent.set_first_round(child, first_round)
   parent.resize_child(child, -1)
-  @sizes[place] -= 1
+  @trunk.set(place, parent.size(), min(parent.first_round(), first_round))
+  parent.set_first_round(child, first_round)
   @size -= 1
-  @has_starts = false
   (position, burst)
 }
 
@@ -395,14 +333,10 @@ pub simd fn ReadyQueue.insert(edit self, position: Int, burst: Int, quanta: Int)
   hint.no_inline()
   simd512.enable()
   last_round = R.from_int(@round + 1 + quanta)
-  var place = 0, offset = position
   loop {
-    while offset > @sizes[place] {
-      offset -= @sizes[place]
-      place += 1
-    }
-
-    edit parent = @branches[@order[place]]
+    @trunk.seek(edit @inserted, position)
+    (place, offset) = (@inserted.index, position - @inserted.start)
+    edit parent = @branches[@trunk.ids[place]]
     child = parent.child_for(u16(offset))
     if parent.child_size(child) == capacity {
       @make_room(place, offset)
@@ -419,10 +353,8 @@ pub simd fn ReadyQueue.insert(edit self, position: Int, burst: Int, quanta: Int)
     break
   }
 
-  @first_rounds[place] = min(@first_rounds[place], last_round)
-  @sizes[place] += 1
+  @trunk.grow(@inserted.index, 1, last_round)
   @size += 1
-  @has_starts = false
 }
 
 // When many jobs arrive in one round, a node fills at the cursor, which then moves on. So a node is
@@ -433,7 +365,7 @@ fn split_point(cursor: Int) -> Int { cursor.clamp(capacity / 2, nearly_full) }
 // too.
 simd fn ReadyQueue.make_room(edit self, place: Int, offset: Int) {
   hint.no_inline()
-  edit parent = @branches[@order[place]]
+  edit parent = @branches[@trunk.ids[place]]
   child = parent.child_for(u16(offset))
   if parent.children == max_children { return @split_branch(place, split_point(child)) }
 
@@ -446,10 +378,9 @@ simd fn ReadyQueue.make_room(edit self, place: Int, offset: Int) {
 }
 
 fn ReadyQueue.split_branch(edit self, place: Int, kept_children: Int) {
-  full = copy @branches[@order[place]]
+  full = copy @branches[@trunk.ids[place]]
   kept = full.filter(child => child < kept_children)
-  @branches[@order[place]] = kept
-  @first_rounds[place] = kept.first_round()
-  @sizes[place] = kept.size()
+  @branches[@trunk.ids[place]] = kept
+  @trunk.set(place, kept.size(), kept.first_round())
   @add_branch(place + 1, full.filter(child => child >= kept_children))
 }

@@ -3,7 +3,13 @@ import random
 data Entry { burst: Int, quanta: Int }
 
 // A queue beside a plain list of the same entries, and a source of new ones.
-type Pair { queue: ReadyQueue<u16, u32>, list: List<Entry> = [], rng: random.Rng, bursts: Int = 0 }
+type Pair {
+  queue: ReadyQueue<u16, u32>,
+  list: List<Entry> = [],
+  rng: random.Rng,
+  bursts: Int = 0,
+  most_branches: Int = 0,
+}
 
 // Goes through a round in which a burst ends, by either way of changing the queue. `pushes` entries
 // come at random moments.
@@ -46,6 +52,7 @@ fn Pair.run_round(edit self, pushes: Int, most_quanta: Int) {
   expect @queue.take_next_ending() is none
   @queue.advance(1)
   @list = next
+  @most_branches = max(@most_branches, @queue.trunk.ids.size)
 }
 
 fn pair(seed: u64, most_quanta: Int) -> Pair {
@@ -63,14 +70,13 @@ test "agrees with a plain list, through many rebasings" (seed: u64, pushes: u8) 
 
 test "agrees with a plain list as branches split and empty" {
   most_quanta = each(0, 2, 20)
-  var both = pair(each(u64(1), 2, 3), most_quanta), most_branches = 0
+  var both = pair(each(u64(1), 2, 3), most_quanta)
   for round in 0..30 {
     both.run_round(if round < 4 { 10_000 } else { 3 }, most_quanta)
-    most_branches = max(most_branches, both.queue.order.size)
   }
 
   while both.list.size > 0 { both.run_round(0, 0) }
-  expect most_branches > 2 and both.queue.order.size == 1
+  expect both.most_branches > 2 and both.queue.trunk.ids.size == 1
 }
 
 test "a queue can be moved into a new one, a leaf at a time" {
@@ -78,8 +84,15 @@ test "a queue can be moved into a new one, a leaf at a time" {
   for _ in 0..4 { both.run_round(4000, 20) }
   original = replace(edit both.queue, ReadyQueue(20))
   original.into_leaves(moved => both.queue.push_leaf(moved))
-  expect both.queue.order.size > 2
+  expect both.queue.trunk.ids.size > 2
 
   both.run_round(3000, 20)
   while both.list.size > 0 { both.run_round(0, 0) }
+}
+
+test "agrees with a plain list when there's more than one group of branches" {
+  set_time_limit(120s)
+  var both = pair(1, 3)
+  for pushes in [250_000, 3000, 3000, 3, 3000, 0] { both.run_round(pushes, 3) }
+  expect both.most_branches > capacity
 }
