@@ -43,9 +43,10 @@ pub inline fn Branch.child_for(self, at: u16) -> Int {
 
 pub inline fn Branch.resize_child(edit self, child: Int, change: Int) {
   last_kept = u16(child)
-  step = u16.wrap(change)
+  (added, removed) = (u16(max(change, 0)), u16(max(-change, 0)))
   for k in 0..capacity {
-    @starts[k] = if u16(k) > last_kept { @starts[k] +% step } else { @starts[k] }
+    @starts[k] += if u16(k) > last_kept { added } else { 0 }
+    @starts[k] -= if u16(k) > last_kept { removed } else { 0 }
   }
 }
 

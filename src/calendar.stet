@@ -121,13 +121,6 @@ pub fn Calendar.take_next(edit self, workload: Workload) -> Task {
   blocked.task
 }
 
-// Starts to load what `end_burst` will need for this task.
-pub fn Calendar.prefetch_burst_end(self, workload: Workload, task: Task) {
-  workload.jobs.prefetch(task.job)
-  workload.bursts.prefetch(task.burst)
-  @outcomes.prefetch(task.job)
-}
-
 // Takes back a task whose burst ended at `now`. Its job starts input/output, or has finished.
 pub fn Calendar.end_burst(edit self, workload: Workload, task: Task, now: Int) {
   require task.left == 0

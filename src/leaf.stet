@@ -67,7 +67,7 @@ pub inline fn Leaf.insert(edit self, at: Int, last_round: R, burst: P) {
   @last_rounds[slot] = last_round
   @bursts[slot] = burst
   for k in 0..capacity {
-    @ranks[k] = if i8(k) == i8(slot) { rank } else { @ranks[k] +% i8(@ranks[k] >= rank) }
+    @ranks[k] = if i8(k) == i8(slot) { rank } else { @ranks[k] + i8(@ranks[k] >= rank) }
   }
 }
 
@@ -90,8 +90,10 @@ pub inline fn Leaf.take_ending(edit self, round: R, visit: fn(Int, Int, Int)) ->
     for k in 0..capacity {
       ranks[k] = if @ranks[k] == rank {
         free
+      } else if @ranks[k] > rank and ranks[k] >= 0 {
+        ranks[k] - 1
       } else {
-        ranks[k] -% i8(@ranks[k] > rank and ranks[k] >= 0)
+        ranks[k]
       }
     }
   }
@@ -121,7 +123,13 @@ pub inline fn Leaf.take_first_ending(edit self, round: R) -> (Int, Int) {
   }
 
   for k in 0..capacity {
-    @ranks[k] = if @ranks[k] == rank { free } else { @ranks[k] -% i8(@ranks[k] > rank) }
+    @ranks[k] = if @ranks[k] == rank {
+      free
+    } else if @ranks[k] > rank {
+      @ranks[k] - 1
+    } else {
+      @ranks[k]
+    }
   }
 
   (rank, @burst(slot))
@@ -144,6 +152,8 @@ pub inline fn Leaf.append(edit self, later: Leaf<R, P>) {
 
 // Removes and returns the entries from rank `at` on.
 pub inline fn Leaf.split_off(edit self, at: Int) -> Leaf<R, P> {
+  require at >= 0
+
   first_moved = i8(at)
   var rest = copy self
   for k in 0..capacity {
@@ -155,7 +165,7 @@ pub inline fn Leaf.split_off(edit self, at: Int) -> Leaf<R, P> {
   }
 
   for k in 0..capacity {
-    rest.ranks[k] = if @ranks[k] >= first_moved { @ranks[k] -% first_moved } else { free }
+    rest.ranks[k] = if @ranks[k] >= first_moved { @ranks[k] - first_moved } else { free }
     @ranks[k] = if @ranks[k] >= first_moved { free } else { @ranks[k] }
   }
 

@@ -47,7 +47,7 @@ pub inline fn push_bursts(edit words: List<u32>, bursts: [Time], longest: Int) {
     return
   }
 
-  for burst in bursts { words.push(u32.wrap(burst)) }
+  for burst in bursts { words.push(u32(burst)) }
   words[words.size - 1] |= last_mark
 }
 
