@@ -28,9 +28,13 @@ fn next_piece(edit reader: io.Reader, piece_bytes: Int) -> List<u8>? {
 }
 
 fn read_in_order(take input: io.Reader, piece_bytes: Int) -> JobFile {
-  var reader = input
-  start = read_settings(edit reader)
+  var reader = input, start = read_settings(edit reader)
   settings = start.jobs.settings
+
+  // A single piece takes less time than starting the other cores does.
+  start.add(Piece(next_piece(edit reader, piece_bytes) else return start, settings))
+  if reader.fill(1) == 0 { return start }
+
   (jobs, _) = cores.fold_stream(
     reader,
     (edit source) => next_piece(edit source, piece_bytes),
