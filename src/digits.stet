@@ -1,6 +1,5 @@
 // Reads and writes decimal numbers eight digits at a time, with a digit in each byte of a u64. The
 // first digit is in the lowest byte, and the arithmetic that wraps works on all the bytes at once.
-import hint
 
 const zeros: u64 = 0x3030_3030_3030_3030
 
@@ -30,7 +29,6 @@ pub inline fn read(text: [u8], count: Int) -> Int {
   low = Int(value_of(text, count - 8, 8))
   if count <= 16 { return Int(value_of(text, 0, count - 8)) * 100_000_000 + low }
 
-  hint.cold_path()
   high = Int(value_of(text, 0, count - 16)) * 100_000_000 + value_of(text, count - 16, 8)
   high * 100_000_000 + low
 }

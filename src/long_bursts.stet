@@ -1,6 +1,5 @@
 // The ready queue for bursts of any length. Within a round it goes from each event straight to the
 // next, so it batches the turns between them too.
-import hint
 import ./divisor { Divisor }
 import ./packed { Settings }
 import ./ready_queue { Ending, ReadyQueue }
@@ -88,7 +87,6 @@ simd fn TreeArc.play_together(
   words: [u32],
   start: Int,
 ) -> RoundEnd {
-  hint.no_inline()
   @take_endings()
   staying = @queue.size
   ended = replace(edit @ended, 0)

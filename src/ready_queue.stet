@@ -8,7 +8,6 @@
 // entry's first turn is in the next round, so the bursts that end in this one are known as it
 // begins, and new entries can wait until it ends. In a long queue, both are handled together, a
 // level at a time, which has their cache misses overlap.
-import hint
 import masks
 import cpu/simd512
 import ./branch { Branch, max_children }
@@ -106,7 +105,6 @@ pub inline fn ReadyQueue.advance(edit self, rounds: Int) {
 
 // Moves the entries into as few leaves as it can, and frees the rest.
 simd fn ReadyQueue.compact(edit self) {
-  hint.no_inline()
   sparse = replace(edit self, ReadyQueue(@most_quanta))
   sparse.into_leaves(moved => @push_leaf(moved))
 }
@@ -191,7 +189,6 @@ inline fn ReadyQueue.find_ending_leaves(edit self, round: R) {
 // Removes the entries that end in this round, and puts them in order at the start of `endings`.
 // Returns how many there are. This has to come before the round's new entries.
 pub simd fn ReadyQueue.take_endings(edit self, edit endings: List<Ending>) -> Int {
-  hint.no_inline()
   simd512.enable()
   round = R.from_int(@round)
   @find_ending_branches(round)
@@ -283,7 +280,6 @@ inline fn ReadyQueue.place_additions(edit self, first: Int) -> Int {
 }
 
 simd fn ReadyQueue.finish_additions(edit self) {
-  hint.no_inline()
   simd512.enable()
   @find_branches(0)
   var done = 0
@@ -308,7 +304,6 @@ simd fn ReadyQueue.finish_additions(edit self) {
 
 // Removes the next entry that ends in this round, and returns its position and its burst.
 pub simd fn ReadyQueue.take_next_ending(edit self) -> (Int, Int)? {
-  hint.no_inline()
   simd512.enable()
   round = R.from_int(@round)
   Cursor { index: place, start } = try @trunk.first_ending(round)
@@ -330,7 +325,6 @@ pub simd fn ReadyQueue.take_next_ending(edit self) -> (Int, Int)? {
 
 // Adds an entry behind `position` others, which are those that have had this round's turn.
 pub simd fn ReadyQueue.insert(edit self, position: Int, burst: Int, quanta: Int) {
-  hint.no_inline()
   simd512.enable()
   last_round = R.from_int(@round + 1 + quanta)
   loop {
@@ -364,7 +358,6 @@ fn split_point(cursor: Int) -> Int { cursor.clamp(capacity / 2, nearly_full) }
 // Splits the full leaf at `offset` in the branch at `place`, or first the branch if that's full
 // too.
 simd fn ReadyQueue.make_room(edit self, place: Int, offset: Int) {
-  hint.no_inline()
   edit parent = @branches[@trunk.ids[place]]
   child = parent.child_for(u16(offset))
   if parent.children == max_children { return @split_branch(place, split_point(child)) }

@@ -7,7 +7,6 @@
 //   never waited, and from then on it has the time that it waited.
 //
 // A number takes one word if it's below 2^30, and otherwise three.
-import hint
 import masks
 import ./workload { Time }
 
@@ -63,7 +62,6 @@ pub inline fn burst_at(words: [u32], at: Int) -> Number {
     return Number { value: word & (long_mark - 1), is_last, end: at + 1 }
   }
 
-  hint.cold_path()
   value = (Int(word & 1) << 62) | (Int(words[at + 1]) << 31) | Int(words[at + 2])
   Number { value, is_last, end: at + 3 }
 }

@@ -4,7 +4,6 @@
 // long an arc's turns take doesn't depend on when they start, or on the jobs that join it
 // meanwhile, since those wait for the next round. So a preview of each arc is enough to tell when
 // the next one starts, and which arc each arrival or return goes to.
-import hint
 import ./due_queue { Due }
 import ./packed { Settings }
 import ./record
@@ -111,7 +110,6 @@ simd fn play_whole<A: Arc>(
   sharing: Sharing,
   start: Int,
 ) -> Int {
-  hint.no_inline()
   var now = start
   while arc.size() < sharing.least_jobs or sharing.arcs == 1 {
     if arc.size() > 0 {

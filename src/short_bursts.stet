@@ -1,6 +1,5 @@
 // The ready queue for bursts of a few quanta. Most rounds then have many bursts that end, so it's
 // quickest to keep the jobs in a list, and to visit every one in such a round.
-import hint
 import ./packed { Settings }
 import ./record
 import ./rounds { Arc, Preview }
@@ -39,7 +38,6 @@ simd fn play_one_by_one(
   start: Int,
   has_all: Bool,
 ) -> Int {
-  hint.no_inline()
   quantum = settings.quantum
   var now = start
   for at, task in tasks {

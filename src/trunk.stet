@@ -1,6 +1,5 @@
 // The list of a ready queue's branches, with each one's size and its first round to end a burst.
 // There may be thousands, so each group of 64 has a summary, which is only made when it's needed.
-import hint
 import masks
 import ./leaf { capacity }
 import ./width { Width }
@@ -106,7 +105,6 @@ pub inline fn Trunk.each_ending(self, round: R, found: fn(Int)) {
 
 // The last two functions need this to follow any change.
 pub simd fn Trunk.summarize(edit self) {
-  hint.no_inline()
   for index in 0..@groups.size {
     if not @groups[index].is_stale { continue }
     first_round = @first_round_of(index)

@@ -4,7 +4,6 @@
 //
 // To pick some items without a branch, a loop here writes every item at the end of those it has
 // kept, and only counts the ones it wants.
-import hint
 import ./due_queue { Due }
 import ./packed { Settings }
 import ./record
@@ -155,7 +154,6 @@ pub simd fn TurnSorter.play(
 ) -> Int {
   require tasks.size <= max_turns
 
-  hint.no_inline()
   if @away_count > max_turns { @release(edit timeline) }
   @away.grow_to(2 * max_turns, Joining {})
   @joining.grow_to(3 * max_turns, Joining {})
