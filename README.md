@@ -47,39 +47,55 @@ latest arrival, all its bursts and a switch for every turn add up to more than 9
 [NOTES.md](NOTES.md) says how ties are broken, and when a switch is paid for.
 
 ## Speed
-The ready queue is a circle with a cursor (src/ring.stet), kept in a B-tree that knows which burst
-ends next (src/tree.stet). A batch of any length only moves the cursor and a count of rounds, and each
-arrival, end of a burst or return from input/output takes logarithmic time.
+Each job is packed into one short record (src/record.stet), and the ready queue is played a round at
+a time (src/rounds.stet). Rounds in which nothing happens are skipped in one step. If bursts are long,
+the queue is a wide tree that knows which ones end next (src/ready_queue.stet). If they average a few
+quanta, it's a list (src/short_bursts.stet).
 
-These are whole runs on a virtual machine, with two computation bursts for each job.
+All cores read the file and lay out the table. They also share the simulation, either by stretches
+between times when the processor is sure to be idle, or by parts of a long queue. `STET_CORES=1` in
+the environment keeps it to one core, and prints the same.
 
-| Jobs | Time | Memory |
-|-|-:|-:|
-| 2 million, with a few ready at a time | 1 s | 0.2 GB |
-| 2 million, all ready together, with bursts of up to 100 million quanta | 6 s | 0.4 GB |
-| 10 million of those | 44 s | 1.7 GB |
-| 2 million, most ready together, with bursts of one quantum | 3 s | 0.4 GB |
+These are whole runs from a file to a file, on a virtual machine with four cores and AVX-512. The first
+three are build farm logs of about 200 MB, which bench/farm.awk prints.
 
-The last has nothing to batch, and `--plain` does it in 1 s. In this example, batching is over 100
-times as fast:
+| Jobs | Time | On one core | Memory |
+|-|-:|-:|-:|
+| 3 million, in builds that keep the processor 90% busy | 0.5 s | 1.6 s | 120 MB |
+| 3 million, nearly all ready together | 0.9 s | 1.7 s | 170 MB |
+| 3 million, with bursts of about one quantum | 0.4 s | 0.9 s | 130 MB |
+| 10 million, all ready together, with two bursts of up to 100 million quanta | 27 s | | 490 MB |
+
+The last is slow because a round seldom has two events, so there's nothing to overlap or share. In this
+example, batching is over 100 times as fast as stepping:
 
     awk 'BEGIN { print "quantum 10\nswitch 1"; for (n = 1; n <= 20000; n++) print "j" n, n, 5 * n }' |
       out/rrbatch --time -
 
+The batched time there includes packing the jobs and unpacking their results.
+
 ## What's proved
 These hold for every workload, in runs that finish.
 
-- Batching gives each job the same completion time, waiting time and preemption count as stepping one
-  quantum at a time, and the same running, switching and idle totals.
-- No burst ends during a batch, and a batch ends before the next arrival or return from input/output.
-- The processor only idles while the ready queue is empty, and never past an arrival or a return.
-- Stepping runs each job for exactly the sum of its computation bursts. For batching, that rests on its
-  having the same results.
+- With `--plain`, the processor only idles while the ready queue is empty, and never past an arrival or
+  a return from input/output.
+- With `--plain`, each job runs for exactly the sum of its computation bursts.
+- Given the time of the next arrival or return, and how many rounds pass before a burst ends, a batch
+  stops short of both, and one more round wouldn't. Finding those two, and the length of a round, is
+  only tested.
 
 ## What's only tested
+- **That batching gives the same results as stepping:** each job's completion time, waiting time and
+  preemption count, and the running, switching and idle totals. Each kind of queue is compared with
+  stepping on generated workloads, whole and divided among cores. The first two rules above only hold
+  for batching through this.
+- That no burst ends during a batch. The tree is compared with a plain list, round by round.
 - That stepping follows the rules in NOTES.md for the queue's order, switches, preemptions and waiting
   time. It's compared with an independent model that moves one unit of time at a time.
-- That a simulation finishes, without overflowing. Arithmetic is checked as it runs, so an overflow
-  would stop the program and not print a wrong number.
-- Reading the file, and printing the table and the summary.
-- Real size: test/large.sh checks every row of a run of two million jobs against a formula.
+- That a simulation finishes, without overflowing. Arithmetic on times is checked as it runs, so an
+  overflow would stop the program and not print a wrong number.
+- Reading and packing the file, which `--plain` relies on too, and printing the table and the summary.
+  The parser is compared with a plain one.
+- Real size: test/large.sh checks every row of a run of two million jobs against a formula, and
+  test/farm.sh compares build farm logs with `--plain`. slow/farm.sh compares one core with all of them
+  on three million jobs, and is run by hand.
