@@ -1,6 +1,7 @@
 import system { FakeDisk, FakeStdin }
 import ./job_file { Invalid }
 import ./plain_parser
+import ./samples { unpack }
 
 with Fs, Disk, FileInfo, FileControl = FakeDisk.new()
 
@@ -8,8 +9,9 @@ with Fs, Disk, FileInfo, FileControl = FakeDisk.new()
 fn expect_plain_jobs(text: Str, piece_bytes: Int) {
   io.save("jobs", text)
   expected = plain_parser.parse(text.trim_prefix("\u{feff}")).workload
-  expect read_jobs("jobs", piece_bytes).jobs.unpack() == expected
-  expect read_in_order(io.reader("jobs"), piece_bytes).jobs.unpack() == expected
+  expect unpack(read_jobs("jobs", piece_bytes).jobs) == expected
+  expect unpack(read_in_order(io.reader("jobs"), piece_bytes).jobs) == expected
+  expect plain_parser.read_jobs("jobs").workload == expected
 }
 
 const start = "# farm\nquantum 4\nswitch 1"

@@ -1,14 +1,14 @@
 import random
 import ./plain_parser
-import ./samples { any_time, random_workload, workload_of }
+import ./samples { any_time, random_workload, unpack, workload_of }
 
-fn names_in(file: JobFile) -> List<List<u8>> {
-  var list = List<List<u8>>(), out = List.filled(1000, u8(0))
+fn names_in(file: JobFile) -> List<u8> {
+  var list = List<u8>(), out = List.filled(1000, u8(0))
   for block, block_names in file.names {
     var reader = names.Reader()
     for _ in file.jobs.first_jobs[block]..file.jobs.first_jobs[block + 1] {
       size = reader.write_next(block_names, edit out)
-      list.push(copy out[..size])
+      list.append(out[..size] + ['\n'])
     }
   }
 
@@ -27,7 +27,7 @@ fn parse_in_pieces(text: [u8], piece_lines: Int) -> plain_parser.Parsed {
     file.add(Piece(concat(part) + ['\n'; padding], file.jobs.settings))
   }
 
-  plain_parser.Parsed { workload: file.jobs.unpack(), names: names_in(file) }
+  plain_parser.Parsed { workload: unpack(file.jobs), names: names_in(file) }
 }
 
 // Also checks that the plain parser finds the same jobs, or the same mistake on the same line.
@@ -51,7 +51,7 @@ const settings = "quantum 4\nswitch 1\n"
 test "comments, blank lines and spacing are ignored, and the settings go in either order" {
   file = parse("# a farm\nswitch 0\n\n quantum\t4 # ms\n  édit  3 5 2 1\nlink 0 9#last")
   expect file.workload == workload_of(4, 0, [(3, [5, 2, 1]), (0, [9])])
-  expect file.names[0] == "édit" and file.names[1] == "link"
+  expect file.names == "édit\nlink\n"
 }
 
 test "each setting is needed once, before any jobs" {
@@ -93,7 +93,7 @@ test "a workload that's written out reads back the same" (seed: u64, job_count: 
 
   file = parse(text)
   expect file.workload == workload
-  for at in 0..workload.jobs.size { expect file.names[at] == "job{at}" }
+  for at in 0..workload.jobs.size { expect file.names.lines()[at] == "job{at}" }
 }
 
 test "damaged input is read or refused, without a panic" (position: u16, new_byte: u8?) {

@@ -6,7 +6,9 @@ import ./batched
 import ./benchmark
 import ./input
 import ./job_file { Invalid, JobFile }
+import ./names
 import ./plain
+import ./plain_parser { Parsed }
 import ./report { Overview }
 
 // Simulates round-robin scheduling. FILE, or - for standard input, has the lines `quantum N` and
@@ -19,20 +21,23 @@ data Options {
 
 Options is cli.Cli { file as "FILE" }
 
-fn print_plain(file: JobFile) {
-  schedule = plain.simulate(file.jobs.unpack())
+// How many rows of a plain schedule are laid out at a time.
+const block_rows = 4096
+
+fn print_plain(file: Parsed) {
+  schedule = plain.simulate(file.workload)
+  outcomes = schedule.outcomes
   overview = Overview {
-    jobs: schedule.outcomes.size,
+    jobs: outcomes.size,
     processor: schedule.processor,
-    longest_wait: schedule.outcomes.max_by(job => job.waiting)?.waiting else 0,
-    turns: file.jobs.totals.turns,
+    longest_wait: outcomes.max_by(job => job.waiting)?.waiting else 0,
+    preemption_limit: outcomes.max_by(job => job.preemptions)?.preemptions else 0,
   }
 
-  firsts = file.jobs.first_jobs
   report.print(
-    file.names,
+    names.in_blocks(file.names, block_rows),
     overview,
-    block => copy schedule.outcomes[firsts[block]..firsts[block + 1]],
+    block => copy outcomes[block * block_rows..].first_items(block_rows),
   )
 }
 
@@ -42,18 +47,30 @@ fn print_batched(take file: JobFile) {
     jobs: results.jobs.totals.jobs,
     processor: results.processor(),
     longest_wait: results.findings.longest_wait,
-    turns: results.jobs.totals.turns,
+    preemption_limit: results.jobs.totals.turns,
   }
 
   report.print(file.names, overview, block => results.outcomes(block))
 }
 
-fn print_answer(options: Options, take file: JobFile) {
-  if options.time {
-    return io.write_stdout("{benchmark.compare(file.jobs.unpack())}\n")
-  }
+// The plain simulation has its own parser, so that it checks the packed jobs too.
+type Jobs = packed(JobFile) | plain(Parsed)
 
-  if options.plain { print_plain(file) } else { print_batched(file) }
+fn read_jobs(options: Options) -> Jobs {
+  path = options.file.path()
+  if options.plain or options.time {
+    :plain(plain_parser.read_jobs(path))
+  } else {
+    :packed(input.read_jobs(path))
+  }
+}
+
+fn print_answer(options: Options, take jobs: Jobs) {
+  match take jobs {
+    :packed(file) => print_batched(file)
+    :plain(file) if options.time => io.write_stdout("{benchmark.compare(file.workload)}\n")
+    :plain(file) => print_plain(file)
+  }
 }
 
 fn place(invalid: Invalid) -> LogLine {
@@ -62,7 +79,7 @@ fn place(invalid: Invalid) -> LogLine {
 
 fn main() -> u8 {
   options = cli.read<Options>("rrbatch") catch e { return cli.report(e) }
-  jobs = input.read_jobs(options.file.path()) catch e {
+  jobs = read_jobs(options) catch e {
     return match e {
       Invalid(invalid) => io.report(1, "rrbatch: {place(invalid)}: {invalid.problem.message}")
       io.Error(reason) => io.report(2, "rrbatch: {reason}")

@@ -1,5 +1,6 @@
 // These tests run the real main on a simulated machine.
 import server/scenarios { CommandResult, run_command, start_command }
+import ./samples { random_workload }
 
 const desk: [u8] = embed "../examples/desk.jobs"
 
@@ -120,5 +121,33 @@ test "every column grows to fit the largest numbers" with scenarios {
 
   with_tool(() => {
     expect run_command("-", input: input).stdout.lines()[..4] == expected
+  })
+}
+
+test "--plain prints the same as batching, though it has its own parser" (seed: u64)
+    with scenarios {
+  workload = random_workload(seed, 12)
+  var input = "switch {workload.switch_cost}\nquantum {workload.quantum}\n"
+  for at, job in workload.jobs {
+    bursts = workload.bursts_of(job).map(burst => "{burst}").join(" ")
+    input.add("{["job", "tâche"][at % 2]}{at} {job.arrival} {bursts}\n")
+  }
+
+  with_tool(() => {
+    result = run_command("-", input: input)
+    expect result.exit_code == 0 and result.stdout.lines().size == 20
+    expect run_command("--plain -", input: input) == result
+  })
+}
+
+test "a mistake on a late line is refused in every mode, and nothing is printed" with scenarios {
+  mistake = each("b 0 5 1", "b 0 x", "quantum 4", "b\u{7} 0 5", "b 9000000000000000000 1")
+  input = "quantum 4\nswitch 0\n{"a 0 5\n".repeat(50)}{mistake}\nc 0 5\n"
+  with_tool(() => {
+    result = run_command("-", input: input)
+    expect result.exit_code == 1 and result.stdout == ""
+    expect result.stderr.starts_with("rrbatch: line 53: ")
+    expect run_command("--plain -", input: input) == result
+    expect run_command("--time -", input: input) == result
   })
 }

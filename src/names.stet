@@ -49,6 +49,22 @@ pub fn Names.finish(edit self) {
   @bytes.shrink_to_fit()
 }
 
+// Packs names that are each followed by a line feed, `block_names` to a block.
+pub fn in_blocks(lines: [u8], block_names: Int) -> List<Names> {
+  var blocks = List<Names>(), padded = List<u8>(), count = 0
+  for name in lines.words() {
+    if count % block_names == 0 { blocks.push(Names()) }
+    padded.clear()
+    padded.extend(name)
+    padded.grow_by(row_bytes, 0)
+    blocks[count / block_names].add(padded, name.size, char_count(name))
+    count += 1
+  }
+
+  for edit block in blocks { block.finish() }
+  blocks
+}
+
 // How far the names have been read.
 pub type Reader { at: Int = 0, last_row: [u8; row_bytes] = [0; row_bytes] }
 

@@ -171,23 +171,3 @@ pub fn pack(workload: Workload, block_jobs: Int) -> Packed {
 
   packed
 }
-
-// The workload that was packed, as the plain simulation takes it.
-pub fn Packed.unpack(self) -> Workload {
-  var workload = Workload(@settings.quantum, @settings.switch_cost)
-  var at = 0, arrival = 0, bursts = List<Time>()
-  while at < @words.size {
-    var number = record.arrival_at(@words, at, arrival)
-    arrival = number.value
-    bursts.clear()
-    while not number.is_last {
-      number = record.burst_at(@words, number.end)
-      bursts.push(number.value)
-    }
-
-    workload.add(arrival, bursts) catch _ { panic("the packed jobs were accepted once") }
-    at = number.end + record.slot_words
-  }
-
-  workload
-}

@@ -1,10 +1,10 @@
 import random
-import ./samples { any_time, huge_workload, random_workload, workload_of }
+import ./samples { any_time, huge_workload, random_workload, unpack, workload_of }
 
 test "a workload unpacks the same, however it's cut into blocks" (seed: u64, block_jobs: u8) {
   for workload in [random_workload(seed, 30), huge_workload(seed)] {
     packed = pack(workload, 1 + block_jobs % 40)
-    expect packed.unpack() == workload
+    expect unpack(packed) == workload
     expect packed.totals == pack(workload, 1).totals
     expect packed.totals.is_sorted == workload.jobs.is_sorted_by(job => job.arrival)
   }

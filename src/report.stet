@@ -12,7 +12,12 @@ const max_name_width = 40
 const headings = ["completion", "waiting", "preemptions"]
 
 // What the report needs to know before it prints a row.
-pub data Overview { jobs: Size, processor: Processor, longest_wait: Int, turns: Int }
+pub data Overview {
+  jobs: Size,
+  processor: Processor,
+  longest_wait: Int,
+  preemption_limit: Int,  // No job has more preemptions than this.
+}
 
 // The columns' widths. A number's includes the two spaces before it.
 data Layout { name: Int, cells: [Int; 3] }
@@ -97,9 +102,9 @@ pub fn print(
 ) {
   numbers = List.filled_by(blocks.size, block => block)
 
-  // No job has more preemptions than there are turns, so that heading is usually wide enough.
+  // That column's heading is usually wide enough, which saves looking at every job.
   var most_preemptions = 0
-  if "{overview.turns}".size > headings[2].size {
+  if "{overview.preemption_limit}".size > headings[2].size {
     most = cores.map(numbers, block => outcomes_of(block).map(job => job.preemptions).max() else 0)
     most_preemptions = most.max() else 0
   }

@@ -1,5 +1,7 @@
 // Workloads for the tests of other modules.
 import random
+import ./packed { Packed }
+import ./record
 import ./workload { Quantum, Time, Workload, max_time }
 
 // Each job is its arrival time and its bursts.
@@ -51,6 +53,26 @@ pub fn sorted_workload(seed: u64, job_count: Size) -> Workload {
   for job in shuffled.jobs {
     arrival += rng.below(longest_gap)
     workload.add(arrival, shuffled.bursts_of(job))
+  }
+
+  workload
+}
+
+// The workload that was packed, as the plain simulation takes it.
+pub fn unpack(jobs: Packed) -> Workload {
+  var workload = Workload(jobs.settings.quantum, jobs.settings.switch_cost)
+  var at = 0, arrival = 0, bursts = List<Time>()
+  while at < jobs.words.size {
+    var number = record.arrival_at(jobs.words, at, arrival)
+    arrival = number.value
+    bursts.clear()
+    while not number.is_last {
+      number = record.burst_at(jobs.words, number.end)
+      bursts.push(number.value)
+    }
+
+    workload.add(arrival, bursts) catch _ { panic("the packed jobs were accepted once") }
+    at = number.end + record.slot_words
   }
 
   workload

@@ -1,14 +1,18 @@
-// The plain way to read a file of jobs, a line at a time. Tests compare job_file.stet with it.
+// The plain way to read a file of jobs, a line at a time. It shares no code with job_file.stet or
+// packed.stet, so that comparing a run with `--plain` shows a slip in either of them.
+import io
 import ./job_file { Invalid, Problem }
 import ./workload { Quantum, Time, Workload }
 
-pub data Parsed { workload: Workload, names: List<List<u8>> }
+// Each name is followed by a line feed.
+pub data Parsed { workload: Workload, names: List<u8> }
 
 type Parser {
   quantum: Quantum? = none,
   switch_cost: Time? = none,
   workload: Workload? = none,  // It's made once both settings are known.
-  names: List<List<u8>> = [],
+  names: List<u8> = [],
+  lines: Int = 0,
   numbers: List<Time> = [],
 }
 
@@ -26,7 +30,7 @@ fn is_printable(name: [u8]) -> Bool {
   not text.chars.any(char => char.is_unsafe_to_print())
 }
 
-fn Parser.add_line(edit self, line_with_comment: [u8]) {
+fn Parser.parse_line(edit self, line_with_comment: [u8]) {
   line = line_with_comment[..line_with_comment.find_or_end('#')]
   var words = line.words()
   name = words.next() else return
@@ -63,15 +67,29 @@ fn Parser.add_job(edit self, name: [u8]) {
     }
   }
 
-  @names.push(copy name)
+  @names.extend(name)
+  @names.push('\n')
+}
+
+fn Parser.add_line(edit self, line: [u8]) {
+  @lines += 1
+  @parse_line(line) catch problem { fail Invalid { line: @lines, problem } }
+}
+
+fn Parser.finish(take self) -> Parsed {
+  problem = @missing_setting()
+  Parsed { workload: take @workload else fail Invalid { line: none, problem }, names: take @names }
 }
 
 pub fn parse(text: [u8]) -> Parsed {
   var parser = Parser {}
-  for at, line in text.lines() {
-    parser.add_line(line) catch problem { fail Invalid { line: at + 1, problem } }
-  }
+  for line in text.lines() { parser.add_line(line) }
+  parser.finish()
+}
 
-  workload = parser.workload else fail Invalid { line: none, problem: parser.missing_setting() }
-  Parsed { workload, names: parser.names }
+// Reads standard input if there's no path.
+pub fn read_jobs(path: Path?) -> Parsed {
+  var parser = Parser {}, reader = io.reader_or_stdin(path)
+  while reader.read_line() is some(line) { parser.add_line(line) }
+  parser.finish()
 }
