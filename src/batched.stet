@@ -83,7 +83,10 @@ fn run_by(method: Method, sharing: Sharing, take packed_jobs: Packed) -> Results
   })
 
   var findings = Findings {}
-  for stretch, found in take stretches { findings.append(found, bounds[stretch]) }
+  for stretch, found in take stretches {
+    if stretch == 0 { findings = found } else { findings.append(found, bounds[stretch]) }
+  }
+
   Results { jobs, findings }
 }
 

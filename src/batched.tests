@@ -1,6 +1,7 @@
 import random
 import ./calendar { Outcome }
 import ./plain { Processor }
+import ./round_model
 import ./samples { huge_workload, random_workload, sorted_workload, workload_of }
 import ./workload { Time, max_time }
 
@@ -105,10 +106,16 @@ test "huge workloads that are accepted finish, and their time adds up" (seed: u6
   expect schedule.outcomes.all(job => job.waiting >= 0 and job.completion <= processor.now)
 }
 
-// The plain simulation can't finish these, but the two batched ones share little.
-test "the list and the tree agree on huge workloads" (seed: u64) {
+test "the model that skips rounds matches the plain simulation" (seed: u64, job_count: u8) {
+  workload = random_workload(seed, job_count % 20)
+  expect round_model.simulate(workload) == plain.simulate(workload)
+}
+
+// The plain simulation can't finish these. The model counts each kind of time as it passes.
+test "the list and the tree agree with that model on huge workloads" (seed: u64) {
   workload = huge_workload(seed)
-  expected = simulate_by(:short_bursts, workload)
+  expected = round_model.simulate(workload)
+  expect simulate(workload) == expected
   for sharing in sharings {
     expect simulate_by(:rounds_64, workload, sharing) == expected
     expect simulate_by(:short_bursts, workload, sharing) == expected
@@ -125,4 +132,5 @@ test "bursts at the limits of each size of round" {
   jobs = packed.pack(workload, 7)
   expect method_for(jobs) is not :short_bursts
   expect run(jobs, 1).schedule() == simulate_by(:short_bursts, workload)
+  expect run(jobs, 1).schedule() == round_model.simulate(workload)
 }

@@ -41,15 +41,23 @@ pub fn Results.outcomes(self, block: Int) -> List<Outcome> {
   outcomes
 }
 
+// The running time comes from the simulation's clock, so it shows if a quantum was lost or
+// repeated, or if time passed that was neither a turn nor idle.
 pub fn Results.processor(self) -> Processor {
+  claim result.running == @jobs.totals.running or @jobs.totals.jobs == 0
+
   totals = @jobs.totals
   if totals.jobs == 0 { return Processor { now: 0 } }
 
   // Every turn begins with a switch, except one that follows a lone turn.
   switches = totals.turns - @findings.lone_turns.sum(lone => lone.turns)
   switching = switches * @jobs.settings.switch_cost
-  idle = @findings.end - totals.earliest_arrival - totals.running - switching
-  Processor { now: @findings.end, running: totals.running, switching, idle }
+  running = @findings.end - totals.earliest_arrival - @findings.idle - switching
+  if running != totals.running {
+    panic("the jobs ran for the sum of their computation bursts")
+  }
+
+  Processor { now: @findings.end, running, switching, idle: @findings.idle }
 }
 
 pub fn Results.schedule(self) -> Schedule {

@@ -116,7 +116,7 @@ simd fn play_whole<A: Arc>(
       now += batch(settings, edit arc, edit timeline, now)
     } else {
       if timeline.is_empty() { break }
-      now = max(now, timeline.next_time)
+      now = timeline.idle(now)
     }
 
     now = arc.play(edit timeline, words, now, true)
@@ -242,7 +242,8 @@ pub simd fn simulate<A: Arc>(
   empty: A,
   sharing: Sharing,
 ) -> Findings {
-  var timeline = start, parts: List<Part<A>> = [Part { arc: empty }], now = 0
+  var timeline = start, parts: List<Part<A>> = [Part { arc: empty }]
+  var now = timeline.next_time
   loop {
     now = play_whole(settings, edit parts[0].arc, edit words, edit timeline, sharing, now)
     if parts[0].arc.size() == 0 { break }

@@ -7,10 +7,19 @@ import ./record
 pub data LoneTurns { burst: Int, turns: Int }
 
 // What a simulation finds, besides the waiting times that it leaves in the records.
-pub data Findings { end: Int = 0, longest_wait: Int = 0, lone_turns: List<LoneTurns> = [] }
+pub data Findings {
+  start: Int = 0,  // the first arrival
+  end: Int = 0,
+  idle: Int = 0,
+  longest_wait: Int = 0,
+  lone_turns: List<LoneTurns> = [],
+}
 
 // Adds the findings of a later stretch, whose positions are counted from `start`.
 pub fn Findings.append(edit self, later: Findings, start: Int) {
+  require later.start > @end  // Otherwise its jobs would have met the earlier ones.
+
+  @idle += later.start - @end + later.idle
   @end = later.end
   @longest_wait = max(@longest_wait, later.longest_wait)
   for lone in later.lone_turns {
@@ -59,6 +68,7 @@ pub fn Timeline.new(
   timeline.read_arrivals(words, if is_sorted { arrivals_at_once } else { words.size })
   if not is_sorted { timeline.arrivals.sort_by_int(due => due.time) }
   timeline.next_time = timeline.arrivals[0].time
+  timeline.findings.start = timeline.next_time
   timeline
 }
 
@@ -80,6 +90,12 @@ simd fn Timeline.read_arrivals(edit self, words: [u32], count: Int) {
 }
 
 pub inline fn Timeline.is_empty(self) -> Bool { @next_time == not_due.time }
+
+// Waits from `now` until a job is due, and returns that time.
+pub inline fn Timeline.idle(edit self, now: Int) -> Int {
+  @findings.idle += max(@next_time - now, 0)
+  max(now, @next_time)
+}
 
 // Removes the job that becomes ready at `next_time`, and returns its burst.
 pub inline fn Timeline.take_next(edit self, words: [u32]) -> Int {

@@ -40,7 +40,7 @@ test "a finished job's slot has its waiting time, which leaves out its bursts" {
 
   timeline.record_waits(edit words)
   expect record.slot_at(words, words.size - record.slot_words) == 5
-  expect timeline.finish(27) == Findings { end: 27, longest_wait: 5 }
+  expect timeline.finish(27) == Findings { start: 10, end: 27, longest_wait: 5 }
 }
 
 // The times and the bursts of the jobs that are due by `end`.
