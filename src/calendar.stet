@@ -1,7 +1,6 @@
 // Keeps the jobs that aren't ready to run: those yet to arrive, those in input/output, and those
 // that have finished.
-part proofs/calendar
-
+import ./rules { Progress, State }
 import ./workload { Workload }
 
 // A job in one of its computation bursts.
@@ -32,7 +31,7 @@ pub type Calendar {
   outcomes: List<Outcome>,
 }
   claim every later in 0..@arrivals.size {
-    every sooner in later..@arrivals.size { @arrivals[sooner].time <= @arrivals[later].time }
+    every sooner in later + 1..@arrivals.size { @arrivals[sooner].is_before(@arrivals[later]) }
   }
   claim is_heap(@blocked.items(), returns_first)
 
@@ -41,38 +40,44 @@ pub spec fn Calendar.has_job_due_before(self, time: Int) -> Bool {
   (any due in @arrivals { due.time < time }) or any job in @blocked.items() { job.due.time < time }
 }
 
-// The computation in a job's bursts after this one.
-pub spec fn computation_after(workload: Workload, job: Int, burst: Int) -> Int {
-  decreases max(workload.bursts.size - burst, 0)
-
-  if not (0 <= job < workload.jobs.size) or burst == workload.jobs[job].last_burst { return 0 }
-  if not (0 <= burst < workload.bursts.size - 2) { return 0 }
-  workload.bursts[burst + 2] + computation_after(workload, job, burst + 2)
+// Whether the task is as far on as the rules have its job.
+pub spec fn Task.matches(self, workload: Workload, jobs: [Progress]) -> Bool {
+  @job < min(jobs.size, workload.jobs.size)
+    and @burst == workload.jobs[@job].first_burst + jobs[@job].burst
+    and @left == jobs[@job].left
+    and @preemptions == jobs[@job].preemptions
 }
 
-// The computation that `job` has yet to get through this task.
-pub spec fn Task.owed(self, workload: Workload, job: Int) -> Int {
-  if @job == job { @left + computation_after(workload, job, @burst) } else { 0 }
+pub spec fn Outcome.matches(self, job: Progress) -> Bool {
+  @completion == job.since and @waiting == job.waiting and @preemptions == job.preemptions
 }
 
-spec fn Due.owed(self, workload: Workload, job: Int) -> Int {
-  if @job == job and job < workload.jobs.size {
-    workload.computation(workload.jobs[job])
-  } else {
-    0
-  }
+spec fn Due.matches(self, jobs: [Progress]) -> Bool {
+  @job < jobs.size and jobs[@job].place is :away and jobs[@job].since == @time
 }
 
-// The computation that `job` has yet to get, if it's in the calendar.
-pub spec fn Calendar.owed(self, workload: Workload, job: Int) -> Int {
-  @arrivals.sum(due => due.owed(workload, job))
-    + @blocked.items().sum(blocked => blocked.task.owed(workload, job))
+spec fn Calendar.count(self, job: Int) -> Int {
+  @arrivals.count(due => due.job == job) + @blocked.items().count(away => away.due.job == job)
+}
+
+// Whether it has each job that the rules have away, once, and the outcomes of the finished ones.
+pub spec fn Calendar.matches(self, workload: Workload, jobs: [Progress]) -> Bool {
+  jobs.size == workload.jobs.size
+    and jobs.size == @outcomes.size
+    and (every at, job in jobs {
+      @count(at) == if job.place is :away { 1 } else { 0 }
+    })
+    and (every due in @arrivals {
+      due.matches(jobs) and jobs[due.job].burst == 0 and jobs[due.job].preemptions == 0
+    })
+    and (every away in @blocked.items() {
+      away.due.matches(jobs) and away.task.job == away.due.job and away.task.matches(workload, jobs)
+    })
+    and every at, job in jobs { job.place is not :finished or @outcomes[at].matches(job) }
 }
 
 pub fn Calendar.new(workload: Workload) -> Calendar {
-  claim every job in 0..workload.jobs.size {
-    result.owed(workload, job) == workload.computation(workload.jobs[job])
-  }
+  claim result.matches(workload, workload.plan().start().jobs)
 
   var arrivals =
     List.filled_by(workload.jobs.size, job => Due { time: workload.jobs[job].arrival, job })
@@ -105,15 +110,16 @@ pub fn Calendar.has_job_due_by(self, time: Int) -> Bool {
 }
 
 // Removes the job that becomes ready at `next_time`.
-pub fn Calendar.take_next(edit self, workload: Workload) -> Task {
-  claim every job in 0..workload.jobs.size {
-    @owed(workload, job) + result.owed(workload, job) == (old self).owed(workload, job)
-  }
+pub fn Calendar.take_next(edit self, workload: Workload, state: ProofOnly<State>) -> Task {
+  proved require state.is_sound(workload.plan()) and @matches(workload, state.jobs)
+  proved require rules.first_due(state.jobs) is not none
+  claim rules.first_due(state.jobs) == result.job
+  claim result.matches(workload, state.jobs) and @matches(workload, state.admit(result.job).jobs)
 
+  proof finds_first_due(self, workload, state.jobs)
   if @next_is_arrival() {
     arrival = @arrivals.pop() else panic("an arrival is next")
     burst = workload.jobs[arrival.job].first_burst
-    proof all_computation(workload, arrival.job)
     return Task { job: arrival.job, burst, left: workload.bursts[burst], preemptions: 0 }
   }
 
@@ -122,11 +128,21 @@ pub fn Calendar.take_next(edit self, workload: Workload) -> Task {
 }
 
 // Takes back a task whose burst ended at `now`. Its job starts input/output, or has finished.
-pub fn Calendar.end_burst(edit self, workload: Workload, task: Task, now: Int) {
+pub fn Calendar.end_burst(
+  edit self,
+  workload: Workload,
+  task: Task,
+  now: Int,
+  state: ProofOnly<State>,
+) {
+  spec plan = workload.plan()
+  spec next = state.turn(plan)
   require task.left == 0
-  claim every other in 0..workload.jobs.size {
-    @owed(workload, other) == (old self).owed(workload, other) + task.owed(workload, other)
-  }
+  proved require state.is_sound(plan) and next.is_sound(plan) and @matches(workload, state.jobs)
+  proved require state.front(plan) == task.job and state.jobs[task.job].left <= plan.quantum
+  proved require task.burst == workload.jobs[task.job].first_burst + state.jobs[task.job].burst
+  proved require task.preemptions == state.jobs[task.job].preemptions and now == next.now
+  claim @matches(workload, next.jobs)
 
   job = workload.jobs[task.job]
   if task.burst == job.last_burst {
@@ -146,3 +162,22 @@ pub fn Calendar.end_burst(edit self, workload: Workload, task: Task, now: Int) {
 
 // Each job's outcome, in the workload's order, once they have all finished.
 pub fn Calendar.into_outcomes(take self) -> List<Outcome> { take @outcomes }
+
+// The calendar's next job is the one that the rules admit next.
+pub proof fn finds_first_due(calendar: Calendar, workload: Workload, jobs: [Progress]) {
+  require calendar.matches(workload, jobs)
+  claim calendar.next_time() == rules.first_due(jobs).map(first => jobs[first].since)
+  claim if rules.first_due(jobs) is some(first) {
+    if calendar.next_is_arrival() {
+      calendar.arrivals[calendar.arrivals.size - 1].job == first
+    } else {
+      calendar.blocked.size > 0 and calendar.blocked.items()[0].due.job == first
+    }
+  }
+
+  if rules.first_due(jobs) is some(first) {
+    prove calendar.count(first) == 1
+    prove (any due in calendar.arrivals { due.job == first })
+      or any away in calendar.blocked.items() { away.due.job == first }
+  }
+}

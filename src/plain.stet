@@ -1,5 +1,6 @@
-// Round-robin scheduling, one quantum at a time. This defines what the tool's answers are.
-import ./calendar { Calendar, Outcome, Task }
+// Round-robin scheduling, one quantum at a time. It follows rules.stet step by step.
+import ./calendar { Calendar, Outcome, Task, finds_first_due }
+import ./rules { Plan, State }
 import ./workload { Workload }
 
 // What the processor has done since the first arrival.
@@ -14,8 +15,8 @@ pub data Processor {
 pub data Schedule { outcomes: List<Outcome>, processor: Processor }
 
 // Each caller has to prove that no job is ready meanwhile, which is what the last two are for.
-pub fn Processor.idle_until(edit self, time: Int, calendar: Calendar, queue_size: Size) {
-  proved require queue_size == 0 and not calendar.has_job_due_before(time)
+pub fn Processor.idle_until(edit self, time: Int, calendar: Calendar, ready: Deque<Task>) {
+  proved require ready.size == 0 and not calendar.has_job_due_before(time)
 
   if time > @now {
     @idle += time - @now
@@ -29,64 +30,86 @@ pub fn Processor.run(edit self, switching: Int, running: Int) {
   @now += switching + running
 }
 
-// One job's time on the processor.
-data Stint { job: Size, length: Int }
-
-spec fn run_time(stints: [Stint], job: Int) -> Int {
-  stints.sum(stint => if stint.job == job { stint.length } else { 0 })
+pub spec fn Processor.matches(self, state: State) -> Bool {
+  @now == state.now
+    and @running == state.running
+    and @switching == state.switching
+    and @idle == state.idle
+    and @is_loaded == state.is_loaded
 }
 
-// Does nothing, but its caller has to prove that each job ran for the sum of its computation
-// bursts.
-fn each_job_has_run(workload: Workload, stints: ProofOnly<List<Stint>>, processor: Processor) {
-  proved require processor.running == stints.sum(stint => stint.length)
-  proved require every job in 0..workload.jobs.size {
-    run_time(stints, job) == workload.computation(workload.jobs[job])
-  }
+pub spec fn are_outcomes(outcomes: [Outcome], state: State) -> Bool {
+  outcomes.size == state.jobs.size and every at, job in outcomes { job.matches(state.jobs[at]) }
+}
+
+// Whether these are the completion times, waiting times and preemptions that the rules give.
+pub spec fn follow_rules(outcomes: [Outcome], plan: Plan) -> Bool {
+  any state: State { plan.ends_in(state) and are_outcomes(outcomes, state) }
 }
 
 pub fn simulate(workload: Workload) -> Schedule {
+  spec plan = workload.plan()
+  claim any state: State {
+    plan.ends_in(state) and are_outcomes(result.outcomes, state) and result.processor.matches(state)
+  }
+
   var calendar = Calendar(workload), ready = Deque<Task>()
   var processor = Processor { now: calendar.next_time() else 0 }
-  spec var stints = List<Stint>()
+  spec var state = plan.start()
+  proof {
+    rules.start_is_sound(plan)
+    rules.leads_by(plan, state, rules.Steps { count: 0 })
+    finds_first_due(calendar, workload, state.jobs)
+  }
+
   loop {
-    invariant processor.running == stints.sum(stint => stint.length)
-    invariant every job in 0..workload.jobs.size {
-      run_time(stints, job)
-          + ready.items().sum(task => task.owed(workload, job))
-          + calendar.owed(workload, job)
-        == workload.computation(workload.jobs[job])
+    invariant plan.start().leads_to(plan, state) and state.is_sound(plan)
+    invariant processor.matches(state) and calendar.matches(workload, state.jobs)
+    invariant ready.size == state.queue.size and every at, task in ready.items() {
+      task.job == state.queue[at] and task.matches(workload, state.jobs)
+    }
+
+    // Each pass takes one step of the rules.
+    spec before = state
+    proof {
+      finds_first_due(calendar, workload, state.jobs)
+      rules.leads_on(plan, plan.start(), state)
+      rules.step_is_sound(plan, state)
+      unfold state.step(plan)
     }
 
     if ready.is_empty() {
       time = calendar.next_time() else break
-      processor.idle_until(time, calendar, ready.size)
-      ready.push_back(calendar.take_next(workload))
+      processor.idle_until(time, calendar, ready)
+      ready.push_back(calendar.take_next(workload, proof_only(before)))
+      spec state = state.step(plan)
       continue
     }
 
+    spec state = state.step(plan)
     switching = if processor.is_loaded { 0 } else { workload.switch_cost }
     slice = min(ready[0].left, workload.quantum)
+    prove processor.now + switching + slice == before.turn_end(plan)
 
     // A job that's ready by the end of this turn queues ahead of the one that the turn preempts.
     if calendar.has_job_due_by(processor.now + switching + slice) {
-      ready.push_back(calendar.take_next(workload))
+      ready.push_back(calendar.take_next(workload, proof_only(before)))
       continue
     }
 
+    prove state == before.turn(plan)
     var task = ready.pop_front() else panic("the queue isn't empty")
     processor.run(switching, slice)
-    spec stints = stints + [Stint { job: task.job, length: slice }]
     task.left -= slice
     processor.is_loaded = task.left > 0 and ready.is_empty()
     if task.left == 0 {
-      calendar.end_burst(workload, task, processor.now)
+      calendar.end_burst(workload, task, processor.now, proof_only(before))
     } else {
       if not ready.is_empty() { task.preemptions += 1 }
       ready.push_back(task)
     }
   }
 
-  each_job_has_run(workload, proof_only(stints), processor)
+  prove plan.ends_in(state)
   Schedule { outcomes: calendar.into_outcomes(), processor }
 }

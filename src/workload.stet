@@ -1,4 +1,5 @@
 // The jobs to be scheduled, and the scheduler's two settings.
+import ./rules { Plan }
 
 // No simulation passes this time, which leaves a little room below the largest Int.
 pub const max_time = 9_000_000_000_000_000_000
@@ -24,10 +25,16 @@ pub type Workload {
     job.first_burst <= job.last_burst < @bursts.size and (job.last_burst - job.first_burst) % 2 == 0
   }
 
-// The sum of a job's computation bursts.
-pub spec fn Workload.computation(self, job: Job) -> Int {
-  range_list(0, (job.last_burst - job.first_burst) / 2 + 1)
-    .sum(n => @bursts.get(job.first_burst + 2 * n) else 0)
+// The workload as the rules take it.
+pub spec fn Workload.plan(self) -> Plan {
+  claim result.is_valid()
+
+  jobs = @jobs.map(job => rules.Job {
+    arrival: job.arrival,
+    bursts: @bursts[job.first_burst..job.last_burst + 1].map(burst => Int(burst)),
+  })
+
+  Plan { quantum: @quantum, switch_cost: @switch_cost, jobs }
 }
 
 pub type Refusal = unpaired_bursts | too_long
