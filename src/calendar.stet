@@ -1,7 +1,7 @@
 // Keeps the jobs that aren't ready to run: those yet to arrive, those in input/output, and those
 // that have finished.
 import ./rules { Progress, State }
-import ./workload { Workload }
+import ./workload { Workload, max_time }
 
 // A job in one of its computation bursts.
 pub data Task {
@@ -142,16 +142,21 @@ pub fn Calendar.end_burst(
   proved require state.front(plan) == task.job and state.jobs[task.job].left <= plan.quantum
   proved require task.burst == workload.jobs[task.job].first_burst + state.jobs[task.job].burst
   proved require task.preemptions == state.jobs[task.job].preemptions and now == next.now
+  proved require next.jobs[task.job].since <= max_time
   claim @matches(workload, next.jobs)
+  claim never panics
 
   job = workload.jobs[task.job]
   if task.burst == job.last_burst {
     // From its arrival on, a job is always running, in input/output or waiting.
+    prove workload.bursts_of(job).sum() == plan.jobs[task.job].bursts.sum()
+    prove job.arrival + workload.bursts_of(job).sum() <= now
     waiting = now - job.arrival - workload.bursts_of(job).sum()
     @outcomes[task.job] = Outcome { completion: now, waiting, preemptions: task.preemptions }
     return
   }
 
+  prove next.jobs[task.job].since == now + workload.bursts[task.burst + 1]
   due = Due { time: now + workload.bursts[task.burst + 1], job: task.job }
   burst = task.burst + 2
   @blocked.push(

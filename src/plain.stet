@@ -1,7 +1,7 @@
 // Round-robin scheduling, one quantum at a time. It follows rules.stet step by step.
 import ./calendar { Calendar, Outcome, Task, finds_first_due }
 import ./rules { Plan, State }
-import ./workload { Workload }
+import ./workload { Workload, max_time }
 
 // What the processor has done since the first arrival.
 pub data Processor {
@@ -53,6 +53,9 @@ pub fn simulate(workload: Workload) -> Schedule {
     plan.ends_in(state) and are_outcomes(result.outcomes, state) and result.processor.matches(state)
   }
 
+  claim never panics
+  claim terminates
+
   var calendar = Calendar(workload), ready = Deque<Task>()
   var processor = Processor { now: calendar.next_time() else 0 }
   spec var state = plan.start()
@@ -69,15 +72,23 @@ pub fn simulate(workload: Workload) -> Schedule {
       task.job == state.queue[at] and task.matches(workload, state.jobs)
     }
 
+    decreases state.work_left(plan)
+
     // Each pass takes one step of the rules.
     spec before = state
     proof {
       finds_first_due(calendar, workload, state.jobs)
       rules.leads_on(plan, plan.start(), state)
       rules.step_is_sound(plan, state)
+      rules.step_makes_progress(plan, state)
+      rules.stays_within(plan, max_time, state)
+      rules.stays_within(plan, max_time, state.step(plan))
+      rules.turn_is_within(plan, max_time, state)
       unfold state.step(plan)
     }
 
+    prove 0 <= processor.running + processor.switching + processor.idle <= processor.now <= max_time
+    prove processor.running >= 0 and processor.switching >= 0 and processor.idle >= 0
     if ready.is_empty() {
       time = calendar.next_time() else break
       processor.idle_until(time, calendar, ready)
@@ -90,6 +101,8 @@ pub fn simulate(workload: Workload) -> Schedule {
     switching = if processor.is_loaded { 0 } else { workload.switch_cost }
     slice = min(ready[0].left, workload.quantum)
     prove processor.now + switching + slice == before.turn_end(plan)
+      and before.turn_end(plan) <= max_time
+    prove slice >= 0 and 0 <= ready[0].preemptions <= max_time
 
     // A job that's ready by the end of this turn queues ahead of the one that the turn preempts.
     if calendar.has_job_due_by(processor.now + switching + slice) {

@@ -1,6 +1,6 @@
 // The rules of round-robin scheduling, as steps that change a state. None of this is compiled. The
 // simulations are proved to give the schedule that it defines.
-part proofs/rules
+part proofs/rules, proofs/rules_limit
 
 // A job's bursts alternate between computation and input/output.
 pub spec data Job { arrival: Int, bursts: List<Int> }
@@ -189,6 +189,30 @@ pub spec fn Job.full_quanta(self, quantum: Int, burst: Int) -> Int {
   full_quanta(@bursts[burst], quantum) + @full_quanta(quantum, burst + 2)
 }
 
+// How long a computation burst takes if it pays for a switch at every turn.
+pub spec fn slowest(burst: Int, quantum: Int, switch_cost: Int) -> Int {
+  burst + (full_quanta(burst, quantum) + 1) * switch_cost
+}
+
+// The same for a job's first `count` bursts, with its input/output.
+pub spec fn Job.serial_time(self, quantum: Int, switch_cost: Int, count: Int) -> Int {
+  decreases max(count, 0)
+
+  if not (0 < count <= @bursts.size) { return 0 }
+  burst = @bursts[count - 1]
+  last = if count % 2 == 1 { slowest(burst, quantum, switch_cost) } else { burst }
+  @serial_time(quantum, switch_cost, count - 1) + last
+}
+
+// How long the jobs would take if no bursts overlapped and every quantum paid for a switch.
+pub spec fn Plan.serial_time(self) -> Int {
+  @jobs.sum(job => job.serial_time(@quantum, @switch_cost, job.bursts.size))
+}
+
+pub spec fn Plan.fits(self, limit: Int) -> Bool {
+  @serial_time() <= limit and every job in @jobs { job.arrival + @serial_time() <= limit }
+}
+
 // What follows from the rules.
 
 // The processor only idles while no job is ready, and never past the time when one is due. All
@@ -240,6 +264,21 @@ pub proof fn every_job_is_served(plan: Plan, state: State) {
 
   start_is_sound(plan)
   stays_sound(plan, plan.start(), state)
+}
+
+// No time in a schedule is later than the last arrival and the serial time together.
+pub proof fn stays_within(plan: Plan, limit: Int, state: State) {
+  require plan.is_valid(), plan.fits(limit), plan.start().leads_to(plan, state)
+  claim state.now <= limit and every job in state.jobs { job.since <= limit }
+
+  unfold plan.start().leads_to(plan, state)
+  prove every steps: Steps { plan.start().after(plan, steps.count).has_time(plan, limit) } by {
+    steps_have_time(plan, limit, steps.count)
+  }
+
+  start_is_sound(plan)
+  stays_sound(plan, plan.start(), state)
+  time_is_left(plan, state)
 }
 
 pub proof fn has_one_end(plan: Plan, one: State, other: State) {

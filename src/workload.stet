@@ -24,17 +24,27 @@ pub type Workload {
   claim every job in @jobs {
     job.first_burst <= job.last_burst < @bursts.size and (job.last_burst - job.first_burst) % 2 == 0
   }
+  claim every job in @jobs { job.arrival <= @latest_arrival }
+  claim @latest_arrival == 0 or any job in @jobs { job.arrival == @latest_arrival }
+  claim @serial_time == plan_of(@quantum, @switch_cost, @jobs, @bursts).serial_time()
+  claim @latest_arrival + @serial_time <= max_time
+
+pub spec fn job_of(arrival: Int, bursts: [Time]) -> rules.Job {
+  rules.Job { arrival, bursts: bursts.map(burst => Int(burst)) }
+}
+
+spec fn plan_of(quantum: Int, switch_cost: Int, jobs: [Job], bursts: [Time]) -> Plan {
+  require every job in jobs { job.first_burst <= job.last_burst < bursts.size }
+
+  described = jobs.map(job => job_of(job.arrival, bursts[job.first_burst..job.last_burst + 1]))
+  Plan { quantum, switch_cost, jobs: described }
+}
 
 // The workload as the rules take it.
 pub spec fn Workload.plan(self) -> Plan {
-  claim result.is_valid()
+  claim result.is_valid() and result.fits(max_time)
 
-  jobs = @jobs.map(job => rules.Job {
-    arrival: job.arrival,
-    bursts: @bursts[job.first_burst..job.last_burst + 1].map(burst => Int(burst)),
-  })
-
-  Plan { quantum: @quantum, switch_cost: @switch_cost, jobs }
+  plan_of(@quantum, @switch_cost, @jobs, @bursts)
 }
 
 pub type Refusal = unpaired_bursts | too_long
@@ -45,16 +55,27 @@ pub fn Workload.new(quantum: Quantum, switch_cost: Time) -> Workload {
 
 // The quanta that a computation burst uses up before the turn in which it ends.
 pub fn full_quanta(burst: Int, quantum: Quantum) -> Int {
+  claim result == rules.full_quanta(burst, quantum)
+
   if burst <= quantum { 0 } else { (burst - 1) / quantum }
 }
 
 // Refuses a job that could take the clock past `max_time`, so that no simulation overflows.
 pub fn Workload.add(edit self, arrival: Time, bursts: [Time]) {
+  spec job = job_of(arrival, bursts)
+  spec longer = Plan { ..(old self).plan(), jobs: (old self).plan().jobs + [job] }
+  claim if succeeds { @plan() == longer } else { identical(self, old self) }
+  claim succeeds == (job.is_valid() and longer.fits(max_time))
+
   if bursts.size % 2 == 0 { fail Refusal.unpaired_bursts }
 
   latest_arrival = max(@latest_arrival, arrival)
   var serial_time = i128(@serial_time)
   for at, burst in bursts {
+    invariant serial_time == @serial_time + job.serial_time(@quantum, @switch_cost, at)
+    invariant at == 0 or serial_time <= max_time - latest_arrival
+
+    proof rules.serial_time_grows(job, @quantum, @switch_cost, at + 1, bursts.size)
     turns = if at % 2 == 0 { full_quanta(burst, @quantum) + 1 } else { 0 }
     serial_time += i128(burst) + i128(turns) * i128(@switch_cost)
     if serial_time > max_time - latest_arrival { fail Refusal.too_long }
@@ -65,6 +86,7 @@ pub fn Workload.add(edit self, arrival: Time, bursts: [Time]) {
   @jobs.push(Job { arrival, first_burst, last_burst: @bursts.size - 1 })
   @latest_arrival = latest_arrival
   @serial_time = Int(serial_time)
+  prove plan_of(@quantum, @switch_cost, @jobs, @bursts).jobs == longer.jobs
 }
 
 pub fn Workload.bursts_of(self, job: Job) -> [Time] { @bursts[job.first_burst..job.last_burst + 1] }
