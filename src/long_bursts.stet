@@ -1,8 +1,9 @@
 // The ready queue for bursts of any length. Within a round it goes from each event straight to the
 // next, so it batches the turns between them too.
 import ./divisor { Divisor }
+import ./leaf { Ending }
 import ./packed { Settings }
-import ./ready_queue { Ending, ReadyQueue }
+import ./ready_queue { ReadyQueue }
 import ./record
 import ./rounds { Arc, Preview }
 import ./timeline { Timeline }

@@ -11,20 +11,11 @@
 import masks
 import cpu/simd512
 import ./branch { Branch, max_children }
-import ./leaf { Leaf, capacity }
+import ./leaf { Ending, Leaf, capacity }
 import ./trunk { Cursor, Trunk }
 import ./width { Width }
 
-// An entry whose burst ends in this round, after the turns of `passed` entries that stay.
-pub type Ending {
-  pub passed: Int = 0,
-  pub burst: Int = 0,
-  place: u32 = 0,
-  leaf: u32 = 0,
-  slot: u32 = 0,
-}
-
-// A leaf that has such entries.
+// A leaf that has entries that end in this round.
 data Visit { place: u32, branch: u32, leaf: u32, child: u32 }
 
 // A new entry, which goes behind `position` others. The rest says where that is, once it's found.
@@ -144,7 +135,7 @@ pub inline fn ReadyQueue.push_leaf(edit self, added: Leaf<R, P>) {
   if not fits and last.children == nearly_full { @add_branch(@trunk.ids.size, Branch()) }
 
   place = @trunk.ids.size - 1
-  first_round = leaf.least(added.last_rounds)
+  first_round = added.first_round()
   edit parent = @branches[@trunk.ids[place]]
   if fits {
     child = Int(parent.children) - 1
@@ -203,17 +194,9 @@ pub simd fn ReadyQueue.take_endings(edit self, edit endings: List<Ending>) -> In
     if endings.size < count + capacity { endings.grow_by(capacity, Ending {}) }
     edit parent = @branches[visit.branch]
     edit visited = @leaves[visit.leaf]
-    start = Int(parent.starts[visit.child])
-    taken = visited.take_ending(round, (earlier, rank, slot) => {
-      endings[count + earlier] = Ending {
-        passed: start + rank - earlier,
-        place: visit.place,
-        leaf: visit.leaf,
-        slot: u32(slot),
-      }
-    })
-
-    parent.set_first_round(visit.child, leaf.least(visited.last_rounds))
+    first = Ending { passed: parent.starts[visit.child], place: visit.place, leaf: visit.leaf }
+    taken = visited.take_ending(round, first, edit endings[count..count + capacity])
+    parent.set_first_round(visit.child, visited.first_round())
     parent.resize_child(visit.child, -taken)
     count += taken
   }
@@ -315,7 +298,7 @@ pub simd fn ReadyQueue.take_next_ending(edit self) -> (Int, Int)? {
 
   // The other children's first round doesn't have to wait for the leaf's.
   parent.set_first_round(child, R.largest())
-  first_round = leaf.least(visited.last_rounds)
+  first_round = visited.first_round()
   parent.resize_child(child, -1)
   @trunk.set(place, parent.size(), min(parent.first_round(), first_round))
   parent.set_first_round(child, first_round)
@@ -365,9 +348,9 @@ simd fn ReadyQueue.make_room(edit self, place: Int, offset: Int) {
   kept = split_point(offset - parent.starts[child])
   edit full = @leaves[parent.leaves[child]]
   rest = full.split_off(kept)
-  parent.set_first_round(child, leaf.least(full.last_rounds))
+  parent.set_first_round(child, full.first_round())
   parent.split_child(child, kept, store(edit @leaves, rest))
-  parent.set_first_round(child + 1, leaf.least(rest.last_rounds))
+  parent.set_first_round(child + 1, rest.first_round())
 }
 
 fn ReadyQueue.split_branch(edit self, place: Int, kept_children: Int) {
