@@ -14,14 +14,14 @@ test "a position at a boundary goes in the earlier child, and never in one that'
   expect List.filled_by(6, at => branch.child_for(u16(at))) == [0, 0, 0, 2, 2, 2]
 }
 
-test "children can be resized, split and filtered" {
+test "children can be resized, split and sliced" {
   var branch = branch_of([2, 0, 3])
   branch.resize_child(0, 5)
   branch.resize_child(2, -1)
   branch.split_child(0, 4, 9)
   expect branch.contents() == [(0, 4), (9, 3), (1, 0), (2, 2)]
   expect branch.size() == 9 and branch.first_round() == 98
-  expect branch.filter(child => child % 2 == 1).contents() == [(9, 3), (2, 2)]
+  expect branch.slice(1, 4).contents() == [(9, 3), (1, 0), (2, 2)]
 }
 
 test "a branch can be filled" {

@@ -105,7 +105,7 @@ simd fn ReadyQueue.rebase(edit self) {
   @trunk.rebase(@round)
   for id in @trunk.ids {
     edit parent = @branches[id]
-    leaf.rebase(edit parent.first_rounds, @round)
+    parent.rebase(@round)
     for child in parent.leaves[..parent.children] { @leaves[child].rebase(@round) }
   }
 
@@ -151,11 +151,8 @@ pub inline fn ReadyQueue.push_leaf(edit self, added: Leaf<R, P>) {
 }
 
 inline fn ReadyQueue.find_ending_branches(edit self, round: R) {
-  @ending_places.clear()
-  @trunk.each_ending(round, place => {
-    @branches[@trunk.ids[place]].prefetch()
-    @ending_places.push(place)
-  })
+  @trunk.find_endings(round, edit @ending_places)
+  for place in @ending_places { @branches[@trunk.ids[place]].prefetch() }
 }
 
 inline fn ReadyQueue.find_ending_leaves(edit self, round: R) {
@@ -355,8 +352,8 @@ simd fn ReadyQueue.make_room(edit self, place: Int, offset: Int) {
 
 fn ReadyQueue.split_branch(edit self, place: Int, kept_children: Int) {
   full = copy @branches[@trunk.ids[place]]
-  kept = full.filter(child => child < kept_children)
+  kept = full.slice(0, kept_children)
   @branches[@trunk.ids[place]] = kept
   @trunk.set(place, kept.size(), kept.first_round())
-  @add_branch(place + 1, full.filter(child => child >= kept_children))
+  @add_branch(place + 1, full.slice(kept_children, full.children))
 }

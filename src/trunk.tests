@@ -5,7 +5,7 @@ data Listed { size: u16, first_round: u16 }
 fn expect_same(edit trunk: Trunk<u16>, list: [Listed]) {
   round = list.map(branch => branch.first_round).min() else panic("there's a branch")
   var ending = List<Int>()
-  trunk.each_ending(round, place => ending.push(place))
+  trunk.find_endings(round, edit ending)
   expect ending
     == List.filled_by(list.size, place => place).filter(place => list[place].first_round == round)
   expect trunk.first_round() == round
