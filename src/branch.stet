@@ -48,11 +48,17 @@ pub inline fn Branch.first_round(self) -> R {
   least(@first_rounds)
 }
 
+pub spec fn Branch.is_rebased(self, before: Branch<R>, origin: Int) -> Bool {
+  @starts == before.starts
+    and @leaves == before.leaves
+    and @children == before.children
+    and every child, round in @first_rounds {
+      round.int() == rebased_round(before.first_rounds[child], origin)
+    }
+}
+
 pub inline fn Branch.rebase(edit self, origin: Int) {
-  claim @starts == old @starts and @leaves == old @leaves and @children == old @children
-  claim every child, round in @first_rounds {
-    round.int() == rebased_round((old @first_rounds)[child], origin)
-  }
+  claim @is_rebased(old self, origin)
 
   leaf.rebase(edit @first_rounds, origin)
 }

@@ -78,14 +78,24 @@ pub fn Header.add_line(edit self, line: [u8]) {
 }
 
 // Each block of the jobs has its own names.
-pub data JobFile { jobs: Packed, names: List<Names> = [], lines: Int }
+pub type JobFile { pub readonly jobs: Packed, pub readonly names: List<Names> = [], lines: Int }
+  claim @jobs.is_new()
+
+pub fn JobFile.reserve(edit self, words: Int) { @jobs.words.reserve(words) }
+
+pub fn JobFile.into_parts(take self) -> (Packed, List<Names>) {
+  claim result.0.is_new()
+
+  JobFile { jobs, names: blocks, .. } = take self
+  (jobs, blocks)
+}
 
 // A file that has no jobs yet.
 pub fn Header.finish(self) -> JobFile {
   (some(quantum), some(switch_cost)) = (@quantum, @switch_cost)
     else fail Invalid { line: none, problem: @missing_setting() }
 
-  JobFile { jobs: Packed { settings: Settings(quantum, switch_cost) }, lines: @lines }
+  JobFile { jobs: Packed(Settings(quantum, switch_cost)), lines: @lines }
 }
 
 // A piece's text ends with this many line feeds that aren't part of it. They end its last line, and

@@ -182,8 +182,8 @@ simd fn deal_leaves<R: Width, P: Width>(
   size: Int,
 ) {
   var at = 0
-  queue.into_leaves(moved => {
+  for id in queue.leaf_order() {
     while arcs[at].queue.size >= size { at += 1 }
-    arcs[at].queue.push_leaf(moved)
-  })
+    arcs[at].queue.push_leaf(queue.moved_leaf(id))
+  }
 }

@@ -42,7 +42,8 @@ fn print_plain(file: Parsed) {
 }
 
 fn print_batched(take file: JobFile) {
-  results = batched.run(take file.jobs, cores.count())
+  (jobs, blocks) = file.into_parts()
+  results = batched.run(jobs, cores.count())
   overview = Overview {
     jobs: results.jobs.totals.jobs,
     processor: results.processor(),
@@ -50,7 +51,7 @@ fn print_batched(take file: JobFile) {
     preemption_limit: results.jobs.totals.turns,
   }
 
-  report.print(file.names, overview, block => results.outcomes(block))
+  report.print(blocks, overview, block => results.outcomes(block))
 }
 
 // The plain simulation has its own parser, so that it checks the packed jobs too.

@@ -1,21 +1,37 @@
 // A workload as one list of records (see record.stet). It's built from blocks of jobs, which can be
 // packed side by side.
 import ./divisor { Divisor }
+import ./layout { Layout }
 import ./record
-import ./workload { Quantum, Refusal, Time, Workload, max_time }
+import ./rules { Plan }
+import ./workload { Quantum, Refusal, Time, Workload, job_of, max_time }
 
 pub type Settings {
   pub readonly quantum: Quantum,
   pub readonly switch_cost: Time,
   by_quantum: Divisor,
 }
+  claim @by_quantum.value == @quantum
 
 pub fn Settings.new(quantum: Quantum, switch_cost: Time) -> Settings {
   Settings { quantum, switch_cost, by_quantum: Divisor(quantum) }
 }
 
 // The quanta that a computation burst uses up before the turn in which it ends.
-pub inline fn Settings.full_quanta(self, burst: Int) -> Int { @by_quantum.times_below(burst) }
+pub inline fn Settings.full_quanta(self, burst: Int) -> Int {
+  claim result == rules.full_quanta(burst, @quantum)
+
+  @by_quantum.times_below(burst)
+}
+
+// Whether a layout's jobs are scheduled with these settings.
+pub spec fn Settings.are_for(self, layout: Layout) -> Bool {
+  layout.plan.quantum == @quantum and layout.plan.switch_cost == @switch_cost
+}
+
+spec fn Settings.no_jobs(self) -> Layout {
+  Layout { plan: Plan { quantum: @quantum, switch_cost: @switch_cost, jobs: [] } }
+}
 
 // What's known of some consecutive jobs without simulating them.
 pub data Totals {
@@ -31,6 +47,13 @@ pub data Totals {
 
   // How long the jobs would take if no bursts overlapped and every quantum paid for a switch.
   serial_time: Time = 0,
+}
+
+// What a simulation relies on the totals for.
+pub spec fn Totals.cover(self, layout: Layout) -> Bool {
+  (every job in layout.plan.jobs { @earliest_arrival <= job.arrival <= @latest_arrival })
+    and layout.blocks_within(@longest_input_output)
+    and (layout.is_sorted() or not @is_sorted)
 }
 
 // Whether these jobs and some later ones can't take the clock past `max_time`.
@@ -62,26 +85,50 @@ inline fn Totals.plus(self, later: Totals) -> Totals {
 // do, one of them is always using up serial time. So in sorted jobs, a simulation can start there.
 pub data Start { at: Int = 0, previous_arrival: Int = 0, lead: Int = Int.min_value() }
 
+pub spec fn Start.is_in(self, layout: Layout) -> Bool {
+  0 <= @at < layout.size()
+    and layout.has_bound(@at)
+    and (@previous_arrival == layout.arrival_before(layout.job_at(@at))
+      or layout.has_whole_record(@at))
+}
+
 pub type Block {
   pub readonly settings: Settings,
   pub readonly totals: Totals = Totals {},
   words: List<u32> = [],
   last_arrival: Time? = none,
   greatest_lead: Start = Start {},  // counted within the block
+  pub readonly layout: ProofOnly<Layout>,
 }
+  claim @layout.is_new(@words) and @totals.cover(@layout) and @layout.previous == 0
+  claim @last_arrival == @layout.plan.jobs.last()?.arrival
+  claim @layout.count() == 0 or @layout.firsts[0] == 3
+  claim if @layout.count() == 0 { @greatest_lead.at == 0 } else { @greatest_lead.is_in(@layout) }
 
 // A block that starts with the totals of earlier jobs only serves to find the job that's too long.
 pub fn Block.new(settings: Settings, after: Totals = Totals {}) -> Block {
-  Block { settings, totals: after }
+  claim result.layout.count() == 0
+
+  proof layout.starts_empty(settings.no_jobs().plan)
+  Block { settings, totals: after, layout: proof_only(settings.no_jobs()) }
 }
 
 // Refuses the same jobs as `Workload.add`.
 pub inline fn Block.add(edit self, arrival: Time, bursts: [Time]) {
+  spec added = job_of(arrival, bursts)
+  claim if succeeds { @layout.plan.jobs == old @layout.plan.jobs + [added] }
+
   if bursts.size % 2 == 0 { fail Refusal.unpaired_bursts }
 
   var running = bursts[0], turns = @settings.full_quanta(bursts[0]) + 1, length = bursts[0]
   var longest_burst = bursts[0], longest_input_output = 0
   for pair in 0..bursts.size / 2 {
+    invariant length == added.bursts[..2 * pair + 1].sum()
+    invariant every at in 0..2 * pair + 1 {
+      bursts[at] <= if at % 2 == 0 { longest_burst } else { longest_input_output }
+    }
+
+    prove added.bursts[..2 * pair + 3].sum() == length + bursts[2 * pair + 1] + bursts[2 * pair + 2]
     (input_output, burst) = (bursts[2 * pair + 1], bursts[2 * pair + 2])
     if burst > max_time - length - input_output { fail Refusal.too_long }
     length += input_output + burst
@@ -113,8 +160,19 @@ pub inline fn Block.add(edit self, arrival: Time, bursts: [Time]) {
   }
 
   record.push_arrival(edit @words, arrival, @last_arrival)
+  spec head = @words
   record.push_bursts(edit @words, bursts, max(longest_burst, longest_input_output))
+  spec body = @words
   record.push_slot(edit @words, arrival + length)
+  spec longer = @layout.with_job(added, head.size, @words.size)
+  proof {
+    record.makes_record(head, body, @words, old @words.size, added, @last_arrival else 0)
+    layout.adds_job(@layout, old @words, @words, added, head.size)
+    layout.finds_job(longer, @layout.job_at(@greatest_lead.at), @greatest_lead.at)
+    layout.finds_job(@layout, 0, 0)
+  }
+
+  @layout = proof_only(longer)
   @last_arrival = arrival
 }
 
@@ -131,10 +189,47 @@ pub data Packed {
 
   // In each block, the last job that has a greater lead than all before it, if there's one.
   leaders: List<Start> = [],
+  layout: ProofOnly<Layout>,
 }
 
+pub fn Packed.new(settings: Settings) -> Packed {
+  claim result.is_new() and result.settings == settings and result.layout.count() == 0
+
+  proof layout.starts_empty(settings.no_jobs().plan)
+  Packed { settings, layout: proof_only(settings.no_jobs()) }
+}
+
+// The jobs that it has, as the rules take them.
+pub spec fn Packed.plan(self) -> Plan { @layout.plan }
+
+// Whether all that it notes about its jobs is right.
+pub spec fn Packed.is_indexed(self) -> Bool {
+  @layout.is_valid()
+    and @layout.previous == 0
+    and @settings.are_for(@layout)
+    and @totals.cover(@layout)
+    and @block_bounds.size > 0
+    and @block_bounds[0] == 0
+    and @block_bounds[@block_bounds.size - 1] == @layout.size()
+    and (every block in 0..@block_bounds.size - 1 {
+      @layout.has_whole_record(@block_bounds[block])
+    })
+    and (every later in 0..@block_bounds.size {
+      every sooner in 0..later { @block_bounds[sooner] < @block_bounds[later] }
+    })
+    and every leader in @leaders { leader.is_in(@layout) }
+}
+
+// Whether its jobs are ready to be simulated.
+pub spec fn Packed.is_new(self) -> Bool { @is_indexed() and @layout.is_new(@words) }
+
 pub fn Packed.append(edit self, block: Block) {
-  require block.totals.jobs > 0
+  require block.words.size > 0
+  proved require @is_new()
+  claim @is_new() and @settings == old @settings
+  claim if succeeds {
+    @plan().jobs == (old self).plan().jobs + block.layout.plan.jobs
+  }
 
   earlier_time = @totals.serial_time
   @totals = @totals.plus(block.totals)
@@ -144,6 +239,23 @@ pub fn Packed.append(edit self, block: Block) {
     @leaders.push(Start { ..leader, at: @words.size + leader.at, lead })
   }
 
+  spec joined = @layout.join(block.layout)
+  proof {
+    layout.finds_job(block.layout, 0, 0)
+    layout.joins(@layout, @words, block.layout, block.words)
+  }
+
+  prove every at in 0..joined.size() {
+    joined.job_at(at)
+      == if at < @words.size {
+        @layout.job_at(at)
+      } else {
+        @layout.count() + block.layout.job_at(at - @words.size)
+      }
+  }
+
+  prove @totals.cover(joined)
+  @layout = proof_only(joined)
   @words.extend(block.words)
   @block_bounds.push(@words.size)
   @first_jobs.push(@totals.jobs)
@@ -157,13 +269,25 @@ pub fn Packed.stretch_starts(self) -> List<Start> {
 }
 
 pub fn pack(workload: Workload, block_jobs: Int) -> Packed {
+  require block_jobs > 0
+  claim result.is_new() and result.plan() == workload.plan()
+
   settings = Settings(workload.quantum, workload.switch_cost)
-  var packed = Packed { settings }
+  var packed = Packed(settings), done = 0
   {
-    for jobs in workload.jobs.chunks(block_jobs) {
+    while done < workload.jobs.size {
+      invariant packed.is_new() and packed.settings == settings and done <= workload.jobs.size
+      invariant packed.plan().jobs == workload.plan().jobs[..done]
+
       var block = Block(settings)
-      for job in jobs { block.add(job.arrival, workload.bursts_of(job)) }
+      for at, job in workload.jobs[done..].first_items(block_jobs) {
+        invariant block.layout.plan.jobs == workload.plan().jobs[done..done + at]
+
+        block.add(job.arrival, workload.bursts_of(job))
+      }
+
       packed.append(block)
+      done += min(block_jobs, workload.jobs.size - done)
     }
   } catch _ {
     panic("a workload's jobs were accepted once")

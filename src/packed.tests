@@ -43,7 +43,7 @@ test "a block refuses the jobs that a workload does" (seed: u64) {
 
 test "the limit is exact, within a block and between blocks" {
   settings = Settings(4, 10)
-  var first = Block(settings), second = Block(settings), packed = Packed { settings }
+  var first = Block(settings), second = Block(settings), packed = Packed(settings)
   first.add(max_time - 100, [9, 20, 1])  // These bursts take 30, and their switches 40.
   packed.append(first)
   expect first.add(max_time - 97, [8]) fails :too_long

@@ -38,21 +38,17 @@ pub spec fn Processor.matches(self, state: State) -> Bool {
     and @is_loaded == state.is_loaded
 }
 
-pub spec fn are_outcomes(outcomes: [Outcome], state: State) -> Bool {
-  outcomes.size == state.jobs.size and every at, job in outcomes { job.matches(state.jobs[at]) }
-}
-
-// Whether these are the completion times, waiting times and preemptions that the rules give.
-pub spec fn follow_rules(outcomes: [Outcome], plan: Plan) -> Bool {
-  any state: State { plan.ends_in(state) and are_outcomes(outcomes, state) }
+// Whether these are the completion times, waiting times and preemptions that the rules give to the
+// plan's jobs, starting at `first`.
+pub spec fn follow_rules(outcomes: [Outcome], plan: Plan, first: Int) -> Bool {
+  0 <= first <= plan.end().jobs.size - outcomes.size
+    and every at, job in outcomes { job.matches(plan.end().jobs[first + at]) }
 }
 
 pub fn simulate(workload: Workload) -> Schedule {
   spec plan = workload.plan()
-  claim any state: State {
-    plan.ends_in(state) and are_outcomes(result.outcomes, state) and result.processor.matches(state)
-  }
-
+  claim result.outcomes.size == plan.jobs.size and follow_rules(result.outcomes, plan, 0)
+  claim result.processor.matches(plan.end())
   claim never panics
   claim terminates
 
@@ -123,6 +119,10 @@ pub fn simulate(workload: Workload) -> Schedule {
     }
   }
 
-  prove plan.ends_in(state)
+  proof {
+    rules.has_an_end(plan)
+    rules.has_one_end(plan, state, plan.end())
+  }
+
   Schedule { outcomes: calendar.into_outcomes(), processor }
 }

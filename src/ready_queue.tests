@@ -1,11 +1,11 @@
 import random
 
-data Entry { burst: Int, quanta: Int }
+data Listed { burst: Int, quanta: Int }
 
 // A queue beside a plain list of the same entries, and a source of new ones.
 type Pair {
   queue: ReadyQueue<u16, u32>,
-  list: List<Entry> = [],
+  list: List<Listed> = [],
   rng: random.Rng,
   bursts: Int = 0,
   most_branches: Int = 0,
@@ -20,13 +20,13 @@ fn Pair.run_round(edit self, pushes: Int, most_quanta: Int) {
 
   is_together = @rng.below(2) == 0
   var moments = List.filled_by(pushes, _ => @rng.below(@list.size + 1)).sorted().reversed()
-  var endings = List<Ending>(), next = List<Entry>(), seen = 0, passed = 0
+  var endings = List<Ending>(), next = List<Listed>(), seen = 0, passed = 0
   taken = if is_together { @queue.take_endings(edit endings) } else { 0 }
   for turn in 0..=@list.size {
     while moments.last() == turn {
       moments.pop()
       @bursts += 1
-      entry = Entry { burst: @bursts, quanta: @rng.below(most_quanta + 1) }
+      entry = Listed { burst: @bursts, quanta: @rng.below(most_quanta + 1) }
       if is_together {
         @queue.push_back(passed, entry.burst, entry.quanta)
       } else {
@@ -38,7 +38,7 @@ fn Pair.run_round(edit self, pushes: Int, most_quanta: Int) {
 
     entry = @list.get(turn) else break
     if entry.quanta > skipped {
-      next.push(Entry { ..entry, quanta: entry.quanta - skipped - 1 })
+      next.push(Listed { ..entry, quanta: entry.quanta - skipped - 1 })
       passed += 1
     } else if is_together {
       expect seen < taken and (endings[seen].passed, endings[seen].burst) == (passed, entry.burst)
@@ -83,7 +83,7 @@ test "a queue can be moved into a new one, a leaf at a time" {
   var both = pair(1, 20)
   for _ in 0..4 { both.run_round(4000, 20) }
   original = replace(edit both.queue, ReadyQueue(20))
-  original.into_leaves(moved => both.queue.push_leaf(moved))
+  for id in original.leaf_order() { both.queue.push_leaf(original.moved_leaf(id)) }
   expect both.queue.trunk.ids.size > 2
 
   both.run_round(3000, 20)

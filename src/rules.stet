@@ -166,6 +166,22 @@ pub spec fn Plan.ends_in(self, state: State) -> Bool {
   @start().leads_to(self, state) and state.is_over()
 }
 
+// The state after all the remaining steps, each of which leaves less work.
+pub spec fn State.end(self, plan: Plan) -> State {
+  opaque
+
+  decreases max(@work_left(plan), 0)
+
+  next = @step(plan)
+  if not @is_over() and 0 <= next.work_left(plan) < @work_left(plan) {
+    next.end(plan)
+  } else {
+    self
+  }
+}
+
+pub spec fn Plan.end(self) -> State { @start().end(self) }
+
 // The sum of a job's computation bursts, from `burst` on.
 pub spec fn Job.computation(self, burst: Int) -> Int {
   decreases max(@bursts.size - burst, 0)
@@ -279,6 +295,16 @@ pub proof fn stays_within(plan: Plan, limit: Int, state: State) {
   start_is_sound(plan)
   stays_sound(plan, plan.start(), state)
   time_is_left(plan, state)
+}
+
+pub proof fn has_an_end(plan: Plan) {
+  require plan.is_valid()
+  claim plan.ends_in(plan.end()) and plan.end().is_sound(plan)
+
+  start_is_sound(plan)
+  leads_by(plan, plan.start(), Steps { count: 0 })
+  end_is_later(plan, plan.start())
+  leads_to_end(plan, plan.start(), plan.start())
 }
 
 pub proof fn has_one_end(plan: Plan, one: State, other: State) {

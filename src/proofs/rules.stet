@@ -52,6 +52,7 @@ pub spec fn State.is_sound(self, plan: Plan) -> Bool {
     and (every at, job in @jobs { job.adds_up(plan.jobs[at], plan.quantum) })
     and @has_whole_queue()
     and @is_in_order(plan)
+    and (every job in @jobs { job.place is not :finished or job.since <= @now })
     and (@queue.size > 0 or not @is_loaded)
     and min(@running, min(@switching, @idle)) >= 0
     and @running + @switching + @idle <= @now

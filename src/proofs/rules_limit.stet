@@ -164,38 +164,55 @@ pub proof fn turn_is_within(plan: Plan, limit: Int, state: State) {
   require plan.is_valid(), plan.fits(limit), plan.start().leads_to(plan, state)
   claim state.turn_end(plan) <= limit
 
-  unfold plan.start().leads_to(plan, state)
-  prove every steps: Steps { plan.start().after(plan, steps.count).has_time(plan, limit) } by {
-    steps_have_time(plan, limit, steps.count)
-  }
-
   start_is_sound(plan)
   stays_sound(plan, plan.start(), state)
-  time_is_left(plan, state)
-  if state.front(plan) is some(job) {
-    turn_spends_time(
-      plan,
-      plan.jobs[job],
-      state.jobs[job],
-      state.turn_start(plan),
-      state.queue.size == 1,
-    )
-    one_job_changes(plan, state, state.turn(plan), job)
-    prove every at, each in plan.jobs { state.turn(plan).jobs[at].time_left(each, plan) >= 0 } by {
-      turn_adds_up(
-        state.jobs[job],
-        plan.jobs[job],
-        plan.quantum,
-        state.turn_start(plan),
-        state.queue.size == 1,
-      )
-      serial_time_grows(
-        each,
-        plan.quantum,
-        plan.switch_cost,
-        state.turn(plan).jobs[at].burst + 1,
-        each.bursts.size,
-      )
-    }
+  end_is_later(plan, state)
+  leads_to_end(plan, plan.start(), state)
+  stays_within(plan, limit, state.end(plan))
+}
+
+// The end is as late as any time before it.
+pub proof fn end_is_later(plan: Plan, state: State) {
+  require state.is_sound(plan)
+  decreases state.work_left(plan)
+
+  spec end = state.end(plan)
+  claim end.is_sound(plan) and end.is_over()
+  claim state.turn_end(plan) <= end.now and every job in state.jobs { job.since <= end.now }
+
+  step_makes_progress(plan, state)
+  unfold state.end(plan)
+  if not state.is_over() {
+    step_is_sound(plan, state)
+    step_makes_progress(plan, state.step(plan))
+    end_is_later(plan, state.step(plan))
+    times_only_rise(plan, state)
+  }
+}
+
+proof fn times_only_rise(plan: Plan, state: State) {
+  require state.is_sound(plan)
+
+  spec next = state.step(plan)
+  claim next.jobs.size == state.jobs.size
+    and every at, job in state.jobs { job.since <= next.jobs[at].since }
+  claim state.turn_end(plan) <= next.turn_end(plan)
+
+  step_is_sound(plan, state)
+  unfold state.step(plan)
+}
+
+pub proof fn leads_to_end(plan: Plan, start: State, state: State) {
+  require state.is_sound(plan), start.leads_to(plan, state)
+  decreases state.work_left(plan)
+  claim start.leads_to(plan, state.end(plan))
+
+  step_makes_progress(plan, state)
+  unfold state.end(plan)
+  if not state.is_over() {
+    step_is_sound(plan, state)
+    step_makes_progress(plan, state.step(plan))
+    leads_on(plan, start, state)
+    leads_to_end(plan, start, state.step(plan))
   }
 }
