@@ -1,6 +1,6 @@
 // For proofs: which jobs a list of words has, and where each one's record is (see record.stet).
 import ./proofs/lists { locate }
-import ./record { has_record, offset, slot_value, slot_words }
+import ./record { Read, has_record, number_at, offset, slot_value, slot_words }
 import ./rules { Job, Plan }
 
 pub spec data Layout {
@@ -94,6 +94,59 @@ pub spec fn Layout.blocks_within(self, longest: Int) -> Bool {
   every job in @plan.jobs {
     every at, burst in job.bursts { at % 2 == 0 or burst <= longest }
   }
+}
+
+// Where one of a job's bursts is. After the last comes its slot.
+pub spec fn Layout.place(self, job: Int, index: Int) -> Int {
+  (@firsts.get(job) else 0)
+    + if @plan.jobs.get(job) is some(each) { offset(each.bursts, index) } else { 0 }
+}
+
+// Which of its job's bursts is here.
+spec fn Layout.index_at(self, at: Int) -> Int {
+  job = @job_at(at)
+  count = @plan.jobs.get(job)?.bursts.size else 0
+  locate(range_list(0, count + 1).map(index => @place(job, index)), count, at)
+}
+
+// Whether a computation burst is here. The batched simulation knows a job by such a position.
+pub spec fn Layout.has_burst(self, at: Int) -> Bool {
+  opaque
+
+  claim not result or (@is_valid() and 0 <= at < @size())
+
+  @is_valid()
+    and 0 <= at < @size()
+    and 0 <= @index_at(at) < @plan.jobs[@job_at(at)].bursts.size
+    and @index_at(at) % 2 == 0
+    and @place(@job_at(at), @index_at(at)) == at
+}
+
+pub spec fn Layout.has_slot(self, at: Int) -> Bool {
+  0 <= at < @size() and @slot(@job_at(at)) == at
+}
+
+// A computation burst. After `end` comes its job's slot if it's the last, and otherwise some
+// input/output and the burst at `next`.
+pub spec data Burst { length: Int, is_last: Bool, end: Int, input_output: Int, next: Int }
+
+spec fn Layout.burst_of(self, job: Int, index: Int) -> Burst {
+  bursts = @plan.jobs.get(job)?.bursts else []
+  Burst {
+    length: max(bursts.get(index) else 0, 0),
+    is_last: index == bursts.size - 1,
+    end: @place(job, index + 1),
+    input_output: max(bursts.get(index + 1) else 0, 0),
+    next: @place(job, index + 2),
+  }
+}
+
+pub spec fn Layout.burst(self, at: Int) -> Burst {
+  opaque
+
+  claim result.length >= 0 and result.input_output >= 0
+
+  @burst_of(@job_at(at), @index_at(at))
 }
 
 // These jobs, and then later ones whose first record is whole.
@@ -283,4 +336,129 @@ pub proof fn writes_slot(layout: Layout, words: [u32], written: [u32], job: Int)
   }
 
   unfold layout.fits(written)
+}
+
+pub proof fn finds_burst(layout: Layout, job: Int, index: Int) {
+  require layout.is_valid(), 0 <= job < layout.count()
+
+  spec bursts = layout.plan.jobs[job].bursts
+  spec at = layout.place(job, index)
+
+  require 0 <= index < bursts.size, index % 2 == 0
+
+  claim layout.has_burst(at)
+    and layout.job_at(at) == job
+    and layout.starts[job] < at < layout.slot(job)
+  claim layout.burst(at).length == bursts[index]
+    and layout.burst(at).is_last == (index == bursts.size - 1)
+  claim if index == bursts.size - 1 {
+    layout.burst(at).end == layout.slot(job)
+      and layout.has_slot(layout.slot(job))
+      and layout.job_at(layout.slot(job)) == job
+  } else {
+    layout.burst(at).input_output == bursts[index + 1]
+      and layout.burst(at).next == layout.place(job, index + 2)
+  }
+
+  claim layout.burst(at).end == layout.place(job, index + 1)
+
+  record.offsets_rise(bursts)
+  prove at < layout.slot(job)
+  finds_job(layout, job, at)
+  finds_job(layout, job, layout.slot(job))
+  places = range_list(0, bursts.size + 1).map(each => layout.place(job, each))
+  prove places[0] <= at < places[bursts.size]
+  prove locate(places, bursts.size, at) == index
+  prove layout.index_at(at) == index
+  unfold layout.has_burst(at)
+  unfold layout.burst(at)
+}
+
+// A burst leads to a slot or another burst.
+pub proof fn goes_on(layout: Layout, at: Int) {
+  require layout.has_burst(at)
+
+  spec burst = layout.burst(at)
+  claim if burst.is_last { layout.has_slot(burst.end) } else { layout.has_burst(burst.next) }
+
+  unfold layout.has_burst(at)
+  finds_burst(layout, layout.job_at(at), layout.index_at(at))
+  if not burst.is_last {
+    finds_burst(layout, layout.job_at(at), layout.index_at(at) + 2)
+  }
+}
+
+pub proof fn blocks_briefly(layout: Layout, longest: Int, at: Int) {
+  require layout.has_burst(at), layout.blocks_within(longest), not layout.burst(at).is_last
+  claim layout.burst(at).input_output <= longest
+
+  unfold layout.has_burst(at)
+  finds_burst(layout, layout.job_at(at), layout.index_at(at))
+}
+
+// The words have a burst, and what follows it.
+pub proof fn reads(layout: Layout, words: [u32], at: Int) {
+  require layout.fits(words), layout.has_burst(at)
+
+  spec burst = layout.burst(at)
+  claim number_at(words, at) == Read { value: burst.length, is_last: burst.is_last, end: burst.end }
+  claim if burst.is_last {
+    layout.has_slot(burst.end)
+  } else {
+    number_at(words, burst.end)
+        == Read { value: burst.input_output, is_last: false, end: burst.next }
+      and layout.has_burst(burst.next)
+  }
+
+  goes_on(layout, at)
+  unfold layout.has_burst(at)
+  (job, index) = (layout.job_at(at), layout.index_at(at))
+  finds_burst(layout, job, index)
+  reads_number(layout, words, job, index)
+  if not burst.is_last { reads_number(layout, words, job, index + 1) }
+}
+
+pub proof fn reads_number(layout: Layout, words: [u32], job: Int, index: Int) {
+  require layout.fits(words), 0 <= job < layout.count()
+
+  spec bursts = layout.plan.jobs[job].bursts
+
+  require 0 <= index < bursts.size
+
+  claim number_at(words, layout.place(job, index)) == Read {
+    value: bursts[index],
+    is_last: index == bursts.size - 1,
+    end: layout.place(job, index + 1),
+  }
+
+  has_its_job(layout, words, job)
+  (start, first, end) = (layout.starts[job], layout.firsts[job], layout.starts[job + 1])
+  record.reads_burst(
+    words,
+    start,
+    first,
+    end,
+    layout.plan.jobs[job],
+    layout.arrival_before(job),
+    index,
+  )
+}
+
+// The words have a job's arrival time, and its record can be skipped.
+pub proof fn reads_record(layout: Layout, words: [u32], job: Int) {
+  require layout.fits(words), 0 <= job < layout.count()
+
+  spec start = layout.starts[job]
+  spec first = layout.firsts[job]
+  spec number = number_at(words, start)
+  claim number.end == first and not number.is_last and (first == start + 1 or first == start + 3)
+  claim layout.plan.jobs[job].arrival
+    == number.value + if first == start + 1 { layout.arrival_before(job) } else { 0 }
+  claim number_at(words, record.first_mark(words, first)).end + slot_words == layout.starts[job + 1]
+
+  has_its_job(layout, words, job)
+  (end, each, previous) =
+    (layout.starts[job + 1], layout.plan.jobs[job], layout.arrival_before(job))
+  record.reads_arrival(words, start, first, end, each, previous)
+  record.finds_end(words, start, first, end, each, previous)
 }

@@ -1,0 +1,114 @@
+// For proofs: the turns of a round, one by one, as the batched simulation sees them. Each kind of
+// ready queue is proved to do what `play` does, and course.stet ties that to rules.stet.
+part proofs/turns
+
+import ./event { Event, are_after, are_sorted, with_event }
+import ./layout { Layout, goes_on }
+import ./rules { full_quanta }
+
+// A job in the ready queue, with the position of its burst.
+pub spec data Ready { burst: Int, left: Int }
+
+// A job that finished at `time`, and where its slot is.
+pub spec data Done { slot: Int, time: Int }
+
+// A round in progress. `next` is the queue for the round after it.
+pub spec data Round { now: Int, next: List<Ready> = [], away: List<Event>, finishes: List<Done> }
+
+// What a burst has left for its last turn.
+pub spec fn last_part(left: Int, quantum: Int) -> Int {
+  left - full_quanta(left, quantum) * quantum
+}
+
+pub spec fn Ready.is_in(self, layout: Layout) -> Bool {
+  quantum = layout.plan.quantum
+  layout.has_burst(@burst)
+    and @left >= 0
+    and last_part(@left, quantum) == last_part(layout.burst(@burst).length, quantum)
+}
+
+pub spec fn are_in(tasks: [Ready], layout: Layout) -> Bool {
+  every task in tasks { task.is_in(layout) }
+}
+
+pub spec fn Round.is_in(self, layout: Layout) -> Bool {
+  layout.is_valid()
+    and are_in(@next, layout)
+    and are_sorted(@away)
+    and every event in @away { layout.has_burst(event.burst) }
+}
+
+// Whether its burst outlasts its next turn.
+pub spec fn Ready.stays(self, layout: Layout) -> Bool { @left > layout.plan.quantum }
+
+// Every turn here pays for a switch. A job that's left alone gets that back at the round's end.
+pub spec fn Ready.turn_length(self, layout: Layout) -> Int {
+  layout.plan.switch_cost + min(@left, layout.plan.quantum)
+}
+
+pub spec fn ready_for(layout: Layout, burst: Int) -> Ready {
+  Ready { burst, left: layout.burst(burst).length }
+}
+
+pub spec fn Round.admit(self, layout: Layout) -> Round {
+  require @away.size > 0
+
+  Round { ..self, next: @next + [ready_for(layout, @away[0].burst)], away: @away[1..] }
+}
+
+pub spec fn Round.turn(self, layout: Layout, task: Ready) -> Round {
+  (now, burst) = (@now + task.turn_length(layout), layout.burst(task.burst))
+  if task.stays(layout) {
+    Round { ..self, now, next: @next + [Ready { ..task, left: task.left - layout.plan.quantum }] }
+  } else if burst.is_last {
+    Round { ..self, now, finishes: @finishes + [Done { slot: burst.end, time: now }] }
+  } else {
+    Round {
+      ..self,
+      now,
+      away: with_event(@away, Event { time: now + burst.input_output, burst: burst.next }),
+    }
+  }
+}
+
+// When the first of these turns ends, or now if there's none.
+pub spec fn Round.first_end(self, layout: Layout, tasks: [Ready]) -> Int {
+  if tasks.size == 0 { @now } else { @now + tasks[0].turn_length(layout) }
+}
+
+// Gives each task its turn, and queues each job that's due by the end of a turn ahead of its task.
+pub spec fn Round.play(self, layout: Layout, tasks: [Ready]) -> Round {
+  opaque
+
+  decreases (tasks.size, @away.size)
+
+  if not are_after(@away, @first_end(layout, tasks)) { return @admit(layout).play(layout, tasks) }
+  if tasks.size == 0 { self } else { @turn(layout, tasks[0]).play(layout, tasks[1..]) }
+}
+
+// Whether the last task still has the processor after the round, since no other is ready.
+pub spec fn Round.leaves_alone(self, layout: Layout, tasks: [Ready]) -> Bool {
+  @next.size == 1 and tasks.size > 0 and tasks[tasks.size - 1].stays(layout)
+}
+
+// The tasks after some whole rounds.
+pub spec fn skipped(tasks: [Ready], layout: Layout, rounds: Int) -> [Ready] {
+  tasks.map(task => Ready { ..task, left: task.left - rounds * layout.plan.quantum })
+}
+
+// Whether no burst ends in the next `rounds` rounds.
+pub spec fn outlast(tasks: [Ready], layout: Layout, rounds: Int) -> Bool {
+  every task in tasks { full_quanta(task.left, layout.plan.quantum) >= rounds }
+}
+
+// The length of a whole turn.
+pub spec fn period_of(layout: Layout) -> Int { layout.plan.switch_cost + layout.plan.quantum }
+
+// Gives whole turns to some tasks, in one step.
+pub spec fn Round.pass(self, layout: Layout, tasks: [Ready]) -> Round {
+  Round {
+    ..self,
+    now: @now + tasks.size * period_of(layout),
+    next: @next + skipped(tasks, layout, 1),
+  }
+}
