@@ -1,6 +1,7 @@
 // Round-robin scheduling that advances whole rounds at once. This chooses how to simulate a
 // workload, which only changes how long that takes.
 import parallel
+import ./layout { Layout }
 import ./long_bursts { TreeArc }
 import ./packed { Packed, Settings, Totals }
 import ./plain { Schedule }
@@ -64,10 +65,15 @@ fn simulate_stretch(
   }
 }
 
+fn layout_between(layout: ProofOnly<Layout>, from: Int, to: Int) -> ProofOnly<Layout> {
+  proof_only(layout.part(layout.job_at(from), layout.job_at(to)))
+}
+
 // The stretches between times when the processor is sure to be idle are simulated on all cores.
 fn run_by(method: Method, sharing: Sharing, take packed_jobs: Packed) -> Results {
   var jobs = packed_jobs
   (settings, totals, blocks) = (jobs.settings, jobs.totals, jobs.block_bounds)
+  layout = jobs.layout
   starts = jobs.stretch_starts()
   bounds = starts.map(start => start.at) + [jobs.words.size]
   stretches = parallel.map_parts(edit jobs.words, bounds, (stretch, edit words) => {
@@ -75,6 +81,7 @@ fn run_by(method: Method, sharing: Sharing, take packed_jobs: Packed) -> Results
     inside = blocks[blocks.partition_point(at => at < from)..blocks.partition_point(at => at < to)]
     start = Timeline(
       words,
+      layout_between(layout, from, to),
       starts[stretch].previous_arrival,
       totals.is_sorted,
       inside.map(at => at - from),

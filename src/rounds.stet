@@ -62,12 +62,7 @@ pub data Sharing {
 }
 
 // An arc, and what it needs to play by itself.
-data Part<A: Arc> {
-  arc: A,
-  preview: Preview = Preview {},
-  timeline: Timeline = Timeline.for_part(),
-  start: Int = 0,
-}
+data Part<A: Arc> { arc: A, preview: Preview = Preview {}, timeline: Timeline, start: Int = 0 }
 
 // How many of the next `full_rounds` rounds end before a job is due. Each takes `length`, and the
 // first ends at `first_end`.
@@ -170,7 +165,9 @@ fn divide<A: Arc>(
     arc.deal(edit arcs, size_each)
   }
 
-  for arc in take arcs { parts.push(Part { arc }) }
+  for arc in take arcs {
+    parts.push(Part { arc, timeline: Timeline.for_part(timeline.layout) })
+  }
 }
 
 // A job that's left alone takes less time than its preview says, so two have to stay.
@@ -242,7 +239,8 @@ pub simd fn simulate<A: Arc>(
   empty: A,
   sharing: Sharing,
 ) -> Findings {
-  var timeline = start, parts: List<Part<A>> = [Part { arc: empty }]
+  var timeline = start
+  var parts: List<Part<A>> = [Part { arc: empty, timeline: Timeline.for_part(timeline.layout) }]
   var now = timeline.next_time
   loop {
     now = play_whole(settings, edit parts[0].arc, edit words, edit timeline, sharing, now)

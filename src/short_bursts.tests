@@ -5,7 +5,7 @@ import ./samples { workload_of }
 test "whole rounds are batched here too" {
   burst = 3_000_000_000_000_000
   var jobs = packed.pack(workload_of(3, 1, [(0, [burst]), (0, [burst + 30])]), 1)
-  timeline = Timeline(jobs.words, 0, true)
+  timeline = Timeline(jobs.words, jobs.layout, 0, true)
   sharing = rounds.Sharing { arcs: 1, least_jobs: 4, least_visits: 0 }
   findings =
     rounds.simulate(jobs.settings, edit jobs.words, timeline, ListArc(jobs.settings, 0), sharing)

@@ -3,7 +3,8 @@ import ./samples { workload_of }
 
 test "arrivals and returns come in order of time, and then in the file's order" {
   workload = workload_of(4, 0, [(9, [1]), (0, [2, 7, 3]), (9, [4]), (5, [6])])
-  var words = packed.pack(workload, 3).words, timeline = Timeline(words, 0, false)
+  jobs = packed.pack(workload, 3)
+  var words = jobs.words, timeline = Timeline(words, jobs.layout, 0, false)
   first = record.burst_at(words, timeline.take_next(words))
   timeline.end_burst(words, first, 2)
 
@@ -20,8 +21,9 @@ test "sorted arrivals are all found, though they're read a few at a time" {
   count = each(0, 1, arrivals_at_once, arrivals_at_once + 1, 3 * arrivals_at_once)
   var workload = workload_of(4, 0, [])
   for job in 0..count { workload.add(10 * job, [job]) }
-  words = packed.pack(workload, 100).words
-  var timeline = Timeline(words, 0, true)
+  jobs = packed.pack(workload, 100)
+  words = jobs.words
+  var timeline = Timeline(words, jobs.layout, 0, true)
   for job in 0..count {
     expect timeline.next_time == 10 * job
     expect record.burst_at(words, timeline.take_next(words)).value == job
@@ -31,8 +33,8 @@ test "sorted arrivals are all found, though they're read a few at a time" {
 }
 
 test "a finished job's slot has its waiting time, which leaves out its bursts" {
-  var words = packed.pack(workload_of(4, 0, [(10, [2, 7, 3])]), 1).words
-  var timeline = Timeline(words, 0, true)
+  jobs = packed.pack(workload_of(4, 0, [(10, [2, 7, 3])]), 1)
+  var words = jobs.words, timeline = Timeline(words, jobs.layout, 0, true)
   for end in [13, 27] {
     burst = record.burst_at(words, timeline.take_next(words))
     timeline.end_burst(words, burst, end)
@@ -59,12 +61,13 @@ test "jobs that are handed over come out as they would have, however many there 
   }
 
   jobs = packed.pack(workload, 50)
-  var whole = Timeline(jobs.words, 0, is_sorted, jobs.block_bounds[..jobs.block_count()])
+  var whole =
+    Timeline(jobs.words, jobs.layout, 0, is_sorted, jobs.block_bounds[..jobs.block_count()])
   for burst in 0..200 {
     whole.add_return(Due { time: burst * 13 % 150, burst: 10_000 + burst })
   }
 
-  var divided = copy whole, part = Timeline.for_part()
+  var divided = copy whole, part = Timeline.for_part(jobs.layout)
   for end in 0..200 + step by step {
     divided.hand_over(jobs.words, end, edit part)
     expect part.take_until(jobs.words, end) == whole.take_until(jobs.words, end)
