@@ -112,11 +112,22 @@ pub ListArc is Arc {
     var now = start, played = 0
     while @tasks.size - played > least_sorted_turns {
       turns = @tasks[played..min(played + max_turns, @tasks.size - 1)]
-      now = @sorter.play(@settings, turns, edit @spare, edit timeline, words, now)
+      now = @sorter.play(
+        @settings,
+        turns,
+        edit @spare,
+        edit timeline,
+        words,
+        now,
+        proof_only(timeline.round(now, [])),
+      )
       played += turns.size
     }
 
-    if played > 0 { @sorter.release(edit timeline) }
+    if played > 0 {
+      @sorter.release(edit timeline, proof_only(timeline.round(now, [])), proof_only(@spare))
+    }
+
     end = play_one_by_one(
       @settings,
       @tasks[played..],
