@@ -103,8 +103,40 @@ pub spec fn course_after(
   course_of(refunded, [], with_lone_turns(lone_turns, layout, played.next[0].burst, 1))
 }
 
-pub spec fn Course.after_round(self, layout: Layout) -> Course {
-  course_after(@round().play(layout, @queue), layout, @queue, @lone_turns, true)
+pub spec fn Course.after_turns(self, layout: Layout, has_all: Bool) -> Course {
+  course_after(@round().play(layout, @queue), layout, @queue, @lone_turns, has_all)
+}
+
+pub spec fn Course.after_round(self, layout: Layout) -> Course { @after_turns(layout, true) }
+
+// The first turn of those that are left can be taken, once no job is due by its end.
+pub proof fn takes_one_turn(
+  round: Round,
+  layout: Layout,
+  tasks: [Ready],
+  lone_turns: [Int],
+  has_all: Bool,
+) {
+  require round.is_in(layout),
+    are_in(tasks, layout),
+    tasks.size > 0,
+    are_after(round.away, round.first_end(layout, tasks))
+
+  spec turned = round.turn(layout, tasks[0])
+  spec next = course_after(turned, layout, tasks, lone_turns, has_all and tasks.size == 1)
+  claim course_after(round.play(layout, tasks), layout, tasks, lone_turns, has_all) == course_after(
+    Round { ..turned, now: next.now }.play(layout, tasks[1..]),
+    layout,
+    tasks[1..],
+    next.lone_turns,
+    has_all,
+  )
+
+  unfold round.play(layout, tasks)
+  if tasks.size == 1 and tasks[0].stays(layout) {
+    unfold turned.play(layout, tasks[1..])
+    unfold Round { ..turned, now: next.now }.play(layout, tasks[1..])
+  }
 }
 
 // How long each round of a batch takes. A job that's alone pays for no switches.

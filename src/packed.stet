@@ -92,6 +92,12 @@ pub spec fn Start.is_in(self, layout: Layout) -> Bool {
       or layout.has_whole_record(@at))
 }
 
+pub spec fn are_in_order(starts: [Start]) -> Bool {
+  every later in 0..starts.size {
+    every sooner in 0..later { starts[sooner].at < starts[later].at }
+  }
+}
+
 pub type Block {
   pub readonly settings: Settings,
   pub readonly totals: Totals = Totals {},
@@ -202,22 +208,30 @@ pub fn Packed.new(settings: Settings) -> Packed {
 // The jobs that it has, as the rules take them.
 pub spec fn Packed.plan(self) -> Plan { @layout.plan }
 
+pub spec fn are_block_bounds(bounds: [Int], layout: Layout) -> Bool {
+  bounds.size > 0
+    and bounds[0] == 0
+    and bounds[bounds.size - 1] == layout.size()
+    and (every block in 0..bounds.size - 1 { layout.has_whole_record(bounds[block]) })
+    and every later in 0..bounds.size {
+      every sooner in 0..later { bounds[sooner] < bounds[later] }
+    }
+}
+
+// How many jobs come before a block.
+pub spec fn Packed.jobs_before(self, block: Int) -> Int {
+  @layout.job_at(@block_bounds.get(block) else 0)
+}
+
 // Whether all that it notes about its jobs is right.
 pub spec fn Packed.is_indexed(self) -> Bool {
   @layout.is_valid()
     and @layout.previous == 0
     and @settings.are_for(@layout)
     and @totals.cover(@layout)
-    and @block_bounds.size > 0
-    and @block_bounds[0] == 0
-    and @block_bounds[@block_bounds.size - 1] == @layout.size()
-    and (every block in 0..@block_bounds.size - 1 {
-      @layout.has_whole_record(@block_bounds[block])
-    })
-    and (every later in 0..@block_bounds.size {
-      every sooner in 0..later { @block_bounds[sooner] < @block_bounds[later] }
-    })
-    and every leader in @leaders { leader.is_in(@layout) }
+    and are_block_bounds(@block_bounds, @layout)
+    and (every leader in @leaders { leader.is_in(@layout) })
+    and are_in_order(@leaders)
 }
 
 // Whether its jobs are ready to be simulated.
@@ -265,6 +279,10 @@ pub fn Packed.block_count(self) -> Int { @block_bounds.size - 1 }
 
 // Where the records divide into stretches of time that don't affect each other.
 pub fn Packed.stretch_starts(self) -> List<Start> {
+  proved require @is_indexed()
+  claim result.first() == Start {} and are_in_order(result)
+  claim every at, start in result { at == 0 or start.is_in(@layout) }
+
   if @totals.is_sorted { [Start {}] + @leaders.filter(leader => leader.at > 0) } else { [Start {}] }
 }
 

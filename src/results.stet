@@ -1,43 +1,132 @@
 // Works out each job's row and the processor's totals from packed jobs that have been simulated.
 // A simulation only has to note the waiting times and the lone turns, since the rest follows.
 import ./calendar { Outcome }
+import ./layout { finds_job, reads_number, reads_record }
 import ./packed { Packed }
-import ./plain { Processor, Schedule }
+import ./plain { Processor, Schedule, follow_rules }
 import ./record
-import ./timeline { Findings }
+import ./rules
+import ./timeline { Findings, LoneTurns, has_waits, lone_between, lone_turns_of }
 
 pub data Results { jobs: Packed, findings: Findings }
 
-// The outcomes of one block's jobs.
-pub fn Results.outcomes(self, block: Int) -> List<Outcome> {
-  words = @jobs.words[..@jobs.block_bounds[block + 1]]
-  lone_turns = @findings.lone_turns
-  var at = @jobs.block_bounds[block], arrival = 0, outcomes = List<Outcome>()
-  var lone = lone_turns.partition_point(turns => turns.burst < at)
-  outcomes.reserve(@jobs.first_jobs[block + 1] - @jobs.first_jobs[block])
-  while at < words.size {
-    var number = record.arrival_at(words, at, arrival), length = 0, preemptions = 0
-    arrival = number.value
-    loop {
-      number = record.burst_at(words, number.end)
-      length += number.value
-      preemptions += @jobs.settings.full_quanta(number.value)
-      if number.is_last { break }
+// Whether the slots, the lone turns and the end are those that the rules give.
+pub spec fn Results.are_right(self) -> Bool {
+  end = @jobs.plan().end()
+  @jobs.is_indexed()
+    and has_waits(@jobs.layout, @jobs.words)
+    and @findings.end == end.now
+    and @findings.has_lone_turns(@jobs.layout, end.jobs.map(job => job.lone_turns))
+}
 
-      number = record.burst_at(words, number.end)
-      length += number.value
-    }
+// What a job's record says about it. `end` is where its slot is.
+data Summary { arrival: Int, length: Int, full_quanta: Int, end: Int }
 
-    at = number.end + record.slot_words
-    while lone < lone_turns.size and lone_turns[lone].burst < at {
-      preemptions -= lone_turns[lone].turns
-      lone += 1
-    }
+inline fn summary_at(jobs: Packed, at: Int, previous_arrival: Int) -> Summary {
+  spec layout = jobs.layout
+  spec index = layout.job_at(at)
+  spec job = layout.plan.jobs[index]
+  proved require layout.fits(jobs.words)
+    and jobs.settings.are_for(layout)
+    and 0 <= at < layout.size()
+    and layout.has_bound(at)
+  proved require previous_arrival == layout.arrival_before(index) or layout.has_whole_record(at)
+  claim result.arrival == job.arrival and result.length == job.bursts.sum()
+  claim result.full_quanta == job.full_quanta(layout.plan.quantum, 0)
+    and result.end == layout.slot(index)
 
-    waiting = record.slot_at(words, number.end)
-    outcomes.push(Outcome { completion: arrival + length + waiting, waiting, preemptions })
+  proof reads_record(layout, jobs.words, index)
+  var number = record.arrival_at(jobs.words, at, previous_arrival), length = 0, full_quanta = 0
+  arrival = number.value
+  spec var read = 0
+  loop {
+    invariant 0 <= read < job.bursts.size
+      and read % 2 == 0
+      and number.end == layout.place(index, read)
+    invariant length == job.bursts[..read].sum()
+    invariant full_quanta + job.full_quanta(layout.plan.quantum, read)
+      == job.full_quanta(layout.plan.quantum, 0)
+
+    proof reads_number(layout, jobs.words, index, read)
+    number = record.burst_at(jobs.words, number.end)
+    length += number.value
+    full_quanta += jobs.settings.full_quanta(number.value)
+    prove length == job.bursts[..read + 1].sum()
+    if number.is_last { break }
+
+    proof reads_number(layout, jobs.words, index, read + 1)
+    number = record.burst_at(jobs.words, number.end)
+    length += number.value
+    spec read = read + 2
   }
 
+  Summary { arrival, length, full_quanta, end: number.end }
+}
+
+// Adds up the lone turns from `next` on that are before the position `end`, and goes past them.
+inline fn take_lone_turns(lone_turns: [LoneTurns], edit next: Int, start: Int, end: Int) -> Int {
+  proved require start <= end and divides_at(lone_turns, next, start)
+  claim divides_at(lone_turns, next, end) and result == lone_between(lone_turns, start, end)
+
+  var turns = 0
+  while next < lone_turns.size and lone_turns[next].burst < end {
+    invariant old next <= next <= lone_turns.size
+      and every at in 0..next { lone_turns[at].burst < end }
+    invariant turns == lone_between(lone_turns[..next], start, end)
+
+    turns += lone_turns[next].turns
+    next += 1
+  }
+
+  prove lone_turns == lone_turns[..next] + lone_turns[next..]
+    and lone_between(lone_turns[next..], start, end) == 0
+  turns
+}
+
+// Whether they're in order, and the first `count` are those before a position.
+spec fn divides_at(lone_turns: [LoneTurns], count: Int, position: Int) -> Bool {
+  0 <= count <= lone_turns.size
+    and timeline.are_in_order(lone_turns, Int.max_value())
+    and every at, lone in lone_turns { (at < count) == (lone.burst < position) }
+}
+
+// The outcomes of one block's jobs.
+pub fn Results.outcomes(self, block: Int) -> List<Outcome> {
+  spec first = @jobs.jobs_before(block)
+  proved require @are_right()
+  claim follow_rules(result, @jobs.plan(), first)
+    and first + result.size == @jobs.jobs_before(block + 1)
+
+  spec (layout, plan) = (@jobs.layout, @jobs.plan())
+  var at = @jobs.block_bounds[block], arrival = 0, outcomes = List<Outcome>()
+  end = @jobs.block_bounds[block + 1]
+  var lone = @findings.lone_turns.partition_point(turns => turns.burst < at)
+  outcomes.reserve(@jobs.first_jobs[block + 1] - @jobs.first_jobs[block])
+  proof {
+    finds_job(layout, layout.count(), layout.size())
+    rules.has_an_end(plan)
+    rules.every_job_is_served(plan, plan.end())
+  }
+
+  while at < end {
+    invariant follow_rules(outcomes, plan, first)
+      and at == layout.starts[first + outcomes.size]
+      and at <= end
+    invariant outcomes.size == 0 or arrival == layout.arrival_before(first + outcomes.size)
+    invariant divides_at(@findings.lone_turns, lone, at)
+
+    spec index = first + outcomes.size
+    proof finds_job(layout, index, at)
+    job = summary_at(@jobs, at, arrival)
+    next = job.end + record.slot_words
+    preemptions = job.full_quanta - take_lone_turns(@findings.lone_turns, edit lone, at, next)
+    waiting = record.slot_at(@jobs.words, job.end)
+    prove lone_turns_of(layout, @findings.lone_turns)[index] == plan.end().jobs[index].lone_turns
+    outcomes.push(Outcome { completion: job.arrival + job.length + waiting, waiting, preemptions })
+    (at, arrival) = (next, job.arrival)
+  }
+
+  proof finds_job(layout, first + outcomes.size, at)
   outcomes
 }
 
@@ -61,7 +150,17 @@ pub fn Results.processor(self) -> Processor {
 }
 
 pub fn Results.schedule(self) -> Schedule {
+  proved require @are_right()
+  claim result.outcomes.size == @jobs.plan().jobs.size
+    and follow_rules(result.outcomes, @jobs.plan(), 0)
+
+  proof finds_job(@jobs.layout, 0, 0)
   var outcomes = List<Outcome>()
-  for block in 0..@jobs.block_count() { outcomes.append(@outcomes(block)) }
+  for block in 0..@jobs.block_count() {
+    invariant follow_rules(outcomes, @jobs.plan(), 0) and outcomes.size == @jobs.jobs_before(block)
+
+    outcomes.append(@outcomes(block))
+  }
+
   Schedule { outcomes, processor: @processor() }
 }

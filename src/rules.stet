@@ -1,6 +1,6 @@
 // The rules of round-robin scheduling, as steps that change a state. None of this is compiled. The
 // simulations are proved to give the schedule that it defines.
-part proofs/rules, proofs/rules_limit
+part proofs/rules, proofs/rules_limit, proofs/rules_stretches
 
 // A job's bursts alternate between computation and input/output.
 pub spec data Job { arrival: Int, bursts: List<Int> }
@@ -295,6 +295,34 @@ pub proof fn stays_within(plan: Plan, limit: Int, state: State) {
   start_is_sound(plan)
   stays_sound(plan, plan.start(), state)
   time_is_left(plan, state)
+}
+
+// Jobs that arrive after all the earlier ones have finished can be scheduled by themselves.
+pub proof fn ends_apart(first: Plan, later: Plan) {
+  require first.is_valid(), later.is_valid(), first.is_followed_by(later)
+
+  spec whole = Plan { ..first, jobs: first.jobs + later.jobs }
+  claim whole.end().jobs == first.end().jobs + later.end().jobs
+    and whole.end().now == later.end().now
+
+  start_is_sound(first)
+  start_is_sound(later)
+  has_an_end(first)
+  has_an_end(later)
+  starts_ahead(first, later)
+  leads_by(whole, whole.start(), Steps { count: 0 })
+  runs_ahead(first, later, first.start())
+
+  leads_on(whole, whole.start(), first.end().ahead_of(later))
+  changes_over(first, later)
+  step_is_sound(later, later.start())
+  runs_behind(first, later, later.start().step(later))
+  step_makes_progress(later, later.start())
+  step_makes_progress(later, later.start().step(later))
+  unfold later.start().end(later)
+
+  has_an_end(whole)
+  has_one_end(whole, whole.end(), later.end().behind(first, later))
 }
 
 pub proof fn has_an_end(plan: Plan) {

@@ -2,7 +2,7 @@
 // Its methods take the jobs' records as `words`, and know a job by its current burst's position.
 part proofs/timeline
 
-import ./course { arrivals_of, with_lone_turns }
+import ./course { Course, arrivals_of, with_lone_turns }
 import ./due_queue { Due, DueQueue, count_in, not_due }
 import ./event {
   Event, agree_until, are_after, are_sorted, drops_first, first_is_least, later_than, with_event,
@@ -25,14 +25,26 @@ pub data Findings {
   lone_turns: List<LoneTurns> = [],
 }
 
+// Whether they're what the rules give for these jobs.
+pub spec fn Findings.are_of(self, layout: Layout) -> Bool {
+  end = layout.plan.end()
+  (every job in layout.plan.jobs { @start <= job.arrival })
+    and @end == end.now
+    and @has_lone_turns(layout, end.jobs.map(job => job.lone_turns))
+}
+
 // Adds the findings of a later stretch, whose positions are counted from `start`.
 pub fn Findings.append(edit self, later: Findings, start: Int) {
   require later.start > @end  // Otherwise its jobs would have met the earlier ones.
+  claim later.start > old @end and @end == later.end
+  claim @lone_turns == old @lone_turns + moved_by(later.lone_turns, start)
 
   @idle += later.start - @end + later.idle
   @end = later.end
   @longest_wait = max(@longest_wait, later.longest_wait)
-  for lone in later.lone_turns {
+  for at, lone in later.lone_turns {
+    invariant @lone_turns == old @lone_turns + moved_by(later.lone_turns[..at], start)
+
     @lone_turns.push(LoneTurns { ..lone, burst: start + lone.burst })
   }
 }
@@ -99,6 +111,10 @@ pub spec fn Timeline.round(self, now: Int, next: [Ready]) -> Round {
   Round { now, next, away: @away, finishes: @finished() }
 }
 
+pub spec fn Timeline.course(self, now: Int, queue: [Ready]) -> Course {
+  Course { now, queue, away: @away, finishes: @finished(), lone_turns: @lone_turns() }
+}
+
 // Whether it's a valid successor of `before`, in which nothing more has been recorded.
 pub spec fn Timeline.follows(self, before: Timeline) -> Bool {
   @is_valid()
@@ -115,6 +131,19 @@ pub spec fn Timeline.has_log_of(self, before: Timeline) -> Bool {
 // Whether the slots have the waiting times of the jobs that have been recorded.
 pub spec fn Timeline.is_shown_by(self, words: [u32]) -> Bool { shows(@layout, words, @recorded) }
 
+// Whether every job has yet to arrive.
+pub spec fn Timeline.is_new(self, words: [u32]) -> Bool {
+  @is_valid()
+    and @is_shown_by(words)
+    and (every event: Event {
+      @away.count_of(event) == arrivals_of(@layout).count_of(event)
+    })
+    and @finished().size == 0
+    and @start() == @next_time
+    and @lone_turns().size == @layout.count()
+    and every turns in @lone_turns() { turns == 0 }
+}
+
 // `previous_arrival` is that of the record before these, and `block_starts` are the positions of
 // some records that have their whole arrival time.
 pub fn Timeline.new(
@@ -129,14 +158,7 @@ pub fn Timeline.new(
     and arrive_in_time(layout)
   proved require previous_arrival == layout.previous or layout.has_whole_record(0)
   proved require every start in block_starts { layout.has_whole_record(start) }
-  claim result.is_valid() and result.layout == layout and result.is_shown_by(words)
-  claim every event: Event {
-    result.away.count_of(event) == arrivals_of(layout).count_of(event)
-  }
-
-  claim result.finished().size == 0 and result.start() == result.next_time
-  claim result.lone_turns().size == layout.count()
-    and every turns in result.lone_turns() { turns == 0 }
+  claim result.is_new(words) and result.layout == layout
 
   var timeline = Timeline {
     last_read_arrival: previous_arrival,

@@ -86,6 +86,11 @@ pub spec fn Round.play(self, layout: Layout, tasks: [Ready]) -> Round {
   if tasks.size == 0 { self } else { @turn(layout, tasks[0]).play(layout, tasks[1..]) }
 }
 
+// The same round, with more jobs at the front of its next queue and more earlier finishes.
+pub spec fn Round.behind(self, ahead: [Ready], earlier: [Done]) -> Round {
+  Round { ..self, next: ahead + @next, finishes: earlier + @finishes }
+}
+
 // Whether the last task still has the processor after the round, since no other is ready.
 pub spec fn Round.leaves_alone(self, layout: Layout, tasks: [Ready]) -> Bool {
   @next.size == 1 and tasks.size > 0 and tasks[tasks.size - 1].stays(layout)

@@ -12,3 +12,16 @@ pub spec fn locate(starts: [Int], count: Int, at: Int) -> Int {
   if not (0 < count < starts.size) { return 0 }
   if starts[count - 1] <= at { count - 1 } else { locate(starts, count - 1, at) }
 }
+
+pub spec fn joined<T: Exact>(lists: [[T]]) -> [T] { lists.flat_map(list => list) }
+
+pub proof fn splits<T: Exact>(lists: [[T]], at: Int) {
+  require 0 <= at < lists.size
+  claim joined(lists[at..]) == lists[at] + joined(lists[at + 1..])
+  claim joined(lists[..at + 1]) == joined(lists[..at]) + lists[at]
+  claim joined(lists) == joined(lists[..at]) + lists[at] + joined(lists[at + 1..])
+
+  prove lists[at..] == [lists[at]] + lists[at + 1..]
+    and lists[..at + 1] == lists[..at] + [lists[at]]
+  prove lists == lists[..at] + lists[at..]
+}

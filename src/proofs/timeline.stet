@@ -161,18 +161,28 @@ pub spec fn lone_between(lone_turns: [LoneTurns], from: Int, to: Int) -> Int {
   lone_turns.sum(lone => if from <= lone.burst < to { lone.turns } else { 0 })
 }
 
-spec fn lone_turns_of(layout: Layout, lone_turns: [LoneTurns]) -> [Int] {
+pub spec fn moved_by(lone_turns: [LoneTurns], start: Int) -> [LoneTurns] {
+  lone_turns.map(lone => LoneTurns {
+    ..lone,
+    burst: (start + lone.burst).clamp(Int.min_value(), Int.max_value()),
+  })
+}
+
+pub spec fn lone_turns_of(layout: Layout, lone_turns: [LoneTurns]) -> [Int] {
   range_list(0, layout.starts.size - 1)
     .map(job => lone_between(lone_turns, layout.starts[job], layout.starts[job + 1]))
 }
 
 // Whether its lone turns are in the order of the records, and add up to these for each job.
 pub spec fn Findings.has_lone_turns(self, layout: Layout, counts: [Int]) -> Bool {
-  lone_turns_of(layout, @lone_turns) == counts
-    and (every lone in @lone_turns { 0 <= lone.burst < layout.size() })
-    and every later in 0..@lone_turns.size {
-      every sooner in 0..later { @lone_turns[sooner].burst <= @lone_turns[later].burst }
-    }
+  lone_turns_of(layout, @lone_turns) == counts and are_in_order(@lone_turns, layout.size())
+}
+
+// Whether they're in the order of the records, and all before the position `end`.
+pub spec fn are_in_order(lone_turns: [LoneTurns], end: Int) -> Bool {
+  (every lone in lone_turns { 0 <= lone.burst < end }) and every later in 0..lone_turns.size {
+    every sooner in 0..later { lone_turns[sooner].burst <= lone_turns[later].burst }
+  }
 }
 
 // Slots.
@@ -222,7 +232,7 @@ pub spec fn has_waits(layout: Layout, words: [u32]) -> Bool {
     }
 }
 
-pub proof fn shows_waits(layout: Layout, words: [u32], end: course.Course) {
+pub proof fn shows_waits(layout: Layout, words: [u32], end: Course) {
   require shows(layout, words, end.finishes), end.is_end_of(layout)
   claim has_waits(layout, words)
 

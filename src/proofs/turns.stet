@@ -84,6 +84,30 @@ pub proof fn plays_in_two(round: Round, layout: Layout, first: [Ready], second: 
   }
 }
 
+// Turns don't depend on what the next queue already has, or on who has finished.
+pub proof fn plays_behind(
+  round: Round,
+  layout: Layout,
+  tasks: [Ready],
+  ahead: [Ready],
+  earlier: [Done],
+) {
+  decreases (tasks.size, round.away.size)
+  claim round.behind(ahead, earlier).play(layout, tasks)
+    == round.play(layout, tasks).behind(ahead, earlier)
+
+  unfold round.play(layout, tasks)
+  unfold round.behind(ahead, earlier).play(layout, tasks)
+  if not are_after(round.away, round.first_end(layout, tasks)) {
+    prove round.behind(ahead, earlier).admit(layout) == round.admit(layout).behind(ahead, earlier)
+    plays_behind(round.admit(layout), layout, tasks, ahead, earlier)
+  } else if tasks.size > 0 {
+    prove round.behind(ahead, earlier).turn(layout, tasks[0])
+      == round.turn(layout, tasks[0]).behind(ahead, earlier)
+    plays_behind(round.turn(layout, tasks[0]), layout, tasks[1..], ahead, earlier)
+  }
+}
+
 // The first `count` turns can be taken in one step, if no burst ends and no job is due in them.
 pub proof fn passes(round: Round, layout: Layout, tasks: [Ready], count: Int) {
   require layout.is_valid(),
