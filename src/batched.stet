@@ -242,8 +242,7 @@ pub fn simulate(workload: Workload, cores: Int = 1) -> Schedule {
   require cores >= 1
   claim result.outcomes.size == workload.jobs.size
     and follow_rules(result.outcomes, workload.plan(), 0)
-  claim if plain.simulate(workload) returns expected { result.outcomes == expected.outcomes }
-  tested claim if plain.simulate(workload) returns expected { result == expected }
+  claim if plain.simulate(workload) returns expected { result == expected }
 
   run(packed.pack(workload, block_jobs), cores).schedule()
 }

@@ -4,7 +4,7 @@ import masks
 import ./digits
 import ./names { Names }
 import ./packed { Block, Packed, Settings, Totals }
-import ./workload { Quantum, Refusal, Time }
+import ./workload { Quantum, Refusal, Time, max_time }
 
 pub table Problem | message: LogLine {
   bad_quantum     | "expected `quantum N`, with a whole number from 1 to 9e18"
@@ -79,7 +79,7 @@ pub fn Header.add_line(edit self, line: [u8]) {
 
 // Each block of the jobs has its own names.
 pub type JobFile { pub readonly jobs: Packed, pub readonly names: List<Names> = [], lines: Int }
-  claim @jobs.is_new()
+  claim @jobs.is_new() and @jobs.plan().fits(max_time)
 
 pub fn JobFile.reserve(edit self, words: Int) { @jobs.words.reserve(words) }
 

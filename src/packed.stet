@@ -56,6 +56,16 @@ pub spec fn Totals.cover(self, layout: Layout) -> Bool {
     and (layout.is_sorted() or not @is_sorted)
 }
 
+// Whether they're exactly the totals of these jobs, which can't take the clock past `max_time`.
+pub spec fn Totals.are_of(self, plan: Plan) -> Bool {
+  @jobs == plan.jobs.size
+    and @turns == plan.turns()
+    and @running == plan.computation()
+    and @serial_time == plan.serial_time()
+    and @latest_arrival + @serial_time <= max_time
+    and (@earliest_arrival == max_time or any job in plan.jobs { job.arrival == @earliest_arrival })
+}
+
 // Whether these jobs and some later ones can't take the clock past `max_time`.
 pub inline fn Totals.has_room_for(self, later: Totals) -> Bool {
   later.serial_time <= max_time - max(@latest_arrival, later.latest_arrival) - @serial_time
@@ -104,9 +114,11 @@ pub type Block {
   words: List<u32> = [],
   last_arrival: Time? = none,
   greatest_lead: Start = Start {},  // counted within the block
+  has_own_totals: Bool,
   pub readonly layout: ProofOnly<Layout>,
 }
   claim @layout.is_new(@words) and @totals.cover(@layout) and @layout.previous == 0
+  claim @settings.are_for(@layout) and (@totals.are_of(@layout.plan) or not @has_own_totals)
   claim @last_arrival == @layout.plan.jobs.last()?.arrival
   claim @layout.count() == 0 or @layout.firsts[0] == 3
   claim if @layout.count() == 0 { @greatest_lead.at == 0 } else { @greatest_lead.is_in(@layout) }
@@ -116,7 +128,12 @@ pub fn Block.new(settings: Settings, after: Totals = Totals {}) -> Block {
   claim result.layout.count() == 0
 
   proof layout.starts_empty(settings.no_jobs().plan)
-  Block { settings, totals: after, layout: proof_only(settings.no_jobs()) }
+  Block {
+    settings,
+    totals: after,
+    has_own_totals: after == Totals {},
+    layout: proof_only(settings.no_jobs()),
+  }
 }
 
 // Refuses the same jobs as `Workload.add`.
@@ -130,6 +147,11 @@ pub inline fn Block.add(edit self, arrival: Time, bursts: [Time]) {
   var longest_burst = bursts[0], longest_input_output = 0
   for pair in 0..bursts.size / 2 {
     invariant length == added.bursts[..2 * pair + 1].sum()
+    invariant running + added.computation(2 * pair + 2) == added.computation(0)
+    invariant turns - pair - 1 + added.full_quanta(@settings.quantum, 2 * pair + 2)
+      == added.full_quanta(@settings.quantum, 0)
+    invariant length + turns * @settings.switch_cost
+      == added.serial_time(@settings.quantum, @settings.switch_cost, 2 * pair + 1)
     invariant every at in 0..2 * pair + 1 {
       bursts[at] <= if at % 2 == 0 { longest_burst } else { longest_input_output }
     }
@@ -159,6 +181,8 @@ pub inline fn Block.add(edit self, arrival: Time, bursts: [Time]) {
     serial_time: length + switching,
   }
 
+  prove running == added.computation(0) and turns == added.turns(@settings.quantum)
+  prove job.serial_time == added.serial_time(@settings.quantum, @settings.switch_cost, bursts.size)
   lead = arrival - @totals.serial_time
   @totals = @totals.plus(job)
   if lead > @greatest_lead.lead {
@@ -225,10 +249,13 @@ pub spec fn Packed.jobs_before(self, block: Int) -> Int {
 
 // Whether all that it notes about its jobs is right.
 pub spec fn Packed.is_indexed(self) -> Bool {
+  claim not result or @plan().fits(max_time)
+
   @layout.is_valid()
     and @layout.previous == 0
     and @settings.are_for(@layout)
     and @totals.cover(@layout)
+    and @totals.are_of(@plan())
     and are_block_bounds(@block_bounds, @layout)
     and (every leader in @leaders { leader.is_in(@layout) })
     and are_in_order(@leaders)
@@ -238,7 +265,9 @@ pub spec fn Packed.is_indexed(self) -> Bool {
 pub spec fn Packed.is_new(self) -> Bool { @is_indexed() and @layout.is_new(@words) }
 
 pub fn Packed.append(edit self, block: Block) {
-  require block.words.size > 0
+  require block.words.size > 0, block.has_own_totals
+  require block.settings.quantum == @settings.quantum,
+    block.settings.switch_cost == @settings.switch_cost
   proved require @is_new()
   claim @is_new() and @settings == old @settings
   claim if succeeds {
@@ -268,7 +297,7 @@ pub fn Packed.append(edit self, block: Block) {
       }
   }
 
-  prove @totals.cover(joined)
+  prove @totals.cover(joined) and @totals.are_of(joined.plan)
   @layout = proof_only(joined)
   @words.extend(block.words)
   @block_bounds.push(@words.size)

@@ -1,11 +1,11 @@
 // Works out each job's row and the processor's totals from packed jobs that have been simulated.
 // A simulation only has to note the waiting times and the lone turns, since the rest follows.
 import ./calendar { Outcome }
-import ./layout { finds_job, reads_number, reads_record }
+import ./layout { Layout, finds_job, reads_number, reads_record }
 import ./packed { Packed }
 import ./plain { Processor, Schedule, follow_rules }
 import ./record
-import ./rules
+import ./rules { Progress }
 import ./timeline { Findings, LoneTurns, has_waits, lone_between, lone_turns_of }
 
 pub data Results { jobs: Packed, findings: Findings }
@@ -130,10 +130,55 @@ pub fn Results.outcomes(self, block: Int) -> List<Outcome> {
   outcomes
 }
 
+proof fn sums_lone_turns(layout: Layout, findings: Findings, jobs: [Progress]) {
+  require layout.is_valid(), findings.has_lone_turns(layout, jobs.map(job => job.lone_turns))
+  claim findings.lone_turns.sum(lone => lone.turns) == jobs.sum(job => job.lone_turns)
+
+  counts = lone_turns_of(layout, findings.lone_turns)
+  prove jobs.size == layout.count() and every at, job in jobs { counts[at] == job.lone_turns }
+  prove every count in 0..jobs.size + 1 {
+    lone_between(findings.lone_turns, 0, layout.starts[count])
+      == jobs[..count].sum(job => job.lone_turns)
+  } by {
+    if count > 0 {
+      timeline.splits_lone_turns(
+        findings.lone_turns,
+        0,
+        layout.starts[count - 1],
+        layout.starts[count],
+      )
+    }
+  }
+
+  prove jobs[..jobs.size] == jobs
+}
+
+proof fn starts_at_earliest(jobs: Packed) {
+  require jobs.is_indexed()
+
+  spec start = jobs.plan().start()
+  claim if jobs.totals.jobs == 0 {
+    start.now == 0 and jobs.plan().end() == start
+  } else {
+    start.now == jobs.totals.earliest_arrival
+  }
+
+  unfold start.end(jobs.plan())
+  if jobs.totals.jobs > 0 { prove start.jobs[0].place is :away }
+}
+
 // The running time comes from the simulation's clock, so it shows if a quantum was lost or
 // repeated, or if time passed that was neither a turn nor idle.
 pub fn Results.processor(self) -> Processor {
-  claim result.running == @jobs.totals.running or @jobs.totals.jobs == 0
+  proved require @are_right()
+  claim result.matches(@jobs.plan().end())
+
+  proof {
+    rules.time_adds_up(@jobs.plan())
+    rules.has_an_end(@jobs.plan())
+    sums_lone_turns(@jobs.layout, @findings, @jobs.plan().end().jobs)
+    starts_at_earliest(@jobs)
+  }
 
   totals = @jobs.totals
   if totals.jobs == 0 { return Processor { now: 0 } }
@@ -153,6 +198,7 @@ pub fn Results.schedule(self) -> Schedule {
   proved require @are_right()
   claim result.outcomes.size == @jobs.plan().jobs.size
     and follow_rules(result.outcomes, @jobs.plan(), 0)
+  claim result.processor.matches(@jobs.plan().end())
 
   proof finds_job(@jobs.layout, 0, 0)
   var outcomes = List<Outcome>()

@@ -1,6 +1,6 @@
 // The rules of round-robin scheduling, as steps that change a state. None of this is compiled. The
 // simulations are proved to give the schedule that it defines.
-part proofs/rules, proofs/rules_limit, proofs/rules_stretches
+part proofs/rules, proofs/rules_limit, proofs/rules_stretches, proofs/rules_totals
 
 // A job's bursts alternate between computation and input/output.
 pub spec data Job { arrival: Int, bursts: List<Int> }
@@ -205,6 +205,15 @@ pub spec fn Job.full_quanta(self, quantum: Int, burst: Int) -> Int {
   full_quanta(@bursts[burst], quantum) + @full_quanta(quantum, burst + 2)
 }
 
+// How many turns a job has: one for each whole quantum, and one more for each computation burst.
+pub spec fn Job.turns(self, quantum: Int) -> Int {
+  @full_quanta(quantum, 0) + (@bursts.size + 1) / 2
+}
+
+pub spec fn Plan.turns(self) -> Int { @jobs.sum(job => job.turns(@quantum)) }
+
+pub spec fn Plan.computation(self) -> Int { @jobs.sum(job => job.computation(0)) }
+
 // How long a computation burst takes if it pays for a switch at every turn.
 pub spec fn slowest(burst: Int, quantum: Int, switch_cost: Int) -> Int {
   burst + (full_quanta(burst, quantum) + 1) * switch_cost
@@ -280,6 +289,24 @@ pub proof fn every_job_is_served(plan: Plan, state: State) {
 
   start_is_sound(plan)
   stays_sound(plan, plan.start(), state)
+}
+
+// The processor runs for the sum of all the computation bursts, and pays for a switch at every turn
+// except one that follows a lone turn. It's idle for the rest of the time.
+pub proof fn time_adds_up(plan: Plan) {
+  require plan.is_valid()
+
+  spec end = plan.end()
+  claim end.running == plan.computation() and not end.is_loaded
+  claim end.switching == plan.switch_cost * (plan.turns() - end.jobs.sum(job => job.lone_turns))
+  claim end.now - plan.start().now == end.running + end.switching + end.idle
+
+  start_is_sound(plan)
+  prove plan.start().is_accounted(plan)
+  ends_accounted(plan, plan.start())
+  has_an_end(plan)
+  sums_finished(plan, end.jobs, plan.jobs.size)
+  prove end.jobs[..plan.jobs.size] == end.jobs and plan.jobs[..plan.jobs.size] == plan.jobs
 }
 
 // No time in a schedule is later than the last arrival and the serial time together.

@@ -161,6 +161,12 @@ pub spec fn lone_between(lone_turns: [LoneTurns], from: Int, to: Int) -> Int {
   lone_turns.sum(lone => if from <= lone.burst < to { lone.turns } else { 0 })
 }
 
+pub proof fn splits_lone_turns(lone_turns: [LoneTurns], from: Int, middle: Int, to: Int) {
+  require from <= middle <= to
+  claim lone_between(lone_turns, from, to)
+    == lone_between(lone_turns, from, middle) + lone_between(lone_turns, middle, to)
+}
+
 pub spec fn moved_by(lone_turns: [LoneTurns], start: Int) -> [LoneTurns] {
   lone_turns.map(lone => LoneTurns {
     ..lone,
