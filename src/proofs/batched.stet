@@ -50,7 +50,7 @@ spec fn has_run(layout: Layout, words: [u32], found: Findings, from: Int, to: In
 
 spec fn is_simulated(layout: Layout, words: [u32], found: Findings, from: Int, to: Int) -> Bool {
   are_bounds(layout, from, to)
-    and to <= words.size
+    and to <= words.size <= Size.max_items()
     and has_run(layout, words[from..to], found, from, to)
 }
 
@@ -161,6 +161,7 @@ proof fn stays_right(
   (first, whole) = (first_jobs(layout, count), first_jobs(layout, layout.job_at(to)))
   rules.ends_apart(first, part.plan)
   prove whole == Plan { ..first, jobs: first.jobs + part.plan.jobs }
+  prove timeline.are_in_order(found.lone_turns, to - from)
   prove every lone in moved { from <= lone.burst < to }
   prove timeline.are_in_order(after.lone_turns, to)
   prove every at, job in whole.end().jobs { is_right_for(layout, words, after, at, job) } by {
