@@ -55,10 +55,7 @@ pub inline fn Preview.add_ending(
     and are_late(@late_returns, layout, tasks, at + 1)
   claim are_late(@late_returns, layout, tasks, at)
 
-  proof {
-    time_passes(layout, tasks)
-    reads(layout, words, tasks[at].burst)
-  }
+  proof reads(layout, words, tasks[at].burst)
 
   if burst.is_last { return }
 
@@ -87,9 +84,6 @@ pub proof fn are_back(late: [Due], layout: Layout, tasks: [Ready], from: Int, to
   if from < to {
     are_back(late, layout, tasks, from + 1, to)
     time_passes(layout, tasks)
-    prove elapsed(layout, tasks, from + 1)
-      <= elapsed(layout, tasks, to)
-      <= elapsed(layout, tasks, tasks.size)
   }
 }
 
@@ -199,7 +193,6 @@ pub proof fn fills<A: Arc>(
     added.size == 0 or before[at].tasks().size < size
   claim tasks_in(arcs) == tasks_in(before) + added
 
-  prove before == before[..at] + [before[at]] + before[at + 1..]
   prove arcs == before[..at] + [arcs[at]] + before[at + 1..]
 
   if added.size > 0 { prove tasks_in(before[at + 1..]).size == 0 }
@@ -210,8 +203,5 @@ pub proof fn are_full<A: Arc>(arcs: [A], size: Int) {
   decreases arcs.size
   claim tasks_in(arcs).size >= arcs.size * size
 
-  if arcs.size > 0 {
-    are_full(arcs[1..], size)
-    prove arcs == [arcs[0]] + arcs[1..]
-  }
+  if arcs.size > 0 { are_full(arcs[1..], size) }
 }

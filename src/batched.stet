@@ -117,17 +117,8 @@ fn run_stretch(
   claim has_run(layout, words, result, start.at, end)
 
   spec part = between(layout, start.at, end)
-  proof { unfold is_fresh(layout, words, start.at, end) }
   from = start.at
   inside = blocks[blocks.partition_point(at => at < from)..blocks.partition_point(at => at < end)]
-  prove every at in inside { part.has_whole_record(at - from) } by {
-    keeps_whole_record(layout, from, end, at)
-  }
-
-  proof {
-    finds_job(layout, 0, 0)
-    if from < end and layout.has_whole_record(from) { keeps_whole_record(layout, from, end, from) }
-  }
 
   timeline = Timeline(
     words,
@@ -136,9 +127,7 @@ fn run_stretch(
     totals.is_sorted,
     inside.map(at => at - from),
   )
-  found = simulate_stretch(method, sharing, settings, totals, edit words, timeline)
-  proof { unfold has_run(layout, words, found, from, end) }
-  found
+  simulate_stretch(method, sharing, settings, totals, edit words, timeline)
 }
 
 // The stretches between times when the processor is sure to be idle are simulated on all cores.
@@ -195,10 +184,6 @@ fn run_by(method: Method, sharing: Sharing, take packed_jobs: Packed) -> Results
   spec layout = jobs.layout
   starts = jobs.stretch_starts()
   bounds = starts.map(start => start.at) + [jobs.words.size]
-  proof {
-    finds_job(layout, 0, 0)
-    finds_job(layout, layout.count(), layout.size())
-  }
 
   stretches = run_stretches(method, sharing, edit jobs, starts, bounds)
   var findings = Findings {}

@@ -181,7 +181,6 @@ pub proof fn finds_first_due(calendar: Calendar, workload: Workload, jobs: [Prog
   }
 
   if rules.first_due(jobs) is some(first) {
-    prove calendar.count(first) == 1
     prove (any due in calendar.arrivals { due.job == first })
       or any away in calendar.blocked.items() { away.due.job == first }
   }

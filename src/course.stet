@@ -131,12 +131,6 @@ pub proof fn takes_one_turn(
     next.lone_turns,
     has_all,
   )
-
-  unfold round.play(layout, tasks)
-  if tasks.size == 1 and tasks[0].stays(layout) {
-    unfold turned.play(layout, tasks[1..])
-    unfold Round { ..turned, now: next.now }.play(layout, tasks[1..])
-  }
 }
 
 // How long each round of a batch takes. A job that's alone pays for no switches.
@@ -194,16 +188,11 @@ proof fn has_first_due(course: Course, layout: Layout, state: State) {
   }
 
   has_bursts(layout, state)
-  if course.away.size > 0 {
-    drops_first(course.away)
-    prove is_event(layout, state, course.away[0])
-  }
+  if course.away.size > 0 { prove is_event(layout, state, course.away[0]) }
 
   if first_due(state.jobs) is some(job) {
     due = Event { time: state.jobs[job].since, burst: burst_of(layout, state, job) }
     prove is_event(layout, state, due)
-    first_is_least(course.away, due)
-    prove layout.job_at(course.away[0].burst) == job
   }
 }
 
@@ -213,7 +202,6 @@ proof fn reaches_next(course: Course, layout: Layout, state: State) {
   claim course.is_reached(layout, state.step(layout.plan).is_loaded)
 
   rules.leads_on(layout.plan, layout.plan.start(), state)
-  unfold course.is_reached(layout, state.step(layout.plan).is_loaded)
 }
 
 // With nothing in the queue, the clock moves on to the job that's admitted.
@@ -241,7 +229,7 @@ proof fn admit_matches(course: Course, layout: Layout, state: State) {
   has_first_due(course, layout, state)
   rules.step_is_sound(layout.plan, state)
   job = first_due(state.jobs) else 0
-  prove next == state.admit(job) by { unfold state.step(layout.plan) }
+  prove next == state.admit(job)
   finds_burst(layout, job, state.jobs[job].burst)
   drops_first(course.away)
   prove every event: Event {
@@ -257,7 +245,6 @@ proof fn admits(course: Course, layout: Layout, is_loaded: Bool) {
   require course.is_reached(layout, is_loaded), course.can_admit(layout)
   claim course.admit(layout).is_reached(layout, is_loaded)
 
-  unfold course.is_reached(layout, is_loaded)
   prove every state: State {
     if layout.plan.start().leads_to(layout.plan, state) and course.matches(layout, state) {
       course.admit(layout).is_reached(layout, state.is_loaded)
@@ -328,7 +315,6 @@ proof fn takes_turn(course: Course, layout: Layout, is_loaded: Bool) {
   require course.is_reached(layout, is_loaded), course.queue.size > 0, not course.can_admit(layout)
   claim course.turn(layout).is_reached(layout, course.is_lone(layout))
 
-  unfold course.is_reached(layout, is_loaded)
   prove every state: State {
     if layout.plan.start().leads_to(layout.plan, state) and course.matches(layout, state) {
       course.turn(layout).is_reached(layout, course.is_lone(layout))
@@ -354,30 +340,18 @@ proof fn plays_on(
   claim end.is_on(layout)
 
   course = course_of(round, tasks, lone_turns)
-  unfold round.play(layout, tasks)
   if not are_after(round.away, round.first_end(layout, tasks)) {
     admits(course, layout, is_loaded)
-    prove course.admit(layout) == course_of(round.admit(layout), tasks, lone_turns)
     plays_on(round.admit(layout), layout, tasks, lone_turns, is_loaded)
     return
   }
 
-  if tasks.size == 0 {
-    prove end == course
-    unfold end.is_on(layout)
-    return
-  }
+  if tasks.size == 0 { return }
 
   turned = round.turn(layout, tasks[0])
   takes_turn(course, layout, is_loaded)
-  if course.is_lone(layout) {
-    unfold turned.play(layout, tasks[1..])
-    prove end == course.turn(layout)
-    unfold end.is_on(layout)
-  } else {
+  if not course.is_lone(layout) {
     turns.turn_is_in(round, layout, tasks[0])
-    turns.play_is_in(turned, layout, tasks[1..])
-    prove course.turn(layout) == course_of(turned, tasks[1..], lone_turns)
     plays_on(turned, layout, tasks[1..], lone_turns, false)
   }
 }
@@ -387,8 +361,6 @@ pub proof fn round_is_on(course: Course, layout: Layout) {
   require course.is_on(layout), course.round().is_in(layout), are_in(course.queue, layout)
   claim course.after_round(layout).is_on(layout)
 
-  unfold course.is_on(layout)
-  prove course_of(course.round(), course.queue, course.lone_turns) == course
   plays_on(course.round(), layout, course.queue, course.lone_turns, course.is_reached(layout, true))
 }
 
@@ -402,12 +374,9 @@ pub proof fn wait_is_on(course: Course, layout: Layout) {
   spec woken = Course { ..course, now: max(course.now, course.away[0].time) }
   claim woken.after_round(layout).is_on(layout)
 
-  unfold course.is_on(layout)
   admits(course, layout, course.is_reached(layout, true))
   admitted = woken.round().admit(layout)
-  prove course_of(admitted, course.queue, course.lone_turns) == course.admit(layout)
   plays_on(admitted, layout, course.queue, course.lone_turns, course.is_reached(layout, true))
-  unfold woken.round().play(layout, course.queue)
 }
 
 // So does a batch of rounds in which nothing happens.
@@ -417,22 +386,18 @@ pub proof fn batch_is_on(course: Course, layout: Layout, rounds: Int) {
   decreases rounds
   claim course.after_batch(layout, rounds).is_on(layout)
 
-  if rounds == 0 {
-    prove course.after_batch(layout, 0) == course
-    return
-  }
+  if rounds == 0 { return }
 
   size = course.queue.size
-  prove batch_round(layout, size) >= 0
   batch_is_on(course, layout, rounds - 1)
   before = course.after_batch(layout, rounds - 1)
   turns.skips_tasks(course.queue, layout, rounds - 1)
   round_is_on(before, layout)
   turns.passes(before.round(), layout, before.queue, size)
   passed = before.round().pass(layout, before.queue[..size])
-  unfold passed.play(layout, before.queue[size..])
-  prove before.round().play(layout, before.queue) == passed
   prove passed.next == skipped(course.queue, layout, rounds)
+
+  // The batch's last round is an ordinary one.
   prove before.after_round(layout) == course.after_batch(layout, rounds)
 }
 
@@ -442,14 +407,7 @@ pub proof fn counts_arrivals(layout: Layout, event: Event) {
   spec job = layout.job_at(event.burst)
   claim arrivals_of(layout).count_of(event) == Int(arrivals_of(layout).get(job) == event)
 
-  prove every at, arrival in arrivals_of(layout) { layout.job_at(arrival.burst) == at } by {
-    finds_burst(layout, at, 0)
-  }
-
-  prove every count in 0..layout.count() + 1 {
-    arrivals_of(layout)[..count].count_of(event)
-      == Int(job < count and arrivals_of(layout).get(job) == event)
-  }
+  prove every at, arrival in arrivals_of(layout) { layout.job_at(arrival.burst) == at }
 }
 
 pub proof fn starts_on(course: Course, layout: Layout) {
@@ -466,8 +424,6 @@ pub proof fn starts_on(course: Course, layout: Layout) {
   claim course.is_on(layout)
 
   start = layout.plan.start()
-  rules.start_is_sound(layout.plan)
-  rules.leads_by(layout.plan, start, rules.Steps { count: 0 })
   prove every event: Event {
     course.away.count_of(event) == Int(is_event(layout, start, event))
   } by {
@@ -475,9 +431,6 @@ pub proof fn starts_on(course: Course, layout: Layout) {
   }
 
   has_first_due(Course { ..course, now: start.now }, layout, start)
-  prove course.matches(layout, start)
-  unfold course.is_reached(layout, false)
-  unfold course.is_on(layout)
 }
 
 // It doesn't matter in which order the finishes are listed.
@@ -487,16 +440,6 @@ pub proof fn reorders(course: Course, layout: Layout, finishes: [Done]) {
 
   spec other = Course { ..course, finishes }
   claim other.is_on(layout)
-
-  unfold course.is_on(layout)
-  is_loaded = course.is_reached(layout, true)
-  unfold course.is_reached(layout, is_loaded)
-  prove every state: State {
-    if course.matches(layout, state) { other.matches(layout, state) }
-  }
-
-  unfold other.is_reached(layout, is_loaded)
-  unfold other.is_on(layout)
 }
 
 // Whether each job finished once, when and as the rules say.
@@ -520,25 +463,15 @@ proof fn end_matches(course: Course, layout: Layout, state: State) {
   has_first_due(course, layout, state)
   rules.has_an_end(layout.plan)
   rules.has_one_end(layout.plan, state, layout.plan.end())
-  prove every at in 0..layout.count() { layout.job_at(layout.slot(at)) == at } by {
-    finds_job(layout, at, layout.slot(at))
-  }
+  prove every at in 0..layout.count() { layout.job_at(layout.slot(at)) == at }
 
-  prove every done in course.finishes { is_finish(layout, state, done) } by {
-    prove course.finishes.count_of(done) > 0
-  }
-
-  prove every at, job in state.jobs {
-    is_finish(layout, state, Done { slot: layout.slot(at), time: job.since })
-  }
+  prove every done in course.finishes { is_finish(layout, state, done) }
 }
 
 pub proof fn ends_on(course: Course, layout: Layout) {
   require course.is_on(layout), course.queue.size == 0, course.away.size == 0
   claim course.is_end_of(layout)
 
-  unfold course.is_on(layout)
-  unfold course.is_reached(layout, course.is_reached(layout, true))
   prove every state: State {
     if layout.plan.start().leads_to(layout.plan, state) and course.matches(layout, state) {
       course.is_end_of(layout)

@@ -64,11 +64,6 @@ fn DueQueue.move_half_to_heap(edit self) {
 
   half = max_soon / 2
   for at in 1..half + 1 {
-    invariant is_heap(@later.items(), Due.is_before)
-    invariant every due in @later.items() {
-      due.time < not_due.time and not due.is_before(@soon[half + 1])
-    }
-
     invariant every event: Event {
       count_in(@later.items(), event)
         == count_in((old @later).items(), event) + count_in(@soon[1..at], event)
@@ -79,7 +74,6 @@ fn DueQueue.move_half_to_heap(edit self) {
 
   @soon.copy_items(half + 1, 1, half)
   @top = half
-  prove (old @soon)[1..max_soon + 1] == (old @soon)[1..half + 1] + @soon[1..half + 1]
 }
 
 pub inline fn DueQueue.push(edit self, due: Due) {

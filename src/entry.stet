@@ -38,18 +38,13 @@ pub proof fn endings_between(entries: [Entry], round: Int, from: Int, to: Int) {
   claim 0 <= between <= to - from
   claim (between == 0) == every at in from..to { entries[at].last_round != round }
 
-  if from < to {
-    endings_between(entries, round, from, to - 1)
-    unfold endings_in(entries, round, to)
-  }
+  if from < to { endings_between(entries, round, from, to - 1) }
 }
 
 pub proof fn endings_step(entries: [Entry], round: Int, at: Int) {
   require 0 <= at < entries.size
   claim endings_in(entries, round, at + 1)
     == endings_in(entries, round, at) + Int(entries[at].last_round == round)
-
-  unfold endings_in(entries, round, at + 1)
 }
 
 pub proof fn endings_of_part(entries: [Entry], round: Int, from: Int, to: Int, count: Int) {
@@ -58,11 +53,7 @@ pub proof fn endings_of_part(entries: [Entry], round: Int, from: Int, to: Int, c
   claim endings_in(entries, round, from) + endings_in(entries[from..to], round, count)
     == endings_in(entries, round, from + count)
 
-  if count > 0 {
-    endings_of_part(entries, round, from, to, count - 1)
-    endings_step(entries, round, from + count - 1)
-    endings_step(entries[from..to], round, count - 1)
-  }
+  if count > 0 { endings_of_part(entries, round, from, to, count - 1) }
 }
 
 pub proof fn staying_size(entries: [Entry], round: Int, count: Int) {
@@ -70,12 +61,7 @@ pub proof fn staying_size(entries: [Entry], round: Int, count: Int) {
   decreases count
   claim staying(entries[..count], round).size == count - endings_in(entries, round, count)
 
-  unfold staying(entries[..count], round)
-  if count > 0 {
-    staying_size(entries, round, count - 1)
-    endings_step(entries, round, count - 1)
-    unfold staying(entries[..count - 1], round)
-  }
+  if count > 0 { staying_size(entries, round, count - 1) }
 }
 
 // Those that stay from a part of the list are a part of those that stay.
@@ -87,20 +73,7 @@ pub proof fn staying_part(entries: [Entry], round: Int, from: Int, to: Int) {
   claim 0 <= start <= end <= staying(entries, round).size
     and staying(entries, round)[start..end] == staying(entries[from..to], round)
 
-  staying_size(entries, round, from)
   staying_size(entries, round, to)
-  prove entries[..to] == entries[..from] + entries[from..to]
-  prove entries == entries[..to] + entries[to..]
-  staying_joined(entries[..from], entries[from..to], round)
-  staying_joined(entries[..to], entries[to..], round)
-}
-
-proof fn staying_joined(a: [Entry], b: [Entry], round: Int) {
-  claim staying(a + b, round) == staying(a, round) + staying(b, round)
-
-  unfold staying(a + b, round)
-  unfold staying(a, round)
-  unfold staying(b, round)
 }
 
 // An entry that stays moves up by the endings before it.
@@ -111,10 +84,6 @@ pub proof fn stays_at(entries: [Entry], round: Int, at: Int) {
   claim moved < staying(entries, round).size and staying(entries, round)[moved] == entries[at]
 
   staying_part(entries, round, at, at + 1)
-  endings_step(entries, round, at)
-  prove staying(entries[at..at + 1], round) == [entries[at]] by {
-    unfold staying(entries[at..at + 1], round)
-  }
 }
 
 // Where each entry that stays used to be.
@@ -142,8 +111,6 @@ pub proof fn endings_differ(entries: [Entry], round: Int, at: Int) {
     if entry.last_round == round and other != at {
       endings_in(entries, round, other) != endings_in(entries, round, at)
     }
-  } by {
-    endings_between(entries, round, min(at, other), max(at, other))
   }
 }
 
@@ -172,6 +139,5 @@ pub proof fn is_stayer(entries: [Entry], round: Int, count: Int, at: Int) {
   spec moved = at - endings_in(entries, round, at)
   claim moved < stayers(entries, round, count).size and stayers(entries, round, count)[moved] == at
 
-  unfold stayers(entries, round, count)
   if at < count - 1 { is_stayer(entries, round, count - 1, at) }
 }

@@ -57,8 +57,6 @@ pub proof fn drops_first(events: [Event]) {
   }
 
   claim events.count_of(events[0]) > 0
-
-  prove events == [events[0]] + events[1..]
 }
 
 pub proof fn sorted_are_equal(one: [Event], other: [Event]) {
@@ -69,12 +67,7 @@ pub proof fn sorted_are_equal(one: [Event], other: [Event]) {
 
   if one.size > 0 {
     drops_first(one)
-    first_is_least(other, one[0])
-    drops_first(other)
-    first_is_least(one, other[0])
     sorted_are_equal(one[1..], other[1..])
-  } else {
-    if other.size > 0 { drops_first(other) }
   }
 }
 

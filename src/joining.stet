@@ -117,9 +117,7 @@ pub proof fn sums_up(
   }
 
   time_passes(layout, tasks)
-  unfold round.play(layout, tasks[from..])
   if not are_after(round.away, round.first_end(layout, tasks[from..])) {
-    drops_first(round.away)
     prove round.away[0].time <= end by {
       if from < tasks.size { prove elapsed(layout, tasks, from + 1) <= end - start }
     }
@@ -128,21 +126,11 @@ pub proof fn sums_up(
     return
   }
 
-  if from == tasks.size {
-    prove every event in round.away { event.time > end }
-    return
-  }
+  if from == tasks.size { return }
 
   turned = round.turn(layout, tasks[from])
   turn_is_in(round, layout, tasks[from])
-  prove tasks[from..][1..] == tasks[from + 1..]
-  prove turned.now == start + elapsed(layout, tasks, from + 1) and turned.now <= end
   sums_up(turned, layout, tasks, from + 1, start, earlier)
-  prove every event: Event {
-    event.time <= end
-      or turned.away.count_of(event) + comebacks(layout, tasks, from + 1, start, event)
-        == round.away.count_of(event) + comebacks(layout, tasks, from, start, event)
-  }
 }
 
 // The next queue doesn't depend on the jobs that are due after the turns, or on those already in
@@ -163,30 +151,16 @@ pub proof fn ignores_later(
   decreases (tasks.size - from, whole.away.size)
   claim whole.play(layout, tasks[from..]).next == ahead + part.play(layout, tasks[from..]).next
 
-  time_passes(layout, tasks)
   limit = whole.first_end(layout, tasks[from..])
-  prove limit <= start + elapsed(layout, tasks, tasks.size) by {
-    if from < tasks.size { prove limit == start + elapsed(layout, tasks, from + 1) }
-  }
+
+  if not are_after(whole.away, limit) { first_is_least(part.away, whole.away[0]) }
+
+  if not are_after(part.away, limit) { first_is_least(whole.away, part.away[0]) }
 
   if not are_after(whole.away, limit) {
-    drops_first(whole.away)
-    first_is_least(part.away, whole.away[0])
-  }
-
-  if not are_after(part.away, limit) {
-    drops_first(part.away)
-    first_is_least(whole.away, part.away[0])
-  }
-
-  unfold part.play(layout, tasks[from..])
-  unfold whole.play(layout, tasks[from..])
-  if not are_after(whole.away, limit) {
-    prove part.away[0] == whole.away[0]
     ignores_later(part.admit(layout), whole.admit(layout), layout, tasks, from, start, ahead)
   } else {
     if from < tasks.size {
-      prove tasks[from..][1..] == tasks[from + 1..]
       ignores_later(
         part.turn(layout, tasks[from]),
         whole.turn(layout, tasks[from]),
@@ -273,12 +247,6 @@ proof fn has_first_join(
   claim every other: Join {
     joined[1..].count_of(other) == joined.count_of(other) - Int(other == joined[0])
   }
-
-  prove joined.count_of(join) > 0
-  prove joined == [joined[0]] + joined[1..]
-  prove joined.count_of(joined[0]) > 0
-
-  if round.away.count_of(joined[0].event()) > 0 { first_is_least(round.away, joined[0].event()) }
 }
 
 proof fn arrival_joins_first(
@@ -300,8 +268,6 @@ proof fn arrival_joins_first(
     and joined[0] == join_for(layout, round.away[0])
     and are_joining(joined[1..], round.admit(layout), layout, tasks, from, start)
 
-  time_passes(layout, tasks)
-  drops_first(round.away)
   if from < tasks.size {
     prove round.away[0].time <= start + elapsed(layout, tasks, from + 1)
   }
@@ -310,8 +276,6 @@ proof fn arrival_joins_first(
   if joins(layout, tasks, from, joined[0].later_by(-start)) > 0 {
     joins_late(layout, tasks, from, joined[0].later_by(-start))
   }
-
-  prove joined[0] == join_for(layout, round.away[0])
 }
 
 // The round after a turn, and after its job is back if its input/output takes no time.
@@ -339,26 +303,14 @@ proof fn turn_joins_first(
     and next.next == round.next + joined[..count].map(join => join.task)
     and are_joining(joined[count..], next, layout, tasks, from + 1, start)
 
-  time_passes(layout, tasks)
   (task, burst) = (tasks[from], layout.burst(tasks[from].burst))
   if join_at(layout, tasks, from) is some(own) and (task.stays(layout) or burst.input_output == 0) {
-    prove own.later_by(start).later_by(-start) == own
     has_first_join(joined, round, layout, tasks, from, start, own.later_by(start))
     joins_late(layout, tasks, from, joined[0].later_by(-start))
-    prove joined[0] == own.later_by(start)
-    prove next.away == round.away and next.next == round.next + [own.task]
     prove every join: Join {
       will_join(next, layout, tasks, from + 1, start, join)
         == will_join(round, layout, tasks, from, start, join) - Int(join == joined[0])
     }
-  } else {
-    prove next == round.turn(layout, task) and count == 0
-    prove every join: Join {
-      will_join(next, layout, tasks, from + 1, start, join)
-        == will_join(round, layout, tasks, from, start, join)
-    }
-
-    prove joined[0..] == joined
   }
 }
 
@@ -380,19 +332,14 @@ pub proof fn joins_in_order(
   decreases (tasks.size - from, round.away.size)
   claim round.play(layout, tasks[from..]).next == round.next + joined.map(join => join.task)
 
-  unfold round.play(layout, tasks[from..])
   if not are_after(round.away, round.first_end(layout, tasks[from..])) {
     arrival_joins_first(joined, round, layout, tasks, from, start)
     joins_in_order(joined[1..], round.admit(layout), layout, tasks, from, start)
-    prove joined == [joined[0]] + joined[1..]
     return
   }
 
   if from == tasks.size {
-    if joined.size > 0 {
-      prove joined.count_of(joined[0]) > 0
-      first_is_least(round.away, joined[0].event())
-    }
+    if joined.size > 0 { first_is_least(round.away, joined[0].event()) }
 
     return
   }
@@ -401,11 +348,6 @@ pub proof fn joins_in_order(
   count = next.next.size - round.next.size
   turn_is_in(round, layout, tasks[from])
   turn_joins_first(joined, round, layout, tasks, from, start)
-  prove tasks[from..][1..] == tasks[from + 1..]
-  prove turned.play(layout, tasks[from + 1..]) == next.play(layout, tasks[from + 1..]) by {
-    unfold turned.play(layout, tasks[from + 1..])
-  }
 
   joins_in_order(joined[count..], next, layout, tasks, from + 1, start)
-  prove joined == joined[..count] + joined[count..]
 }

@@ -183,8 +183,6 @@ pub spec fn Layout.with_job(self, job: Job, first: Int, end: Int) -> Layout {
 pub proof fn has_its_job(layout: Layout, words: [u32], job: Int) {
   require layout.fits(words), 0 <= job < layout.count()
   claim layout.has_job(words, job)
-
-  unfold layout.fits(words)
 }
 
 pub proof fn finds_job(layout: Layout, job: Int, at: Int) {
@@ -217,7 +215,6 @@ proof fn moves_job(
 
   claim other.has_job(moved, place)
 
-  has_its_job(layout, words, job)
   record.moves_record(
     words,
     moved,
@@ -234,8 +231,6 @@ proof fn moves_job(
 pub proof fn starts_empty(plan: Plan) {
   require plan.is_valid(), plan.jobs.size == 0
   claim Layout { plan }.is_new([])
-
-  unfold Layout { plan }.fits([])
 }
 
 pub proof fn adds_job(layout: Layout, words: [u32], longer: [u32], job: Job, first: Int) {
@@ -256,12 +251,9 @@ pub proof fn adds_job(layout: Layout, words: [u32], longer: [u32], job: Job, fir
   spec added = layout.with_job(job, first, longer.size)
   claim added.is_new(longer)
 
-  prove added.is_valid()
   prove every at in 0..layout.count() { added.has_job(longer, at) } by {
     moves_job(layout, words, at, added, longer, at)
   }
-
-  unfold added.fits(longer)
 }
 
 pub proof fn joins(layout: Layout, words: [u32], later: Layout, later_words: [u32]) {
@@ -284,8 +276,6 @@ pub proof fn joins(layout: Layout, words: [u32], later: Layout, later_words: [u3
         == slot_value(later_words, later.slot(at - layout.count()))
     }
   }
-
-  unfold joined.fits(all)
 }
 
 pub proof fn has_part(layout: Layout, words: [u32], from: Int, to: Int) {
@@ -295,15 +285,12 @@ pub proof fn has_part(layout: Layout, words: [u32], from: Int, to: Int) {
   spec its_words = words[layout.starts[from]..layout.starts[to]]
   claim part.is_new(its_words)
 
-  prove part.is_valid()
   prove every at in 0..to - from {
     part.has_job(its_words, at) and slot_value(its_words, part.slot(at)) == part.soonest(at)
   } by {
     moves_job(layout, words, from + at, part, its_words, at)
     prove slot_value(its_words, part.slot(at)) == slot_value(words, layout.slot(from + at))
   }
-
-  unfold part.fits(its_words)
 }
 
 // A record that a part of the words has is in the whole too.
@@ -334,8 +321,6 @@ pub proof fn writes_slot(layout: Layout, words: [u32], written: [u32], job: Int)
   prove every other in 0..layout.count() { layout.has_job(written, other) } by {
     moves_job(layout, words, other, layout, written, other)
   }
-
-  unfold layout.fits(written)
 }
 
 pub proof fn finds_burst(layout: Layout, job: Int, index: Int) {
@@ -365,13 +350,8 @@ pub proof fn finds_burst(layout: Layout, job: Int, index: Int) {
   record.offsets_rise(bursts)
   prove at < layout.slot(job)
   finds_job(layout, job, at)
-  finds_job(layout, job, layout.slot(job))
   places = range_list(0, bursts.size + 1).map(each => layout.place(job, each))
   prove places[0] <= at < places[bursts.size]
-  prove locate(places, bursts.size, at) == index
-  prove layout.index_at(at) == index
-  unfold layout.has_burst(at)
-  unfold layout.burst(at)
 }
 
 // A burst leads to a slot or another burst.
@@ -381,8 +361,6 @@ pub proof fn goes_on(layout: Layout, at: Int) {
   spec burst = layout.burst(at)
   claim if burst.is_last { layout.has_slot(burst.end) } else { layout.has_burst(burst.next) }
 
-  unfold layout.has_burst(at)
-  finds_burst(layout, layout.job_at(at), layout.index_at(at))
   if not burst.is_last {
     finds_burst(layout, layout.job_at(at), layout.index_at(at) + 2)
   }
@@ -391,9 +369,6 @@ pub proof fn goes_on(layout: Layout, at: Int) {
 pub proof fn blocks_briefly(layout: Layout, longest: Int, at: Int) {
   require layout.has_burst(at), layout.blocks_within(longest), not layout.burst(at).is_last
   claim layout.burst(at).input_output <= longest
-
-  unfold layout.has_burst(at)
-  finds_burst(layout, layout.job_at(at), layout.index_at(at))
 }
 
 // The words have a burst, and what follows it.
@@ -411,11 +386,8 @@ pub proof fn reads(layout: Layout, words: [u32], at: Int) {
   }
 
   goes_on(layout, at)
-  unfold layout.has_burst(at)
   (job, index) = (layout.job_at(at), layout.index_at(at))
-  finds_burst(layout, job, index)
   reads_number(layout, words, job, index)
-  if not burst.is_last { reads_number(layout, words, job, index + 1) }
 }
 
 pub proof fn reads_number(layout: Layout, words: [u32], job: Int, index: Int) {
@@ -432,16 +404,6 @@ pub proof fn reads_number(layout: Layout, words: [u32], job: Int, index: Int) {
   }
 
   has_its_job(layout, words, job)
-  (start, first, end) = (layout.starts[job], layout.firsts[job], layout.starts[job + 1])
-  record.reads_burst(
-    words,
-    start,
-    first,
-    end,
-    layout.plan.jobs[job],
-    layout.arrival_before(job),
-    index,
-  )
 }
 
 // The words have a job's arrival time, and its record can be skipped.
@@ -456,9 +418,7 @@ pub proof fn reads_record(layout: Layout, words: [u32], job: Int) {
     == number.value + if first == start + 1 { layout.arrival_before(job) } else { 0 }
   claim number_at(words, record.first_mark(words, first)).end + slot_words == layout.starts[job + 1]
 
-  has_its_job(layout, words, job)
   (end, each, previous) =
     (layout.starts[job + 1], layout.plan.jobs[job], layout.arrival_before(job))
-  record.reads_arrival(words, start, first, end, each, previous)
   record.finds_end(words, start, first, end, each, previous)
 }

@@ -56,7 +56,6 @@ pub inline fn least<R: Width>(rounds: [R; capacity]) -> R {
 
   var found = R.largest()
   for k in 0..capacity {
-    invariant every at in 0..k { found <= rounds[at] }
     invariant if k == 0 {
       found == R.largest()
     } else {

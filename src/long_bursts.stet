@@ -130,13 +130,14 @@ simd fn TreeArc.preview(edit self, words: [u32], edit found: Preview) {
   for at, ending in reverse endings {
     invariant @is_ending_at(later_passed + at, at)
     invariant length == time_after_turns(@layout, @tasks, later_passed + at)
+
+    // It has the late returns of all the later turns.
     invariant are_late(found.late_returns, @layout, @tasks, later_passed + at)
 
     spec turn = ending.passed + at
     proof {
       finds_ending(@tasks, @layout, @queue.round, turn)
       finds_streak(@tasks, @layout, @queue.round, turn + 1, later_passed + at + 1)
-      are_back(found.late_returns, @layout, @tasks, turn + 1, later_passed + at + 1)
       reads(@layout, words, ending.burst)
     }
 
@@ -181,7 +182,6 @@ simd fn TreeArc.play_together(
   var now = start, passed = 0
   spec var round = timeline.round(start, [])
   spec this_round = @queue.round
-  prove entries[0..] == entries and @tasks[0..] == @tasks
   for at in 0..ended {
     invariant timeline.follows(old timeline)
       and timeline.lone_turns() == (old timeline).lone_turns()
@@ -306,7 +306,6 @@ inline fn TreeArc.play_one_by_one(
   spec var round = timeline.round(start, [])
   spec var done = 0
   spec this_round = @queue.round
-  prove @tasks[0..] == @tasks
   loop {
     invariant timeline.follows(old timeline)
       and timeline.lone_turns() == (old timeline).lone_turns()
@@ -364,7 +363,6 @@ inline fn TreeArc.full_rounds(self) -> Int {
   proved require rests(self, @layout)
   claim can_skip(self, result)
 
-  proof rebases(@tasks, @layout, @queue.round)
   @queue.full_rounds()
 }
 
@@ -498,10 +496,6 @@ simd fn deal_leaves<R: Width, P: Width>(
     spec (earlier, count) = (arcs[..], queue.remaining_of(id).size)
     prove order == order[..index] + [id] + order[index + 1..]
       and order[..index + 1] == order[..index] + [id]
-    prove queue.remaining()
-      == queue.remaining_in(order[..index])
-        + queue.remaining_of(id)
-        + queue.remaining_in(order[index + 1..])
     prove queue.remaining_of(id) == entries_of(tasks[done..done + count], layout, 0)
     arcs[at].queue.push_leaf(queue.moved_leaf(id))
     arcs[at].tasks = proof_only(arcs[at].tasks + tasks[done..done + count])

@@ -127,7 +127,6 @@ pub type Block {
 pub fn Block.new(settings: Settings, after: Totals = Totals {}) -> Block {
   claim result.layout.count() == 0
 
-  proof layout.starts_empty(settings.no_jobs().plan)
   Block {
     settings,
     totals: after,
@@ -225,7 +224,6 @@ pub data Packed {
 pub fn Packed.new(settings: Settings) -> Packed {
   claim result.is_new() and result.settings == settings and result.layout.count() == 0
 
-  proof layout.starts_empty(settings.no_jobs().plan)
   Packed { settings, layout: proof_only(settings.no_jobs()) }
 }
 

@@ -115,10 +115,6 @@ pub fn ReadyQueue.new(most_quanta: Int) -> ReadyQueue<R, P> {
   var first = Branch<R>()
   first.push(store(edit queue.leaves, Leaf()), 0, R.largest())
   queue.add_branch(0, first)
-  proof {
-    unfold queue.view().is_unshared()
-    unfold queue.view().has_parts([])
-  }
 
   queue
 }
@@ -157,7 +153,6 @@ pub inline fn ReadyQueue.only_burst(self) -> Int {
 
   place = @trunk.first_in_use() else panic("the queue has one entry")
   parent = @branches[@trunk.ids[place]]
-  prove parent == @view().row[place]
   child = parent.child_for(1)
   proof tree_view.look_at(@view(), @stored, place, child)
   @leaves[parent.leaves[child]].first_burst()
@@ -186,7 +181,6 @@ simd fn ReadyQueue.compact(edit self) {
   sparse = replace(edit self, ReadyQueue(@most_quanta))
   order = sparse.leaf_order()
   for at, id in order {
-    invariant @is_valid() and @is_fresh() and @round == 0
     invariant @entries() == sparse.remaining_in(order[..at])
 
     @push_leaf(sparse.moved_leaf(id))
@@ -242,7 +236,6 @@ pub fn ReadyQueue.leaf_order(self) -> List<u32> {
     prove parent == @view().row[place]
     for child in 0..Int(parent.children) {
       invariant @remaining_in(order) == @remaining()[..@view().start(place, child)]
-      invariant every moved in order { @can_move(moved) }
 
       proof tree_view.look_at(@view(), @stored, place, child)
       prove @remaining_of(parent.leaves[child])
@@ -341,7 +334,6 @@ inline fn ReadyQueue.find_ending_leaves(edit self, round: R) {
     id = @trunk.ids[place]
     parent = @branches[id]
     prove parent == @row()[place]
-    prove @are_visits(@visits, round, place, 0)
     var ending = masks.bitmask_x64(k => parent.first_rounds[k] == round)
     spec var done = 0
     while ending != 0 {
@@ -524,7 +516,6 @@ inline fn ReadyQueue.recount(edit self, before: ProofOnly<View<R>>) {
     }
 
     parent = @branches[@trunk.ids[place]]
-    prove parent == (old self).row()[place]
     @trunk.set(place, parent.size(), parent.first_round())
   }
 
@@ -559,11 +550,7 @@ pub simd fn ReadyQueue.take_endings(edit self, edit endings: List<Ending>) -> In
   spec before = @view()
   @trunk.find_endings(round, edit @ending_places)
   if @ending_places.is_empty() {
-    proof {
-      tree_view.none_end_sooner(before, entries, @round + 1)
-      entry.endings_between(entries, @round, 0, entries.size)
-      unfold staying(entries, @round)
-    }
+    proof tree_view.none_end_sooner(before, entries, @round + 1)
 
     return 0
   }
@@ -573,25 +560,16 @@ pub simd fn ReadyQueue.take_endings(edit self, edit endings: List<Ending>) -> In
   count = @take_from_leaves(edit endings)
   spec (taken, taker) = (endings, self)
   @recount(proof_only(before))
-  spec counted = @view()
   @trunk.summarize()
-  prove @view() == counted
   var group = Cursor {}
   for at in 0..count {
-    invariant endings.size == taken.size
-      and every later in at..count { endings[later] == taken[later] }
     invariant @trunk.has_group(group) and (at == count or group.index * capacity <= taken[at].place)
-    invariant every index in 0..at {
-      is_ending(entries, @round, index, endings[index].passed + index, endings[index].burst)
-    }
 
-    prove taker.was_taken(taken[at], at, before)
     edit ending = endings[at]
     ending.passed += @trunk.start_of(edit group, ending.place)
     ending.burst = @leaves[ending.leaf].burst(ending.slot)
   }
 
-  proof entry.staying_size(entries, @round, entries.size)
   @size -= count
   count
 }
@@ -627,7 +605,6 @@ inline fn ReadyQueue.find_branches(edit self, first: Int) {
   claim @has_additions_of(old self) and @trunk.first_rounds == old @trunk.first_rounds
 
   @trunk.summarize()
-  prove @view() == (old self).view()
   proof positions_rise(old self, first)
   var group = Cursor {}, last_place = -1, in_branch = 0
   for at in first..@additions.size {
@@ -647,7 +624,6 @@ inline fn ReadyQueue.find_branches(edit self, first: Int) {
     edit added = @additions[at]
     position = added.position - (at - first)
     found = @trunk.branch_for(edit group, position)
-    prove found.index >= last_place
     in_branch = if found.index == last_place { in_branch + 1 } else { 0 }
     last_place = found.index
     added.place = u32(found.index)
@@ -756,9 +732,6 @@ simd fn ReadyQueue.finish_additions(edit self) {
   var done = 0
   loop {
     invariant @is_tree() and @has_children() and @trunk.is_clear_before(@round + 1)
-    invariant @has_additions_of(old self)
-      and @are_pending(done)
-      and @are_placed(done, @additions.size)
 
     done = @add_until_full(done)
     if done == @additions.size { break }
@@ -767,8 +740,6 @@ simd fn ReadyQueue.finish_additions(edit self) {
     if @trunk.ids.size > branches { @find_branches(done) }
   }
 
-  prove @stored == (old self).entries()
-  proof sizes_rise(old self, 0)
   @additions.clear()
 }
 
@@ -804,7 +775,6 @@ pub simd fn ReadyQueue.take_next_ending(edit self) -> (Int, Int)? {
   child = masks.first_set_bit(masks.bitmask_x64(k => parent.first_rounds[k] == round))
   edit visited = @leaves[parent.leaves[child]]
   proof {
-    tree_view.look_at(before, @stored, place, child)
     tree_view.none_end_before(before, @stored, @round, place, child)
     tree_view.none_end_sooner(before, @stored, @round)
   }
@@ -820,7 +790,6 @@ pub simd fn ReadyQueue.take_next_ending(edit self) -> (Int, Int)? {
   parent.set_first_round(child, first_round)
   @size -= 1
   proof tree_view.removes(before, @view(), @stored, place, child, rank)
-  prove every at in 0..position { @stored[at].last_round > @round }
   prove position >= @inserted.start and place >= @inserted.index
   @stored = proof_only(@stored.without(position))
   (position, burst)
@@ -842,9 +811,6 @@ pub simd fn ReadyQueue.insert(edit self, position: Int, burst: Int, quanta: Int)
     invariant @is_tree()
       and @has_children()
       and (@is_clear_for(1) or not (old self).is_clear_for(1))
-    invariant @trunk.has_branch(@inserted)
-      and @inserted.start <= position
-      and @stored == old @stored
 
     @trunk.seek(edit @inserted, position)
     (place, offset) = (@inserted.index, position - @inserted.start)

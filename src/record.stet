@@ -69,7 +69,6 @@ pub inline fn push_bursts(edit words: List<u32>, bursts: [Time], longest: Int) {
       }
 
       push_burst(edit words, burst, at == bursts.size - 1)
-      proof offsets_rise(values)
     }
 
     return
@@ -83,7 +82,6 @@ pub inline fn push_bursts(edit words: List<u32>, bursts: [Time], longest: Int) {
   }
 
   words[words.size - 1] |= last_mark
-  prove every count in 0..values.size + 1 { offset(values, count) == count }
 }
 
 pub inline fn push_slot(edit words: List<u32>, time: Time) {
@@ -146,13 +144,8 @@ pub inline fn next_record(words: [u32], burst: Int) -> Int {
 
   var at = burst
   while at <= words.size - 16 {
-    invariant at >= burst
-      and every skipped in burst..at { 0 <= skipped < words.size and words[skipped] < last_mark }
-
     row = words[at..at + 16]
     marks = masks.bitmask_x16(k => row[k] >= last_mark)
-    prove every k in 0..marks.trailing_zeros() { k < 16 and not has_bit(u64(marks), k) }
-    prove every skipped in at..at + marks.trailing_zeros() { row[skipped - at] < last_mark }
     at += marks.trailing_zeros()
     if marks != 0 { break }
   }
@@ -164,6 +157,5 @@ pub inline fn next_record(words: [u32], burst: Int) -> Int {
     at += 1
   }
 
-  proof is_first_mark(words, burst, at)
   burst_at(words, at).end + slot_words
 }

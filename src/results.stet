@@ -70,16 +70,12 @@ inline fn take_lone_turns(lone_turns: [LoneTurns], edit next: Int, start: Int, e
 
   var turns = 0
   while next < lone_turns.size and lone_turns[next].burst < end {
-    invariant old next <= next <= lone_turns.size
-      and every at in 0..next { lone_turns[at].burst < end }
     invariant turns == lone_between(lone_turns[..next], start, end)
 
     turns += lone_turns[next].turns
     next += 1
   }
 
-  prove lone_turns == lone_turns[..next] + lone_turns[next..]
-    and lone_between(lone_turns[next..], start, end) == 0
   turns
 }
 
@@ -113,7 +109,6 @@ pub fn Results.outcomes(self, block: Int) -> List<Outcome> {
       and at == layout.starts[first + outcomes.size]
       and at <= end
     invariant outcomes.size == 0 or arrival == layout.arrival_before(first + outcomes.size)
-    invariant divides_at(@findings.lone_turns, lone, at)
 
     spec index = first + outcomes.size
     proof finds_job(layout, index, at)
@@ -126,7 +121,6 @@ pub fn Results.outcomes(self, block: Int) -> List<Outcome> {
     (at, arrival) = (next, job.arrival)
   }
 
-  proof finds_job(layout, first + outcomes.size, at)
   outcomes
 }
 
@@ -134,8 +128,6 @@ proof fn sums_lone_turns(layout: Layout, findings: Findings, jobs: [Progress]) {
   require layout.is_valid(), findings.has_lone_turns(layout, jobs.map(job => job.lone_turns))
   claim findings.lone_turns.sum(lone => lone.turns) == jobs.sum(job => job.lone_turns)
 
-  counts = lone_turns_of(layout, findings.lone_turns)
-  prove jobs.size == layout.count() and every at, job in jobs { counts[at] == job.lone_turns }
   prove every count in 0..jobs.size + 1 {
     lone_between(findings.lone_turns, 0, layout.starts[count])
       == jobs[..count].sum(job => job.lone_turns)
@@ -149,8 +141,6 @@ proof fn sums_lone_turns(layout: Layout, findings: Findings, jobs: [Progress]) {
       )
     }
   }
-
-  prove jobs[..jobs.size] == jobs
 }
 
 proof fn starts_at_earliest(jobs: Packed) {
@@ -162,9 +152,6 @@ proof fn starts_at_earliest(jobs: Packed) {
   } else {
     start.now == jobs.totals.earliest_arrival
   }
-
-  unfold start.end(jobs.plan())
-  if jobs.totals.jobs > 0 { prove start.jobs[0].place is :away }
 }
 
 // The running time comes from the simulation's clock, so it shows if a quantum was lost or
@@ -175,7 +162,6 @@ pub fn Results.processor(self) -> Processor {
 
   proof {
     rules.time_adds_up(@jobs.plan())
-    rules.has_an_end(@jobs.plan())
     sums_lone_turns(@jobs.layout, @findings, @jobs.plan().end().jobs)
     starts_at_earliest(@jobs)
   }
@@ -200,7 +186,6 @@ pub fn Results.schedule(self) -> Schedule {
     and follow_rules(result.outcomes, @jobs.plan(), 0)
   claim result.processor.matches(@jobs.plan().end())
 
-  proof finds_job(@jobs.layout, 0, 0)
   var outcomes = List<Outcome>()
   for block in 0..@jobs.block_count() {
     invariant follow_rules(outcomes, @jobs.plan(), 0) and outcomes.size == @jobs.jobs_before(block)

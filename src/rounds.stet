@@ -56,10 +56,7 @@ inline fn batch<A: Arc>(settings: Settings, edit arc: A, edit timeline: Timeline
   claim is_batch(before, timeline.course(now + result, arc.tasks()), layout)
 
   full_rounds = arc.full_rounds()
-  if full_rounds == 0 {
-    proof batches_nothing(before, layout)
-    return 0
-  }
+  if full_rounds == 0 { return 0 }
 
   size = arc.size()
   first_length = size * (settings.switch_cost + settings.quantum)
@@ -67,9 +64,6 @@ inline fn batch<A: Arc>(settings: Settings, edit arc: A, edit timeline: Timeline
   rounds = batch_size(full_rounds, timeline.next_time, now + first_length, length)
   if size == 1 and rounds > 0 { timeline.add_lone_turns(arc.only_burst(), rounds) }
   arc.skip(rounds)
-  proof batches(before, timeline.course(now + rounds * length, arc.tasks()), layout, Rounds {
-    count: rounds,
-  })
 
   rounds * length
 }
@@ -94,7 +88,6 @@ simd fn play_whole<A: Arc>(
 
   var now = start
   while arc.size() < sharing.least_jobs or sharing.arcs == 1 {
-    invariant rests(arc, layout) and keeps(timeline, old timeline, words)
     invariant timeline.course(now, arc.tasks()).is_on(layout)
 
     spec before = timeline.course(now, arc.tasks())
@@ -295,10 +288,10 @@ inline fn Part.plan(
   end = start + @preview.length
   timeline.hand_over(words, end, edit @timeline)
   for at, due in @preview.late_returns {
+    // The whole timeline ends up as if the part's turns had been played on it.
     invariant timeline.has_log_of(old timeline)
       and has_returns(timeline.away, round.away, @preview.late_returns[..at], end)
 
-    prove @preview.late_returns[..at + 1] == @preview.late_returns[..at] + [due]
     timeline.add_return(Due { ..due, time: end + due.time })
   }
 
@@ -564,12 +557,13 @@ pub simd fn simulate<A: Arc>(
       and parts.size == 1
       and all_rest(parts, layout)
       and parts[0].timeline.finished().size == 0
+
+    // Stepping through the rules gets to this same point.
     invariant timeline.course(now, parts[0].arc.tasks()).is_on(layout)
 
     now = play_whole(settings, edit parts[0].arc, edit words, edit timeline, sharing, now)
     if parts[0].arc.size() == 0 { break }
 
-    proof is_whole(parts, timeline, now)
     loop {
       invariant keeps(timeline, first, words)
         and parts.size > 0

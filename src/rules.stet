@@ -257,9 +257,7 @@ pub proof fn never_idles_while_ready(plan: Plan, state: State) {
       + (next.switching - state.switching)
       + (next.running - state.running)
 
-  start_is_sound(plan)
   stays_sound(plan, plan.start(), state)
-  unfold state.step(plan)
 }
 
 // No job has its turn ahead of one that became ready before it did.
@@ -271,7 +269,6 @@ pub proof fn nobody_is_overtaken(plan: Plan, state: State) {
     }
   }
 
-  start_is_sound(plan)
   stays_sound(plan, plan.start(), state)
 }
 
@@ -287,7 +284,6 @@ pub proof fn every_job_is_served(plan: Plan, state: State) {
       and progress.preemptions == job.full_quanta(plan.quantum, 0) - progress.lone_turns
   }
 
-  start_is_sound(plan)
   stays_sound(plan, plan.start(), state)
 }
 
@@ -320,7 +316,6 @@ pub proof fn stays_within(plan: Plan, limit: Int, state: State) {
   }
 
   start_is_sound(plan)
-  stays_sound(plan, plan.start(), state)
   time_is_left(plan, state)
 }
 
@@ -366,8 +361,6 @@ pub proof fn has_one_end(plan: Plan, one: State, other: State) {
   require plan.ends_in(one), plan.ends_in(other)
   claim one == other
 
-  unfold plan.start().leads_to(plan, one)
-  unfold plan.start().leads_to(plan, other)
   prove every steps: Steps {
     if plan.start().after(plan, steps.count).is_over() {
       every later: Steps {

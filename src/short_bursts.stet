@@ -63,14 +63,13 @@ inline fn admit_due(
   claim timeline.round(now, ready_of(queue)).play(layout, tasks) == before.play(layout, tasks)
 
   while timeline.next_time <= end {
-    invariant timeline.has_log_of(old timeline) and are_in(ready_of(queue), layout)
+    // Queueing a job that's due doesn't change what the round comes to.
     invariant timeline.round(now, ready_of(queue)).play(layout, tasks) == before.play(layout, tasks)
 
     spec round = timeline.round(now, ready_of(queue))
     burst = timeline.take_next(words)
     proof reads(layout, words, burst)
     queue.push(Task { burst, left: record.burst_at(words, burst).value })
-    proof { unfold round.play(layout, tasks) }
     prove timeline.round(now, ready_of(queue)) == round.admit(layout)
   }
 }
@@ -207,8 +206,6 @@ fn ListArc.preview(edit self, words: [u32], edit found: Preview) {
     if task.left <= @settings.quantum {
       burst = record.burst_at(words, task.burst)
       found.add_ending(words, burst, time_after, @layout, proof_only(ready), at)
-    } else {
-      proof are_back(found.late_returns, @layout, ready, at, at + 1)
     }
 
     time_after += @settings.switch_cost + min(task.left, @settings.quantum)
@@ -244,8 +241,6 @@ fn ListArc.play(
   var now = start, played = 0
   spec var round = first
   while @tasks.size - played > least_sorted_turns {
-    invariant timeline.follows(old timeline)
-      and timeline.lone_turns() == (old timeline).lone_turns()
     invariant @sorter.is_at(round, timeline, @spare) and round.now == now
     invariant if played == 0 {
       @sorter.is_empty() and timeline.away == round.away

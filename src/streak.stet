@@ -86,28 +86,8 @@ proof fn keeps_entries(streak: Streak, layout: Layout, count: Int, round: Int) {
   claim ahead.round.now == streak.start + count * period_of(layout)
 
   passing = streak.tasks[streak.passed..count]
-  prove turns.outlast(passing, layout, 1) by {
-    prove every task in passing { full_quanta(task.left, layout.plan.quantum) > 0 } by {
-      quanta_fit(task.left, layout.plan.quantum)
-    }
-  }
 
   turns.skips_tasks(passing, layout, 1)
-  prove entries_of(skipped(passing, layout, 1), layout, round + 1)
-    == entries_of(passing, layout, round)
-  prove streak.tasks[streak.passed..] == passing + streak.tasks[count..]
-}
-
-proof fn counts_turns(streak: Streak, layout: Layout) {
-  require streak.is_in(layout), streak.round.away.size > 0
-
-  spec time = streak.round.away[0].time
-  spec count = streak.turns_before(layout, time)
-  claim streak.passed <= count <= streak.tasks.size
-  claim count == 0 or time > streak.start + count * period_of(layout)
-  claim count == streak.tasks.size or time <= streak.start + (count + 1) * period_of(layout)
-
-  quanta_fit(max(time - streak.start, 0), period_of(layout))
 }
 
 // A job goes behind the tasks whose turns end before it's due.
@@ -127,9 +107,7 @@ pub proof fn admits(streak: Streak, layout: Layout, round: Int) {
       burst: due.burst,
     })
 
-  counts_turns(streak, layout)
   keeps_entries(streak, layout, streak.turns_before(layout, due.time), round)
-  unfold streak.played(layout)
 }
 
 // Once no job is due, the rest of its turns change no entry.
@@ -141,7 +119,6 @@ pub proof fn ends(streak: Streak, layout: Layout, round: Int) {
     and played.away == streak.round.away
 
   keeps_entries(streak, layout, streak.tasks.size, round)
-  unfold streak.played(layout)
 }
 
 // It comes to the same as its turns do one by one, if `rest` have theirs next.
@@ -159,7 +136,6 @@ pub proof fn is_played(streak: Streak, layout: Layout, rest: [Ready]) {
   claim played.play(layout, rest) == streak.round.play(layout, streak.tasks[streak.passed..] + rest)
 
   is_over = are_after(streak.round.away, streak.end)
-  if not is_over { counts_turns(streak, layout) }
   count = if is_over {
     streak.tasks.size
   } else {
@@ -169,14 +145,8 @@ pub proof fn is_played(streak: Streak, layout: Layout, rest: [Ready]) {
   (all, ahead) = (streak.tasks[streak.passed..] + rest, streak.pass_to(layout, count))
   keeps_entries(streak, layout, count, 0)
   passes(streak.round, layout, all, count - streak.passed)
-  prove all[..count - streak.passed] == streak.tasks[streak.passed..count]
-    and all[count - streak.passed..] == streak.tasks[count..] + rest
-  if is_over {
-    prove streak.tasks[count..] + rest == rest
-    unfold streak.played(layout)
-  } else {
+  if not is_over {
     admits(streak, layout, 0)
     is_played(streak.admit(layout), layout, rest)
-    unfold ahead.round.play(layout, streak.tasks[count..] + rest)
   }
 }

@@ -42,9 +42,7 @@ pub fn Findings.append(edit self, later: Findings, start: Int) {
   @idle += later.start - @end + later.idle
   @end = later.end
   @longest_wait = max(@longest_wait, later.longest_wait)
-  for at, lone in later.lone_turns {
-    invariant @lone_turns == old @lone_turns + moved_by(later.lone_turns[..at], start)
-
+  for lone in later.lone_turns {
     @lone_turns.push(LoneTurns { ..lone, burst: start + lone.burst })
   }
 }
@@ -258,14 +256,11 @@ pub inline fn Timeline.take_next(edit self, words: [u32]) -> Int {
     @next_arrival += 1
     if @next_arrival == @arrivals.size { @read_arrivals(words, arrivals_at_once) }
     prove @coming() == (old self).coming()[1..]
-    proof drops_first((old self).coming())
   } else {
     due = @returns.first()
     @returns.drop_first()
-    prove due != not_due
   }
 
-  proof drops_first(@away)
   @away = proof_only(@away[1..])
   @find_next_time()
   due.burst
@@ -340,7 +335,6 @@ fn write_waits(
     longest = max(longest, waiting)
     spec done = Done { slot: finish.slot, time: finish.time }
     proof shows_finish(layout, before, words, recorded + dones_of(finishes[..at]), done)
-    prove recorded + dones_of(finishes[..at + 1]) == recorded + dones_of(finishes[..at]) + [done]
   }
 
   longest
@@ -376,13 +370,6 @@ pub fn Timeline.add_lone_turns(edit self, burst: Int, turns: Int) {
     last.turns += turns
   } else {
     @findings.lone_turns.push(LoneTurns { burst, turns })
-  }
-
-  prove every job in 0..@layout.count() {
-    (from, to) = (@layout.starts[job], @layout.starts[job + 1])
-    lone_between(@findings.lone_turns, from, to)
-      == lone_between(old @findings.lone_turns, from, to)
-        + if from <= burst < to { turns } else { 0 }
   }
 }
 
@@ -471,7 +458,6 @@ inline fn Timeline.hand_over_returns(edit self, end: Int, edit part: Timeline) {
     @returns.drop_first()
   }
 
-  proof due_queue.has_least_first(@returns)
   part.returns.clear()
   for at, latest in reverse @passing {
     invariant every event: Event { part.returns.count(event) == count_in(@passing[at..], event) }
@@ -489,7 +475,6 @@ simd fn Timeline.skip_arrivals(edit self, words: [u32], end: Int) {
 
   while @block_starts.last() is some(start) {
     invariant @can_read() and @layout.job_at(@unread) >= first
-    invariant every skipped in first..@layout.job_at(@unread) { all[skipped].time <= end }
 
     proof reads_record(@layout, words, @layout.job_at(start))
     if record.arrival_at(words, start, 0).value > end { break }
@@ -507,7 +492,6 @@ simd fn Timeline.skip_arrivals(edit self, words: [u32], end: Int) {
     invariant 0 <= first <= job <= @layout.count()
       and at == @layout.starts[job]
       and resumes(@layout, job, time)
-    invariant every skipped in first..job { all[skipped].time <= end }
 
     proof reads_record(@layout, words, job)
     arrival = record.arrival_at(words, at, time)
@@ -517,10 +501,7 @@ simd fn Timeline.skip_arrivals(edit self, words: [u32], end: Int) {
     spec job = job + 1
   }
 
-  proof {
-    finds_job(@layout, job, at)
-    splits_at(all[first..], job - first, end)
-  }
+  proof splits_at(all[first..], job - first, end)
 
   (@unread, @last_read_arrival) = (at, time)
   @read_arrivals(words, arrivals_at_once)

@@ -156,7 +156,6 @@ inline fn Trunk.first_round_of(self, group: Int) -> R {
   row = @first_rounds[group * capacity..(group + 1) * capacity]
   var found = R.largest()
   for k in 0..capacity {
-    invariant every at in 0..k { found <= row[at] }
     invariant if k == 0 {
       found == R.largest()
     } else {
@@ -201,7 +200,6 @@ pub inline fn Trunk.first_in_use(self) -> Int? {
   }
 
   found = @sizes.find_where(size => size > 0)
-  prove every place in 0..(found else 0) + 1 { @starts()[place] == 0 }
   found
 }
 
@@ -212,8 +210,6 @@ pub inline fn Trunk.first_ending(self, round: R) -> Cursor? {
 
   var start = 0
   for place, size in @sizes {
-    invariant start == @starts()[place] and every at in 0..place { @first_rounds[at] != round }
-
     if @first_rounds[place] == round { return Cursor { index: place, start } }
     start += size
   }
@@ -227,8 +223,6 @@ pub inline fn Trunk.seek(self, edit branch: Cursor, position: Int) {
   claim @has_branch(branch) and branch.start <= position <= @starts()[branch.index + 1]
 
   while position - branch.start > @sizes[branch.index] {
-    invariant @has_branch(branch) and branch.start <= position
-
     branch.start += @sizes[branch.index]
     branch.index += 1
   }
@@ -254,8 +248,6 @@ pub inline fn Trunk.find_endings(self, round: R, edit places: List<Int>) {
 
   places.clear()
   for index, group in @groups {
-    invariant @are_endings(places, round, index * capacity)
-
     if not group.is_stale and group.first_round != round { continue }
     first = index * capacity
     row = @first_rounds[first..first + capacity]
@@ -268,13 +260,10 @@ pub inline fn Trunk.find_endings(self, round: R, edit places: List<Int>) {
       }
 
       next = masks.first_set_bit(ending)
-      prove every place in first + done..first + next { not has_bit(ending, place - first) }
       places.push(first + next)
       ending = masks.clear_first_set_bit(ending)
       spec done = next + 1
     }
-
-    prove every place in first + done..first + capacity { not has_bit(ending, place - first) }
   }
 }
 
@@ -333,8 +322,6 @@ pub inline fn Trunk.branch_for(self, edit group: Cursor, position: Int) -> Curso
     and position <= @starts()[result.index + 1]
 
   while position - group.start > @groups[group.index].size {
-    invariant @has_group(group) and group.is_before(position)
-
     group.start += @groups[group.index].size
     group.index += 1
   }
@@ -351,12 +338,7 @@ pub inline fn Trunk.branch_for(self, edit group: Cursor, position: Int) -> Curso
     invariant every k in 0..16 * part { (starts[k] < offset) == (k < before) }
 
     earlier = u64(masks.bitmask_x16(k => starts[16 * part + k] < offset))
-    proof bits.counts_run(earlier)
-    prove every k in 16 * part..16 * part + 16 {
-      has_bit(earlier, k - 16 * part) == (starts[k] < offset)
-    }
 
-    prove not has_bit(earlier, 16)
     before += earlier.count_ones()
   }
 

@@ -96,15 +96,6 @@ inline fn take_turns(
   var now = start, preempted = 0
   for turn, task in tasks {
     invariant now == start + elapsed(layout, ready, turn)
-    invariant 0 <= preempted <= min(turn, joining.size) and turn - preempted <= last_turns.size
-    invariant are_turns(
-      joining[..preempted],
-      last_turns[..turn - preempted],
-      layout,
-      ready,
-      start,
-      turn,
-    )
 
     spec (stayed, ended) = (joining[..preempted], last_turns[..turn - preempted])
     record.prefetch(words, task.burst)
@@ -128,9 +119,6 @@ inline fn take_turns(
       turn,
     )
     preempted += Int(left > 0)
-    prove joining[..preempted] == if left > 0 { stayed + [joining[preempted - 1]] } else { stayed }
-    prove last_turns[..turn + 1 - preempted]
-      == if left > 0 { ended } else { ended + [last_turns[turn - preempted]] }
   }
 
   Turns { end: now, preempted, ended: tasks.size - preempted }
@@ -161,17 +149,12 @@ inline fn split_finishes(
 
   var finished = 0
   for at in 0..last_turns.size {
-    invariant 0 <= finished <= min(at, finishes.size)
-      and every later in at..all.size { last_turns[later] == all[later] }
     invariant dones_of(finishes[..finished]) == finishes_of(all[..at], layout, tasks)
-    invariant every k in 0..finished { layout.has_slot(finishes[k].slot) }
-    invariant every k in 0..at - finished { last_turns[k].blocks(layout, tasks, start) }
     invariant every join: Join {
       leading_to(last_turns[..at - finished], layout, tasks, join)
         == leading_to(all[..at], layout, tasks, join)
     }
 
-    spec (done, kept) = (finishes[..finished], last_turns[..at - finished])
     last = copy last_turns[at]
     proof reads(layout, words, last.next)
     burst = record.burst_at(words, last.next)
@@ -179,9 +162,6 @@ inline fn split_finishes(
     last_turns[at - finished] = LastTurn { ..last, next: burst.end }
     finished += Int(burst.is_last)
     prove all[..at + 1] == all[..at] + [last]
-    prove finishes[..finished] == if burst.is_last { done + [finishes[finished - 1]] } else { done }
-    prove last_turns[..at + 1 - finished]
-      == if burst.is_last { kept } else { kept + [last_turns[at - finished]] }
   }
 
   last_turns.size - finished
@@ -201,9 +181,6 @@ inline fn find_returns(
     and every at, last in blocked { comebacks[at].follows(last, layout, tasks, start) }
 
   for at, last in blocked {
-    invariant at <= comebacks.size
-      and every k in 0..at { comebacks[k].follows(blocked[k], layout, tasks, start) }
-
     proof {
       reads(layout, words, tasks[last.turn].burst)
       reads(layout, words, layout.burst(tasks[last.turn].burst).next)
@@ -230,14 +207,15 @@ inline fn split_returned(edit away: [Joining], end: Int, edit returned: [Joining
   for at in 0..away.size {
     invariant 0 <= count <= min(at, returned.size)
       and every later in at..all.size { away[later] == all[later] }
+
+    // Each job is written to both lists, and only counted in one.
     invariant returned[..count] == all[..at].filter(job => job.time <= end)
-    invariant away[..at - count] == all[..at].filter(job => job.time > end)
+      and away[..at - count] == all[..at].filter(job => job.time > end)
 
     job = copy away[at]
     returned[count] = job
     away[at - count] = job
     count += Int(job.time <= end)
-    prove all[..at + 1] == all[..at] + [job]
   }
 
   count
@@ -400,7 +378,6 @@ inline fn TurnSorter.run_turns(
   @away_count += blocked - returned
   prove @joining[..turns.preempted + returned]
     == stayed + all_away.filter(job => job.time <= turns.end)
-  prove @away[..@away_count] == all_away.filter(job => job.time > turns.end)
   proof splits_by_time(all_away, turns.end)
   (turns.end, turns.preempted + returned)
 }
@@ -429,23 +406,14 @@ inline fn TurnSorter.take_due(
 
   var count = first
   while timeline.next_time <= end {
-    invariant timeline.has_log_of(old timeline) and 0 <= count <= @joining.size
     invariant every event: Event {
       event.time <= end or timeline.away.count_of(event) == (old timeline.away).count_of(event)
-    }
-
-    invariant every join: Join {
-      times_in(@joining[..count], join) - times_in((old @joining)[..first], join)
-        == taken_from(old timeline.away, timeline.away, layout, join)
     }
 
     spec (away, joined) = (timeline.away, @joining[..count])
     time = timeline.next_time
     burst = timeline.take_next(words)
-    proof {
-      drops_first(away)
-      reads(layout, words, burst)
-    }
+    proof reads(layout, words, burst)
 
     if count == @joining.size { @joining.grow_by(count, Joining {}) }
     @joining[count] = Joining {
@@ -459,7 +427,6 @@ inline fn TurnSorter.take_due(
     count += 1
   }
 
-  prove every event in timeline.away { event.time > end }
   count
 }
 

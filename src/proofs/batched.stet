@@ -26,17 +26,6 @@ proof fn has_stretch(layout: Layout, words: [u32], from: Int, to: Int) {
   claim is_fresh(layout, words[from..to], from, to)
 
   has_part(layout, words, layout.job_at(from), layout.job_at(to))
-  unfold is_fresh(layout, words[from..to], from, to)
-}
-
-proof fn keeps_whole_record(layout: Layout, from: Int, to: Int, at: Int) {
-  require are_bounds(layout, from, to),
-    between(layout, from, to).is_valid(),
-    from <= at < to,
-    layout.has_whole_record(at)
-  claim between(layout, from, to).has_whole_record(at - from)
-
-  finds_job(between(layout, from, to), layout.job_at(at) - layout.job_at(from), at - from)
 }
 
 // The same, once they've been simulated by themselves.
@@ -105,13 +94,8 @@ proof fn is_in_place(layout: Layout, words: [u32], found: Findings, from: Int, t
   } by {
     unfold has_run(layout, words[from..to], found, from, to)
     is_in_whole(layout, words, layout.job_at(from), layout.job_at(to), layout.job_at(from) + at)
-    prove slot_value(words, layout.slot(layout.job_at(from) + at))
-      == slot_value(words[from..to], part.slot(at))
-    prove lone_turns_of(part, found.lone_turns)[at] == job.lone_turns
     moves_turns(found.lone_turns, from, to - from, part.starts[at], part.starts[at + 1])
   }
-
-  unfold has_run(layout, words[from..to], found, from, to)
 }
 
 proof fn moves_turns(lone_turns: [LoneTurns], start: Int, size: Int, from: Int, to: Int) {
@@ -120,10 +104,7 @@ proof fn moves_turns(lone_turns: [LoneTurns], start: Int, size: Int, from: Int, 
   claim lone_between(moved_by(lone_turns, start), start + from, start + to)
     == lone_between(lone_turns, from, to)
 
-  if lone_turns.size > 0 {
-    moves_turns(lone_turns[1..], start, size, from, to)
-    prove moved_by(lone_turns, start)[1..] == moved_by(lone_turns[1..], start)
-  }
+  if lone_turns.size > 0 { moves_turns(lone_turns[1..], start, size, from, to) }
 }
 
 proof fn starts_right(layout: Layout, words: [u32], found: Findings, to: Int) {
@@ -131,10 +112,6 @@ proof fn starts_right(layout: Layout, words: [u32], found: Findings, to: Int) {
   claim is_right_until(layout, words, found, to)
 
   is_in_place(layout, words, found, 0, to)
-  finds_job(layout, 0, 0)
-  prove between(layout, 0, to).plan == first_jobs(layout, layout.job_at(to))
-  prove moved_by(found.lone_turns, 0) == found.lone_turns
-  unfold is_right_until(layout, words, found, to)
 }
 
 proof fn stays_right(
@@ -161,22 +138,17 @@ proof fn stays_right(
   (first, whole) = (first_jobs(layout, count), first_jobs(layout, layout.job_at(to)))
   rules.ends_apart(first, part.plan)
   prove whole == Plan { ..first, jobs: first.jobs + part.plan.jobs }
-  prove timeline.are_in_order(found.lone_turns, to - from)
   prove every lone in moved { from <= lone.burst < to }
   prove timeline.are_in_order(after.lone_turns, to)
   prove every at, job in whole.end().jobs { is_right_for(layout, words, after, at, job) } by {
     (start, end) = (layout.starts[at], layout.starts[at + 1])
     prove lone_between(after.lone_turns, start, end)
       == lone_between(before.lone_turns, start, end) + lone_between(moved, start, end)
-    if at < count {
-      prove is_right_for(layout, words, before, at, job) and lone_between(moved, start, end) == 0
-    } else {
+    if at >= count {
       prove job == part.plan.end().jobs[at - count]
         and lone_between(before.lone_turns, start, end) == 0
     }
   }
-
-  unfold is_right_until(layout, words, after, to)
 }
 
 proof fn ends_right(layout: Layout, words: [u32], found: Findings) {
@@ -185,10 +157,4 @@ proof fn ends_right(layout: Layout, words: [u32], found: Findings) {
   claim found.has_lone_turns(layout, layout.plan.end().jobs.map(job => job.lone_turns))
 
   unfold is_right_until(layout, words, found, words.size)
-  prove first_jobs(layout, layout.count()) == layout.plan
-  prove every at in 0..layout.count() {
-    is_right_for(layout, words, found, at, layout.plan.end().jobs[at])
-  }
-
-  unfold layout.fits(words)
 }

@@ -4,34 +4,13 @@ pub spec fn set_bits(mask: u64, count: Int) -> Int {
   range_list(0, count).count(k => has_bit(mask, k))
 }
 
-spec fn low_bits(mask: u64, count: Int) -> u64 {
-  require 0 <= count <= 64
-
-  if count == 64 { mask } else { mask & ((u64(1) <<% count) -% 1) }
-}
-
-proof fn one_more_bit(mask: u64, count: Int) {
-  require 0 <= count < 64
-  claim low_bits(mask, count + 1).count_ones()
-      == low_bits(mask, count).count_ones() + Int(has_bit(mask, count)) by {
-    cases count
-  }
-}
-
-pub proof fn counts_set_bits(mask: u64) {
-  claim mask.count_ones() == set_bits(mask, 64)
-
-  prove every count in 0..65 { low_bits(mask, count).count_ones() == set_bits(mask, count) } by {
-    if count > 0 { one_more_bit(mask, count - 1) }
-  }
-}
+pub proof fn counts_set_bits(mask: u64) { claim mask.count_ones() == set_bits(mask, 64) }
 
 // If the set bits all come first, their count is where they end.
 pub proof fn counts_run(mask: u64) {
   require every k in 1..64 { not has_bit(mask, k) or has_bit(mask, k - 1) }
   claim every k in 0..64 { has_bit(mask, k) == (k < mask.count_ones()) }
 
-  counts_set_bits(mask)
   prove every count in 0..65 {
     set_bits(mask, count) <= count
       and every k in 0..count { has_bit(mask, k) == (k < set_bits(mask, count)) }

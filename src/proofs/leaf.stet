@@ -74,10 +74,7 @@ proof fn marks_endings(entries: [Entry], slots: [Int], round: Int, mask: u64, co
   decreases count
   claim marked(slots, mask, count) == endings_in(entries, round, count)
 
-  if count > 0 {
-    marks_endings(entries, slots, round, mask, count - 1)
-    entry.endings_step(entries, round, count - 1)
-  }
+  if count > 0 { marks_endings(entries, slots, round, mask, count - 1) }
 }
 
 proof fn counts_endings<R: Width, P: Width>(leaf: Leaf<R, P>, round: R, mask: u64, count: Int) {

@@ -20,8 +20,4 @@ pub proof fn splits<T: Exact>(lists: [[T]], at: Int) {
   claim joined(lists[at..]) == lists[at] + joined(lists[at + 1..])
   claim joined(lists[..at + 1]) == joined(lists[..at]) + lists[at]
   claim joined(lists) == joined(lists[..at]) + lists[at] + joined(lists[at + 1..])
-
-  prove lists[at..] == [lists[at]] + lists[at + 1..]
-    and lists[..at + 1] == lists[..at] + [lists[at]]
-  prove lists == lists[..at] + lists[at..]
 }

@@ -108,12 +108,7 @@ proof fn plays_streak(round: Round, layout: Layout, tasks: [Ready], from: Int, t
   }
 
   is_played(streak, layout, tasks[to..])
-  prove streak.tasks[0..] + tasks[to..] == tasks[from..]
-  unfold played.play(layout, tasks[to..])
-  if to < tasks.size {
-    turns.turn_is_in(played, layout, tasks[to])
-    prove tasks[to..][1..] == tasks[to + 1..]
-  }
+  if to < tasks.size { turns.turn_is_in(played, layout, tasks[to]) }
 }
 
 // A task's entry is for this round just if its burst ends in it.
@@ -121,16 +116,12 @@ proof fn marks_endings(tasks: [Ready], layout: Layout, round: Int) {
   require are_in(tasks, layout)
   claim every at, each in entries_of(tasks, layout, round) {
     each.last_round >= round and (each.last_round > round) == tasks[at].stays(layout)
-  } by {
-    turns.quanta_fit(tasks[at].left, layout.plan.quantum)
   }
 }
 
 proof fn outlasts_round(streak: Streak, layout: Layout, round: Int) {
   require streak.is_in(layout)
   claim every each in streak.entries(layout, round) { each.last_round > round }
-
-  marks_endings(streak.tasks[streak.passed..], layout, round)
 }
 
 proof fn counts_staying(tasks: [Ready], layout: Layout, round: Int) {
@@ -144,13 +135,6 @@ proof fn counts_staying(tasks: [Ready], layout: Layout, round: Int) {
 
   marks_endings(tasks, layout, round)
   entry.staying_size(entries, round, tasks.size)
-  prove entries[..tasks.size] == entries
-  prove every count in 0..tasks.size + 1 {
-    tasks[..count].count(task => task.stays(layout))
-      == entries[..count].count(each => each.last_round != round)
-  }
-
-  unfold entry.staying(entries, round)
 }
 
 proof fn finds_ending(tasks: [Ready], layout: Layout, round: Int, at: Int) {
@@ -160,9 +144,6 @@ proof fn finds_ending(tasks: [Ready], layout: Layout, round: Int, at: Int) {
 
   claim not tasks[at].stays(layout)
     and endings_in(entries, round, at + 1) == endings_in(entries, round, at) + 1
-
-  marks_endings(tasks, layout, round)
-  endings_step(entries, round, at)
 }
 
 proof fn takes_whole_turns(tasks: [Ready], layout: Layout, from: Int, to: Int) {
@@ -187,18 +168,10 @@ proof fn finds_streak(tasks: [Ready], layout: Layout, round: Int, from: Int, to:
     == entries_of(tasks[from..to], layout, round)
       + if to < tasks.size { entry.staying(entries[to + 1..], round) } else { [] }
 
-  marks_endings(tasks, layout, round)
   endings_between(entries, round, min(from, to), max(from, to))
   takes_whole_turns(tasks, layout, from, to)
-  unfold entry.staying(entries[from..], round)
   prove entries[from..to].filter(each => each.last_round != round)
     == entries_of(tasks[from..to], layout, round)
-  if to < tasks.size {
-    prove entries[from..] == entries[from..to] + [entries[to]] + entries[to + 1..]
-    unfold entry.staying(entries[to + 1..], round)
-  } else {
-    prove entries[from..] == entries[from..to]
-  }
 }
 
 // The first entry that ends is that of the first task that doesn't stay.
@@ -228,11 +201,6 @@ proof fn takes_ending(
           + entries_of(tasks[done..turn], layout, round)
           + entries_of(tasks[turn + 1..], layout, round)
   }
-
-  marks_endings(tasks, layout, round)
-  prove every at in done..tasks.size {
-    entries[at - done + next.size] == entries_of(tasks, layout, round)[at]
-  }
 }
 
 proof fn rebases(tasks: [Ready], layout: Layout, round: Int) {
@@ -252,8 +220,4 @@ proof fn advances(
   require before == entries_of(tasks, layout, was + rounds),
     rebased(after, round) == rebased(rebased(before, was), rounds)
   claim after == entries_of(tasks, layout, round)
-
-  prove every at, each in after { each == entries_of(tasks, layout, round)[at] } by {
-    prove rebased(after, round)[at] == rebased(rebased(before, was), rounds)[at]
-  }
 }

@@ -116,8 +116,6 @@ pub proof fn makes_record(
     words.size == body.size + slot_words
   require body[..head.size] == head, words[..body.size] == body
   claim has_record(words, start, head.size, words.size, job, previous)
-
-  unfold has_record(words, start, head.size, words.size, job, previous)
 }
 
 // A record can be copied `shift` words on. One that has its whole arrival time can follow any
@@ -139,18 +137,6 @@ pub proof fn moves_record(
   require every at in start..end - slot_words { moved[at + shift] == words[at] }
   require previous == now_previous or first == start + 3
   claim has_record(moved, start + shift, first + shift, end + shift, job, now_previous)
-
-  unfold has_record(words, start, first, end, job, previous)
-  offsets_rise(job.bursts)
-  prove every at, burst in job.bursts {
-    has_number(moved, first + shift + offset(job.bursts, at), burst, at == job.bursts.size - 1)
-  } by {
-    place = first + offset(job.bursts, at)
-    prove has_number(words, place, burst, at == job.bursts.size - 1)
-    prove place + size_of(burst) <= end - slot_words
-  }
-
-  unfold has_record(moved, start + shift, first + shift, end + shift, job, now_previous)
 }
 
 pub proof fn reads_burst(
@@ -168,10 +154,6 @@ pub proof fn reads_burst(
     is_last: at == job.bursts.size - 1,
     end: first + offset(job.bursts, at + 1),
   }
-
-  unfold has_record(words, start, first, end, job, previous)
-  prove has_number(words, first + offset(job.bursts, at), job.bursts[at], at == job.bursts.size - 1)
-  unfold number_at(words, first + offset(job.bursts, at))
 }
 
 pub proof fn reads_arrival(
@@ -187,9 +169,6 @@ pub proof fn reads_arrival(
   spec number = number_at(words, start)
   claim number.end == first and not number.is_last and (first == start + 1 or first == start + 3)
   claim job.arrival == number.value + if first == start + 1 { previous } else { 0 }
-
-  unfold has_record(words, start, first, end, job, previous)
-  unfold number_at(words, start)
 }
 
 // The first word from `at` on that has the last mark.
@@ -201,33 +180,14 @@ pub spec fn first_mark(words: [u32], at: Int) -> Int {
   if 0 <= at < words.size and words[at] < last_mark { first_mark(words, at + 1) } else { at }
 }
 
-proof fn is_first_mark(words: [u32], from: Int, at: Int) {
-  require 0 <= from <= at < words.size, words[at] >= last_mark
-  require every skipped in from..at { words[skipped] < last_mark }
-  decreases at - from
-  claim first_mark(words, from) == at
-
-  unfold first_mark(words, from)
-  if from < at { is_first_mark(words, from + 1, at) }
-}
-
 pub proof fn finds_end(words: [u32], start: Int, first: Int, end: Int, job: Job, previous: Int) {
   require has_record(words, start, first, end, job, previous), job.bursts.size > 0
   claim number_at(words, first_mark(words, first)).end + slot_words == end
 
   last = job.bursts.size - 1
-  unfold has_record(words, start, first, end, job, previous)
   prove every count in 0..last + 1 {
     every at in first..first + offset(job.bursts, count) {
       at < words.size and words[at] < last_mark
     }
-  } by {
-    if count > 0 {
-      prove has_number(words, first + offset(job.bursts, count - 1), job.bursts[count - 1], false)
-    }
   }
-
-  prove has_number(words, first + offset(job.bursts, last), job.bursts[last], true)
-  is_first_mark(words, first, first + offset(job.bursts, last))
-  reads_burst(words, start, first, end, job, previous, last)
 }

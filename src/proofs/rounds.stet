@@ -12,7 +12,6 @@ proof fn starts_first(timeline: Timeline, words: [u32]) {
   require timeline.is_new(words)
   claim every at, job in timeline.layout.plan.jobs { timeline.start() <= job.arrival } by {
     arrivals = course.arrivals_of(timeline.layout)
-    prove arrivals.count_of(arrivals[at]) > 0
     event.first_is_least(timeline.away, arrivals[at])
   }
 }
@@ -34,17 +33,9 @@ proof fn batches(before: Course, after: Course, layout: Layout, rounds: Rounds) 
   require before.is_quiet_for(layout, rounds.count),
     after == before.after_batch(layout, rounds.count)
   claim is_batch(before, after, layout)
-
-  unfold is_batch(before, after, layout)
 }
 
-proof fn batches_nothing(before: Course, layout: Layout) {
-  claim is_batch(before, before, layout)
-
-  prove before.after_batch(layout, 0) == before
-
-  batches(before, before, layout, Rounds { count: 0 })
-}
+proof fn batches_nothing(before: Course, layout: Layout) { claim is_batch(before, before, layout) }
 
 proof fn stays_on(before: Course, after: Course, layout: Layout) {
   require before.is_on(layout),
@@ -53,7 +44,6 @@ proof fn stays_on(before: Course, after: Course, layout: Layout) {
     is_batch(before, after, layout)
   claim after.is_on(layout)
 
-  unfold is_batch(before, after, layout)
   prove every rounds: Rounds {
     if before.is_quiet_for(layout, rounds.count) {
       before.after_batch(layout, rounds.count).is_on(layout)
@@ -76,10 +66,7 @@ proof fn skips_all(queues: [[Ready]], after: [[Ready]], layout: Layout, rounds: 
   claim outlast(joined(queues), layout, rounds)
     and joined(after) == skipped(joined(queues), layout, rounds)
 
-  if queues.size > 0 {
-    skips_all(queues[1..], after[1..], layout, rounds)
-    prove queues == [queues[0]] + queues[1..] and after == [after[0]] + after[1..]
-  }
+  if queues.size > 0 { skips_all(queues[1..], after[1..], layout, rounds) }
 }
 
 // A divided queue.
@@ -150,7 +137,6 @@ proof fn empties(logs: [[Done]], after: [[Done]], at: Int) {
 
   splits(logs, at)
   splits(after, at)
-  prove after[..at] == logs[..at] and after[at + 1..] == logs[at + 1..]
 }
 
 proof fn all_are_in(queues: [[Ready]], layout: Layout) {
@@ -158,20 +144,14 @@ proof fn all_are_in(queues: [[Ready]], layout: Layout) {
   decreases queues.size
   claim are_in(joined(queues), layout)
 
-  if queues.size > 0 {
-    all_are_in(queues[1..], layout)
-    prove queues == [queues[0]] + queues[1..]
-  }
+  if queues.size > 0 { all_are_in(queues[1..], layout) }
 }
 
 proof fn counts_tasks<A: Arc>(parts: [Part<A>]) {
   decreases parts.size
   claim tasks_of(parts).size == parts.sum(part => part.arc.tasks().size)
 
-  if parts.size > 0 {
-    counts_tasks(parts[1..])
-    prove queues_of(parts) == [parts[0].arc.tasks()] + queues_of(parts[1..])
-  }
+  if parts.size > 0 { counts_tasks(parts[1..]) }
 }
 
 proof fn counts_staying<A: Arc>(parts: [Part<A>], layout: Layout) {
@@ -190,9 +170,6 @@ proof fn is_whole<A: Arc>(parts: [Part<A>], timeline: Timeline, now: Int) {
   claim joined(logs_of(parts)) == parts[0].timeline.finished()
   claim parts[0].timeline.finished().size > 0
     or course_of(parts, timeline, now) == timeline.course(now, parts[0].arc.tasks())
-
-  prove queues_of(parts) == [parts[0].arc.tasks()]
-    and logs_of(parts) == [parts[0].timeline.finished()]
 }
 
 // Arcs that play side by side.
@@ -237,7 +214,6 @@ proof fn plays_apart(
     and played.away == away
     and adds_as(played, whole, own.play(layout, tasks), own.finishes)
 
-  prove tasks[0..] == tasks
   joining.ignores_later(own, whole, layout, tasks, 0, whole.now, whole.next)
   joining.sums_up(whole, layout, tasks, 0, whole.now, whole.finishes)
   joining.sums_up(own, layout, tasks, 0, whole.now, own.finishes)
@@ -257,8 +233,6 @@ proof fn rests_there(partway: Course, layout: Layout, held: [Done]) {
   require are_after(partway.away, partway.now)
   claim after_rest(partway, layout, held, [])
     == Course { ..partway, finishes: held + partway.finishes }
-
-  unfold partway.round().behind(partway.queue, held).play(layout, [])
 }
 
 // An arc can play as if it were the whole queue, so long as it knows whether it's the only one.
@@ -275,10 +249,5 @@ proof fn plays_part(before: Course, layout: Layout, held: [Done], ahead: [Ready]
   turns.plays_behind(before.round(), layout, before.queue, ahead, held)
   if rest.size > 0 {
     plays_in_two(before.round().behind(ahead, held), layout, before.queue, rest)
-    prove partway.round().behind(partway.queue, held)
-      == before.round().play(layout, before.queue).behind(ahead, held)
-  } else {
-    rests_there(partway, layout, held)
-    prove before.queue + rest == before.queue and rest == []
   }
 }

@@ -66,10 +66,6 @@ pub proof fn job_starts_whole(job: Job, quantum: Int) {
 pub proof fn start_is_sound(plan: Plan) {
   require plan.is_valid()
   claim plan.start().is_sound(plan)
-
-  prove every job in plan.jobs { job.start().adds_up(job, plan.quantum) } by {
-    job_starts_whole(job, plan.quantum)
-  }
 }
 
 pub proof fn one_quantum_less(burst: Int, quantum: Int) {
@@ -83,25 +79,7 @@ proof fn turn_adds_up(before: Progress, job: Job, quantum: Int, start: Int, is_a
   claim before.after_turn(job, start, start + min(before.left, quantum), is_alone)
     .adds_up(job, quantum)
 
-  if before.left > quantum {
-    one_quantum_less(before.left, quantum)
-  } else {
-    if before.burst < job.bursts.size - 2 {
-      prove job.bursts[before.burst + 1..].sum()
-        == job.bursts[before.burst + 1]
-          + job.bursts[before.burst + 2]
-          + job.bursts[before.burst + 3..].sum()
-    }
-  }
-}
-
-proof fn admitting_is_sound(plan: Plan, state: State, job: Int) {
-  require state.is_sound(plan), is_first_due(state.jobs, job)
-  require state.queue.size == 0 or state.jobs[job].since <= state.turn_end(plan)
-  claim state.admit(job).is_sound(plan)
-
-  prove state.admit(job).has_whole_queue()
-  prove state.admit(job).is_in_order(plan)
+  if before.left > quantum { one_quantum_less(before.left, quantum) }
 }
 
 proof fn turn_is_sound(plan: Plan, state: State) {
@@ -118,11 +96,7 @@ proof fn turn_is_sound(plan: Plan, state: State) {
     state.turn_start(plan),
     state.queue.size == 1,
   )
-  prove every at, each in next.jobs { each.adds_up(plan.jobs[at], plan.quantum) }
-  prove every at in 1..state.queue.size { next.queue[at - 1] == state.queue[at] }
   prove next.has_whole_queue()
-  prove next.turn_end(plan) >= next.now
-  prove next.is_in_order(plan)
 }
 
 pub proof fn step_is_sound(plan: Plan, state: State) {
@@ -132,9 +106,7 @@ pub proof fn step_is_sound(plan: Plan, state: State) {
 
   unfold state.step(plan)
   if first_due(state.jobs) is some(job)
-      and (state.queue.size == 0 or state.jobs[job].since <= state.turn_end(plan)) {
-    admitting_is_sound(plan, state, job)
-  } else {
+      and (state.queue.size == 0 or state.jobs[job].since <= state.turn_end(plan)) {} else {
     if state.queue.size > 0 { turn_is_sound(plan, state) }
   }
 }
@@ -154,7 +126,6 @@ pub proof fn stays_sound(plan: Plan, state: State, later: State) {
   require state.is_sound(plan), state.leads_to(plan, later)
   claim later.is_sound(plan)
 
-  unfold state.leads_to(plan, later)
   prove every steps: Steps { state.after(plan, steps.count).is_sound(plan) } by {
     steps_are_sound(plan, state, steps.count)
   }
@@ -162,8 +133,6 @@ pub proof fn stays_sound(plan: Plan, state: State, later: State) {
 
 pub proof fn leads_by(plan: Plan, state: State, steps: Steps) {
   claim state.leads_to(plan, state.after(plan, steps.count))
-
-  unfold state.leads_to(plan, state.after(plan, steps.count))
 }
 
 pub proof fn leads_on(plan: Plan, start: State, state: State) {
@@ -182,13 +151,5 @@ proof fn stays_over(plan: Plan, start: State, steps: Int) {
   require start.after(plan, steps).is_over()
   claim every later: Steps {
     later.count < steps or start.after(plan, later.count) == start.after(plan, steps)
-  } by {
-    prove start.after(plan, steps).step(plan) == start.after(plan, steps) by {
-      unfold start.after(plan, steps).step(plan)
-    }
-
-    prove every count in steps..later.count + 1 {
-      start.after(plan, count) == start.after(plan, steps)
-    }
   }
 }

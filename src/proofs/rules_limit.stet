@@ -65,17 +65,7 @@ proof fn turn_spends_time(plan: Plan, job: Job, before: Progress, start: Int, is
   claim after.since >= start + min(before.left, plan.quantum)
   claim 0 <= after.work_left(job) < before.work_left(job)
 
-  if before.left > plan.quantum {
-    one_quantum_less(before.left, plan.quantum)
-  } else {
-    if before.burst < job.bursts.size - 2 {
-      unfold job.serial_time(plan.quantum, plan.switch_cost, before.burst + 3) 2
-      prove job.bursts[before.burst + 1..].sum()
-        == job.bursts[before.burst + 1]
-          + job.bursts[before.burst + 2]
-          + job.bursts[before.burst + 3..].sum()
-    }
-  }
+  if before.left > plan.quantum { one_quantum_less(before.left, plan.quantum) }
 }
 
 // A step changes only one job.
@@ -98,7 +88,6 @@ pub proof fn step_makes_progress(plan: Plan, state: State) {
 
   prove every at, job in plan.jobs { state.jobs[at].work_left(job) >= 0 }
 
-  unfold state.step(plan)
   if first_due(state.jobs) is some(job)
       and (state.queue.size == 0 or state.jobs[job].since <= state.turn_end(plan)) {
     one_job_changes(plan, state, state.admit(job), job)
@@ -120,12 +109,8 @@ proof fn step_has_time(plan: Plan, limit: Int, state: State) {
   require state.is_sound(plan), state.has_time(plan, limit)
   claim state.step(plan).has_time(plan, limit)
 
-  unfold state.step(plan)
   if first_due(state.jobs) is some(job)
-      and (state.queue.size == 0 or state.jobs[job].since <= state.turn_end(plan)) {
-    one_job_changes(plan, state, state.admit(job), job)
-    prove state.admit(job).has_time(plan, limit)
-  } else {
+      and (state.queue.size == 0 or state.jobs[job].since <= state.turn_end(plan)) {} else {
     if state.front(plan) is some(job) {
       turn_spends_time(
         plan,
@@ -135,7 +120,6 @@ proof fn step_has_time(plan: Plan, limit: Int, state: State) {
         state.queue.size == 1,
       )
       one_job_changes(plan, state, state.turn(plan), job)
-      prove state.turn(plan).has_time(plan, limit)
     }
   }
 }
@@ -145,7 +129,6 @@ proof fn steps_have_time(plan: Plan, limit: Int, steps: Int) {
   decreases max(steps, 0)
   claim plan.start().after(plan, steps).has_time(plan, limit)
 
-  start_is_sound(plan)
   if steps > 0 {
     steps_have_time(plan, limit, steps - 1)
     steps_are_sound(plan, plan.start(), steps - 1)
@@ -155,8 +138,6 @@ proof fn steps_have_time(plan: Plan, limit: Int, steps: Int) {
       plan.start().jobs[at].time_left(job, plan)
         == job.serial_time(plan.quantum, plan.switch_cost, job.bursts.size)
     }
-
-    prove plan.start().time_left(plan) == plan.serial_time()
   }
 }
 
@@ -184,7 +165,6 @@ pub proof fn end_is_later(plan: Plan, state: State) {
   unfold state.end(plan)
   if not state.is_over() {
     step_is_sound(plan, state)
-    step_makes_progress(plan, state.step(plan))
     end_is_later(plan, state.step(plan))
     times_only_rise(plan, state)
   }
@@ -197,9 +177,6 @@ proof fn times_only_rise(plan: Plan, state: State) {
   claim next.jobs.size == state.jobs.size
     and every at, job in state.jobs { job.since <= next.jobs[at].since }
   claim state.turn_end(plan) <= next.turn_end(plan)
-
-  step_is_sound(plan, state)
-  unfold state.step(plan)
 }
 
 pub proof fn leads_to_end(plan: Plan, start: State, state: State) {
@@ -208,10 +185,8 @@ pub proof fn leads_to_end(plan: Plan, start: State, state: State) {
   claim start.leads_to(plan, state.end(plan))
 
   step_makes_progress(plan, state)
-  unfold state.end(plan)
   if not state.is_over() {
     step_is_sound(plan, state)
-    step_makes_progress(plan, state.step(plan))
     leads_on(plan, start, state)
     leads_to_end(plan, start, state.step(plan))
   }

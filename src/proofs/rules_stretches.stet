@@ -32,12 +32,9 @@ proof fn starts_ahead(first: Plan, later: Plan) {
   require first.is_valid(), first.is_followed_by(later)
   claim first.plus(later).start() == first.start().ahead_of(later)
 
-  start_is_sound(first)
   end_is_later(first, first.start())
   jobs = first.start().jobs + later.start().jobs
   prove first.plus(later).start().jobs == jobs
-  prove first.start().jobs[0].place is :away
-  prove is_first_due(jobs, first_due(first.start().jobs) else 0)
 }
 
 proof fn steps_ahead(first: Plan, later: Plan, state: State) {
@@ -49,18 +46,14 @@ proof fn steps_ahead(first: Plan, later: Plan, state: State) {
 
   (whole, joined) = (first.plus(later), state.ahead_of(later))
   end_is_later(first, state)
-  unfold state.step(first)
   unfold joined.step(whole)
   prove joined.turn_end(whole) == state.turn_end(first)
   if first_due(state.jobs) is some(job) {
-    prove is_first_due(joined.jobs, job)
     prove first_due(joined.jobs) == job
     prove joined.admit(job) == state.admit(job).ahead_of(later)
   } else {
     prove state.queue.size > 0
   }
-
-  prove joined.turn(whole) == state.turn(first).ahead_of(later)
 }
 
 proof fn runs_ahead(first: Plan, later: Plan, state: State) {
@@ -73,7 +66,6 @@ proof fn runs_ahead(first: Plan, later: Plan, state: State) {
   claim whole.start().leads_to(whole, first.end().ahead_of(later))
 
   step_makes_progress(first, state)
-  unfold state.end(first)
   if not state.is_over() {
     step_is_sound(first, state)
     step_makes_progress(first, state.step(first))
@@ -90,13 +82,7 @@ proof fn changes_over(first: Plan, later: Plan) {
     == later.start().step(later).behind(first, later)
   claim not later.start().is_over()
 
-  joined = first.end().ahead_of(later)
   prove later.start().jobs[0].place is :away
-  job = first_due(later.start().jobs) else 0
-  prove is_first_due(joined.jobs, first.jobs.size + job)
-  prove first_due(joined.jobs) == first.jobs.size + job
-  unfold joined.step(first.plus(later))
-  unfold later.start().step(later)
 }
 
 proof fn steps_behind(first: Plan, later: Plan, state: State) {
@@ -107,12 +93,8 @@ proof fn steps_behind(first: Plan, later: Plan, state: State) {
   claim state.behind(first, later).step(first.plus(later)) == state.step(later).behind(first, later)
 
   (whole, joined, count) = (first.plus(later), state.behind(first, later), first.jobs.size)
-  unfold state.step(later)
-  unfold joined.step(whole)
   prove joined.turn_end(whole) == state.turn_end(later)
   if first_due(state.jobs) is some(job) {
-    prove is_first_due(joined.jobs, count + job)
-    prove first_due(joined.jobs) == count + job
     prove joined.admit(count + job) == state.admit(job).behind(first, later)
   } else {
     prove first_due(joined.jobs) is none
@@ -134,10 +116,8 @@ proof fn runs_behind(first: Plan, later: Plan, state: State) {
   claim whole.start().leads_to(whole, state.end(later).behind(first, later))
 
   step_makes_progress(later, state)
-  unfold state.end(later)
   if not state.is_over() {
     step_is_sound(later, state)
-    step_makes_progress(later, state.step(later))
     steps_behind(first, later, state)
     leads_on(whole, whole.start(), state.behind(first, later))
     runs_behind(first, later, state.step(later))

@@ -20,13 +20,10 @@ proof fn step_is_accounted(plan: Plan, state: State) {
 
   unfold state.step(plan)
   if first_due(state.jobs) is some(job)
-      and (state.queue.size == 0 or state.jobs[job].since <= state.turn_end(plan)) {
-    prove next.jobs == state.jobs.with_item_at(job, next.jobs[job])
-    prove next.switches() == state.switches()
-  } else if state.front(plan) is some(job) {
-    prove next.jobs == state.jobs.with_item_at(job, next.jobs[job])
+      and (state.queue.size == 0
+        or state.jobs[job].since <= state.turn_end(plan)) {} else if state.front(plan)
+          is some(job) {
     prove next.jobs[job].departures() + Int(next.is_loaded) == state.jobs[job].departures() + 1
-    prove next.switches() == state.switches() + Int(not state.is_loaded)
   }
 }
 
@@ -36,11 +33,9 @@ proof fn ends_accounted(plan: Plan, state: State) {
   claim state.end(plan).is_accounted(plan)
 
   step_makes_progress(plan, state)
-  unfold state.end(plan)
   if not state.is_over() {
     step_is_sound(plan, state)
     step_is_accounted(plan, state)
-    step_makes_progress(plan, state.step(plan))
     ends_accounted(plan, state.step(plan))
   }
 }

@@ -87,14 +87,10 @@ proof fn has_first(timeline: Timeline) {
   }
 
   due_queue.has_least_first(timeline.returns)
-  if timeline.coming().size > 0 {
-    drops_first(timeline.coming())
-    first_is_least(timeline.away, timeline.coming()[0])
-  }
+  if timeline.coming().size > 0 { first_is_least(timeline.away, timeline.coming()[0]) }
 
   if back != not_due { first_is_least(timeline.away, back.event()) }
   if timeline.away.size > 0 {
-    drops_first(timeline.away)
     if timeline.coming().count_of(timeline.away[0]) > 0 {
       first_is_least(timeline.coming(), timeline.away[0])
     }
@@ -107,14 +103,10 @@ proof fn has_arrivals(layout: Layout) {
   spec all = arrivals_of(layout)
   claim every job, event in all {
     layout.has_burst(event.burst) and event.burst == layout.firsts[job]
-  } by {
-    finds_burst(layout, job, 0)
   }
 
   claim every later in 0..all.size {
     every sooner in 0..later { all[sooner].burst < all[later].burst }
-  } by {
-    prove layout.starts[sooner + 1] <= layout.starts[later]
   }
 }
 
@@ -219,14 +211,7 @@ proof fn shows_finish(layout: Layout, words: [u32], written: [u32], recorded: [D
   require slot_value(written, done.slot) == done.time - slot_value(words, done.slot)
   claim shows(layout, written, recorded + [done])
 
-  unfold shows(layout, words, recorded)
   writes_slot(layout, words, written, layout.job_at(done.slot))
-  prove every job in 0..layout.count() { shows_job(layout, written, recorded + [done], job) } by {
-    prove shows_job(layout, words, recorded, job)
-    cases job == layout.job_at(done.slot)
-  }
-
-  unfold shows(layout, written, recorded + [done])
 }
 
 // Whether each slot has the waiting time that the rules give.
@@ -244,13 +229,7 @@ pub proof fn shows_waits(layout: Layout, words: [u32], end: Course) {
 
   unfold shows(layout, words, end.finishes)
   rules.has_an_end(layout.plan)
-  rules.every_job_is_served(layout.plan, layout.plan.end())
   prove every at, job in layout.plan.end().jobs {
     slot_value(words, layout.slot(at)) == job.waiting
-  } by {
-    finish = Done { slot: layout.slot(at), time: job.since }
-    prove shows_job(layout, words, end.finishes, at)
-    count_same(end.finishes, done => done.slot == finish.slot, done => done == finish)
-    prove end.finishes.has(finish)
   }
 }

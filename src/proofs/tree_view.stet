@@ -94,8 +94,6 @@ pub spec fn View.holds(self, entries: [Entry]) -> Bool {
 pub proof fn look_at<R: Width>(view: View<R>, entries: [Entry], place: Int, child: Int) {
   require view.has_parts(entries), view.has(place, child)
   claim view.has_part(entries, place, child)
-
-  unfold view.has_parts(entries)
 }
 
 pub proof fn leaves_differ<R: Width>(view: View<R>, place: Int, child: Int) {
@@ -106,8 +104,6 @@ pub proof fn leaves_differ<R: Width>(view: View<R>, place: Int, child: Int) {
         or (place == other_place and child == other_child)
     }
   }
-
-  unfold view.is_unshared()
 }
 
 // The place and the child of the leaf that has an entry.
@@ -153,7 +149,6 @@ pub proof fn none_end_before<R: Width>(
   } by {
     found = view.find(at)
     look_at(view, entries, found.0, found.1)
-    comes_before(view, entries.size, place, child)
   }
 }
 
@@ -177,9 +172,6 @@ pub spec fn View.has_shape_of(self, other: View<R>) -> Bool {
 pub proof fn keeps_unshared<R: Width>(before: View<R>, after: View<R>) {
   require before.is_unshared(), after.has_shape_of(before)
   claim after.is_unshared()
-
-  unfold before.is_unshared()
-  unfold after.is_unshared()
 }
 
 // Whether only one child differs from `before`, and has `change` more entries.
@@ -225,20 +217,12 @@ pub proof fn edits_leaf<R: Width>(
 
   claim after.has_sizes(edited.size) and after.is_unshared() and after.has_parts(edited)
 
-  keeps_unshared(before, after)
-  prove after.has_sizes(edited.size)
-  leaves_differ(before, place, child)
   comes_before(before, entries.size, place, child)
   prove every other_place, other in after.row {
     every other_child in 0..Int(other.children) { after.has_part(edited, other_place, other_child) }
   } by {
     look_at(before, entries, other_place, other_child)
-    cases other_place == place,
-      other_child == child,
-      before.start(other_place, other_child + 1) <= from
   }
-
-  unfold after.has_parts(edited)
 }
 
 // The entries of a leaf from `kept` on move to a new one, which comes next.
@@ -286,17 +270,10 @@ pub proof fn splits_leaf<R: Width>(
   } by {
     if other_place != place or other_child <= child {
       look_at(before, entries, other_place, other_child)
-    } else {
-      look_at(before, entries, other_place, other_child - 1)
     }
-
-    cases other_place == place, other_child == child, other_child == child + 1
   }
 
-  unfold after.has_parts(entries)
   ids_are_in_range(before, entries)
-  unfold before.is_unshared()
-  unfold after.is_unshared()
 }
 
 proof fn ids_are_in_range<R: Width>(view: View<R>, entries: [Entry]) {
@@ -304,8 +281,6 @@ proof fn ids_are_in_range<R: Width>(view: View<R>, entries: [Entry]) {
   claim every parent in view.row {
     every child in 0..Int(parent.children) { parent.leaves[child] < view.contents.size }
   }
-
-  unfold view.has_parts(entries)
 }
 
 // The children of a branch from `kept` on move to a new one, which comes next.
@@ -329,7 +304,6 @@ pub proof fn splits_branch<R: Width>(
 
   claim after.is_unshared() and after.has_parts(entries)
 
-  prove after.starts[place + 1] == before.start(place, kept)
   prove every other_place, other in after.row {
     every other_child in 0..Int(other.children) {
       after.has_part(entries, other_place, other_child)
@@ -338,12 +312,7 @@ pub proof fn splits_branch<R: Width>(
     was_place = if other_place <= place { other_place } else { other_place - 1 }
     was_child = if other_place == place + 1 { other_child + kept } else { other_child }
     look_at(before, entries, was_place, was_child)
-    cases other_place == place, other_place == place + 1
   }
-
-  unfold after.has_parts(entries)
-  unfold before.is_unshared()
-  unfold after.is_unshared()
 }
 
 // A branch with no children is added at the end.
@@ -357,11 +326,6 @@ pub proof fn adds_branch<R: Width>(
   require after.row == before.row + [added], after.contents == before.contents
   require after.starts == before.starts + [entries.size]
   claim after.has_sizes(entries.size) and after.is_unshared() and after.has_parts(entries)
-
-  unfold before.has_parts(entries)
-  unfold after.has_parts(entries)
-  unfold before.is_unshared()
-  unfold after.is_unshared()
 }
 
 // A leaf is added at the end of the last branch.
@@ -394,14 +358,9 @@ pub proof fn adds_leaf<R: Width>(before: View<R>, after: View<R>, entries: [Entr
     every other_child in 0..Int(other.children) {
       after.has_part(entries + part, other_place, other_child)
     }
-  } by {
-    if before.has(other_place, other_child) { look_at(before, entries, other_place, other_child) }
   }
 
-  unfold after.has_parts(entries + part)
   ids_are_in_range(before, entries)
-  unfold before.is_unshared()
-  unfold after.is_unshared()
 }
 
 // All the rounds are counted from `origin`.
@@ -435,13 +394,7 @@ pub proof fn rebases<R: Width>(before: View<R>, after: View<R>, entries: [Entry]
     }
   } by {
     look_at(before, entries, place, child)
-    from = before.start(place, child)
-    prove every at in from..before.start(place, child + 1) {
-      entries[at] == before.contents[before.leaf(place, child)][at - from]
-    }
   }
-
-  unfold after.has_parts(rebased(entries, origin))
 }
 
 // How many entries stay among the first `count`, if the endings before `done` have been taken.
@@ -493,8 +446,6 @@ pub proof fn starts_taking<R: Width>(view: View<R>, entries: [Entry], round: Int
     look_at(view, entries, place, child)
     unfold staying(view.contents[view.leaf(place, child)], round)
   }
-
-  unfold view.is_taking(view, entries, round, 0)
 }
 
 // What's known of a leaf that's next to have its endings taken.
@@ -524,11 +475,7 @@ pub proof fn reaches_leaf<R: Width>(
     == from - endings_in(entries, round, from)
 
   unfold view.is_taking(before, entries, round, done)
-  look_at(before, entries, place, child)
-  if before.starts[place] >= done {
-    endings_between(entries, round, done, before.starts[place])
-    endings_between(entries, round, before.starts[place], from)
-  }
+  if before.starts[place] >= done { endings_between(entries, round, done, before.starts[place]) }
 }
 
 pub proof fn takes_leaf<R: Width>(
@@ -568,11 +515,9 @@ pub proof fn takes_leaf<R: Width>(
 
   unfold view.is_taking(before, entries, round, done)
   leaves_differ(before, place, child)
-  comes_before(before, entries.size, place, child)
   prove every at in done..from + 1 {
     endings_in(entries, round, at) == endings_in(entries, round, done)
   } by {
-    endings_between(entries, round, done, at)
     endings_between(entries, round, at, from)
   }
 
@@ -582,20 +527,7 @@ pub proof fn takes_leaf<R: Width>(
         == left_of(entries, round, to, before.start(other_place, k))
           - left_of(entries, round, to, before.starts[other_place])
     }
-  } by {
-    prove before.starts[other_place] == before.start(other_place, 0)
-    cases other_place < place, other_place == place, k > child
   }
-
-  prove every other_place, parent in after.row {
-    every other_child in 0..Int(parent.children) {
-      after.is_leaf_taking(before, round, other_place, other_child)
-    }
-  } by {
-    prove view.is_leaf_taking(before, round, other_place, other_child)
-  }
-
-  unfold after.is_taking(before, entries, round, to)
 }
 
 // Once the trunk has caught up with the branches, the tree has the entries that stay.
@@ -624,14 +556,10 @@ pub proof fn ends_taking<R: Width>(
   }
 
   unfold view.is_taking(before, entries, round, done)
-  keeps_unshared(before, after)
   prove every at in 0..entries.size + 1 {
     left_of(entries, round, done, at) == at - endings_in(entries, round, at)
   } by {
-    if at >= done {
-      endings_between(entries, round, done, at)
-      endings_between(entries, round, at, entries.size)
-    }
+    if at >= done { endings_between(entries, round, at, entries.size) }
   }
 
   prove every place in 0..after.starts.size {
@@ -647,18 +575,9 @@ pub proof fn ends_taking<R: Width>(
     every child in 0..Int(parent.children) { after.has_part(staying(entries, round), place, child) }
   } by {
     look_at(before, entries, place, child)
-    prove view.is_leaf_taking(before, round, place, child)
     (from, to) = (before.start(place, child), before.start(place, child + 1))
     staying_part(entries, round, from, to)
-    prove after.start(place, child) == from - endings_in(entries, round, from)
-    prove after.start(place, child + 1) == to - endings_in(entries, round, to)
-    prove every at in after.start(place, child)..after.start(place, child + 1) {
-      staying(entries, round)[at]
-        == after.contents[after.leaf(place, child)][at - after.start(place, child)]
-    }
   }
-
-  unfold after.has_parts(staying(entries, round))
 }
 
 // There's no ending to take from `done` to `next`.
@@ -678,15 +597,7 @@ pub proof fn passes_on<R: Width>(
 
   prove every at in 0..entries.size + 1 {
     left_of(entries, round, done, at) == left_of(entries, round, next, at)
-  } by {
-    if done <= at <= next {
-      endings_between(entries, round, done, at)
-      endings_between(entries, round, at, next)
-    }
   }
-
-  unfold view.is_taking(before, entries, round, done)
-  unfold view.is_taking(before, entries, round, next)
 }
 
 pub proof fn inserts<R: Width>(

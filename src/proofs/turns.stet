@@ -15,10 +15,7 @@ pub proof fn skips_quanta(left: Int, quantum: Int, rounds: Int) {
   claim rest >= 0 and full_quanta(rest, quantum) == full_quanta(left, quantum) - rounds
   claim last_part(rest, quantum) == last_part(left, quantum)
 
-  if rounds > 0 {
-    skips_quanta(left, quantum, rounds - 1)
-    rules.one_quantum_less(left - (rounds - 1) * quantum, quantum)
-  }
+  if rounds > 0 { skips_quanta(left, quantum, rounds - 1) }
 }
 
 pub proof fn skips_tasks(tasks: [Ready], layout: Layout, rounds: Int) {
@@ -28,8 +25,6 @@ pub proof fn skips_tasks(tasks: [Ready], layout: Layout, rounds: Int) {
   claim every at, task in skipped(tasks, layout, rounds) {
     task.is_in(layout)
       and full_quanta(task.left, quantum) == full_quanta(tasks[at].left, quantum) - rounds
-  } by {
-    skips_quanta(tasks[at].left, quantum, rounds)
   }
 }
 
@@ -38,10 +33,7 @@ pub proof fn turn_is_in(round: Round, layout: Layout, task: Ready) {
   claim round.turn(layout, task).is_in(layout)
 
   goes_on(layout, task.burst)
-  if task.stays(layout) {
-    quanta_fit(task.left, layout.plan.quantum)
-    skips_quanta(task.left, layout.plan.quantum, 1)
-  }
+  if task.stays(layout) { skips_quanta(task.left, layout.plan.quantum, 1) }
 }
 
 pub proof fn play_is_in(round: Round, layout: Layout, tasks: [Ready]) {
@@ -52,7 +44,6 @@ pub proof fn play_is_in(round: Round, layout: Layout, tasks: [Ready]) {
   claim played.is_in(layout) and are_after(played.away, played.now) and played.now >= round.now
   claim played.next.size >= round.next.size + tasks.count(task => task.stays(layout))
 
-  unfold round.play(layout, tasks)
   if not are_after(round.away, round.first_end(layout, tasks)) {
     play_is_in(round.admit(layout), layout, tasks)
   } else {
@@ -69,17 +60,11 @@ pub proof fn plays_in_two(round: Round, layout: Layout, first: [Ready], second: 
   decreases (first.size, round.away.size)
   claim round.play(layout, first).play(layout, second) == round.play(layout, first + second)
 
-  unfold round.play(layout, first)
   if not are_after(round.away, round.first_end(layout, first)) {
-    unfold round.play(layout, first + second)
     plays_in_two(round.admit(layout), layout, first, second)
   } else {
     if first.size > 0 {
-      unfold round.play(layout, first + second)
-      prove (first + second)[1..] == first[1..] + second
       plays_in_two(round.turn(layout, first[0]), layout, first[1..], second)
-    } else {
-      prove first + second == second
     }
   }
 }
@@ -96,14 +81,10 @@ pub proof fn plays_behind(
   claim round.behind(ahead, earlier).play(layout, tasks)
     == round.play(layout, tasks).behind(ahead, earlier)
 
-  unfold round.play(layout, tasks)
   unfold round.behind(ahead, earlier).play(layout, tasks)
   if not are_after(round.away, round.first_end(layout, tasks)) {
-    prove round.behind(ahead, earlier).admit(layout) == round.admit(layout).behind(ahead, earlier)
     plays_behind(round.admit(layout), layout, tasks, ahead, earlier)
   } else if tasks.size > 0 {
-    prove round.behind(ahead, earlier).turn(layout, tasks[0])
-      == round.turn(layout, tasks[0]).behind(ahead, earlier)
     plays_behind(round.turn(layout, tasks[0]), layout, tasks[1..], ahead, earlier)
   }
 }
@@ -121,9 +102,5 @@ pub proof fn passes(round: Round, layout: Layout, tasks: [Ready], count: Int) {
     passes(round, layout, tasks, count - 1)
     before = round.pass(layout, tasks[..count - 1])
     unfold before.play(layout, tasks[count - 1..])
-    prove before.turn(layout, tasks[count - 1]) == round.pass(layout, tasks[..count])
-    prove tasks[count - 1..][1..] == tasks[count..]
-  } else {
-    prove round.pass(layout, tasks[..0]) == round and tasks[0..] == tasks
   }
 }
