@@ -122,6 +122,27 @@ test "the list and the tree agree with that model on huge workloads" (seed: u64)
   }
 }
 
+// An overflow on the way to a schedule is likeliest when its times have the least room.
+test "they agree too when a workload is moved right up to the limit" (seed: u64) {
+  early = huge_workload(seed)
+  totals = packed.pack(early, 7).totals
+  delay = max_time - totals.latest_arrival - totals.serial_time
+  var workload = Workload(early.quantum, early.switch_cost)
+  for job in early.jobs { workload.add(job.arrival + delay, early.bursts_of(job)) }
+
+  expected = round_model.simulate(workload)
+  expect simulate(workload) == expected
+  for sharing in sharings {
+    expect simulate_by(:rounds_64, workload, sharing) == expected
+    expect simulate_by(:short_bursts, workload, sharing) == expected
+  }
+}
+
+test "a quantum and a switch may be too long for an Int together" {
+  workload = workload_of(max_time, max_time / 2, [(0, [3])])
+  expect_plain_schedule(workload)
+}
+
 test "bursts at the limits of each size of round" {
   longest = each(1 << 15, (1 << 15) + 1, 1 << 31, (1 << 31) + 1, 1 << 40)
   var rng = random.new(1), workload = Workload(1, 1)
