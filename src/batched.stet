@@ -62,11 +62,13 @@ fn simulate_stretch(
   layout = start.layout
 
   // A tree has to know how long a whole turn takes, even if no job has one.
-  match if settings.switch_cost.checked_add(settings.quantum) is none {
-    :short_bursts
-  } else {
+  usable: Method = if settings.quantum <= Int.max_value() - settings.switch_cost {
     method
-  } {
+  } else {
+    :short_bursts
+  }
+
+  match usable {
     :short_bursts => rounds.simulate(
       settings,
       edit words,
