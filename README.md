@@ -75,27 +75,47 @@ example, batching is over 100 times as fast as stepping:
 The batched time there includes packing the jobs and unpacking their results.
 
 ## What's proved
-These hold for every workload, in runs that finish.
+src/rules.stet states the rules in NOTES.md as steps of one quantum at most. The proofs begin with the
+numbers that were read for each job, and end with the numbers that are given to be printed. They hold
+for every workload, on any number of cores.
 
-- With `--plain`, the processor only idles while the ready queue is empty, and never past an arrival or
-  a return from input/output.
-- With `--plain`, each job runs for exactly the sum of its computation bursts.
-- Given the time of the next arrival or return, and how many rounds pass before a burst ends, a batch
-  stops short of both, and one more round wouldn't. Finding those two, and the length of a round, is
-  only tested.
+- **Batching gives the same results as stepping.** Each job's completion time, waiting time and
+  preemption count are those that the rules give, in an ordinary run and with `--plain`. So are the
+  summary's end and its switching time, and with `--plain` its running and idle time. That covers
+  packing the jobs, both kinds of queue, and both ways of sharing the work among cores. For an
+  ordinary run it's a promise about runs that finish.
+- A batch of rounds has no arrival, no end of a burst and no return from input/output in it.
+- Under the rules, the processor only idles while no job is ready, and never past the time when one is
+  due. No job has its turn ahead of one that became ready earlier. Every round and every batch takes
+  the jobs that it simulates to a point that the rules lead to.
+- Under the rules, each job runs for exactly the sum of its computation bursts, and spends the rest of
+  its time waiting or in input/output.
+- If a file is accepted, no time in its schedule is later than 9e18.
+- With `--plain`, a job is refused as too long just if it breaks the file's limit. Simulating an
+  accepted file always finishes, given the memory, and never overflows or stops on an error.
+
+## What's checked on every run
+An ordinary run stops with an error, before it prints anything, if either of these fails. The proofs
+rely on them, and that they never fail is only tested.
+
+- Each stretch that was simulated by itself begins after the one before it has ended.
+- The time that was neither idle nor spent switching is the sum of the computation bursts. Given that,
+  the summary's running and idle time are proved to be right too.
+
+Arithmetic on times is checked as it runs, so an overflow would stop the program and not print a wrong
+number.
 
 ## What's only tested
-- **That batching gives the same results as stepping:** each job's completion time, waiting time and
-  preemption count, and the running, switching and idle totals. Each kind of queue is compared with
-  stepping on generated workloads, whole and divided among cores. The first two rules above only hold
-  for batching through this.
-- That no burst ends during a batch. The tree is compared with a plain list, round by round.
-- That stepping follows the rules in NOTES.md for the queue's order, switches, preemptions and waiting
-  time. It's compared with an independent model that moves one unit of time at a time.
-- That a simulation finishes, without overflowing. Arithmetic on times is checked as it runs, so an
-  overflow would stop the program and not print a wrong number.
-- Reading and packing the file, which `--plain` relies on too, and printing the table and the summary.
-  The parser is compared with a plain one.
+- That an ordinary run finishes, without overflowing on the way or failing one of its own checks.
+  Workloads that reach the limit, and are far too long to step through, are compared with a simple
+  model that skips rounds.
+- That rounds are skipped whenever they can be, so that long bursts take no longer than short ones.
+- That src/rules.stet says what NOTES.md does. Stepping is compared with examples worked out by hand,
+  and with an independent model that moves one unit of time at a time.
+- Reading the file: turning its lines into names and numbers, in order, and refusing it at the right
+  line, and that an ordinary run refuses no file that's within the limit. `--plain` has its own parser
+  and doesn't pack the jobs, and the two are compared on generated and damaged files.
+- Printing the table and the summary, which both ways share, and putting each name beside its row.
 - Real size: test/large.sh checks every row of a run of two million jobs against a formula, and
-  test/farm.sh compares build farm logs with `--plain`. slow/farm.sh compares one core with all of them
-  on three million jobs, and is run by hand.
+  test/farm.sh compares build farm logs with `--plain`. slow/farm.sh compares one core with all of
+  them on three million jobs, and is run by hand.
