@@ -109,7 +109,7 @@ number.
 - That an ordinary run finishes, without overflowing on the way or failing one of its own checks.
   Workloads that reach the limit, and are far too long to step through, are compared with a simple
   model that skips rounds.
-- That rounds are skipped whenever they can be, so that long bursts take no longer than short ones.
+- That enough rounds are skipped: bursts of a quadrillion quanta finish within a test's time limit.
 - That src/rules.stet says what NOTES.md does. Stepping is compared with examples worked out by hand,
   and with an independent model that moves one unit of time at a time.
 - Reading the file: turning its lines into names and numbers, in order, and refusing it at the right
