@@ -1,4 +1,5 @@
 import system { FakeDisk, FakeStdin }
+import tasks
 import ./job_file { Invalid }
 import ./plain_parser
 import ./samples { unpack }
@@ -43,4 +44,17 @@ test "the first mistake has its line, wherever the pieces are cut" {
 test "a file that shrinks as it's read isn't taken for a whole one" {
   io.save("jobs", "{start}\na 0 5\n")
   expect lines_after(io.open("jobs"), 100, 24, 50) fails io.Error { reason: :busy, .. }
+}
+
+// Each file has 8 MB, nearly all of it comments, blanks or leading zeros.
+test "reading takes memory for the jobs, and not for the size of the file" {
+  filler = each("# {"x".repeat(997)}\n", "{" ".repeat(999)}\n", "j 0 {"0".repeat(994)}5\n")
+  text = "{start}\na 0 5\n{filler.repeat(8000)}b 1 6\n"
+  io.save("jobs", text)
+  expected = plain_parser.parse(text).workload.jobs.size
+  limits = tasks.Limits { memory: 2 << 20 }
+  expect tasks.isolated(limits, () => read_jobs("jobs", 4096).jobs.totals.jobs) == expected
+  expect tasks.isolated(limits, () => read_in_order(io.reader("jobs"), 4096).jobs.totals.jobs)
+    == expected
+  expect tasks.isolated(limits, () => plain_parser.read_jobs("jobs").workload.jobs.size) == expected
 }
