@@ -78,7 +78,6 @@ fn read_side_by_side(file: io.File, piece_bytes: Int) -> JobFile {
   var reader = file.reader(), start = read_settings(edit reader)
   settings = start.jobs.settings
   size = reader.size() else fail file.error(:busy)
-  start.reserve(size / 4)
 
   // The first piece begins at the line feed that ends the settings.
   first = reader.position() - 1

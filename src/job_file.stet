@@ -81,8 +81,6 @@ pub fn Header.add_line(edit self, line: [u8]) {
 pub type JobFile { pub readonly jobs: Packed, pub readonly names: List<Names> = [], lines: Int }
   claim @jobs.is_new() and @jobs.plan().fits(max_time)
 
-pub fn JobFile.reserve(edit self, words: Int) { @jobs.words.reserve(words) }
-
 pub fn JobFile.into_parts(take self) -> (Packed, List<Names>) {
   claim result.0.is_new()
 
