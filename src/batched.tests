@@ -15,7 +15,12 @@ const sharings = [
 ]
 
 fn simulate_by(method: Method, workload: Workload, sharing: Sharing = unshared) -> Schedule {
-  run_by(method, sharing, packed.pack(workload, 7)).schedule()
+  results = run_by(method, sharing, packed.pack(workload, 7))
+  schedule = results.schedule()
+
+  // The width of a column depends on this, and no claim covers it.
+  expect results.findings.longest_wait == (schedule.outcomes.map(job => job.waiting).max() else 0)
+  schedule
 }
 
 fn expect_plain_schedule(workload: Workload) {

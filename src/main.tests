@@ -1,5 +1,7 @@
 // These tests run the real main on a simulated machine.
+import random
 import server/scenarios { CommandResult, run_command, start_command }
+import ./round_model
 import ./samples { random_workload }
 
 const desk: [u8] = embed "../examples/desk.jobs"
@@ -121,6 +123,42 @@ test "every column grows to fit the largest numbers" with scenarios {
 
   with_tool(() => {
     expect run_command("-", input: input).stdout.lines()[..4] == expected
+  })
+}
+
+// The table, laid out in the obvious way. Every job is named j.
+fn table_of(text: Str) -> Text {
+  outcomes = round_model.simulate(plain_parser.parse(text).workload).outcomes
+  var rows: List<List<Text>> = [["completion", "waiting", "preemptions"]]
+  for job in outcomes {
+    rows.push(["{job.completion}", "{job.waiting}", "{job.preemptions}"])
+  }
+
+  widths = List.filled_by(3, column => rows.map(row => row[column].size).max() else 0)
+  var lines = ""
+  for at, row in rows {
+    lines.add(if at == 0 { "job" } else { "j  " })
+    for column, cell in row { lines.add("  {cell.pad_start(widths[column])}") }
+    lines.add("\n")
+  }
+
+  lines
+}
+
+// A long comment puts each group in a block of its own, and a group that comes long after the one
+// before is simulated by itself.
+test "every number is printed whole, whichever block has the widest" (seed: u64) with scenarios {
+  var rng = random.new(seed), arrival = 0
+  var input = "quantum {Int(10).pow(rng.below(6))}\nswitch {rng.below(3)}\n"
+  for _ in 0..3 {
+    longest = Int(10).pow(rng.below(17))
+    for _ in 0..1 + rng.below(3) { input.add("j {arrival} {rng.below(longest)}\n") }
+    input.add("#{" ".repeat(256 * 1024)}\n")
+    arrival += [0, 20 * longest][rng.below(2)]
+  }
+
+  with_tool(() => {
+    expect run_command("-", input: input).stdout.cut_text("\njobs ").0 == table_of(input)
   })
 }
 

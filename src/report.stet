@@ -19,11 +19,11 @@ pub data Overview {
   preemption_limit: Int,  // No job has more preemptions than this.
 }
 
-// The columns' widths. A number's includes the two spaces before it.
-data Layout { name: Int, cells: [Int; 3] }
+// The columns' widths. A number's includes the two spaces before it, and has room for `largest`.
+data Layout { name: Int, cells: [Int; 3], largest: [Int; 3] }
 
 fn layout_for(blocks: [Names], largest: [Int; 3]) -> Layout {
-  var layout = Layout { name: "job".size, cells: [0; 3] }
+  var layout = Layout { name: "job".size, cells: [0; 3], largest }
   for block in blocks {
     layout.name = max(layout.name, min(block.longest, max_name_width))
   }
@@ -41,6 +41,13 @@ fn Layout.heading(self) -> Text {
   line + "\n"
 }
 
+// A number that's too wide for its cell would lose its first digits.
+inline fn Layout.write_cell(self, column: Int, edit cell: [u8], number: Int) {
+  require number <= @largest[column]
+
+  digits.write(edit cell, number)
+}
+
 simd fn Layout.rows(self, block: Names, outcomes: [Outcome]) -> List<u8> {
   after_name = @cells.sum() + 1
   fits_column = block.is_ascii and block.longest <= @name
@@ -54,9 +61,9 @@ simd fn Layout.rows(self, block: Names, outcomes: [Outcome]) -> List<u8> {
     at += size + max(@name - chars, 0)
     edit row = out[at..at + after_name]
     waiting_end = @cells[0] + @cells[1]
-    digits.write(edit row[..@cells[0]], job.completion)
-    digits.write(edit row[@cells[0]..waiting_end], job.waiting)
-    digits.write(edit row[waiting_end..after_name - 1], job.preemptions)
+    @write_cell(0, edit row[..@cells[0]], job.completion)
+    @write_cell(1, edit row[@cells[0]..waiting_end], job.waiting)
+    @write_cell(2, edit row[waiting_end..after_name - 1], job.preemptions)
     row[after_name - 1] = '\n'
     at += after_name
   }
@@ -103,8 +110,8 @@ pub fn print(
   numbers = List.filled_by(blocks.size, block => block)
 
   // That column's heading is usually wide enough, which saves looking at every job.
-  var most_preemptions = 0
-  if "{overview.preemption_limit}".size > headings[2].size {
+  var most_preemptions = overview.preemption_limit
+  if "{most_preemptions}".size > headings[2].size {
     most = cores.map(numbers, block => outcomes_of(block).map(job => job.preemptions).max() else 0)
     most_preemptions = most.max() else 0
   }
