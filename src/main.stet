@@ -79,6 +79,15 @@ fn place(invalid: Invalid) -> LogLine {
 }
 
 fn main() -> u8 {
+  // Each flag runs the simulation that it names. Both print the same, so no test could tell.
+  claim before batched.run(_, _) {
+    any cli.read<Options>(_, _, _, _, _) returned asked { not asked.plain }
+  }
+
+  claim before plain.simulate(_) {
+    any cli.read<Options>(_, _, _, _, _) returned asked { asked.plain or asked.time }
+  }
+
   options = cli.read<Options>("rrbatch") catch e { return cli.report(e) }
   jobs = read_jobs(options) catch e {
     return match e {
