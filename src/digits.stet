@@ -1,16 +1,45 @@
 // Reads and writes decimal numbers eight digits at a time, with a digit in each byte of a u64. The
 // first digit is in the lowest byte, and the arithmetic that wraps works on all the bytes at once.
+part proofs/digits
 
 const zeros: u64 = 0x3030_3030_3030_3030
+
+// The digits in the first `count` bytes of some text, with zeros before them.
+inline fn singles_of(word: u64, count: Int) -> u64 {
+  require 1 <= count <= 8
+  claim every k in 0..8 {
+    byte_of(result, k) == if k < 8 - count { 0 } else { byte_of(word, k + count - 8) ^ '0' }
+  } by bits
+
+  (word ^ zeros) <<% (64 - 8 * count)
+}
+
+inline fn join_singles(singles: u64) -> u32 {
+  claim if every k in 0..8 { byte_of(singles, k) <= 9 } { result == number_in(singles, 8) } by {
+    unfold number_in(singles, 8) 9
+  }
+
+  pairs = ((singles *% (10 * 256 + 1)) >> 8) & 0x00ff_00ff_00ff_00ff
+  quads = ((pairs *% (100 * 65_536 + 1)) >> 16) & 0x0000_ffff_0000_ffff
+  u32((quads *% (10_000 * (1 << 32) + 1)) >> 32)
+}
 
 // The number in the `count` digits at `at`.
 inline fn value_of(text: [u8], at: Int, count: Int) -> u32 {
   require 1 <= count <= 8
+  claim if are_digits(text[at..at + count]) { result == value_of_digits(text[at..at + count], 10) }
 
-  singles = (text.load_le64(at) ^ zeros) <<% (64 - 8 * count)
-  pairs = ((singles *% (10 * 256 + 1)) >> 8) & 0x00ff_00ff_00ff_00ff
-  quads = ((pairs *% (100 * 65_536 + 1)) >> 16) & 0x0000_ffff_0000_ffff
-  u32((quads *% (10_000 * (1 << 32) + 1)) >> 32)
+  singles = singles_of(text.load_le64(at), count)
+  proof {
+    loaded_word_has_bytes(text, at)
+    prove every byte: u8 {
+      if '0' <= byte <= '9' { byte ^ '0' == byte - '0' }
+    }
+
+    if are_digits(text[at..at + count]) { spells(singles, text[at..at + count], 8) }
+  }
+
+  join_singles(singles)
 }
 
 // Any number of this many digits is a valid time.
@@ -19,6 +48,12 @@ pub const max_read = 18
 // The number in the first `count` bytes, which have to be digits. Others may be looked at.
 pub inline fn read(text: [u8], count: Int) -> Int {
   require 1 <= count <= max_read, text.size >= max_read
+  claim if text[..count].parse_digits(10) is some(number) { result == number }
+
+  proof {
+    if count > 8 { splits_off_eight(text[..count]) }
+    if count > 16 { splits_off_eight(text[..count - 8]) }
+  }
 
   // Nine digits take no branch of their own, since that's about as common as eight.
   if count <= 9 {
