@@ -76,34 +76,71 @@ const fours: List<u32> = List.filled_by(10_000, n => {
   u32((n / 1000) | ((n / 100 % 10) << 8) | ((n / 10 % 10) << 16) | ((n % 10) << 24))
 })
 
+inline fn four_values_of(number: u32) -> u64 {
+  require number < 10_000
+  claim result == four_digits(number)
+
+  fours[number]
+}
+
 // The digits of a number below 10^8, with leading zeros.
 inline fn values_of(number: u64) -> u64 {
+  require number < group_limit
+  claim has_values(result, number)
+
   group = u32(number)
-  u64(fours[group / 10_000]) | (u64(fours[group % 10_000]) << 32)
+  (high, low) = (four_values_of(group / 10_000), four_values_of(group % 10_000))
+  proof joins_fours(high, low, group)
+  high | (low << 32)
 }
 
 // The text of a group, which has spaces for leading zeros, up to the first byte set in `shown`.
 inline fn text_of(values: u64, shown: u64) -> u64 {
+  claim if every k in 0..8 { byte_of(values, k) <= 9 and byte_of(shown, k) <= 1 } {
+    is_text_of(result, values, shown)
+  } by bits
+
   marked = values | shown
   from_first = marked | (0 -% marked)  // Every bit is set from the lowest one up.
   spaces | values | (from_first & 0x1010_1010_1010_1010)
 }
 
+// Starts `cell` with the last `count` bytes of a group's text, and overwrites up to seven more.
+inline fn write_end(edit cell: [u8], text: u64, count: Int) {
+  require 1 <= count <= 8
+  claim every at in 0..count { cell[at] == byte_of(text, at + 8 - count) } by { cases count }
+
+  cell.store_le64(0, text >> (8 * (8 - count)))
+  proof loaded_word_has_bytes(cell, 0)
+}
+
 // Fills `cell` with spaces and then the number, which has to fit.
 pub inline fn write(edit cell: [u8], number: Int) {
   require 8 < cell.size <= 24
+  claim every at, byte in cell { byte == char_at(number, cell.size - 1 - at) }
 
   above_low = u64(number) / group_limit
   low = values_of(u64(number) % group_limit)
+  proof drops_groups(number)
   if cell.size <= 16 {
     middle = if above_low == 0 { spaces } else { text_of(values_of(above_low), 0) }
-    cell.store_le64(0, middle >> (8 * (16 - cell.size)))
+    proof shows_group(middle, values_of(above_low), 0, number, 8)
+    write_end(edit cell, middle, cell.size - 8)
   } else {
     high = above_low / group_limit
     top = if high == 0 { spaces } else { text_of(values_of(high), 0) }
-    cell.store_le64(0, top >> (8 * (24 - cell.size)))
-    cell.store_le64(cell.size - 16, text_of(values_of(above_low % group_limit), u64(high > 0)))
+    proof shows_group(top, values_of(high), 0, number, 16)
+    write_end(edit cell, top, cell.size - 16)
+
+    middle = text_of(values_of(above_low % group_limit), u64(high > 0))
+    proof shows_group(middle, values_of(above_low % group_limit), u64(high > 0), number, 8)
+    cell.store_le64(cell.size - 16, middle)
+    proof loaded_word_has_bytes(cell, cell.size - 16)
   }
 
-  cell.store_le64(cell.size - 8, text_of(low, (1 << 56) | u64(above_low > 0)))
+  prove every at in 0..cell.size - 8 { cell[at] == char_at(number, cell.size - 1 - at) }
+  last = text_of(low, (1 << 56) | u64(above_low > 0))
+  proof shows_group(last, low, (1 << 56) | u64(above_low > 0), number, 0)
+  cell.store_le64(cell.size - 8, last)
+  proof loaded_word_has_bytes(cell, cell.size - 8)
 }

@@ -39,3 +39,97 @@ proof fn splits_off_eight(text: [u8]) {
   unfold value_of_digits(text, 10) 8
   unfold value_of_digits(low, 10) 9
 }
+
+// A number without its last `count` digits.
+spec fn shortened(number: Int, count: Int) -> Int {
+  decreases max(count, 0)
+
+  if count <= 0 { number } else { shortened(number, count - 1) / 10 }
+}
+
+// The character that's `place` from the right, when a number is written after some spaces.
+spec fn char_at(number: Int, place: Int) -> Int {
+  rest = shortened(number, place)
+  if place > 0 and rest == 0 { ' ' } else { '0' + rest % 10 }
+}
+
+spec fn four_digits(number: Int) -> Int {
+  number / 1000
+    + (number / 100 % 10) * 0x100
+    + (number / 10 % 10) * 0x1_0000
+    + (number % 10) * 0x100_0000
+}
+
+// Whether a word has a number's last eight digits.
+spec fn has_values(values: u64, number: Int) -> Bool {
+  every k in 0..8 { byte_of(values, k) == shortened(number, 7 - k) % 10 }
+}
+
+spec fn is_text_of(text: u64, values: u64, shown: u64) -> Bool {
+  every k in 0..8 {
+    is_blank = every j in 0..8 {
+      j > k or (byte_of(values, j) == 0 and byte_of(shown, j) == 0)
+    }
+
+    byte_of(text, k) == if is_blank { ' ' } else { '0' + byte_of(values, k) }
+  }
+}
+
+proof fn has_four_values(values: u64, number: Int) {
+  require 0 <= number < 10_000, values == four_digits(number)
+  claim values < 1 << 32 and every k in 0..4 { byte_of(values, k) == shortened(number, 3 - k) % 10 }
+
+  unfold shortened(number, 3) 4
+}
+
+proof fn joins_fours(high: u64, low: u64, number: Int) {
+  require 0 <= number < group_limit
+  require high == four_digits(number / 10_000), low == four_digits(number % 10_000)
+  claim has_values(high | (low << 32), number)
+
+  has_four_values(high, number / 10_000)
+  has_four_values(low, number % 10_000)
+  unfold shortened(number, 7) 8
+  unfold shortened(number / 10_000, 3) 4
+  unfold shortened(number % 10_000, 3) 4
+  spec both = high | (low << 32)
+  prove every k in 0..4 {
+    byte_of(both, k) == byte_of(high, k) and byte_of(both, k + 4) == byte_of(low, k)
+  } by bits
+}
+
+proof fn shortens_twice(number: Int, first: Int, count: Int) {
+  require first >= 0, count >= 0
+  decreases count
+  claim shortened(number, first + count) == shortened(shortened(number, first), count)
+
+  if count > 0 { shortens_twice(number, first, count - 1) }
+}
+
+proof fn drops_groups(number: Int) {
+  require number >= 0
+  claim shortened(number, 8) == number / group_limit
+  claim shortened(number, 16) == number / group_limit / group_limit
+
+  shortens_twice(number, 8, 8)
+  unfold shortened(number, 8) 9
+  unfold shortened(number / group_limit, 8) 9
+}
+
+// A group's leading zeros are shown if digits come before it, and so is the units' digit.
+proof fn shows_group(text: u64, values: u64, shown: u64, number: Int, place: Int) {
+  spec rest = shortened(number, place)
+
+  require rest >= 0, place >= 0, has_values(values, rest % group_limit)
+  require is_text_of(text, values, shown), every k in 1..7 { byte_of(shown, k) == 0 }
+  require (byte_of(shown, 0) != 0) == (rest >= group_limit),
+    (byte_of(shown, 7) != 0) == (place == 0)
+
+  claim every k in 0..8 { byte_of(text, k) == char_at(number, place + 7 - k) } by {
+    shortens_twice(number, place, 7 - k)
+    cases k
+  }
+
+  unfold shortened(rest, 7) 8
+  unfold shortened(rest % group_limit, 7) 8
+}
