@@ -15,6 +15,12 @@ The spec leaves these open, and textbooks differ. Each answer changes the number
 - **Do jobs compete for input/output?** Here they don't: any number of such bursts overlap.
 - **When does the summary's clock start?** Here at the first arrival, so that arrival times can be
   timestamps.
+- **Should a carriage return by itself end a line, or be refused?** Here it's a blank, and only a line
+  feed ends a line. Jobs that are separated by carriage returns alone are usually refused. But if they
+  follow a `#` they're all taken as its comment, and if their names are numbers they may be read as
+  one job.
+- **Should a last line with no line feed be refused?** Here it's accepted, since editors often leave
+  one. So a log that was cut off inside a burst may be simulated with that burst too short.
 
 ## Rules that must always hold
 1. Every job's completion time, waiting time and preemption count are those that stepping one quantum
@@ -29,3 +35,4 @@ The spec leaves these open, and textbooks differ. Each answer changes the number
 - A job that returns from an input/output burst of 0 queues behind every job that was ready when its
   computation ended.
 - Names needn't be unique. A name that isn't UTF-8, or has a control character, is refused.
+- Names are padded by their count of characters, so wide or combining ones shift their rows.

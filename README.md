@@ -33,8 +33,9 @@ Build it with `stet release -o out/rrbatch`.
   choose a file that `--plain` gets through soon.
 - `-` as the file reads standard input.
 
-The exit code is 1 for a mistake in the file, 2 for a wrong option or a file that can't be read, and
-3 if output was lost.
+The exit code is 1 for a mistake in the file, 2 for a wrong option or a file that can't be read, 3 if
+output was lost, and 102 if memory ran out. The jobs and the longest line have to fit in memory, but
+the file needn't.
 
 ## The file
 `quantum` and `switch`, the cost of a context switch, come before the jobs. Every other line is a job:
@@ -93,6 +94,10 @@ for every workload, on any number of cores.
 - If a file is accepted, no time in its schedule is later than 9e18.
 - With `--plain`, a job is refused as too long just if it breaks the file's limit. Simulating an
   accepted file always finishes, given the memory, and never overflows or stops on an error.
+- `--plain` never runs the batched simulation, and a run with neither flag never runs the plain one.
+- The fast way to read a run of digits gives the number that they spell. A number that fits its
+  column is written as its decimal digits, after spaces. Finding the digits in a line, and giving each
+  number its column, are only tested.
 
 ## What's checked on every run
 An ordinary run stops with an error, before it prints anything, if either of these fails. The proofs
@@ -102,8 +107,9 @@ rely on them, and that they never fail is only tested.
 - The time that was neither idle nor spent switching is the sum of the computation bursts. Given that,
   the summary's running and idle time are proved to be right too.
 
-Arithmetic on times is checked as it runs, so an overflow would stop the program and not print a wrong
-number.
+Arithmetic on times is checked as it runs, and each number is checked to fit its column. So an overflow
+or a column that's too narrow would stop the program, perhaps partway through the table, and not print
+a wrong number.
 
 ## What's only tested
 - That an ordinary run finishes, without overflowing on the way or failing one of its own checks.
@@ -115,7 +121,10 @@ number.
 - Reading the file: turning its lines into names and numbers, in order, and refusing it at the right
   line, and that an ordinary run refuses no file that's within the limit. `--plain` has its own parser
   and doesn't pack the jobs, and the two are compared on generated and damaged files.
-- Printing the table and the summary, which both ways share, and putting each name beside its row.
+- Printing the table and the summary, which both ways share, the columns' widths, and putting each name
+  beside its row.
+- That `--time` times the right simulation in each row.
 - Real size: test/large.sh checks every row of a run of two million jobs against a formula, and
   test/farm.sh compares build farm logs with `--plain`. slow/farm.sh compares one core with all of
-  them on three million jobs, and is run by hand.
+  them on three million jobs, and is run by hand. test/huge_file.sh finds an early mistake in a file
+  that's larger than memory.
