@@ -15,9 +15,7 @@ inline fn singles_of(word: u64, count: Int) -> u64 {
 }
 
 inline fn join_singles(singles: u64) -> u32 {
-  claim if every k in 0..8 { byte_of(singles, k) <= 9 } { result == number_in(singles, 8) } by {
-    unfold number_in(singles, 8) 9
-  }
+  claim if every k in 0..8 { byte_of(singles, k) <= 9 } { result == number_in(singles, 8) }
 
   pairs = ((singles *% (10 * 256 + 1)) >> 8) & 0x00ff_00ff_00ff_00ff
   quads = ((pairs *% (100 * 65_536 + 1)) >> 16) & 0x0000_ffff_0000_ffff
@@ -32,10 +30,6 @@ inline fn value_of(text: [u8], at: Int, count: Int) -> u32 {
   singles = singles_of(text.load_le64(at), count)
   proof {
     loaded_word_has_bytes(text, at)
-    prove every byte: u8 {
-      if '0' <= byte <= '9' { byte ^ '0' == byte - '0' }
-    }
-
     if are_digits(text[at..at + count]) { spells(singles, text[at..at + count], 8) }
   }
 
@@ -90,7 +84,6 @@ inline fn values_of(number: u64) -> u64 {
 
   group = u32(number)
   (high, low) = (four_values_of(group / 10_000), four_values_of(group % 10_000))
-  proof joins_fours(high, low, group)
   high | (low << 32)
 }
 
@@ -108,10 +101,9 @@ inline fn text_of(values: u64, shown: u64) -> u64 {
 // Starts `cell` with the last `count` bytes of a group's text, and overwrites up to seven more.
 inline fn write_end(edit cell: [u8], text: u64, count: Int) {
   require 1 <= count <= 8
-  claim every at in 0..count { cell[at] == byte_of(text, at + 8 - count) } by { cases count }
+  claim every at in 0..count { cell[at] == byte_of(text, at + 8 - count) }
 
   cell.store_le64(0, text >> (8 * (8 - count)))
-  proof loaded_word_has_bytes(cell, 0)
 }
 
 // Fills `cell` with spaces and then the number, which has to fit.
@@ -138,7 +130,6 @@ pub inline fn write(edit cell: [u8], number: Int) {
     proof loaded_word_has_bytes(cell, cell.size - 16)
   }
 
-  prove every at in 0..cell.size - 8 { cell[at] == char_at(number, cell.size - 1 - at) }
   last = text_of(low, (1 << 56) | u64(above_low > 0))
   proof shows_group(last, low, (1 << 56) | u64(above_low > 0), number, 0)
   cell.store_le64(cell.size - 8, last)

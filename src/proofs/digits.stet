@@ -35,9 +35,6 @@ proof fn splits_off_eight(text: [u8]) {
   spec (high, low) = (text[..text.size - 8], text[text.size - 8..])
   claim value_of_digits(text, 10)
     == value_of_digits(high, 10) * 100_000_000 + value_of_digits(low, 10)
-
-  unfold value_of_digits(text, 10) 8
-  unfold value_of_digits(low, 10) 9
 }
 
 // A number without its last `count` digits.
@@ -75,29 +72,6 @@ spec fn is_text_of(text: u64, values: u64, shown: u64) -> Bool {
   }
 }
 
-proof fn has_four_values(values: u64, number: Int) {
-  require 0 <= number < 10_000, values == four_digits(number)
-  claim values < 1 << 32 and every k in 0..4 { byte_of(values, k) == shortened(number, 3 - k) % 10 }
-
-  unfold shortened(number, 3) 4
-}
-
-proof fn joins_fours(high: u64, low: u64, number: Int) {
-  require 0 <= number < group_limit
-  require high == four_digits(number / 10_000), low == four_digits(number % 10_000)
-  claim has_values(high | (low << 32), number)
-
-  has_four_values(high, number / 10_000)
-  has_four_values(low, number % 10_000)
-  unfold shortened(number, 7) 8
-  unfold shortened(number / 10_000, 3) 4
-  unfold shortened(number % 10_000, 3) 4
-  spec both = high | (low << 32)
-  prove every k in 0..4 {
-    byte_of(both, k) == byte_of(high, k) and byte_of(both, k + 4) == byte_of(low, k)
-  } by bits
-}
-
 proof fn shortens_twice(number: Int, first: Int, count: Int) {
   require first >= 0, count >= 0
   decreases count
@@ -110,10 +84,6 @@ proof fn drops_groups(number: Int) {
   require number >= 0
   claim shortened(number, 8) == number / group_limit
   claim shortened(number, 16) == number / group_limit / group_limit
-
-  shortens_twice(number, 8, 8)
-  unfold shortened(number, 8) 9
-  unfold shortened(number / group_limit, 8) 9
 }
 
 // A group's leading zeros are shown if digits come before it, and so is the units' digit.
