@@ -1,6 +1,6 @@
 // These tests run the real main on a simulated machine.
 import random
-import server/scenarios { CommandResult, run_command, start_command }
+import server/scenarios { CommandResult, run_command, start_command, write_file }
 import ./round_model
 import ./samples { random_workload }
 
@@ -188,4 +188,73 @@ test "a mistake on a late line is refused in every mode, and nothing is printed"
     expect run_command("--plain -", input: input) == result
     expect run_command("--time -", input: input) == result
   })
+}
+
+const settings = "quantum 4\nswitch 1\n"
+
+fn expect_in_every_mode(input: Str, expected: CommandResult) {
+  write_file("farm.jobs", input)
+  for flag in ["", "--plain "] + if expected.exit_code == 0 { [] } else { ["--time "] } {
+    expect run_command("{flag}farm.jobs") == expected
+    expect run_command("{flag}-", input: input) == expected
+  }
+}
+
+test "a stray carriage return is refused at its line" with scenarios {
+  (input, line) = each(
+    ("{settings}a 0 5 # first\rb 1 3\nc 2 2\n", 3),
+    ("{settings}# name arrival cpu\ra 0 5\rb 1 3\r", 3),
+    ("{settings}101 0 5\r102 1 3\r103 2 2\r", 3),
+    ("# desk\rquantum 4\rswitch 1\ra 0 5\rb 1 3\r", 1),
+    ("{settings}a 0 5\r\nb 1 x\rc 2 2\n", 4),
+    ("quantum 4\nswitch\r1\n", 2),
+    ("{settings}a 0 5\n\rb 1 3\n", 4),
+    ("{settings}a 0 5\r \n", 3),
+  )
+
+  message = "stray carriage return: a line has to end with a line feed (LF) or with CR LF"
+  stderr = "rrbatch: line {line}: {message}\n"
+  with_tool(() => expect_in_every_mode(input, CommandResult { exit_code: 1, stderr }))
+}
+
+test "an earlier mistake is reported, and not a later stray carriage return" with scenarios {
+  input = "{settings}a 0 5\r\n\r\nb 1 x\nc 2 2 # late\rd 3 1\n"
+  stderr = "rrbatch: line 5: a time has to be a whole number from 0 to 9e18, written in digits\n"
+  with_tool(() => expect_in_every_mode(input, CommandResult { exit_code: 1, stderr }))
+}
+
+test "carriage returns can come before a line feed or the end of the file" with scenarios {
+  input = "quantum 4\r\nswitch 1\r\r\n\r\na 0 5 # first\r\nb 1 3\r\r\nc 2 2\r"
+  stdout = """
+    job  completion  waiting  preemptions
+    a            14        9            1
+    b             9        5            0
+    c            12        8            0
+
+    jobs        3
+    elapsed     14 (from 0 to 14)
+    running     10 (71.4%)
+    switching   4 (28.6%)
+    idle        0 (0.0%)
+    throughput  0.2143 jobs per unit of time
+
+    """
+  with_tool(() => expect_in_every_mode(input, CommandResult { stdout }))
+}
+
+test "the last line needs no line feed" with scenarios {
+  stdout = """
+    job  completion  waiting  preemptions
+    a            11        6            1
+    b             9        5            0
+
+    jobs        2
+    elapsed     11 (from 0 to 11)
+    running     8 (72.7%)
+    switching   3 (27.3%)
+    idle        0 (0.0%)
+    throughput  0.1818 jobs per unit of time
+
+    """
+  with_tool(() => expect_in_every_mode("{settings}a 0 5\r\nb 1 3", CommandResult { stdout }))
 }
