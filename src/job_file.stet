@@ -7,6 +7,7 @@ import ./packed { Block, Packed, Settings, Totals }
 import ./workload { Quantum, Refusal, Time, max_time }
 
 pub table Problem | message: LogLine {
+  stray_return    | "stray carriage return: a line has to end with a line feed (LF) or with CR LF"
   bad_quantum     | "expected `quantum N`, with a whole number from 1 to 9e18"
   bad_switch      | "expected `switch N`, with a whole number from 0 to 9e18"
   repeated        | "this setting was already given"
@@ -20,6 +21,13 @@ pub table Problem | message: LogLine {
 
 // There's no line if the problem is that the file ended.
 pub data Invalid { line: Int?, problem: Problem }
+
+// Whether there's a carriage return from `from` up to `to` that has more of its line after it.
+pub spec fn has_stray_return(text: [u8], from: Int, to: Int) -> Bool {
+  any at in from..to {
+    0 <= at < text.size - 1 and text[at] == '\r' and text[at + 1] is not '\r' | '\n'
+  }
+}
 
 fn parse_time(word: [u8]) -> Time? { Time.of(try word.parse_digits(10)) }
 
@@ -73,6 +81,8 @@ fn Header.add_setting(edit self, line: [u8]) {
 }
 
 pub fn Header.add_line(edit self, line: [u8]) {
+  claim if succeeds { not has_stray_return(line, 0, line.size) }
+
   @lines += 1
   @add_setting(without_comment(line)) catch problem { fail Invalid { line: @lines, problem } }
 }
@@ -129,6 +139,8 @@ pub fn JobFile.add(edit self, take piece: Piece) {
 }
 
 simd fn parse_lines(text: [u8], take block: Block, earlier_lines: Int) -> Parsed {
+  claim if succeeds { not has_stray_return(text, 0, text.size - padding) }
+
   var parsed = Parsed { block }, at = 0, numbers: Numbers = [0; max_usual_numbers]
   while at < text.size - padding {
     parsed.lines += 1

@@ -258,3 +258,12 @@ test "the last line needs no line feed" with scenarios {
     """
   with_tool(() => expect_in_every_mode("{settings}a 0 5\r\nb 1 3", CommandResult { stdout }))
 }
+
+test "Windows line endings give the same output as line feeds" (seed: u64) with scenarios {
+  var rng = random.new(seed), input = "{["", "\u{feff}"][rng.below(2)]}{settings}"
+  lines = ["", "# none", "a 0 5", "a 3 9 ", "é 1 6 2 3", "101 2 7 # late", "b 1 x"]
+  for _ in 0..rng.below(8) { input.add("{lines[rng.below(lines.size)]}\n") }
+  with_tool(() => {
+    expect_in_every_mode(input.replace("\n", "\r\n"), run_command("-", input: input))
+  })
+}

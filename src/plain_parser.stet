@@ -1,7 +1,7 @@
 // The plain way to read a file of jobs, a line at a time. It shares no code with job_file.stet or
 // packed.stet, so that comparing a run with `--plain` shows a slip in either of them.
 import io
-import ./job_file { Invalid, Problem }
+import ./job_file { Invalid, Problem, has_stray_return }
 import ./workload { Quantum, Time, Workload }
 
 // Each name is followed by a line feed.
@@ -72,6 +72,8 @@ fn Parser.add_job(edit self, name: [u8]) {
 }
 
 fn Parser.add_line(edit self, line: [u8]) {
+  claim if succeeds { not has_stray_return(line, 0, line.size) }
+
   @lines += 1
   @parse_line(line) catch problem { fail Invalid { line: @lines, problem } }
 }
