@@ -15,12 +15,6 @@ The spec leaves these open, and textbooks differ. Each answer changes the number
 - **Do jobs compete for input/output?** Here they don't: any number of such bursts overlap.
 - **When does the summary's clock start?** Here at the first arrival, so that arrival times can be
   timestamps.
-- **Should a carriage return by itself end a line, or be refused?** Here it's a blank, and only a line
-  feed ends a line. Jobs that are separated by carriage returns alone are usually refused. But if they
-  follow a `#` they're all taken as its comment, and if their names are numbers they may be read as
-  one job.
-- **Should a last line with no line feed be refused?** Here it's accepted, since editors often leave
-  one. So a log that was cut off inside a burst may be simulated with that burst too short.
 
 ## Rules that must always hold
 1. Every job's completion time, waiting time and preemption count are those that stepping one quantum
@@ -29,10 +23,15 @@ The spec leaves these open, and textbooks differ. Each answer changes the number
 3. The processor is never idle while a job is ready.
 4. Every job runs for exactly the sum of its computation bursts.
 5. A file that can't be simulated is refused, with the line at fault, and nothing is printed for it.
+6. A carriage return never hides a job or merges two: the file is read as written, or refused at the
+   line at fault.
+7. A file with Windows line endings gives exactly the same output as with line feeds alone.
 
 ## Other rules
 - A computation burst of 0 still takes a turn in the queue, and pays for its switch.
 - A job that returns from an input/output burst of 0 queues behind every job that was ready when its
   computation ended.
+- The first line at fault is the one that's reported, and only line feeds count toward its number. If
+  it has a stray carriage return and another mistake too, the carriage return is reported.
 - Names needn't be unique. A name that isn't UTF-8, or has a control character, is refused.
 - Names are padded by their count of characters, so wide or combining ones shift their rows.

@@ -42,6 +42,10 @@ the file needn't.
 a one-word name, an arrival time, and bursts that begin and end with computation. Jobs may be in any
 order, and are printed in the file's. `#` starts a comment.
 
+A line ends with a line feed (LF), or with CR LF as on Windows. Any number of carriage returns may come
+directly before a line feed or the end of the file. One anywhere else, even in a comment, is a mistake.
+The last line needs no line feed, so a log that was cut off inside its last line may go unnoticed.
+
 Times are whole numbers in any one unit. So that the clock can't overflow, a file is refused if its
 latest arrival, all its bursts and a switch for every turn add up to more than 9e18.
 

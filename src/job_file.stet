@@ -43,7 +43,13 @@ fn is_printable(name: [u8]) -> Bool {
   not text.chars.any(char => char.is_unsafe_to_print())
 }
 
-fn without_comment(line: [u8]) -> [u8] { line[..line.find_or_end('#')] }
+// The part of a line before its comment. Even a comment can't have a stray carriage return.
+fn content_of(line: [u8]) -> [u8] {
+  claim if succeeds { not has_stray_return(line, 0, line.size) }
+
+  if line.find('\r') is some(at) and line.skip(at, "\r") < line.size { fail Problem.stray_return }
+  line[..line.find_or_end('#')]
+}
 
 // Checks the words of a job's line, and returns its numbers.
 fn parse_job(name: [u8], line: [u8]) -> List<Time> {
@@ -84,7 +90,7 @@ pub fn Header.add_line(edit self, line: [u8]) {
   claim if succeeds { not has_stray_return(line, 0, line.size) }
 
   @lines += 1
-  @add_setting(without_comment(line)) catch problem { fail Invalid { line: @lines, problem } }
+  @add_setting(content_of(line)) catch problem { fail Invalid { line: @lines, problem } }
 }
 
 // Each block of the jobs has its own names.
@@ -143,6 +149,8 @@ simd fn parse_lines(text: [u8], take block: Block, earlier_lines: Int) -> Parsed
 
   var parsed = Parsed { block }, at = 0, numbers: Numbers = [0; max_usual_numbers]
   while at < text.size - padding {
+    invariant not has_stray_return(text, 0, at)
+
     parsed.lines += 1
     {
       if scan_usual_line(text, at, edit numbers) is some(line) {
@@ -151,7 +159,7 @@ simd fn parse_lines(text: [u8], take block: Block, earlier_lines: Int) -> Parsed
         at = line.end + 1
       } else {
         end = at + text[at..].find_or_end('\n')
-        parsed.add_any_line(without_comment(text[at..end]))
+        parsed.add_any_line(content_of(text[at..end]))
         at = end + 1
       }
     } catch problem {
@@ -190,8 +198,12 @@ data UsualLine { name_size: Int, count: Int, end: Int }
 
 // Reads a line that's an ASCII name and then some numbers, with only spaces and tabs between them.
 inline fn scan_usual_line(text: [u8], start: Int, edit numbers: Numbers) -> UsualLine? {
+  claim if result is some(line) { not has_stray_return(text, start, line.end + 1) }
+
   var at = start
   loop {
+    invariant start <= at and every k in start..at { text[k] != '\r' }
+
     row = text[at..at + 32]
     size =
       (~masks.bitmask_x32(k => (row[k] -% '!' <= '~' - '!') & (row[k] != '#'))).trailing_zeros()
@@ -205,6 +217,8 @@ inline fn scan_usual_line(text: [u8], start: Int, edit numbers: Numbers) -> Usua
   // Each row gives the bounds of all its numbers at once, so that none waits for the one before.
   var count = 0
   loop {
+    invariant start <= at and every k in start..at { text[k] != '\r' }
+
     if count > max_usual_numbers - 32 { return none }
     row = text[at..at + 64 + digits.max_read]
     is_digit = masks.bitmask_x64(k => row[k] -% '0' < 10)

@@ -31,6 +31,8 @@ fn is_printable(name: [u8]) -> Bool {
 }
 
 fn Parser.parse_line(edit self, line_with_comment: [u8]) {
+  if line_with_comment.trim_end_chars("\r").has('\r') { fail Problem.stray_return }
+
   line = line_with_comment[..line_with_comment.find_or_end('#')]
   var words = line.words()
   name = words.next() else return
