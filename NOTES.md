@@ -1,20 +1,7 @@
 # Notes
 
 ## Open questions about the spec
-The spec leaves these open, and textbooks differ. Each answer changes the numbers that are printed.
-
-- **When is a context switch paid for?** Here, whenever a job is put on the processor, even the first
-  job or one that follows idle time. A job that keeps the processor for another quantum pays nothing.
-- **Is a job preempted if its quantum ends and nobody else is ready?** Here it isn't, since it isn't
-  switched out. Nor is a job whose burst ends exactly with its quantum.
-- **Who goes first in a tie?** Here, a job that arrives or returns just as a quantum ends goes ahead of
-  the preempted job. Jobs that become ready at the same time queue in the file's order, whether they
-  are arriving or returning.
-- **Is a switch waiting time, or idle time?** Here it's waiting time for every job that's ready,
-  including the one being switched in. It isn't idle time.
-- **Do jobs compete for input/output?** Here they don't: any number of such bursts overlap.
-- **When does the summary's clock start?** Here at the first arrival, so that arrival times can be
-  timestamps.
+None.
 
 ## Rules that must always hold
 1. Every job's completion time, waiting time and preemption count are those that stepping one quantum
@@ -26,8 +13,19 @@ The spec leaves these open, and textbooks differ. Each answer changes the number
 6. A carriage return never hides a job or merges two: the file is read as written, or refused at the
    line at fault.
 7. A file with Windows line endings gives exactly the same output as with line feeds alone.
+8. A run may stop with an error, but it never prints a wrong number.
 
 ## Other rules
+- A context switch is paid for whenever a job is put on the processor, even the first job or one that
+  follows idle time. A job that keeps the processor for another quantum pays nothing.
+- A job isn't preempted if its quantum ends and nobody else is ready, since it isn't switched out. Nor
+  is a job whose burst ends exactly with its quantum.
+- A job that arrives or returns just as a quantum ends goes ahead of the preempted job. Jobs that become
+  ready at the same time queue in the file's order, whether they are arriving or returning.
+- A switch is waiting time for every job that's ready, including the one being switched in. It isn't
+  idle time.
+- Jobs don't compete for input/output: any number of such bursts overlap.
+- The summary's clock starts at the first arrival, so that arrival times can be timestamps.
 - A computation burst of 0 still takes a turn in the queue, and pays for its switch.
 - A job that returns from an input/output burst of 0 queues behind every job that was ready when its
   computation ended.
