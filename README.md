@@ -102,6 +102,8 @@ for every workload, on any number of cores.
 - The fast way to read a run of digits gives the number that they spell. A number that fits its
   column is written as its decimal digits, after spaces. Finding the digits in a line, and giving each
   number its column, are only tested.
+- Neither parser accepts a line that has a stray carriage return. That they're given every line of the
+  file, report the right one, and accept the line endings that are allowed, is only tested.
 
 ## What's checked on every run
 An ordinary run stops with an error, before it prints anything, if either of these fails. The proofs
@@ -124,11 +126,12 @@ a wrong number.
   and with an independent model that moves one unit of time at a time.
 - Reading the file: turning its lines into names and numbers, in order, and refusing it at the right
   line, and that an ordinary run refuses no file that's within the limit. `--plain` has its own parser
-  and doesn't pack the jobs, and the two are compared on generated and damaged files.
+  and doesn't pack the jobs, and the two are compared on generated and damaged files. Files with
+  carriage returns anywhere are compared with the same files without them.
 - Printing the table and the summary, which both ways share, the columns' widths, and putting each name
   beside its row.
 - That `--time` times the right simulation in each row.
 - Real size: test/large.sh checks every row of a run of two million jobs against a formula, and
   test/farm.sh compares build farm logs with `--plain`. slow/farm.sh compares one core with all of
   them on three million jobs, and is run by hand. test/huge_file.sh finds an early mistake in a file
-  that's larger than memory.
+  that's larger than memory, and test/line_endings.sh tries carriage returns in a log of 200,000 jobs.
