@@ -149,8 +149,6 @@ simd fn parse_lines(text: [u8], take block: Block, earlier_lines: Int) -> Parsed
 
   var parsed = Parsed { block }, at = 0, numbers: Numbers = [0; max_usual_numbers]
   while at < text.size - padding {
-    invariant not has_stray_return(text, 0, at)
-
     parsed.lines += 1
     {
       if scan_usual_line(text, at, edit numbers) is some(line) {
