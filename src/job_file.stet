@@ -87,6 +87,7 @@ fn Header.add_setting(edit self, line: [u8]) {
 }
 
 pub fn Header.add_line(edit self, line: [u8]) {
+  require not line.has('\n')
   claim if succeeds { not has_stray_return(line, 0, line.size) }
 
   @lines += 1

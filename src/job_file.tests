@@ -19,7 +19,7 @@ fn parse_in_pieces(text: [u8], piece_lines: Int) -> plain_parser.Parsed {
   lines = text.split_inclusive('\n')
   var header = Header()
   while header.lines < lines.size and not header.is_complete() {
-    header.add_line(lines[header.lines])
+    header.add_line(lines[header.lines].cut('\n').0)
   }
 
   var file = header.finish()
@@ -65,6 +65,11 @@ test "each setting is needed once, before any jobs" {
   ) fails :bad_quantum
   expect parse("switch {each("", "-1", "0.5", "1 1")}") fails :bad_switch
   expect parse(settings).workload.jobs.is_empty()
+}
+
+test "a setting's line can end with carriage returns" {
+  expect parse("quantum 4\r\nswitch 1\r\r\n") == parse(settings)
+  expect parse("quantum \r\nswitch 1\n") fails :bad_quantum
 }
 
 test "a time is a whole number within the limit" {
