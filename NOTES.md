@@ -4,10 +4,10 @@
 None.
 
 ## Rules that must always hold
-1. Every job's completion time, waiting time and preemption count are those that stepping one quantum
-   at a time gives.
+1. On any number of processors, every job's completion time, waiting time and preemption count are
+   those that stepping one quantum at a time gives.
 2. A batched step never skips past an arrival, the end of a burst or a return from input/output.
-3. The processor is never idle while a job is ready.
+3. No job is on two processors at once, and no processor is idle while a job is in the queue.
 4. Every job runs for exactly the sum of its computation bursts.
 5. A file that can't be simulated is refused, with the line at fault, and nothing is printed for it.
 6. A carriage return never hides a job or merges two: the file is read as written, or refused at the
@@ -16,19 +16,23 @@ None.
 8. A run may stop with an error, but it never prints a wrong number.
 
 ## Other rules
-- A context switch is paid for whenever a job is put on the processor, even the first job or one that
-  follows idle time. A job that keeps the processor for another quantum pays nothing.
-- A job isn't preempted if its quantum ends and nobody else is ready, since it isn't switched out. Nor
-  is a job whose burst ends exactly with its quantum.
-- A job that arrives or returns just as a quantum ends goes ahead of the preempted job. Jobs that become
-  ready at the same time queue in the file's order, whether they are arriving or returning.
-- A switch is waiting time for every job that's ready, including the one being switched in. It isn't
-  idle time.
+- The processors are identical and share one ready queue. At each instant these happen, in order:
+  1. Jobs that arrive or return from input/output join the back of the queue, in the file's order.
+  2. Jobs whose computation bursts end free their processors, and aren't preempted, even if a quantum
+     ends too. Those whose next input/output burst is 0 then join the queue, in the file's order.
+  3. If the queue now holds more jobs than there are free processors, every job whose quantum ends now
+     is preempted. They free their processors and join the queue, in the order in which they last left
+     it. Otherwise each keeps its processor for another quantum, and pays nothing.
+  4. Free processors take jobs from the front of the queue. Each pays a switch, even for its first job
+     or after idle time, and the job's quantum starts when that's over. A job that was just preempted
+     and is taken again at once still counts a preemption, and pays the switch.
+- If a turn ends at the instant it began, because the switch and the burst are both 0, those steps
+  repeat at that instant. A quantum that was just renewed isn't reconsidered.
+- A switch occupies only its own processor, and isn't idle time. Nothing interrupts a switch or a
+  quantum. A job's waiting time is its time in the queue and its own switches.
 - Jobs don't compete for input/output: any number of such bursts overlap.
 - The summary's clock starts at the first arrival, so that arrival times can be timestamps.
 - A computation burst of 0 still takes a turn in the queue, and pays for its switch.
-- A job that returns from an input/output burst of 0 queues behind every job that was ready when its
-  computation ended.
 - The first line at fault is the one that's reported, and only line feeds count toward its number. If
   it has a stray carriage return and another mistake too, the carriage return is reported.
 - Names needn't be unique. A name that isn't UTF-8, or has a control character, is refused.
