@@ -117,6 +117,11 @@ pub fn Calendar.take_next(edit self, workload: Workload, state: ProofOnly<State>
   claim result.matches(workload, state.jobs) and @matches(workload, state.admit(result.job).jobs)
 
   proof finds_first_due(self, workload, state.jobs)
+  @take_due(workload)
+}
+
+// The same, on any number of processors.
+pub fn Calendar.take_due(edit self, workload: Workload) -> Task {
   if @next_is_arrival() {
     arrival = @arrivals.pop() else panic("an arrival is next")
     burst = workload.jobs[arrival.job].first_burst
@@ -146,17 +151,19 @@ pub fn Calendar.end_burst(
   claim @matches(workload, next.jobs)
   claim never panics
 
+  @put_away(workload, task, now)
+}
+
+// The same, on any number of processors.
+pub fn Calendar.put_away(edit self, workload: Workload, task: Task, now: Int) {
   job = workload.jobs[task.job]
   if task.burst == job.last_burst {
     // From its arrival on, a job is always running, in input/output or waiting.
-    prove workload.bursts_of(job).sum() == plan.jobs[task.job].bursts.sum()
-    prove job.arrival + workload.bursts_of(job).sum() <= now
     waiting = now - job.arrival - workload.bursts_of(job).sum()
     @outcomes[task.job] = Outcome { completion: now, waiting, preemptions: task.preemptions }
     return
   }
 
-  prove next.jobs[task.job].since == now + workload.bursts[task.burst + 1]
   due = Due { time: now + workload.bursts[task.burst + 1], job: task.job }
   burst = task.burst + 2
   @blocked.push(

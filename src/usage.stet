@@ -1,0 +1,29 @@
+// How the processors spent their time.
+import ./plain { Processor }
+
+pub type Processors = Int where 1 <= it <= 4096
+
+// The last three are totals over all the processors. The file's limit bounds all but the idle time.
+pub data Usage {
+  processors: Processors,
+  start: Int,
+  end: Int,
+  running: Int = 0,
+  switching: Int = 0,
+  idle: i128 = 0,
+}
+
+pub fn Usage.of_one(processor: Processor) -> Usage {
+  Processor { now, running, switching, idle, .. } = processor
+  Usage {
+    processors: 1,
+    start: now - (running + switching + idle),
+    end: now,
+    running,
+    switching,
+    idle,
+  }
+}
+
+// The time that all the processors had between them.
+pub fn Usage.capacity(self) -> i128 { i128(@end - @start) * @processors }
