@@ -1,0 +1,126 @@
+// A row of tasks that knows which one ends first. One can be added or removed anywhere, in
+// logarithmic time.
+import ./calendar { Task }
+
+// The task is as it will be when it starts its last turn, which it does in `last_round`.
+pub data Entry { last_round: Int, task: Task }
+
+// The leftmost entry of those with the earliest last round.
+pub data First { last_round: Int, at: Int }
+
+const max_leaf = 32
+
+// A side may be this many times the size of the other.
+const max_skew = 3
+
+type Node = leaf(List<Entry>) | fork(Tree, Tree)
+
+pub type Tree { pub readonly size: Int, pub readonly first: First, node: Node }
+
+fn Node.size(self) -> Int {
+  match self {
+    :leaf(entries) => entries.size
+    :fork(left, right) => left.size + right.size
+  }
+}
+
+fn first_of(entries: [Entry]) -> First {
+  var first = First { last_round: Int.max_value(), at: 0 }
+  for at, entry in entries {
+    if entry.last_round < first.last_round { first = First { last_round: entry.last_round, at } }
+  }
+
+  first
+}
+
+fn Node.first(self) -> First {
+  match self {
+    :leaf(entries) => first_of(entries)
+    :fork(left, right) if left.size > 0 and left.first.last_round <= right.first.last_round =>
+      left.first
+    :fork(left, right) => First { ..right.first, at: left.size + right.first.at }
+  }
+}
+
+fn tree_of(take node: Node) -> Tree { Tree { size: node.size(), first: node.first(), node } }
+
+fn joined(take left: Tree, take right: Tree) -> Tree { tree_of(:fork(left, right)) }
+
+pub fn Tree.new() -> Tree { tree_of(:leaf([])) }
+
+// Moves part of the left side to the right.
+fn leaning_right(take left: Tree, take right: Tree) -> Node {
+  match take left.node {
+    :fork(outer, inner) if inner.size <= 2 * outer.size => :fork(outer, joined(inner, right))
+    :fork(outer, inner) => match take inner.node {
+      :fork(one, other) => :fork(joined(outer, one), joined(other, right))
+      :leaf(entries) => :fork(outer, joined(tree_of(:leaf(entries)), right))
+    }
+    :leaf(entries) => :fork(tree_of(:leaf(entries)), right)
+  }
+}
+
+fn leaning_left(take left: Tree, take right: Tree) -> Node {
+  match take right.node {
+    :fork(inner, outer) if inner.size <= 2 * outer.size => :fork(joined(left, inner), outer)
+    :fork(inner, outer) => match take inner.node {
+      :fork(one, other) => :fork(joined(left, one), joined(other, outer))
+      :leaf(entries) => :fork(joined(left, tree_of(:leaf(entries))), outer)
+    }
+    :leaf(entries) => :fork(left, tree_of(:leaf(entries)))
+  }
+}
+
+fn Node.is_balanced(self) -> Bool {
+  match self {
+    :leaf(entries) => entries.size <= max_leaf
+    :fork(left, right) => max(left.size, right.size) <= max_skew * min(left.size, right.size)
+  }
+}
+
+fn balanced(take node: Node) -> Node {
+  match take node {
+    :leaf(entries) => {
+      half = entries.size / 2
+      :fork(tree_of(:leaf(copy entries[..half])), tree_of(:leaf(copy entries[half..])))
+    }
+    :fork(left, right) => {
+      if left.node is :leaf(some_entries) and right.node is :leaf(others) {
+        return :leaf(some_entries + others)
+      }
+
+      if left.size > right.size { leaning_right(left, right) } else { leaning_left(left, right) }
+    }
+  }
+}
+
+fn Node.rebalance(edit self) {
+  if not @is_balanced() { self = balanced(replace(edit self, :leaf([]))) }
+}
+
+pub fn Tree.insert(edit self, at: Int, entry: Entry) {
+  match edit @node {
+    :leaf(entries) => entries.insert(at, entry)
+    :fork(left, right) => {
+      if at <= left.size { left.insert(at, entry) } else { right.insert(at - left.size, entry) }
+    }
+  }
+
+  @node.rebalance()
+  (@size, @first) = (@node.size(), @node.first())
+}
+
+pub fn Tree.remove(edit self, at: Int) -> Entry {
+  entry = match edit @node {
+    :leaf(entries) => entries.remove(at)
+    :fork(left, right) => if at < left.size {
+      left.remove(at)
+    } else {
+      right.remove(at - left.size)
+    }
+  }
+
+  @node.rebalance()
+  (@size, @first) = (@node.size(), @node.first())
+  entry
+}
