@@ -9,7 +9,7 @@ import ./workload { Workload }
 pub data Schedule { outcomes: List<Outcome>, usage: Usage }
 
 pub fn simulate(workload: Workload, processors: Processors) -> Schedule {
-  var calendar = Calendar(workload), ready = Deque<Task>(), busy = Busy()
+  var calendar = Calendar(workload), ready = Deque<Task>(), busy = Busy(workload.quantum)
   start = calendar.next_time() else 0
   var usage = Usage { processors, start, end: start }
   var free: Int = processors, ranks = 0, is_settled = false
