@@ -4,32 +4,35 @@ import cores
 import io
 import ./batched
 import ./benchmark
+import ./calendar { Outcome }
+import ./farm_batched
+import ./farm_plain
 import ./input
 import ./job_file { Invalid, JobFile }
 import ./names
 import ./plain
 import ./plain_parser { Parsed }
 import ./report { Overview }
+import ./usage { Processors, Usage }
 
 // Simulates round-robin scheduling. FILE, or - for standard input, has the lines `quantum N` and
 // `switch N`, and then a line `NAME ARRIVAL CPU [IO CPU]...` for each job.
 data Options {
   file: cli.FileOrDash,
+  processors: Processors = 1,  // how many share the ready queue, from 1 to 4096
   plain: Bool,  // step one quantum at a time, which gives the same answers more slowly
-  time: Bool,   // time both simulations, and print that in place of the schedule
+  time: Bool,  // time both simulations, and print that in place of the schedule
 } where not (plain and time), "--time runs both simulations, so it can't go with --plain"
 
 Options is cli.Cli { file as "FILE" }
 
-// How many rows of a plain schedule are laid out at a time.
+// How many rows of a schedule that isn't packed are laid out at a time.
 const block_rows = 4096
 
-fn print_plain(file: Parsed) {
-  schedule = plain.simulate(file.workload)
-  outcomes = schedule.outcomes
+fn print_schedule(file: Parsed, outcomes: [Outcome], usage: Usage) {
   overview = Overview {
     jobs: outcomes.size,
-    processor: schedule.processor,
+    usage,
     longest_wait: outcomes.max_by(job => job.waiting)?.waiting else 0,
     preemption_limit: outcomes.max_by(job => job.preemptions)?.preemptions else 0,
   }
@@ -41,12 +44,27 @@ fn print_plain(file: Parsed) {
   )
 }
 
+fn print_plain(file: Parsed) {
+  schedule = plain.simulate(file.workload)
+  print_schedule(file, schedule.outcomes, Usage.of_one(schedule.processor))
+}
+
+fn print_farm(options: Options, file: Parsed) {
+  schedule = if options.plain {
+    farm_plain.simulate(file.workload, options.processors)
+  } else {
+    farm_batched.simulate(file.workload, options.processors)
+  }
+
+  print_schedule(file, schedule.outcomes, schedule.usage)
+}
+
 fn print_batched(take file: JobFile) {
   (jobs, blocks) = file.into_parts()
   results = batched.run(jobs, cores.count())
   overview = Overview {
     jobs: results.jobs.totals.jobs,
-    processor: results.processor(),
+    usage: Usage.of_one(results.processor()),
     longest_wait: results.findings.longest_wait,
     preemption_limit: results.jobs.totals.turns,
   }
@@ -54,12 +72,13 @@ fn print_batched(take file: JobFile) {
   report.print(blocks, overview, block => results.outcomes(block))
 }
 
-// The plain simulation has its own parser, so that it checks the packed jobs too.
+// The plain simulation has its own parser, so that it checks the packed jobs too. They're only
+// packed for one processor.
 type Jobs = packed(JobFile) | plain(Parsed)
 
 fn read_jobs(options: Options) -> Jobs {
   path = options.file.path()
-  if options.plain or options.time {
+  if options.plain or options.time or options.processors > 1 {
     :plain(plain_parser.read_jobs(path))
   } else {
     :packed(input.read_jobs(path))
@@ -69,7 +88,10 @@ fn read_jobs(options: Options) -> Jobs {
 fn print_answer(options: Options, take jobs: Jobs) {
   match take jobs {
     :packed(file) => print_batched(file)
-    :plain(file) if options.time => io.write_stdout("{benchmark.compare(file.workload)}\n")
+    :plain(file) if options.time => {
+      io.write_stdout("{benchmark.compare(file.workload, options.processors)}\n")
+    }
+    :plain(file) if options.processors > 1 => print_farm(options, file)
     :plain(file) => print_plain(file)
   }
 }
@@ -81,11 +103,28 @@ fn place(invalid: Invalid) -> LogLine {
 fn main() -> u8 {
   // Each flag runs the simulation that it names. Both print the same, so no test could tell.
   claim before batched.run(_, _) {
-    any cli.read<Options>(_, _, _, _, _) returned asked { not asked.plain }
+    any cli.read<Options>(_, _, _, _, _) returned asked {
+      not asked.plain and asked.processors == 1
+    }
   }
 
   claim before plain.simulate(_) {
-    any cli.read<Options>(_, _, _, _, _) returned asked { asked.plain or asked.time }
+    any cli.read<Options>(_, _, _, _, _) returned asked {
+      (asked.plain or asked.time) and asked.processors == 1
+    }
+  }
+
+  // One processor keeps its own simulations, which are quicker.
+  claim before farm_batched.simulate(_, count) {
+    any cli.read<Options>(_, _, _, _, _) returned asked {
+      not asked.plain and asked.processors == count and count > 1
+    }
+  }
+
+  claim before farm_plain.simulate(_, count) {
+    any cli.read<Options>(_, _, _, _, _) returned asked {
+      (asked.plain or asked.time) and asked.processors == count and count > 1
+    }
   }
 
   options = cli.read<Options>("rrbatch") catch e { return cli.report(e) }

@@ -4,7 +4,7 @@ import io
 import ./calendar { Outcome }
 import ./digits
 import ./names { Names, char_count }
-import ./plain { Processor }
+import ./usage { Usage }
 
 // A longer name shifts its own row, so that it doesn't pad millions of others.
 const max_name_width = 40
@@ -14,7 +14,7 @@ const headings = ["completion", "waiting", "preemptions"]
 // What the report needs to know before it prints a row.
 pub data Overview {
   jobs: Size,
-  processor: Processor,
+  usage: Usage,
   longest_wait: Int,
   preemption_limit: Int,  // No job has more preemptions than this.
 }
@@ -85,18 +85,19 @@ fn throughput(jobs: Size, elapsed: Int) -> Text {
   "{(F64(jobs) / F64(elapsed)).to_fixed(places)} jobs per unit of time"
 }
 
-fn with_share(time: Int, elapsed: Int) -> Text {
-  if elapsed == 0 { "{time}" } else { "{time} ({(100.0 * F64(time) / F64(elapsed)).to_fixed(1)}%)" }
+fn with_share(time: i128, whole: i128) -> Text {
+  if whole == 0 { "{time}" } else { "{time} ({(100.0 * F64(time) / F64(whole)).to_fixed(1)}%)" }
 }
 
-fn summary(jobs: Size, processor: Processor) -> Text {
-  elapsed = processor.running + processor.switching + processor.idle
+fn summary(jobs: Size, usage: Usage) -> Text {
+  elapsed = usage.end - usage.start
+  processors = if usage.processors == 1 { "" } else { "\nprocessors  {usage.processors}" }
   """
-    jobs        {jobs}
-    elapsed     {elapsed} (from {processor.now - elapsed} to {processor.now})
-    running     {with_share(processor.running, elapsed)}
-    switching   {with_share(processor.switching, elapsed)}
-    idle        {with_share(processor.idle, elapsed)}
+    jobs        {jobs}{processors}
+    elapsed     {elapsed} (from {usage.start} to {usage.end})
+    running     {with_share(usage.running, usage.capacity())}
+    switching   {with_share(usage.switching, usage.capacity())}
+    idle        {with_share(usage.idle, usage.capacity())}
     throughput  {throughput(jobs, elapsed)}
     """
 }
@@ -116,7 +117,7 @@ pub fn print(
     most_preemptions = most.max() else 0
   }
 
-  layout = layout_for(blocks, [overview.processor.now, overview.longest_wait, most_preemptions])
+  layout = layout_for(blocks, [overview.usage.end, overview.longest_wait, most_preemptions])
   io.write_stdout(layout.heading())
   _ = cores.fold(
     numbers,
@@ -126,7 +127,7 @@ pub fn print(
     (edit _, take rows) => io.write_stdout(rows),
   )
 
-  io.write_stdout("\n{summary(overview.jobs, overview.processor)}\n")
+  io.write_stdout("\n{summary(overview.jobs, overview.usage)}\n")
 }
 
 expect throughput(3, 40) == "0.07500 jobs per unit of time"
