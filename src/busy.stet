@@ -73,7 +73,8 @@ pub fn Busy.take_expiring(edit self) -> Turn {
 // Lets every job keep its processor until `due`, or until a burst ends if that's sooner. Returns
 // that time, if there is one. A quantum that ends `now` is renewed in any case.
 pub fn Busy.run_on(edit self, now: Int, due: Int?) -> Int? {
-  while @expiring.pop(quantum_ends_first) is some(turn) { @ending.push(turn, burst_ends_first) }
+  for turn in @expiring.unordered() { @ending.push(turn, burst_ends_first) }
+  @expiring.clear()
   @is_behind = true
   time = try sooner(due, @next_burst_end())
   @renewed_before = max(time, now + 1)

@@ -19,7 +19,7 @@ import ./usage { Processors, Usage }
 // `switch N`, and then a line `NAME ARRIVAL CPU [IO CPU]...` for each job.
 data Options {
   file: cli.FileOrDash,
-  processors: Processors = 1,  // how many share the ready queue, from 1 to 4096
+  processors: Processors = 1,  // how many share the ready queue
   plain: Bool,  // step one quantum at a time, which gives the same answers more slowly
   time: Bool,  // time both simulations, and print that in place of the schedule
 } where not (plain and time), "--time runs both simulations, so it can't go with --plain"

@@ -94,7 +94,7 @@ fn balanced(take node: Node) -> Node {
   }
 }
 
-fn Node.rebalance(edit self) {
+inline fn Node.rebalance(edit self) {
   if not @is_balanced() { self = balanced(replace(edit self, :leaf([]))) }
 }
 
@@ -107,7 +107,13 @@ pub fn Tree.insert(edit self, at: Int, entry: Entry) {
   }
 
   @node.rebalance()
-  (@size, @first) = (@node.size(), @node.first())
+  if @size == 0 or (entry.last_round, at) <= (@first.last_round, @first.at) {
+    @first = First { last_round: entry.last_round, at }
+  } else if at <= @first.at {
+    @first.at += 1
+  }
+
+  @size += 1
 }
 
 pub fn Tree.remove(edit self, at: Int) -> Entry {
@@ -121,6 +127,7 @@ pub fn Tree.remove(edit self, at: Int) -> Entry {
   }
 
   @node.rebalance()
-  (@size, @first) = (@node.size(), @node.first())
+  if at == @first.at { @first = @node.first() } else if at < @first.at { @first.at -= 1 }
+  @size -= 1
   entry
 }
