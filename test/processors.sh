@@ -1,0 +1,38 @@
+#!/bin/sh
+# Runs the built program, $PROGRAM, with several processors on workloads of a real size.
+set -eu
+
+farm() { awk -v load="$1" -v jobs="$2" -f "$(dirname "$0")/../bench/farm.awk"; }
+
+# A longer quantum makes these short enough to step through.
+for load in builds backlog; do
+  farm $load 10000 | sed '1s/.*/quantum 1000000/' > $load
+  for processors in 2 64 4096; do
+    "$PROGRAM" --plain --processors $processors $load > plain
+    "$PROGRAM" --processors $processors - < $load | cmp - plain
+  done
+done
+
+# A million jobs arrive together, and each 64 need 100 million quanta more than the 64 before. So
+# they keep in step, and each group has the schedule of one job on one processor.
+stairs() {
+  awk -v copies="$1" 'BEGIN {
+    print "quantum 10\nswitch 1"
+    for (n = 1; n <= 15625; n++) for (copy = 0; copy < copies; copy++) printf "j 0 %d000000000\n", n
+  }'
+}
+
+stairs 1 | "$PROGRAM" - | grep '^j ' | awk '{ for (copy = 0; copy < 64; copy++) print }' > expected
+stairs 64 | "$PROGRAM" --processors 64 - | grep '^j ' | cmp - expected
+
+# Nearly all of a million jobs are ready together. Stepping would take ten billion turns.
+farm backlog 1000000 > backlog
+"$PROGRAM" --processors 64 backlog > out
+grep -qxF 'jobs        1000000' out
+computation=$(awk 'NR > 2 { for (n = 3; n <= NF; n += 2) sum += $n } END { printf "%.0f", sum }' backlog)
+grep -q "^running     $computation " out
+
+# Each row times the simulation that it names.
+stairs 1 | head -n 102 | sed 's/000000000$/000/' | "$PROGRAM" --time --processors 8 - > times
+grep -q '^plain .*jobs/s' times
+grep -Eq '^batched .* [0-9]{2,}(\.[0-9]+)?x faster$' times
