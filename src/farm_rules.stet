@@ -4,7 +4,9 @@
 // NOTES.md preempts jobs before free processors take any. Here those take theirs first, and then
 // again after each preemption. Jobs leave the queue in the same order either way, and it still has
 // one just if it held more jobs than there were free processors.
-import ./rules { Plan, Progress, first_due }
+part proofs/farm_rules
+
+import ./rules { Plan, Progress, Steps, first_due }
 
 // A job's quantum on a processor, or the end of its burst. It starts after any switch.
 pub spec data Turn {
@@ -31,6 +33,9 @@ pub spec fn Turn.is_before(self, other: Turn) -> Bool {
 
 // The job whose burst ends first, or whose quantum does.
 pub spec fn first_to_end(turns: [Turn?], limit: Limit) -> Int? {
+  claim (result is none) == every turn in turns { not has_limit(turn, limit) }
+  claim if result is some(first) { is_first_to_end(turns, limit, first) }
+
   last = turns.last() else return none
   earlier = first_to_end(turns[..turns.size - 1], limit)
   turn = last else return earlier
@@ -40,6 +45,21 @@ pub spec fn first_to_end(turns: [Turn?], limit: Limit) -> Int? {
   } else {
     turns.size - 1
   }
+}
+
+pub spec fn has_limit(turn: Turn?, limit: Limit) -> Bool {
+  turn is some(it) and it.limit() == limit
+}
+
+pub spec fn is_first_to_end(turns: [Turn?], limit: Limit, first: Int) -> Bool {
+  0 <= first < turns.size
+    and turns[first] is some(turn)
+    and turn.limit() == limit
+    and every at, each in turns {
+      if each is some(other) and other.limit() == limit {
+        turn.is_before(other) or (first <= at and not other.is_before(turn))
+      }
+    }
 }
 
 pub spec data State {
@@ -153,4 +173,108 @@ pub spec fn State.step(self, plan: Plan) -> State {
 
   next = sooner(@next_change(), @next_end(:quantum)) else return self
   @move_to(next)
+}
+
+pub spec fn State.after(self, plan: Plan, steps: Int) -> State {
+  decreases max(steps, 0)
+
+  if steps <= 0 { self } else { @after(plan, steps - 1).step(plan) }
+}
+
+// Whether the rules lead to this state, on that many processors.
+pub spec fn State.is_reached(self, plan: Plan, processors: Int) -> Bool {
+  opaque
+
+  plan.is_valid()
+    and processors >= 1
+    and any steps: Steps { start(plan, processors).after(plan, steps.count) == self }
+}
+
+// No other state that's reached is over, as `has_one_end` shows.
+pub spec fn State.is_over(self) -> Bool {
+  @is_settled
+    and @queue.size == 0
+    and (every turn in @turns { turn is none })
+    and every job in @jobs { job.place is :finished }
+}
+
+// What follows from the rules.
+
+// As many processors are in use as there are different jobs on them, so no job has two. A job
+// that's ready is on a processor or else in the queue, once, so no other processor can take it.
+pub proof fn no_job_has_two_processors(plan: Plan, processors: Int, state: State) {
+  require state.is_reached(plan, processors)
+  claim 0 <= state.free and processors - state.free == state.turns.count(turn => turn is not none)
+  claim every at, job in state.jobs {
+    state.queue.count_of(at) + Int(state.turn(at) is not none) == Int(job.place is :ready)
+  }
+
+  reached_is_sound(plan, processors, state)
+}
+
+// Time only passes with a processor free while the queue is empty. It never passes the time when a
+// job is due or a turn ends, and never goes back.
+pub proof fn never_idles_while_queued(plan: Plan, processors: Int, state: State) {
+  require state.is_reached(plan, processors)
+
+  spec next = state.step(plan)
+  claim next.now >= state.now and next.idle - state.idle == state.free * (next.now - state.now)
+  claim if next.now > state.now { state.free == 0 or state.queue.size == 0 }
+  claim every job in state.jobs { job.place is not :away or job.since >= next.now }
+  claim every each in state.turns {
+    if each is some(turn) { turn.end >= next.now }
+  }
+
+  reached_is_sound(plan, processors, state)
+  unfold state.step(plan)
+}
+
+// Each job runs for the sum of its computation bursts, and spends all the rest of its time in
+// input/output or waiting.
+pub proof fn every_job_is_served(plan: Plan, processors: Int, end: State) {
+  require end.is_reached(plan, processors), end.is_over()
+  claim end.jobs.size == plan.jobs.size and every at, job in plan.jobs {
+    progress = end.jobs[at]
+    progress.ran == job.computation(0)
+      and progress.waiting >= 0
+      and progress.since == job.arrival + job.bursts.sum() + progress.waiting
+  }
+
+  reached_is_sound(plan, processors, end)
+}
+
+// The processors run for the sum of all the computation bursts, and switch or idle for the rest of
+// their time.
+pub proof fn time_adds_up(plan: Plan, processors: Int, end: State) {
+  require end.is_reached(plan, processors), end.is_over()
+  claim end.running == plan.computation()
+  claim end.running + end.switching + end.idle == processors * (end.now - plan.start().now)
+
+  reached_is_sound(plan, processors, end)
+  reached_is_accounted(plan, processors, end)
+  every_job_is_served(plan, processors, end)
+  sums_computation(plan, end.jobs, plan.jobs.size)
+  prove end.jobs[..plan.jobs.size] == end.jobs and plan.jobs[..plan.jobs.size] == plan.jobs
+  prove end.free == processors
+  prove end.turn_starts() == 0
+}
+
+pub proof fn has_one_end(plan: Plan, processors: Int, one: State, other: State) {
+  require one.is_reached(plan, processors), one.is_over()
+  require other.is_reached(plan, processors), other.is_over()
+  claim one == other
+
+  first = start(plan, processors)
+  unfold one.is_reached(plan, processors)
+  unfold other.is_reached(plan, processors)
+  prove every steps: Steps {
+    if first.after(plan, steps.count).is_over() {
+      every later: Steps {
+        later.count < steps.count
+          or first.after(plan, later.count) == first.after(plan, steps.count)
+      }
+    }
+  } by {
+    stays_over(plan, first, steps.count)
+  }
 }

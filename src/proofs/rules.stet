@@ -73,7 +73,7 @@ pub proof fn one_quantum_less(burst: Int, quantum: Int) {
   claim full_quanta(burst - quantum, quantum) == full_quanta(burst, quantum) - 1
 }
 
-proof fn turn_adds_up(before: Progress, job: Job, quantum: Int, start: Int, is_alone: Bool) {
+pub proof fn turn_adds_up(before: Progress, job: Job, quantum: Int, start: Int, is_alone: Bool) {
   require job.is_valid(), quantum >= 1, before.adds_up(job, quantum)
   require before.place is :ready, before.since <= start
   claim before.after_turn(job, start, start + min(before.left, quantum), is_alone)

@@ -1,0 +1,224 @@
+part of farm_rules
+
+// What's true of a job at any time, given its turn and how often it's in the queue.
+pub spec fn is_placed(job: Progress, turn: Turn?, queued: Int, now: Int, quantum: Int) -> Bool {
+  if turn is some(it) {
+    job.place is :ready
+      and queued == 0
+      and it.rest == job.left - min(job.left, quantum)
+      and job.since <= it.end - min(job.left, quantum)
+      and now <= it.end
+  } else if job.place is :ready {
+    queued == 1 and job.since <= now
+  } else {
+    queued == 0 and (job.place is :finished or now <= job.since)
+  }
+}
+
+// This is true of every state that the rules lead to.
+pub spec fn State.is_sound(self, plan: Plan, processors: Int) -> Bool {
+  plan.is_valid()
+    and processors >= 1
+    and @jobs.size == plan.jobs.size
+    and @turns.size == plan.jobs.size
+    and (every job in @queue { 0 <= job < @jobs.size })
+    and (every at, job in @jobs { job.adds_up(plan.jobs[at], plan.quantum) })
+    and (every at, job in @jobs {
+      is_placed(job, @turns[at], @queue.count_of(at), @now, plan.quantum)
+    })
+    and (every each in @turns {
+      if each is some(turn) { turn.rest == 0 or turn.rank < @ranks }
+    })
+    and @free >= 0
+    and @free + @turns.count(turn => turn is not none) == processors
+}
+
+proof fn start_is_sound(plan: Plan, processors: Int) {
+  require plan.is_valid(), processors >= 1
+  claim start(plan, processors).is_sound(plan, processors)
+
+  rules.start_is_sound(plan)
+}
+
+proof fn admit_is_sound(plan: Plan, processors: Int, state: State, job: Int) {
+  require state.is_sound(plan, processors), 0 <= job < state.jobs.size
+  require state.jobs[job].place is :away, state.jobs[job].since == state.now
+  claim state.admit(job).is_sound(plan, processors)
+}
+
+proof fn turn_end_is_sound(plan: Plan, processors: Int, state: State, job: Int, turn: Turn) {
+  require state.is_sound(plan, processors), state.turn(job) == turn, turn.end == state.now
+  claim if turn.rest == 0 {
+    state.finish_turn(plan, job, false).is_sound(plan, processors)
+  }
+
+  claim if turn.rest != 0 { state.preempt(plan, job).is_sound(plan, processors) }
+  claim if turn.rest != 0 { state.renew(plan, job).is_sound(plan, processors) }
+
+  started = turn.end - min(state.jobs[job].left, plan.quantum)
+  rules.turn_adds_up(state.jobs[job], plan.jobs[job], plan.quantum, started, false)
+  rules.turn_adds_up(state.jobs[job], plan.jobs[job], plan.quantum, started, true)
+}
+
+proof fn switch_is_sound(plan: Plan, processors: Int, state: State) {
+  require state.is_sound(plan, processors), state.free > 0, state.queue.size > 0
+  claim state.switch_in(plan).is_sound(plan, processors)
+
+  prove state.queue == [state.queue[0]] + state.queue[1..]
+}
+
+proof fn step_is_sound(plan: Plan, processors: Int, state: State) {
+  require state.is_sound(plan, processors)
+  claim state.step(plan).is_sound(plan, processors)
+
+  unfold state.step(plan)
+  if not state.is_settled {
+    if state.next_due() == state.now and first_due(state.jobs) is some(job) {
+      admit_is_sound(plan, processors, state, job)
+    } else if state.next_end(:burst) == state.now
+        and first_to_end(state.turns, :burst) is some(job)
+        and state.turn(job) is some(turn) {
+      turn_end_is_sound(plan, processors, state, job, turn)
+    }
+  } else if state.free > 0 and state.queue.size > 0 {
+    switch_is_sound(plan, processors, state)
+  } else if state.next_end(:quantum) == state.now
+      and first_to_end(state.turns, :quantum) is some(job)
+      and state.turn(job) is some(turn) {
+    turn_end_is_sound(plan, processors, state, job, turn)
+  }
+}
+
+proof fn steps_are_sound(plan: Plan, processors: Int, steps: Int) {
+  require plan.is_valid(), processors >= 1
+  decreases max(steps, 0)
+  claim start(plan, processors).after(plan, steps).is_sound(plan, processors)
+
+  if steps > 0 {
+    steps_are_sound(plan, processors, steps - 1)
+    step_is_sound(plan, processors, start(plan, processors).after(plan, steps - 1))
+  } else {
+    start_is_sound(plan, processors)
+  }
+}
+
+pub proof fn reached_is_sound(plan: Plan, processors: Int, state: State) {
+  require state.is_reached(plan, processors)
+  claim state.is_sound(plan, processors)
+
+  unfold state.is_reached(plan, processors)
+  prove every steps: Steps {
+    start(plan, processors).after(plan, steps.count).is_sound(plan, processors)
+  } by {
+    steps_are_sound(plan, processors, steps.count)
+  }
+}
+
+pub proof fn reaches_by(plan: Plan, processors: Int, steps: Steps) {
+  require plan.is_valid(), processors >= 1
+  claim start(plan, processors).after(plan, steps.count).is_reached(plan, processors)
+}
+
+pub proof fn reaches_next(plan: Plan, processors: Int, state: State) {
+  require state.is_reached(plan, processors)
+  claim state.step(plan).is_reached(plan, processors)
+
+  unfold state.is_reached(plan, processors)
+  prove every steps: Steps {
+    if start(plan, processors).after(plan, steps.count) == state {
+      state.step(plan).is_reached(plan, processors)
+    }
+  } by {
+    reaches_by(plan, processors, Steps { count: max(steps.count, 0) + 1 })
+  }
+}
+
+proof fn stays_over(plan: Plan, first: State, steps: Int) {
+  require first.after(plan, steps).is_over()
+  claim every later: Steps {
+    later.count < steps or first.after(plan, later.count) == first.after(plan, steps)
+  }
+
+  prove first.after(plan, steps).step(plan) == first.after(plan, steps)
+}
+
+// When a job that's on a processor began to run there, or else 0.
+spec fn turn_start(job: Progress, turn: Turn?) -> Int {
+  if turn is some(it) { it.end - (job.left - it.rest) } else { 0 }
+}
+
+spec fn State.turn_starts(self) -> Int {
+  range_list(0, min(@jobs.size, @turns.size)).sum(at => turn_start(@jobs[at], @turns[at]))
+}
+
+// The totals cover a free processor's time until now, and another's until its job began to run.
+spec fn State.is_accounted(self, plan: Plan, processors: Int) -> Bool {
+  @running == @jobs.sum(job => job.ran)
+    and @running + @switching + @idle + processors * plan.start().now
+      == @free * @now + @turn_starts()
+}
+
+proof fn one_job_changes(before: State, after: State, at: Int) {
+  require 0 <= at < before.jobs.size, before.turns.size == before.jobs.size
+  require after.jobs.size == before.jobs.size, after.turns.size == before.jobs.size
+  require after.jobs == before.jobs.with_item_at(at, after.jobs[at])
+  require after.turns == before.turns.with_item_at(at, after.turns[at])
+  claim after.turn_starts() - turn_start(after.jobs[at], after.turns[at])
+    == before.turn_starts() - turn_start(before.jobs[at], before.turns[at])
+  claim after.jobs.sum(job => job.ran) - after.jobs[at].ran
+    == before.jobs.sum(job => job.ran) - before.jobs[at].ran
+}
+
+proof fn step_is_accounted(plan: Plan, processors: Int, state: State) {
+  require state.is_sound(plan, processors), state.is_accounted(plan, processors)
+  claim state.step(plan).is_accounted(plan, processors)
+
+  unfold state.step(plan)
+  if not state.is_settled {
+    if state.next_due() == state.now and first_due(state.jobs) is some(job) {
+      one_job_changes(state, state.admit(job), job)
+    } else if state.next_end(:burst) == state.now
+        and first_to_end(state.turns, :burst) is some(job) {
+      one_job_changes(state, state.finish_turn(plan, job, false), job)
+    }
+  } else if state.free > 0 and state.queue.size > 0 {
+    one_job_changes(state, state.switch_in(plan), state.queue[0])
+  } else if state.next_end(:quantum) == state.now
+      and first_to_end(state.turns, :quantum) is some(job) {
+    one_job_changes(state, state.preempt(plan, job), job)
+    one_job_changes(state, state.renew(plan, job), job)
+  }
+}
+
+proof fn steps_are_accounted(plan: Plan, processors: Int, steps: Int) {
+  require plan.is_valid(), processors >= 1
+  decreases max(steps, 0)
+  claim start(plan, processors).after(plan, steps).is_accounted(plan, processors)
+
+  if steps > 0 {
+    steps_are_accounted(plan, processors, steps - 1)
+    steps_are_sound(plan, processors, steps - 1)
+    step_is_accounted(plan, processors, start(plan, processors).after(plan, steps - 1))
+  }
+}
+
+proof fn reached_is_accounted(plan: Plan, processors: Int, state: State) {
+  require state.is_reached(plan, processors)
+  claim state.is_accounted(plan, processors)
+
+  unfold state.is_reached(plan, processors)
+  prove every steps: Steps {
+    start(plan, processors).after(plan, steps.count).is_accounted(plan, processors)
+  } by {
+    steps_are_accounted(plan, processors, steps.count)
+  }
+}
+
+proof fn sums_computation(plan: Plan, jobs: [Progress], count: Int) {
+  require jobs.size == plan.jobs.size, 0 <= count <= jobs.size
+  require every at, job in plan.jobs { jobs[at].ran == job.computation(0) }
+  decreases count
+  claim jobs[..count].sum(job => job.ran) == plan.jobs[..count].sum(job => job.computation(0))
+
+  if count > 0 { sums_computation(plan, jobs, count - 1) }
+}
