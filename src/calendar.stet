@@ -1,6 +1,6 @@
 // Keeps the jobs that aren't ready to run: those yet to arrive, those in input/output, and those
 // that have finished.
-import ./rules { Progress, State }
+import ./rules { Progress }
 import ./workload { Workload, max_time }
 
 // A job in one of its computation bursts.
@@ -110,18 +110,17 @@ pub fn Calendar.has_job_due_by(self, time: Int) -> Bool {
 }
 
 // Removes the job that becomes ready at `next_time`.
-pub fn Calendar.take_next(edit self, workload: Workload, state: ProofOnly<State>) -> Task {
-  proved require state.is_sound(workload.plan()) and @matches(workload, state.jobs)
-  proved require rules.first_due(state.jobs) is not none
-  claim rules.first_due(state.jobs) == result.job
-  claim result.matches(workload, state.jobs) and @matches(workload, state.admit(result.job).jobs)
+pub fn Calendar.take_next(edit self, workload: Workload, jobs: ProofOnly<List<Progress>>) -> Task {
+  spec plan = workload.plan()
+  proved require @matches(workload, jobs) and rules.first_due(jobs) is not none
+  proved require every at, job in plan.jobs { jobs[at].adds_up(job, plan.quantum) }
+  claim rules.first_due(jobs) == result.job and result.matches(workload, jobs)
+  claim @matches(workload, jobs.with_item_at(result.job, Progress {
+    ..jobs[result.job],
+    place: :ready,
+  }))
 
-  proof finds_first_due(self, workload, state.jobs)
-  @take_due(workload)
-}
-
-// The same, on any number of processors.
-pub fn Calendar.take_due(edit self, workload: Workload) -> Task {
+  proof finds_first_due(self, workload, jobs)
   if @next_is_arrival() {
     arrival = @arrivals.pop() else panic("an arrival is next")
     burst = workload.jobs[arrival.job].first_burst
@@ -138,32 +137,32 @@ pub fn Calendar.end_burst(
   workload: Workload,
   task: Task,
   now: Int,
-  state: ProofOnly<State>,
+  jobs: ProofOnly<List<Progress>>,
 ) {
   spec plan = workload.plan()
-  spec next = state.turn(plan)
+  spec before = jobs[task.job]
+  spec after = before.after_turn(plan.jobs[task.job], now - before.left, now, false)
   require task.left == 0
-  proved require state.is_sound(plan) and next.is_sound(plan) and @matches(workload, state.jobs)
-  proved require state.front(plan) == task.job and state.jobs[task.job].left <= plan.quantum
-  proved require task.burst == workload.jobs[task.job].first_burst + state.jobs[task.job].burst
-  proved require task.preemptions == state.jobs[task.job].preemptions and now == next.now
-  proved require next.jobs[task.job].since <= max_time
-  claim @matches(workload, next.jobs)
+  proved require @matches(workload, jobs) and task.job < jobs.size and before.place is :ready
+  proved require task.burst == workload.jobs[task.job].first_burst + before.burst
+  proved require task.preemptions == before.preemptions
+  proved require before.adds_up(plan.jobs[task.job], plan.quantum)
+    and after.adds_up(plan.jobs[task.job], plan.quantum)
+  proved require 0 <= now and after.since <= max_time
+  claim @matches(workload, jobs.with_item_at(task.job, after))
   claim never panics
 
-  @put_away(workload, task, now)
-}
-
-// The same, on any number of processors.
-pub fn Calendar.put_away(edit self, workload: Workload, task: Task, now: Int) {
   job = workload.jobs[task.job]
   if task.burst == job.last_burst {
     // From its arrival on, a job is always running, in input/output or waiting.
+    prove workload.bursts_of(job).sum() == plan.jobs[task.job].bursts.sum()
+    prove job.arrival + workload.bursts_of(job).sum() <= now
     waiting = now - job.arrival - workload.bursts_of(job).sum()
     @outcomes[task.job] = Outcome { completion: now, waiting, preemptions: task.preemptions }
     return
   }
 
+  prove after.since == now + workload.bursts[task.burst + 1]
   due = Due { time: now + workload.bursts[task.burst + 1], job: task.job }
   burst = task.burst + 2
   @blocked.push(
@@ -191,4 +190,19 @@ pub proof fn finds_first_due(calendar: Calendar, workload: Workload, jobs: [Prog
     prove (any due in calendar.arrivals { due.job == first })
       or any away in calendar.blocked.items() { away.due.job == first }
   }
+}
+
+// The calendar has nothing to do with jobs that are ready.
+pub proof fn ignores_ready(
+  calendar: Calendar,
+  workload: Workload,
+  jobs: [Progress],
+  later: [Progress],
+) {
+  require calendar.matches(workload, jobs), later.size == jobs.size
+  require every at, job in jobs {
+    later[at] == job or (job.place is :ready and later[at].place is :ready)
+  }
+
+  claim calendar.matches(workload, later)
 }

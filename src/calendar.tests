@@ -1,7 +1,9 @@
 import ./samples { workload_of }
 
 // Only proofs look at this.
-fn any_state(workload: Workload) -> ProofOnly<State> { proof_only(workload.plan().start()) }
+fn any_state(workload: Workload) -> ProofOnly<List<Progress>> {
+  proof_only(workload.plan().start().jobs)
+}
 
 test "arrivals and returns come in order of time, and then in the workload's order" {
   workload = workload_of(4, 0, [(9, [1]), (0, [2, 7, 3]), (9, [4]), (5, [6])])

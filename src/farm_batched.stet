@@ -34,7 +34,7 @@ fn Farm.new(workload: Workload, processors: Processors) -> Farm {
     calendar,
     circle: Circle(workload.quantum),
     ends: TurnEnds(workload.quantum, workload.switch_cost),
-    busy: Busy(workload.quantum),
+    busy: Busy(workload),
     free: processors,
   }
 }
@@ -45,9 +45,9 @@ fn Farm.has_queue(self) -> Bool { @circle.size() > @ends.size() }
 fn Farm.settle(edit self, workload: Workload) {
   loop {
     if @calendar.next_time() == @now {
-      @circle.push_back(@calendar.take_due(workload))
+      @circle.push_back(@calendar.take_next(workload, proof_only([])))
     } else if @busy.next_burst_end() == @now {
-      @calendar.put_away(workload, @busy.take_ending(), @now)
+      @calendar.end_burst(workload, @busy.take_ending(), @now, proof_only([]))
       @free += 1
     } else {
       return
@@ -143,7 +143,6 @@ pub fn simulate(workload: Workload, processors: Processors) -> Schedule {
     if not farm.run(workload) { break }
   }
 
-  var usage = Usage { processors, start, end: farm.now, switching: farm.switching, idle: farm.idle }
-  usage.running = Int(usage.capacity() - usage.idle - usage.switching)
+  usage = Usage.of_farm(processors, start, farm.now, farm.switching, farm.idle)
   Schedule { outcomes: (take farm.calendar).into_outcomes(), usage }
 }

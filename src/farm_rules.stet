@@ -4,7 +4,7 @@
 // NOTES.md preempts jobs before free processors take any. Here those take theirs first, and then
 // again after each preemption. Jobs leave the queue in the same order either way, and it still has
 // one just if it held more jobs than there were free processors.
-part proofs/farm_rules
+part proofs/farm_rules, proofs/farm_rules_limit, proofs/farm_rules_batches
 
 import ./rules { Plan, Progress, Steps, first_due }
 
@@ -17,6 +17,23 @@ pub spec data Turn {
 
 pub spec fn turn_from(start: Int, left: Int, quantum: Int, rank: Int) -> Turn {
   Turn { end: start + min(left, quantum), rest: left - min(left, quantum), rank }
+}
+
+pub spec fn Turn.renewed(self, quantum: Int) -> Turn { turn_from(@end, @rest, quantum, @rank) }
+
+// When the burst ends, if the job keeps its processor.
+pub spec fn Turn.burst_end(self) -> Int { @end + @rest }
+
+// The job's turn once each of its quanta that end before `time` has been renewed.
+pub spec fn Turn.renewed_before(self, time: Int, quantum: Int) -> Turn {
+  decreases max(@rest, 0)
+  claim result.burst_end() == @burst_end() and result.rank == @rank
+  claim if @rest >= 0 and quantum >= 1 {
+    result.rest == 0 or (result.rest > 0 and result.end >= time)
+  }
+
+  if @rest <= 0 or quantum <= 0 or @end >= time { return self }
+  @renewed(quantum).renewed_before(time, quantum)
 }
 
 pub spec type Limit = burst | quantum
@@ -128,7 +145,7 @@ pub spec fn State.preempt(self, plan: Plan, job: Int) -> State {
 // The job keeps its processor for another quantum, and pays nothing.
 pub spec fn State.renew(self, plan: Plan, job: Int) -> State {
   turn = @turn(job) else return self
-  turns = @turns.with_item_at(job, turn_from(turn.end, turn.rest, plan.quantum, turn.rank))
+  turns = @turns.with_item_at(job, turn.renewed(plan.quantum))
   State { ..@finish_turn(plan, job, true), turns, free: @free }
 }
 
@@ -257,6 +274,22 @@ pub proof fn time_adds_up(plan: Plan, processors: Int, end: State) {
   prove end.jobs[..plan.jobs.size] == end.jobs and plan.jobs[..plan.jobs.size] == plan.jobs
   prove end.free == processors
   prove end.turn_starts() == 0
+}
+
+// No time in a schedule is later than the last arrival and the serial time together.
+pub proof fn stays_within(plan: Plan, processors: Int, limit: Int, state: State) {
+  require plan.fits(limit), state.is_reached(plan, processors)
+  claim state.now <= limit and every job in state.jobs { job.since <= limit }
+
+  reached_is_sound(plan, processors, state)
+  unfold state.is_reached(plan, processors)
+  prove every steps: Steps {
+    start(plan, processors).after(plan, steps.count).has_time(plan, limit)
+  } by {
+    steps_have_time(plan, processors, limit, steps.count)
+  }
+
+  time_is_left(plan, processors, state, state.clock(plan, limit))
 }
 
 pub proof fn has_one_end(plan: Plan, processors: Int, one: State, other: State) {

@@ -88,7 +88,7 @@ pub fn simulate(workload: Workload) -> Schedule {
     if ready.is_empty() {
       time = calendar.next_time() else break
       processor.idle_until(time, calendar, ready)
-      ready.push_back(calendar.take_next(workload, proof_only(before)))
+      ready.push_back(calendar.take_next(workload, proof_only(before.jobs)))
       spec state = state.step(plan)
       continue
     }
@@ -102,7 +102,7 @@ pub fn simulate(workload: Workload) -> Schedule {
 
     // A job that's ready by the end of this turn queues ahead of the one that the turn preempts.
     if calendar.has_job_due_by(processor.now + switching + slice) {
-      ready.push_back(calendar.take_next(workload, proof_only(before)))
+      ready.push_back(calendar.take_next(workload, proof_only(before.jobs)))
       continue
     }
 
@@ -112,7 +112,7 @@ pub fn simulate(workload: Workload) -> Schedule {
     task.left -= slice
     processor.is_loaded = task.left > 0 and ready.is_empty()
     if task.left == 0 {
-      calendar.end_burst(workload, task, processor.now, proof_only(before))
+      calendar.end_burst(workload, task, processor.now, proof_only(before.jobs))
     } else {
       if not ready.is_empty() { task.preemptions += 1 }
       ready.push_back(task)

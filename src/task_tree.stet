@@ -16,8 +16,30 @@ const max_skew = 3
 type Node = leaf(List<Entry>) | fork(Tree, Tree)
 
 pub type Tree { pub readonly size: Int, pub readonly first: First, node: Node }
+  claim @size == @node.entries().size and @first.is_of(@node.entries())
+
+pub spec fn First.is_of(self, entries: [Entry]) -> Bool {
+  if entries.size == 0 { return @last_round == Int.max_value() }
+
+  0 <= @at < entries.size
+    and entries[@at].last_round == @last_round
+    and every at, entry in entries {
+      @last_round < entry.last_round or (@last_round == entry.last_round and @at <= at)
+    }
+}
+
+spec fn Node.entries(self) -> [Entry] {
+  match self {
+    :leaf(entries) => entries
+    :fork(left, right) => left.node.entries() + right.node.entries()
+  }
+}
+
+pub spec fn Tree.entries(self) -> [Entry] { @node.entries() }
 
 fn Node.size(self) -> Int {
+  claim result == @entries().size
+
   match self {
     :leaf(entries) => entries.size
     :fork(left, right) => left.size + right.size
@@ -25,8 +47,12 @@ fn Node.size(self) -> Int {
 }
 
 fn first_of(entries: [Entry]) -> First {
+  claim result.is_of(entries)
+
   var first = First { last_round: Int.max_value(), at: 0 }
   for at, entry in entries {
+    invariant first.is_of(entries[..at]) and (at > 0 or first.at == 0)
+
     if entry.last_round < first.last_round { first = First { last_round: entry.last_round, at } }
   }
 
@@ -34,6 +60,8 @@ fn first_of(entries: [Entry]) -> First {
 }
 
 fn Node.first(self) -> First {
+  claim result.is_of(@entries())
+
   match self {
     :leaf(entries) => first_of(entries)
     :fork(left, right) if left.size > 0 and left.first.last_round <= right.first.last_round =>
@@ -46,10 +74,16 @@ fn tree_of(take node: Node) -> Tree { Tree { size: node.size(), first: node.firs
 
 fn joined(take left: Tree, take right: Tree) -> Tree { tree_of(:fork(left, right)) }
 
-pub fn Tree.new() -> Tree { tree_of(:leaf([])) }
+pub fn Tree.new() -> Tree {
+  claim result.size == 0
+
+  tree_of(:leaf([]))
+}
 
 // Moves part of the left side to the right.
 fn leaning_right(take left: Tree, take right: Tree) -> Node {
+  claim result.entries() == (old left).entries() + (old right).entries()
+
   match take left.node {
     :fork(outer, inner) if inner.size <= 2 * outer.size => :fork(outer, joined(inner, right))
     :fork(outer, inner) => match take inner.node {
@@ -61,6 +95,8 @@ fn leaning_right(take left: Tree, take right: Tree) -> Node {
 }
 
 fn leaning_left(take left: Tree, take right: Tree) -> Node {
+  claim result.entries() == (old left).entries() + (old right).entries()
+
   match take right.node {
     :fork(inner, outer) if inner.size <= 2 * outer.size => :fork(joined(left, inner), outer)
     :fork(inner, outer) => match take inner.node {
@@ -79,6 +115,8 @@ fn Node.is_balanced(self) -> Bool {
 }
 
 fn balanced(take node: Node) -> Node {
+  claim result.entries() == (old node).entries()
+
   match take node {
     :leaf(entries) => {
       half = entries.size / 2
@@ -95,10 +133,15 @@ fn balanced(take node: Node) -> Node {
 }
 
 inline fn Node.rebalance(edit self) {
+  claim @entries() == (old self).entries()
+
   if not @is_balanced() { self = balanced(replace(edit self, :leaf([]))) }
 }
 
 pub fn Tree.insert(edit self, at: Int, entry: Entry) {
+  proved require 0 <= at <= @size
+  claim @entries() == (old self).entries()[..at] + [entry] + (old self).entries()[at..]
+
   match edit @node {
     :leaf(entries) => entries.insert(at, entry)
     :fork(left, right) => {
@@ -117,6 +160,9 @@ pub fn Tree.insert(edit self, at: Int, entry: Entry) {
 }
 
 pub fn Tree.remove(edit self, at: Int) -> Entry {
+  proved require 0 <= at < @size
+  claim result == (old self).entries()[at] and @entries() == (old self).entries().without(at)
+
   entry = match edit @node {
     :leaf(entries) => entries.remove(at)
     :fork(left, right) => if at < left.size {

@@ -25,5 +25,18 @@ pub fn Usage.of_one(processor: Processor) -> Usage {
   }
 }
 
+// The processors ran for whatever time they didn't switch or idle.
+pub fn Usage.of_farm(
+  processors: Processors,
+  start: Int,
+  end: Int,
+  switching: Int,
+  idle: i128,
+) -> Usage {
+  var usage = Usage { processors, start, end, switching, idle }
+  usage.running = Int(usage.capacity() - idle - switching)
+  usage
+}
+
 // The time that all the processors had between them.
 pub fn Usage.capacity(self) -> i128 { i128(@end - @start) * @processors }

@@ -11,7 +11,7 @@ pub spec fn is_placed(job: Progress, turn: Turn?, queued: Int, now: Int, quantum
   } else if job.place is :ready {
     queued == 1 and job.since <= now
   } else {
-    queued == 0 and (job.place is :finished or now <= job.since)
+    queued == 0 and if job.place is :away { now <= job.since } else { job.since <= now }
   }
 }
 
@@ -29,6 +29,7 @@ pub spec fn State.is_sound(self, plan: Plan, processors: Int) -> Bool {
     and (every each in @turns {
       if each is some(turn) { turn.rest == 0 or turn.rank < @ranks }
     })
+    and @now >= 0
     and @free >= 0
     and @free + @turns.count(turn => turn is not none) == processors
 }
@@ -221,4 +222,53 @@ proof fn sums_computation(plan: Plan, jobs: [Progress], count: Int) {
   claim jobs[..count].sum(job => job.ran) == plan.jobs[..count].sum(job => job.computation(0))
 
   if count > 0 { sums_computation(plan, jobs, count - 1) }
+}
+
+pub proof fn renews_in_stages(turn: Turn, early: Int, late: Int, quantum: Int) {
+  require early <= late
+  decreases max(turn.rest, 0)
+  claim turn.renewed_before(early, quantum).renewed_before(late, quantum)
+    == turn.renewed_before(late, quantum)
+
+  if turn.rest > 0 and quantum > 0 {
+    renews_in_stages(turn.renewed(quantum), early, late, quantum)
+  }
+}
+
+pub proof fn has_one_first(turns: [Turn?], limit: Limit, first: Int) {
+  require is_first_to_end(turns, limit, first)
+  claim first_to_end(turns, limit) == first
+
+  prove has_limit(turns[first], limit)
+}
+
+// What a simulation needs to know of a step that it takes.
+pub proof fn steps_soundly(plan: Plan, processors: Int, limit: Int, state: State) {
+  require plan.fits(limit), state.is_reached(plan, processors)
+
+  spec next = state.step(plan)
+  claim state.is_sound(plan, processors) and next.is_reached(plan, processors)
+  claim next.jobs.size == plan.jobs.size and every at, job in next.jobs {
+    job.since <= limit and job.adds_up(plan.jobs[at], plan.quantum)
+  }
+
+  reached_is_sound(plan, processors, state)
+  reaches_next(plan, processors, state)
+  reached_is_sound(plan, processors, next)
+  stays_within(plan, processors, limit, next)
+}
+
+pub proof fn ends_when_nothing_does(plan: Plan, processors: Int, state: State) {
+  require state.is_sound(plan, processors), state.is_settled
+  claim state.is_over()
+    or (state.free > 0 and state.queue.size > 0)
+    or sooner(state.next_change(), state.next_end(:quantum)) is not none
+
+  if sooner(state.next_change(), state.next_end(:quantum)) is none {
+    prove every turn in state.turns { turn is none } by {
+      prove not has_limit(turn, :burst) and not has_limit(turn, :quantum)
+    }
+
+    prove state.free == processors
+  }
 }

@@ -1,7 +1,7 @@
 part of rules
 
 // The serial time that a job has yet to start on.
-spec fn Progress.time_left(self, job: Job, plan: Plan) -> Int {
+pub spec fn Progress.time_left(self, job: Job, plan: Plan) -> Int {
   if @place is :finished { return 0 }
 
   slowest(@left, plan.quantum, plan.switch_cost)
@@ -10,7 +10,7 @@ spec fn Progress.time_left(self, job: Job, plan: Plan) -> Int {
 }
 
 // This gets less at each of a job's steps.
-spec fn Progress.work_left(self, job: Job) -> Int {
+pub spec fn Progress.work_left(self, job: Job) -> Int {
   if @place is :finished or not (0 <= @burst < job.bursts.size) { return 0 }
 
   @left
@@ -55,7 +55,7 @@ proof fn time_is_left(plan: Plan, state: State) {
   }
 }
 
-proof fn turn_spends_time(plan: Plan, job: Job, before: Progress, start: Int, is_alone: Bool) {
+pub proof fn turn_spends_time(plan: Plan, job: Job, before: Progress, start: Int, is_alone: Bool) {
   require plan.quantum >= 1, plan.switch_cost >= 0, job.is_valid()
   require before.adds_up(job, plan.quantum), before.place is :ready
 
