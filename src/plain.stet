@@ -15,7 +15,7 @@ pub data Processor {
 pub data Schedule { outcomes: List<Outcome>, processor: Processor }
 
 // Each caller has to prove that no job is ready meanwhile, which is what the last two are for.
-pub fn Processor.idle_until(edit self, time: Int, calendar: Calendar, ready: Deque<Task>) {
+pub inline fn Processor.idle_until(edit self, time: Int, calendar: Calendar, ready: Deque<Task>) {
   proved require ready.size == 0 and not calendar.has_job_due_before(time)
 
   if time > @now {
@@ -24,7 +24,7 @@ pub fn Processor.idle_until(edit self, time: Int, calendar: Calendar, ready: Deq
   }
 }
 
-pub fn Processor.run(edit self, switching: Int, running: Int) {
+pub inline fn Processor.run(edit self, switching: Int, running: Int) {
   @switching += switching
   @running += running
   @now += switching + running
