@@ -2,7 +2,7 @@
 part proofs/busy
 
 import ./calendar { Task }
-import ./farm_rules { State, first_to_end, turn_from }
+import ./farm_rules { State, first_to_end }
 import ./workload { Quantum, Workload }
 
 // The task has what will be left of its burst when the turn ends.

@@ -13,6 +13,16 @@ for load in builds backlog; do
   done
 done
 
+# Long jobs fill the processors, so each of the others' bursts starts a queue that then empties.
+awk 'BEGIN {
+  srand(1)
+  print "quantum 10\nswitch 1"
+  for (n = 1; n <= 64; n++) print "long", n, 2000000
+  for (n = 1; n <= 2000; n++) printf "j %d %d 300 %d\n", n * 1000, rand() * 200, rand() * 200
+}' > full
+"$PROGRAM" --plain --processors 64 full > plain
+"$PROGRAM" --processors 64 full | cmp - plain
+
 # A million jobs arrive together, and each 64 need 100 million quanta more than the 64 before. So
 # they keep in step, and each group has the schedule of one job on one processor.
 stairs() {
