@@ -1,8 +1,9 @@
 # rrbatch
 
-Simulates round-robin scheduling of jobs that arrive over time and block for input/output. It prints
-when each job finishes, how long it waited and how often it was preempted. It advances whole rounds
-at once, so its time depends on the number of bursts and not on their length.
+Simulates round-robin scheduling of jobs that arrive over time and block for input/output, on one
+processor or several. It prints when each job finishes, how long it waited and how often it was
+preempted. It advances whole rounds at once, so its time depends on the number of bursts and not on
+their length.
 
 Build it with `stet release -o out/rrbatch`.
 
@@ -28,6 +29,7 @@ Build it with `stet release -o out/rrbatch`.
     idle        0 (0.0%)
     throughput  0.05172 jobs per unit of time
 
+- `--processors N` simulates N processors, from 1 to 4096. It's 1 if left out.
 - `--plain` steps one quantum at a time, and prints the same.
 - `--time` times both ways, and prints that in place of the schedule. It runs each several times, so
   choose a file that `--plain` gets through soon.
@@ -36,6 +38,29 @@ Build it with `stet release -o out/rrbatch`.
 The exit code is 1 for a mistake in the file, 2 for a wrong option or a file that can't be read, 3 if
 output was lost, and 102 if memory ran out. The jobs and the longest line have to fit in memory, but
 the file needn't.
+
+## Several processors
+The processors are identical and share one ready queue. A job only ever uses one of them, so here a
+second processor helps `compile` and `backup` most, and `editor` is still held up by its input/output:
+
+    $ out/rrbatch --processors 2 examples/desk.jobs
+    job      completion  waiting  preemptions
+    compile          25        1            0
+    editor           49        3            0
+    backup           26        3            0
+
+    jobs        3
+    processors  2
+    elapsed     49 (from 0 to 49)
+    running     44 (44.9%)
+    switching   6 (6.1%)
+    idle        48 (49.0%)
+    throughput  0.06122 jobs per unit of time
+
+Running, switching and idle time are totals over all the processors, including any that never get a
+job. They add up to N times the elapsed time, and the percentages are shares of that. When the queue
+has more jobs than there are free processors, every job whose quantum ends is preempted.
+[NOTES.md](NOTES.md) has the exact rules.
 
 ## The file
 `quantum` and `switch`, the cost of a context switch, come before the jobs. Every other line is a job:
@@ -52,10 +77,10 @@ latest arrival, all its bursts and a switch for every turn add up to more than 9
 [NOTES.md](NOTES.md) says how ties are broken, and when a switch is paid for.
 
 ## Speed
-Each job is packed into one short record (src/record.stet), and the ready queue is played a round at
-a time (src/rounds.stet). Rounds in which nothing happens are skipped in one step. If bursts are long,
-the queue is a wide tree that knows which ones end next (src/ready_queue.stet). If they average a few
-quanta, it's a list (src/short_bursts.stet).
+For one processor, each job is packed into one short record (src/record.stet), and the ready queue is
+played a round at a time (src/rounds.stet). Rounds in which nothing happens are skipped in one step. If
+bursts are long, the queue is a wide tree that knows which ones end next (src/ready_queue.stet). If
+they average a few quanta, it's a list (src/short_bursts.stet).
 
 All cores read the file and lay out the table. They also share the simulation, either by stretches
 between times when the processor is sure to be idle, or by parts of a long queue. `STET_CORES=1` in
@@ -79,10 +104,31 @@ example, batching is over 100 times as fast as stepping:
 
 The batched time there includes packing the jobs and unpacking their results.
 
+### With several processors
+While jobs wait, they go round in a fixed order and so do the processors, so all the turns until the
+next arrival, return or last turn of a burst pass in one step (src/farm_batched.stet). While none waits,
+each job runs straight to the end of its burst. The file is read and simulated on one core.
+
+These are whole runs of a million jobs with three bursts each on average, on the same kind of machine.
+Each takes 120 to 220 MB. The first three logs are bench/farm.awk's.
+
+| Jobs | 2 processors | 64 | 4096 |
+|-|-:|-:|-:|
+| In builds of about 200 | 1.8 s | 2.2 s | 1.0 s |
+| Nearly all ready together | 8 s | 10 s | 13 s |
+| With bursts of about one quantum | 0.9 s | 0.6 s | 0.9 s |
+| Arriving at random, to keep 64 processors 95% busy, or 4096 98% | | 2.7 s | 19 s |
+
+Each time the queue starts or empties, every running job is visited. So the worst case is a farm that
+long jobs fill exactly, while every other burst starts a queue. A million such jobs of three bursts take
+36 s on 64 processors, and ten thousand take 52 s on 4096.
+
 ## What's proved
-src/rules.stet states the rules in NOTES.md as steps of one quantum at most. The proofs begin with the
-numbers that were read for each job, and end with the numbers that are given to be printed. They hold
-for every workload, on any number of cores.
+The proofs begin with the numbers that were read for each job, and end with the numbers that are given
+to be printed. They hold for every workload, on any number of cores.
+
+### For one processor
+src/rules.stet states the rules in NOTES.md as steps of one quantum at most.
 
 - **Batching gives the same results as stepping.** Each job's completion time, waiting time and
   preemption count are those that the rules give, in an ordinary run and with `--plain`. So are the
@@ -98,7 +144,25 @@ for every workload, on any number of cores.
 - If a file is accepted, no time in its schedule is later than 9e18.
 - With `--plain`, a job is refused as too long just if it breaks the file's limit. Simulating an
   accepted file always finishes, given the memory, and never overflows or stops on an error.
-- `--plain` never runs the batched simulation, and a run with neither flag never runs the plain one.
+
+### For several processors
+src/farm_rules.stet states the rules for any number of processors, also as steps of one quantum at most.
+
+- **Batching gives the same results as stepping,** in every run that finishes. Each job's completion
+  time, waiting time and preemption count are those that the rules give, in an ordinary run and with
+  `--plain`. So are the summary's start and end, and its running, switching and idle time.
+- Every batch ends at a point that the rules lead to, and under the rules the clock never passes an
+  arrival, a return or the end of a turn that hasn't been dealt with.
+- Under the rules, no job is on two processors at once, or on one and in the queue. Time only passes
+  with a processor free while the queue is empty.
+- Under the rules, each job runs for exactly the sum of its computation bursts, and spends the rest of
+  its time waiting or in input/output. The running time is the sum of all those bursts, and with the
+  switching and idle time it adds up to N times the elapsed time.
+- If a file is accepted, no job finishes or returns later than 9e18, and the clock never passes that.
+
+### For both
+- `--plain` never runs a batched simulation, and a run without it or `--time` never runs a plain one.
+  One processor always gets the simulations for one, and several get theirs with the number asked for.
 - The fast way to read a run of digits gives the number that they spell. A number that fits its
   column is written as its decimal digits, after spaces. Finding the digits in a line, and giving each
   number its column, are only tested.
@@ -106,28 +170,36 @@ for every workload, on any number of cores.
   file, report the right one, and accept the line endings that are allowed, is only tested.
 
 ## What's checked on every run
-An ordinary run stops with an error, before it prints anything, if either of these fails. The proofs
-rely on them, and that they never fail is only tested.
+An ordinary run on one processor stops with an error, before it prints anything, if either of these
+fails. The proofs rely on them, and that they never fail is only tested.
 
 - Each stretch that was simulated by itself begins after the one before it has ended.
 - The time that was neither idle nor spent switching is the sum of the computation bursts. Given that,
   the summary's running and idle time are proved to be right too.
 
-Arithmetic on times is checked as it runs, and each number is checked to fit its column. So an overflow
-or a column that's too narrow would stop the program, perhaps partway through the table, and not print
-a wrong number.
+On any number of processors, arithmetic on times is checked as it runs, and each number is checked to
+fit its column. So an overflow or a column that's too narrow would stop the program, perhaps partway
+through the table, and not print a wrong number.
 
 ## What's only tested
-- That an ordinary run finishes, without overflowing on the way or failing one of its own checks.
-  Workloads that reach the limit, and are far too long to step through, are compared with a simple
-  model that skips rounds.
+- That an ordinary run on one processor finishes, without overflowing on the way or failing one of its
+  own checks. Workloads that reach the limit, and are far too long to step through, are compared with a
+  simple model that skips rounds.
+- That a run on several processors finishes without overflowing, with or without `--plain`. Ordinary
+  runs are tried on workloads that reach the limit, and with a copy of every job for each processor,
+  which has to give the schedule of one.
 - That enough rounds are skipped: bursts of a quadrillion quanta finish within a test's time limit.
 - That src/rules.stet says what NOTES.md does. Stepping is compared with examples worked out by hand,
   and with an independent model that moves one unit of time at a time.
+- That src/farm_rules.stet does too, and that on one processor the two agree. It fills free processors
+  before it preempts, which comes to the same. Stepping is compared with a model that takes the four
+  steps in NOTES.md as they're written, one unit of time at a time.
 - Reading the file: turning its lines into names and numbers, in order, and refusing it at the right
   line, and that an ordinary run refuses no file that's within the limit. `--plain` has its own parser
   and doesn't pack the jobs, and the two are compared on generated and damaged files. Files with
-  carriage returns anywhere are compared with the same files without them.
+  carriage returns anywhere are compared with the same files without them. Several processors always
+  use that plain parser.
+- That `--processors` refuses anything but a number from 1 to 4096.
 - Printing the table and the summary, which both ways share, the columns' widths, and putting each name
   beside its row.
 - That `--time` times the right simulation in each row.
@@ -135,3 +207,5 @@ a wrong number.
   test/farm.sh compares build farm logs with `--plain`. slow/farm.sh compares one core with all of
   them on three million jobs, and is run by hand. test/huge_file.sh finds an early mistake in a file
   that's larger than memory, and test/line_endings.sh tries carriage returns in a log of 200,000 jobs.
+  test/processors.sh compares logs with `--plain` on 2, 64 and 4096 processors, and runs a million jobs
+  on 64.
