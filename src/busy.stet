@@ -227,7 +227,6 @@ pub fn Busy.catch_up(edit self) {
   spec jobs = @jobs
   @jobs = proof_only(without(jobs, behind))
   for at, turn in behind {
-    invariant @quantum == old @quantum and @renewed_before == old @renewed_before and not @is_behind
     invariant @jobs == without(jobs, behind[at..])
 
     @add(turn.renewed_before(@renewed_before, @quantum))

@@ -67,7 +67,6 @@ pub fn Circle.push_back(edit self, task: Task) {
   claim @quantum == old @quantum and @tasks() == (old self).tasks() + [work_of(task)]
 
   quanta = full_quanta(task.left, @quantum)
-  proof leaves_last_turn(task.left, @quantum)
   last = Task {
     ..task,
     left: task.left - quanta * @quantum,
@@ -97,7 +96,6 @@ pub fn Circle.full_turns(self) -> Int {
   claim result >= 0 and is_clear(@tasks(), @quantum, result)
   claim result >= @size() or @tasks()[result].left <= @quantum
 
-  proof ends_first(self)
   (@row.first.last_round - @round) * @size() + @row.first.at - @front
 }
 

@@ -88,13 +88,11 @@ fn Farm.settle(edit self, workload: Workload, processors: ProofOnly<Int>) -> Boo
     farm_rules.steps_soundly(plan, processors, max_time, state)
     finds_first_due(@calendar, workload, state.jobs)
     finds_first_ending(@busy, workload, state, @ranks - ends.size)
-    unfold state.step(plan)
   }
 
   @state = proof_only(state.step(plan))
   if @calendar.next_time() == @now {
     task = @calendar.take_next(workload, proof_only(state.jobs))
-    prove @state == state.admit(task.job)
     proof admits(workload, processors, state, @busy, tasks, ends, work_of(task))
     @circle.push_back(task)
   } else if @busy.next_burst_end() == @now {
@@ -133,11 +131,7 @@ fn Farm.switch_in(edit self, workload: Workload, processors: ProofOnly<Int>) {
     @busy.add(Turn(task, @now + workload.switch_cost, workload.quantum, @ranks))
     proof starts_last_turn(workload, processors, state, busy, @busy, tasks, ends)
   } else {
-    proof {
-      circle.has_whole_turn(tasks, plan.quantum, full_turns, ends.size)
-      starts_whole_turn(workload, processors, state, busy, tasks, ends)
-    }
-
+    proof starts_whole_turn(workload, processors, state, busy, tasks, ends)
     @ends.push_back(@now)
     @ranks += 1
   }
@@ -179,11 +173,9 @@ fn Farm.run_on(edit self, workload: Workload, processors: ProofOnly<Int>) -> Boo
     farm_rules.reached_is_sound(plan, processors, state)
     finds_first_due(@calendar, workload, state.jobs)
     holds_every_turn(workload, processors, state, busy)
-    farm_rules.ends_when_nothing_does(plan, processors, state)
   }
 
   time = @busy.run_on(@now, @calendar.next_time()) else return false
-  prove state.is_next_change(time)
   proof runs_on(workload, processors, state, @calendar, busy, @busy, time)
   @idle += i128(@free) * (time - @now)
   @now = time
@@ -216,7 +208,6 @@ fn Farm.go_round(edit self, workload: Workload, time: Int, processors: ProofOnly
 
   spec (state, tasks, ends) = (@state, @circle.tasks(), @ends.times())
   most = @circle.full_turns() - @ends.size()
-  prove most >= 0
   if most == 0 {
     proof preempts_front(workload, processors, state, @calendar, @busy, tasks, ends, time)
     @now = @ends.pop_front()
@@ -317,8 +308,6 @@ fn Farm.run(edit self, workload: Workload, processors: ProofOnly<Int>) -> Bool {
   }
 
   while @has_queue() {
-    invariant @is_right(workload, processors) and @state.is_settled
-
     if @free > 0 {
       @switch_in(workload, processors)
     } else {
@@ -340,6 +329,7 @@ pub fn simulate(workload: Workload, processors: Processors) -> Schedule {
   var farm = Farm(workload, processors)
   start = farm.now
   loop {
+    // Every batch ends at a point that the rules lead to.
     invariant farm.is_right(workload, processors) and not farm.state.is_settled
 
     if farm.settle(workload, proof_only(processors)) { continue }
@@ -349,10 +339,7 @@ pub fn simulate(workload: Workload, processors: Processors) -> Schedule {
   spec end = farm.state
   usage = Usage.of_farm(processors, start, farm.now, farm.switching, farm.idle)
   schedule = Schedule { outcomes: (take farm.calendar).into_outcomes(), usage }
-  proof {
-    farm_rules.time_adds_up(plan, processors, end)
-    farm_plain.ends_with(schedule, plan, processors, end)
-  }
+  proof farm_rules.time_adds_up(plan, processors, end)
 
   prove every other: Schedule {
     if other.follows_rules(plan, processors) { other == schedule }

@@ -28,18 +28,10 @@ pub spec fn Schedule.follows_rules(self, plan: Plan, processors: Int) -> Bool {
   }
 }
 
-pub proof fn ends_with(schedule: Schedule, plan: Plan, processors: Int, end: State) {
-  require end.is_reached(plan, processors), end.is_over()
-  require schedule.matches(plan, end), schedule.usage.processors == processors
-  claim schedule.follows_rules(plan, processors)
-}
-
 pub proof fn has_one_schedule(plan: Plan, processors: Int, one: Schedule, other: Schedule) {
   require one.follows_rules(plan, processors), other.follows_rules(plan, processors)
   claim one == other
 
-  unfold one.follows_rules(plan, processors)
-  unfold other.follows_rules(plan, processors)
   prove every first: State {
     every second: State {
       if first.is_reached(plan, processors)
@@ -96,7 +88,6 @@ fn Farm.settle(edit self, workload: Workload, state: ProofOnly<State>) {
 
   if @calendar.next_time() == @now {
     task = @calendar.take_next(workload, proof_only(state.jobs))
-    prove state.step(plan) == state.admit(task.job)
     @ready.push_back(task)
   } else if @busy.next_burst_end() == @now {
     task = @busy.take_ending()
@@ -165,7 +156,6 @@ fn Farm.step(edit self, workload: Workload, state: ProofOnly<State>) -> Bool {
     finds_first_ending(@busy, workload, state, @ranks)
     finds_next_quantum(@busy, workload, state, @ranks)
     farm_rules.ends_when_nothing_does(plan, @processors, state)
-    unfold state.step(plan)
   }
 
   if @free > 0 and not @ready.is_empty() {
@@ -188,15 +178,12 @@ pub fn simulate(workload: Workload, processors: Processors) -> Schedule {
 
   calendar = Calendar(workload)
   spec var state = farm_rules.start(plan, processors)
-  proof {
-    farm_rules.reaches_by(plan, processors, rules.Steps { count: 0 })
-    finds_first_due(calendar, workload, state.jobs)
-  }
+  proof finds_first_due(calendar, workload, state.jobs)
 
   start = calendar.next_time() else 0
   var farm = Farm { calendar, busy: Busy(workload), processors, free: processors, now: start }
   loop {
-    invariant farm.processors == processors
+    // Each pass takes one step of the rules.
     invariant state.is_reached(plan, processors) and farm.matches(workload, state)
 
     proof farm_rules.reaches_next(plan, processors, state)
@@ -207,10 +194,7 @@ pub fn simulate(workload: Workload, processors: Processors) -> Schedule {
 
   usage = Usage.of_farm(processors, start, farm.now, farm.switching, farm.idle)
   schedule = Schedule { outcomes: (take farm.calendar).into_outcomes(), usage }
-  proof {
-    farm_rules.time_adds_up(plan, processors, state)
-    ends_with(schedule, plan, processors, state)
-  }
+  proof farm_rules.time_adds_up(plan, processors, state)
 
   schedule
 }

@@ -243,7 +243,6 @@ pub proof fn never_idles_while_queued(plan: Plan, processors: Int, state: State)
   }
 
   reached_is_sound(plan, processors, state)
-  unfold state.step(plan)
 }
 
 // Each job runs for the sum of its computation bursts, and spends all the rest of its time in
@@ -270,8 +269,6 @@ pub proof fn time_adds_up(plan: Plan, processors: Int, end: State) {
   reached_is_sound(plan, processors, end)
   reached_is_accounted(plan, processors, end)
   every_job_is_served(plan, processors, end)
-  sums_computation(plan, end.jobs, plan.jobs.size)
-  prove end.jobs[..plan.jobs.size] == end.jobs and plan.jobs[..plan.jobs.size] == plan.jobs
   prove end.free == processors
   prove end.turn_starts() == 0
 }
@@ -282,7 +279,6 @@ pub proof fn stays_within(plan: Plan, processors: Int, limit: Int, state: State)
   claim state.now <= limit and every job in state.jobs { job.since <= limit }
 
   reached_is_sound(plan, processors, state)
-  unfold state.is_reached(plan, processors)
   prove every steps: Steps {
     start(plan, processors).after(plan, steps.count).has_time(plan, limit)
   } by {
@@ -298,8 +294,6 @@ pub proof fn has_one_end(plan: Plan, processors: Int, one: State, other: State) 
   claim one == other
 
   first = start(plan, processors)
-  unfold one.is_reached(plan, processors)
-  unfold other.is_reached(plan, processors)
   prove every steps: Steps {
     if first.after(plan, steps.count).is_over() {
       every later: Steps {

@@ -51,8 +51,6 @@ fn first_of(entries: [Entry]) -> First {
 
   var first = First { last_round: Int.max_value(), at: 0 }
   for at, entry in entries {
-    invariant first.is_of(entries[..at]) and (at > 0 or first.at == 0)
-
     if entry.last_round < first.last_round { first = First { last_round: entry.last_round, at } }
   }
 

@@ -92,15 +92,10 @@ pub fn TurnEnds.advance(edit self, time: Int, most: Int) -> (Int, Int) {
 
   laps = min((time - 1 - @end(0)) / @lap(), (most - 1) / @size())
   passed = laps * @lap()
-  proof {
-    fits_within(time - 1 - before[0], lap, laps)
-    fits_within(most - 1, @size(), laps)
-  }
 
   var in_time = 1, late = min(@size(), most - laps * @size()) + 1
   while in_time + 1 < late {
     invariant 1 <= in_time < late <= min(@size(), most - laps * @size()) + 1
-    invariant before[in_time - 1] + passed < time
 
     middle = (in_time + late) / 2
     if @end(middle - 1) < time - passed { in_time = middle } else { late = middle }

@@ -74,22 +74,9 @@ pub proof fn finds_first_ending(busy: Busy, workload: Workload, state: State, fi
   }
 
   has_first_ending(busy)
-  if first_to_end(state.turns, :burst) is some(job) {
-    prove busy.jobs[job] is some(held) and state.turn(job) == held.turn and held.turn.rest == 0
-    prove busy.burst_end() is some(end) and state.next_end(:burst) is some(next) and end <= next
-  }
 
   if busy.first_ending() is some(first) and busy.jobs[first.task.job] is some(held) {
     prove state.turns[first.task.job] == held.turn and held.turn.end >= state.now
-    if held.turn.rest == 0 {
-      prove every job, each in state.turns {
-        if each is some(turn) and turn.rest == 0 {
-          busy.jobs[job] is some(other) and other.turn == turn
-        }
-      }
-
-      farm_rules.has_one_first(state.turns, :burst, first.task.job)
-    }
   }
 }
 
@@ -108,8 +95,6 @@ pub proof fn finds_first_expiring(busy: Busy) {
         and (first.held().turn.is_before(held.turn)
           or (first.task.job <= job and not held.turn.is_before(first.held().turn)))
     }
-  } by {
-    if each is not none { has_each_job(busy, job) }
   }
 }
 
@@ -133,14 +118,4 @@ pub proof fn finds_next_quantum(busy: Busy, workload: Workload, state: State, fi
   }
 
   finds_first_expiring(busy)
-  prove every job, each in state.turns {
-    if each is some(turn) and turn.rank < first_rank {
-      busy.jobs[job] is some(held) and held.turn == turn
-    }
-  }
-
-  if busy.first_expiring() is some(first) {
-    prove state.turns[first.task.job] == first.held().turn and first.rank < first_rank
-    farm_rules.has_one_first(state.turns, :quantum, first.task.job)
-  }
 }

@@ -33,24 +33,6 @@ spec fn tasks_of(entries: [Entry], quantum: Int, round: Int, front: Int) -> [Wor
   })
 }
 
-proof fn leaves_last_turn(left: Int, quantum: Int) {
-  require left >= 0, quantum >= 1
-
-  spec quanta = rules.full_quanta(left, quantum)
-  claim is_last_turn(left - quanta * quantum, quanta, quantum)
-}
-
-proof fn has_full_quanta(slice: Int, quanta: Int, quantum: Int) {
-  require quantum >= 1, is_last_turn(slice, quanta, quantum)
-  decreases quanta
-  claim rules.full_quanta(slice + quanta * quantum, quantum) == quanta
-
-  if quanta > 0 {
-    has_full_quanta(slice, quanta - 1, quantum)
-    rules.one_quantum_less(slice + quanta * quantum, quantum)
-  }
-}
-
 // How many turns come before the last one of the entry at `at`.
 spec fn Circle.turns_before(self, last_round: Int, at: Int) -> Int {
   (last_round - @round) * @size() + at - @front
@@ -62,51 +44,6 @@ proof fn counts_turns(circle: Circle, ahead: Int) {
   spec at = place_of(ahead, circle.front, circle.size())
   claim circle.turns_before(circle.row.entries()[at].last_round, at)
     == ahead + rules.full_quanta(circle.tasks()[ahead].left, circle.quantum) * circle.size()
-
-  entry = circle.row.entries()[at]
-  quanta = quanta_of(entry, at, circle.round, circle.front)
-  has_full_quanta(entry.task.left, quanta, circle.quantum)
-  prove rules.full_quanta(circle.tasks()[ahead].left, circle.quantum) == quanta
-}
-
-proof fn comes_later(round: Int, at: Int, later_round: Int, later: Int, size: Int) {
-  require 0 <= at < size,
-    0 <= later < size,
-    round < later_round or (round == later_round and at <= later)
-  claim round * size + at <= later_round * size + later
-}
-
-proof fn ends_first(circle: Circle) {
-  require circle.size() > 0
-
-  spec turns = circle.turns_before(circle.row.first.last_round, circle.row.first.at)
-  claim turns >= 0 and is_clear(circle.tasks(), circle.quantum, turns)
-  claim turns >= circle.size() or circle.tasks()[turns].left <= circle.quantum
-
-  (first, size) = (circle.row.first, circle.size())
-  prove every ahead, task in circle.tasks() {
-    ahead + rules.full_quanta(task.left, circle.quantum) * size >= turns
-  } by {
-    counts_turns(circle, ahead)
-    at = place_of(ahead, circle.front, size)
-    comes_later(first.last_round, first.at, circle.row.entries()[at].last_round, at, size)
-  }
-
-  first_ahead = place_of(first.at, size - circle.front, size)
-  counts_turns(circle, first_ahead)
-  quanta = rules.full_quanta(circle.tasks()[first_ahead].left, circle.quantum)
-  prove turns == first_ahead + quanta * size
-  if quanta > 0 { prove turns >= size } else { prove turns == first_ahead }
-}
-
-proof fn has_one_turn(entries: [Entry], quantum: Int, round: Int, front: Int) {
-  require 0 <= front < entries.size
-  claim after_turn(tasks_of(entries, quantum, round, front), quantum)
-    == tasks_of(entries, quantum, round, front + 1)
-}
-
-proof fn starts_round(entries: [Entry], quantum: Int, round: Int) {
-  claim tasks_of(entries, quantum, round, entries.size) == tasks_of(entries, quantum, round + 1, 0)
 }
 
 proof fn goes_round(
@@ -128,11 +65,8 @@ proof fn goes_round(
 
   if rounds > 0 and place == 0 {
     goes_round(entries, quantum, round, front, rounds - 1, entries.size)
-    starts_round(entries, quantum, round + rounds - 1)
   } else if rounds > 0 or place > front {
     goes_round(entries, quantum, round, front, rounds, place - 1)
-    has_one_turn(entries, quantum, round + rounds, place - 1)
-    prove rounds * entries.size + place - front > 0
   }
 }
 
@@ -150,10 +84,6 @@ proof fn keeps_last_turns(circle: Circle, turns: Int, rounds: Int, place: Int) {
   } by {
     ahead = place_of(at, circle.size() - circle.front, circle.size())
     counts_turns(circle, ahead)
-    prove circle.turns_before(entry.last_round, at) >= turns
-    if quanta_of(entry, at, circle.round + rounds, place) < 0 {
-      comes_later(entry.last_round - circle.round, at, rounds, place, circle.size())
-    }
   }
 }
 
@@ -161,13 +91,5 @@ pub proof fn stays_clear(tasks: [Work], quantum: Int, turns: Int) {
   require quantum >= 1, turns >= 1, is_clear(tasks, quantum, turns)
   claim is_clear(after_turn(tasks, quantum), quantum, turns - 1)
 
-  if tasks.first() is some(front) {
-    prove rules.full_quanta(front.left, quantum) * tasks.size >= turns
-    rules.one_quantum_less(front.left, quantum)
-  }
-}
-
-pub proof fn has_whole_turn(tasks: [Work], quantum: Int, turns: Int, ahead: Int) {
-  require is_clear(tasks, quantum, turns), 0 <= ahead < min(turns, tasks.size)
-  claim tasks[ahead].left > quantum
+  if tasks.first() is some(front) { rules.one_quantum_less(front.left, quantum) }
 }

@@ -75,13 +75,7 @@ proof fn has_each_once(
 
   claim every at in ends.size + 1..tasks.size { tasks[at].job != tasks[ends.size].job }
 
-  prove every job in state.queue { state.queue.count_of(job) > 0 }
-
-  if state.queue.size > 0 {
-    prove state.queue == [state.queue[0]] + state.queue[1..]
-    prove state.queue[1..].count_of(state.queue[0]) == 0
-    prove every job in state.queue[1..] { job != state.queue[0] }
-  }
+  if state.queue.size > 0 { prove state.queue == [state.queue[0]] + state.queue[1..] }
 }
 
 proof fn admits(
@@ -120,7 +114,6 @@ proof fn ends_burst(
   claim has_ready(workload, state.finish_turn(workload.plan(), job, false), later, tasks, ends)
 
   has_each_once(workload, processors, state, tasks, ends)
-  prove every task in tasks { task.job != job }
 }
 
 proof fn starts_last_turn(
@@ -147,8 +140,6 @@ proof fn starts_last_turn(
   })
 
   claim has_ready(workload, state.switch_in(workload.plan()), later, tasks.without(ends.size), ends)
-
-  has_each_once(workload, processors, state, tasks, ends)
 }
 
 proof fn starts_whole_turn(
@@ -174,8 +165,6 @@ proof fn starts_whole_turn(
   claim every time: Int {
     if state.is_quiet_before(time) { next.is_quiet_before(time) }
   }
-
-  has_each_once(workload, processors, state, tasks, ends)
 }
 
 proof fn leaves_circle(
@@ -300,7 +289,6 @@ proof fn preempts(
   farm_rules.reached_is_sound(plan, processors, state)
   farm_rules.reaches_quantum_end(plan, processors, state, time)
   prove turn.rest > 0 and state.jobs[job].place is :ready and next.jobs[job].place is :ready
-  ignores_ready(calendar, workload, state.jobs, next.jobs)
 }
 
 proof fn front_is_first(
@@ -315,23 +303,6 @@ proof fn front_is_first(
   require state.is_sound(workload.plan(), processors), has_ready(workload, state, busy, tasks, ends)
   require is_circle_next(state, busy, time), ends.size > 0, ends[0] < time
   claim first_to_end(state.turns, :quantum) == tasks[0].job
-
-  first_rank = state.ranks - ends.size
-  prove every job, each in state.turns {
-    if each is some(turn) and turn.rest != 0 {
-      job == tasks[0].job or turn.end > ends[0] or (turn.end == ends[0] and turn.rank > first_rank)
-    }
-  } by {
-    if each is some(turn) and turn.rest != 0 {
-      if turn.rank < first_rank {
-        prove busy.jobs[job] is some(held) and held.turn == turn
-      } else {
-        prove turn.end == ends[turn.rank - first_rank]
-      }
-    }
-  }
-
-  farm_rules.has_one_first(state.turns, :quantum, tasks[0].job)
 }
 
 proof fn preempts_front(
@@ -363,7 +334,6 @@ proof fn preempts_front(
   }
 
   preempts(workload, processors, state, calendar, time, tasks[0].job, turn)
-  prove every at in 1..tasks.size { tasks[at].job != tasks[0].job }
   prove busy.matches(workload, next, next.ranks - ends.size + 1)
   prove every task in after_turn(tasks, workload.quantum) { is_task(workload, next, task) }
 }
@@ -395,11 +365,9 @@ proof fn joins_circle(
 
   first_rank = state.ranks - ends.size
   farm_rules.reached_is_sound(workload.plan(), processors, state)
-  circle_ends_later(workload, state, tasks, ends)
   finds_next_quantum(busy, workload, state, first_rank)
   has_each_once(workload, processors, state, tasks, ends)
   preempts(workload, processors, state, calendar, time, task.job, turn.held().turn)
-  prove every other in tasks { other.job != task.job }
   prove later.matches(workload, next, first_rank)
   prove every other in tasks + [task] { is_task(workload, next, other) }
 }
@@ -411,10 +379,6 @@ proof fn circle_ends_later(workload: Workload, state: State, tasks: [Work], ends
   claim every each in state.turns {
     if each is some(turn) and turn.rest != 0 and turn.rank >= first_rank {
       ends.size > 0 and ends[0] <= turn.end
-    }
-  } by {
-    if each is some(turn) and turn.rest != 0 and turn.rank >= first_rank {
-      prove turn.end == ends[turn.rank - first_rank]
     }
   }
 }
@@ -449,19 +413,6 @@ proof fn finds_limits(
   finds_first_ending(busy, workload, state, state.ranks - ends.size)
   finds_first_expiring(busy)
   circle_ends_later(workload, state, tasks, ends)
-  prove every each in state.turns {
-    if each is some(turn) and turn.rest == 0 {
-      state.next_end(:burst) is some(end) and end <= turn.end
-    }
-  } by {
-    prove each is none or farm_rules.has_limit(each, :burst) or farm_rules.has_limit(each, :quantum)
-  }
-
-  if first_to_end(state.turns, :quantum) is some(job)
-      and state.turn(job) is some(turn)
-      and turn.rank < state.ranks - ends.size {
-    prove busy.jobs[job] is some(held) and held.turn == turn
-  }
 }
 
 // The state after that many preemptions, each followed by a switch.
@@ -543,27 +494,12 @@ proof fn has_one_turn(
     and next.idle == state.idle
   claim next.switching == state.switching + workload.switch_cost
 
-  unfold is_going_round(workload, processors, state, calendar, busy, tasks, ends, time, most)
   (preempted, later) = (state.end_quantum(plan), after_turn(tasks, workload.quantum))
   preempts_front(workload, processors, state, calendar, busy, tasks, ends, time)
   circle.stays_clear(tasks, workload.quantum, ends.size + most)
-  circle.has_whole_turn(later, workload.quantum, ends.size + most - 1, ends.size - 1)
   farm_rules.reached_is_sound(plan, processors, preempted)
   farm_rules.reaches_switch(plan, processors, preempted)
   starts_whole_turn(workload, processors, preempted, busy, later, ends[1..])
-  prove after_end(ends, whole_turn(workload)) == ends[1..] + [preempted.now + whole_turn(workload)]
-  prove next.is_quiet_before(time)
-  unfold is_going_round(
-    workload,
-    processors,
-    next,
-    calendar,
-    busy,
-    later,
-    after_end(ends, whole_turn(workload)),
-    time,
-    most - 1,
-  )
 }
 
 proof fn has_turns(
@@ -601,7 +537,6 @@ proof fn has_turns(
   claim next.now >= state.now and next.ranks == state.ranks + turns and next.idle == state.idle
   claim next.switching == state.switching + turns * workload.switch_cost
 
-  unfold after_preemptions(workload.plan(), state, turns)
   if turns > 0 {
     ends_rise(ends, lap, turns - 1)
     has_turns(workload, processors, state, calendar, busy, tasks, ends, time, most, turns - 1)
@@ -654,18 +589,5 @@ proof fn goes_round(
   claim next.switching == state.switching + turns * workload.switch_cost
 
   farm_rules.reached_is_sound(workload.plan(), processors, state)
-  prove state.turn(tasks[0].job) is some(turn) and turn.end == ends[0] and state.now <= ends[0]
-  unfold is_going_round(workload, processors, state, calendar, busy, tasks, ends, time, most)
   has_turns(workload, processors, state, calendar, busy, tasks, ends, time, most, turns)
-  unfold is_going_round(
-    workload,
-    processors,
-    next,
-    calendar,
-    busy,
-    after_turns(tasks, workload.quantum, turns),
-    after_ends(ends, lap, turns),
-    time,
-    most - turns,
-  )
 }

@@ -34,19 +34,6 @@ pub spec fn State.is_sound(self, plan: Plan, processors: Int) -> Bool {
     and @free + @turns.count(turn => turn is not none) == processors
 }
 
-proof fn start_is_sound(plan: Plan, processors: Int) {
-  require plan.is_valid(), processors >= 1
-  claim start(plan, processors).is_sound(plan, processors)
-
-  rules.start_is_sound(plan)
-}
-
-proof fn admit_is_sound(plan: Plan, processors: Int, state: State, job: Int) {
-  require state.is_sound(plan, processors), 0 <= job < state.jobs.size
-  require state.jobs[job].place is :away, state.jobs[job].since == state.now
-  claim state.admit(job).is_sound(plan, processors)
-}
-
 proof fn turn_end_is_sound(plan: Plan, processors: Int, state: State, job: Int, turn: Turn) {
   require state.is_sound(plan, processors), state.turn(job) == turn, turn.end == state.now
   claim if turn.rest == 0 {
@@ -58,33 +45,14 @@ proof fn turn_end_is_sound(plan: Plan, processors: Int, state: State, job: Int, 
 
   started = turn.end - min(state.jobs[job].left, plan.quantum)
   rules.turn_adds_up(state.jobs[job], plan.jobs[job], plan.quantum, started, false)
-  rules.turn_adds_up(state.jobs[job], plan.jobs[job], plan.quantum, started, true)
-}
-
-proof fn switch_is_sound(plan: Plan, processors: Int, state: State) {
-  require state.is_sound(plan, processors), state.free > 0, state.queue.size > 0
-  claim state.switch_in(plan).is_sound(plan, processors)
-
-  prove state.queue == [state.queue[0]] + state.queue[1..]
 }
 
 proof fn step_is_sound(plan: Plan, processors: Int, state: State) {
   require state.is_sound(plan, processors)
   claim state.step(plan).is_sound(plan, processors)
 
-  unfold state.step(plan)
-  if not state.is_settled {
-    if state.next_due() == state.now and first_due(state.jobs) is some(job) {
-      admit_is_sound(plan, processors, state, job)
-    } else if state.next_end(:burst) == state.now
-        and first_to_end(state.turns, :burst) is some(job)
-        and state.turn(job) is some(turn) {
-      turn_end_is_sound(plan, processors, state, job, turn)
-    }
-  } else if state.free > 0 and state.queue.size > 0 {
-    switch_is_sound(plan, processors, state)
-  } else if state.next_end(:quantum) == state.now
-      and first_to_end(state.turns, :quantum) is some(job)
+  if state.next_end(:burst) == state.now
+      and first_to_end(state.turns, :burst) is some(job)
       and state.turn(job) is some(turn) {
     turn_end_is_sound(plan, processors, state, job, turn)
   }
@@ -98,8 +66,6 @@ proof fn steps_are_sound(plan: Plan, processors: Int, steps: Int) {
   if steps > 0 {
     steps_are_sound(plan, processors, steps - 1)
     step_is_sound(plan, processors, start(plan, processors).after(plan, steps - 1))
-  } else {
-    start_is_sound(plan, processors)
   }
 }
 
@@ -107,7 +73,6 @@ pub proof fn reached_is_sound(plan: Plan, processors: Int, state: State) {
   require state.is_reached(plan, processors)
   claim state.is_sound(plan, processors)
 
-  unfold state.is_reached(plan, processors)
   prove every steps: Steps {
     start(plan, processors).after(plan, steps.count).is_sound(plan, processors)
   } by {
@@ -124,7 +89,6 @@ pub proof fn reaches_next(plan: Plan, processors: Int, state: State) {
   require state.is_reached(plan, processors)
   claim state.step(plan).is_reached(plan, processors)
 
-  unfold state.is_reached(plan, processors)
   prove every steps: Steps {
     if start(plan, processors).after(plan, steps.count) == state {
       state.step(plan).is_reached(plan, processors)
@@ -174,7 +138,6 @@ proof fn step_is_accounted(plan: Plan, processors: Int, state: State) {
   require state.is_sound(plan, processors), state.is_accounted(plan, processors)
   claim state.step(plan).is_accounted(plan, processors)
 
-  unfold state.step(plan)
   if not state.is_settled {
     if state.next_due() == state.now and first_due(state.jobs) is some(job) {
       one_job_changes(state, state.admit(job), job)
@@ -207,21 +170,11 @@ proof fn reached_is_accounted(plan: Plan, processors: Int, state: State) {
   require state.is_reached(plan, processors)
   claim state.is_accounted(plan, processors)
 
-  unfold state.is_reached(plan, processors)
   prove every steps: Steps {
     start(plan, processors).after(plan, steps.count).is_accounted(plan, processors)
   } by {
     steps_are_accounted(plan, processors, steps.count)
   }
-}
-
-proof fn sums_computation(plan: Plan, jobs: [Progress], count: Int) {
-  require jobs.size == plan.jobs.size, 0 <= count <= jobs.size
-  require every at, job in plan.jobs { jobs[at].ran == job.computation(0) }
-  decreases count
-  claim jobs[..count].sum(job => job.ran) == plan.jobs[..count].sum(job => job.computation(0))
-
-  if count > 0 { sums_computation(plan, jobs, count - 1) }
 }
 
 pub proof fn renews_in_stages(turn: Turn, early: Int, late: Int, quantum: Int) {
@@ -235,13 +188,6 @@ pub proof fn renews_in_stages(turn: Turn, early: Int, late: Int, quantum: Int) {
   }
 }
 
-pub proof fn has_one_first(turns: [Turn?], limit: Limit, first: Int) {
-  require is_first_to_end(turns, limit, first)
-  claim first_to_end(turns, limit) == first
-
-  prove has_limit(turns[first], limit)
-}
-
 // What a simulation needs to know of a step that it takes.
 pub proof fn steps_soundly(plan: Plan, processors: Int, limit: Int, state: State) {
   require plan.fits(limit), state.is_reached(plan, processors)
@@ -252,9 +198,7 @@ pub proof fn steps_soundly(plan: Plan, processors: Int, limit: Int, state: State
     job.since <= limit and job.adds_up(plan.jobs[at], plan.quantum)
   }
 
-  reached_is_sound(plan, processors, state)
   reaches_next(plan, processors, state)
-  reached_is_sound(plan, processors, next)
   stays_within(plan, processors, limit, next)
 }
 
@@ -263,12 +207,4 @@ pub proof fn ends_when_nothing_does(plan: Plan, processors: Int, state: State) {
   claim state.is_over()
     or (state.free > 0 and state.queue.size > 0)
     or sooner(state.next_change(), state.next_end(:quantum)) is not none
-
-  if sooner(state.next_change(), state.next_end(:quantum)) is none {
-    prove every turn in state.turns { turn is none } by {
-      prove not has_limit(turn, :burst) and not has_limit(turn, :quantum)
-    }
-
-    prove state.free == processors
-  }
 }

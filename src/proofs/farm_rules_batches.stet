@@ -26,19 +26,13 @@ pub proof fn reaches_quantum_end(plan: Plan, processors: Int, state: State, time
 
   reached_is_sound(plan, processors, state)
   reaches_next(plan, processors, state)
-  unfold state.step(plan)
   if state.next_end(:quantum) is some(end) and end != state.now {
     moved = state.move_to(end)
     prove state.step(plan) == moved
     reaches_next(plan, processors, moved)
-    unfold moved.step(plan)
     settled = State { ..moved, is_settled: true }
     prove moved.step(plan) == settled
     reaches_next(plan, processors, settled)
-    unfold settled.step(plan)
-    prove settled.step(plan) == state.end_quantum(plan)
-  } else {
-    prove state.step(plan) == state.end_quantum(plan)
   }
 }
 
@@ -47,7 +41,6 @@ pub proof fn reaches_switch(plan: Plan, processors: Int, state: State) {
   claim state.switch_in(plan).is_reached(plan, processors)
 
   reaches_next(plan, processors, state)
-  unfold state.step(plan)
 }
 
 pub proof fn reaches_change(plan: Plan, processors: Int, state: State, time: Int) {
@@ -59,7 +52,6 @@ pub proof fn reaches_change(plan: Plan, processors: Int, state: State, time: Int
   claim state.move_to(time).is_reached(plan, processors)
 
   reaches_next(plan, processors, state)
-  unfold state.step(plan)
 }
 
 spec fn rest_of(turn: Turn?) -> Int {
@@ -138,21 +130,6 @@ proof fn renews_one(plan: Plan, processors: Int, state: State, time: Int, job: I
   }
 }
 
-proof fn has_run_on(plan: Plan, processors: Int, state: State, time: Int) {
-  require state.is_sound(plan, processors), state.queue.size == 0, state.is_next_change(time)
-  require if state.next_end(:quantum) is some(end) { end >= max(time, state.now + 1) }
-  claim state.next_change() == time
-  claim state.is_renewed_in(state.move_to(time), max(time, state.now + 1), plan.quantum)
-
-  prove every each in state.turns {
-    if each is some(turn) {
-      turn.rest == 0 or (turn.rest > 0 and turn.end >= max(time, state.now + 1))
-    }
-  } by {
-    prove each is none or has_limit(each, :burst) or has_limit(each, :quantum)
-  }
-}
-
 pub proof fn runs_on(plan: Plan, processors: Int, state: State, time: Int) {
   require state.is_reached(plan, processors), state.is_settled, state.queue.size == 0
   require state.is_next_change(time)
@@ -164,7 +141,6 @@ pub proof fn runs_on(plan: Plan, processors: Int, state: State, time: Int) {
   claim state.is_renewed_in(later, max(time, state.now + 1), plan.quantum)
 
   reached_is_sound(plan, processors, state)
-  unfold state.run_on(plan, time)
   limit = max(time, state.now + 1)
   if first_to_end(state.turns, :quantum) is some(job)
       and state.turn(job) is some(turn)
@@ -174,12 +150,7 @@ pub proof fn runs_on(plan: Plan, processors: Int, state: State, time: Int) {
     reaches_quantum_end(plan, processors, state, limit)
     prove later == next.run_on(plan, time) and max(time, next.now + 1) == limit
     runs_on(plan, processors, next, time)
-    prove turn.rest > 0
-    prove turn.renewed_before(limit, plan.quantum)
-      == turn.renewed(plan.quantum).renewed_before(limit, plan.quantum)
   } else {
-    prove later == state.move_to(time)
-    has_run_on(plan, processors, state, time)
     reaches_change(plan, processors, state, time)
   }
 }

@@ -26,14 +26,6 @@ spec fn State.has_time(self, plan: Plan, limit: Int) -> Bool {
   @clock(plan, limit) + @time_left(plan, @clock(plan, limit)) <= limit
 }
 
-proof fn job_has_time_left(plan: Plan, job: rules.Job, progress: Progress) {
-  require plan.quantum >= 1, plan.switch_cost >= 0, job.is_valid()
-  require progress.adds_up(job, plan.quantum), progress.place is not :finished
-  claim progress.time_left(job, plan) >= plan.switch_cost + progress.left
-
-  rules.serial_time_grows(job, plan.quantum, plan.switch_cost, progress.burst + 1, job.bursts.size)
-}
-
 proof fn time_is_left(plan: Plan, processors: Int, state: State, clock: Int) {
   require state.is_sound(plan, processors), clock >= state.now
   claim state.time_left(plan, clock) >= 0
@@ -41,12 +33,6 @@ proof fn time_is_left(plan: Plan, processors: Int, state: State, clock: Int) {
 
   prove every at, job in state.jobs {
     state.job_time_left(plan, clock, at) >= max(job.since - clock, 0)
-  } by {
-    if job.place is not :finished { job_has_time_left(plan, plan.jobs[at], job) }
-  }
-
-  prove every at in 0..plan.jobs.size {
-    state.job_time_left(plan, clock, at) <= state.time_left(plan, clock)
   }
 }
 
@@ -86,10 +72,8 @@ proof fn turn_end_has_time(
   claim turn.rest == 0 or state.renew(plan, job).time_left(plan, clock) <= before
 
   started = turn.end - min(state.jobs[job].left, plan.quantum)
-  rules.turn_spends_time(plan, plan.jobs[job], state.jobs[job], started, false)
   rules.turn_spends_time(plan, plan.jobs[job], state.jobs[job], started, true)
   spends_time(plan, state, clock, state.finish_turn(plan, job, false), clock, job, 0)
-  spends_time(plan, state, clock, state.preempt(plan, job), clock, job, 0)
   if turn.rest != 0 {
     spends_time(plan, state, clock, state.renew(plan, job), clock, job, 0)
   }
@@ -110,7 +94,6 @@ proof fn step_has_time(plan: Plan, processors: Int, limit: Int, state: State) {
   require state.is_sound(plan, processors), state.has_time(plan, limit)
   claim state.step(plan).has_time(plan, limit)
 
-  unfold state.step(plan)
   clock = state.clock(plan, limit)
   if not state.is_settled {
     if state.next_due() == state.now and first_due(state.jobs) is some(job) {
@@ -148,7 +131,6 @@ proof fn steps_have_time(plan: Plan, processors: Int, limit: Int, steps: Int) {
     steps_are_sound(plan, processors, steps - 1)
     step_has_time(plan, processors, limit, first.after(plan, steps - 1))
   } else {
-    prove first.clock(plan, limit) == limit - plan.serial_time()
     prove every at, job in plan.jobs {
       first.job_time_left(plan, first.clock(plan, limit), at)
         == job.serial_time(plan.quantum, plan.switch_cost, job.bursts.size)

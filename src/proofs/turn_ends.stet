@@ -9,21 +9,6 @@ spec fn times_of(phases: [Int], lap: Int, lap_start: Int, front: Int) -> [Int] {
   range_list(0, phases.size).map(ahead => time_at(phases, lap, lap_start, front + ahead))
 }
 
-proof fn fits_within(whole: Int, part: Int, count: Int) {
-  require whole >= 0, part >= 1, count <= whole / part
-  claim count * part <= whole
-}
-
-proof fn has_one_end(phases: [Int], lap: Int, lap_start: Int, front: Int) {
-  require 0 <= front < phases.size
-  claim after_end(times_of(phases, lap, lap_start, front), lap)
-    == times_of(phases, lap, lap_start, front + 1)
-}
-
-proof fn starts_lap(phases: [Int], lap: Int, lap_start: Int) {
-  claim times_of(phases, lap, lap_start, phases.size) == times_of(phases, lap, lap_start + lap, 0)
-}
-
 proof fn goes_round(phases: [Int], lap: Int, lap_start: Int, front: Int, laps: Int, place: Int) {
   require 0 <= front <= phases.size, 0 <= place <= phases.size, laps >= 0
   require phases.size > 0, laps > 0 or place >= front
@@ -33,11 +18,8 @@ proof fn goes_round(phases: [Int], lap: Int, lap_start: Int, front: Int, laps: I
 
   if laps > 0 and place == 0 {
     goes_round(phases, lap, lap_start, front, laps - 1, phases.size)
-    starts_lap(phases, lap, lap_start + (laps - 1) * lap)
   } else if laps > 0 or place > front {
     goes_round(phases, lap, lap_start, front, laps, place - 1)
-    has_one_end(phases, lap, lap_start + laps * lap, place - 1)
-    prove laps * phases.size + place - front > 0
   }
 }
 
@@ -61,6 +43,5 @@ proof fn passes_turns(phases: [Int], lap: Int, lap_start: Int, front: Int, laps:
     goes_round(phases, lap, lap_start, front, laps + 1, front + turns - phases.size - 1)
   } else {
     goes_round(phases, lap, lap_start, front, laps, front + turns)
-    goes_round(phases, lap, lap_start, front, laps, front + turns - 1)
   }
 }
