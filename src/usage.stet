@@ -14,6 +14,10 @@ pub data Usage {
 }
 
 pub fn Usage.of_one(processor: Processor) -> Usage {
+  claim result.processors == 1 and result.end == processor.now and result.idle == processor.idle
+  claim result.running == processor.running and result.switching == processor.switching
+  claim result.capacity() == result.running + result.switching + result.idle
+
   Processor { now, running, switching, idle, .. } = processor
   Usage {
     processors: 1,
