@@ -14,6 +14,8 @@ None.
    line at fault.
 7. A file with Windows line endings gives exactly the same output as with line feeds alone.
 8. A run may stop with an error, but it never prints a wrong number.
+9. The two lines of `--stats` count every job once, and are the same with `--plain` as without it, on
+   any number of processors.
 
 ## Other rules
 - The processors are identical and share one ready queue. At each instant these happen, in order:
@@ -37,3 +39,4 @@ None.
   it has a stray carriage return and another mistake too, the carriage return is reported.
 - Names needn't be unique. A name that isn't UTF-8, or has a control character, is refused.
 - Names are padded by their count of characters, so wide or combining ones shift their rows.
+- `--time` with both `--stats` and `--plain` is two mistakes, and the message is the one for `--stats`.
