@@ -1,11 +1,13 @@
 // Works out each job's row and the processor's totals from packed jobs that have been simulated.
 // A simulation only has to note the waiting times and the lone turns, since the rest follows.
+import parallel
 import ./calendar { Outcome }
 import ./layout { Layout, finds_job, reads_number, reads_record }
 import ./packed { Packed }
 import ./plain { Processor, Schedule, follow_rules }
 import ./record
 import ./rules { Progress }
+import ./stats { Stats }
 import ./timeline { Findings, LoneTurns, has_waits, lone_between, lone_turns_of }
 
 pub data Results { jobs: Packed, findings: Findings }
@@ -122,6 +124,27 @@ pub fn Results.outcomes(self, block: Int) -> List<Outcome> {
   }
 
   outcomes
+}
+
+// The arrival times of one block's jobs.
+fn Results.arrivals(self, block: Int) -> List<Int> {
+  var at = @jobs.block_bounds[block], arrivals = List<Int>()
+  while at < @jobs.block_bounds[block + 1] {
+    job = summary_at(@jobs, at, arrivals.last() else 0)
+    arrivals.push(job.arrival)
+    at = job.end + record.slot_words
+  }
+
+  arrivals
+}
+
+// The blocks are summed up on all cores.
+pub fn Results.stats(self) -> Stats {
+  blocks =
+    parallel.filled_by(@jobs.block_count(), block => Stats.of(@arrivals(block), @outcomes(block)))
+  var whole = Stats {}
+  for block in blocks { whole = whole.plus(block) }
+  whole
 }
 
 proof fn sums_lone_turns(layout: Layout, findings: Findings, jobs: [Progress]) {

@@ -1,6 +1,6 @@
 // The mean and the longest of the jobs' waiting and turnaround times.
 import ./calendar { Outcome }
-import ./workload { Time }
+import ./workload { Time, Workload }
 
 // Sums up one time for each job. A few long times are enough for the total to overflow an Int.
 pub data Times { count: Size = 0, total: i128 = 0, longest: Time = 0 }
@@ -35,4 +35,8 @@ pub fn Stats.of(arrivals: [Int], outcomes: [Outcome]) -> Stats {
   }
 
   stats
+}
+
+pub fn Stats.of_workload(workload: Workload, outcomes: [Outcome]) -> Stats {
+  Stats.of(workload.jobs.map(job => Int(job.arrival)), outcomes)
 }
