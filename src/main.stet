@@ -13,6 +13,7 @@ import ./names
 import ./plain
 import ./plain_parser { Parsed }
 import ./report { Overview }
+import ./stats { Stats }
 import ./usage { Processors, Usage }
 
 // Simulates round-robin scheduling. FILE, or - for standard input, has the lines `quantum N` and
@@ -21,20 +22,24 @@ data Options {
   file: cli.FileOrDash,
   processors: Processors = 1,  // how many share the ready queue
   plain: Bool,  // step one quantum at a time, which gives the same answers more slowly
+  stats: Bool,  // also print the mean and longest waiting and turnaround (completion less arrival)
   time: Bool,  // time both simulations, and print that in place of the schedule
-} where not (plain and time), "--time runs both simulations, so it can't go with --plain"
+}
+  where not (stats and time), "--time prints no schedule, so it can't go with --stats",
+    not (plain and time), "--time runs both simulations, so it can't go with --plain"
 
 Options is cli.Cli { file as "FILE" }
 
 // How many rows of a schedule that isn't packed are laid out at a time.
 const block_rows = 4096
 
-fn print_schedule(file: Parsed, outcomes: [Outcome], usage: Usage) {
+fn print_schedule(options: Options, file: Parsed, outcomes: [Outcome], usage: Usage) {
   overview = Overview {
     jobs: outcomes.size,
     usage,
     longest_wait: outcomes.max_by(job => job.waiting)?.waiting else 0,
     preemption_limit: outcomes.max_by(job => job.preemptions)?.preemptions else 0,
+    stats: if options.stats { Stats.of_workload(file.workload, outcomes) } else { none },
   }
 
   report.print(
@@ -44,9 +49,9 @@ fn print_schedule(file: Parsed, outcomes: [Outcome], usage: Usage) {
   )
 }
 
-fn print_plain(file: Parsed) {
+fn print_plain(options: Options, file: Parsed) {
   schedule = plain.simulate(file.workload)
-  print_schedule(file, schedule.outcomes, Usage.of_one(schedule.processor))
+  print_schedule(options, file, schedule.outcomes, Usage.of_one(schedule.processor))
 }
 
 fn print_farm(options: Options, file: Parsed) {
@@ -56,10 +61,10 @@ fn print_farm(options: Options, file: Parsed) {
     farm_batched.simulate(file.workload, options.processors)
   }
 
-  print_schedule(file, schedule.outcomes, schedule.usage)
+  print_schedule(options, file, schedule.outcomes, schedule.usage)
 }
 
-fn print_batched(take file: JobFile) {
+fn print_batched(options: Options, take file: JobFile) {
   (jobs, blocks) = file.into_parts()
   results = batched.run(jobs, cores.count())
   overview = Overview {
@@ -67,6 +72,7 @@ fn print_batched(take file: JobFile) {
     usage: Usage.of_one(results.processor()),
     longest_wait: results.findings.longest_wait,
     preemption_limit: results.jobs.totals.turns,
+    stats: if options.stats { results.stats() } else { none },
   }
 
   report.print(blocks, overview, block => results.outcomes(block))
@@ -87,12 +93,12 @@ fn read_jobs(options: Options) -> Jobs {
 
 fn print_answer(options: Options, take jobs: Jobs) {
   match take jobs {
-    :packed(file) => print_batched(file)
+    :packed(file) => print_batched(options, file)
     :plain(file) if options.time => {
       io.write_stdout("{benchmark.compare(file.workload, options.processors)}\n")
     }
     :plain(file) if options.processors > 1 => print_farm(options, file)
-    :plain(file) => print_plain(file)
+    :plain(file) => print_plain(options, file)
   }
 }
 

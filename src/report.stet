@@ -4,6 +4,7 @@ import io
 import ./calendar { Outcome }
 import ./digits
 import ./names { Names, char_count }
+import ./stats { Stats, Times }
 import ./usage { Usage }
 
 // A longer name shifts its own row, so that it doesn't pad millions of others.
@@ -17,6 +18,7 @@ pub data Overview {
   usage: Usage,
   longest_wait: Int,
   preemption_limit: Int,  // No job has more preemptions than this.
+  stats: Stats?,          // if they were asked for
 }
 
 // The columns' widths. A number's includes the two spaces before it, and has room for `largest`.
@@ -102,6 +104,18 @@ fn summary(jobs: Size, usage: Usage) -> Text {
     """
 }
 
+fn mean_and_longest(times: Times) -> Text {
+  mean = times.mean_in_hundredths() else return "none, since there are no jobs"
+  "mean {mean / 100}.{Int(mean % 100).zero_pad(2)}, longest {times.longest}"
+}
+
+fn stats_lines(stats: Stats) -> Text {
+  """
+    waiting     {mean_and_longest(stats.waiting)}
+    turnaround  {mean_and_longest(stats.turnaround)}
+    """
+}
+
 // `outcomes_of` gives the outcomes of a block's jobs. The blocks are laid out on all cores.
 pub fn print(
   blocks: [Names],
@@ -128,6 +142,7 @@ pub fn print(
   )
 
   io.write_stdout("\n{summary(overview.jobs, overview.usage)}\n")
+  if overview.stats is some(stats) { io.write_stdout("{stats_lines(stats)}\n") }
 }
 
 expect throughput(3, 40) == "0.07500 jobs per unit of time"
