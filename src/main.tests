@@ -621,3 +621,54 @@ test "--help explains --stats" with scenarios {
     expect line is some(text) and text.contains("waiting and turnaround")
   })
 }
+
+// The total of either time is more than 2^64, and a float would lose the last digits.
+test "--stats is exact for times near the limit" with scenarios {
+  input = "quantum 9000000000000000000\nswitch 0\nlong 0 8999999999999999990\n{"j 1 1\n".repeat(5)}"
+  expected = [
+    "waiting     mean 7499999999999999992.50, longest 8999999999999999993",
+    "turnaround  mean 8999999999999999991.67, longest 8999999999999999994",
+  ]
+
+  with_tool(() => {
+    for flag in with_stats {
+      expect run_command("{flag}-", input: input).stdout.lines().last_items(2) == expected
+    }
+  })
+}
+
+// A line of --stats, worked out in the obvious way.
+fn stats_line(label: Str, times: [Int]) -> Text {
+  longest = times.max() else return "{label.pad_end(12)}none, since there are no jobs\n"
+  thousandths = 1000 * times.sum() / times.size
+  digits = ((thousandths + 5) / 10).zero_pad(3)
+  mean = "{digits[..digits.size - 2]}.{digits.last_bytes(2)}"
+  "{label.pad_end(12)}mean {mean}, longest {longest}\n"
+}
+
+test "--stats adds just what the table and the arrivals give, in every mode" (seed: u64, count: u8)
+    with scenarios {
+  workload = random_workload(seed, count % 12)
+  var input = "quantum {workload.quantum}\nswitch {workload.switch_cost}\n"
+  for job in workload.jobs {
+    input.add("j {job.arrival} {workload.bursts_of(job).map(burst => "{burst}").join(" ")}\n")
+  }
+
+  with_tool(() => {
+    for processors in [1, 2, 5] {
+      command = "--processors {processors} -"
+      var stdout = run_command(command, input: input).stdout
+      var waiting = List<Int>(), turnaround = List<Int>()
+      for at, job in workload.jobs {
+        cells = stdout.lines()[1 + at].words().filter_map(word => word.to_int())
+        waiting.push(cells[1])
+        turnaround.push(cells[0] - job.arrival)
+      }
+
+      stdout.add(stats_line("waiting", waiting) + stats_line("turnaround", turnaround))
+      for flag in with_stats {
+        expect run_command("{flag}{command}", input: input) == CommandResult { stdout }
+      }
+    }
+  })
+}
