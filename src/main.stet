@@ -7,12 +7,15 @@ import ./benchmark
 import ./calendar { Outcome }
 import ./farm_batched
 import ./farm_plain
+import ./farm_rules
 import ./input
 import ./job_file { Invalid, JobFile }
 import ./names
 import ./plain
 import ./plain_parser { Parsed }
 import ./report { Overview }
+import ./results { Results }
+import ./rules { Plan }
 import ./stats { Stats }
 import ./usage { Processors, Usage }
 
@@ -49,12 +52,29 @@ fn print_schedule(options: Options, file: Parsed, outcomes: [Outcome], usage: Us
   )
 }
 
+// Whether a report for one processor has the stats that the rules give, if it has any.
+spec fn has_right_stats(overview: Overview, plan: Plan) -> Bool {
+  if overview.stats is some(stats) { stats.are_of(plan, plan.end().jobs) }
+}
+
 fn print_plain(options: Options, file: Parsed) {
+  claim before report.print(_, overview, _) { has_right_stats(overview, file.workload.plan()) }
+
+  proof rules.has_an_end(file.workload.plan())
   schedule = plain.simulate(file.workload)
   print_schedule(options, file, schedule.outcomes, Usage.of_one(schedule.processor))
 }
 
 fn print_farm(options: Options, file: Parsed) {
+  spec plan = file.workload.plan()
+  claim before report.print(_, overview, _) {
+    if overview.stats is some(stats) {
+      any end: farm_rules.State {
+        end.is_reached(plan, options.processors) and end.is_over() and stats.are_of(plan, end.jobs)
+      }
+    }
+  }
+
   schedule = if options.plain {
     farm_plain.simulate(file.workload, options.processors)
   } else {
@@ -65,6 +85,8 @@ fn print_farm(options: Options, file: Parsed) {
 }
 
 fn print_batched(options: Options, take file: JobFile) {
+  claim before report.print(_, overview, _) { has_right_stats(overview, (old file).jobs.plan()) }
+
   (jobs, blocks) = file.into_parts()
   results = batched.run(jobs, cores.count())
   overview = Overview {
@@ -131,6 +153,21 @@ fn main() -> u8 {
     any cli.read<Options>(_, _, _, _, _) returned asked {
       (asked.plain or asked.time) and asked.processors == count and count > 1
     }
+  }
+
+  // The stats are printed just if they're asked for, and otherwise take no time.
+  claim before report.print(_, overview, _) {
+    any cli.read<Options>(_, _, _, _, _) returned asked {
+      asked.stats == (overview.stats is not none)
+    }
+  }
+
+  claim before Stats.of_workload(_, _) {
+    any cli.read<Options>(_, _, _, _, _) returned asked { asked.stats }
+  }
+
+  claim before Results.stats(_) {
+    any cli.read<Options>(_, _, _, _, _) returned asked { asked.stats }
   }
 
   options = cli.read<Options>("rrbatch") catch e { return cli.report(e) }

@@ -128,8 +128,24 @@ pub fn Results.outcomes(self, block: Int) -> List<Outcome> {
 
 // The arrival times of one block's jobs.
 fn Results.arrivals(self, block: Int) -> List<Int> {
+  spec first = @jobs.jobs_before(block)
+  proved require @are_right()
+  claim 0 <= first and first + result.size == @jobs.jobs_before(block + 1)
+  claim every index, arrival in result { @jobs.plan().jobs.get(first + index)?.arrival == arrival }
+
+  spec layout = @jobs.layout
   var at = @jobs.block_bounds[block], arrivals = List<Int>()
-  while at < @jobs.block_bounds[block + 1] {
+  end = @jobs.block_bounds[block + 1]
+  proof finds_job(layout, layout.count(), layout.size())
+  while at < end {
+    invariant first + arrivals.size <= layout.count()
+      and at == layout.starts[first + arrivals.size]
+      and at <= end
+    invariant every index, arrival in arrivals {
+      arrival == layout.plan.jobs[first + index].arrival
+    }
+
+    proof finds_job(layout, first + arrivals.size, at)
     job = summary_at(@jobs, at, arrivals.last() else 0)
     arrivals.push(job.arrival)
     at = job.end + record.slot_words
@@ -138,12 +154,37 @@ fn Results.arrivals(self, block: Int) -> List<Int> {
   arrivals
 }
 
+fn Results.block_stats(self, block: Int) -> Stats {
+  spec plan = @jobs.plan()
+  proved require @are_right()
+  claim result.are_of_part(
+    plan,
+    plan.end().jobs,
+    @jobs.jobs_before(block),
+    @jobs.jobs_before(block + 1),
+  )
+
+  Stats.of(@arrivals(block), @outcomes(block))
+}
+
 // The blocks are summed up on all cores.
 pub fn Results.stats(self) -> Stats {
-  blocks =
-    parallel.filled_by(@jobs.block_count(), block => Stats.of(@arrivals(block), @outcomes(block)))
+  spec plan = @jobs.plan()
+  proved require @are_right()
+  claim result.are_of(plan, plan.end().jobs)
+
+  proof {
+    rules.has_an_end(plan)
+    finds_job(@jobs.layout, @jobs.layout.count(), @jobs.layout.size())
+  }
+
   var whole = Stats {}
-  for block in blocks { whole = whole.plus(block) }
+  for block, own in parallel.filled_by(@jobs.block_count(), block => @block_stats(block)) {
+    invariant whole.are_of_part(plan, plan.end().jobs, 0, @jobs.jobs_before(block))
+
+    whole = whole.plus(own)
+  }
+
   whole
 }
 
