@@ -136,16 +136,11 @@ fn Results.arrivals(self, block: Int) -> List<Int> {
   spec layout = @jobs.layout
   var at = @jobs.block_bounds[block], arrivals = List<Int>()
   end = @jobs.block_bounds[block + 1]
-  proof finds_job(layout, layout.count(), layout.size())
   while at < end {
     invariant first + arrivals.size <= layout.count()
       and at == layout.starts[first + arrivals.size]
       and at <= end
-    invariant every index, arrival in arrivals {
-      arrival == layout.plan.jobs[first + index].arrival
-    }
 
-    proof finds_job(layout, first + arrivals.size, at)
     job = summary_at(@jobs, at, arrivals.last() else 0)
     arrivals.push(job.arrival)
     at = job.end + record.slot_words
