@@ -31,6 +31,7 @@ Build it with `stet release -o out/rrbatch`.
 
 - `--processors N` simulates N processors, from 1 to 4096. It's 1 if left out.
 - `--plain` steps one quantum at a time, and prints the same.
+- `--stats` adds the mean and the longest waiting and turnaround times to the summary.
 - `--time` times both ways, and prints that in place of the schedule. It runs each several times, so
   choose a file that `--plain` gets through soon.
 - `-` as the file reads standard input.
@@ -38,6 +39,27 @@ Build it with `stet release -o out/rrbatch`.
 The exit code is 1 for a mistake in the file, 2 for a wrong option or a file that can't be read, 3 if
 output was lost, and 102 if memory ran out. The jobs and the longest line have to fit in memory, but
 the file needn't.
+
+## Waiting and turnaround
+`--stats` prints all of the above, and then two more lines:
+
+    $ out/rrbatch --stats examples/desk.jobs | tail -n 3
+    throughput  0.05172 jobs per unit of time
+    waiting     mean 24.00, longest 32
+    turnaround  mean 53.67, longest 57
+
+- A job's waiting time is the one in the table. Its turnaround is its completion time less its arrival
+  time, so it includes its input/output.
+- Each mean is over all the jobs in the file, even those whose names are repeated or whose times are 0.
+  It's rounded to the nearest hundredth, and an exact half goes up, so 0.125 is printed as 0.13.
+- `longest` is the largest time of any one job. The two lines may get theirs from different jobs.
+- If the file has no jobs, both lines say `none, since there are no jobs`.
+
+Use these to compare schedules or to size a farm. While the processors keep up with the arrivals,
+another one hardly changes the throughput, but it may cut the waiting a great deal.
+
+`--stats` works with `--plain`, with `--processors` and on standard input. `--time` prints no schedule,
+so giving both is a wrong option.
 
 ## Several processors
 The processors are identical and share one ready queue. A job only ever uses one of them, so here a
@@ -163,6 +185,13 @@ src/farm_rules.stet states the rules for any number of processors, also as steps
 ### For both
 - `--plain` never runs a batched simulation, and a run without it or `--time` never runs a plain one.
   One processor always gets the simulations for one, and several get theirs with the number asked for.
+- **`--stats` sums up the schedule that the rules give,** in every run that finishes. For waiting and for
+  turnaround, the count, the total and the longest time are exactly those of all the jobs, each taken
+  once. So they're the same with `--plain` as without it.
+- A mean is the total over the count, to the nearest hundredth, and an exact half goes up. It's never
+  negative or more than the longest time, and there's none just if there are no jobs. Writing these
+  numbers in their two lines is only tested.
+- The report is given those figures just if `--stats` was asked for, and other runs don't work them out.
 - The fast way to read a run of digits gives the number that they spell. A number that fits its
   column is written as its decimal digits, after spaces. Finding the digits in a line, and giving each
   number its column, are only tested.
@@ -202,6 +231,9 @@ through the table, and not print a wrong number.
 - That `--processors` refuses anything but a number from 1 to 4096.
 - Printing the table and the summary, which both ways share, the columns' widths, and putting each name
   beside its row.
+- That `--stats` finishes without overflowing, prints each figure in its place, and is refused with
+  `--time`. Its lines are compared with ones worked out from the printed table and the file's arrivals,
+  on generated files and, in test/stats.sh, on logs of up to a million jobs.
 - That `--time` times the right simulation in each row.
 - Real size: test/large.sh checks every row of a run of two million jobs against a formula, and
   test/farm.sh compares build farm logs with `--plain`. slow/farm.sh compares one core with all of
