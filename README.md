@@ -146,8 +146,12 @@ long jobs fill exactly, while every other burst starts a queue. A million such j
 36 s on 64 processors, and ten thousand take 52 s on 4096.
 
 ## What's proved
-The proofs begin with the numbers that were read for each job, and end with the numbers that are given
-to be printed. They hold for every workload, on any number of cores.
+The proofs begin with the numbers that were read for each job, and end with the simulation's results.
+Reading the file, passing those results to the table and the summary, and printing them are only tested,
+except where a rule below says otherwise. The proofs hold for every workload, on any number of cores,
+but say nothing of how long a run takes.
+
+An ordinary run is one without `--plain` or `--time`.
 
 ### For one processor
 src/rules.stet states the rules in NOTES.md as steps of one quantum at most.
@@ -157,15 +161,16 @@ src/rules.stet states the rules in NOTES.md as steps of one quantum at most.
   summary's end and its switching time, and with `--plain` its running and idle time. That covers
   packing the jobs, both kinds of queue, and both ways of sharing the work among cores. For an
   ordinary run it's a promise about runs that finish.
-- A batch of rounds has no arrival, no end of a burst and no return from input/output in it.
+- A batch of rounds has no arrival, no end of a burst and no return from input/output in it. Every
+  round and every batch leaves its jobs just as stepping would.
 - Under the rules, the processor only idles while no job is ready, and never past the time when one is
-  due. No job has its turn ahead of one that became ready earlier. Every round and every batch takes
-  the jobs that it simulates to a point that the rules lead to.
+  due. No job has its turn ahead of one that became ready earlier.
 - Under the rules, each job runs for exactly the sum of its computation bursts, and spends the rest of
   its time waiting or in input/output.
 - If a file is accepted, no time in its schedule is later than 9e18.
-- With `--plain`, a job is refused as too long just if it breaks the file's limit. Simulating an
-  accepted file always finishes, given the memory, and never overflows or stops on an error.
+- With `--plain`, a job that breaks the file's limit is refused, and one within it isn't refused for
+  its length. Simulating an accepted file always finishes, given the memory, and never overflows or
+  stops on an error.
 
 ### For several processors
 src/farm_rules.stet states the rules for any number of processors, also as steps of one quantum at most.
@@ -173,25 +178,24 @@ src/farm_rules.stet states the rules for any number of processors, also as steps
 - **Batching gives the same results as stepping,** in every run that finishes. Each job's completion
   time, waiting time and preemption count are those that the rules give, in an ordinary run and with
   `--plain`. So are the summary's start and end, and its running, switching and idle time.
-- Every batch ends at a point that the rules lead to, and under the rules the clock never passes an
+- Every batch leaves the jobs just as stepping would. Under the rules, the clock never passes an
   arrival, a return or the end of a turn that hasn't been dealt with.
-- Under the rules, no job is on two processors at once, or on one and in the queue. Time only passes
-  with a processor free while the queue is empty.
+- Under the rules, no job is on two processors at once, or on one and in the queue. No processor is
+  idle while a job is in the queue.
 - Under the rules, each job runs for exactly the sum of its computation bursts, and spends the rest of
   its time waiting or in input/output. The running time is the sum of all those bursts, and with the
   switching and idle time it adds up to N times the elapsed time.
 - If a file is accepted, no job finishes or returns later than 9e18, and the clock never passes that.
 
 ### For both
-- `--plain` never runs a batched simulation, and a run without it or `--time` never runs a plain one.
-  One processor always gets the simulations for one, and several get theirs with the number asked for.
+- `--plain` never runs a batched simulation, and an ordinary run never runs a plain one. Every
+  simulation has the number of processors that was asked for.
 - **`--stats` sums up the schedule that the rules give,** in every run that finishes. For waiting and for
   turnaround, the count, the total and the longest time are exactly those of all the jobs, each taken
   once. So they're the same with `--plain` as without it.
 - A mean is the total over the count, to the nearest hundredth, and an exact half goes up. It's never
-  negative or more than the longest time, and there's none just if there are no jobs. Writing these
-  numbers in their two lines is only tested.
-- The report is given those figures just if `--stats` was asked for, and other runs don't work them out.
+  negative or more than the longest time, and only a file with no jobs has no mean.
+- Those figures are worked out and passed on to be printed when `--stats` is given, and never otherwise.
 - The fast way to read a run of digits gives the number that they spell. A number that fits its
   column is written as its decimal digits, after spaces. Finding the digits in a line, and giving each
   number its column, are only tested.
