@@ -16,6 +16,8 @@ None.
 8. A run may stop with an error, but it never prints a wrong number.
 9. The two lines of `--stats` count every job once, and are the same with `--plain` as without it, on
    any number of processors.
+10. Every percentage, throughput and mean is the exact value rounded to the nearest, with an exact half
+    going up, at any size and on any number of processors.
 
 ## Other rules
 - The processors are identical and share one ready queue. At each instant these happen, in order:

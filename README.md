@@ -36,6 +36,10 @@ Build it with `stet release -o out/rrbatch`.
   choose a file that `--plain` gets through soon.
 - `-` as the file reads standard input.
 
+Percentages have one decimal place, and the throughput has at least four significant digits. Each is the
+exact value rounded to the nearest, and an exact half goes up. Each percentage is rounded by itself, so
+they needn't add up to 100.0.
+
 The exit code is 1 for a mistake in the file, 2 for a wrong option or a file that can't be read, 3 if
 output was lost, and 102 if memory ran out. The jobs and the longest line have to fit in memory, but
 the file needn't.
@@ -196,6 +200,9 @@ src/farm_rules.stet states the rules for any number of processors, also as steps
 - A mean is the total over the count, to the nearest hundredth, and an exact half goes up. It's never
   negative or more than the longest time, and only a file with no jobs has no mean.
 - Those figures are worked out and passed on to be printed when `--stats` is given, and never otherwise.
+- The division that percentages and the throughput use gives the nearest figure with the places that
+  were asked for, and an exact half goes up. Giving it the right times and places, and writing out its
+  digits, are only tested.
 - The fast way to read a run of digits gives the number that they spell. A number that fits its
   column is written as its decimal digits, after spaces. Finding the digits in a line, and giving each
   number its column, are only tested.

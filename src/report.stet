@@ -3,6 +3,7 @@ import cores
 import io
 import ./calendar { Outcome }
 import ./digits
+import ./figure { Figure }
 import ./names { Names, char_count }
 import ./stats { Stats, Times }
 import ./usage { Usage }
@@ -76,19 +77,19 @@ simd fn Layout.rows(self, block: Names, outcomes: [Outcome]) -> List<u8> {
 
 // Has at least four significant digits, however small the rate is.
 fn throughput(jobs: Size, elapsed: Int) -> Text {
-  if elapsed == 0 { return "none, since no time passed" }
-
   var places = 0, scaled = i128(jobs)
   while scaled < i128(elapsed) * 1000 {
     scaled *= 10
     places += 1
   }
 
-  "{(F64(jobs) / F64(elapsed)).to_fixed(places)} jobs per unit of time"
+  rate = Figure.of(jobs, elapsed, places) else return "none, since no time passed"
+  "{rate.text()} jobs per unit of time"
 }
 
 fn with_share(time: i128, whole: i128) -> Text {
-  if whole == 0 { "{time}" } else { "{time} ({(100.0 * F64(time) / F64(whole)).to_fixed(1)}%)" }
+  percentage = Figure.of(100 * time, whole, 1) else return "{time}"
+  "{time} ({percentage.text()}%)"
 }
 
 fn summary(jobs: Size, usage: Usage) -> Text {
@@ -106,7 +107,7 @@ fn summary(jobs: Size, usage: Usage) -> Text {
 
 fn mean_and_longest(times: Times) -> Text {
   mean = times.mean_in_hundredths() else return "none, since there are no jobs"
-  "mean {mean / 100}.{Int(mean % 100).zero_pad(2)}, longest {times.longest}"
+  "mean {Figure { units: mean, places: 2 }.text()}, longest {times.longest}"
 }
 
 fn stats_lines(stats: Stats) -> Text {
@@ -146,5 +147,6 @@ pub fn print(
 }
 
 expect throughput(3, 40) == "0.07500 jobs per unit of time"
+expect throughput(1, 100_001) == "0.000010000 jobs per unit of time"
 expect throughput(25_000, 2) == "12500 jobs per unit of time"
 expect throughput(1, 9_000_000_000_000_000_000) == "0.0000000000000000001111 jobs per unit of time"
