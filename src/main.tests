@@ -752,3 +752,33 @@ test "a share of 4096 processors that's barely off a half goes to the nearer sid
     """
   expect_farm_report(4096, both_ways, input, stdout)
 }
+
+test "a name with a # is told that it starts a comment" with scenarios {
+  stderr = "rrbatch: line 3: `#` starts a comment and can't be in a name\n"
+  input = "{settings}build#12 0 5\n"
+  with_tool(() => expect_in_every_mode(input, CommandResult { exit_code: 1, stderr }))
+}
+
+test "a job that has a setting's name is told that it can't" with scenarios {
+  stderr = "rrbatch: line 4: `quantum` and `switch` can't be a job's name\n"
+  input = "{settings}a 0 3\nswitch 0 5\n"
+  with_tool(() => expect_in_every_mode(input, CommandResult { exit_code: 1, stderr }))
+}
+
+test "a line that begins with # is a comment, and a name may resemble a setting" with scenarios {
+  input = "{settings}#12 0 5\nSwitch 0 5#note\nquantum2 1 3\n"
+  stdout = """
+    job       completion  waiting  preemptions
+    Switch            11        6            1
+    quantum2           9        5            0
+
+    jobs        2
+    elapsed     11 (from 0 to 11)
+    running     8 (72.7%)
+    switching   3 (27.3%)
+    idle        0 (0.0%)
+    throughput  0.1818 jobs per unit of time
+
+    """
+  with_tool(() => expect_in_every_mode(input, CommandResult { stdout }))
+}
