@@ -14,6 +14,8 @@ pub table Problem | message: LogLine {
   no_quantum      | "expected a line `quantum N` before any jobs"
   no_switch       | "expected a line `switch N` before any jobs"
   bad_name        | "a job's name has to be printable UTF-8"
+  comment_in_name | "`#` starts a comment and can't be in a name"
+  reserved_name   | "`quantum` and `switch` can't be a job's name"
   bad_time        | "a time has to be a whole number from 0 to 9e18, written in digits"
   unpaired_bursts | "expected NAME ARRIVAL CPU, and then any number of pairs IO CPU"
   too_long        | "the jobs up to here could run past time 9e18, so use a larger unit of time"

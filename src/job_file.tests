@@ -46,6 +46,11 @@ fn parse(text: [u8], piece_lines: Int = 3) -> plain_parser.Parsed {
   found
 }
 
+fn refusal_of(text: [u8]) -> Problem? {
+  _ = parse(text) catch problem { return problem }
+  none
+}
+
 const settings = "quantum 4\nswitch 1\n"
 
 test "comments, blank lines and spacing are ignored, and the settings go in either order" {
@@ -87,6 +92,48 @@ expect parse("{settings}a 9000000000000000000 0") fails :too_long
 test "a name can't disturb the terminal" {
   expect parse(concat([settings, "a", [each(u8(0), 27, 127, 255)], " 0 1"])) fails :bad_name
   expect parse("{settings}a\u{202e}b 0 1") fails :bad_name
+}
+
+test "a job that's only refused for its name is told what's wrong with the name" {
+  (name, problem) = each(
+    ("build#12", Problem.comment_in_name),
+    ("é#", :comment_in_name),
+    ("7##7", :comment_in_name),
+    ("{"n".repeat(64)}#1", :comment_in_name),
+    ("quantum", :reserved_name),
+    ("switch", :reserved_name),
+    ("a\u{7}", :bad_name),
+    ("a\u{7}#1", :bad_name),
+  )
+
+  for before in ["", " \t", "a 0 1\n".repeat(7)] {
+    for after in [" 0 5", "\t0\t5 2 3\n", " 0 5\r\nb 0 1\r\n", " 0 5#late\n"] {
+      _ = parse("{settings}{before}job{after}")
+      expect refusal_of("{settings}{before}{name}{after}") == problem
+    }
+  }
+}
+
+test "a # is only blamed if it directly follows the name, and leaves the job with no bursts" {
+  line = each("build #12 0 5", "build\t#", "5 5#12", "a 0 1 2#3")
+  expect parse("{settings}{line}") fails :unpaired_bursts
+  expect parse("{settings}switch#1 0 5") fails :repeated
+  expect parse("quantum 4\nbuild#12 0 5") fails :no_switch
+}
+
+test "a setting that was already given is taken for a job if it has three words or more" {
+  name = each("quantum", "switch")
+  for before in ["{name} 1\n", "{settings}"] {
+    for rest in [" 0 5", " x y", " 0 5 1", "\t0\t5#"] {
+      expect parse("{before}{name}{rest}") fails :reserved_name
+    }
+
+    for rest in ["", " 2", " 2 \r\n", " 2 # was 1", " 2#3 4"] {
+      expect parse("{before}{name}{rest}") fails :repeated
+    }
+  }
+
+  expect parse("quantum 4\nswitch 0 5") fails :bad_switch
 }
 
 test "a workload that's written out reads back the same" (seed: u64, job_count: u8) {
