@@ -39,6 +39,8 @@ None.
 - A computation burst of 0 still takes a turn in the queue, and pays for its switch.
 - The first line at fault is the one that's reported, and only line feeds count toward its number. If
   it has a stray carriage return and another mistake too, the carriage return is reported.
-- Names needn't be unique. A name that isn't UTF-8, or has a control character, is refused.
+- After both settings, a job whose printable name is directly followed by `#` is told that `#` starts a
+  comment. A line that begins with a setting that was already given is told that this can't be a job's
+  name, if it has three or more words before any comment.
 - Names are padded by their count of characters, so wide or combining ones shift their rows.
 - `--time` with both `--stats` and `--plain` is two mistakes, and the message is the one for `--stats`.

@@ -93,6 +93,11 @@ has more jobs than there are free processors, every job whose quantum ends is pr
 a one-word name, an arrival time, and bursts that begin and end with computation. Jobs may be in any
 order, and are printed in the file's. `#` starts a comment.
 
+A name is printable UTF-8 of any length, and needn't be unique. It can't have a space, a tab or a `#` in
+it, and can't be `quantum` or `switch`, though `Switch` and `quantum2` will do. So `build#12 0 5` and
+`switch 0 5` are refused. But `#12 0 5` can't be told from a job that was commented out, so it's a
+comment, and that job is left out with no warning.
+
 A line ends with a line feed (LF), or with CR LF as on Windows. Any number of carriage returns may come
 directly before a line feed or the end of the file. One anywhere else, even in a comment, is a mistake.
 The last line needs no line feed, so a log that was cut off inside its last line may go unnoticed.

@@ -39,6 +39,11 @@ fn parse_setting(line: [u8]) -> Time? {
   parse_time(value)
 }
 
+// A line that has too many words to be a setting was meant as a job.
+fn repeated_setting(line: [u8]) -> Problem {
+  if line.words().count() >= 3 { :reserved_name } else { :repeated }
+}
+
 fn is_printable(name: [u8]) -> Bool {
   if name.all(byte => byte is '!'..='~') { return true }
   text = name.utf8() else return false
@@ -76,11 +81,11 @@ fn Header.missing_setting(self) -> Problem {
 fn Header.add_setting(edit self, line: [u8]) {
   name = line.words().first() else return
   if name == "quantum" {
-    if @quantum is not none { fail Problem.repeated }
+    if @quantum is not none { fail repeated_setting(line) }
     @quantum =
       Quantum.of(parse_setting(line) else fail Problem.bad_quantum) else fail Problem.bad_quantum
   } else if name == "switch" {
-    if @switch_cost is not none { fail Problem.repeated }
+    if @switch_cost is not none { fail repeated_setting(line) }
     @switch_cost = parse_setting(line) else fail Problem.bad_switch
   } else {
     _ = parse_job(name, line)
@@ -160,7 +165,7 @@ simd fn parse_lines(text: [u8], take block: Block, earlier_lines: Int) -> Parsed
         at = line.end + 1
       } else {
         end = at + text[at..].find_or_end('\n')
-        parsed.add_any_line(content_of(text[at..end]))
+        parsed.add_any_line(text[at..end])
         at = end + 1
       }
     } catch problem {
@@ -182,10 +187,20 @@ inline fn add_job(edit block: Block, numbers: [Time]) {
   }
 }
 
-fn Parsed.add_any_line(edit self, line: [u8]) {
+fn Parsed.add_any_line(edit self, line_with_comment: [u8]) {
+  claim if succeeds {
+    not has_stray_return(line_with_comment, 0, line_with_comment.size)
+  }
+
+  line = content_of(line_with_comment)
   name = line.words().first() else return
-  if name == "quantum" or name == "switch" { fail Problem.repeated }
-  add_job(edit @block, parse_job(name, line))
+  if name == "quantum" or name == "switch" { fail repeated_setting(line) }
+  numbers = parse_job(name, line)
+  if numbers.is_empty() and line_with_comment.words().first() != name {
+    fail Problem.comment_in_name
+  }
+
+  add_job(edit @block, numbers)
   @names.add(name + [0; names.row_bytes], name.size, names.char_count(name))
 }
 

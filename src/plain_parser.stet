@@ -24,6 +24,11 @@ fn parse_setting(line: [u8]) -> Time? {
   parse_time(value)
 }
 
+// A line that has too many words to be a setting was meant as a job.
+fn repeated_setting(line: [u8]) -> Problem {
+  if line.words().count() >= 3 { :reserved_name } else { :repeated }
+}
+
 fn is_printable(name: [u8]) -> Bool {
   if name.all(byte => byte is '!'..='~') { return true }
   text = name.utf8() else return false
@@ -37,16 +42,19 @@ fn Parser.parse_line(edit self, line_with_comment: [u8]) {
   var words = line.words()
   name = words.next() else return
   if name == "quantum" {
-    if @quantum is not none { fail Problem.repeated }
+    if @quantum is not none { fail repeated_setting(line) }
     @quantum =
       Quantum.of(parse_setting(line) else fail Problem.bad_quantum) else fail Problem.bad_quantum
   } else if name == "switch" {
-    if @switch_cost is not none { fail Problem.repeated }
+    if @switch_cost is not none { fail repeated_setting(line) }
     @switch_cost = parse_setting(line) else fail Problem.bad_switch
   } else {
     @numbers.clear()
     while words.next() is some(word) { @numbers.push(parse_time(word) else fail Problem.bad_time) }
-    return @add_job(name)
+    return @add_job(name) catch :unpaired_bursts {
+      is_cut_short = line_with_comment.words().first() is some(word) and word.has('#')
+      fail if is_cut_short { Problem.comment_in_name } else { Problem.unpaired_bursts }
+    }
   }
 
   if @quantum is some(quantum) and @switch_cost is some(switch_cost) {
