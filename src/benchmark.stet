@@ -11,18 +11,33 @@ import ./workload { Workload }
 // At most this many, because each round runs the plain simulation, which may take minutes.
 const rounds = 10
 
-pub fn compare(workload: Workload, processors: Processors) -> Text {
-  core_count = cores.count()
+fn time_both<R: Owned + Equal>(
+  workload: Workload,
+  step: fn(Workload) -> R,
+  batch: fn(Workload) -> R,
+) -> Text {
   inputs = timing.inputs_with_size([workload], "jobs", input => input.jobs.size)
   report = timing.run(timing.Options { rounds }, (edit bench) => {
-    if processors == 1 {
-      bench.time("plain", inputs, input => plain.simulate(input))
-      bench.time("batched", inputs, input => batched.simulate(input, core_count))
-    } else {
-      bench.time("plain", inputs, input => farm_plain.simulate(input, processors))
-      bench.time("batched", inputs, input => farm_batched.simulate(input, processors))
-    }
+    bench.time("plain", inputs, step)
+    bench.time("batched", inputs, batch)
   })
 
   report.comparison_text("plain")
+}
+
+pub fn compare(workload: Workload, processors: Processors) -> Text {
+  if processors == 1 {
+    core_count = cores.count()
+    time_both(
+      workload,
+      input => plain.simulate(input),
+      input => batched.simulate(input, core_count),
+    )
+  } else {
+    time_both(
+      workload,
+      input => farm_plain.simulate(input, processors),
+      input => farm_batched.simulate(input, processors),
+    )
+  }
 }
