@@ -32,8 +32,9 @@ Build it with `stet release -o out/rrbatch`.
 - `--processors N` simulates N processors, from 1 to 4096. It's 1 if left out.
 - `--plain` steps one quantum at a time, and prints the same.
 - `--stats` adds the mean and the longest waiting and turnaround times to the summary.
-- `--time` times both ways, and prints that in place of the schedule. It runs each several times, so
-  choose a file that `--plain` gets through soon.
+- `--time` times both ways, and prints that in place of the schedule. A simulation whose first run
+  takes over a second is run just that once, so its time is less sure. A quicker one is repeated. The
+  report has both times, each one's count of rounds, and how many times faster or slower batching is.
 - `-` as the file reads standard input.
 
 Percentages have one decimal place, and the throughput has at least four significant digits. Each is the
@@ -250,7 +251,7 @@ through the table, and not print a wrong number.
 - That `--stats` finishes without overflowing, prints each figure in its place, and is refused with
   `--time`. Its lines are compared with ones worked out from the printed table and the file's arrivals,
   on generated files and, in test/stats.sh, on logs of up to a million jobs.
-- That `--time` times the right simulation in each row.
+- That `--time` times the right simulation in each row, and runs a slow one just once.
 - Real size: test/large.sh checks every row of a run of two million jobs against a formula, and
   test/farm.sh compares build farm logs with `--plain`. slow/farm.sh compares one core with all of
   them on three million jobs, and is run by hand. test/huge_file.sh finds an early mistake in a file
