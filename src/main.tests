@@ -782,3 +782,33 @@ test "a line that begins with # is a comment, and a name may resemble a setting"
     """
   with_tool(() => expect_in_every_mode(input, CommandResult { stdout }))
 }
+
+test "a farm that's just full, with a job that's too long to step through" with scenarios {
+  input = """
+    quantum 10000
+    switch 50
+    w1 0 50000 20000 16807 50 75249 20000 50073 50 43658 20000 8930 50 11272 20000 27544
+    w2 0 50000 20000 50878 50 77923 20000 37709 50 64440 20000 38165 50 84492 20000 43042
+    w3 0 50000 20000 7987 50 22503 20000 82327 50 31729 20000 78840 50 42612 20000 44303
+    w4 0 50000 20000 33169 50 17709 20000 97157 50 29560 20000 70933 50 93099 20000 80278
+    long 0 1000000000000000
+    """
+  stdout = """
+    job         completion  waiting  preemptions
+    w1              407194    43511           16
+    w2              567981    41182           18
+    w3              489526    49075           15
+    w4              597317    45262           17
+    long  1000000000067244    67244           22
+
+    jobs        5
+    processors  4
+    elapsed     1000000000067244 (from 0 to 1000000000067244)
+    running     1000000001562388 (25.0%)
+    switching   6050 (0.0%)
+    idle        2999999998700538 (75.0%)
+    throughput  0.000000000000005000 jobs per unit of time
+
+    """
+  expect_farm_report(4, [""], input, stdout)
+}
