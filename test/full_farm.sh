@@ -32,7 +32,7 @@ expect_quick() {
 
   echo 'long 0 1000000000000000' >> jobs
   with_long=$(seconds out --processors "$1" jobs)
-  grep -Eq '^long +10000000[0-9]{8} ' out
+  grep -Eq '^long +100000[0-9]{10} ' out
 
   echo "$*: $plain s plain, $batched s batched, $with_long s with a long job"
   awk "BEGIN { limit = 2.5 * $plain + 0.05; exit !($batched <= limit && $with_long <= limit) }"
@@ -41,3 +41,18 @@ expect_quick() {
 expect_quick 256 10000 50 257 4000 50 100000
 expect_quick 1024 10000 50 1025 1000 50 100000
 expect_quick 4096 10000 50 4100 150 50 100000
+
+# Bursts of about 1, 5 and 50 quanta, with enough jobs to make up for those in input/output. Each log
+# has about half a million turns.
+for processors in 8 512 4096; do
+  for longest in 20000 100000 1000000; do
+    for io in 1 500 20000; do
+      jobs=$((processors + processors * 2 * io / longest + 1))
+      expect_quick $processors 10000 50 $jobs $((2 + 10 ** 10 / (jobs * longest))) $io $longest
+    done
+  done
+done
+
+# A switch may be free, or take many quanta.
+expect_quick 1024 10000 0 1025 200 50 100000
+expect_quick 1024 100 100000 1025 200 100 300
