@@ -3,7 +3,7 @@ part proofs/busy
 
 import ./calendar { Task }
 import ./farm_rules { State, first_to_end }
-import ./workload { Quantum, Workload }
+import ./workload { Quantum, Time, Workload }
 
 // The task has what will be left of its burst when the turn ends.
 pub data Turn { task: Task, end: Int, rank: Int }
@@ -52,33 +52,45 @@ fn burst_ends_first(a: Turn, b: Turn) -> Bool {
 }
 
 fn quantum_ends_first(a: Turn, b: Turn) -> Bool {
-  (a.end, a.rank, a.task.job) < (b.end, b.rank, b.task.job)
+  if a.end == b.end { (a.rank, a.task.job) < (b.rank, b.task.job) } else { a.end < b.end }
 }
 
 pub type Busy {
   pub readonly quantum: Quantum,
+  switch_cost: Time,
   ending: Heap<Turn> = Heap(),    // These end their bursts.
   expiring: Heap<Turn> = Heap(),  // These use up their quanta.
 
-  // While the queue is empty, `ending` may have any job, with a turn that's long over. Its quanta
-  // count as renewed if they end before `renewed_before`.
-  pub readonly is_behind: Bool = false,
+  // A job moves here if its quantum ends while the queue is empty, and its turn may be long over.
+  // Its quanta count as renewed if they end before `renewed_before`. The other jobs stay where they
+  // are, since a full farm's queue can empty and start thousands of times in one quantum.
+  renewed: Heap<Turn> = Heap(),
   pub readonly renewed_before: Int = 0,
   pub readonly jobs: ProofOnly<List<Held?>>,
 }
   claim is_heap(@ending.items(), burst_ends_first)
   claim is_heap(@expiring.items(), quantum_ends_first)
+  claim is_heap(@renewed.items(), burst_ends_first)
   claim every job, held in @jobs {
-    count_of(@ending.items(), job) + count_of(@expiring.items(), job) == Int(held is not none)
+    count_of(@ending.items(), job)
+        + count_of(@expiring.items(), job)
+        + count_of(@renewed.items(), job)
+      == Int(held is not none)
   }
   claim every turn in @ending.items() {
-    turn.task.job < @jobs.size
-      and (turn.task.left == 0 or (turn.task.left > 0 and @is_behind))
-      and @jobs[turn.task.job] == turn.held().renewed_before(@renewed_before, @quantum)
+    turn.task.job < @jobs.size and turn.task.left == 0 and @jobs[turn.task.job] == turn.held()
   }
   claim every turn in @expiring.items() {
     turn.task.job < @jobs.size and turn.task.left > 0 and @jobs[turn.task.job] == turn.held()
   }
+  claim every turn in @renewed.items() {
+    turn.task.job < @jobs.size
+      and turn.task.left > 0
+      and @jobs[turn.task.job] == turn.held().renewed_before(@renewed_before, @quantum)
+  }
+
+// Whether some job's turn has yet to be worked out.
+pub spec fn Busy.is_behind(self) -> Bool { @renewed.size > 0 }
 
 spec fn count_of(turns: [Turn], job: Int) -> Int { turns.count(turn => turn.task.job == job) }
 
@@ -100,16 +112,20 @@ pub spec fn Busy.matches(self, workload: Workload, state: State, first_rank: Int
 }
 
 pub fn Busy.new(workload: Workload) -> Busy {
-  claim result.quantum == workload.quantum and not result.is_behind and result.renewed_before == 0
+  claim result.quantum == workload.quantum and not result.is_behind() and result.renewed_before == 0
   claim result.jobs.size == workload.jobs.size and every held in result.jobs { held is none }
 
-  Busy { quantum: workload.quantum, jobs: proof_only(workload.jobs.map(_ => none)) }
+  Busy {
+    quantum: workload.quantum,
+    switch_cost: workload.switch_cost,
+    jobs: proof_only(workload.jobs.map(_ => none)),
+  }
 }
 
-// Whether only the jobs have changed.
+// Whether only the jobs have changed, and none has fallen behind.
 pub spec fn Busy.is_like(self, other: Busy) -> Bool {
   @quantum == other.quantum
-    and @is_behind == other.is_behind
+    and (other.is_behind() or not @is_behind())
     and @renewed_before == other.renewed_before
 }
 
@@ -126,8 +142,18 @@ pub fn Busy.add(edit self, turn: Turn) {
   @jobs = proof_only(@jobs.with_item_at(turn.task.job, turn.held()))
 }
 
+fn first_burst_end(turns: Heap<Turn>) -> Int? { (try turns.peek()).burst_end() }
+
+fn Busy.renewed_ends_first(self) -> Bool {
+  renewed = @renewed.peek() else return false
+  burst_ends_first(renewed, @ending.peek() else return true)
+}
+
 // The turns that the next two functions are about.
-pub spec fn Busy.first_ending(self) -> Turn? { @ending.items().first() }
+pub spec fn Busy.first_ending(self) -> Turn? {
+  if @renewed_ends_first() { @renewed.items().first() } else { @ending.items().first() }
+}
+
 pub spec fn Busy.first_expiring(self) -> Turn? { @expiring.items().first() }
 
 pub spec fn Busy.burst_end(self) -> Int? { (try @first_ending()).held().turn.burst_end() }
@@ -135,7 +161,7 @@ pub spec fn Busy.burst_end(self) -> Int? { (try @first_ending()).held().turn.bur
 pub fn Busy.next_burst_end(self) -> Int? {
   claim result == @burst_end()
 
-  (try @ending.peek()).burst_end()
+  sooner(first_burst_end(@ending), first_burst_end(@renewed))
 }
 
 pub fn Busy.next_quantum_end(self) -> Int? {
@@ -149,7 +175,8 @@ pub fn Busy.take_ending(edit self) -> Task {
   claim (old self).first_ending() is some(turn) and result == Task { ..turn.task, left: 0 }
   claim @is_like(old self) and @jobs == (old @jobs).with_item_at(result.job, none)
 
-  turn = @ending.pop(burst_ends_first) else panic("a burst ends")
+  edit turns = if @renewed_ends_first() { @renewed } else { @ending }
+  turn = turns.pop(burst_ends_first) else panic("a burst ends")
   @jobs = proof_only(@jobs.with_item_at(turn.task.job, none))
   Task { ..turn.task, left: 0 }
 }
@@ -166,6 +193,52 @@ pub fn Busy.take_expiring(edit self) -> Turn {
 
 pub spec fn renewed_before(jobs: [Held?], time: Int, quantum: Int) -> [Held?] {
   jobs.map(each => each.map(held => held.renewed_before(time, quantum)))
+}
+
+// Whether no job comes or goes for a switch and a quantum, if each keeps its processor.
+fn Busy.is_quiet_for_a_turn(self, now: Int, due: Int?) -> Bool {
+  turn_end = i128(now) + @switch_cost + @quantum
+  if sooner(due, @next_burst_end()) is some(time) and time < turn_end { return false }
+  @expiring.unordered().all(turn => turn.burst_end() >= turn_end)
+}
+
+fn move_all(edit expiring: Heap<Turn>, edit renewed: Heap<Turn>) {
+  proved require is_heap(renewed.items(), burst_ends_first)
+  claim expiring.size == 0 and is_heap(renewed.items(), burst_ends_first)
+  claim is_permutation(renewed.items(), (old renewed).items() + (old expiring).items())
+
+  for at, turn in expiring.unordered() {
+    invariant is_heap(renewed.items(), burst_ends_first)
+    invariant is_permutation(renewed.items(), (old renewed).items() + expiring.items()[..at])
+
+    renewed.push(turn, burst_ends_first)
+  }
+
+  expiring.clear()
+}
+
+// Moves the turns that end `now`, or before both `change` and the end of any of these bursts.
+fn move_until(edit expiring: Heap<Turn>, edit renewed: Heap<Turn>, now: Int, change: Int?) {
+  spec turns = (old renewed).items() + (old expiring).items()
+  proved require are_heaps(expiring, renewed)
+  claim are_heaps(expiring, renewed) and is_permutation(renewed.items() + expiring.items(), turns)
+  claim every turn in expiring.items() { (old expiring).items().has(turn) }
+  claim if expiring.items().first() is some(turn) {
+    sooner(change, first_burst_end(renewed)) is some(time) and turn.end >= max(time, now + 1)
+  }
+
+  while expiring.peek() is some(turn) {
+    invariant are_heaps(expiring, renewed)
+    invariant every kept in expiring.items() { (old expiring).items().has(kept) }
+    invariant is_permutation(renewed.items() + expiring.items(), turns)
+
+    if sooner(change, first_burst_end(renewed)) is some(time) and turn.end >= max(time, now + 1) {
+      return
+    }
+
+    renewed.push(turn, burst_ends_first)
+    expiring.pop(quantum_ends_first)
+  }
 }
 
 // Lets every job keep its processor until `due`, or until a burst ends if that's sooner. Returns
@@ -186,28 +259,18 @@ pub fn Busy.run_on(edit self, now: Int, due: Int?) -> Int? {
     due is none and @jobs == old @jobs and every held in @jobs { held is none }
   }
 
-  for at, turn in @expiring.unordered() {
-    invariant is_heap(@ending.items(), burst_ends_first)
-    invariant every job in 0..@jobs.size {
-      count_of(@ending.items(), job)
-        == count_of((old @ending).items(), job) + count_of(@expiring.items()[..at], job)
-    }
-
-    invariant every moved in @ending.items() { stands_for(moved, @jobs, @renewed_before, @quantum) }
-
-    @ending.push(turn, burst_ends_first)
+  // It's quicker not to take the quanta in order, if there's just one or all will be renewed.
+  if @expiring.size <= 1 or @is_quiet_for_a_turn(now, due) {
+    move_all(edit @expiring, edit @renewed)
   }
 
-  @expiring.clear()
-  @is_behind = true
-  time = try sooner(due, @ending.peek().map(turn => turn.burst_end()))
-  prove every turn in @ending.items() {
-    turn.held()
-        .renewed_before(@renewed_before, @quantum)
-        .renewed_before(max(time, now + 1), @quantum)
-      == turn.held().renewed_before(max(time, now + 1), @quantum)
-  } by {
-    farm_rules.renews_in_stages(turn.held().turn, @renewed_before, max(time, now + 1), @quantum)
+  change = sooner(due, first_burst_end(@ending))
+  move_until(edit @expiring, edit @renewed, now, change)
+  proof keeps_jobs(old self, @expiring.items(), @renewed.items())
+  time = try sooner(change, first_burst_end(@renewed))
+  proof {
+    ends_no_burst_before(old self, @expiring.items(), @renewed.items(), time)
+    renews_only_moved(old self, @expiring.items(), @renewed.items(), max(time, now + 1))
   }
 
   @renewed_before = max(time, now + 1)
@@ -217,13 +280,12 @@ pub fn Busy.run_on(edit self, now: Int, due: Int?) -> Int? {
 
 // Works out which turn each job has got to since `run_on`.
 pub fn Busy.catch_up(edit self) {
-  claim not @is_behind and @jobs == old @jobs
+  claim not @is_behind() and @jobs == old @jobs
   claim @quantum == old @quantum and @renewed_before == old @renewed_before
 
-  if not @is_behind { return }
+  if @renewed.is_empty() { return }
 
-  @is_behind = false
-  behind = replace(edit @ending, Heap()).into_list()
+  behind = replace(edit @renewed, Heap()).into_list()
   spec jobs = @jobs
   @jobs = proof_only(without(jobs, behind))
   for at, turn in behind {

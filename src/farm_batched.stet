@@ -44,7 +44,7 @@ spec fn Farm.is_right(self, workload: Workload, processors: Int) -> Bool {
     and @circle.quantum == workload.quantum
     and @ends.whole_turn() == whole_turn(workload)
     and @busy.renewed_before <= @now + 1
-    and (not @busy.is_behind or @now <= @busy.renewed_before)
+    and (not @busy.is_behind() or @now <= @busy.renewed_before)
 }
 
 spec fn Farm.has_totals(self, workload: Workload, processors: Int) -> Bool {
@@ -195,7 +195,7 @@ spec fn Farm.is_crowded(self, workload: Workload, processors: Int) -> Bool {
     and @state.is_settled
     and @has_queue()
     and @free == 0
-    and not @busy.is_behind
+    and not @busy.is_behind()
 }
 
 // Plays the circle's turns that end before `time`, up to one after which a last turn begins. If

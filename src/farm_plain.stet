@@ -64,7 +64,7 @@ spec fn Farm.matches(self, workload: Workload, state: State) -> Bool {
     and (@ranks == state.ranks and @switching == state.switching and @idle == state.idle)
     and @calendar.matches(workload, state.jobs)
     and @busy.matches(workload, state, @ranks)
-    and not @busy.is_behind
+    and not @busy.is_behind()
     and @ready.size == state.queue.size
     and every at, task in @ready.items() {
       task.job == state.queue[at] and task.matches(workload, state.jobs)

@@ -355,7 +355,7 @@ proof fn joins_circle(
 
   require is_crowded(workload, processors, state),
     has_jobs(workload, state, calendar, busy, tasks, ends)
-  require not busy.is_behind,
+  require not busy.is_behind(),
     busy.first_expiring() == turn,
     is_changed(busy, later, turn.task.job, none)
   require state.is_quiet_before(time), turn.end < time, ends.size == 0 or turn.end <= ends[0]
@@ -399,7 +399,7 @@ proof fn finds_limits(
 
   require is_crowded(workload, processors, state),
     has_jobs(workload, state, calendar, busy, tasks, ends)
-  require not busy.is_behind, if change is some(time) { limit == max(time, state.now + 1) }
+  require not busy.is_behind(), if change is some(time) { limit == max(time, state.now + 1) }
   require renewed_end <= limit, if busy.first_expiring() is some(first) { renewed_end <= first.end }
 
   claim change == state.next_change() and if change is some(time) { time >= state.now }
