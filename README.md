@@ -151,9 +151,21 @@ Each takes 120 to 220 MB. The first three logs are bench/farm.awk's.
 | With bursts of about one quantum | 0.9 s | 0.6 s | 0.9 s |
 | Arriving at random, to keep 64 processors 95% busy, or 4096 98% | | 2.7 s | 19 s |
 
-Each time the queue starts or empties, every running job is visited. So the worst case is a farm that
-long jobs fill exactly, while every other burst starts a queue. A million such jobs of three bursts take
-36 s on 64 processors, and ten thousand take 52 s on 4096.
+The slow case is a farm that's just full. Each time its queue starts, every job that has had a quantum
+renewed since the last time is visited. If that happens in every quantum, batching saves nothing, and
+takes up to about twice as long as `--plain`. These logs are from `workers` in test/full_farm.sh, with
+a quantum of 10,000 and a switch of 50. A job that's far too long to step through adds little to them.
+
+| Processors | Jobs | Bursts in each | Input/output | Longest burst | Time | With `--plain` |
+|-:|-:|-:|-:|-:|-:|-:|
+| 256 | 257 | 4000 | 50 | 100,000 | 0.4 s | 0.3 s |
+| 1024 | 1025 | 1000 | 50 | 100,000 | 0.5 s | 0.4 s |
+| 4096 | 4100 | 1500 | 50 | 100,000 | 4 s | 3 s |
+| 4096 | 4100 | 150 | 5000 | 10,000,000 | 31 s | 18 s |
+
+The worst case for its size is a farm that long jobs fill exactly, while each burst of the other jobs
+starts a queue, many quanta after the last. Then every burst visits every processor. A million such
+jobs of three bursts take 20 s on 64 processors, and ten thousand take 36 s on 4096.
 
 ## What's proved
 The proofs begin with the numbers that were read for each job, and end with the simulation's results.
@@ -235,6 +247,8 @@ through the table, and not print a wrong number.
   runs are tried on workloads that reach the limit, and with a copy of every job for each processor,
   which has to give the schedule of one.
 - That enough rounds are skipped: bursts of a quadrillion quanta finish within a test's time limit.
+- That batching a farm that's just full takes at most about twice as long as `--plain`.
+  test/full_farm.sh times 32 such logs, and allows 2.5 times as long.
 - That src/rules.stet says what NOTES.md does. Stepping is compared with examples worked out by hand,
   and with an independent model that moves one unit of time at a time.
 - That src/farm_rules.stet does too, and that on one processor the two agree. It fills free processors
@@ -247,7 +261,8 @@ through the table, and not print a wrong number.
   use that plain parser.
 - That `--processors` refuses anything but a number from 1 to 4096.
 - Printing the table and the summary, which both ways share, the columns' widths, and putting each name
-  beside its row.
+  beside its row. Printed percentages and throughputs are compared with their exact values, at and
+  around halves.
 - That `--stats` finishes without overflowing, prints each figure in its place, and is refused with
   `--time`. Its lines are compared with ones worked out from the printed table and the file's arrivals,
   on generated files and, in test/stats.sh, on logs of up to a million jobs.
