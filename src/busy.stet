@@ -208,7 +208,6 @@ fn move_all(edit expiring: Heap<Turn>, edit renewed: Heap<Turn>) {
   claim is_permutation(renewed.items(), (old renewed).items() + (old expiring).items())
 
   for at, turn in expiring.unordered() {
-    invariant is_heap(renewed.items(), burst_ends_first)
     invariant is_permutation(renewed.items(), (old renewed).items() + expiring.items()[..at])
 
     renewed.push(turn, burst_ends_first)
@@ -228,8 +227,6 @@ fn move_until(edit expiring: Heap<Turn>, edit renewed: Heap<Turn>, now: Int, cha
   }
 
   while expiring.peek() is some(turn) {
-    invariant are_heaps(expiring, renewed)
-    invariant every kept in expiring.items() { (old expiring).items().has(kept) }
     invariant is_permutation(renewed.items() + expiring.items(), turns)
 
     if sooner(change, first_burst_end(renewed)) is some(time) and turn.end >= max(time, now + 1) {

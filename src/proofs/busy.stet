@@ -47,9 +47,6 @@ proof fn keeps_jobs(busy: Busy, expiring: [Turn], renewed: [Turn]) {
   claim every job, held in busy.jobs {
     count_of(busy.ending.items(), job) + count_of(expiring, job) + count_of(renewed, job)
       == Int(held is not none)
-  } by {
-    prove count_of(renewed + expiring, job)
-      == count_of(busy.renewed.items() + busy.expiring.items(), job)
   }
 
   claim every turn in renewed {
@@ -67,11 +64,6 @@ proof fn ends_no_burst_before(busy: Busy, expiring: [Turn], renewed: [Turn], tim
     if each is some(held) { time <= held.turn.burst_end() }
   } by {
     if each is not none { has_each_job(busy, job) }
-  }
-
-  prove every turn in renewed + expiring { time <= turn.held().turn.burst_end() }
-  prove every turn in busy.renewed.items() + busy.expiring.items() {
-    time <= turn.held().turn.burst_end()
   }
 }
 
