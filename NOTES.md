@@ -9,18 +9,17 @@ None.
 2. A batched step never skips past an arrival, the end of a burst or a return from input/output.
 3. No job is on two processors at once, and no processor is idle while a job is in the queue.
 4. Every job runs for exactly the sum of its computation bursts.
-5. A file that can't be simulated is refused, with the line at fault, and nothing is printed for it.
-6. A carriage return never hides a job or merges two: the file is read as written, or refused at the
-   line at fault.
-7. A file with Windows line endings gives exactly the same output as with line feeds alone.
-8. A run may stop with an error, but it never prints a wrong number.
-9. The two lines of `--stats` count every job once, and are the same with `--plain` as without it, on
+5. A file is either read as written, with the same output for Windows line endings as for line feeds,
+   or refused at the first line at fault, with no output. So a carriage return never hides a job or
+   merges two.
+6. A run may stop with an error, but it never prints a wrong number. Every percentage, throughput and
+   mean is the exact value rounded to the nearest, with an exact half going up, at any size and on any
+   number of processors.
+7. The two lines of `--stats` count every job once, and are the same with `--plain` as without it, on
    any number of processors.
-10. Every percentage, throughput and mean is the exact value rounded to the nearest, with an exact half
-    going up, at any size and on any number of processors.
 
 ## Other rules
-- The processors are identical and share one ready queue. At each instant these happen, in order:
+- At each instant these happen, in order:
   1. Jobs that arrive or return from input/output join the back of the queue, in the file's order.
   2. Jobs whose computation bursts end free their processors, and aren't preempted, even if a quantum
      ends too. Those whose next input/output burst is 0 then join the queue, in the file's order.
@@ -37,8 +36,8 @@ None.
 - Jobs don't compete for input/output: any number of such bursts overlap.
 - The summary's clock starts at the first arrival, so that arrival times can be timestamps.
 - A computation burst of 0 still takes a turn in the queue, and pays for its switch.
-- The first line at fault is the one that's reported, and only line feeds count toward its number. If
-  it has a stray carriage return and another mistake too, the carriage return is reported.
+- Only line feeds count toward the number of the line at fault. If that line has a stray carriage return
+  and another mistake too, the carriage return is reported.
 - After both settings, a job whose printable name is directly followed by `#` is told that `#` starts a
   comment. A line that begins with a setting that was already given is told that this can't be a job's
   name, if it has three or more words before any comment.
