@@ -1,8 +1,8 @@
 // The ways in which a file of jobs may be written.
 import random
-import server/scenarios { CommandResult, run_command }
+import server/scenarios { CommandResult }
 import ../samples { random_workload }
-import ./command { expect_in_every_mode, settings, with_tool }
+import ./command { both_ways, every_mode, expect_in, result_of, settings }
 
 test "--plain prints the same as batching, though it has its own parser" (seed: u64)
     with scenarios {
@@ -13,11 +13,9 @@ test "--plain prints the same as batching, though it has its own parser" (seed: 
     input.add("{["job", "tâche"][at % 2]}{at} {job.arrival} {bursts}\n")
   }
 
-  with_tool(() => {
-    result = run_command("-", input: input)
-    expect result.exit_code == 0 and result.stdout.lines().size == 20
-    expect run_command("--plain -", input: input) == result
-  })
+  result = result_of(input)
+  expect result.exit_code == 0 and result.stdout.lines().size == 20
+  expect result_of(input, "--plain") == result
 }
 
 test "a line that begins with # is a comment, and a name may resemble a setting" with scenarios {
@@ -35,7 +33,7 @@ test "a line that begins with # is a comment, and a name may resemble a setting"
     throughput  0.1818 jobs per unit of time
 
     """
-  with_tool(() => expect_in_every_mode(input, CommandResult { stdout }))
+  expect_in(both_ways(), input, CommandResult { stdout })
 }
 
 test "carriage returns can come before a line feed or the end of the file" with scenarios {
@@ -54,7 +52,7 @@ test "carriage returns can come before a line feed or the end of the file" with 
     throughput  0.2143 jobs per unit of time
 
     """
-  with_tool(() => expect_in_every_mode(input, CommandResult { stdout }))
+  expect_in(both_ways(), input, CommandResult { stdout })
 }
 
 test "the last line needs no line feed" with scenarios {
@@ -71,14 +69,14 @@ test "the last line needs no line feed" with scenarios {
     throughput  0.1818 jobs per unit of time
 
     """
-  with_tool(() => expect_in_every_mode("{settings}a 0 5\r\nb 1 3", CommandResult { stdout }))
+  expect_in(both_ways(), "{settings}a 0 5\r\nb 1 3", CommandResult { stdout })
 }
 
 test "Windows line endings give the same output as line feeds" (seed: u64) with scenarios {
   var rng = random.new(seed), input = "{["", "\u{feff}"][rng.below(2)]}{settings}"
   lines = ["", "# none", "a 0 5", "a 3 9 ", "é 1 6 2 3", "101 2 7 # late", "b 1 x"]
   for _ in 0..rng.below(8) { input.add("{lines[rng.below(lines.size)]}\n") }
-  with_tool(() => {
-    expect_in_every_mode(input.replace("\n", "\r\n"), run_command("-", input: input))
-  })
+  expected = result_of(input)
+  modes = if expected.exit_code == 0 { both_ways() } else { every_mode }
+  expect_in(modes, input.replace("\n", "\r\n"), expected)
 }

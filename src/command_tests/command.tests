@@ -24,28 +24,32 @@ pub const desk_report = """
 
 pub const settings = "quantum 4\nswitch 1\n"
 
-pub const both_ways: List<Text> = ["", "--plain "]
-
 pub fn with_tool(scene: fn()) {
   scenarios.run(main.main, autostart: false, files: [("desk.jobs", desk.utf8_lossy())], scene)
 }
 
-pub fn expect_in_every_mode(input: Str, expected: CommandResult) {
-  write_file("farm.jobs", input)
-  for flag in ["", "--plain "] + if expected.exit_code == 0 { [] } else { ["--time "] } {
-    expect run_command("{flag}farm.jobs") == expected
-    expect run_command("{flag}-", input: input) == expected
-  }
-}
+// A mode is the options for one run. These two have to print the same.
+pub fn both_ways(options: Str = "") -> List<Text> { [options, "--plain {options}"] }
 
-// `flags` are tried one at a time, each with a file and with standard input.
-pub fn expect_farm_report(processors: Int, flags: [Text], input: Str, stdout: Str) {
+// A mode for each of the ways to ask for a schedule or a timing.
+pub const every_mode: List<Text> = ["", "--processors 4"].flat_map(processors => {
+  both_ways(processors) + both_ways("--stats {processors}") + ["--time {processors}"]
+})
+
+// Gives the input to each mode, both as a file and on standard input.
+pub fn expect_in(modes: [Text], input: Str, expected: CommandResult) {
   with_tool(() => {
-    write_file("farm.jobs", input)
-    for flag in flags {
-      command = "{flag}--processors {processors}"
-      expect run_command("{command} farm.jobs") == CommandResult { stdout }
-      expect run_command("{command} -", input: input) == CommandResult { stdout }
+    write_file("input.jobs", input)
+    for mode in modes {
+      expect run_command("{mode} input.jobs") == expected
+      expect run_command("{mode} -", input: input) == expected
     }
   })
+}
+
+// What the command does with this on standard input.
+pub fn result_of(input: Str, mode: Str = "") -> CommandResult {
+  var found = CommandResult {}
+  with_tool(() => { found = run_command("{mode} -", input: input) })
+  found
 }

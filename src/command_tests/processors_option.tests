@@ -1,6 +1,6 @@
 // The option --processors.
-import server/scenarios { run_command }
-import ./command { both_ways, desk, desk_report, expect_farm_report, settings, with_tool }
+import server/scenarios { CommandResult, run_command }
+import ./command { both_ways, desk, desk_report, expect_in, settings, with_tool }
 
 test "the README's example on two processors" with scenarios {
   input = desk.utf8_lossy()
@@ -19,7 +19,7 @@ test "the README's example on two processors" with scenarios {
     throughput  0.06122 jobs per unit of time
 
     """
-  expect_farm_report(2, both_ways, input, stdout)
+  expect_in(both_ways("--processors 2"), input, CommandResult { stdout })
 }
 
 test "three jobs take turns on two processors" with scenarios {
@@ -39,7 +39,7 @@ test "three jobs take turns on two processors" with scenarios {
     throughput  0.2000 jobs per unit of time
 
     """
-  expect_farm_report(2, both_ways, input, stdout)
+  expect_in(both_ways("--processors 2"), input, CommandResult { stdout })
 }
 
 test "a free processor saves a job from being preempted" with scenarios {
@@ -59,7 +59,7 @@ test "a free processor saves a job from being preempted" with scenarios {
     throughput  0.2143 jobs per unit of time
 
     """
-  expect_farm_report(2, both_ways, input, stdout)
+  expect_in(both_ways("--processors 2"), input, CommandResult { stdout })
 }
 
 test "turns that take no time, on two processors" with scenarios {
@@ -80,7 +80,7 @@ test "turns that take no time, on two processors" with scenarios {
     throughput  0.4444 jobs per unit of time
 
     """
-  expect_farm_report(2, both_ways, input, stdout)
+  expect_in(both_ways("--processors 2"), input, CommandResult { stdout })
 }
 
 test "bursts that are far too long to step through, on three processors" with scenarios {
@@ -110,7 +110,7 @@ test "bursts that are far too long to step through, on three processors" with sc
     throughput  0.0000000000000009931 jobs per unit of time
 
     """
-  expect_farm_report(3, [""], input, stdout)
+  expect_in(["--processors 3"], input, CommandResult { stdout })
 }
 
 test "a farm that's just full, with a job that's too long to step through" with scenarios {
@@ -140,7 +140,7 @@ test "a farm that's just full, with a job that's too long to step through" with 
     throughput  0.000000000000005000 jobs per unit of time
 
     """
-  expect_farm_report(4, [""], input, stdout)
+  expect_in(["--processors 4"], input, CommandResult { stdout })
 }
 
 test "the idle time of 4096 processors is printed exactly" with scenarios {
@@ -159,11 +159,11 @@ test "the idle time of 4096 processors is printed exactly" with scenarios {
     throughput  0.0000000000000000002469 jobs per unit of time
 
     """
-  expect_farm_report(4096, [""], input, stdout)
+  expect_in(["--processors 4096"], input, CommandResult { stdout })
 }
 
 test "one processor has no line in the summary" with scenarios {
-  expect_farm_report(1, both_ways, desk.utf8_lossy(), desk_report)
+  expect_in(both_ways("--processors 1"), desk.utf8_lossy(), CommandResult { stdout: desk_report })
 }
 
 test "a farm with no jobs has no shares" with scenarios {
@@ -179,7 +179,7 @@ test "a farm with no jobs has no shares" with scenarios {
     throughput  none, since no time passed
 
     """
-  expect_farm_report(3, both_ways, settings, stdout)
+  expect_in(both_ways("--processors 3"), settings, CommandResult { stdout })
 }
 
 test "any other number of processors is a wrong option" with scenarios {

@@ -1,6 +1,6 @@
 // What's said, and with which exit code, when a file is refused or output is lost.
 import server/scenarios { CommandResult, run_command, start_command }
-import ./command { expect_in_every_mode, settings, with_tool }
+import ./command { every_mode, expect_in, result_of, settings, with_tool }
 
 test "each mistake has its message and its exit code" with scenarios {
   with_tool(() => {
@@ -31,25 +31,18 @@ test "lost output is reported" with scenarios {
 test "a mistake on a late line is refused in every mode, and nothing is printed" with scenarios {
   mistake = each("b 0 5 1", "b 0 x", "quantum 4", "b\u{7} 0 5", "b 9000000000000000000 1")
   input = "quantum 4\nswitch 0\n{"a 0 5\n".repeat(50)}{mistake}\nc 0 5\n"
-  with_tool(() => {
-    result = run_command("-", input: input)
-    expect result.exit_code == 1 and result.stdout == ""
-    expect result.stderr.starts_with("rrbatch: line 53: ")
-    expect run_command("--plain -", input: input) == result
-    expect run_command("--time -", input: input) == result
-  })
+  result = result_of(input)
+  expect result.exit_code == 1 and result.stdout == ""
+  expect result.stderr.starts_with("rrbatch: line 53: ")
+  expect_in(every_mode, input, result)
 }
 
 test "a farm refuses the same files, with the same words" with scenarios {
   mistake = each("b 0 5 1", "b 0 x", "quantum 4", "b 0 5\rc 0 5", "b 8999999999999999990 4")
   input = "{settings}a 0 5\n{mistake}\n"
-  with_tool(() => {
-    expected = run_command("-", input: input)
-    expect expected.exit_code == 1
-    for flag in ["", "--plain ", "--time "] {
-      expect run_command("{flag}--processors 4 -", input: input) == expected
-    }
-  })
+  expected = result_of(input)
+  expect expected.exit_code == 1
+  expect_in(every_mode, input, expected)
 }
 
 test "a stray carriage return is refused at its line" with scenarios {
@@ -66,23 +59,23 @@ test "a stray carriage return is refused at its line" with scenarios {
 
   message = "stray carriage return: a line has to end with a line feed (LF) or with CR LF"
   stderr = "rrbatch: line {line}: {message}\n"
-  with_tool(() => expect_in_every_mode(input, CommandResult { exit_code: 1, stderr }))
+  expect_in(every_mode, input, CommandResult { exit_code: 1, stderr })
 }
 
 test "an earlier mistake is reported, and not a later stray carriage return" with scenarios {
   input = "{settings}a 0 5\r\n\r\nb 1 x\nc 2 2 # late\rd 3 1\n"
   stderr = "rrbatch: line 5: a time has to be a whole number from 0 to 9e18, written in digits\n"
-  with_tool(() => expect_in_every_mode(input, CommandResult { exit_code: 1, stderr }))
+  expect_in(every_mode, input, CommandResult { exit_code: 1, stderr })
 }
 
 test "a name with a # is told that it starts a comment" with scenarios {
   stderr = "rrbatch: line 3: `#` starts a comment and can't be in a name\n"
   input = "{settings}build#12 0 5\n"
-  with_tool(() => expect_in_every_mode(input, CommandResult { exit_code: 1, stderr }))
+  expect_in(every_mode, input, CommandResult { exit_code: 1, stderr })
 }
 
 test "a job that has a setting's name is told that it can't" with scenarios {
   stderr = "rrbatch: line 4: `quantum` and `switch` can't be a job's name\n"
   input = "{settings}a 0 3\nswitch 0 5\n"
-  with_tool(() => expect_in_every_mode(input, CommandResult { exit_code: 1, stderr }))
+  expect_in(every_mode, input, CommandResult { exit_code: 1, stderr })
 }

@@ -1,6 +1,6 @@
 // The last digit of the summary's percentages and throughput.
-import server/scenarios
-import ./command { both_ways, expect_farm_report }
+import server/scenarios { CommandResult }
+import ./command { both_ways, expect_in }
 
 test "a percentage that's an exact half goes up, each by itself" with scenarios {
   stdout = """
@@ -16,10 +16,13 @@ test "a percentage that's an exact half goes up, each by itself" with scenarios 
     throughput  0.001000 jobs per unit of time
 
     """
-  expect_farm_report(1, both_ways, "quantum 4\nswitch 0\na 0 3\nb 2000 0\n", stdout)
+  expect_in(both_ways("--processors 1"), "quantum 4\nswitch 0\na 0 3\nb 2000 0\n", CommandResult {
+    stdout,
+  })
 }
 
 test "a throughput that's an exact half goes up" with scenarios {
+  input = "quantum 4\nswitch 0\na 0 1\nb 1 1\nc 639 1\n"
   stdout = """
     job  completion  waiting  preemptions
     a             1        0            0
@@ -34,7 +37,7 @@ test "a throughput that's an exact half goes up" with scenarios {
     throughput  0.004688 jobs per unit of time
 
     """
-  expect_farm_report(1, both_ways, "quantum 4\nswitch 0\na 0 1\nb 1 1\nc 639 1\n", stdout)
+  expect_in(both_ways("--processors 1"), input, CommandResult { stdout })
 }
 
 test "a throughput that's barely over a half goes up" with scenarios {
@@ -53,7 +56,7 @@ test "a throughput that's barely over a half goes up" with scenarios {
     throughput  0.000000000000000001502 jobs per unit of time
 
     """
-  expect_farm_report(1, both_ways, input, stdout)
+  expect_in(both_ways("--processors 1"), input, CommandResult { stdout })
 }
 
 test "a share of 4096 processors that's barely off a half goes to the nearer side" with scenarios {
@@ -79,5 +82,5 @@ test "a share of 4096 processors that's barely off a half goes to the nearer sid
     throughput  0.000000000000000001500 jobs per unit of time
 
     """
-  expect_farm_report(4096, both_ways, input, stdout)
+  expect_in(both_ways("--processors 4096"), input, CommandResult { stdout })
 }

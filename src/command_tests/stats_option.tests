@@ -1,18 +1,12 @@
 // The option --stats.
 import server/scenarios { CommandResult, run_command }
 import ../samples { random_workload }
-import ./command { desk, desk_report, expect_farm_report, with_tool }
-
-const with_stats: List<Text> = ["--stats ", "--stats --plain "]
+import ./command { both_ways, desk, desk_report, expect_in, result_of, with_tool }
 
 test "--stats adds two lines to the README's example" with scenarios {
   lines = "waiting     mean 24.00, longest 32\nturnaround  mean 53.67, longest 57\n"
   stdout = "{desk_report}{lines}"
-  with_tool(() => {
-    for flag in with_stats {
-      expect run_command("{flag}desk.jobs") == CommandResult { stdout }
-    }
-  })
+  expect_in(both_ways("--stats"), desk.utf8_lossy(), CommandResult { stdout })
 }
 
 test "--stats on two processors" with scenarios {
@@ -34,7 +28,7 @@ test "--stats on two processors" with scenarios {
     turnaround  mean 32.00, longest 48
 
     """
-  expect_farm_report(2, with_stats, input, stdout)
+  expect_in(both_ways("--stats --processors 2"), input, CommandResult { stdout })
 }
 
 test "--stats for jobs that arrive together" with scenarios {
@@ -55,7 +49,7 @@ test "--stats for jobs that arrive together" with scenarios {
     turnaround  mean 15.67, longest 30
 
     """
-  expect_farm_report(1, with_stats, input, stdout)
+  expect_in(both_ways("--stats --processors 1"), input, CommandResult { stdout })
 }
 
 test "--stats counts repeated names and times of 0, and rounds a half up" with scenarios {
@@ -81,7 +75,7 @@ test "--stats counts repeated names and times of 0, and rounds a half up" with s
     turnaround  mean 1.63, longest 4
 
     """
-  expect_farm_report(1, with_stats, input, stdout)
+  expect_in(both_ways("--stats --processors 1"), input, CommandResult { stdout })
 }
 
 test "turnaround starts at each job's own arrival, and includes input/output" with scenarios {
@@ -105,7 +99,7 @@ test "turnaround starts at each job's own arrival, and includes input/output" wi
     turnaround  mean 15.75, longest 24
 
     """
-  expect_farm_report(2, with_stats, input, stdout)
+  expect_in(both_ways("--stats --processors 2"), input, CommandResult { stdout })
 }
 
 test "--stats for one job that only pays for a switch" with scenarios {
@@ -124,7 +118,7 @@ test "--stats for one job that only pays for a switch" with scenarios {
     turnaround  mean 2.00, longest 2
 
     """
-  expect_farm_report(1, with_stats, input, stdout)
+  expect_in(both_ways("--stats --processors 1"), input, CommandResult { stdout })
 }
 
 test "--stats with no jobs" with scenarios {
@@ -142,7 +136,7 @@ test "--stats with no jobs" with scenarios {
     turnaround  none, since there are no jobs
 
     """
-  expect_farm_report(1, with_stats, input, stdout)
+  expect_in(both_ways("--stats --processors 1"), input, CommandResult { stdout })
 }
 
 // The total of either time is more than 2^64, and a float would lose the last digits.
@@ -153,11 +147,9 @@ test "--stats is exact for times near the limit" with scenarios {
     "turnaround  mean 8999999999999999991.67, longest 8999999999999999994",
   ]
 
-  with_tool(() => {
-    for flag in with_stats {
-      expect run_command("{flag}-", input: input).stdout.lines().last_items(2) == expected
-    }
-  })
+  for mode in both_ways("--stats") {
+    expect result_of(input, mode).stdout.lines().last_items(2) == expected
+  }
 }
 
 // A line of --stats, worked out in the obvious way.
@@ -177,23 +169,19 @@ test "--stats adds just what the table and the arrivals give, in every mode" (se
     input.add("j {job.arrival} {workload.bursts_of(job).map(burst => "{burst}").join(" ")}\n")
   }
 
-  with_tool(() => {
-    for processors in [1, 2, 5] {
-      command = "--processors {processors} -"
-      var stdout = run_command(command, input: input).stdout
-      var waiting = List<Int>(), turnaround = List<Int>()
-      for at, job in workload.jobs {
-        cells = stdout.lines()[1 + at].words().filter_map(word => word.to_int())
-        waiting.push(cells[1])
-        turnaround.push(cells[0] - job.arrival)
-      }
-
-      stdout.add(stats_line("waiting", waiting) + stats_line("turnaround", turnaround))
-      for flag in with_stats {
-        expect run_command("{flag}{command}", input: input) == CommandResult { stdout }
-      }
+  for processors in [1, 2, 5] {
+    mode = "--processors {processors}"
+    var stdout = result_of(input, mode).stdout
+    var waiting = List<Int>(), turnaround = List<Int>()
+    for at, job in workload.jobs {
+      cells = stdout.lines()[1 + at].words().filter_map(word => word.to_int())
+      waiting.push(cells[1])
+      turnaround.push(cells[0] - job.arrival)
     }
-  })
+
+    stdout.add(stats_line("waiting", waiting) + stats_line("turnaround", turnaround))
+    expect_in(both_ways("--stats {mode}"), input, CommandResult { stdout })
+  }
 }
 
 test "--help explains --stats" with scenarios {
