@@ -2,7 +2,7 @@ import random
 import ./calendar { Outcome }
 import ./plain { Processor }
 import ./round_model
-import ./samples { huge_workload, random_workload, sorted_workload, workload_of }
+import ./samples { delayed, huge_workload, random_workload, sorted_workload, workload_of }
 import ./workload { Time, max_time }
 
 const unshared = Sharing { arcs: 1, least_jobs: 4, least_visits: 0 }
@@ -93,13 +93,10 @@ test "the clock can reach its limit" {
 
 // No proof says that a simulation finishes, so this looks for an overflow.
 test "huge workloads that are accepted finish, and their time adds up" (seed: u64) {
-  var rng = random.new(seed), computation = 0
-  scales = [2, 1000, 1_000_000_000, max_time / 100, max_time / 4, max_time]
-  var workload = Workload(1 + rng.below(scales[rng.below(6)]), rng.below(scales[rng.below(6)]))
-  for _ in 0..40 {
-    times = List.filled_by(4, _ => Time(rng.below(scales[rng.below(6)])))
-    workload.add(times[0], times[1..]) catch :too_long { continue }
-    computation += times[1] + times[3]
+  workload = huge_workload(seed)
+  var computation = 0
+  for job in workload.jobs {
+    for at in job.first_burst..=job.last_burst by 2 { computation += workload.bursts[at] }
   }
 
   schedule = simulate(workload)
@@ -116,9 +113,8 @@ test "the model that skips rounds matches the plain simulation" (seed: u64, job_
   expect round_model.simulate(workload) == plain.simulate(workload)
 }
 
-// The plain simulation can't finish these. The model counts each kind of time as it passes.
-test "the list and the tree agree with that model on huge workloads" (seed: u64) {
-  workload = huge_workload(seed)
+// For workloads that stepping can't finish. The model counts each kind of time as it passes.
+fn expect_model_schedule(workload: Workload) {
   expected = round_model.simulate(workload)
   expect simulate(workload) == expected
   for sharing in sharings {
@@ -127,20 +123,12 @@ test "the list and the tree agree with that model on huge workloads" (seed: u64)
   }
 }
 
-// An overflow on the way to a schedule is likeliest when its times have the least room.
-test "they agree too when a workload is moved right up to the limit" (seed: u64) {
-  early = huge_workload(seed)
-  totals = packed.pack(early, 7).totals
-  delay = max_time - totals.latest_arrival - totals.serial_time
-  var workload = Workload(early.quantum, early.switch_cost)
-  for job in early.jobs { workload.add(job.arrival + delay, early.bursts_of(job)) }
+test "the list and the tree agree with that model on huge workloads" (seed: u64) {
+  expect_model_schedule(huge_workload(seed))
+}
 
-  expected = round_model.simulate(workload)
-  expect simulate(workload) == expected
-  for sharing in sharings {
-    expect simulate_by(:rounds_64, workload, sharing) == expected
-    expect simulate_by(:short_bursts, workload, sharing) == expected
-  }
+test "they agree too when a workload is moved right up to the limit" (seed: u64) {
+  expect_model_schedule(delayed(huge_workload(seed)))
 }
 
 test "a quantum and a switch may be too long for an Int together" {

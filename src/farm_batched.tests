@@ -2,7 +2,7 @@ import ./batched
 import ./calendar { Outcome }
 import ./farm_plain
 import ./packed
-import ./samples { huge_workload, random_workload, sorted_workload, workload_of }
+import ./samples { delayed, huge_workload, random_workload, sorted_workload, workload_of }
 import ./workload { Time, max_time }
 
 fn expect_plain_schedule(workload: Workload, counts: [Processors]) {
@@ -61,15 +61,6 @@ test "the clock can reach its limit, and the idle time can pass it" {
 
 test "a quantum and a switch may be too long for an Int together" {
   expect_plain_schedule(workload_of(max_time, max_time / 4, [(0, [3]), (0, [1]), (1, [2])]), [2])
-}
-
-// The same jobs, as late as the file's limit allows. That's where an overflow is likeliest.
-fn delayed(early: Workload) -> Workload {
-  totals = packed.pack(early, 7).totals
-  delay = max_time - totals.latest_arrival - totals.serial_time
-  var workload = Workload(early.quantum, early.switch_cost)
-  for job in early.jobs { workload.add(job.arrival + delay, early.bursts_of(job)) }
-  workload
 }
 
 test "one processor gives the schedule that it always did, on huge workloads" (seed: u64) {

@@ -1,6 +1,6 @@
 import random
 import ./plain_parser
-import ./samples { any_time, random_workload, unpack, workload_of }
+import ./samples { any_time, file_of, random_workload, unpack, workload_of }
 
 fn names_in(file: JobFile) -> List<u8> {
   var list = List<u8>(), out = List.filled(1000, u8(0))
@@ -138,12 +138,7 @@ test "a setting that was already given is taken for a job if it has three words 
 
 test "a workload that's written out reads back the same" (seed: u64, job_count: u8) {
   workload = random_workload(seed, job_count % 20)
-  var text = "quantum {workload.quantum}\nswitch {workload.switch_cost}\n"
-  for at, job in workload.jobs {
-    text.add("job{at} {job.arrival} {workload.bursts_of(job).map(burst => "{burst}").join(" ")}\n")
-  }
-
-  file = parse(text)
+  file = parse(file_of(workload, at => "job{at}"))
   expect file.workload == workload
   for at in 0..workload.jobs.size { expect file.names.lines()[at] == "job{at}" }
 }

@@ -44,6 +44,15 @@ pub fn huge_workload(seed: u64) -> Workload {
   workload
 }
 
+// The same jobs, as late as the file's limit allows. That's where an overflow is likeliest.
+pub fn delayed(early: Workload) -> Workload {
+  totals = packed.pack(early, 7).totals
+  delay = max_time - totals.latest_arrival - totals.serial_time
+  var workload = Workload(early.quantum, early.switch_cost)
+  for job in early.jobs { workload.add(job.arrival + delay, early.bursts_of(job)) }
+  workload
+}
+
 // Jobs in order of arrival, at about the rate at which they can be served.
 pub fn sorted_workload(seed: u64, job_count: Size) -> Workload {
   var rng = random.new(seed), arrival = 0
@@ -76,4 +85,15 @@ pub fn unpack(jobs: Packed) -> Workload {
   }
 
   workload
+}
+
+// The workload as a file of jobs. `name_of` is given each job's position.
+pub fn file_of(workload: Workload, name_of: fn(Int) -> Text) -> Text {
+  var text = "quantum {workload.quantum}\nswitch {workload.switch_cost}\n"
+  for at, job in workload.jobs {
+    bursts = workload.bursts_of(job).map(burst => "{burst}").join(" ")
+    text.add("{name_of(at)} {job.arrival} {bursts}\n")
+  }
+
+  text
 }

@@ -1,18 +1,15 @@
 // The ways in which a file of jobs may be written.
 import random
 import server/scenarios { CommandResult }
-import ../samples { random_workload }
+import ../samples { file_of, random_workload }
 import ./command { both_ways, every_mode, expect_in, result_of, settings }
 
 test "--plain prints the same as batching, though it has its own parser" (seed: u64)
     with scenarios {
-  workload = random_workload(seed, 12)
-  var input = "switch {workload.switch_cost}\nquantum {workload.quantum}\n"
-  for at, job in workload.jobs {
-    bursts = workload.bursts_of(job).map(burst => "{burst}").join(" ")
-    input.add("{["job", "tâche"][at % 2]}{at} {job.arrival} {bursts}\n")
-  }
-
+  file = file_of(random_workload(seed, 12), at => "{["job", "tâche"][at % 2]}{at}")
+  var lines = file.lines()
+  lines.swap(0, 1)  // The settings go in either order.
+  input = lines.join("\n") + "\n"
   result = result_of(input)
   expect result.exit_code == 0 and result.stdout.lines().size == 20
   expect result_of(input, "--plain") == result

@@ -1,6 +1,6 @@
 // The option --stats.
 import server/scenarios { CommandResult, run_command }
-import ../samples { random_workload }
+import ../samples { file_of, random_workload }
 import ./command { both_ways, desk, desk_report, expect_in, result_of, with_tool }
 
 test "--stats adds two lines to the README's example" with scenarios {
@@ -164,11 +164,7 @@ fn stats_line(label: Str, times: [Int]) -> Text {
 test "--stats adds just what the table and the arrivals give, in every mode" (seed: u64, count: u8)
     with scenarios {
   workload = random_workload(seed, count % 12)
-  var input = "quantum {workload.quantum}\nswitch {workload.switch_cost}\n"
-  for job in workload.jobs {
-    input.add("j {job.arrival} {workload.bursts_of(job).map(burst => "{burst}").join(" ")}\n")
-  }
-
+  input = file_of(workload, _ => "j")
   for processors in [1, 2, 5] {
     mode = "--processors {processors}"
     var stdout = result_of(input, mode).stdout
