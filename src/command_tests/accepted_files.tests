@@ -15,6 +15,25 @@ test "--plain prints the same as batching, though it has its own parser" (seed: 
   expect result_of(input, "--plain") == result
 }
 
+test "a file may have a byte-order mark, tabs, leading zeros and long names" with scenarios {
+  input = "\u{feff}switch\t1\n  quantum 003 # ms\n\n"
+    + "link-the-whole-tree-with-debugging-symbols-on\t7\t4\nédition  002 5 0 1\n"
+  stdout = """
+    job                                       completion  waiting  preemptions
+    link-the-whole-tree-with-debugging-symbols-on          16        5            1
+    édition                                           14        6            0
+
+    jobs        2
+    elapsed     14 (from 2 to 16)
+    running     10 (71.4%)
+    switching   4 (28.6%)
+    idle        0 (0.0%)
+    throughput  0.1429 jobs per unit of time
+
+    """
+  expect_in(both_ways(), input, CommandResult { stdout })
+}
+
 test "a line that begins with # is a comment, and a name may resemble a setting" with scenarios {
   input = "{settings}#12 0 5\nSwitch 0 5#note\nquantum2 1 3\n"
   stdout = """

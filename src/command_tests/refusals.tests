@@ -79,3 +79,28 @@ test "a job that has a setting's name is told that it can't" with scenarios {
   input = "{settings}a 0 3\nswitch 0 5\n"
   expect_in(every_mode, input, CommandResult { exit_code: 1, stderr })
 }
+
+test "before `switch` is set, a job with that name is taken for the setting" with scenarios {
+  stderr = "rrbatch: line 2: expected `switch N`, with a whole number from 0 to 9e18\n"
+  expect_in(every_mode, "quantum 4\nswitch 0 5\n", CommandResult { exit_code: 1, stderr })
+}
+
+test "a file that ends without a setting is refused at its end" with scenarios {
+  stderr = "rrbatch: end of file: expected a line `switch N` before any jobs\n"
+  expect_in(every_mode, "# no jobs yet\nquantum 4\n", CommandResult { exit_code: 1, stderr })
+}
+
+test "more processors don't raise the limit on times" with scenarios {
+  input = """
+    quantum 7
+    switch 0
+    a 0 3000000000000000000
+    b 1 2000000000000000000 999999999999999998 1000000000000000000
+    c 3 2000000000000000000
+    d 0 x
+
+    """
+  message = "the jobs up to here could run past time 9e18, so use a larger unit of time"
+  stderr = "rrbatch: line 5: {message}\n"
+  expect_in(every_mode + ["--processors 4096"], input, CommandResult { exit_code: 1, stderr })
+}

@@ -121,6 +121,27 @@ test "--stats for one job that only pays for a switch" with scenarios {
   expect_in(both_ways("--stats --processors 1"), input, CommandResult { stdout })
 }
 
+test "--stats when no time passes, on three processors" with scenarios {
+  input = "quantum 4\nswitch 0\na 5 0\nb 5 0 0 0\n"
+  stdout = """
+    job  completion  waiting  preemptions
+    a             5        0            0
+    b             5        0            0
+
+    jobs        2
+    processors  3
+    elapsed     0 (from 5 to 5)
+    running     0
+    switching   0
+    idle        0
+    throughput  none, since no time passed
+    waiting     mean 0.00, longest 0
+    turnaround  mean 0.00, longest 0
+
+    """
+  expect_in(both_ways("--stats --processors 3"), input, CommandResult { stdout })
+}
+
 test "--stats with no jobs" with scenarios {
   input = "quantum 4\nswitch 1\n"
   stdout = """
@@ -137,6 +158,34 @@ test "--stats with no jobs" with scenarios {
 
     """
   expect_in(both_ways("--stats --processors 1"), input, CommandResult { stdout })
+}
+
+test "--stats for bursts that are far too long to step through" with scenarios {
+  input = """
+    quantum 7
+    switch 0
+    a 0 3000000000000000000
+    b 1 2000000000000000000 999999999999999998 1000000000000000000
+    c 2 2000000000000000000
+
+    """
+  stdout = """
+    job           completion              waiting         preemptions
+    a    7000000000000000000  4000000000000000000  285714285714285715
+    b    8000000000000000001  4000000000000000002  285714285714285714
+    c    6000000000000000005  4000000000000000003  285714285714285714
+
+    jobs        3
+    elapsed     8000000000000000001 (from 0 to 8000000000000000001)
+    running     8000000000000000000 (100.0%)
+    switching   0 (0.0%)
+    idle        1 (0.0%)
+    throughput  0.0000000000000000003750 jobs per unit of time
+    waiting     mean 4000000000000000001.67, longest 4000000000000000003
+    turnaround  mean 7000000000000000001.00, longest 8000000000000000000
+
+    """
+  expect_in(["--stats"], input, CommandResult { stdout })
 }
 
 // The total of either time is more than 2^64, and a float would lose the last digits.
