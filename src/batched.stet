@@ -6,11 +6,12 @@ import parallel
 import ./layout { Layout, finds_job, has_part, is_in_whole }
 import ./long_bursts { TreeArc }
 import ./packed { Packed, Settings, Start, Totals, are_block_bounds }
-import ./plain { Schedule, follow_rules }
+import ./plain
 import ./record { slot_value }
 import ./results { Results }
 import ./rounds { Sharing }
 import ./rules { Plan, Progress }
+import ./schedule { Schedule }
 import ./short_bursts { ListArc }
 import ./timeline {
   Findings, LoneTurns, Timeline, has_waits, lone_between, lone_turns_of, moved_by,
@@ -227,8 +228,7 @@ const block_jobs = 4096
 // The same, with a workload and a schedule as the plain simulation has them.
 pub fn simulate(workload: Workload, cores: Int = 1) -> Schedule {
   require cores >= 1
-  claim result.outcomes.size == workload.jobs.size
-    and follow_rules(result.outcomes, workload.plan(), 0)
+  claim result.follows_rules(workload.plan())
   claim if plain.simulate(workload) returns expected { result == expected }
 
   run(packed.pack(workload, block_jobs), cores).schedule()

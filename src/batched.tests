@@ -1,8 +1,7 @@
 import random
-import ./calendar { Outcome }
-import ./plain { Processor }
 import ./round_model
 import ./samples { delayed, huge_workload, random_workload, sorted_workload, workload_of }
+import ./schedule { Outcome, Usage }
 import ./workload { Time, max_time }
 
 const unshared = Sharing { arcs: 1, least_jobs: 4, least_visits: 0 }
@@ -88,7 +87,8 @@ test "bursts of a quadrillion quanta" {
 
 test "the clock can reach its limit" {
   workload = workload_of(each(1, 7, max_time), 0, [(0, [max_time - 1]), (0, [0, 0, 0, 0, 1])])
-  expect simulate(workload).processor == Processor { now: max_time, running: max_time }
+  expect simulate(workload).usage
+    == Usage { processors: 1, start: 0, end: max_time, running: max_time }
 }
 
 // No proof says that a simulation finishes, so this looks for an overflow.
@@ -100,12 +100,12 @@ test "huge workloads that are accepted finish, and their time adds up" (seed: u6
   }
 
   schedule = simulate(workload)
-  processor = schedule.processor
+  usage = schedule.usage
   start = workload.jobs.map(job => job.arrival).min() else 0
-  expect processor.running == computation
-  expect start + processor.running + processor.switching + processor.idle == processor.now
-  expect processor.now <= max_time
-  expect schedule.outcomes.all(job => job.waiting >= 0 and job.completion <= processor.now)
+  expect usage.running == computation
+  expect start + usage.running + usage.switching + usage.idle == usage.end
+  expect usage.end <= max_time
+  expect schedule.outcomes.all(job => job.waiting >= 0 and job.completion <= usage.end)
 }
 
 test "the model that skips rounds matches the plain simulation" (seed: u64, job_count: u8) {

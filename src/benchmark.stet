@@ -5,7 +5,7 @@ import ./batched
 import ./farm_batched
 import ./farm_plain
 import ./plain
-import ./usage { Processors }
+import ./schedule { Processors }
 import ./workload { Workload }
 
 // A simulation whose first run takes longer than this isn't repeated.

@@ -1,6 +1,7 @@
 // Keeps the jobs that aren't ready to run: those yet to arrive, those in input/output, and those
 // that have finished.
 import ./rules { Progress }
+import ./schedule { Outcome }
 import ./workload { Workload, max_time }
 
 // A job in one of its computation bursts.
@@ -10,8 +11,6 @@ pub data Task {
   left: Int,         // the computation that remains in this burst
   preemptions: Int,  // over all of the job's bursts so far
 }
-
-pub data Outcome { completion: Int, waiting: Int, preemptions: Int }
 
 // The time when a job becomes ready.
 data Due { time: Int, job: Size }
@@ -46,10 +45,6 @@ pub spec fn Task.matches(self, workload: Workload, jobs: [Progress]) -> Bool {
     and @burst == workload.jobs[@job].first_burst + jobs[@job].burst
     and @left == jobs[@job].left
     and @preemptions == jobs[@job].preemptions
-}
-
-pub spec fn Outcome.matches(self, job: Progress) -> Bool {
-  @completion == job.since and @waiting == job.waiting and @preemptions == job.preemptions
 }
 
 spec fn Due.matches(self, jobs: [Progress]) -> Bool {

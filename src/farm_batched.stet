@@ -11,11 +11,11 @@ import ./busy {
 }
 import ./calendar { Calendar, finds_first_due, ignores_ready }
 import ./circle { Circle, Work, after_turn, after_turns, is_clear, work_of }
-import ./farm_plain { Schedule }
+import ./farm_plain
 import ./farm_rules { State, first_to_end }
 import ./rules { Plan }
 import ./turn_ends { TurnEnds, after_end, after_ends }
-import ./usage { Processors, Usage }
+import ./schedule { Processors, Schedule, Usage, has_one_schedule }
 import ./workload { Workload, max_time }
 
 type Farm {
@@ -323,7 +323,7 @@ fn Farm.run(edit self, workload: Workload, processors: ProofOnly<Int>) -> Bool {
 
 pub fn simulate(workload: Workload, processors: Processors) -> Schedule {
   spec plan = workload.plan()
-  claim result.follows_rules(plan, processors)
+  claim result.follows_farm_rules(plan, processors)
   claim if farm_plain.simulate(workload, processors) returns expected { result == expected }
 
   var farm = Farm(workload, processors)
@@ -342,9 +342,9 @@ pub fn simulate(workload: Workload, processors: Processors) -> Schedule {
   proof farm_rules.time_adds_up(plan, processors, end)
 
   prove every other: Schedule {
-    if other.follows_rules(plan, processors) { other == schedule }
+    if other.follows_farm_rules(plan, processors) { other == schedule }
   } by {
-    farm_plain.has_one_schedule(plan, processors, other, schedule)
+    has_one_schedule(plan, processors, other, schedule)
   }
 
   schedule

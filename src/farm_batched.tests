@@ -1,8 +1,8 @@
 import ./batched
-import ./calendar { Outcome }
 import ./farm_plain
 import ./packed
 import ./samples { delayed, huge_workload, random_workload, sorted_workload, workload_of }
+import ./schedule { Outcome }
 import ./workload { Time, max_time }
 
 fn expect_plain_schedule(workload: Workload, counts: [Processors]) {
@@ -65,9 +65,7 @@ test "a quantum and a switch may be too long for an Int together" {
 
 test "one processor gives the schedule that it always did, on huge workloads" (seed: u64) {
   for workload in [huge_workload(seed), delayed(huge_workload(seed))] {
-    expected = batched.simulate(workload)
-    expect simulate(workload, 1)
-      == Schedule { outcomes: expected.outcomes, usage: Usage.of_one(expected.processor) }
+    expect simulate(workload, 1) == batched.simulate(workload)
   }
 }
 

@@ -1,50 +1,10 @@
 // Round-robin scheduling on several processors, one quantum at a time. It follows farm_rules.stet
 // step by step.
 import ./busy { Busy, Turn, finds_first_ending, finds_next_quantum, sooner }
-import ./calendar { Calendar, Outcome, Task, finds_first_due, ignores_ready }
+import ./calendar { Calendar, Task, finds_first_due, ignores_ready }
 import ./farm_rules { State, first_to_end }
-import ./rules { Plan }
-import ./usage { Processors, Usage }
+import ./schedule { Processors, Schedule, Usage }
 import ./workload { Workload, max_time }
-
-pub data Schedule { outcomes: List<Outcome>, usage: Usage }
-
-pub spec fn Schedule.matches(self, plan: Plan, end: State) -> Bool {
-  @outcomes.size == end.jobs.size
-    and (every at, job in @outcomes { job.matches(end.jobs[at]) })
-    and @usage.start == plan.start().now
-    and @usage.end == end.now
-    and @usage.running == end.running
-    and @usage.switching == end.switching
-    and @usage.idle == end.idle
-}
-
-// Whether every number in it is the one that the rules end with.
-pub spec fn Schedule.follows_rules(self, plan: Plan, processors: Int) -> Bool {
-  opaque
-
-  @usage.processors == processors and any end: State {
-    end.is_reached(plan, processors) and end.is_over() and @matches(plan, end)
-  }
-}
-
-pub proof fn has_one_schedule(plan: Plan, processors: Int, one: Schedule, other: Schedule) {
-  require one.follows_rules(plan, processors), other.follows_rules(plan, processors)
-  claim one == other
-
-  prove every first: State {
-    every second: State {
-      if first.is_reached(plan, processors)
-          and first.is_over()
-          and second.is_reached(plan, processors)
-          and second.is_over() {
-        first == second
-      }
-    }
-  } by {
-    farm_rules.has_one_end(plan, processors, first, second)
-  }
-}
 
 type Farm {
   calendar: Calendar,
@@ -174,7 +134,7 @@ fn Farm.step(edit self, workload: Workload, state: ProofOnly<State>) -> Bool {
 
 pub fn simulate(workload: Workload, processors: Processors) -> Schedule {
   spec plan = workload.plan()
-  claim result.follows_rules(plan, processors)
+  claim result.follows_farm_rules(plan, processors)
 
   calendar = Calendar(workload)
   spec var state = farm_rules.start(plan, processors)

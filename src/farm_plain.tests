@@ -1,5 +1,6 @@
 import ./plain
 import ./samples { random_workload, workload_of }
+import ./schedule { Outcome }
 
 // Each job's completion time, waiting time and preemptions.
 fn rows(workload: Workload, processors: Processors) -> List<(Int, Int, Int)> {
@@ -35,9 +36,7 @@ test "a turn that takes no time repeats the instant" {
 
 test "one processor gives the schedule that it always did" (seed: u64, job_count: u8) {
   workload = random_workload(seed, job_count % 20)
-  expected = plain.simulate(workload)
-  expect simulate(workload, 1)
-    == Schedule { outcomes: expected.outcomes, usage: Usage.of_one(expected.processor) }
+  expect simulate(workload, 1) == plain.simulate(workload)
 }
 
 data ModelJob {

@@ -4,7 +4,6 @@ import cores
 import io
 import ./batched
 import ./benchmark
-import ./calendar { Outcome }
 import ./farm_batched
 import ./farm_plain
 import ./farm_rules
@@ -16,8 +15,8 @@ import ./plain_parser { Parsed }
 import ./report { Overview }
 import ./results { Results }
 import ./rules { Plan }
+import ./schedule { Processors, Schedule }
 import ./stats { Stats }
-import ./usage { Processors, Usage }
 
 // Simulates round-robin scheduling. FILE, or - for standard input, has the lines `quantum N` and
 // `switch N`, and then a line `NAME ARRIVAL CPU [IO CPU]...` for each job.
@@ -36,7 +35,8 @@ Options is cli.Cli { file as "FILE" }
 // How many rows of a schedule that isn't packed are laid out at a time.
 const block_rows = 4096
 
-fn print_schedule(options: Options, file: Parsed, outcomes: [Outcome], usage: Usage) {
+fn print_schedule(options: Options, file: Parsed, schedule: Schedule) {
+  Schedule { outcomes, usage } = schedule
   overview = Overview {
     jobs: outcomes.size,
     usage,
@@ -62,7 +62,7 @@ fn print_plain(options: Options, file: Parsed) {
 
   proof rules.has_an_end(file.workload.plan())
   schedule = plain.simulate(file.workload)
-  print_schedule(options, file, schedule.outcomes, Usage.of_one(schedule.processor))
+  print_schedule(options, file, schedule)
 }
 
 fn print_farm(options: Options, file: Parsed) {
@@ -81,7 +81,7 @@ fn print_farm(options: Options, file: Parsed) {
     farm_batched.simulate(file.workload, options.processors)
   }
 
-  print_schedule(options, file, schedule.outcomes, schedule.usage)
+  print_schedule(options, file, schedule)
 }
 
 fn print_batched(options: Options, take file: JobFile) {
@@ -91,7 +91,7 @@ fn print_batched(options: Options, take file: JobFile) {
   results = batched.run(jobs, cores.count())
   overview = Overview {
     jobs: results.jobs.totals.jobs,
-    usage: Usage.of_one(results.processor()),
+    usage: results.usage(),
     longest_wait: results.findings.longest_wait,
     preemption_limit: results.jobs.totals.turns,
     stats: if options.stats { results.stats() } else { none },

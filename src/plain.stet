@@ -1,10 +1,11 @@
 // Round-robin scheduling, one quantum at a time. It follows rules.stet step by step.
-import ./calendar { Calendar, Outcome, Task, finds_first_due }
-import ./rules { Plan, State }
+import ./calendar { Calendar, Task, finds_first_due }
+import ./rules { State }
+import ./schedule { Schedule, Usage }
 import ./workload { Workload, max_time }
 
 // What the processor has done since the first arrival.
-pub data Processor {
+data Processor {
   now: Int,
   running: Int = 0,
   switching: Int = 0,
@@ -12,10 +13,8 @@ pub data Processor {
   is_loaded: Bool = false,  // The job at the front of the queue is already switched in.
 }
 
-pub data Schedule { outcomes: List<Outcome>, processor: Processor }
-
 // Each caller has to prove that no job is ready meanwhile, which is what the last two are for.
-pub inline fn Processor.idle_until(edit self, time: Int, calendar: Calendar, ready: Deque<Task>) {
+inline fn Processor.idle_until(edit self, time: Int, calendar: Calendar, ready: Deque<Task>) {
   proved require ready.size == 0 and not calendar.has_job_due_before(time)
 
   if time > @now {
@@ -24,13 +23,13 @@ pub inline fn Processor.idle_until(edit self, time: Int, calendar: Calendar, rea
   }
 }
 
-pub inline fn Processor.run(edit self, switching: Int, running: Int) {
+inline fn Processor.run(edit self, switching: Int, running: Int) {
   @switching += switching
   @running += running
   @now += switching + running
 }
 
-pub spec fn Processor.matches(self, state: State) -> Bool {
+spec fn Processor.matches(self, state: State) -> Bool {
   @now == state.now
     and @running == state.running
     and @switching == state.switching
@@ -38,17 +37,9 @@ pub spec fn Processor.matches(self, state: State) -> Bool {
     and @is_loaded == state.is_loaded
 }
 
-// Whether these are the completion times, waiting times and preemptions that the rules give to the
-// plan's jobs, starting at `first`.
-pub spec fn follow_rules(outcomes: [Outcome], plan: Plan, first: Int) -> Bool {
-  0 <= first <= plan.end().jobs.size - outcomes.size
-    and every at, job in outcomes { job.matches(plan.end().jobs[first + at]) }
-}
-
 pub fn simulate(workload: Workload) -> Schedule {
   spec plan = workload.plan()
-  claim result.outcomes.size == plan.jobs.size and follow_rules(result.outcomes, plan, 0)
-  claim result.processor.matches(plan.end())
+  claim result.follows_rules(plan)
   claim never panics
   claim terminates
 
@@ -122,7 +113,9 @@ pub fn simulate(workload: Workload) -> Schedule {
   proof {
     rules.has_an_end(plan)
     rules.has_one_end(plan, state, plan.end())
+    rules.time_adds_up(plan)
   }
 
-  Schedule { outcomes: calendar.into_outcomes(), processor }
+  usage = Usage.of_one(processor.now, processor.running, processor.switching, processor.idle)
+  Schedule { outcomes: calendar.into_outcomes(), usage }
 }

@@ -1,4 +1,5 @@
 import ./samples { random_workload, workload_of }
+import ./schedule { Outcome }
 
 // Each job's completion time, waiting time and preemptions.
 fn rows(workload: Workload) -> List<(Int, Int, Int)> {
@@ -24,12 +25,13 @@ test "a burst that ends with its quantum isn't a preemption" {
 }
 
 test "idle time is counted from the first arrival, and leaves out switches" {
-  processor = simulate(workload_of(4, 1, [(100, [2, 10, 3]), (130, [1])])).processor
-  expect processor == Processor { now: 132, running: 6, switching: 3, idle: 23 }
+  usage = simulate(workload_of(4, 1, [(100, [2, 10, 3]), (130, [1])])).usage
+  expect usage == Usage { processors: 1, start: 100, end: 132, running: 6, switching: 3, idle: 23 }
 }
 
 test "no jobs take no time" {
-  expect simulate(Workload(1, 0)) == Schedule { outcomes: [], processor: Processor { now: 0 } }
+  expect simulate(Workload(1, 0))
+    == Schedule { outcomes: [], usage: Usage { processors: 1, start: 0, end: 0 } }
 }
 
 data ModelJob {
@@ -48,10 +50,11 @@ fn tick_by_tick(workload: Workload) -> Schedule {
   })
 
   var queue = List<Size>(), current: Turn? = none
-  var clock = Processor { now: workload.jobs.map(job => job.arrival).min() else 0 }
+  start = workload.jobs.map(job => job.arrival).min() else 0
+  var usage = Usage { processors: 1, start, end: start }
   while jobs.any(job => not job.bursts.is_empty()) {
     for at in 0..jobs.size {
-      if jobs[at].ready_at == clock.now {
+      if jobs[at].ready_at == usage.end {
         jobs[at].ready_at = none
         queue.push(at)
       }
@@ -62,13 +65,13 @@ fn tick_by_tick(workload: Workload) -> Schedule {
       if turn.switch_left > 0 {
         current = Turn { ..turn, switch_left: turn.switch_left - 1 }
         job.outcome.waiting += 1
-        clock.switching += 1
+        usage.switching += 1
       } else if job.bursts[0] == 0 {
         _ = job.bursts.remove(0)
         if job.bursts.is_empty() {
-          job.outcome.completion = clock.now
+          job.outcome.completion = usage.end
         } else {
-          job.ready_at = clock.now + job.bursts.remove(0)
+          job.ready_at = usage.end + job.bursts.remove(0)
         }
 
         current = none
@@ -76,7 +79,7 @@ fn tick_by_tick(workload: Workload) -> Schedule {
       } else if turn.quantum_left > 0 {
         current = Turn { ..turn, quantum_left: turn.quantum_left - 1 }
         job.bursts[0] -= 1
-        clock.running += 1
+        usage.running += 1
       } else if queue.is_empty() {
         current = Turn { ..turn, quantum_left: workload.quantum }
         continue
@@ -87,7 +90,7 @@ fn tick_by_tick(workload: Workload) -> Schedule {
         continue
       }
     } else if queue.is_empty() {
-      clock.idle += 1
+      usage.idle += 1
     } else {
       job = queue.remove(0)
       current = Turn { job, switch_left: workload.switch_cost, quantum_left: workload.quantum }
@@ -95,10 +98,10 @@ fn tick_by_tick(workload: Workload) -> Schedule {
     }
 
     for at in queue { jobs[at].outcome.waiting += 1 }
-    clock.now += 1
+    usage.end += 1
   }
 
-  Schedule { outcomes: jobs.map(job => job.outcome), processor: clock }
+  Schedule { outcomes: jobs.map(job => job.outcome), usage }
 }
 
 test "matches a model that steps one unit of time at a time" (seed: u64, job_count: u8) {

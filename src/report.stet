@@ -1,12 +1,11 @@
 // Prints a schedule as a table with a row for each job, and then a summary.
 import cores
 import io
-import ./calendar { Outcome }
 import ./digits
 import ./figure { Figure }
 import ./names { Names, char_count }
+import ./schedule { Outcome, Usage }
 import ./stats { Stats, Times }
-import ./usage { Usage }
 
 // A longer name shifts its own row, so that it doesn't pad millions of others.
 const max_name_width = 40

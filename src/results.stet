@@ -1,12 +1,11 @@
 // Works out each job's row and the processor's totals from packed jobs that have been simulated.
 // A simulation only has to note the waiting times and the lone turns, since the rest follows.
 import parallel
-import ./calendar { Outcome }
 import ./layout { Layout, finds_job, reads_number, reads_record }
 import ./packed { Packed }
-import ./plain { Processor, Schedule, follow_rules }
 import ./record
 import ./rules { Progress }
+import ./schedule { Outcome, Schedule, Usage, follow_rules }
 import ./stats { Stats }
 import ./timeline { Findings, LoneTurns, has_waits, lone_between, lone_turns_of }
 
@@ -215,9 +214,9 @@ proof fn starts_at_earliest(jobs: Packed) {
 
 // The running time comes from the simulation's clock, so it shows if a quantum was lost or
 // repeated, or if time passed that was neither a turn nor idle.
-pub fn Results.processor(self) -> Processor {
+pub fn Results.usage(self) -> Usage {
   proved require @are_right()
-  claim result.matches(@jobs.plan().end())
+  claim result.follows_rules(@jobs.plan())
 
   proof {
     rules.time_adds_up(@jobs.plan())
@@ -226,7 +225,7 @@ pub fn Results.processor(self) -> Processor {
   }
 
   totals = @jobs.totals
-  if totals.jobs == 0 { return Processor { now: 0 } }
+  if totals.jobs == 0 { return Usage { processors: 1, start: 0, end: 0 } }
 
   // Every turn begins with a switch, except one that follows a lone turn.
   switches = totals.turns - @findings.lone_turns.sum(lone => lone.turns)
@@ -236,14 +235,12 @@ pub fn Results.processor(self) -> Processor {
     panic("the jobs ran for the sum of their computation bursts")
   }
 
-  Processor { now: @findings.end, running, switching, idle: @findings.idle }
+  Usage.of_one(@findings.end, running, switching, @findings.idle)
 }
 
 pub fn Results.schedule(self) -> Schedule {
   proved require @are_right()
-  claim result.outcomes.size == @jobs.plan().jobs.size
-    and follow_rules(result.outcomes, @jobs.plan(), 0)
-  claim result.processor.matches(@jobs.plan().end())
+  claim result.follows_rules(@jobs.plan())
 
   var outcomes = List<Outcome>()
   for block in 0..@jobs.block_count() {
@@ -252,5 +249,5 @@ pub fn Results.schedule(self) -> Schedule {
     outcomes.append(@outcomes(block))
   }
 
-  Schedule { outcomes, processor: @processor() }
+  Schedule { outcomes, usage: @usage() }
 }

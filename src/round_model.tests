@@ -1,11 +1,19 @@
 // A simple simulation that skips whole rounds, for workloads that are too long to step through. It
 // shares no code with the others, and adds up every figure as it goes.
-import ./calendar { Outcome }
-import ./plain { Processor, Schedule }
+import ./schedule { Outcome, Schedule, Usage }
 import ./workload { Workload }
 
 // `since` is when the job became ready, or will.
 data Task { job: Int, burst: Int, left: Int, since: Int }
+
+// `is_loaded` says that the job at the front of the queue is already switched in.
+data Processor {
+  now: Int,
+  running: Int = 0,
+  switching: Int = 0,
+  idle: Int = 0,
+  is_loaded: Bool = false,
+}
 
 type Model {
   workload: Workload,
@@ -73,11 +81,12 @@ pub fn simulate(workload: Workload) -> Schedule {
     Task { job, burst, left: workload.bursts[burst], since: workload.jobs[job].arrival }
   })
 
+  start = away.map(task => task.since).min() else 0
   var model = Model {
     workload,
     away,
     outcomes: away.map(_ => Outcome { completion: 0, waiting: 0, preemptions: 0 }),
-    clock: Processor { now: away.map(task => task.since).min() else 0 },
+    clock: Processor { now: start },
   }
 
   loop {
@@ -93,5 +102,7 @@ pub fn simulate(workload: Workload) -> Schedule {
     if model.queue.map(task => task.burst) == bursts { model.skip_rounds() }
   }
 
-  Schedule { outcomes: model.outcomes, processor: model.clock }
+  Processor { now, running, switching, idle, .. } = model.clock
+  usage = Usage { processors: 1, start, end: now, running, switching, idle }
+  Schedule { outcomes: model.outcomes, usage }
 }

@@ -1,6 +1,6 @@
 // The mean and the longest of the jobs' waiting and turnaround times.
-import ./calendar { Outcome }
 import ./rules { Plan, Progress }
+import ./schedule { Outcome }
 import ./workload { Time, Workload }
 
 // Sums up one time for each job. A few long times are enough for the total to overflow an Int.
