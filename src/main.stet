@@ -9,7 +9,7 @@ import ./farm_plain
 import ./farm_rules
 import ./input
 import ./job_file { Invalid, JobFile }
-import ./names
+import ./names { Names }
 import ./plain
 import ./plain_parser { Parsed }
 import ./report { Overview }
@@ -32,6 +32,55 @@ data Options {
 
 Options is cli.Cli { file as "FILE" }
 
+// What each option runs. Only batching on one processor uses packed jobs and their parser.
+fn run(options: Options) {
+  claim before report.print(_, overview, _) {
+    (any read_packed(_) returned file { has_right_stats(overview, file.jobs.plan(), 1) })
+      or any read_plain(_) returned file {
+        has_right_stats(overview, file.workload.plan(), options.processors)
+      }
+  }
+
+  processors = options.processors
+  if options.time {
+    file = read_plain(options.file)
+    io.write_stdout("{benchmark.compare(file.workload, processors)}\n")
+  } else if processors == 1 and options.plain {
+    file = read_plain(options.file)
+    proof rules.has_an_end(file.workload.plan())
+    print_schedule(options, file, plain.simulate(file.workload))
+  } else if processors == 1 {
+    (jobs, blocks) = read_packed(options.file).into_parts()
+    print_results(options, blocks, batched.run(jobs, cores.count()))
+  } else if options.plain {
+    file = read_plain(options.file)
+    print_schedule(options, file, farm_plain.simulate(file.workload, processors))
+  } else {
+    file = read_plain(options.file)
+    print_schedule(options, file, farm_batched.simulate(file.workload, processors))
+  }
+}
+
+// Whether a report has the stats that the rules give, if it has any.
+spec fn has_right_stats(overview: Overview, plan: Plan, processors: Int) -> Bool {
+  stats = overview.stats else return true
+  if processors == 1 { return stats.are_of(plan, plan.end().jobs) }
+  any end: farm_rules.State {
+    end.is_reached(plan, processors) and end.is_over() and stats.are_of(plan, end.jobs)
+  }
+}
+
+// This has a different exit code from an `io.Error` in writing the output.
+data Unreadable { reason: io.Error }
+
+fn read_plain(file: cli.FileOrDash) -> Parsed {
+  plain_parser.read_jobs(file.path()) catch io.Error(reason) { fail Unreadable { reason } }
+}
+
+fn read_packed(file: cli.FileOrDash) -> JobFile {
+  input.read_jobs(file.path()) catch io.Error(reason) { fail Unreadable { reason } }
+}
+
 // How many rows of a schedule that isn't packed are laid out at a time.
 const block_rows = 4096
 
@@ -52,43 +101,10 @@ fn print_schedule(options: Options, file: Parsed, schedule: Schedule) {
   )
 }
 
-// Whether a report for one processor has the stats that the rules give, if it has any.
-spec fn has_right_stats(overview: Overview, plan: Plan) -> Bool {
-  if overview.stats is some(stats) { stats.are_of(plan, plan.end().jobs) }
-}
+// Packed results are unpacked a block at a time as they're printed, which saves memory.
+fn print_results(options: Options, blocks: [Names], results: Results) {
+  proved require results.are_right()
 
-fn print_plain(options: Options, file: Parsed) {
-  claim before report.print(_, overview, _) { has_right_stats(overview, file.workload.plan()) }
-
-  proof rules.has_an_end(file.workload.plan())
-  schedule = plain.simulate(file.workload)
-  print_schedule(options, file, schedule)
-}
-
-fn print_farm(options: Options, file: Parsed) {
-  spec plan = file.workload.plan()
-  claim before report.print(_, overview, _) {
-    if overview.stats is some(stats) {
-      any end: farm_rules.State {
-        end.is_reached(plan, options.processors) and end.is_over() and stats.are_of(plan, end.jobs)
-      }
-    }
-  }
-
-  schedule = if options.plain {
-    farm_plain.simulate(file.workload, options.processors)
-  } else {
-    farm_batched.simulate(file.workload, options.processors)
-  }
-
-  print_schedule(options, file, schedule)
-}
-
-fn print_batched(options: Options, take file: JobFile) {
-  claim before report.print(_, overview, _) { has_right_stats(overview, (old file).jobs.plan()) }
-
-  (jobs, blocks) = file.into_parts()
-  results = batched.run(jobs, cores.count())
   overview = Overview {
     jobs: results.jobs.totals.jobs,
     usage: results.usage(),
@@ -98,30 +114,6 @@ fn print_batched(options: Options, take file: JobFile) {
   }
 
   report.print(blocks, overview, block => results.outcomes(block))
-}
-
-// The plain simulation has its own parser, so that it checks the packed jobs too. They're only
-// packed for one processor.
-type Jobs = packed(JobFile) | plain(Parsed)
-
-fn read_jobs(options: Options) -> Jobs {
-  path = options.file.path()
-  if options.plain or options.time or options.processors > 1 {
-    :plain(plain_parser.read_jobs(path))
-  } else {
-    :packed(input.read_jobs(path))
-  }
-}
-
-fn print_answer(options: Options, take jobs: Jobs) {
-  match take jobs {
-    :packed(file) => print_batched(options, file)
-    :plain(file) if options.time => {
-      io.write_stdout("{benchmark.compare(file.workload, options.processors)}\n")
-    }
-    :plain(file) if options.processors > 1 => print_farm(options, file)
-    :plain(file) => print_plain(options, file)
-  }
 }
 
 fn place(invalid: Invalid) -> LogLine {
@@ -171,15 +163,12 @@ fn main() -> u8 {
   }
 
   options = cli.read<Options>("rrbatch") catch e { return cli.report(e) }
-  jobs = read_jobs(options) catch e {
+  run(options) catch e {
     return match e {
       Invalid(invalid) => io.report(1, "rrbatch: {place(invalid)}: {invalid.problem.message}")
-      io.Error(reason) => io.report(2, "rrbatch: {reason}")
+      Unreadable(file) => io.report(2, "rrbatch: {file.reason}")
+      io.Error(reason) => io.report(3, "rrbatch: the output is incomplete: {reason}")
     }
-  }
-
-  print_answer(options, jobs) catch e {
-    return io.report(3, "rrbatch: the output is incomplete: {e}")
   }
 
   0

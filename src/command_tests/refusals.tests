@@ -14,15 +14,23 @@ test "each mistake has its message and its exit code" with scenarios {
       stderr: "rrbatch: end of file: expected a line `switch N` before any jobs\n",
     }
 
-    expect run_command("x")
-      == CommandResult { exit_code: 2, stderr: "rrbatch: \"x\": no such file or folder\n" }
     expect run_command("").exit_code == 2
   })
 }
 
-test "lost output is reported" with scenarios {
+test "a file that can't be read is reported" with scenarios {
+  stderr = "rrbatch: \"x\": no such file or folder\n"
   with_tool(() => {
-    process = start_command("desk.jobs")
+    for mode in every_mode {
+      expect run_command("{mode} x") == CommandResult { exit_code: 2, stderr }
+    }
+  })
+}
+
+test "lost output is reported" with scenarios {
+  mode = each(every_mode)
+  with_tool(() => {
+    process = start_command("{mode} desk.jobs")
     process.close_output()
     expect process.wait_for_exit(1m) == 3
   })
