@@ -44,7 +44,8 @@ pub fn simulate(workload: Workload) -> Schedule {
   claim terminates
 
   var calendar = Calendar(workload), ready = Deque<Task>()
-  var processor = Processor { now: calendar.next_time() else 0 }
+  start = calendar.next_time() else 0
+  var processor = Processor { now: start }
   spec var state = plan.start()
   proof {
     rules.start_is_sound(plan)
@@ -116,6 +117,7 @@ pub fn simulate(workload: Workload) -> Schedule {
     rules.time_adds_up(plan)
   }
 
-  usage = Usage.of_one(processor.now, processor.running, processor.switching, processor.idle)
+  Processor { now, running, switching, idle, .. } = processor
+  usage = Usage { processors: 1, start, end: now, running, switching, idle }
   Schedule { outcomes: calendar.into_outcomes(), usage }
 }

@@ -230,12 +230,13 @@ pub fn Results.usage(self) -> Usage {
   // Every turn begins with a switch, except one that follows a lone turn.
   switches = totals.turns - @findings.lone_turns.sum(lone => lone.turns)
   switching = switches * @jobs.settings.switch_cost
-  running = @findings.end - totals.earliest_arrival - @findings.idle - switching
+  (start, end, idle) = (totals.earliest_arrival, @findings.end, @findings.idle)
+  running = end - start - idle - switching
   if running != totals.running {
     panic("the jobs ran for the sum of their computation bursts")
   }
 
-  Usage.of_one(@findings.end, running, switching, @findings.idle)
+  Usage { processors: 1, start, end, running, switching, idle }
 }
 
 pub fn Results.schedule(self) -> Schedule {

@@ -20,15 +20,6 @@ pub data Usage {
   idle: i128 = 0,
 }
 
-// Since it started, the processor has always been running, switching or idle.
-pub inline fn Usage.of_one(end: Int, running: Int, switching: Int, idle: Int) -> Usage {
-  claim result.processors == 1 and result.end == end and result.idle == idle
-  claim result.running == running and result.switching == switching
-  claim result.capacity() == result.running + result.switching + result.idle
-
-  Usage { processors: 1, start: end - (running + switching + idle), end, running, switching, idle }
-}
-
 // The processors ran for whatever time they didn't switch or idle.
 pub fn Usage.of_farm(
   processors: Processors,
@@ -65,6 +56,7 @@ pub spec fn Usage.follows_rules(self, plan: Plan) -> Bool {
     and @running == end.running
     and @switching == end.switching
     and @idle == end.idle
+    and @running + @switching + @idle == @end - @start
 }
 
 // Whether every number in it is the one that the rules for one processor end with.
