@@ -105,8 +105,8 @@ fn summary(jobs: Size, usage: Usage) -> Text {
 }
 
 fn mean_and_longest(times: Times) -> Text {
-  mean = times.mean_in_hundredths() else return "none, since there are no jobs"
-  "mean {Figure { units: mean, places: 2 }.text()}, longest {times.longest}"
+  mean = times.mean() else return "none, since there are no jobs"
+  "mean {mean.text()}, longest {times.longest}"
 }
 
 fn stats_lines(stats: Stats) -> Text {

@@ -1,4 +1,5 @@
 // The mean and the longest of the jobs' waiting and turnaround times.
+import ./figure { Figure }
 import ./rules { Plan, Progress }
 import ./schedule { Outcome }
 import ./workload { Time, Workload }
@@ -23,16 +24,11 @@ fn Times.plus(self, other: Times) -> Times {
   }
 }
 
-// A float would lose the last digits of a long time, and round some exact halves down.
-pub fn Times.mean_in_hundredths(self) -> i128? {
+pub fn Times.mean(self) -> Figure? {
   claim (result is none) == (@count == 0)
+  claim if result is some(mean) { mean.places == 2 and mean.is_nearest(@total, @count) }
 
-  // The exact mean is from half a hundredth below it, up to but not including half above.
-  claim if result is some(mean) and @total >= 0 {
-    (2 * mean - 1) * @count <= 200 * @total < (2 * mean + 1) * @count
-  }
-
-  (100 * @total).div_round(@count, :half_up)
+  Figure.of(@total, @count, 2)
 }
 
 pub data Stats { waiting: Times = Times {}, turnaround: Times = Times {} }
@@ -95,5 +91,5 @@ pub proof fn are_unique(plan: Plan, jobs: [Progress], one: Stats, other: Stats) 
 // Rounding never makes a mean negative, or longer than the longest time.
 pub proof fn mean_is_within(times: [Int], summed: Times) {
   require summed.are_of(times)
-  claim if summed.mean_in_hundredths() is some(mean) { 0 <= mean <= 100 * summed.longest }
+  claim if summed.mean() is some(mean) { 0 <= mean.units <= 100 * summed.longest }
 }

@@ -6,7 +6,8 @@ fn stats_of(jobs: [(Int, Int, Int)]) -> Stats {
   Stats.of(jobs.map(job => job.0), outcomes)
 }
 
-fn mean(total: i128, count: Size) -> i128? { Times { count, total }.mean_in_hundredths() }
+// In hundredths.
+fn mean(total: i128, count: Size) -> i128? { Times { count, total }.mean()?.units }
 
 const desk: List<(Int, Int, Int)> = [(0, 56, 32), (1, 58, 12), (3, 51, 28)]
 
@@ -23,7 +24,7 @@ test "jobs can be summed up in parts, even empty ones" {
 }
 
 test "a job counts even if its times are 0" {
-  expect stats_of([(5, 5, 0), (5, 8, 1)]).waiting.mean_in_hundredths() == 50
+  expect stats_of([(5, 5, 0), (5, 8, 1)]).waiting.mean()?.units == 50
 }
 
 test "a mean is rounded to the nearest hundredth, and an exact half goes up" {
@@ -32,9 +33,9 @@ test "a mean is rounded to the nearest hundredth, and an exact half goes up" {
   expect mean(1, 200) == 1 and mean(1, 201) == 0
 }
 
-test "no jobs have no mean" { expect stats_of([]).waiting.mean_in_hundredths() is none }
+test "no jobs have no mean" { expect stats_of([]).waiting.mean() is none }
 
 test "a mean is exact when the total is too large for an Int" {
   stats = stats_of([(0, max_time, 0), (0, max_time, 0), (1, max_time, 0)])
-  expect stats.turnaround.mean_in_hundredths() == 100 * i128(max_time) - 33
+  expect stats.turnaround.mean()?.units == 100 * i128(max_time) - 33
 }
