@@ -29,8 +29,14 @@ const most_arcs = 8
 
 fn most_quanta(jobs: Packed) -> Int { jobs.settings.full_quanta(jobs.totals.longest_burst) }
 
+// A tree has to know how long a whole turn takes, even if no job has one.
+fn can_use_tree(settings: Settings) -> Bool {
+  settings.quantum <= Int.max_value() - settings.switch_cost
+}
+
 // A burst may span half of the rounds that fit, so that they're seldom rebased.
 fn method_for(jobs: Packed) -> Method {
+  if not can_use_tree(jobs.settings) { return :short_bursts }
   if jobs.totals.turns <= short_burst_turns * jobs.totals.bursts { return :short_bursts }
   if jobs.words.size > u32.max_value() or most_quanta(jobs) >= 1 << 31 { return :rounds_64 }
   if most_quanta(jobs) >= 1 << 15 { :rounds_32 } else { :rounds_16 }
@@ -62,14 +68,7 @@ fn simulate_stretch(
   quanta = settings.full_quanta(totals.longest_burst)
   layout = start.layout
 
-  // A tree has to know how long a whole turn takes, even if no job has one.
-  usable: Method = if settings.quantum <= Int.max_value() - settings.switch_cost {
-    method
-  } else {
-    :short_bursts
-  }
-
-  match usable {
+  match method {
     :short_bursts => rounds.simulate(
       settings,
       edit words,

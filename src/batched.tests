@@ -22,10 +22,15 @@ fn simulate_by(method: Method, workload: Workload, sharing: Sharing = unshared) 
   schedule
 }
 
+fn usable(methods: [Method], workload: Workload) -> List<Method> {
+  settings = Settings(workload.quantum, workload.switch_cost)
+  methods.filter(method => method is :short_bursts or can_use_tree(settings))
+}
+
 fn expect_plain_schedule(workload: Workload) {
   expected = plain.simulate(workload)
   expect simulate(workload) == expected
-  for method in Method.all {
+  for method in usable(Method.all, workload) {
     for sharing in sharings { expect simulate_by(method, workload, sharing) == expected }
   }
 }
@@ -117,9 +122,8 @@ test "the model that skips rounds matches the plain simulation" (seed: u64, job_
 fn expect_model_schedule(workload: Workload) {
   expected = round_model.simulate(workload)
   expect simulate(workload) == expected
-  for sharing in sharings {
-    expect simulate_by(:rounds_64, workload, sharing) == expected
-    expect simulate_by(:short_bursts, workload, sharing) == expected
+  for method in usable([:rounds_64, :short_bursts], workload) {
+    for sharing in sharings { expect simulate_by(method, workload, sharing) == expected }
   }
 }
 
