@@ -131,7 +131,7 @@ pub type Piece { text: List<u8>, start: Int, parsed: Parsed? }
 
 // The lines begin at `start` in `text`, which has to end with the padding.
 pub fn Piece.new(take text: List<u8>, settings: Settings, start: Int = 0) -> Piece {
-  parsed: Parsed? = parse_lines(text[start..], Block(settings), 0) catch _ { none }
+  parsed: Parsed? = parse_lines(text[start..], settings) catch _ { none }
   Piece { text, start, parsed }
 }
 
@@ -147,29 +147,38 @@ pub fn JobFile.add(edit self, take piece: Piece) {
     return
   }
 
-  // The first mistake may be a job that's only too long with those of the earlier pieces.
-  _ = parse_lines(piece.text[piece.start..], Block(@jobs.settings, after: @jobs.totals), @lines)
+  fail @first_mistake(piece.text[piece.start..])
+}
+
+// Goes through the lines of a piece that can't be added. Its first mistake may be a job that's only
+// too long with those of the earlier pieces, which `parse_lines` doesn't know of.
+fn JobFile.first_mistake(self, text: [u8]) -> Invalid {
+  var parsed = Parsed { block: Block(@jobs.settings) }, line = @lines
+  for line_text in text.split('\n') {
+    line += 1
+    parsed.add_any_line(line_text) catch problem { return Invalid { line, problem } }
+    if not @jobs.totals.has_room_for(parsed.block.totals) {
+      return Invalid { line, problem: :too_long }
+    }
+  }
+
   panic("the piece has a mistake")
 }
 
-simd fn parse_lines(text: [u8], take block: Block, earlier_lines: Int) -> Parsed {
+simd fn parse_lines(text: [u8], settings: Settings) -> Parsed {
   claim if succeeds { not has_stray_return(text, 0, text.size - padding) }
 
-  var parsed = Parsed { block }, at = 0, numbers: Numbers = [0; max_usual_numbers]
+  var parsed = Parsed { block: Block(settings) }, at = 0, numbers: Numbers = [0; max_usual_numbers]
   while at < text.size - padding {
     parsed.lines += 1
-    {
-      if scan_usual_line(text, at, edit numbers) is some(line) {
-        add_job(edit parsed.block, numbers[..line.count])
-        parsed.names.add(text[at..], line.name_size, line.name_size)
-        at = line.end + 1
-      } else {
-        end = at + text[at..].find_or_end('\n')
-        parsed.add_any_line(text[at..end])
-        at = end + 1
-      }
-    } catch problem {
-      fail Invalid { line: earlier_lines + parsed.lines, problem }
+    if scan_usual_line(text, at, edit numbers) is some(line) {
+      add_job(edit parsed.block, numbers[..line.count])
+      parsed.names.add(text[at..], line.name_size, line.name_size)
+      at = line.end + 1
+    } else {
+      end = at + text[at..].find_or_end('\n')
+      parsed.add_any_line(text[at..end])
+      at = end + 1
     }
   }
 

@@ -114,25 +114,18 @@ pub type Block {
   words: List<u32> = [],
   last_arrival: Time? = none,
   greatest_lead: Start = Start {},  // counted within the block
-  has_own_totals: Bool,
   pub readonly layout: ProofOnly<Layout>,
 }
   claim @layout.is_new(@words) and @totals.cover(@layout) and @layout.previous == 0
-  claim @settings.are_for(@layout) and (@totals.are_of(@layout.plan) or not @has_own_totals)
+  claim @settings.are_for(@layout) and @totals.are_of(@layout.plan)
   claim @last_arrival == @layout.plan.jobs.last()?.arrival
   claim @layout.count() == 0 or @layout.firsts[0] == 3
   claim if @layout.count() == 0 { @greatest_lead.at == 0 } else { @greatest_lead.is_in(@layout) }
 
-// A block that starts with the totals of earlier jobs only serves to find the job that's too long.
-pub fn Block.new(settings: Settings, after: Totals = Totals {}) -> Block {
+pub fn Block.new(settings: Settings) -> Block {
   claim result.layout.count() == 0
 
-  Block {
-    settings,
-    totals: after,
-    has_own_totals: after == Totals {},
-    layout: proof_only(settings.no_jobs()),
-  }
+  Block { settings, layout: proof_only(settings.no_jobs()) }
 }
 
 // Refuses the same jobs as `Workload.add`.
@@ -263,7 +256,7 @@ pub spec fn Packed.is_indexed(self) -> Bool {
 pub spec fn Packed.is_new(self) -> Bool { @is_indexed() and @layout.is_new(@words) }
 
 pub fn Packed.append(edit self, block: Block) {
-  require block.words.size > 0, block.has_own_totals
+  require block.words.size > 0
   require block.settings.quantum == @settings.quantum,
     block.settings.switch_cost == @settings.switch_cost
   proved require @is_new()
