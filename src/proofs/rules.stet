@@ -82,6 +82,13 @@ pub proof fn turn_adds_up(before: Progress, job: Job, quantum: Int, start: Int, 
   if before.left > quantum { one_quantum_less(before.left, quantum) }
 }
 
+// The job that has a turn in the next step. There's none if that step admits a job to the queue,
+// and the prover seldom needs help with such a step.
+spec fn State.next_to_run(self, plan: Plan) -> Int? {
+  if first_due(@jobs) is some(job) and @jobs[job].since <= @turn_end(plan) { return none }
+  @front(plan)
+}
+
 proof fn turn_is_sound(plan: Plan, state: State) {
   require state.is_sound(plan), state.queue.size > 0
   require every job in state.jobs { job.place is not :away or job.since > state.turn_end(plan) }
@@ -105,10 +112,7 @@ pub proof fn step_is_sound(plan: Plan, state: State) {
   claim state.step(plan).now >= state.now
 
   unfold state.step(plan)
-  if first_due(state.jobs) is some(job)
-      and (state.queue.size == 0 or state.jobs[job].since <= state.turn_end(plan)) {} else {
-    if state.queue.size > 0 { turn_is_sound(plan, state) }
-  }
+  if state.next_to_run(plan) is not none { turn_is_sound(plan, state) }
 }
 
 pub proof fn steps_are_sound(plan: Plan, state: State, steps: Int) {

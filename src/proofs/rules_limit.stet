@@ -109,18 +109,15 @@ proof fn step_has_time(plan: Plan, limit: Int, state: State) {
   require state.is_sound(plan), state.has_time(plan, limit)
   claim state.step(plan).has_time(plan, limit)
 
-  if first_due(state.jobs) is some(job)
-      and (state.queue.size == 0 or state.jobs[job].since <= state.turn_end(plan)) {} else {
-    if state.front(plan) is some(job) {
-      turn_spends_time(
-        plan,
-        plan.jobs[job],
-        state.jobs[job],
-        state.turn_start(plan),
-        state.queue.size == 1,
-      )
-      one_job_changes(plan, state, state.turn(plan), job)
-    }
+  if state.next_to_run(plan) is some(job) {
+    turn_spends_time(
+      plan,
+      plan.jobs[job],
+      state.jobs[job],
+      state.turn_start(plan),
+      state.queue.size == 1,
+    )
+    one_job_changes(plan, state, state.turn(plan), job)
   }
 }
 

@@ -19,10 +19,7 @@ proof fn step_is_accounted(plan: Plan, state: State) {
   claim next.is_accounted(plan)
 
   unfold state.step(plan)
-  if first_due(state.jobs) is some(job)
-      and (state.queue.size == 0
-        or state.jobs[job].since <= state.turn_end(plan)) {} else if state.front(plan)
-          is some(job) {
+  if state.next_to_run(plan) is some(job) {
     prove next.jobs[job].departures() + Int(next.is_loaded) == state.jobs[job].departures() + 1
   }
 }
