@@ -228,11 +228,6 @@ proof fn moves_job(
   )
 }
 
-pub proof fn starts_empty(plan: Plan) {
-  require plan.is_valid(), plan.jobs.size == 0
-  claim Layout { plan }.is_new([])
-}
-
 pub proof fn adds_job(layout: Layout, words: [u32], longer: [u32], job: Job, first: Int) {
   require layout.is_new(words),
     job.is_valid(),

@@ -139,38 +139,6 @@ pub proof fn moves_record(
   claim has_record(moved, start + shift, first + shift, end + shift, job, now_previous)
 }
 
-pub proof fn reads_burst(
-  words: [u32],
-  start: Int,
-  first: Int,
-  end: Int,
-  job: Job,
-  previous: Int,
-  at: Int,
-) {
-  require has_record(words, start, first, end, job, previous), 0 <= at < job.bursts.size
-  claim number_at(words, first + offset(job.bursts, at)) == Read {
-    value: job.bursts[at],
-    is_last: at == job.bursts.size - 1,
-    end: first + offset(job.bursts, at + 1),
-  }
-}
-
-pub proof fn reads_arrival(
-  words: [u32],
-  start: Int,
-  first: Int,
-  end: Int,
-  job: Job,
-  previous: Int,
-) {
-  require has_record(words, start, first, end, job, previous)
-
-  spec number = number_at(words, start)
-  claim number.end == first and not number.is_last and (first == start + 1 or first == start + 3)
-  claim job.arrival == number.value + if first == start + 1 { previous } else { 0 }
-}
-
 // The first word from `at` on that has the last mark.
 pub spec fn first_mark(words: [u32], at: Int) -> Int {
   opaque

@@ -58,11 +58,6 @@ pub spec fn State.is_sound(self, plan: Plan) -> Bool {
     and @running + @switching + @idle <= @now
 }
 
-pub proof fn job_starts_whole(job: Job, quantum: Int) {
-  require job.is_valid()
-  claim job.start().adds_up(job, quantum)
-}
-
 pub proof fn start_is_sound(plan: Plan) {
   require plan.is_valid()
   claim plan.start().is_sound(plan)
