@@ -1,7 +1,7 @@
 import random
 import system { FakeDisk, FakeStdin }
 import tasks
-import ./job_file { Invalid }
+import ./mistakes { Invalid }
 import ./plain_parser
 import ./samples { unpack }
 import ./workload { Workload }

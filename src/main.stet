@@ -8,7 +8,8 @@ import ./farm_batched
 import ./farm_plain
 import ./farm_rules
 import ./input
-import ./job_file { Invalid, JobFile }
+import ./job_file { JobFile }
+import ./mistakes { Invalid }
 import ./names { Names }
 import ./plain
 import ./plain_parser { Parsed }

@@ -1,7 +1,10 @@
-// The plain way to read a file of jobs, a line at a time. It shares no code with job_file.stet or
-// packed.stet, so that comparing a run with `--plain` shows a slip in either of them.
+// The plain way to read a file of jobs, a line at a time. It's used for `--plain`, for `--time` and
+// for every run on several processors.
+//
+// It imports nothing from job_file.stet or packed.stet, so that comparing a run on one processor
+// with `--plain` shows a slip in either. Keep it that way, even where their helpers are the same.
 import io
-import ./job_file { Invalid, Problem, has_stray_return }
+import ./mistakes { Invalid, Problem, has_stray_return }
 import ./workload { Quantum, Time, Workload }
 
 // Each name is followed by a line feed.
