@@ -13,7 +13,7 @@ data Processor {
   is_loaded: Bool = false,  // The job at the front of the queue is already switched in.
 }
 
-// Each caller has to prove that no job is ready meanwhile, which is what the last two are for.
+// `calendar` and `ready` are only there to prove that no job is ready meanwhile.
 inline fn Processor.idle_until(edit self, time: Int, calendar: Calendar, ready: Deque<Task>) {
   proved require ready.size == 0 and not calendar.has_job_due_before(time)
 

@@ -1,5 +1,5 @@
-// The sizes of number that the ring can be built from. Narrow ones fit more into each vector and
-// each cache line, so a workload gets the narrowest that hold its values.
+// The sizes of number that the ready queue's tree can be built from. Narrow ones fit more into each
+// vector and each cache line, so a workload gets the narrowest that hold its values.
 
 pub trait Width: Ordered + Plain + Equal {
   largest() -> Self
