@@ -100,14 +100,14 @@ pub fn Header.finish(self) -> JobFile {
 // let the parser read ahead.
 pub const padding = 128
 
-data Parsed { block: Block, names: Names = Names(), lines: Int = 0 }
+data PieceJobs { block: Block, names: Names = Names(), lines: Int = 0 }
 
 // Some whole lines, and their jobs unless they have a mistake.
-pub type Piece { text: List<u8>, start: Int, parsed: Parsed? }
+pub type Piece { text: List<u8>, start: Int, parsed: PieceJobs? }
 
 // The lines begin at `start` in `text`, which has to end with the padding.
 pub fn Piece.new(take text: List<u8>, settings: Settings, start: Int = 0) -> Piece {
-  parsed: Parsed? = parse_lines(text[start..], settings) catch _ { none }
+  parsed: PieceJobs? = parse_lines(text[start..], settings) catch _ { none }
   Piece { text, start, parsed }
 }
 
@@ -129,7 +129,7 @@ pub fn JobFile.add(edit self, take piece: Piece) {
 // Goes through the lines of a piece that can't be added. Its first mistake may be a job that's only
 // too long with those of the earlier pieces, which `parse_lines` doesn't know of.
 fn JobFile.first_mistake(self, text: [u8]) -> Invalid {
-  var parsed = Parsed { block: Block(@jobs.settings) }, line = @lines
+  var parsed = PieceJobs { block: Block(@jobs.settings) }, line = @lines
   for line_text in text.split('\n') {
     line += 1
     parsed.add_any_line(line_text) catch problem { return Invalid { line, problem } }
@@ -141,10 +141,12 @@ fn JobFile.first_mistake(self, text: [u8]) -> Invalid {
   panic("the piece has a mistake")
 }
 
-simd fn parse_lines(text: [u8], settings: Settings) -> Parsed {
+simd fn parse_lines(text: [u8], settings: Settings) -> PieceJobs {
   claim if succeeds { not has_stray_return(text, 0, text.size - padding) }
 
-  var parsed = Parsed { block: Block(settings) }, at = 0, numbers: Numbers = [0; max_usual_numbers]
+  var parsed = PieceJobs { block: Block(settings) }
+  var at = 0
+  var numbers: Numbers = [0; max_usual_numbers]
   while at < text.size - padding {
     parsed.lines += 1
     if scan_usual_line(text, at, edit numbers) is some(line) {
@@ -172,7 +174,7 @@ inline fn add_job(edit block: Block, numbers: [Time]) {
   }
 }
 
-fn Parsed.add_any_line(edit self, line_with_comment: [u8]) {
+fn PieceJobs.add_any_line(edit self, line_with_comment: [u8]) {
   claim if succeeds {
     not has_stray_return(line_with_comment, 0, line_with_comment.size)
   }

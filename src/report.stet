@@ -22,35 +22,35 @@ pub data Overview {
 }
 
 // The columns' widths. A number's includes the two spaces before it, and has room for `largest`.
-data Layout { name: Int, cells: [Int; 3], largest: [Int; 3] }
+data Columns { name: Int, cells: [Int; 3], largest: [Int; 3] }
 
-fn layout_for(blocks: [Names], largest: [Int; 3]) -> Layout {
-  var layout = Layout { name: "job".size, cells: [0; 3], largest }
+fn columns_for(blocks: [Names], largest: [Int; 3]) -> Columns {
+  var columns = Columns { name: "job".size, cells: [0; 3], largest }
   for block in blocks {
-    layout.name = max(layout.name, min(block.longest, max_name_width))
+    columns.name = max(columns.name, min(block.longest, max_name_width))
   }
 
   for column, heading in headings {
-    layout.cells[column] = 2 + max(heading.size, "{largest[column]}".size)
+    columns.cells[column] = 2 + max(heading.size, "{largest[column]}".size)
   }
 
-  layout
+  columns
 }
 
-fn Layout.heading(self) -> Text {
+fn Columns.heading(self) -> Text {
   var line = "job".pad_end(@name)
   for column, heading in headings { line.add(heading.pad_start(@cells[column])) }
   line + "\n"
 }
 
 // A number that's too wide for its cell would lose its first digits.
-inline fn Layout.write_cell(self, column: Int, edit cell: [u8], number: Int) {
+inline fn Columns.write_cell(self, column: Int, edit cell: [u8], number: Int) {
   require number <= @largest[column]
 
   digits.write(edit cell, number)
 }
 
-simd fn Layout.rows(self, block: Names, outcomes: [Outcome]) -> List<u8> {
+simd fn Columns.rows(self, block: Names, outcomes: [Outcome]) -> List<u8> {
   after_name = @cells.sum() + 1
   fits_column = block.is_ascii and block.longest <= @name
   overhang = if fits_column { 0 } else { block.most_bytes(outcomes.size) }
@@ -131,13 +131,13 @@ pub fn print(
     most_preemptions = most.max() else 0
   }
 
-  layout = layout_for(blocks, [overview.usage.end, overview.longest_wait, most_preemptions])
-  io.write_stdout(layout.heading())
+  columns = columns_for(blocks, [overview.usage.end, overview.longest_wait, most_preemptions])
+  io.write_stdout(columns.heading())
   _ = cores.fold(
     numbers,
     :in_order,
     0,
-    block => layout.rows(blocks[block], outcomes_of(block)),
+    block => columns.rows(blocks[block], outcomes_of(block)),
     (edit _, take rows) => io.write_stdout(rows),
   )
 
