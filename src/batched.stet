@@ -3,6 +3,8 @@
 part proofs/batched
 
 import parallel
+import ./common/schedule { Schedule }
+import ./common/workload { Workload }
 import ./layout { Layout, finds_job, has_part, is_in_whole }
 import ./long_bursts { TreeArc }
 import ./packed { Packed, Settings, Start, Totals, are_block_bounds }
@@ -10,13 +12,11 @@ import ./plain
 import ./record { slot_value }
 import ./results { Results }
 import ./rounds { Sharing }
-import ./rules { Plan, Progress }
-import ./schedule { Schedule }
+import ./rules/rules { Plan, Progress }
 import ./short_bursts { ListArc }
 import ./timeline {
   Findings, LoneTurns, Timeline, has_waits, lone_between, lone_turns_of, moved_by,
 }
-import ./workload { Workload }
 
 // The last three differ in how many bits they keep for a round, and the last for a position too.
 type Method = short_bursts | rounds_16 | rounds_32 | rounds_64

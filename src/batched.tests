@@ -1,8 +1,8 @@
 import random
+import ./common/samples { delayed, huge_workload, random_workload, sorted_workload, workload_of }
+import ./common/schedule { Outcome, Usage }
+import ./common/workload { Time, max_time }
 import ./round_model
-import ./samples { delayed, huge_workload, random_workload, sorted_workload, workload_of }
-import ./schedule { Outcome, Usage }
-import ./workload { Time, max_time }
 
 const unshared = Sharing { arcs: 1, least_jobs: 4, least_visits: 0 }
 

@@ -2,11 +2,11 @@
 import cores
 import extra/timing
 import ./batched
+import ./common/schedule { Processors }
+import ./common/workload { Workload }
 import ./farm_batched
 import ./farm_plain
 import ./plain
-import ./schedule { Processors }
-import ./workload { Workload }
 
 // A simulation whose first run takes longer than this isn't repeated.
 const max_quick_nanos = 1_000_000_000

@@ -1,4 +1,4 @@
-import ./samples { workload_of }
+import ./common/samples { workload_of }
 
 // Each reading takes a nanosecond, since nothing is repeated on a clock that stands still.
 shared type TickingClock { now: Int = 0 }

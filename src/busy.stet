@@ -1,9 +1,9 @@
 // The jobs that are on a farm's processors, in the order in which their turns end.
 part proofs/busy
 
-import ./calendar { Task }
-import ./farm_rules { State, first_to_end }
-import ./workload { Quantum, Time, Workload }
+import ./common/calendar { Task }
+import ./common/workload { Quantum, Time, Workload }
+import ./rules/farm_rules { State, first_to_end }
 
 // The task has what will be left of its burst when the turn ends.
 pub data Turn { task: Task, end: Int, rank: Int }

@@ -4,10 +4,10 @@
 // So a turn only moves the place where the circle begins.
 part proofs/circle
 
-import ./calendar { Task }
-import ./rules
+import ./common/calendar { Task }
+import ./common/workload { Quantum, full_quanta }
+import ./rules/rules
 import ./task_tree { Entry, Tree }
-import ./workload { Quantum, full_quanta }
 
 // A task, with numbers of any size.
 pub spec data Work { job: Int, burst: Int, left: Int, preemptions: Int }

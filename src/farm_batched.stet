@@ -9,14 +9,14 @@ import ./busy {
   Busy, Held, Turn, finds_first_ending, finds_first_expiring, finds_next_quantum, renewed_before,
   sooner,
 }
-import ./calendar { Calendar, finds_first_due, ignores_ready }
 import ./circle { Circle, Work, after_turn, after_turns, is_clear, work_of }
+import ./common/calendar { Calendar, finds_first_due, ignores_ready }
+import ./common/schedule { Processors, Schedule, Usage, has_one_schedule }
+import ./common/workload { Workload, max_time }
 import ./farm_plain
-import ./farm_rules { State, first_to_end }
-import ./rules { Plan }
+import ./rules/farm_rules { State, first_to_end }
+import ./rules/rules { Plan }
 import ./turn_ends { TurnEnds, after_end, after_ends }
-import ./schedule { Processors, Schedule, Usage, has_one_schedule }
-import ./workload { Workload, max_time }
 
 type Farm {
   calendar: Calendar,

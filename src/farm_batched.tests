@@ -1,9 +1,9 @@
 import ./batched
+import ./common/samples { delayed, huge_workload, random_workload, sorted_workload, workload_of }
+import ./common/schedule { Outcome }
+import ./common/workload { Time, max_time }
 import ./farm_plain
 import ./packed
-import ./samples { delayed, huge_workload, random_workload, sorted_workload, workload_of }
-import ./schedule { Outcome }
-import ./workload { Time, max_time }
 
 fn expect_plain_schedule(workload: Workload, counts: [Processors]) {
   for processors in counts {

@@ -1,6 +1,6 @@
+import ./common/samples { random_workload, workload_of }
+import ./common/schedule { Outcome }
 import ./plain
-import ./samples { random_workload, workload_of }
-import ./schedule { Outcome }
 
 // Each job's completion time, waiting time and preemptions.
 fn rows(workload: Workload, processors: Processors) -> List<(Int, Int, Int)> {

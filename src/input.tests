@@ -1,10 +1,10 @@
 import random
 import system { FakeDisk, FakeStdin }
 import tasks
+import ./common/samples { unpack }
+import ./common/workload { Workload }
 import ./mistakes { Invalid }
 import ./plain_parser
-import ./samples { unpack }
-import ./workload { Workload }
 
 with Fs, Disk, FileInfo, FileControl = FakeDisk.new()
 

@@ -1,6 +1,6 @@
 import random
+import ./common/samples { any_time, file_of, random_workload, unpack, workload_of }
 import ./plain_parser
-import ./samples { any_time, file_of, random_workload, unpack, workload_of }
 
 fn names_in(file: JobFile) -> List<u8> {
   var list = List<u8>(), out = List.filled(1000, u8(0))

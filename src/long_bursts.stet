@@ -14,7 +14,7 @@ import ./leaf { Ending }
 import ./packed { Settings }
 import ./ready_queue { ReadyQueue, are_endings }
 import ./record
-import ./rules
+import ./rules/rules
 import ./streak { Streak, admits, ends, entries_of, is_played }
 import ./timeline { Timeline }
 import ./turns { Ready, Round, are_in, last_part, period_of, play_is_in, skipped, skips_tasks }

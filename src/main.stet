@@ -4,9 +4,9 @@ import cores
 import io
 import ./batched
 import ./benchmark
+import ./common/schedule { Processors, Schedule }
 import ./farm_batched
 import ./farm_plain
-import ./farm_rules
 import ./input
 import ./job_file { JobFile }
 import ./mistakes { Invalid }
@@ -15,8 +15,8 @@ import ./plain
 import ./plain_parser { Parsed }
 import ./report { Overview }
 import ./results { Results }
-import ./rules { Plan }
-import ./schedule { Processors, Schedule }
+import ./rules/farm_rules
+import ./rules/rules { Plan }
 import ./stats { Stats }
 
 // Simulates round-robin scheduling. FILE, or - for standard input, has the lines `quantum N` and

@@ -1,8 +1,8 @@
 // Round-robin scheduling, one quantum at a time. It follows rules.stet step by step.
-import ./calendar { Calendar, Task, finds_first_due }
-import ./rules { State }
-import ./schedule { Schedule, Usage }
-import ./workload { Workload, max_time }
+import ./common/calendar { Calendar, Task, finds_first_due }
+import ./common/schedule { Schedule, Usage }
+import ./common/workload { Workload, max_time }
+import ./rules/rules { State }
 
 // What the processor has done since the first arrival.
 data Processor {

@@ -4,8 +4,8 @@
 // It imports nothing from job_file.stet or packed.stet, so that comparing a run on one processor
 // with `--plain` shows a slip in either. Keep it that way, even where their helpers are the same.
 import io
+import ./common/workload { Quantum, Time, Workload }
 import ./mistakes { Invalid, Problem, has_stray_return }
-import ./workload { Quantum, Time, Workload }
 
 // Each name is followed by a line feed.
 pub data Parsed { workload: Workload, names: List<u8> }

@@ -10,8 +10,8 @@
 part proofs/record
 
 import masks
-import ./rules { Job }
-import ./workload { Time }
+import ./common/workload { Time }
+import ./rules/rules { Job }
 
 const last_mark: u32 = 1 << 31
 const long_mark: u32 = 1 << 30

@@ -1,11 +1,11 @@
 // Works out each job's row and the processor's totals from packed jobs that have been simulated.
 // A simulation only has to note the waiting times and the lone turns, since the rest follows.
 import parallel
+import ./common/schedule { Outcome, Schedule, Usage, follow_rules }
 import ./layout { Layout, finds_job, reads_number, reads_record }
 import ./packed { Packed }
 import ./record
-import ./rules { Progress }
-import ./schedule { Outcome, Schedule, Usage, follow_rules }
+import ./rules/rules { Progress }
 import ./stats { Stats }
 import ./timeline { Findings, LoneTurns, has_waits, lone_between, lone_turns_of }
 

@@ -1,8 +1,8 @@
 import ./batched
+import ./common/samples { huge_workload, random_workload, sorted_workload }
+import ./common/workload { Workload }
 import ./plain
 import ./round_model
-import ./samples { huge_workload, random_workload, sorted_workload }
-import ./workload { Workload }
 
 fn packed_stats(workload: Workload, block_jobs: Int) -> Stats {
   batched.run(packed.pack(workload, block_jobs), 1).stats()

@@ -1,6 +1,6 @@
 // batched.tests compares this queue's schedules with the plain ones.
+import ./common/samples { workload_of }
 import ./packed
-import ./samples { workload_of }
 import ./rounds
 
 test "whole rounds are batched here too" {

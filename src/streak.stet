@@ -3,7 +3,7 @@
 import ./entry { Entry, with_entry }
 import ./event { are_after }
 import ./layout { Layout }
-import ./rules { full_quanta }
+import ./rules/rules { full_quanta }
 import ./turns { Ready, Round, are_in, passes, period_of, quanta_fit, skipped }
 
 // The entries of some tasks that have their next turns in `round`.

@@ -2,6 +2,7 @@
 // Its methods take the jobs' records as `words`, and know a job by its current burst's position.
 part proofs/timeline
 
+import ./common/workload { max_time }
 import ./course { Course, arrivals_of, with_lone_turns }
 import ./due_queue { Due, DueQueue, count_in, not_due }
 import ./event {
@@ -9,9 +10,8 @@ import ./event {
 }
 import ./layout { Layout, finds_burst, finds_job, reads_record, writes_slot }
 import ./record { slot_value }
-import ./rules
+import ./rules/rules
 import ./turns { Done, Ready, Round }
-import ./workload { max_time }
 
 // Turns of a burst that weren't preemptions, since no other job was ready when they ended.
 pub data LoneTurns { burst: Int, turns: Int }

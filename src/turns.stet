@@ -4,7 +4,7 @@ part proofs/turns
 
 import ./event { Event, are_after, are_sorted, with_event }
 import ./layout { Layout, goes_on }
-import ./rules { full_quanta }
+import ./rules/rules { full_quanta }
 
 // A job in the ready queue, with the position of its burst.
 pub spec data Ready { burst: Int, left: Int }

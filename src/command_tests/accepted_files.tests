@@ -1,7 +1,7 @@
 // The ways in which a file of jobs may be written.
 import random
 import server/scenarios { CommandResult }
-import ../samples { file_of, random_workload }
+import /src/common/samples { file_of, random_workload }
 import ./command { both_ways, every_mode, expect_in, result_of, settings }
 
 test "--plain prints the same as batching, though it has its own parser" (seed: u64)

@@ -1,6 +1,6 @@
 // What the tests in this folder share. They run the real main on a simulated machine.
 import server/scenarios { CommandResult, run_command, write_file }
-import ../main
+import /src/main
 
 pub const desk: [u8] = embed "../../examples/desk.jobs"
 

@@ -1,6 +1,6 @@
 // The option --stats.
 import server/scenarios { CommandResult, run_command }
-import ../samples { file_of, random_workload }
+import /src/common/samples { file_of, random_workload }
 import ./command { both_ways, desk, desk_report, expect_in, result_of, with_tool }
 
 test "--stats adds two lines to the README's example" with scenarios {

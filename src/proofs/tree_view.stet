@@ -1,9 +1,9 @@
 // A ready queue's tree without its ids for branches, and the list of entries that it stands for.
 // Each lemma follows one kind of change to it.
-import ../branch { Branch, max_children }
-import ../entry { Entry, endings_between, endings_in, rebased, staying, staying_part, with_entry }
-import ../leaf { rebased_round }
-import ../width { Width }
+import /src/branch { Branch, max_children }
+import /src/entry { Entry, endings_between, endings_in, rebased, staying, staying_part, with_entry }
+import /src/leaf { rebased_round }
+import /src/width { Width }
 import ./lists { locate }
 
 pub spec data View<R: Width> {

@@ -1,6 +1,6 @@
 // Keeps the jobs that aren't ready to run: those yet to arrive, those in input/output, and those
 // that have finished.
-import ./rules { Progress }
+import /src/rules/rules { Progress }
 import ./schedule { Outcome }
 import ./workload { Workload, max_time }
 

@@ -1,5 +1,5 @@
 // The jobs to be scheduled, and the scheduler's two settings.
-import ./rules { Plan }
+import /src/rules/rules { Plan }
 
 // No simulation passes this time, which leaves a little room below the largest Int.
 pub const max_time = 9_000_000_000_000_000_000

@@ -1,6 +1,6 @@
 // A finished schedule, which every simulation gives, and what it means for one to be right.
-import ./farm_rules { State }
-import ./rules { Plan, Progress }
+import /src/rules/farm_rules { State }
+import /src/rules/rules { Plan, Progress }
 
 pub data Schedule { outcomes: List<Outcome>, usage: Usage }
 
