@@ -4,8 +4,8 @@ import extra/timing
 import ./batched
 import ./common/schedule { Processors }
 import ./common/workload { Workload }
-import ./farm_batched
-import ./farm_plain
+import ./farm/farm_batched
+import ./farm/farm_plain
 import ./plain
 
 // A simulation whose first run takes longer than this isn't repeated.

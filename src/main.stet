@@ -5,8 +5,8 @@ import io
 import ./batched
 import ./benchmark
 import ./common/schedule { Processors, Schedule }
-import ./farm_batched
-import ./farm_plain
+import ./farm/farm_batched
+import ./farm/farm_plain
 import ./input
 import ./job_file { JobFile }
 import ./mistakes { Invalid }

@@ -4,9 +4,9 @@
 // So a turn only moves the place where the circle begins.
 part proofs/circle
 
-import ./common/calendar { Task }
-import ./common/workload { Quantum, full_quanta }
-import ./rules/rules
+import /src/common/calendar { Task }
+import /src/common/workload { Quantum, full_quanta }
+import /src/rules/rules
 import ./task_tree { Entry, Tree }
 
 // A task, with numbers of any size.

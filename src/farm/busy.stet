@@ -1,9 +1,9 @@
 // The jobs that are on a farm's processors, in the order in which their turns end.
 part proofs/busy
 
-import ./common/calendar { Task }
-import ./common/workload { Quantum, Time, Workload }
-import ./rules/farm_rules { State, first_to_end }
+import /src/common/calendar { Task }
+import /src/common/workload { Quantum, Time, Workload }
+import /src/rules/farm_rules { State, first_to_end }
 
 // The task has what will be left of its burst when the turn ends.
 pub data Turn { task: Task, end: Int, rank: Int }

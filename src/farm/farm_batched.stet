@@ -5,17 +5,17 @@
 // in a fixed order, and so do the processors. While none waits, each job runs to its burst's end.
 part proofs/farm_batched
 
+import /src/common/calendar { Calendar, finds_first_due, ignores_ready }
+import /src/common/schedule { Processors, Schedule, Usage, has_one_schedule }
+import /src/common/workload { Workload, max_time }
+import /src/rules/farm_rules { State, first_to_end }
+import /src/rules/rules { Plan }
 import ./busy {
   Busy, Held, Turn, finds_first_ending, finds_first_expiring, finds_next_quantum, renewed_before,
   sooner,
 }
 import ./circle { Circle, Work, after_turn, after_turns, is_clear, work_of }
-import ./common/calendar { Calendar, finds_first_due, ignores_ready }
-import ./common/schedule { Processors, Schedule, Usage, has_one_schedule }
-import ./common/workload { Workload, max_time }
 import ./farm_plain
-import ./rules/farm_rules { State, first_to_end }
-import ./rules/rules { Plan }
 import ./turn_ends { TurnEnds, after_end, after_ends }
 
 type Farm {

@@ -1,6 +1,6 @@
 // A row of tasks that knows which one ends first. One can be added or removed anywhere, in
 // logarithmic time.
-import ./common/calendar { Task }
+import /src/common/calendar { Task }
 
 // The task is as it will be when it starts its last turn, which it does in `last_round`.
 pub data Entry { last_round: Int, task: Task }

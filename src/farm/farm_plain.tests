@@ -1,6 +1,6 @@
-import ./common/samples { random_workload, workload_of }
-import ./common/schedule { Outcome }
-import ./plain
+import /src/common/samples { random_workload, workload_of }
+import /src/common/schedule { Outcome }
+import /src/plain
 
 // Each job's completion time, waiting time and preemptions.
 fn rows(workload: Workload, processors: Processors) -> List<(Int, Int, Int)> {

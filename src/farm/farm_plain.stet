@@ -1,10 +1,10 @@
 // Round-robin scheduling on several processors, one quantum at a time. It follows farm_rules.stet
 // step by step.
+import /src/common/calendar { Calendar, Task, finds_first_due, ignores_ready }
+import /src/common/schedule { Processors, Schedule, Usage }
+import /src/common/workload { Workload, max_time }
+import /src/rules/farm_rules { State, first_to_end }
 import ./busy { Busy, Turn, finds_first_ending, finds_next_quantum, sooner }
-import ./common/calendar { Calendar, Task, finds_first_due, ignores_ready }
-import ./common/schedule { Processors, Schedule, Usage }
-import ./common/workload { Workload, max_time }
-import ./rules/farm_rules { State, first_to_end }
 
 type Farm {
   calendar: Calendar,

@@ -2,7 +2,7 @@
 // They keep their order, so any number of turns can pass in one step.
 part proofs/turn_ends
 
-import ./common/workload { Quantum, Time }
+import /src/common/workload { Quantum, Time }
 
 // The first turn ends, and its processor starts another, which takes a lap.
 pub spec fn after_end(ends: [Int], lap: Int) -> [Int] {

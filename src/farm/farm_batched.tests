@@ -1,9 +1,9 @@
-import ./batched
-import ./common/samples { delayed, huge_workload, random_workload, sorted_workload, workload_of }
-import ./common/schedule { Outcome }
-import ./common/workload { Time, max_time }
+import /src/batched
+import /src/common/samples { delayed, huge_workload, random_workload, sorted_workload, workload_of }
+import /src/common/schedule { Outcome }
+import /src/common/workload { Time, max_time }
+import /src/packed
 import ./farm_plain
-import ./packed
 
 fn expect_plain_schedule(workload: Workload, counts: [Processors]) {
   for processors in counts {
