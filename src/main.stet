@@ -7,17 +7,17 @@ import ./benchmark
 import ./common/schedule { Processors, Schedule }
 import ./farm/farm_batched
 import ./farm/farm_plain
-import ./input
-import ./job_file { JobFile }
-import ./mistakes { Invalid }
-import ./names { Names }
 import ./plain
-import ./plain_parser { Parsed }
-import ./report { Overview }
+import ./printing/report { Overview }
+import ./printing/stats { Stats }
+import ./reading/input
+import ./reading/job_file { JobFile }
+import ./reading/mistakes { Invalid }
+import ./reading/plain_parser { Parsed }
 import ./results { Results }
 import ./rules/farm_rules
 import ./rules/rules { Plan }
-import ./stats { Stats }
+import ./text/names { Names }
 
 // Simulates round-robin scheduling. FILE, or - for standard input, has the lines `quantum N` and
 // `switch N`, and then a line `NAME ARRIVAL CPU [IO CPU]...` for each job.

@@ -4,9 +4,9 @@ import parallel
 import ./common/schedule { Outcome, Schedule, Usage, follow_rules }
 import ./layout { Layout, finds_job, reads_number, reads_record }
 import ./packed { Packed }
+import ./printing/stats { Stats }
 import ./record
 import ./rules/rules { Progress }
-import ./stats { Stats }
 import ./timeline { Findings, LoneTurns, has_waits, lone_between, lone_turns_of }
 
 pub data Results { jobs: Packed, findings: Findings }

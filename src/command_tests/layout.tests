@@ -1,7 +1,7 @@
 // How the table and the summary are laid out.
 import random
 import server/scenarios { CommandResult, run_command }
-import /src/plain_parser
+import /src/reading/plain_parser
 import /src/round_model
 import ./command { desk_report, with_tool }
 

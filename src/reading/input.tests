@@ -1,8 +1,8 @@
 import random
 import system { FakeDisk, FakeStdin }
 import tasks
-import ./common/samples { unpack }
-import ./common/workload { Workload }
+import /src/common/samples { unpack }
+import /src/common/workload { Workload }
 import ./mistakes { Invalid }
 import ./plain_parser
 

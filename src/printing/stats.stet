@@ -1,8 +1,8 @@
 // The mean and the longest of the jobs' waiting and turnaround times.
-import ./common/schedule { Outcome }
-import ./common/workload { Time, Workload }
+import /src/common/schedule { Outcome }
+import /src/common/workload { Time, Workload }
+import /src/rules/rules { Plan, Progress }
 import ./figure { Figure }
-import ./rules/rules { Plan, Progress }
 
 // Sums up one time for each job. A few long times are enough for the total to overflow an Int.
 pub data Times { count: Size = 0, total: i128 = 0, longest: Time = 0 }

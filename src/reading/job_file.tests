@@ -1,5 +1,5 @@
 import random
-import ./common/samples { any_time, file_of, random_workload, unpack, workload_of }
+import /src/common/samples { any_time, file_of, random_workload, unpack, workload_of }
 import ./plain_parser
 
 fn names_in(file: JobFile) -> List<u8> {

@@ -1,10 +1,10 @@
 // Prints a schedule as a table with a row for each job, and then a summary.
 import cores
 import io
-import ./common/schedule { Outcome, Usage }
-import ./digits
+import /src/common/schedule { Outcome, Usage }
+import /src/text/digits
+import /src/text/names { Names, char_count }
 import ./figure { Figure }
-import ./names { Names, char_count }
 import ./stats { Stats, Times }
 
 // A longer name shifts its own row, so that it doesn't pad millions of others.

@@ -1,6 +1,6 @@
 import random
-import ./common/samples { any_time }
-import ./common/workload { max_time }
+import /src/common/samples { any_time }
+import /src/common/workload { max_time }
 
 // The figure is the nearest to the exact quotient that has as many places, or the higher of two.
 fn expect_nearest(figure: Str, dividend: i128, divisor: i128) {

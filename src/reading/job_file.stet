@@ -1,11 +1,11 @@
 // Reads a file of jobs. README.md gives the format. The settings are read a line at a time, and the
 // rest in pieces of whole lines, each of which can be parsed without those before it.
 import masks
-import ./common/workload { Quantum, Refusal, Time, max_time }
-import ./digits
+import /src/common/workload { Quantum, Refusal, Time, max_time }
+import /src/packed { Block, Packed, Settings, Totals }
+import /src/text/digits
+import /src/text/names { Names }
 import ./mistakes { Invalid, Problem, has_stray_return }
-import ./names { Names }
-import ./packed { Block, Packed, Settings, Totals }
 
 fn parse_time(word: [u8]) -> Time? { Time.of(try word.parse_digits(10)) }
 

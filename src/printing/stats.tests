@@ -1,4 +1,4 @@
-import ./common/workload { max_time }
+import /src/common/workload { max_time }
 
 // Each job is its arrival, completion and waiting time.
 fn stats_of(jobs: [(Int, Int, Int)]) -> Stats {

@@ -4,7 +4,7 @@
 // It imports nothing from job_file.stet or packed.stet, so that comparing a run on one processor
 // with `--plain` shows a slip in either. Keep it that way, even where their helpers are the same.
 import io
-import ./common/workload { Quantum, Time, Workload }
+import /src/common/workload { Quantum, Time, Workload }
 import ./mistakes { Invalid, Problem, has_stray_return }
 
 // Each name is followed by a line feed.
