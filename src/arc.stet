@@ -1,12 +1,12 @@
 // What the batched simulation needs of a ready queue.
-import ./course { Course }
 import ./due_queue { Due, count_in }
-import ./event { Event }
-import ./joining { comebacks, elapsed, time_passes }
-import ./layout { Layout, reads }
+import ./one_processor/proofs/course { Course }
+import ./one_processor/proofs/event { Event }
+import ./one_processor/proofs/joining { comebacks, elapsed, time_passes }
+import ./one_processor/proofs/layout { Layout, reads }
+import ./one_processor/proofs/turns { Ready, are_in, outlast, skipped }
 import ./record
 import ./timeline { Timeline }
-import ./turns { Ready, are_in, outlast, skipped }
 
 // What an arc's turns in the next round will do.
 pub data Preview {

@@ -5,8 +5,8 @@ part proofs/batched
 import parallel
 import ./common/schedule { Schedule }
 import ./common/workload { Workload }
-import ./layout { Layout, finds_job, has_part, is_in_whole }
 import ./long_bursts { TreeArc }
+import ./one_processor/proofs/layout { Layout, finds_job, has_part, is_in_whole }
 import ./packed { Packed, Settings, Start, Totals, are_block_bounds }
 import ./plain
 import ./record { slot_value }

@@ -3,10 +3,10 @@
 part proofs/leaf
 
 import masks
-import ./entry {
+import ./one_processor/tree/proofs/bits
+import ./one_processor/tree/proofs/entry {
   Entry, endings_between, endings_differ, endings_in, rebased, stayers, staying, with_entry,
 }
-import ./proofs/bits
 import ./width { Width }
 
 pub const capacity = 64

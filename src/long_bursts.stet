@@ -7,17 +7,21 @@ import ./arc {
   Preview, are_back, are_filling, are_late, fills, tasks_in, time_after_turns,
 }
 import ./divisor { Divisor }
-import ./entry { Entry, endings_between, endings_in, endings_step, rebased }
-import ./joining { elapsed }
-import ./layout { Layout, reads }
 import ./leaf { Ending }
+import ./one_processor/proofs/joining { elapsed }
+import ./one_processor/proofs/layout { Layout, reads }
+import ./one_processor/proofs/turns {
+  Ready, Round, are_in, last_part, period_of, play_is_in, skipped, skips_tasks,
+}
+import ./one_processor/tree/proofs/entry {
+  Entry, endings_between, endings_in, endings_step, rebased,
+}
+import ./one_processor/tree/proofs/streak { Streak, admits, ends, entries_of, is_played }
 import ./packed { Settings }
 import ./ready_queue { ReadyQueue, are_endings }
 import ./record
 import ./rules/rules
-import ./streak { Streak, admits, ends, entries_of, is_played }
 import ./timeline { Timeline }
-import ./turns { Ready, Round, are_in, last_part, period_of, play_is_in, skipped, skips_tasks }
 import ./width { Width }
 
 pub type TreeArc<R: Width, P: Width> {

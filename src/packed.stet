@@ -2,7 +2,7 @@
 // packed side by side.
 import ./common/workload { Quantum, Refusal, Time, Workload, job_of, max_time }
 import ./divisor { Divisor }
-import ./layout { Layout }
+import ./one_processor/proofs/layout { Layout }
 import ./record
 import ./rules/rules { Plan }
 

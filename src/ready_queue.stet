@@ -13,9 +13,9 @@ part proofs/ready_queue
 import masks
 import cpu/simd512
 import ./branch { Branch, max_children }
-import ./entry { Entry, endings_in, rebased, staying, with_entry }
 import ./leaf { Ending, Leaf, capacity, rebased_round }
-import ./proofs/tree_view { View }
+import ./one_processor/tree/proofs/entry { Entry, endings_in, rebased, staying, with_entry }
+import ./one_processor/tree/proofs/tree_view { View }
 import ./trunk { Cursor, Trunk }
 import ./width { Width }
 

@@ -2,7 +2,7 @@
 // A simulation only has to note the waiting times and the lone turns, since the rest follows.
 import parallel
 import ./common/schedule { Outcome, Schedule, Usage, follow_rules }
-import ./layout { Layout, finds_job, reads_number, reads_record }
+import ./one_processor/proofs/layout { Layout, finds_job, reads_number, reads_record }
 import ./packed { Packed }
 import ./printing/stats { Stats }
 import ./record

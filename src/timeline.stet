@@ -3,15 +3,15 @@
 part proofs/timeline
 
 import ./common/workload { max_time }
-import ./course { Course, arrivals_of, with_lone_turns }
 import ./due_queue { Due, DueQueue, count_in, not_due }
-import ./event {
+import ./one_processor/proofs/course { Course, arrivals_of, with_lone_turns }
+import ./one_processor/proofs/event {
   Event, agree_until, are_after, are_sorted, drops_first, first_is_least, later_than, with_event,
 }
-import ./layout { Layout, finds_burst, finds_job, reads_record, writes_slot }
+import ./one_processor/proofs/layout { Layout, finds_burst, finds_job, reads_record, writes_slot }
+import ./one_processor/proofs/turns { Done, Ready, Round }
 import ./record { slot_value }
 import ./rules/rules
-import ./turns { Done, Ready, Round }
 
 // Turns of a burst that weren't preemptions, since no other job was ready when they ended.
 pub data LoneTurns { burst: Int, turns: Int }

@@ -2,7 +2,7 @@
 // There may be thousands, so each group of 64 has a summary, which is only made when it's needed.
 import masks
 import ./leaf { capacity, rebased_round }
-import ./proofs/bits
+import ./one_processor/tree/proofs/bits
 import ./width { Width }
 
 data Group<R: Width> {

@@ -1,8 +1,8 @@
 // For proofs: the batched simulation between its rounds. It's *on course* if stepping through the
 // rules gets to the same point, and the lemmas show that a round, a batch or a wait keeps it so.
+import /src/rules/rules { State, first_due }
 import ./event { Event, are_after, are_sorted, drops_first, first_is_least }
 import ./layout { Layout, finds_burst, finds_job }
-import ./rules/rules { State, first_due }
 import ./turns { Done, Ready, Round, are_in, outlast, period_of, skipped }
 
 pub spec data Course {

@@ -1,7 +1,7 @@
 // For proofs: which jobs a list of words has, and where each one's record is (see record.stet).
-import ./proofs/lists { locate }
-import ./record { Read, has_record, number_at, offset, slot_value, slot_words }
-import ./rules/rules { Job, Plan }
+import /src/record { Read, has_record, number_at, offset, slot_value, slot_words }
+import /src/rules/rules { Job, Plan }
+import ./lists { locate }
 
 pub spec data Layout {
   plan: Plan,

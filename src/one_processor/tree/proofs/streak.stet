@@ -1,10 +1,10 @@
 // For proofs: consecutive turns in which no burst ends. A tree takes them in one step, and works
 // out where in the queue each job goes that's due meanwhile.
+import /src/rules/rules { full_quanta }
+import ../../proofs/event { are_after }
+import ../../proofs/layout { Layout }
+import ../../proofs/turns { Ready, Round, are_in, passes, period_of, quanta_fit, skipped }
 import ./entry { Entry, with_entry }
-import ./event { are_after }
-import ./layout { Layout }
-import ./rules/rules { full_quanta }
-import ./turns { Ready, Round, are_in, passes, period_of, quanta_fit, skipped }
 
 // The entries of some tasks that have their next turns in `round`.
 pub spec fn entries_of(tasks: [Ready], layout: Layout, round: Int) -> [Entry] {
