@@ -1,12 +1,12 @@
 // Times the two simulations against each other.
 import cores
 import extra/timing
-import ./batched
 import ./common/schedule { Processors }
 import ./common/workload { Workload }
 import ./farm/farm_batched
 import ./farm/farm_plain
-import ./plain
+import ./one_processor/batched
+import ./one_processor/plain
 
 // A simulation whose first run takes longer than this isn't repeated.
 const max_quick_nanos = 1_000_000_000

@@ -2,19 +2,19 @@
 import cli
 import cores
 import io
-import ./batched
 import ./benchmark
 import ./common/schedule { Processors, Schedule }
 import ./farm/farm_batched
 import ./farm/farm_plain
-import ./plain
+import ./one_processor/batched
+import ./one_processor/plain
+import ./one_processor/results { Results }
 import ./printing/report { Overview }
 import ./printing/stats { Stats }
 import ./reading/input
 import ./reading/job_file { JobFile }
 import ./reading/mistakes { Invalid }
 import ./reading/plain_parser { Parsed }
-import ./results { Results }
 import ./rules/farm_rules
 import ./rules/rules { Plan }
 import ./text/names { Names }

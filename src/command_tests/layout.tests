@@ -1,8 +1,8 @@
 // How the table and the summary are laid out.
 import random
 import server/scenarios { CommandResult, run_command }
+import /src/one_processor/round_model
 import /src/reading/plain_parser
-import /src/round_model
 import ./command { desk_report, with_tool }
 
 test "the README's example, worked out by hand" with scenarios {

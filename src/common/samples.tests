@@ -1,7 +1,7 @@
 // Workloads for the tests of other modules.
 import random
-import /src/packed { Packed }
-import /src/record
+import /src/one_processor/packing/packed { Packed }
+import /src/one_processor/packing/record
 import ./workload { Quantum, Time, Workload, max_time }
 
 // Each job is its arrival time and its bursts.

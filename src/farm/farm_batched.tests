@@ -1,8 +1,8 @@
-import /src/batched
 import /src/common/samples { delayed, huge_workload, random_workload, sorted_workload, workload_of }
 import /src/common/schedule { Outcome }
 import /src/common/workload { Time, max_time }
-import /src/packed
+import /src/one_processor/batched
+import /src/one_processor/packing/packed
 import ./farm_plain
 
 fn expect_plain_schedule(workload: Workload, counts: [Processors]) {

@@ -1,6 +1,6 @@
 import /src/common/samples { random_workload, workload_of }
 import /src/common/schedule { Outcome }
-import /src/plain
+import /src/one_processor/plain
 
 // Each job's completion time, waiting time and preemptions.
 fn rows(workload: Workload, processors: Processors) -> List<(Int, Int, Int)> {

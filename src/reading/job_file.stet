@@ -2,7 +2,7 @@
 // rest in pieces of whole lines, each of which can be parsed without those before it.
 import masks
 import /src/common/workload { Quantum, Refusal, Time, max_time }
-import /src/packed { Block, Packed, Settings, Totals }
+import /src/one_processor/packing/packed { Block, Packed, Settings, Totals }
 import /src/text/digits
 import /src/text/names { Names }
 import ./mistakes { Invalid, Problem, has_stray_return }

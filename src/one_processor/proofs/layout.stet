@@ -1,6 +1,6 @@
 // For proofs: which jobs a list of words has, and where each one's record is (see record.stet).
-import /src/record { Read, has_record, number_at, offset, slot_value, slot_words }
 import /src/rules/rules { Job, Plan }
+import ../packing/record { Read, has_record, number_at, offset, slot_value, slot_words }
 import ./lists { locate }
 
 pub spec data Layout {

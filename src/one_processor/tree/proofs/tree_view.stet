@@ -1,9 +1,9 @@
 // A ready queue's tree without its ids for branches, and the list of entries that it stands for.
 // Each lemma follows one kind of change to it.
-import /src/branch { Branch, max_children }
-import /src/leaf { rebased_round }
-import /src/width { Width }
 import ../../proofs/lists { locate }
+import ../branch { Branch, max_children }
+import ../leaf { rebased_round }
+import ../width { Width }
 import ./entry { Entry, endings_between, endings_in, rebased, staying, staying_part, with_entry }
 
 pub spec data View<R: Width> {

@@ -2,7 +2,7 @@
 // There may be thousands, so each group of 64 has a summary, which is only made when it's needed.
 import masks
 import ./leaf { capacity, rebased_round }
-import ./one_processor/tree/proofs/bits
+import ./proofs/bits
 import ./width { Width }
 
 data Group<R: Width> {

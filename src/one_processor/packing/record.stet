@@ -10,8 +10,8 @@
 part proofs/record
 
 import masks
-import ./common/workload { Time }
-import ./rules/rules { Job }
+import /src/common/workload { Time }
+import /src/rules/rules { Job }
 
 const last_mark: u32 = 1 << 31
 const long_mark: u32 = 1 << 30

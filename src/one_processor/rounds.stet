@@ -8,17 +8,15 @@ part proofs/rounds
 
 import ./arc { Arc, Preview, are_filling, can_skip, rests, tasks_in }
 import ./due_queue { Due, count_in }
-import ./one_processor/proofs/course {
+import ./packing/packed { Settings }
+import ./proofs/course {
   Course, batch_is_on, course_after, ends_on, reorders, round_is_on, starts_on, wait_is_on,
 }
-import ./one_processor/proofs/event { Event, agree_until, are_after, later_than, sorted_are_equal }
-import ./one_processor/proofs/joining { elapsed }
-import ./one_processor/proofs/layout { Layout }
-import ./one_processor/proofs/lists { joined, splits }
-import ./one_processor/proofs/turns {
-  Done, Ready, Round, are_in, outlast, play_is_in, plays_in_two, skipped,
-}
-import ./packed { Settings }
+import ./proofs/event { Event, agree_until, are_after, later_than, sorted_are_equal }
+import ./proofs/joining { elapsed }
+import ./proofs/layout { Layout }
+import ./proofs/lists { joined, splits }
+import ./proofs/turns { Done, Ready, Round, are_in, outlast, play_is_in, plays_in_two, skipped }
 import ./timeline { Findings, Timeline, has_waits, shows_waits }
 
 // When it pays to use several cores. This never changes a schedule.

@@ -1,8 +1,8 @@
 // Round-robin scheduling, one quantum at a time. It follows rules.stet step by step.
-import ./common/calendar { Calendar, Task, finds_first_due }
-import ./common/schedule { Schedule, Usage }
-import ./common/workload { Workload, max_time }
-import ./rules/rules { State }
+import /src/common/calendar { Calendar, Task, finds_first_due }
+import /src/common/schedule { Schedule, Usage }
+import /src/common/workload { Workload, max_time }
+import /src/rules/rules { State }
 
 // What the processor has done since the first arrival.
 data Processor {

@@ -3,20 +3,20 @@
 part proofs/batched
 
 import parallel
-import ./common/schedule { Schedule }
-import ./common/workload { Workload }
-import ./long_bursts { TreeArc }
-import ./one_processor/proofs/layout { Layout, finds_job, has_part, is_in_whole }
-import ./packed { Packed, Settings, Start, Totals, are_block_bounds }
+import /src/common/schedule { Schedule }
+import /src/common/workload { Workload }
+import /src/rules/rules { Plan, Progress }
+import ./list/short_bursts { ListArc }
+import ./packing/packed { Packed, Settings, Start, Totals, are_block_bounds }
+import ./packing/record { slot_value }
 import ./plain
-import ./record { slot_value }
+import ./proofs/layout { Layout, finds_job, has_part, is_in_whole }
 import ./results { Results }
 import ./rounds { Sharing }
-import ./rules/rules { Plan, Progress }
-import ./short_bursts { ListArc }
 import ./timeline {
   Findings, LoneTurns, Timeline, has_waits, lone_between, lone_turns_of, moved_by,
 }
+import ./tree/long_bursts { TreeArc }
 
 // The last three differ in how many bits they keep for a round, and the last for a position too.
 type Method = short_bursts | rounds_16 | rounds_32 | rounds_64

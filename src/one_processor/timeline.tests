@@ -1,5 +1,5 @@
-import ./common/samples { workload_of }
-import ./packed
+import /src/common/samples { workload_of }
+import ./packing/packed
 
 test "arrivals and returns come in order of time, and then in the file's order" {
   workload = workload_of(4, 0, [(9, [1]), (0, [2, 7, 3]), (9, [4]), (5, [6])])

@@ -1,6 +1,6 @@
 // A priority queue of the times when jobs return from input/output. Most input/output is short, so
 // a new return usually belongs near the front, where a sorted array is quicker than a heap.
-import ./one_processor/proofs/event { Event }
+import ./proofs/event { Event }
 
 // A job becomes ready at `time`, for the computation burst at position `burst` in the records.
 pub data Due { time: Int, burst: Int }

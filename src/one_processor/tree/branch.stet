@@ -1,7 +1,7 @@
 // Up to 63 consecutive leaves of the ready queue, with each one's first round to end a burst.
 import masks
 import ./leaf { capacity, least, rebased_round }
-import ./one_processor/tree/proofs/bits
+import ./proofs/bits
 import ./width { Width }
 
 // This leaves room for the start of the child after the last, which is the branch's size.

@@ -1,6 +1,6 @@
+import /src/common/samples { huge_workload, random_workload, sorted_workload }
+import /src/common/workload { Workload }
 import ./batched
-import ./common/samples { huge_workload, random_workload, sorted_workload }
-import ./common/workload { Workload }
 import ./plain
 import ./round_model
 

@@ -1,5 +1,5 @@
 import random
-import ./common/samples { any_time, huge_workload, random_workload, unpack, workload_of }
+import /src/common/samples { any_time, huge_workload, random_workload, unpack, workload_of }
 
 test "a workload unpacks the same, however it's cut into blocks" (seed: u64, block_jobs: u8) {
   for workload in [random_workload(seed, 30), huge_workload(seed)] {

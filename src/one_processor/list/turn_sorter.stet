@@ -6,16 +6,16 @@
 // kept, and only counts the ones it wants.
 part proofs/turn_sorter
 
-import ./due_queue { Due }
-import ./one_processor/proofs/event { Event, drops_first, sorted_are_equal }
-import ./one_processor/proofs/joining {
+import ../due_queue { Due }
+import ../packing/packed { Settings }
+import ../packing/record
+import ../proofs/event { Event, drops_first, sorted_are_equal }
+import ../proofs/joining {
   Join, elapsed, finishes_in, first_turn_order, is_finishing, join_at, join_for, joins,
 }
-import ./one_processor/proofs/layout { Layout, reads }
-import ./one_processor/proofs/turns { Done, Ready, Round, are_in, play_is_in }
-import ./packed { Settings }
-import ./record
-import ./timeline { Finish, Timeline, dones_of }
+import ../proofs/layout { Layout, reads }
+import ../proofs/turns { Done, Ready, Round, are_in, play_is_in }
+import ../timeline { Finish, Timeline, dones_of }
 
 // A job in the computation burst at position `burst` in the records.
 pub data Task { burst: Int = 0, left: Int = 0 }

@@ -1,7 +1,7 @@
 import random
-import ./common/samples { delayed, huge_workload, random_workload, sorted_workload, workload_of }
-import ./common/schedule { Outcome, Usage }
-import ./common/workload { Time, max_time }
+import /src/common/samples { delayed, huge_workload, random_workload, sorted_workload, workload_of }
+import /src/common/schedule { Outcome, Usage }
+import /src/common/workload { Time, max_time }
 import ./round_model
 
 const unshared = Sharing { arcs: 1, least_jobs: 4, least_visits: 0 }

@@ -14,8 +14,8 @@ import masks
 import cpu/simd512
 import ./branch { Branch, max_children }
 import ./leaf { Ending, Leaf, capacity, rebased_round }
-import ./one_processor/tree/proofs/entry { Entry, endings_in, rebased, staying, with_entry }
-import ./one_processor/tree/proofs/tree_view { View }
+import ./proofs/entry { Entry, endings_in, rebased, staying, with_entry }
+import ./proofs/tree_view { View }
 import ./trunk { Cursor, Trunk }
 import ./width { Width }
 

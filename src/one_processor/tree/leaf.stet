@@ -3,8 +3,8 @@
 part proofs/leaf
 
 import masks
-import ./one_processor/tree/proofs/bits
-import ./one_processor/tree/proofs/entry {
+import ./proofs/bits
+import ./proofs/entry {
   Entry, endings_between, endings_differ, endings_in, rebased, stayers, staying, with_entry,
 }
 import ./width { Width }

@@ -2,26 +2,24 @@
 // next, so it batches the turns between them too.
 part proofs/long_bursts
 
-import ./arc {
+import /src/rules/rules
+import ../arc {
   after_playing, can_deal, can_play, can_skip, has_dealt, has_previewed, has_skipped, rests, Arc,
   Preview, are_back, are_filling, are_late, fills, tasks_in, time_after_turns,
 }
-import ./divisor { Divisor }
-import ./leaf { Ending }
-import ./one_processor/proofs/joining { elapsed }
-import ./one_processor/proofs/layout { Layout, reads }
-import ./one_processor/proofs/turns {
+import ../packing/divisor { Divisor }
+import ../packing/packed { Settings }
+import ../packing/record
+import ../proofs/joining { elapsed }
+import ../proofs/layout { Layout, reads }
+import ../proofs/turns {
   Ready, Round, are_in, last_part, period_of, play_is_in, skipped, skips_tasks,
 }
-import ./one_processor/tree/proofs/entry {
-  Entry, endings_between, endings_in, endings_step, rebased,
-}
-import ./one_processor/tree/proofs/streak { Streak, admits, ends, entries_of, is_played }
-import ./packed { Settings }
+import ../timeline { Timeline }
+import ./leaf { Ending }
+import ./proofs/entry { Entry, endings_between, endings_in, endings_step, rebased }
+import ./proofs/streak { Streak, admits, ends, entries_of, is_played }
 import ./ready_queue { ReadyQueue, are_endings }
-import ./record
-import ./rules/rules
-import ./timeline { Timeline }
 import ./width { Width }
 
 pub type TreeArc<R: Width, P: Width> {

@@ -1,11 +1,11 @@
 // What the batched simulation needs of a ready queue.
 import ./due_queue { Due, count_in }
-import ./one_processor/proofs/course { Course }
-import ./one_processor/proofs/event { Event }
-import ./one_processor/proofs/joining { comebacks, elapsed, time_passes }
-import ./one_processor/proofs/layout { Layout, reads }
-import ./one_processor/proofs/turns { Ready, are_in, outlast, skipped }
-import ./record
+import ./packing/record
+import ./proofs/course { Course }
+import ./proofs/event { Event }
+import ./proofs/joining { comebacks, elapsed, time_passes }
+import ./proofs/layout { Layout, reads }
+import ./proofs/turns { Ready, are_in, outlast, skipped }
 import ./timeline { Timeline }
 
 // What an arc's turns in the next round will do.

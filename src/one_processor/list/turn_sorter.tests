@@ -1,8 +1,8 @@
 // batched.tests compares whole schedules. These are the cases that its small workloads don't reach.
 import random
-import ./batched
-import ./common/workload { Workload }
-import ./plain
+import /src/common/workload { Workload }
+import ../batched
+import ../plain
 
 fn expect_plain_schedule(workload: Workload) {
   expect batched.simulate(workload) == plain.simulate(workload)

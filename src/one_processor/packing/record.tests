@@ -1,4 +1,4 @@
-import ./common/workload { max_time }
+import /src/common/workload { max_time }
 
 const edges: List<Time> = [0, 1, (1 << 30) - 1, 1 << 30, 1 << 31, (1 << 32) - 1, 1 << 62, max_time]
 

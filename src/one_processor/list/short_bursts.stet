@@ -1,19 +1,19 @@
 // The ready queue for bursts of a few quanta. Most rounds then have many bursts that end, so it's
 // quickest to keep the jobs in a list, and to visit every one in such a round.
-import ./arc {
+import ../arc {
   after_playing, can_deal, can_play, can_skip, has_dealt, has_previewed, has_skipped, rests, Arc,
   Preview, are_back, are_filling, are_full, are_late, fills, tasks_in, time_after_turns,
 }
-import ./one_processor/proofs/course { course_after }
-import ./one_processor/proofs/event { are_after }
-import ./one_processor/proofs/joining { elapsed }
-import ./one_processor/proofs/layout { Layout, blocks_briefly, reads }
-import ./one_processor/proofs/turns {
+import ../packing/packed { Settings }
+import ../packing/record
+import ../proofs/course { course_after }
+import ../proofs/event { are_after }
+import ../proofs/joining { elapsed }
+import ../proofs/layout { Layout, blocks_briefly, reads }
+import ../proofs/turns {
   Ready, Round, are_in, play_is_in, plays_in_two, quanta_fit, skipped, skips_tasks, turn_is_in,
 }
-import ./packed { Settings }
-import ./record
-import ./timeline { Timeline }
+import ../timeline { Timeline }
 import ./turn_sorter { Task, TurnSorter, max_turns, ready_of }
 
 // `spare` is only kept for its memory.

@@ -1,7 +1,7 @@
 // batched.tests compares this queue's schedules with the plain ones.
-import ./common/samples { workload_of }
-import ./packed
-import ./rounds
+import /src/common/samples { workload_of }
+import ../packing/packed
+import ../rounds
 
 test "whole rounds are batched here too" {
   burst = 3_000_000_000_000_000

@@ -1,4 +1,4 @@
-import ./common/workload { full_quanta, max_time }
+import /src/common/workload { full_quanta, max_time }
 
 test "agrees with dividing, around the multiples of any divisor" (bits: u64, shift: u8, near: u32) {
   value = 1 + Int((bits >> 2) >> (shift % 62))

@@ -1,12 +1,12 @@
 // Works out each job's row and the processor's totals from packed jobs that have been simulated.
 // A simulation only has to note the waiting times and the lone turns, since the rest follows.
 import parallel
-import ./common/schedule { Outcome, Schedule, Usage, follow_rules }
-import ./one_processor/proofs/layout { Layout, finds_job, reads_number, reads_record }
-import ./packed { Packed }
-import ./printing/stats { Stats }
-import ./record
-import ./rules/rules { Progress }
+import /src/common/schedule { Outcome, Schedule, Usage, follow_rules }
+import /src/printing/stats { Stats }
+import /src/rules/rules { Progress }
+import ./packing/packed { Packed }
+import ./packing/record
+import ./proofs/layout { Layout, finds_job, reads_number, reads_record }
 import ./timeline { Findings, LoneTurns, has_waits, lone_between, lone_turns_of }
 
 pub data Results { jobs: Packed, findings: Findings }

@@ -2,16 +2,16 @@
 // Its methods take the jobs' records as `words`, and know a job by its current burst's position.
 part proofs/timeline
 
-import ./common/workload { max_time }
+import /src/common/workload { max_time }
+import /src/rules/rules
 import ./due_queue { Due, DueQueue, count_in, not_due }
-import ./one_processor/proofs/course { Course, arrivals_of, with_lone_turns }
-import ./one_processor/proofs/event {
+import ./packing/record { slot_value }
+import ./proofs/course { Course, arrivals_of, with_lone_turns }
+import ./proofs/event {
   Event, agree_until, are_after, are_sorted, drops_first, first_is_least, later_than, with_event,
 }
-import ./one_processor/proofs/layout { Layout, finds_burst, finds_job, reads_record, writes_slot }
-import ./one_processor/proofs/turns { Done, Ready, Round }
-import ./record { slot_value }
-import ./rules/rules
+import ./proofs/layout { Layout, finds_burst, finds_job, reads_record, writes_slot }
+import ./proofs/turns { Done, Ready, Round }
 
 // Turns of a burst that weren't preemptions, since no other job was ready when they ended.
 pub data LoneTurns { burst: Int, turns: Int }

@@ -1,5 +1,5 @@
-import ./common/samples { random_workload, workload_of }
-import ./common/schedule { Outcome }
+import /src/common/samples { random_workload, workload_of }
+import /src/common/schedule { Outcome }
 
 // Each job's completion time, waiting time and preemptions.
 fn rows(workload: Workload) -> List<(Int, Int, Int)> {

@@ -1,10 +1,10 @@
 // A workload as one list of records (see record.stet). It's built from blocks of jobs, which can be
 // packed side by side.
-import ./common/workload { Quantum, Refusal, Time, Workload, job_of, max_time }
+import /src/common/workload { Quantum, Refusal, Time, Workload, job_of, max_time }
+import /src/rules/rules { Plan }
+import ../proofs/layout { Layout }
 import ./divisor { Divisor }
-import ./one_processor/proofs/layout { Layout }
 import ./record
-import ./rules/rules { Plan }
 
 pub type Settings {
   pub readonly quantum: Quantum,

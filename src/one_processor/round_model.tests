@@ -1,7 +1,7 @@
 // A simple simulation that skips whole rounds, for workloads that are too long to step through. It
 // shares no code with the others, and adds up every figure as it goes.
-import ./common/schedule { Outcome, Schedule, Usage }
-import ./common/workload { Workload }
+import /src/common/schedule { Outcome, Schedule, Usage }
+import /src/common/workload { Workload }
 
 // `since` is when the job became ready, or will.
 data Task { job: Int, burst: Int, left: Int, since: Int }
