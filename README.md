@@ -119,7 +119,7 @@ between times when the processor is sure to be idle, or by parts of a long queue
 the environment keeps it to one core, and prints the same.
 
 These are whole runs from a file to a file, on a virtual machine with four cores and AVX-512. The first
-three are build farm logs of about 200 MB, which bench/farm.awk prints.
+three are build farm logs of about 200 MB, which bench/build_log.awk prints.
 
 | Jobs | Time | On one core | Memory |
 |-|-:|-:|-:|
@@ -142,7 +142,7 @@ next arrival, return or last turn of a burst pass in one step (src/farm_batched.
 each job runs straight to the end of its burst. The file is read and simulated on one core.
 
 These are whole runs of a million jobs with three bursts each on average, on the same kind of machine.
-Each takes 120 to 220 MB. The first three logs are bench/farm.awk's.
+Each takes 120 to 220 MB. The first three logs are bench/build_log.awk's.
 
 | Jobs | 2 processors | 64 | 4096 |
 |-|-:|-:|-:|
@@ -268,7 +268,7 @@ through the table, and not print a wrong number.
   on generated files and, in test/stats.sh, on logs of up to a million jobs.
 - That `--time` times the right simulation in each row, and runs a slow one just once.
 - Real size: test/large.sh checks every row of a run of two million jobs against a formula, and
-  test/farm.sh compares build farm logs with `--plain`. slow/farm.sh compares one core with all of
+  test/build_logs.sh compares build farm logs with `--plain`. slow/farm.sh compares one core with all of
   them on three million jobs, and is run by hand. test/huge_file.sh finds an early mistake in a file
   that's larger than memory, and test/line_endings.sh tries carriage returns in a log of 200,000 jobs.
   test/processors.sh compares logs with `--plain` on 2, 64 and 4096 processors, and runs a million jobs

@@ -2,7 +2,7 @@
 # Gives the built program, $PROGRAM, carriage returns in a log that's read in many pieces.
 set -eu
 
-awk -v load=short -v jobs=200000 -f "$(dirname "$0")/../bench/farm.awk" > unix
+awk -v load=short -v jobs=200000 -f "$(dirname "$0")/../bench/build_log.awk" > unix
 awk '{ printf "%s\r\n", $0 }' unix > windows
 
 "$PROGRAM" unix > expected

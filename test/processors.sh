@@ -2,11 +2,11 @@
 # Runs the built program, $PROGRAM, with several processors on workloads of a real size.
 set -eu
 
-farm() { awk -v load="$1" -v jobs="$2" -f "$(dirname "$0")/../bench/farm.awk"; }
+build_log() { awk -v load="$1" -v jobs="$2" -f "$(dirname "$0")/../bench/build_log.awk"; }
 
 # A longer quantum makes these short enough to step through.
 for load in builds backlog; do
-  farm $load 10000 | sed '1s/.*/quantum 1000000/' > $load
+  build_log $load 10000 | sed '1s/.*/quantum 1000000/' > $load
   for processors in 2 64 4096; do
     "$PROGRAM" --plain --processors $processors $load > plain
     "$PROGRAM" --processors $processors - < $load | cmp - plain
@@ -36,7 +36,7 @@ stairs 1 | "$PROGRAM" - | grep '^j ' | awk '{ for (copy = 0; copy < 64; copy++) 
 stairs 64 | "$PROGRAM" --processors 64 - | grep '^j ' | cmp - expected
 
 # Nearly all of a million jobs are ready together. Stepping would take ten billion turns.
-farm backlog 1000000 > backlog
+build_log backlog 1000000 > backlog
 "$PROGRAM" --processors 64 backlog > out
 grep -qxF 'jobs        1000000' out
 computation=$(awk 'NR > 2 { for (n = 3; n <= NF; n += 2) sum += $n } END { printf "%.0f", sum }' backlog)

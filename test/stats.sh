@@ -1,8 +1,8 @@
 #!/bin/sh
-# Checks --stats in the built program, $PROGRAM, on build farm logs that fill many blocks.
+# Checks --stats in the built program, $PROGRAM, on build logs that fill many blocks.
 set -eu
 
-farm() { awk -v load="$1" -v jobs="$2" -f "$(dirname "$0")/../bench/farm.awk"; }
+build_log() { awk -v load="$1" -v jobs="$2" -f "$(dirname "$0")/../bench/build_log.awk"; }
 
 # Works out the two lines from a log and its table. The totals are too large for awk's numbers, so
 # each is kept as its quotient and remainder by the number of jobs.
@@ -39,12 +39,12 @@ expect_stats() {
   cat "$log" | STET_CORES=1 "$PROGRAM" --stats "$@" - | cmp - expected
 }
 
-farm short 200000 > short
+build_log short 200000 > short
 for processors in 1 2 4096; do
   expect_stats short --processors $processors
   "$PROGRAM" --stats --plain --processors $processors short | cmp - expected
 done
 
 # The waiting times add up to more than 2^64.
-farm backlog 1000000 > backlog
+build_log backlog 1000000 > backlog
 expect_stats backlog

@@ -1,6 +1,6 @@
-# Prints a build farm's log, in microseconds:
+# Prints a log of build jobs, with times in microseconds:
 #
-#     awk -v load=builds -v jobs=3000000 -f bench/farm.awk > builds.jobs
+#     awk -v load=builds -v jobs=3000000 -f bench/build_log.awk > builds.jobs
 #
 # builds   Jobs arrive in builds of about 200, which keep the processor about 90% busy.
 # backlog  Nearly all the jobs are ready together.

@@ -1,8 +1,9 @@
 #!/bin/sh
-# Runs the built program, $PROGRAM, on build farm logs that are large enough to use every core.
+# Runs the built program, $PROGRAM, on build logs that are large enough to use every core. It
+# simulates one processor.
 set -eu
 
-farm() { awk -v load="$1" -v jobs="$2" -f "$(dirname "$0")/../bench/farm.awk"; }
+build_log() { awk -v load="$1" -v jobs="$2" -f "$(dirname "$0")/../bench/build_log.awk"; }
 
 # A file is read side by side, and a pipe in order. One core never divides the ready queue.
 expect_same_every_way() {
@@ -16,17 +17,17 @@ expect_plain_answer() {
   expect_same_every_way "$1" plain
 }
 
-farm short 500000 > short
+build_log short 500000 > short
 expect_plain_answer short
 
 # A longer quantum makes these short enough to step through.
 for load in builds backlog; do
-  farm $load 150000 | sed '1s/.*/quantum 1000000/' > $load
+  build_log $load 150000 | sed '1s/.*/quantum 1000000/' > $load
   expect_plain_answer $load
 done
 
 # At full size, every job has its row, and none finishes sooner than its bursts allow.
-farm backlog 3000000 > backlog
+build_log backlog 3000000 > backlog
 "$PROGRAM" backlog | tail -n +2 > out
 grep -qxF 'jobs        3000000' out
 awk 'NR > 2 {
