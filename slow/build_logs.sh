@@ -4,12 +4,13 @@
 #
 #     PROGRAM=out/rrbatch slow/build_logs.sh
 set -eu
+. "$(dirname "$0")/../test/helpers.sh"
 
 folder=$(mktemp -d)
 trap 'rm -r "$folder"' EXIT
 
 for load in builds backlog short; do
-  awk -v load=$load -v jobs=3000000 -f "$(dirname "$0")/../bench/build_log.awk" > "$folder/jobs"
+  build_log $load 3000000 > "$folder/jobs"
   "$PROGRAM" "$folder/jobs" > "$folder/out"
   STET_CORES=1 "$PROGRAM" - < "$folder/jobs" | cmp - "$folder/out"
 done

@@ -2,8 +2,7 @@
 # Runs the built program, $PROGRAM, on build logs that are large enough to use every core. It
 # simulates one processor.
 set -eu
-
-build_log() { awk -v load="$1" -v jobs="$2" -f "$(dirname "$0")/../bench/build_log.awk"; }
+. "$(dirname "$0")/helpers.sh"
 
 # A file is read side by side, and a pipe in order. One core never divides the ready queue.
 expect_same_every_way() {
@@ -20,9 +19,8 @@ expect_plain_answer() {
 build_log short 500000 > short
 expect_plain_answer short
 
-# A longer quantum makes these short enough to step through.
 for load in builds backlog; do
-  build_log $load 150000 | sed '1s/.*/quantum 1000000/' > $load
+  steppable_log $load 150000 > $load
   expect_plain_answer $load
 done
 

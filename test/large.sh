@@ -1,13 +1,11 @@
 #!/bin/sh
 # Runs the built program, $PROGRAM, on workloads of a real size.
 set -eu
+. "$(dirname "$0")/helpers.sh"
 
 # Two million jobs arrive together, and the nth needs 100n quanta, which is 2e14 turns in all. No
 # two bursts end in the same round, so this also needs each event to be cheap in a long queue.
-awk 'BEGIN {
-  print "quantum 10\nswitch 1"
-  for (n = 1; n <= 2000000; n++) printf "j%d 0 %d000\n", n, n
-}' > stairs
+stairs 2000000 1 000 > stairs
 "$PROGRAM" stairs > out
 
 # A turn takes 11. When job n ends, those before it have ended and those after it are a turn behind.
@@ -25,17 +23,6 @@ awk -v jobs=2000000 'NR > 1 && NR <= jobs + 1 {
 }
 END { if (rows != jobs) exit 1 }' out
 grep -qxF 'running     2000001000000000 (90.9%)' out
-
-# Jobs with input/output, in no order of arrival, that are just short enough to step through.
-mixed() {
-  awk -v jobs="$1" 'BEGIN {
-    srand(1)
-    print "quantum 10\nswitch 1"
-    for (n = 1; n <= jobs; n++) {
-      printf "j%d %d %d %d %d\n", n, rand() * jobs * 1000, rand() * 5000, rand() * 1e6, rand() * 50
-    }
-  }'
-}
 
 mixed 200000 > mixed
 "$PROGRAM" mixed > batched

@@ -1,12 +1,10 @@
 #!/bin/sh
 # Runs the built program, $PROGRAM, with several processors on workloads of a real size.
 set -eu
+. "$(dirname "$0")/helpers.sh"
 
-build_log() { awk -v load="$1" -v jobs="$2" -f "$(dirname "$0")/../bench/build_log.awk"; }
-
-# A longer quantum makes these short enough to step through.
 for load in builds backlog; do
-  build_log $load 10000 | sed '1s/.*/quantum 1000000/' > $load
+  steppable_log $load 10000 > $load
   for processors in 2 64 4096; do
     "$PROGRAM" --plain --processors $processors $load > plain
     "$PROGRAM" --processors $processors - < $load | cmp - plain
@@ -25,15 +23,10 @@ awk 'BEGIN {
 
 # A million jobs arrive together, and each 64 need 100 million quanta more than the 64 before. So
 # they keep in step, and each group has the schedule of one job on one processor.
-stairs() {
-  awk -v copies="$1" 'BEGIN {
-    print "quantum 10\nswitch 1"
-    for (n = 1; n <= 15625; n++) for (copy = 0; copy < copies; copy++) printf "j 0 %d000000000\n", n
-  }'
-}
-
-stairs 1 | "$PROGRAM" - | grep '^j ' | awk '{ for (copy = 0; copy < 64; copy++) print }' > expected
-stairs 64 | "$PROGRAM" --processors 64 - | grep '^j ' | cmp - expected
+stairs 15625 1 000000000 | "$PROGRAM" - | grep '^j[0-9]' |
+  awk '{ for (copy = 0; copy < 64; copy++) print }' > expected
+stairs 15625 64 000000000 | "$PROGRAM" --processors 64 - | grep '^j[0-9]' | cmp - expected
+[ "$(wc -l < expected)" -eq 1000000 ] || fail "expected a row for each of a million jobs"
 
 # Nearly all of a million jobs are ready together. Stepping would take ten billion turns.
 build_log backlog 1000000 > backlog
@@ -43,6 +36,6 @@ computation=$(awk 'NR > 2 { for (n = 3; n <= NF; n += 2) sum += $n } END { print
 grep -q "^running     $computation " out
 
 # Each row times the simulation that it names.
-stairs 1 | head -n 102 | sed 's/000000000$/000/' | "$PROGRAM" --time --processors 8 - > times
+stairs 100 1 000 | "$PROGRAM" --time --processors 8 - > times
 grep -q '^plain .*jobs/s' times
 grep -Eq '^batched .* [0-9]{2,}(\.[0-9]+)?x faster$' times

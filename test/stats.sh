@@ -1,8 +1,7 @@
 #!/bin/sh
 # Checks --stats in the built program, $PROGRAM, on build logs that fill many blocks.
 set -eu
-
-build_log() { awk -v load="$1" -v jobs="$2" -f "$(dirname "$0")/../bench/build_log.awk"; }
+. "$(dirname "$0")/helpers.sh"
 
 # Works out the two lines from a log and its table. The totals are too large for awk's numbers, so
 # each is kept as its quotient and remainder by the number of jobs.
