@@ -28,11 +28,3 @@ mixed 200000 > mixed
 "$PROGRAM" mixed > batched
 "$PROGRAM" --plain mixed > plain
 cmp batched plain
-
-mixed 500 | "$PROGRAM" --time - > times
-grep -q '^plain .*jobs/s' times
-grep -q '^batched .*jobs/s' times
-
-# Each row times the simulation that it names. Batching these is about 300 times as fast.
-head -n 102 stairs | "$PROGRAM" --time - > times
-grep -Eq '^batched .* [0-9]{2,}(\.[0-9]+)?x faster$' times

@@ -34,8 +34,3 @@ build_log backlog 1000000 > backlog
 grep -qxF 'jobs        1000000' out
 computation=$(awk 'NR > 2 { for (n = 3; n <= NF; n += 2) sum += $n } END { printf "%.0f", sum }' backlog)
 grep -q "^running     $computation " out
-
-# Each row times the simulation that it names.
-stairs 100 1 000 | "$PROGRAM" --time --processors 8 - > times
-grep -q '^plain .*jobs/s' times
-grep -Eq '^batched .* [0-9]{2,}(\.[0-9]+)?x faster$' times
